@@ -1,0 +1,167 @@
+// The book: the village's species, grounds and gear, and the landings that were measured.
+import json { Json }
+import time
+import unicode
+import ./lengths { Length }
+
+pub table Zone | label: Str {
+  near         | "Near the reserve"
+  far          | "Farther away"
+}
+
+// The three things that a landing names.
+pub table Kind | label: Str {
+  species      | "Species"
+  ground       | "Ground"
+  gear         | "Gear"
+}
+
+// The limits catch a mistyped year, which would stretch the charts over centuries.
+pub type Day = time.Date where 1980 <= it.year <= 2100
+
+// The fish of one species that were measured from one boat's catch.
+pub data Landing { day: Day, species: Text, ground: Text, gear: Text, lengths: List<Length> }
+  where lengths.size > 0
+
+pub type Refusal =
+  | blank_name
+  | name_taken(Text)
+  | not_listed(Kind, Text)
+  | in_use(Text)
+  | landing_gone
+
+pub type Book {
+  pub village: Text = "",
+  pub closed_on: Day? = none,
+  pub readonly adult_lengths: Map<Text, Length> = Map(),
+  pub readonly grounds: Map<Text, Zone> = Map(),
+  pub readonly gears: Set<Text> = Set(),
+  pub readonly landings: Map<Int, Landing> = Map(),
+  next_id: Int = 1,
+}
+  // No landing drops out of the evidence because its species, ground or gear has gone.
+  claim every _, landing in @landings {
+    @adult_lengths.has(landing.species)
+      and @grounds.has(landing.ground)
+      and @gears.has(landing.gear)
+  }
+  claim every id, _ in @landings { id < @next_id }
+
+pub Zone is Json
+pub Landing is Json
+pub Book is Json
+
+pub fn Book.new() -> Book { Book {} }
+
+pub fn Refusal.advice(self) -> Text {
+  match self {
+    :blank_name => "Give it a name."
+    :name_taken(name) => "“{name}” is already in the book."
+    :not_listed(kind, name) => "The book has no {kind.name} called “{name}”. Add it in Set-up."
+    :in_use(name) => "“{name}” has landings in the book, so it has to stay."
+    :landing_gone => "That landing is no longer in the book."
+  }
+}
+
+pub fn Landing.name_of(self, kind: Kind) -> Str {
+  match kind {
+    :species => @species
+    :ground => @ground
+    :gear => @gear
+  }
+}
+
+pub fn Book.names(self, kind: Kind) -> List<Text> {
+  names = match kind {
+    :species => @adult_lengths.keys()
+    :ground => @grounds.keys()
+    :gear => @gears.keys()
+  }
+
+  names.sorted_by(name => unicode.name_key(name))
+}
+
+// Returns a name as the book spells it, whatever capitals it was typed in.
+pub fn Book.spelling(self, kind: Kind, typed: Str) -> Text? {
+  wanted = unicode.name_key(typed)
+  @names(kind).first_where(name => unicode.name_key(name) == wanted)
+}
+
+pub fn Book.is_set_up(self) -> Bool { Kind.all.all(kind => not @names(kind).is_empty()) }
+
+pub fn Book.count_landings(self, kind: Kind, name: Str) -> Int {
+  @landings.count((_, landing) => landing.name_of(kind) == name)
+}
+
+pub fn Book.add_landing(edit self, landing: Landing) -> ignorable Int {
+  claim if fails { identical(self, old self) } else { @landings.get(result) == landing }
+  claim every id, other in old @landings { @landings.get(id) == other }
+
+  @check_names(landing)
+  @landings[@next_id] = landing
+  @next_id += 1
+  @next_id - 1
+}
+
+pub fn Book.correct_landing(edit self, id: Int, landing: Landing) {
+  if not @landings.has(id) { fail Refusal.landing_gone }
+  @check_names(landing)
+  @landings[id] = landing
+}
+
+pub fn Book.remove_landing(edit self, id: Int) -> Landing? { @landings.swap_remove(id) }
+
+fn Book.check_names(self, landing: Landing) {
+  if not @adult_lengths.has(landing.species) { fail Refusal.not_listed(:species, landing.species) }
+  if not @grounds.has(landing.ground) { fail Refusal.not_listed(:ground, landing.ground) }
+  if not @gears.has(landing.gear) { fail Refusal.not_listed(:gear, landing.gear) }
+}
+
+// What the book knows about a name.
+pub type Listing = species(adult_length: Length) | ground(Zone) | gear
+
+pub table kind_of(listing: Listing) -> Kind {
+  :species(_) => :species
+  :ground(_)  => :ground
+  :gear       => :gear
+}
+
+// Lists a species, a ground or a gear. If it takes the place of the one that `was` names, that
+// one's landings follow it. It can't take another's name, since that would pool their catches.
+pub fn Book.list(edit self, typed: Str, listing: Listing, was: Str? = none) {
+  (name, kind) = (unicode.trim(typed), kind_of(listing))
+  if name.is_empty() { fail Refusal.blank_name }
+  if @spelling(kind, name) is some(taken) and was != taken { fail Refusal.name_taken(taken) }
+
+  match listing {
+    :species(adult_length) => @adult_lengths[name] = adult_length
+    :ground(zone) => @grounds[name] = zone
+    :gear => @gears.add(name)
+  }
+
+  if was is some(old_name) and old_name != name {
+    for _, edit landing in @landings {
+      if landing.name_of(kind) == old_name { landing.rename(kind, name) }
+    }
+
+    @unlist(kind, old_name)
+  }
+}
+
+fn Landing.rename(edit self, kind: Kind, name: Str) {
+  match kind {
+    :species => @species = name
+    :ground => @ground = name
+    :gear => @gear = name
+  }
+}
+
+pub fn Book.unlist(edit self, kind: Kind, name: Str) {
+  if @landings.any((_, landing) => landing.name_of(kind) == name) { fail Refusal.in_use(name) }
+
+  match kind {
+    :species => _ = @adult_lengths.swap_remove(name)
+    :ground => _ = @grounds.swap_remove(name)
+    :gear => @gears.swap_remove(name)
+  }
+}

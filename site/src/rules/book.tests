@@ -1,0 +1,56 @@
+import ./fixtures { book_of, landing, small_book }
+
+test "a landing can be added, corrected and removed" {
+  var book = small_book()
+  id = book.add_landing(landing("2020-03-01", "20 21"))
+  book.correct_landing(id, landing("2020-03-02", "22"))
+  expect book.remove_landing(id) == landing("2020-03-02", "22")
+  expect book.remove_landing(id) is none
+  expect book.correct_landing(id, landing("2020-03-02", "22")) fails Refusal.landing_gone
+  expect book.add_landing(landing("2020-03-01", "20")) != id
+}
+
+test "a landing has to name what the book lists" {
+  var book = small_book()
+  expect book.add_landing(landing("2020-03-01", "20", gear: "Spear")) fails Refusal.not_listed(
+    :gear,
+    "Spear",
+  )
+}
+
+test "a name can't be blank, or be listed twice in other capitals" {
+  var book = small_book()
+  expect book.list(" ", :gear) fails Refusal.blank_name
+  expect book.list(" NET", :gear) fails Refusal.name_taken("Net")
+}
+
+test "landings follow a name that's changed" {
+  var book = book_of([landing("2020-03-01", "20"), landing("2020-03-01", "20", gear: "Net")])
+  book.list("Handline", :gear, was: "Line")
+  book.list("EDGE", :ground(:far), was: "Edge")
+  book.list("Red snapper", :species(310), was: "Snapper")
+  expect book.landings.values().map(it => "{it.species}/{it.ground}/{it.gear}")
+    == ["Red snapper/EDGE/Handline", "Red snapper/EDGE/Net"]
+  expect book.names(:gear) == ["Handline", "Net"]
+  expect book.grounds.get("EDGE") == :far and book.adult_lengths.get("Red snapper") == 310
+}
+
+test "two gears can't be pooled by giving one the other's name" {
+  var book = small_book()
+  expect book.list(each("Net", "net "), :gear, was: "Line") fails Refusal.name_taken("Net")
+  expect book == small_book()
+}
+
+test "a name stays for as long as a landing has it" {
+  var book = book_of([landing("2020-03-01", "20")])
+  expect book.unlist(:ground, "Edge") fails Refusal.in_use("Edge")
+  book.unlist(:ground, "Point")
+  expect book.names(:ground) == ["Edge"]
+}
+
+test "a saved book reads back, unless a landing's gear is missing from it" {
+  book = book_of([landing("2020-03-01", "20 21.5")])
+  saved = json.encode(book)
+  expect json.try_decode<Book>(saved) == book
+  expect json.try_decode<Book>(saved.replace(`"gear":"Line"`, `"gear":"Spear"`)) is none
+}

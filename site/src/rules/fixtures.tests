@@ -1,0 +1,36 @@
+// Small books for the tests to start from.
+import time
+import ./book { Book, Day, Landing }
+import ./lengths
+
+pub fn day(text: Str) -> Day { time.Date.parse(text) else panic("that isn't a date") }
+
+// Snapper are adult from 30 cm, and the reserve closed on 1 January 2021.
+pub fn small_book() -> Book {
+  var made = Book()
+  made.closed_on = day("2021-01-01")
+  made.list("Snapper", :species(300))
+  made.list("Wrasse", :species(200))
+  made.list("Edge", :ground(:near))
+  made.list("Point", :ground(:far))
+  made.list("Line", :gear)
+  made.list("Net", :gear)
+  made
+}
+
+pub fn landing(
+  date: Str,
+  centimetres: Str,
+  ground: Str = "Edge",
+  gear: Str = "Line",
+  species: Str = "Snapper",
+) -> Landing {
+  Landing { day: day(date), species, ground, gear, lengths: lengths.parse_list(centimetres) }
+}
+
+pub fn book_of(landings: [Landing]) -> Book {
+  var made = small_book()
+  for one in landings { made.add_landing(one) }
+
+  made
+}
