@@ -2,6 +2,7 @@
 import time
 import ./book { Book, Day, Landing }
 import ./lengths
+import ./samples { Sample }
 
 pub fn day(text: Str) -> Day { time.Date.parse(text) else panic("that isn't a date") }
 
@@ -33,4 +34,9 @@ pub fn book_of(landings: [Landing]) -> Book {
   for one in landings { made.add_landing(one) }
 
   made
+}
+
+// The snapper that were caught by line.
+pub fn sample_of(landings: [Landing]) -> Sample {
+  samples.draw(book_of(landings), "Snapper", "Line") else panic("snapper are listed")
 }
