@@ -1,0 +1,64 @@
+// A group is a chain of humps that look like the same fish, growing up together.
+import ./classes
+import ./lengths { Length }
+
+pub const least_months = 4
+
+// A group can be followed across two months in which it wasn't seen, but no more.
+const longest_step = 3
+
+// A hump, in the month that has this place in the calendar.
+pub data Sighting { month: Size, length: Int }
+
+pub type Group { pub readonly sightings: List<Sighting>, pub readonly adult_length: Length }
+  // Growth is never claimed from one landing, since it takes four different months.
+  claim @sightings.size >= 4
+  claim every index in 1..@sightings.size {
+    1 <= Int(@sightings[index].month) - @sightings[index - 1].month <= 3
+  }
+  // A group never seems to shrink by more than one class.
+  claim every index in 1..@sightings.size {
+    @sightings[index].length >= @sightings[index - 1].length - classes.width_for(@adult_length)
+  }
+
+// Whether fish could have grown from one hump to the other. Hardly any grow by more than a tenth of
+// their adult length in a month, and either hump may be out by about a class.
+pub fn can_follow(earlier: Sighting, later: Sighting, adult_length: Length) -> Bool {
+  months = Int(later.month) - earlier.month
+  slack: Int = classes.width_for(adult_length)
+  1 <= months <= longest_step
+    and -slack <= later.length - earlier.length <= months * adult_length / 10 + slack
+}
+
+// Returns none unless the chain is long enough, could have happened, and clearly grows. Old fish of
+// many ages pile up in a hump that stays where it is, and that isn't a group.
+pub fn from_chain(sightings: [Sighting], adult_length: Length) -> Group? {
+  if sightings.size < least_months { return none }
+  for index in 1..sightings.size {
+    if not can_follow(sightings[index - 1], sightings[index], adult_length) { return none }
+  }
+
+  group = Group { sightings, adult_length }
+  gain = group.monthly_growth() * F64(group.months_followed())
+  if gain >= F64(3 * classes.width_for(adult_length)) { group } else { none }
+}
+
+pub fn Group.first(self) -> Sighting { @sightings[0] }
+pub fn Group.last(self) -> Sighting { @sightings[@sightings.size - 1] }
+pub fn Group.months_followed(self) -> Int { @last().month - @first().month }
+pub fn Group.monthly_growth(self) -> F64 { slope(@sightings) }
+
+// Returns the sighting from which the group's middle fish has always been adult.
+pub fn Group.grown_up(self) -> Sighting? {
+  last_young = @sightings.find_last_where(seen => seen.length < @adult_length) else return @first()
+  @sightings.get(last_young + 1)
+}
+
+// The slope of the straight line that fits best, in millimetres a month.
+pub fn slope(sightings: [Sighting]) -> F64 {
+  require sightings.size >= 2
+
+  middle = sightings.sum(seen => F64(seen.month)) / F64(sightings.size)
+  rise = sightings.sum(seen => (F64(seen.month) - middle) * F64(seen.length))
+  rise / sightings.sum(seen => (F64(seen.month) - middle).powi(2))
+}

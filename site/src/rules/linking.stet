@@ -1,0 +1,58 @@
+// Links each month's humps to those that came before. This file only proposes chains, and
+// groups.stet decides which of them are groups.
+import ./classes
+import ./groups { Group, Sighting }
+import ./lengths { Length }
+
+// A hump that could be the next in a chain, and how far it is from where that chain was heading.
+data Link { chain: Size, next: Sighting, miss: Int }
+
+// `hump_lengths` has a list for each month of the calendar. The oldest group comes first.
+pub fn follow(hump_lengths: [List<Int>], adult_length: Length) -> List<Group> {
+  var chains = List<List<Sighting>>()
+  for month, found in hump_lengths {
+    add_month(edit chains, found.map(length => Sighting { month, length }), adult_length)
+  }
+
+  chains
+    .filter_map(chain => groups.from_chain(chain, adult_length))
+    .sorted_by(group => (group.first().month, -group.first().length))
+}
+
+// Makes the closest links first, and starts a new chain at each hump that's left over.
+fn add_month(edit chains: List<List<Sighting>>, seen: [Sighting], adult_length: Length) {
+  var unlinked: List<Sighting> = seen, extended = Set<Size>()
+
+  // A lone hump may be a fluke, so it chooses after the chains that are under way.
+  links = possible_links(chains, seen, adult_length)
+    .sorted_by(link => (chains[link.chain].size == 1, link.miss))
+  for link in links {
+    position = unlinked.find(link.next) else continue
+    if extended.add(link.chain) { chains[link.chain].push(unlinked.remove(position)) }
+  }
+
+  for sighting in unlinked { chains.push([sighting]) }
+}
+
+fn possible_links(chains: [List<Sighting>], seen: [Sighting], adult_length: Length) -> List<Link> {
+  widest_miss = classes.width_for(adult_length) * 5 / 2
+  var links = List<Link>()
+  for index, chain in chains {
+    for next in seen {
+      if not groups.can_follow(chain[chain.size - 1], next, adult_length) { continue }
+      miss = (F64(next.length) - heading(chain, next.month, adult_length)).abs().to_int_clamped()
+      if miss <= widest_miss { links.push(Link { chain: index, next, miss }) }
+    }
+  }
+
+  links
+}
+
+// The length that a chain should reach by this month, at its recent pace. One hump has no pace, so
+// it's given that of a typical young fish.
+fn heading(chain: [Sighting], month: Size, adult_length: Length) -> F64 {
+  recent = chain[max(0, chain.size - 5)..]
+  pace = if recent.size == 1 { F64(adult_length) / 20.0 } else { max(0.0, groups.slope(recent)) }
+  last = chain[chain.size - 1]
+  F64(last.length) + pace * F64(month - last.month)
+}
