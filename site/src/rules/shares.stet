@@ -1,0 +1,70 @@
+// The share of fish that are adult, and how far that figure can be trusted.
+import ./book { Day, Landing }
+import ./lengths { Length }
+import ./samples
+
+pub const least_fish = 50
+pub const least_days = 5
+
+// All the fish that were measured on one day.
+pub data Tally { day: Day, adults: Size, fish: Size }
+
+// The truth is likely to be within `margin` of `value`, about 19 times out of 20.
+pub data Estimate { value: F64, margin: F64 }
+
+pub type Direction = up | down | unclear
+
+pub fn tally_days(landings: [Landing], adult_length: Length) -> List<Tally> {
+  claim result.size <= landings.size
+
+  samples.days_of(landings).map(day => {
+    measured = samples.lengths_of(landings.filter(landing => landing.day == day))
+    Tally { day, adults: count_adults(measured, adult_length), fish: measured.size }
+  })
+}
+
+pub fn count_adults(measured: [Length], adult_length: Length) -> Size {
+  measured.count(length => length >= adult_length)
+}
+
+pub fn fish_in(tallies: [Tally]) -> Int { tallies.sum(tally => tally.fish) }
+pub fn adults_in(tallies: [Tally]) -> Int { tallies.sum(tally => tally.adults) }
+
+pub fn are_enough(tallies: [Tally]) -> Bool {
+  claim result == (tallies.size >= 5 and tallies.sum(tally => tally.fish) >= 50)
+
+  tallies.size >= least_days and fish_in(tallies) >= least_fish
+}
+
+// Fish from one day tend to be alike, so the margin comes from how much the days differ. Days can
+// also agree by luck, so it's never less than if each fish had been caught separately.
+pub fn estimate(tallies: [Tally]) -> Estimate {
+  require tallies.size >= 4
+
+  (days, fish, adults) = (F64(tallies.size), F64(fish_in(tallies)), F64(adults_in(tallies)))
+  share = adults / fish
+  scatter = tallies.sum(tally => (F64(tally.adults) - share * F64(tally.fish)).powi(2))
+  variance_of_days = scatter * days / (days - 1.0) / (fish * fish)
+
+  // Two extra fish of each kind keep a share of 0% or 100% from looking certain.
+  padded = (adults + 2.0) / (fish + 4.0)
+  variance_of_fish = padded * (1.0 - padded) / (fish + 4.0)
+  error = max(variance_of_days, variance_of_fish).sqrt()
+  Estimate { value: share, margin: student_t(days - 1.0) * error }
+}
+
+// The 97.5th percentile of Student's t, by Fisher's series. It's within 1% from 3 degrees up.
+fn student_t(degrees: F64) -> F64 {
+  1.95996 + 2.37227 / degrees + 2.8225 / degrees.powi(2) + 2.55585 / degrees.powi(3)
+}
+
+pub fn Estimate.minus(self, other: Estimate) -> Estimate {
+  Estimate { value: @value - other.value, margin: @margin.hypot(other.margin) }
+}
+
+pub fn Estimate.low(self) -> F64 { @value - @margin }
+pub fn Estimate.high(self) -> F64 { @value + @margin }
+
+pub fn Estimate.direction(self) -> Direction {
+  if @low() > 0.0 { :up } else if @high() < 0.0 { :down } else { :unclear }
+}
