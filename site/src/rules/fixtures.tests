@@ -40,3 +40,19 @@ pub fn book_of(landings: [Landing]) -> Book {
 pub fn sample_of(landings: [Landing]) -> Sample {
   samples.draw(book_of(landings), "Snapper", "Line") else panic("snapper are listed")
 }
+
+// A landing of 20 snapper on each of a month's first days, with this many adults in each.
+pub fn daily(month: Str, ground: Str, adults: [Int], gear: Str = "Line") -> List<Landing> {
+  List.filled_by(adults.size, index => {
+    centimetres = "35 ".repeat(adults[index]) + "20 ".repeat(20 - adults[index])
+    landing("{month}-{(index + 1).zero_pad(2)}", centimetres, ground, gear)
+  })
+}
+
+// Ten days for each zone and period, with this many adults among each day's 20 fish.
+pub fn steady_bay(near: (Int, Int), far: (Int, Int), gear: Str = "Line") -> List<Landing> {
+  daily("2020-12", "Edge", List.filled(10, near.0), gear)
+    + daily("2021-01", "Edge", List.filled(10, near.1), gear)
+    + daily("2020-12", "Point", List.filled(10, far.0), gear)
+    + daily("2021-01", "Point", List.filled(10, far.1), gear)
+}

@@ -42,15 +42,18 @@ pub fn estimate(tallies: [Tally]) -> Estimate {
   require tallies.size >= 4
 
   (days, fish, adults) = (F64(tallies.size), F64(fish_in(tallies)), F64(adults_in(tallies)))
-  share = adults / fish
-  scatter = tallies.sum(tally => (F64(tally.adults) - share * F64(tally.fish)).powi(2))
-  variance_of_days = scatter * days / (days - 1.0) / (fish * fish)
+
+  // This is the jackknife, which sees how the share moves as each day is left out. Unlike the usual
+  // formula for a ratio, it isn't fooled when one day has most of the fish.
+  without_each = tallies.map(it => (adults - F64(it.adults)) / (fish - F64(it.fish)))
+  middle = without_each.sum() / days
+  variance_of_days = without_each.sum(it => (it - middle).powi(2)) * (days - 1.0) / days
 
   // Two extra fish of each kind keep a share of 0% or 100% from looking certain.
   padded = (adults + 2.0) / (fish + 4.0)
   variance_of_fish = padded * (1.0 - padded) / (fish + 4.0)
   error = max(variance_of_days, variance_of_fish).sqrt()
-  Estimate { value: share, margin: student_t(days - 1.0) * error }
+  Estimate { value: adults / fish, margin: student_t(days - 1.0) * error }
 }
 
 // The 97.5th percentile of Student's t, by Fisher's series. It's within 1% from 3 degrees up.

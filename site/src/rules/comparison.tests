@@ -1,0 +1,60 @@
+import random
+import ./fixtures { daily, sample_of, steady_bay }
+
+fn compare(landings: [Landing]) -> Comparison {
+  of(sample_of(landings), fixtures.day("2021-01-01"))
+}
+
+test "each way that a bay can change has its verdict" {
+  expect compare(steady_bay((4, 14), (6, 6))).verdict() == :returning
+  expect compare(steady_bay((4, 14), (6, 16))).verdict() == :rising_anyway
+  expect compare(steady_bay((10, 10), (14, 4))).verdict() == :holding_better
+  expect compare(steady_bay((14, 4), (14, 4))).verdict() == :falling
+  expect compare(steady_bay((10, 10), (4, 14))).verdict() == :lagging
+  expect compare(steady_bay((14, 15), (4, 4))).verdict() == :no_clear_change
+  expect compare([]).verdict() == :too_few
+}
+
+test "the lead is the near rise less the far one, and closing day counts as after" {
+  found = compare(steady_bay((4, 14), (6, 8)))
+  expect Change.all.map(change => found.estimate(change).value.round_to(6)) == [0.5, 0.1, 0.4]
+  expect found.tallies(each(Zone.near, Zone.far), each(Period.before, Period.after)).size == 10
+}
+
+test "a change from nets to lines isn't taken for a recovery" {
+  by_net = steady_bay((2, 2), (2, 2), gear: "Net").filter(it => it.day.year == 2020)
+  by_line = steady_bay((16, 16), (6, 6)).filter(it => it.day.year == 2021)
+  expect compare(by_net + by_line).verdict() == :too_few
+}
+
+test "one huge landing of adults isn't a recovery, even if it's entered in parts" {
+  lucky = fixtures.landing("2021-03-01", "50 ".repeat(100))
+  expect compare(steady_bay((4, 4), (4, 4)) + List.filled(9, lucky)).verdict() == :no_clear_change
+}
+
+test "a rise that needs every one of its days is too close to call" {
+  others = steady_bay((4, 4), (4, 4)).filter(it => it.day.year == 2020 or it.ground == "Point")
+  found = compare(others + daily("2021-01", "Edge", [7, 7, 7, 7, 8]))
+  expect found.estimate(:near).direction() == :up
+  expect found.verdict() == :too_close
+}
+
+// Each day meets shoals of its own, so its share of adults is anywhere from none to two thirds.
+fn patchy_days(edit rng: random.Rng, month: Str, ground: Str) -> List<Landing> {
+  daily(month, ground, List.filled_by(12, _ => rng.below(14)))
+}
+
+test "a bay in which nothing has changed is seldom said to be recovering" {
+  var rng = random.new(1), false_alarms = 0
+  for _ in 0..200 {
+    var landings = List<Landing>()
+    for month in ["2020-12", "2021-01"] {
+      for ground in ["Edge", "Point"] { landings.append(patchy_days(edit rng, month, ground)) }
+    }
+
+    if compare(landings).verdict() is :returning | :rising_anyway { false_alarms += 1 }
+  }
+
+  // A 95% range would allow a false rise 1 time in 40.
+  expect false_alarms <= 5
+}
