@@ -35,11 +35,14 @@ fn add_month(edit chains: List<List<Sighting>>, seen: [Sighting], adult_length: 
 }
 
 fn possible_links(chains: [List<Sighting>], seen: [Sighting], adult_length: Length) -> List<Link> {
-  widest_miss = classes.width_for(adult_length) * 5 / 2
   var links = List<Link>()
   for index, chain in chains {
+    last = chain[chain.size - 1]
     for next in seen {
-      if not groups.can_follow(chain[chain.size - 1], next, adult_length) { continue }
+      if not groups.can_follow(last, next, adult_length) { continue }
+
+      // That's two and a half classes, and another half for each month that the chain went unseen.
+      widest_miss = classes.width_for(adult_length) * (4 + next.month - last.month) / 2
       miss = (F64(next.length) - heading(chain, next.month, adult_length)).abs().to_int_clamped()
       if miss <= widest_miss { links.push(Link { chain: index, next, miss }) }
     }

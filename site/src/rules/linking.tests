@@ -14,6 +14,11 @@ test "a group is followed across two empty months, but not three" {
   expect lengths_followed([[100], [110], [], [], [], [150], [160]]) == []
 }
 
+test "a group that slowed down while it was unseen is picked up again" {
+  expect lengths_followed([[215], [230], [237], [250], [265], [], [], [275]])
+    == [[215, 230, 237, 250, 265, 275]]
+}
+
 test "three months, a hump that stays put and a hump that shrinks aren't groups" {
   expect lengths_followed([[100], [120], [140]]) == []
   expect lengths_followed([[350], [355], [348], [352], [356], [351]]) == []

@@ -1,0 +1,32 @@
+// The example's fish have known ages, so it shows whether the whole method finds the truth.
+import ./comparison
+import ./growth
+import ./samples
+
+test "the example has a recovery, a species without one, and a gear with too few landings" {
+  made = build()
+  verdicts = samples.all_in(made).map(it => comparison.of(it, date_in(closing_month, 1)).verdict())
+  expect verdicts == [:returning, :no_clear_change, :too_few]
+}
+
+// The year whose young are closest to this length in this month, where 0 is the book's first.
+fn true_year(fish: Fish, month: Int, length: Int) -> Int? {
+  [-3, -2, -1, 0, 1, 2].min_by(
+    year => (length_at(fish, month + 2 - 12 * year) - F64(length)).abs().to_int_clamped()
+  )
+}
+
+test "each year's young are found as one group, which keeps to them for as long as they're young" {
+  set_time_limit(120s)
+  (made, fish) = (build(seed: each(1..=5)), each(Fish.emperor, Fish.rabbitfish))
+  found = growth.of(samples.draw(made, fish.label, "Basket trap") else panic("it's listed"))
+  var years = List<Int?>()
+  for group in found.groups {
+    young = group.sightings.filter(seen => seen.length < fish.adult)
+    followed = Set.of(young.map(seen => true_year(fish, seen.month, seen.length))).keys()
+    expect followed.size <= 1
+    years.append(followed)
+  }
+
+  expect years == [-1, 0, 1, 2]
+}
