@@ -1,0 +1,33 @@
+import ../rules/book { Zone }
+import ../rules/growth
+import ../rules/months
+import ../rules/samples { Sample }
+import ./growth_chart { GrowthChart }
+
+pub view GrowthPage(sample: Sample) {
+  var zone: Zone? = none
+  live found = growth.of(sample, @zone)
+
+  <section class="panel">
+    <header>
+      <hgroup>
+        <h2>"Each year's young, growing up"</h2>
+        <p>
+          "Each column is one month's fish, and bulges where many are the same length. "
+          "A line follows one of those humps as its fish grow."
+        </p>
+      </hgroup>
+      <div class="segmented" role="group" aria-label="Grounds">
+        <button aria-pressed={@zone is none} on.click={@zone = none}>"Whole bay"</button>
+        for choice in Zone.all {
+          <button aria-pressed={@zone == choice} on.click={@zone = choice}>{choice.label}</button>
+        }
+      </div>
+    </header>
+    <GrowthChart found={@found}/>
+    <p class="note">
+      "A month stays empty until it has {months.least_fish} fish, from {months.least_days} or more days. "
+      "A dotted line crosses months in which a group wasn't seen."
+    </p>
+  </section>
+}

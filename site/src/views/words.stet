@@ -1,0 +1,21 @@
+// Figures and dates as the page writes them.
+import locale
+import time { YearMonth }
+import ../rules/lengths
+
+pub fn cm(millimetres: Int) -> Text { "{lengths.in_cm(millimetres)} cm" }
+
+pub fn month_name(when: YearMonth) -> Text {
+  "{locale.month_name(when.month, short: true)} {when.year}"
+}
+
+// Groups are lettered from A to Z, and then from A2.
+pub fn group_letter(index: Int) -> Text {
+  letter = Char(u8(65 + index % 26))
+  if index < 26 { "{letter}" } else { "{letter}{index / 26 + 1}" }
+}
+
+expect [group_letter(0), group_letter(25), group_letter(26)] == ["A", "Z", "A2"]
+
+// The style sheet has six colours for groups, and 0 is the grey of fish that aren't in one.
+pub fn tint(group: Int?) -> Int { group.map(index => index % 6 + 1) else 0 }
