@@ -92,3 +92,19 @@ main { padding: .75rem var(--gutter) 4rem }
 .too-few {
   background-image: repeating-linear-gradient(135deg, transparent 0 5px, color-mix(in srgb, var(--foreground) 13%, transparent) 5px 6px);
 }
+
+.example-notice {
+  display: flex;
+  flex-wrap: wrap;
+  align-items: center;
+  justify-content: space-between;
+  gap: .5rem 1rem;
+  padding: .5rem 1rem;
+  border-radius: 10px;
+  background: light-dark(#f6e5bd, #33301f);
+  font-size: .9rem;
+}
+.example-notice, main > .alert { margin-bottom: .5rem }
+.blank { justify-items: center; padding-block: 3rem; text-align: center }
+.blank .fish { width: 7rem; color: var(--border) }
+.list strong { font-weight: 500; overflow-wrap: anywhere }

@@ -1,10 +1,34 @@
+import widgets/tabs
+import widgets/toasts
 import widgets/tooltips
+import ./navigation { Leaf }
 import ./shelf
 import ./views/fish { Fish }
 import ./views/growth_page { GrowthPage }
+import ./views/notices { Notices }
 import ./views/sample_picker { WithSample }
+import ./views/set_up_page { SetUpPage }
 
 view Page() {
+  <Masthead/>
+  <main>
+    <Notices/>
+    <tabs.Tabs
+      id="leaves"
+      aria-label="Parts of the book"
+      items={Leaf.all}
+      selected={navigation.leaf}
+      on.select={navigation.turn_to(value)}
+    >
+      view label(leaf) { {leaf.label} }
+    </tabs.Tabs>
+    <tabs.Panel id="leaves" class="leaf"><OpenLeaf key={shelf.is_example}/></tabs.Panel>
+  </main>
+  <toasts.ToastList/>
+  <tooltips.Tooltips/>
+}
+
+view Masthead() {
   <header class="masthead">
     <div>
       <Fish class="emblem"/>
@@ -14,12 +38,13 @@ view Page() {
       </hgroup>
     </div>
   </header>
-  <main>
-    <div class="leaf">
-      <WithSample>
-        view body(sample) { <GrowthPage sample={sample}/> }
-      </WithSample>
-    </div>
-  </main>
-  <tooltips.Tooltips/>
+}
+
+view OpenLeaf() {
+  match navigation.leaf {
+    :growth => <WithSample>
+      view body(sample) { <GrowthPage sample={sample}/> }
+    </WithSample>
+    :set_up => <SetUpPage/>
+  }
 }

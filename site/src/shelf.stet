@@ -1,4 +1,25 @@
-// The book that the page has open.
+// The two books that the page can have open. The village's own is saved in the browser, and the
+// example can be scribbled in until the page is reloaded.
+import storage
+import ./rules/book { Book, Refusal }
 import ./rules/example
 
-pub var current = example.build() catch _ { panic("the example is a valid book") }
+// Years of measuring mustn't be lost to a crash, and the area :unsent outlasts one.
+live own = storage.slot("book", Book(), area: :unsent, shows_notice: false)
+var scribbled = example.build() catch _ { panic("the example is a valid book") }
+
+// A village that has a book always opens at it, so that no real landing goes into the example.
+pub var is_example = @own.found is none and not @own.is_unreadable
+
+pub live current = if @is_example { @scribbled } else { @own.value }
+pub live has_own = @own.found is not none
+pub live is_unreadable = @own.is_unreadable
+pub live has_save_failed = @own.has_failed
+
+pub fn open_example() { @is_example = true }
+pub fn open_own() { @is_example = false }
+
+// Changes whichever book is open.
+pub fn change<R: Owned>(make_change: pure fn(edit Book) -> R fails Refusal) -> R fails Refusal {
+  if @is_example { make_change(edit @scribbled) } else { @own.change(make_change) }
+}

@@ -1,6 +1,7 @@
 // The species and gear that are being looked at. There's deliberately no choice of "all gear".
 import ../rules/samples { Sample }
 import ../shelf
+import ./notices { NoLandingsYet }
 
 var wanted: (Text, Text) = ("", "")
 
@@ -15,6 +16,8 @@ pub view WithSample(body: view(Sample)) {
   if @chosen is some(sample) {
     <Picker sample={sample}/>
     body(sample)
+  } else {
+    <NoLandingsYet/>
   }
 }
 

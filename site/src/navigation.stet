@@ -1,0 +1,9 @@
+// Which part of the book is open.
+pub table Leaf | label: Str {
+  growth       | "Growing up"
+  set_up       | "Set-up"
+}
+
+pub var leaf = Leaf.growth
+
+pub fn turn_to(next: Leaf) { @leaf = next }

@@ -1,0 +1,76 @@
+import test_tabs { css, open_tab, role }
+import ../rules/fixtures { book_of, landing, small_book }
+import ./visits { open_with }
+
+with test_tabs
+
+test "a village sets up its own book, which is there on the next visit" {
+  tab = open_tab("/")
+  tab.click("Start our own book")
+  tab.type("Village or bay", "Tern Cove")
+  tab.type("First day of the closure", "2026-06-01")
+  tab.click("Save details")
+  tab.click("Add a species")
+  tab.type("Name", " Bream ")
+  tab.click("Save")
+  expect tab.is_visible("Give the adult length in centimetres, from 1 to 500.")
+  tab.type("Adult from (cm)", "24.5")
+  tab.click("Save")
+  tab.click("Add a ground")
+  tab.type("Name", "Spit")
+  tab.click("Save")
+  expect tab.is_visible("Say where the ground is.")
+  tab.type("Where it is", "Farther away")
+  tab.click("Save")
+
+  tab.reload()
+  tab.click("Go to Set-up")
+  expect tab.texts(css(".masthead p")) == ["Tern Cove"]
+  expect tab.value("First day of the closure") == "2026-06-01"
+  expect tab.texts(css(".list strong")) == ["Bream", "Spit"]
+  expect tab.texts(css(".list small"))
+    == ["Adult from 24.5 cm · 0 landings", "Farther away · 0 landings"]
+}
+
+test "a gear can be renamed, but not pooled with another or removed while it's in use" {
+  tab = open_with(book_of([landing("2020-01-01", "20")]))
+  tab.click("Set-up")
+  tab.click("Change Line")
+  tab.type("Name", "net")
+  tab.click("Save")
+  expect tab.is_visible("“Net” is already in the book.")
+  tab.type("Name", "Handline")
+  tab.click("Save")
+  tab.click("Remove Net")
+  tab.click("Remove Handline")
+  expect tab.is_visible("“Handline” has landings in the book, so it has to stay.")
+  expect tab.texts(css(".names-gear strong, .names-gear small")) == ["Handline", "1 landing"]
+}
+
+test "scribbling in the example leaves the village's book alone" {
+  tab = open_with(small_book())
+  saved = tab.stored(:unsent, "book")
+  tab.click("Set-up")
+  tab.click("Look at the made-up example")
+  tab.click("Set-up")
+  tab.type("Village or bay", "Scribble")
+  tab.click("Save details")
+  expect tab.texts(css(".masthead p")) == ["Scribble"]
+  tab.click("Back to our book")
+  expect tab.value("Village or bay") == "" and tab.stored(:unsent, "book") == saved
+}
+
+test "the page says when the book can't be saved or read" {
+  tab = open_with(small_book())
+  tab.click("Set-up")
+  tab.set_storage_full(true)
+  tab.type("Village or bay", "Tern Cove")
+  tab.click("Save details")
+  expect tab.has_text(css("main > .alert"), "couldn't save the book")
+  expect tab.texts(css(".masthead p")) == ["Tern Cove"]
+
+  tab.set_storage_full(false)
+  tab.store(:unsent, "book", "not a book")
+  tab.reload()
+  expect tab.has_text(css("main > .alert"), "can't be read")
+}

@@ -1,0 +1,13 @@
+// Ways for a page test to begin.
+import json
+import test_tabs { BrowserTab, open_blank_tab }
+import ../rules/book { Book }
+
+// Opens the page in a browser that has already saved this book.
+pub fn open_with(saved: Book) -> BrowserTab {
+  tab = open_blank_tab()
+  tab.visit("/")
+  tab.store(:unsent, "book", json.encode(saved))
+  tab.reload()
+  tab
+}
