@@ -108,3 +108,16 @@ main { padding: .75rem var(--gutter) 4rem }
 .blank { justify-items: center; padding-block: 3rem; text-align: center }
 .blank .fish { width: 7rem; color: var(--border) }
 .list strong { font-weight: 500; overflow-wrap: anywhere }
+
+.add-landing {
+  min-height: 2.6rem;
+  padding-inline: 1.1rem;
+  border: 0;
+  background: var(--sand);
+  color: var(--sea);
+  font-weight: 600;
+}
+.add-landing:hover { background: #fbe9c2 }
+.add-landing:focus-visible { outline-color: white }
+.landing-dialog { width: 38rem }
+.fields { display: grid; grid-template-columns: repeat(2, minmax(0, 1fr)); gap: .5rem 1rem }

@@ -1,3 +1,4 @@
+import widgets/dialog
 import widgets/tabs
 import widgets/toasts
 import widgets/tooltips
@@ -5,6 +6,7 @@ import ./navigation { Leaf }
 import ./shelf
 import ./views/fish { Fish }
 import ./views/growth_page { GrowthPage }
+import ./views/landing_form { AddLandingButton, LandingDialog }
 import ./views/notices { Notices }
 import ./views/sample_picker { WithSample }
 import ./views/set_up_page { SetUpPage }
@@ -24,6 +26,8 @@ view Page() {
     </tabs.Tabs>
     <tabs.Panel id="leaves" class="leaf"><OpenLeaf key={shelf.is_example}/></tabs.Panel>
   </main>
+  <LandingDialog/>
+  <dialog.ConfirmDialog/>
   <toasts.ToastList/>
   <tooltips.Tooltips/>
 }
@@ -36,6 +40,7 @@ view Masthead() {
         <p>{shelf.current.village}</p>
         <h1>"Village Fish Length Book"</h1>
       </hgroup>
+      <AddLandingButton/>
     </div>
   </header>
 }

@@ -1,6 +1,8 @@
 // The two books that the page can have open. The village's own is saved in the browser, and the
 // example can be scribbled in until the page is reloaded.
+import locale
 import storage
+import time
 import ./rules/book { Book, Refusal }
 import ./rules/example
 
@@ -23,3 +25,5 @@ pub fn open_own() { @is_example = false }
 pub fn change<R: Owned>(make_change: pure fn(edit Book) -> R fails Refusal) -> R fails Refusal {
   if @is_example { make_change(edit @scribbled) } else { @own.change(make_change) }
 }
+
+pub fn today() -> time.Date { locale.local_date(Clock.now()) else time.date(Clock.now()) }

@@ -12,6 +12,8 @@ live chosen = @all.first_where(it => (it.species, it.gear) == @wanted)
   else @all.first_where(it => it.species == @wanted.0)
   else @all.first()
 
+pub fn look_at(species: Str, gear: Str) { @wanted = (species, gear) }
+
 pub view WithSample(body: view(Sample)) {
   if @chosen is some(sample) {
     <Picker sample={sample}/>
@@ -25,7 +27,7 @@ view Picker(sample: Sample) {
   <div class="picker">
     <label>
       "Species to look at"
-      <select value={sample.species} on.change={@wanted = (value, sample.gear)}>
+      <select value={sample.species} on.change={look_at(value, sample.gear)}>
         for species in Set.of(@all.map(it => it.species)).keys() {
           <option value={species}>{species}</option>
         }
@@ -33,7 +35,7 @@ view Picker(sample: Sample) {
     </label>
     <label>
       "Caught with"
-      <select value={sample.gear} on.change={@wanted = (sample.species, value)}>
+      <select value={sample.gear} on.change={look_at(sample.species, value)}>
         for gear in @all.filter(it => it.species == sample.species).map(it => it.gear) {
           <option value={gear}>{gear}</option>
         }

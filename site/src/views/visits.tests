@@ -11,3 +11,7 @@ pub fn open_with(saved: Book) -> BrowserTab {
   tab.reload()
   tab
 }
+
+pub fn saved_landings(tab: BrowserTab) -> List<book.Landing> {
+  json.decode<Book>(tab.stored(:unsent, "book") else panic("nothing is saved")).landings.values()
+}

@@ -1,0 +1,150 @@
+// The dialog in which a landing is added or corrected.
+import icons { Icon }
+import widgets/dialog
+import widgets/toasts
+import ../navigation
+import ../rules/book { Kind }
+import ../rules/entry { Entry }
+import ../rules/lengths { Length }
+import ../rules/shares
+import ../shelf
+import ./measuring_board { MeasuringBoard }
+import ./sample_picker
+import ./words { cm }
+
+// `id` is that of the landing to correct, or none for a new one.
+data Request { id: Int?, start: Entry }
+
+var request: Request? = none
+
+pub fn correct(id: Int) {
+  @request = Request { id, start: entry.of(shelf.current.landings.get(id) else return) }
+}
+
+fn begin() {
+  if not shelf.current.is_set_up() {
+    navigation.turn_to(:set_up)
+    return toasts.show("First list a species, a fishing ground and a gear.")
+  }
+
+  (species, ground, gear) = (only_name(:species), only_name(:ground), only_name(:gear))
+  @request = Request {
+    id: none,
+    start: Entry { day: shelf.today(), species, ground, gear, lengths: "" },
+  }
+}
+
+// Where there's a choice, nothing is filled in, since a default would file catches under the wrong
+// gear or ground whenever someone overlooked it.
+fn only_name(kind: Kind) -> Text {
+  if shelf.current.names(kind) is [only] { only } else { "" }
+}
+
+pub view AddLandingButton() {
+  <button class="add-landing" on.click={begin()}><Icon name={icons.plus}/>"Add a landing"</button>
+}
+
+pub view LandingDialog() {
+  if @request is some(open) { <LandingForm id={open.id} start={open.start}/> }
+}
+
+view LandingForm(id: Int?, start: Entry) {
+  var typed = start
+  var problem: Text? = none
+
+  fn save() {
+    landing = @typed.to_landing(shelf.today()) catch mistake { return refuse(mistake.advice) }
+    target = copy id
+    shelf.change(it => {
+      if target is some(known) {
+        it.correct_landing(known, landing)
+      } else {
+        _ = it.add_landing(landing)
+      }
+    }) catch refusal {
+      return refuse(refusal.advice())
+    }
+
+    toasts.show("The landing is in the book, with {landing.lengths.size} fish.", kind: :success)
+    sample_picker.look_at(landing.species, landing.gear)
+    @request = none
+  }
+
+  fn refuse(advice: Str) { @problem = advice }
+
+  action cancel() {
+    skip if running
+
+    is_untouched = @typed.lengths == start.lengths
+    if is_untouched
+        or await dialog.confirm(
+          "Throw away what you've entered?",
+          accept: "Throw away",
+          decline: "Keep going",
+          is_destructive: true,
+        ) {
+      @request = none
+    }
+  }
+
+  title = if id is none { "A new landing" } else { "Correct a landing" }
+
+  <dialog.AlertDialog class="landing-dialog" aria-label={title} on.close={cancel()}>
+    <form on.submit={save()} on.input={@problem = none}>
+      <h2>{title}</h2>
+      if shelf.is_example {
+        <p class="example-notice">"This is the made-up village, so the landing won't be kept."</p>
+      }
+      <div class="fields">
+        <label>"Day" <input type="date" value={edit @typed.day}/></label>
+        <NameChoice kind={:species} name={edit @typed.species}/>
+        <NameChoice kind={:ground} name={edit @typed.ground}/>
+        <NameChoice kind={:gear} name={edit @typed.gear}/>
+      </div>
+      <LengthsField
+        text={edit @typed.lengths}
+        adult_length={shelf.current.adult_lengths.get(@typed.species)}
+      />
+      if @problem is some(advice) { <p class="alert danger" role="alert">{advice}</p> }
+      <footer>
+        <button type="button" on.click={cancel()}>"Cancel"</button>
+        <button class="primary">"Save landing"</button>
+      </footer>
+    </form>
+  </dialog.AlertDialog>
+}
+
+view NameChoice(kind: Kind, edit name: Text) {
+  <label>
+    {kind.label}
+    <select value={edit @name}>
+      <option value="">"Choose…"</option>
+      for choice in shelf.current.names(kind) { <option value={choice}>{choice}</option> }
+    </select>
+  </label>
+}
+
+view LengthsField(edit text: Text, adult_length: Length?) {
+  live measured: List<Length> = lengths.parse_list(@text) catch _ { [] }
+
+  <label>
+    "Lengths in cm" <textarea rows="2" placeholder="24 31.5 18" value={edit @text}></textarea>
+  </label>
+  if adult_length is some(adult) {
+    <MeasuringBoard
+      adult_length={adult}
+      measured={@measured}
+      on.measure={@text = "{@text.trim()} {value}".trim()}
+    />
+    <p class="note" role="status">
+      if @measured.is_empty() {
+        "Type the lengths, or tap the board for each fish. Take them as they come, and don't pick out the big ones."
+      } else {
+        "{@measured.size} fish, {shares.count_adults(@measured, adult)} of them adult."
+      }
+      if entry.surprising(@measured, adult) is some(giant) {
+        <strong class="warning">" Was one really {cm(giant)}?"</strong>
+      }
+    </p>
+  }
+}
