@@ -1,12 +1,21 @@
+import time { YearMonth }
 import ../rules/book { Zone }
 import ../rules/growth
 import ../rules/months
 import ../rules/samples { Sample }
 import ./growth_chart { GrowthChart }
+import ./group_list { GroupList }
+import ./month_detail { MonthDetail }
 
 pub view GrowthPage(sample: Sample) {
   var zone: Zone? = none
+  var wanted_month: YearMonth? = none
   live found = growth.of(sample, @zone)
+  live chosen: Int = @found.months.find_where(it => it.when == @wanted_month)
+    else @found.months.find_last_where(it => it.shown is not none)
+    else @found.months.size - 1
+
+  fn choose(index: Int) { @wanted_month = @found.months.get(index)?.when }
 
   <section class="panel">
     <header>
@@ -24,10 +33,14 @@ pub view GrowthPage(sample: Sample) {
         }
       </div>
     </header>
-    <GrowthChart found={@found}/>
+    <GrowthChart found={@found} chosen={@chosen} on.choose={choose(value)}/>
     <p class="note">
       "A month stays empty until it has {months.least_fish} fish, from {months.least_days} or more days. "
       "A dotted line crosses months in which a group wasn't seen."
     </p>
   </section>
+  <div class="side-by-side">
+    <MonthDetail found={@found} index={@chosen} on.choose={choose(value)}/>
+    <GroupList found={@found}/>
+  </div>
 }

@@ -1,0 +1,67 @@
+import test_tabs { BrowserTab, css }
+import ../rules/book { Landing }
+import ../rules/fixtures { book_of, landing }
+import ./visits { open_with }
+
+with test_tabs
+
+// Near the reserve, snapper grow 2 cm a month from 24 cm in November. January has one landing, and
+// a net has caught a crowd of tiddlers in it, which mustn't fill it in.
+fn open_season() -> BrowserTab {
+  var landings = List<Landing>()
+  for (month, length) in [("2020-11", 24), ("2020-12", 26), ("2021-02", 30), ("2021-03", 32)] {
+    landings.push(landing("{month}-05", "{length} ".repeat(20)))
+    landings.push(landing("{month}-06", "{length - 1}.9 ".repeat(10)))
+  }
+
+  landings.push(landing("2021-03-07", "41 ".repeat(6), ground: "Point"))
+  landings.push(landing("2021-01-05", "28 ".repeat(40)))
+  landings.push(landing("2021-01-06", "9 ".repeat(20), gear: "Net"))
+  landings.push(landing("2021-01-07", "9 ".repeat(20), gear: "Net"))
+  open_with(book_of(landings))
+}
+
+test "the chart draws each month's classes, and a line through the humps" {
+  tab = open_season()
+  expect tab.texts(css(".month")) == ["", "", "too few", "", ""]
+
+  // The chart runs from 22 to 43 cm, so the class of 24 cm has its top 18/21 of the way down.
+  (short, common) =
+    (css(".month:first-child rect:first-child"), css(".month:first-child rect:last-child"))
+  expect tab.attribute(common, "y") == "85.71%" and tab.attribute(common, "width") == "92%"
+  expect tab.attribute(short, "y") == "90.48%" and tab.attribute(short, "width") == "46%"
+  expect ["x1", "y1", "x2", "y2"].map(it => tab.attribute(css("line.unseen"), it) else "")
+    == ["30%", "80.95%", "70%", "61.9%"]
+  expect tab.attribute(css(".adult-line"), "style") == "top: 61.9%;"
+  expect tab.attribute(css(".closure"), "style") == "left: 40%;"
+  expect tab.texts(css(".group p"))
+    == ["24 cm in Nov 2020 → 32 cm in Mar 2021", "About 2.0 cm a month. Adult by Feb 2021."]
+}
+
+test "a month can be opened, to see its classes and humps or why it's empty" {
+  tab = open_season()
+  expect tab.texts(css(".month-detail hgroup > *")) == ["Mar 2021", "36 fish, measured on 3 days"]
+  expect tab.texts(css(".bar")) == ["10", "20", "6"]
+  expect tab.attribute(css(".bar.tint-0"), "aria-label") == "6 fish from 41 to under 42 cm"
+  expect tab.texts(css(".humps li")) == [
+    "A hump of 30 fish around 32 cm, in group A",
+    "A hump of 6 fish around 41 cm, not linked to a group",
+  ]
+  expect tab.is_disabled("Month after")
+
+  tab.click("Jan 2021: 40 fish, left empty")
+  expect tab.is_visible("40 fish, measured on 1 day") and tab.count(css(".bar")) == 0
+  tab.click("Month before")
+  expect tab.is_checked("Dec 2020: 30 fish")
+}
+
+test "another zone or gear shows only its own fish" {
+  tab = open_season()
+  tab.click("Farther away")
+  expect tab.count(css(".month.too-few")) == 5 and tab.count(css(".group")) == 0
+  tab.click("Near the reserve")
+  expect tab.texts(css(".bar")) == ["10", "20"]
+  tab.click("Feb 2021: 30 fish")
+  tab.type("Caught with", "Net")
+  expect tab.texts(css(".bar")) == ["40"] and tab.count(css(".month")) == 1
+}
