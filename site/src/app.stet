@@ -8,6 +8,7 @@ import ./views/fish { Fish }
 import ./views/growth_page { GrowthPage }
 import ./views/landing_form { AddLandingButton, LandingDialog }
 import ./views/notices { Notices }
+import ./views/reserve_page { ReservePage }
 import ./views/sample_picker { WithSample }
 import ./views/set_up_page { SetUpPage }
 
@@ -49,6 +50,9 @@ view OpenLeaf() {
   match navigation.leaf {
     :growth => <WithSample>
       view body(sample) { <GrowthPage sample={sample}/> }
+    </WithSample>
+    :reserve => <WithSample>
+      view body(sample) { <ReservePage sample={sample}/> }
     </WithSample>
     :set_up => <SetUpPage/>
   }

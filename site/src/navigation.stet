@@ -1,6 +1,7 @@
 // Which part of the book is open.
 pub table Leaf | label: Str {
   growth       | "Growing up"
+  reserve      | "The reserve"
   set_up       | "Set-up"
 }
 

@@ -128,3 +128,12 @@ table judge(near: Direction, lead: Direction, seems_clear: Bool) -> Verdict {
   _     | _     | true => :too_close
   _     | _     | _    => :no_clear_change
 }
+
+// The share of adults dips each year as the young arrive, so like should be set against like. The
+// seasons match if each of the four has three quarters of the months of the year that any has.
+pub fn Comparison.do_seasons_match(self) -> Bool {
+  covered = Set.of(@days().map(day => day.month)).size
+  [@near_before, @near_after, @far_before, @far_after].all(
+    tallies => 4 * Set.of(tallies.map(it => it.day.month)).size >= 3 * covered
+  )
+}

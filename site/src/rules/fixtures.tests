@@ -51,8 +51,8 @@ pub fn daily(month: Str, ground: Str, adults: [Int], gear: Str = "Line") -> List
 
 // Ten days for each zone and period, with this many adults among each day's 20 fish.
 pub fn steady_bay(near: (Int, Int), far: (Int, Int), gear: Str = "Line") -> List<Landing> {
-  daily("2020-12", "Edge", List.filled(10, near.0), gear)
+  daily("2020-01", "Edge", List.filled(10, near.0), gear)
     + daily("2021-01", "Edge", List.filled(10, near.1), gear)
-    + daily("2020-12", "Point", List.filled(10, far.0), gear)
+    + daily("2020-01", "Point", List.filled(10, far.0), gear)
     + daily("2021-01", "Point", List.filled(10, far.1), gear)
 }

@@ -19,3 +19,11 @@ expect [group_letter(0), group_letter(25), group_letter(26)] == ["A", "Z", "A2"]
 
 // The style sheet has six colours for groups, and 0 is the grey of fish that aren't in one.
 pub fn tint(group: Int?) -> Int { group.map(index => index % 6 + 1) else 0 }
+
+// A share, as a whole number of percentage points.
+pub fn points(share: F64) -> Int { (100.0 * share).round().to_int_clamped() }
+
+pub fn signed_points(change: F64) -> Text {
+  whole = points(change)
+  if whole > 0 { "+{whole}" } else if whole < 0 { "−{-whole}" } else { "0" }
+}

@@ -1,0 +1,49 @@
+hgroup { padding-left: 1rem; border-left: 5px solid var(--border) }
+hgroup:is([data-verdict=returning], [data-verdict=holding_better]) { border-color: var(--near) }
+hgroup:is([data-verdict=falling], [data-verdict=lagging]) { border-color: var(--far) }
+h2 { font-size: clamp(1.4rem, 3vw, 1.9rem) }
+.subject { font-size: .85rem; font-weight: 600 }
+
+.evidence { display: flex; flex-wrap: wrap; gap: 1.5rem 2.5rem }
+h3 { grid-column: 1 / -1; font-size: 1rem; color: var(--tint, inherit) }
+.boxes {
+  flex: 3 1 20rem;
+  display: grid;
+  grid-template-columns: repeat(2, minmax(0, 1fr));
+  gap: .5rem;
+}
+.box {
+  display: grid;
+  align-content: start;
+  gap: .2rem;
+  padding: .75rem;
+  border-radius: 10px;
+  background-color: color-mix(in srgb, var(--tint) 9%, transparent);
+}
+.box.too-few { --tint: var(--muted-foreground) }
+.box h4, .box small { font-size: .8rem; font-weight: 400 }
+.box strong { font-size: 1.35rem; line-height: 1.2; color: var(--tint) }
+.shoal {
+  display: grid;
+  grid-template-columns: repeat(5, minmax(0, 1fr));
+  gap: .2rem .35rem;
+  margin-block: .25rem;
+  color: var(--tint);
+}
+.shoal :global(.young) { scale: .55; opacity: .4 }
+
+.changes { flex: 2 1 15rem; display: grid; align-content: start; gap: 1rem }
+.zone-lead { --tint: var(--foreground) }
+.change p { font-size: .9rem }
+.change small { color: var(--muted-foreground) }
+.change svg {
+  display: block;
+  width: 100%;
+  height: 2.2rem;
+  margin-top: .25rem;
+  border-radius: 6px;
+  background: var(--muted);
+  fill: var(--tint);
+}
+.likely { stroke: var(--tint); stroke-width: 12; opacity: .35 }
+.zero { stroke: var(--foreground); stroke-width: 1.5 }

@@ -1,0 +1,134 @@
+// What one sample says about the reserve, and the figures behind that.
+import ../rules/book { Zone }
+import ../rules/comparison { Change, Comparison, Period, Verdict }
+import ../rules/samples { Sample }
+import ../rules/shares { Estimate, Tally }
+import ./fish { Fish }
+import ./words { cm, points, signed_points }
+
+table headline(verdict: Verdict) -> Str {
+  :too_few         => "Too few fish to say yet"
+  :returning       => "Larger fish are returning beside the reserve"
+  :rising_anyway   => "Adults are up, but it may not be the reserve"
+  :holding_better  => "Adults are holding up better beside the reserve"
+  :falling         => "Adults are down beside the reserve"
+  :lagging         => "Adults are doing better away from the reserve"
+  :too_close       => "Too close to call"
+  :no_clear_change => "No clear change beside the reserve"
+}
+
+table reason(verdict: Verdict) -> Text {
+  :too_few         => "Each of the four boxes needs {shares.least_fish} fish, from {shares.least_days} or more days."
+  :returning       => "The share of adults rose near the reserve, and by clearly more than farther away."
+  :rising_anyway   => "The share of adults rose near the reserve, but not by clearly more than farther away."
+  :holding_better  => "The share of adults hasn't clearly risen near the reserve, but it did worse farther away."
+  :falling         => "The share of adults fell near the reserve. A very good year for young fish can do that too."
+  :lagging         => "The share of adults hasn't clearly changed near the reserve, and it did better farther away."
+  :too_close       => "There's a hint of a change, but leaving out one day's landings is enough to lose it."
+  :no_clear_change => "Any change so far could be the luck of the catch. That doesn't show that the reserve has failed."
+}
+
+table title(change: Change) -> Str {
+  :near => "Change near the reserve"
+  :far  => "Change farther away"
+  :lead => "Near, less farther away"
+}
+
+pub view Finding(sample: Sample, found: Comparison) {
+  live verdict = found.verdict()
+
+  <section class="panel finding">
+    <hgroup data-verdict={@verdict.name}>
+      <p class="subject">
+        "{sample.species} · {sample.gear} · adult from {cm(sample.adult_length)}"
+      </p>
+      <h2>{headline(@verdict)}</h2>
+      <p>{reason(@verdict)}</p>
+    </hgroup>
+    <div class="evidence">
+      <div class="boxes">
+        for zone in Zone.all {
+          <h3 class="zone-{zone.name}">{zone.label}</h3>
+          for period in Period.all {
+            <ShareBox zone={zone} period={period} tallies={found.tallies(zone, period)}/>
+          }
+        }
+      </div>
+      if found.has_enough() { <Changes found={found}/> }
+    </div>
+  </section>
+}
+
+view ShareBox(zone: Zone, period: Period, tallies: [Tally]) {
+  (fish, days) = (shares.fish_in(tallies).with_commas(), tallies.size.with_noun("day", "days"))
+
+  <div class="box zone-{zone.name}" class.too-few={not shares.are_enough(tallies)}>
+    <h4>
+      if period == :before { "Before the closure" } else { "Since the closure" }
+    </h4>
+    if shares.are_enough(tallies) {
+      share = shares.estimate(tallies).value
+      <strong>"{points(share)}% adult"</strong>
+      <Shoal share={share}/>
+      <small>"{shares.adults_in(tallies).with_commas()} of {fish} fish, on {days}"</small>
+    } else {
+      <strong>"Too few"</strong>
+      <small>"{fish} fish, on {days}"</small>
+    }
+  </div>
+}
+
+// Twenty fish, of which the large ones stand for the adults.
+view Shoal(share: F64) {
+  adults = (20.0 * share).round().to_int_clamped()
+
+  <div class="shoal">
+    for index in 0..20 {
+      <Fish class={if index < adults { "adult" } else { "young" }}/>
+    }
+  </div>
+}
+
+view Changes(found: Comparison) {
+  reach = Change.all
+      .map(it => found.estimate(it))
+      .map(it => points(it.value.abs() + it.margin))
+      .max()
+    else return
+
+  <div class="changes">
+    <h3>"Could it be luck?"</h3>
+    for change in Change.all {
+      <Range change={change} estimate={found.estimate(change)} reach={reach + 2}/>
+    }
+    <p class="note">
+      "The true change is likely to be somewhere along its bar. If a bar crosses the upright line, there may have been no change at all."
+    </p>
+    if not found.do_seasons_match() {
+      <p class="alert warning">
+        "The four boxes cover different months of the year, so the season may explain a change."
+      </p>
+    }
+  </div>
+}
+
+// The track runs from minus `reach` points to plus `reach`.
+view Range(change: Change, estimate: Estimate, reach: Int) {
+  (low, high) = (estimate.low(), estimate.high())
+
+  <div class="change zone-{change.name}">
+    <p>
+      "{title(change)}: "
+      <b>"{signed_points(estimate.value)} points"</b> <small>
+        " (likely {signed_points(low)} to {signed_points(high)})"
+      </small>
+    </p>
+    <svg aria-hidden="true">
+      <line class="likely" x1="{along(low, reach)}%" x2="{along(high, reach)}%" y1="50%" y2="50%"/>
+      <line class="zero" x1="50%" x2="50%" y1="0" y2="100%"/>
+      <circle cx="{along(estimate.value, reach)}%" cy="50%" r="6"/>
+    </svg>
+  </div>
+}
+
+fn along(change: F64, reach: Int) -> F64 { (50.0 + 50.0 * 100.0 * change / F64(reach)).round_to(1) }

@@ -1,0 +1,21 @@
+import ../navigation
+import ../rules/comparison
+import ../rules/samples { Sample }
+import ../shelf
+import ./finding { Finding }
+
+pub view ReservePage(sample: Sample) {
+  if shelf.current.closed_on is some(day) {
+    <Finding sample={sample} found={comparison.of(sample, day)}/>
+  } else {
+    <NoClosureYet/>
+  }
+}
+
+pub view NoClosureYet() {
+  <div class="panel blank">
+    <h2>"When did the reserve close?"</h2>
+    <p>"The book needs that day, to tell before from after."</p>
+    <button on.click={navigation.turn_to(:set_up)}>"Go to Set-up"</button>
+  </div>
+}

@@ -1,0 +1,54 @@
+import test_tabs { BrowserTab, css }
+import ../rules/book { Landing }
+import ../rules/fixtures { book_of, daily, steady_bay }
+import ./visits { open_with }
+
+with test_tabs
+
+fn open_reserve(landings: [Landing]) -> BrowserTab {
+  tab = open_with(book_of(landings))
+  tab.click("The reserve")
+  tab
+}
+
+test "the four shares, their changes and the finding are those of the chosen gear" {
+  tab = open_reserve(steady_bay((4, 14), (8, 6)) + steady_bay((10, 2), (10, 2), gear: "Net"))
+  expect tab.texts(css(".finding h2")) == ["Larger fish are returning beside the reserve"]
+  expect tab.texts(css(".box h4"))[..2] == ["Before the closure", "Since the closure"]
+  expect tab.texts(css(".box strong")) == ["20% adult", "70% adult", "40% adult", "30% adult"]
+  expect tab.texts(css(".box small"))[1] == "140 of 200 fish, on 10 days"
+  expect tab.count(css(".box.zone-near .adult")) == 4 + 14
+
+  // By hand, the four margins are 2.262 × √(p (1 − p) / 204), or 6.4, 7.3, 7.8 and 7.3 points.
+  expect tab.texts(css(".change p")) == [
+    "Change near the reserve: +50 points (likely +40 to +60)",
+    "Change farther away: −10 points (likely −21 to +1)",
+    "Near, less farther away: +60 points (likely +46 to +74)",
+  ]
+  expect tab.attribute(css(".zone-far .likely"), "x2") == "50.4%"
+  expect tab.count(css(".changes .alert")) == 0
+
+  tab.type("Caught with", "Net")
+  expect tab.texts(css(".finding h2")) == ["Adults are down beside the reserve"]
+}
+
+test "a box with four days has no share, and nothing is compared" {
+  others = steady_bay((4, 4), (4, 4)).filter(it => it.day.year == 2020 or it.ground == "Point")
+  tab = open_reserve(others + daily("2021-01", "Edge", [20, 20, 20, 20]))
+  expect tab.texts(css(".finding h2")) == ["Too few fish to say yet"]
+  expect tab.texts(css(".box strong")) == ["20% adult", "Too few", "20% adult", "20% adult"]
+  expect tab.is_visible("80 fish, on 4 days") and tab.count(css(".change")) == 0
+}
+
+test "the page warns when the seasons differ" {
+  tab = open_reserve(steady_bay((4, 4), (4, 4)) + daily("2021-06", "Edge", [20, 20]))
+  expect tab.has_text(css(".changes .alert"), "different months of the year")
+}
+
+test "without a closing day, the page asks for one" {
+  var undated = book_of(steady_bay((4, 14), (8, 6)))
+  undated.closed_on = none
+  tab = open_with(undated)
+  tab.click("The reserve")
+  expect tab.is_visible("When did the reserve close?") and tab.count(css(".finding")) == 0
+}
