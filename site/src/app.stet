@@ -7,6 +7,7 @@ import ./shelf
 import ./views/fish { Fish }
 import ./views/growth_page { GrowthPage }
 import ./views/landing_form { AddLandingButton, LandingDialog }
+import ./views/landings_page { LandingsPage }
 import ./views/notices { Notices }
 import ./views/reserve_page { ReservePage }
 import ./views/sample_picker { WithSample }
@@ -54,6 +55,7 @@ view OpenLeaf() {
     :reserve => <WithSample>
       view body(sample) { <ReservePage sample={sample}/> }
     </WithSample>
+    :landings => <LandingsPage/>
     :set_up => <SetUpPage/>
   }
 }

@@ -2,6 +2,7 @@
 pub table Leaf | label: Str {
   growth       | "Growing up"
   reserve      | "The reserve"
+  landings     | "Landings"
   set_up       | "Set-up"
 }
 

@@ -23,7 +23,14 @@ pub fn open_own() { @is_example = false }
 
 // Changes whichever book is open.
 pub fn change<R: Owned>(make_change: pure fn(edit Book) -> R fails Refusal) -> R fails Refusal {
-  if @is_example { make_change(edit @scribbled) } else { @own.change(make_change) }
+  change_one(@is_example, make_change)
+}
+
+pub fn change_one<R: Owned>(
+  in_example: Bool,
+  make_change: pure fn(edit Book) -> R fails Refusal,
+) -> R fails Refusal {
+  if in_example { make_change(edit @scribbled) } else { @own.change(make_change) }
 }
 
 pub fn today() -> time.Date { locale.local_date(Clock.now()) else time.date(Clock.now()) }

@@ -1,0 +1,35 @@
+import test_tabs { BrowserTab, css }
+import ../rules/fixtures { book_of, landing }
+import ./visits { open_with, saved_landings }
+
+with test_tabs
+
+fn open_two() -> BrowserTab {
+  tab = open_with(book_of([
+    landing("2020-01-05", "20 21.5"),
+    landing("2020-02-05", "9", "Point", "Net"),
+  ]))
+  tab.click("Landings")
+  tab
+}
+
+test "the newest landing is listed first, and one can be corrected" {
+  tab = open_two()
+  expect tab.texts(css("tbody tr:first-child td"))[..6]
+    == ["Feb 5, 2020", "Snapper", "Point", "Net", "1", "9"]
+  tab.click("Correct landing 1")
+  expect tab.value("Lengths in cm") == "20 21.5"
+  tab.type("Lengths in cm", "20 31.5")
+  tab.click("Save landing")
+  expect saved_landings(tab).map(it => it.lengths) == [[200, 315], [90]]
+}
+
+test "Undo puts a landing back in the book that it came from" {
+  tab = open_two()
+  tab.click("Remove landing 1")
+  expect saved_landings(tab).size == 1
+  tab.click("Set-up")
+  tab.click("Look at the made-up example")
+  tab.click("Undo")
+  expect saved_landings(tab).last() == landing("2020-01-05", "20 21.5")
+}
