@@ -25,6 +25,7 @@
 .zone-far { --tint: var(--far) }
 
 html, body { background: var(--paper) }
+p, h2, h3, h4 { margin: 0 }
 h2 { font-family: var(--font-heading); font-size: 1.5rem }
 
 .masthead {
@@ -120,4 +121,6 @@ main { padding: .75rem var(--gutter) 4rem }
 .add-landing:hover { background: #fbe9c2 }
 .add-landing:focus-visible { outline-color: white }
 .landing-dialog { width: 38rem }
+.landing-dialog form { gap: .75rem }
+.landing-dialog textarea { min-height: 2.5rem }
 .fields { display: grid; grid-template-columns: repeat(2, minmax(0, 1fr)); gap: .5rem 1rem }

@@ -25,12 +25,12 @@ h3 { grid-column: 1 / -1; font-size: 1rem; color: var(--tint, inherit) }
 .box strong { font-size: 1.35rem; line-height: 1.2; color: var(--tint) }
 .shoal {
   display: grid;
-  grid-template-columns: repeat(5, minmax(0, 1fr));
-  gap: .2rem .35rem;
+  grid-template-columns: repeat(10, minmax(0, 1fr));
+  gap: 1px 2px;
   margin-block: .25rem;
   color: var(--tint);
 }
-.shoal :global(.young) { scale: .55; opacity: .4 }
+.shoal :global(.young) { scale: .65; opacity: .4 }
 
 .changes { flex: 2 1 15rem; display: grid; align-content: start; gap: 1rem }
 .zone-lead { --tint: var(--foreground) }

@@ -31,7 +31,7 @@ table reason(verdict: Verdict) -> Text {
 table title(change: Change) -> Str {
   :near => "Change near the reserve"
   :far  => "Change farther away"
-  :lead => "Near, less farther away"
+  :lead => "Difference between the two"
 }
 
 pub view Finding(sample: Sample, found: Comparison) {
@@ -78,12 +78,12 @@ view ShareBox(zone: Zone, period: Period, tallies: [Tally]) {
   </div>
 }
 
-// Twenty fish, of which the large ones stand for the adults.
+// A hundred fish, of which the large ones stand for the adults.
 view Shoal(share: F64) {
-  adults = (20.0 * share).round().to_int_clamped()
+  adults = points(share)
 
   <div class="shoal">
-    for index in 0..20 {
+    for index in 0..100 {
       <Fish class={if index < adults { "adult" } else { "young" }}/>
     }
   </div>

@@ -9,7 +9,7 @@
 .histogram {
   position: relative;
   display: flex;
-  height: 11rem;
+  height: 13rem;
   margin: 1.25rem 1.75rem 1.25rem .5rem;
   border-bottom: 1px solid var(--muted-foreground);
 }

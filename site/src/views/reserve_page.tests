@@ -17,13 +17,13 @@ test "the four shares, their changes and the finding are those of the chosen gea
   expect tab.texts(css(".box h4"))[..2] == ["Before the closure", "Since the closure"]
   expect tab.texts(css(".box strong")) == ["20% adult", "70% adult", "40% adult", "30% adult"]
   expect tab.texts(css(".box small"))[1] == "140 of 200 fish, on 10 days"
-  expect tab.count(css(".box.zone-near .adult")) == 4 + 14
+  expect tab.count(css(".box.zone-near .adult")) == 20 + 70
 
   // By hand, the four margins are 2.262 × √(p (1 − p) / 204), or 6.4, 7.3, 7.8 and 7.3 points.
   expect tab.texts(css(".change p")) == [
     "Change near the reserve: +50 points (likely +40 to +60)",
     "Change farther away: −10 points (likely −21 to +1)",
-    "Near, less farther away: +60 points (likely +46 to +74)",
+    "Difference between the two: +60 points (likely +46 to +74)",
   ]
   expect tab.attribute(css(".zone-far .likely"), "x2") == "50.4%"
   expect tab.count(css(".changes .alert")) == 0
