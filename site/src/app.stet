@@ -13,6 +13,9 @@ import ./views/reserve_page { ReservePage }
 import ./views/sample_picker { WithSample }
 import ./views/set_up_page { SetUpPage }
 
+// A backup never replaces the village's book unless someone has agreed to that.
+claim before shelf.replace_own(_) { dialog.confirm returned true }
+
 view Page() {
   <Masthead/>
   <main>

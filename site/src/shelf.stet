@@ -15,11 +15,17 @@ pub var is_example = @own.found is none and not @own.is_unreadable
 
 pub live current = if @is_example { @scribbled } else { @own.value }
 pub live has_own = @own.found is not none
+pub live own_landing_count = @own.value.landings.size
 pub live is_unreadable = @own.is_unreadable
 pub live has_save_failed = @own.has_failed
 
 pub fn open_example() { @is_example = true }
 pub fn open_own() { @is_example = false }
+
+pub fn replace_own(restored: Book) {
+  @own.set(restored)
+  open_own()
+}
 
 // Changes whichever book is open.
 pub fn change<R: Owned>(make_change: pure fn(edit Book) -> R fails Refusal) -> R fails Refusal {

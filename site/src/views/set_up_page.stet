@@ -3,12 +3,14 @@ import widgets/toasts
 import ../navigation
 import ../rules/book { Day, Kind }
 import ../shelf
+import ./backup { Backup }
 import ./name_list { NameList }
 
 pub view SetUpPage() {
   <div class="side-by-side">
     // The form starts over if another tab or a backup changes what it shows.
     <VillageForm key="{shelf.current.village} {shelf.current.closed_on?.text() else ""}"/>
+    <Backup/>
   </div>
   <div class="side-by-side">
     for kind in Kind.all { <NameList kind={kind}/> }

@@ -1,0 +1,27 @@
+import test_tabs { BrowserTab, css }
+import ../rules/fixtures { book_of, landing }
+import ./visits { open_with, saved_landings }
+
+with test_tabs
+
+fn offer(tab: BrowserTab, name: Str, text: Str) {
+  tab.add_file(name, "application/json", text.bytes)
+  tab.type(css("input[type=file]"), name)
+}
+
+test "a backup replaces the book only if it can be read, and once that's agreed" {
+  (kept, other) = (landing("2020-01-05", "20"), landing("2020-02-05", "30"))
+  tab = open_with(book_of([kept]))
+  tab.click("Set-up")
+  offer(tab, "notes.json", each("hello", `{"name":"some other program"}`))
+  expect tab.is_visible("That file isn't a backup of a length book.")
+
+  backup = json.encode(BackupFile { length_book: book_of([other, other]) })
+  offer(tab, "first.json", backup)
+  expect tab.is_visible("Your book has 1 landing, and the backup has 2.")
+  tab.click("Cancel")
+  expect saved_landings(tab) == [kept]
+  offer(tab, "second.json", backup)
+  tab.click("Replace")
+  expect saved_landings(tab) == [other, other]
+}
