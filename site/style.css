@@ -5,24 +5,36 @@
 :root {
   --font-heading: "Iowan Old Style", "Palatino Linotype", Palatino, Charter, Georgia, serif;
   --font-size: 15px;
-  --paper: light-dark(#f7f2e7, #0b171b);
+  --paper: #f7f2e7;
+  --notice: #f6e5bd;
   --sea: #0b3c49;
   --sand: #f3d9a4;
-  --near: light-dark(#0b7581, #55c7d1);
-  --far: light-dark(#a85b17, #eba45f);
+  --near: #0b7581;
+  --far: #a85b17;
   --gutter: max(.75rem, (100% - 72rem) / 2);
 }
 
 /* The colours of groups and zones. */
-.tint-0 { --tint: light-dark(#7c8b90, #8c9ca1) }
-.tint-1 { --tint: light-dark(#7a4fb0, #bb9af0) }
-.tint-2 { --tint: light-dark(#c9452c, #ff8f75) }
-.tint-3 { --tint: light-dark(#1769b8, #6fb5f7) }
-.tint-4 { --tint: light-dark(#3b7f2a, #8fd275) }
-.tint-5 { --tint: light-dark(#b83a7c, #f58fc4) }
-.tint-6 { --tint: light-dark(#946c00, #e8c14f) }
+.tint-0 { --tint: #7c8b90 }
+.tint-1 { --tint: #7a4fb0 }
+.tint-2 { --tint: #c9452c }
+.tint-3 { --tint: #1769b8 }
+.tint-4 { --tint: #3b7f2a }
+.tint-5 { --tint: #b83a7c }
+.tint-6 { --tint: #946c00 }
 .zone-near { --tint: var(--near) }
 .zone-far { --tint: var(--far) }
+
+@media screen and (prefers-color-scheme: dark) {
+  :root { --paper: #0b171b; --notice: #33301f; --near: #55c7d1; --far: #eba45f }
+  .tint-0 { --tint: #8c9ca1 }
+  .tint-1 { --tint: #bb9af0 }
+  .tint-2 { --tint: #ff8f75 }
+  .tint-3 { --tint: #6fb5f7 }
+  .tint-4 { --tint: #8fd275 }
+  .tint-5 { --tint: #f58fc4 }
+  .tint-6 { --tint: #e8c14f }
+}
 
 html, body { background: var(--paper) }
 p, h2, h3, h4 { margin: 0 }
@@ -102,7 +114,7 @@ main { padding: .75rem var(--gutter) 4rem }
   gap: .5rem 1rem;
   padding: .5rem 1rem;
   border-radius: 10px;
-  background: light-dark(#f6e5bd, #33301f);
+  background: var(--notice);
   font-size: .9rem;
 }
 .example-notice, main > .alert { margin-bottom: .5rem }
