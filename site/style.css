@@ -136,3 +136,15 @@ main { padding: .75rem var(--gutter) 4rem }
 .landing-dialog form { gap: .75rem }
 .landing-dialog textarea { min-height: 2.5rem }
 .fields { display: grid; grid-template-columns: repeat(2, minmax(0, 1fr)); gap: .5rem 1rem }
+.meeting ul { margin: 0 }
+
+@media (width < 30rem) {
+  [role=tablist] { justify-content: space-between; gap: .5rem; font-size: .85rem }
+}
+
+@media print {
+  :root { --paper: white; --gutter: 0; font-size: 12px }
+  .masthead > div > button, [role=tablist], .example-notice, .meeting button { display: none }
+  .masthead { padding-block: 0; background: none; mask: none; color: black; --sand: black }
+  .panel { break-inside: avoid; print-color-adjust: exact }
+}

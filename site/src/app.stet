@@ -8,6 +8,7 @@ import ./views/fish { Fish }
 import ./views/growth_page { GrowthPage }
 import ./views/landing_form { AddLandingButton, LandingDialog }
 import ./views/landings_page { LandingsPage }
+import ./views/meeting_page { MeetingPage }
 import ./views/notices { Notices }
 import ./views/reserve_page { ReservePage }
 import ./views/sample_picker { WithSample }
@@ -58,6 +59,7 @@ view OpenLeaf() {
     :reserve => <WithSample>
       view body(sample) { <ReservePage sample={sample}/> }
     </WithSample>
+    :meeting => <MeetingPage/>
     :landings => <LandingsPage/>
     :set_up => <SetUpPage/>
   }

@@ -2,6 +2,7 @@
 pub table Leaf | label: Str {
   growth       | "Growing up"
   reserve      | "The reserve"
+  meeting      | "Meeting"
   landings     | "Landings"
   set_up       | "Set-up"
 }

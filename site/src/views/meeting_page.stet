@@ -1,0 +1,52 @@
+// A sheet to hand round before the vote. It has every sample, so nobody can pick the one that
+// suits.
+import icons { Icon }
+import locale
+import ../rules/comparison
+import ../rules/samples
+import ../shelf
+import ./finding { Finding }
+import ./notices { NoLandingsYet }
+import ./reserve_page { NoClosureYet }
+import ./sample_picker
+
+pub view MeetingPage() {
+  if sample_picker.all.is_empty() {
+    <NoLandingsYet/>
+  } else if shelf.current.closed_on is some(day) {
+    <section class="panel meeting">
+      <header>
+        <hgroup>
+          <h2>
+            "Before we vote" if shelf.is_example { " (a made-up example)" }
+          </h2>
+          <p>"The closure dates from {locale.date(day, :long)}. {totals()}"</p>
+        </hgroup>
+        <button on.click={Window.print()}><Icon name={icons.printer}/>"Print this sheet"</button>
+      </header>
+      <Cautions/>
+    </section>
+    for sample in sample_picker.all key (sample.species, sample.gear) {
+      <Finding sample={sample} found={comparison.of(sample, day)}/>
+    }
+  } else {
+    <NoClosureYet/>
+  }
+}
+
+fn totals() -> Text {
+  landings = shelf.current.landings.values()
+  fish = samples.count_fish(landings).with_commas()
+  "We've measured {fish} fish from {landings.size.with_noun("landing", "landings")}."
+}
+
+view Cautions() {
+  <ul>
+    <li>
+      "Each species and gear has its own finding. Don't set one gear's figures against another's."
+    </li>
+    <li>"A share isn't a count. It also rises when few young fish arrive."</li>
+    <li>"Fish that grow slowly can take years to show a change."</li>
+    <li>"Among many findings, one may look clear by luck. Trust those that agree."</li>
+  </ul>
+}
