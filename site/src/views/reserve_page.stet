@@ -3,6 +3,7 @@ import ../rules/comparison
 import ../rules/samples { Sample }
 import ../shelf
 import ./finding { Finding }
+import ./share_chart { ShareChart }
 
 pub view ReservePage(sample: Sample) {
   if shelf.current.closed_on is some(day) {
@@ -10,6 +11,7 @@ pub view ReservePage(sample: Sample) {
   } else {
     <NoClosureYet/>
   }
+  <ShareChart sample={sample}/>
 }
 
 pub view NoClosureYet() {

@@ -52,3 +52,11 @@ test "without a closing day, the page asks for one" {
   tab.click("The reserve")
   expect tab.is_visible("When did the reserve close?") and tab.count(css(".finding")) == 0
 }
+
+test "each zone's months are drawn to one scale, and thin months have no bar" {
+  tab = open_reserve(steady_bay((4, 14), (8, 6)) + daily("2020-02", "Edge", [20]))
+  expect tab.attribute(css(".zone-near .slot:last-child"), "aria-label")
+    == "Jan 2021: 70% of 200 fish"
+  expect tab.attribute(css(".zone-far .slot:first-child div"), "style") == "height: 50%;"
+  expect tab.count(css(".slot.too-few")) == 2 * 11 and tab.count(css(".slot div")) == 4
+}
