@@ -1,12 +1,49 @@
 # Village Fish Length Book
 
-A web page, written in Stet. Its tests and `stet run` need Node 22.15 or later.
+A log of measured catches, for a village that has closed part of its bay and wants its own evidence before it votes. It follows each year's young fish as they grow, and shows whether larger fish are returning beside the reserve. It runs in the browser with no server. It's written in Stet, whose pages are experimental.
 
-    stet run --watch    # serves it at http://127.0.0.1:8080, and shows each change that you save
-    stet test           # checks the code and runs its tests
+    stet run --watch    # serves the page, and needs Node 22.15 or later
+    stet prove --thorough && stet test --thorough --scripts
     stet release        # writes the site to site/dist
 
-- site/ is the page. There, src/app.stet is its code, src/app.tests has its tests, index.html has its title and style.css has its styles.
-- `stet new src server` adds a server, if you need one. `stet run --watch` then serves the app at http://127.0.0.1:8081, and the release is out/main.
-- package.stet limits what the page can access.
-- AGENTS.md has instructions for coding agents. `stet doc first page` prints the guide to the language and to pages.
+## Using it
+
+A first visit opens a made-up village, in which nothing is kept. Press **Start our own book**, and then:
+
+- **Set-up** takes the day of the closure, the species with their adult lengths, the grounds and the gear. The book lives only in this browser, so download a backup there now and then.
+- **Add a landing** takes the lengths of one species from one catch. Type them, or tap the measuring board.
+- **Growing up** draws each month's lengths, and links their humps into groups.
+- **The reserve** compares the share of adults near and far, before and after.
+- **Meeting** puts every finding on a sheet to print.
+- **Landings** lists them all, to correct or remove.
+
+## Open questions
+
+The brief gives no numbers, so the thresholds below are this page's own, and no fisheries scientist has checked them. A village with no lengths from before its closure gets the charts and the shares since then, but never a finding.
+
+## The rules that it keeps
+
+They're in site/src/rules, which has no vars or views.
+
+| Rule | Proved | Only tested |
+|-|-|-|
+| Different gear is never treated as alike | A sample has all the book's landings of one species and gear, and no others. | That each chart and finding is drawn from one sample. That two gears can't be pooled by renaming. |
+| Every fish is in exactly one length class | Each length has one class. Each class's count is right, and a month's counts add up to its fish. | Reading typed lengths, and picking out a month's landings. |
+| Thin months stay empty | Given its landings, a month has nothing to draw exactly when it has under 30 fish or under 2 days. One landing never fills a month. | That such a month keeps its place on the charts, hatched. |
+| No trend comes from one landing | A group has humps in 4 or more different months, each at most 3 months after the last. A finding needs 5 landings near and 5 far, both before and after. A change counts only if it's still clear with any one day left out. | Finding and linking the humps. The arithmetic of the shares and margins that says what's clear, and of leaving a day out. |
+| The reserve gets no credit for a bay-wide change | The verdict is "returning" exactly when the share near the reserve has an upward trend, and so has its lead over the far grounds. | The other verdicts, and the words for each. |
+| No landing is lost by accident | A landing's species, ground and gear stay listed. Adding a landing leaves the others alone. A backup replaces the book only after a yes. | Saving, Undo, and two tabs at once. |
+
+No claim covers what a view draws. Page tests read back the main figures and drawings, and compare them with answers worked out by hand.
+
+## How it decides
+
+- Lengths run from 1 to 500 cm, to the millimetre, and days from 1980 to today. A fish is adult from exactly its species' adult length. The day of the closure counts as after.
+- Classes are 1 cm wide, or 2 cm for an adult length from 35 cm, or 5 cm from 80 cm. Each includes its lower edge.
+- Evidence is counted in days, since one day's boats meet the same shoals, and a landing may be entered in parts.
+- A hump has 6 or more fish, between clear dips in the smoothed counts. A group has to grow by 3 classes. Older ages run together, so a line is least certain among the adults.
+- Each of the four shares needs 50 fish from 5 days. Its margin is an approximate 95% range, from a jackknife over the days. It doesn't allow for good and bad years, or for fishers picking out big fish. The page warns if the four cover different seasons.
+
+## Stet's parts
+
+It uses the look, icons, tabs, dialog, toasts, tooltips, uploads and extra/data_table. It leaves combobox and menus, since a village's lists are short and a plain select suits a phone. It leaves extra/zoomable, since the charts scroll beside a fixed scale and keep their lettering's size. There's no part for charts.
