@@ -15,7 +15,7 @@ A first visit opens a made-up village, in which nothing is kept. Press **Start o
 - **Growing up** draws each month's lengths, and links their humps into groups.
 - **The reserve** compares the share of adults near and far, before and after.
 - **Meeting** puts every finding on a sheet to print.
-- **Landings** lists them all, to correct or remove.
+- **Landings** lists them all, to correct or remove. It also writes and reads CSV, to gather several phones' landings in one book. A file is taken whole or not at all, and rows exactly like a landing in the book are skipped.
 
 ## Open questions
 

@@ -8,6 +8,7 @@ import widgets/toasts
 import ../rules/lengths
 import ../shelf
 import ./landing_form
+import ./spreadsheet_buttons { SpreadsheetButtons }
 
 pub data Line {
   id: Int,
@@ -57,7 +58,10 @@ pub view LandingsPage() {
   live table = data_table.table(@lines, line => "{line.id}", @columns, default_sort: "-day")
 
   <section class="panel">
-    <h2>"Every landing"</h2>
+    <header>
+      <h2>"Every landing"</h2>
+      <SpreadsheetButtons/>
+    </header>
     <DataTable table={@table} label="Every landing" empty="There are no landings in the book yet.">
       view cell(line, field) {
         match field {

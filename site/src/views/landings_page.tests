@@ -33,3 +33,17 @@ test "Undo puts a landing back in the book that it came from" {
   tab.click("Undo")
   expect saved_landings(tab).last() == landing("2020-01-05", "20 21.5")
 }
+
+test "a spreadsheet adds only the landings that are new, and none if a row is wrong" {
+  tab = open_two()
+  tab.click("Download CSV")
+  longer = "{tab.downloads()[0].text()}2020-03-01,Wrasse,Edge,Net,12 13\r\n"
+  tab.add_file("wrong.csv", "text/csv", "{longer}2020-03-02,Wrasse,Edge,Net,big".bytes)
+  tab.type(css("input[type=file]"), "wrong.csv")
+  expect tab.has_text(css(".toast"), "Nothing was added. Row 5") and saved_landings(tab).size == 2
+
+  tab.add_file("longer.csv", "text/csv", longer.bytes)
+  tab.type(css("input[type=file]"), "longer.csv")
+  expect tab.is_visible("Added 1 landing, and skipped 2 that the book already had.")
+  expect saved_landings(tab).size == 3
+}
