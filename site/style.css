@@ -139,6 +139,9 @@ main { padding: .75rem var(--gutter) 4rem }
 .meeting ul { margin: 0 }
 
 @media (width < 30rem) {
+  .add-landing { flex: 1 0 100% }
+  .segmented { flex-wrap: wrap }
+  .segmented button { padding-inline: .5rem; font-size: .8rem }
   [role=tablist] { justify-content: space-between; gap: .5rem; font-size: .85rem }
 }
 

@@ -1,4 +1,6 @@
 import test_tabs { css, open_tab }
+import ./rules/fixtures { book_of, landing, steady_bay }
+import ./views/visits { open_with }
 
 with test_tabs
 
@@ -7,4 +9,22 @@ test "a first visit shows the example's groups, and its stormy months left empty
   expect tab.texts(css(".trail text")) == ["A", "B", "C", "D"]
   expect tab.count(css(".month")) == 36 and tab.count(css(".month.too-few")) == 4
   expect tab.count(css(".too-few rect")) == 0
+}
+
+test "every part of the book fits a phone" {
+  set_time_limit(120s)
+  tab = open_tab("/")
+  tab.resize(360, 740)
+  for leaf in Leaf.all {
+    tab.click(leaf.label)
+    expect not tab.overflows_horizontally(css("html"))
+  }
+}
+
+test "the page survives the farthest days and lengths, and someone pressing things at random" {
+  set_time_limit(120s)
+  extremes = ["1980-01-01", "1980-01-31"].map(day => landing(day, "1 500 ".repeat(10)))
+  tab = open_with(book_of(steady_bay((0, 20), (20, 0)) + extremes))
+  for leaf in Leaf.all { tab.click(leaf.label) }
+  tab.run_random_steps(120)
 }

@@ -37,6 +37,9 @@ pub view GrowthPage(sample: Sample) {
     <p class="note">
       "A month stays empty until it has {months.least_fish} fish, from {months.least_days} or more days. "
       "A dotted line crosses months in which a group wasn't seen."
+      if @found.months.size > 12 {
+        <span class="narrow-only">" Swipe the chart for earlier months."</span>
+      }
     </p>
   </section>
   <div class="side-by-side">

@@ -41,3 +41,7 @@
 }
 .humps { margin: 0; padding-left: 1.2rem; font-size: .9rem }
 .humps li::marker { color: var(--tint) }
+
+@media (width < 64rem) {
+  .bar span { padding-bottom: 2px; writing-mode: vertical-rl; font-size: .55rem; line-height: 1 }
+}

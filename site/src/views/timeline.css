@@ -17,11 +17,13 @@
 .closure {
   position: absolute;
   inset: -1.5rem 0 0;
-  overflow: hidden;
+  overflow: clip;
   border-left: 2px solid var(--near);
   background: color-mix(in srgb, var(--near) 7%, transparent);
 }
 .closure span {
+  position: sticky;
+  left: 0;
   padding: 0 .5rem;
   line-height: 1.5rem;
   font-weight: 600;
