@@ -31,7 +31,7 @@ They're in site/src/rules, which has no vars or views.
 | Every fish is in exactly one length class | Each length has one class. Each class's count is right, and a month's counts add up to its fish. | Reading typed lengths, and picking out a month's landings. |
 | Thin months stay empty | Given its landings, a month has nothing to draw exactly when it has under 30 fish or under 2 days. One landing never fills a month. | That such a month keeps its place on the charts, hatched. |
 | No trend comes from one landing | A group has humps in 4 or more different months, each at most 3 months after the last. A finding needs 5 landings near and 5 far, both before and after. A change counts only if it's still clear with any one day left out. | Finding and linking the humps. The arithmetic of the shares and margins that says what's clear, and of leaving a day out. |
-| The reserve gets no credit for a bay-wide change | The verdict is "returning" exactly when the share near the reserve has an upward trend, and so has its lead over the far grounds. | The other verdicts, and the words for each. |
+| The reserve gets no credit for a bay-wide change | The verdict is "returning" exactly when the share near the reserve has an upward trend, and so has its lead over the far grounds. A downward trend near the reserve always gets a verdict of a fall. | The other verdicts, and the words for each. |
 | No landing is lost by accident | A landing's species, ground and gear stay listed. Adding a landing leaves the others alone. A backup replaces the book only after a yes. | Saving, Undo, and two tabs at once. |
 
 No claim covers what a view draws. Page tests read back the main figures and drawings, and compare them with answers worked out by hand.

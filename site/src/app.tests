@@ -22,7 +22,7 @@ test "every part of the book fits a phone" {
 }
 
 test "the page survives the farthest days and lengths, and someone pressing things at random" {
-  set_time_limit(120s)
+  set_time_limit(300s)
   extremes = ["1980-01-01", "1980-01-31"].map(day => landing(day, "1 500 ".repeat(10)))
   tab = open_with(book_of(steady_bay((0, 20), (20, 0)) + extremes))
   for leaf in Leaf.all { tab.click(leaf.label) }

@@ -15,6 +15,7 @@ pub type Verdict =
   | returning
   | rising_anyway
   | holding_better
+  | falling_less
   | falling
   | lagging
   | too_close
@@ -114,6 +115,9 @@ pub fn Comparison.verdict(self) -> Verdict {
   // The reserve gets no credit for a rise that's bay-wide, or for a fall somewhere else.
   claim (result == :returning) == (@trend(:near) == :up and @trend(:lead) == :up)
 
+  // A fall near the reserve is always called one, however badly the far grounds did.
+  claim (result is :falling | :falling_less) == (@trend(:near) == :down)
+
   if not @has_enough() { return :too_few }
   seems_clear = @estimate(:near).direction() != :unclear or @estimate(:lead).direction() != :unclear
   judge(@trend(:near), @trend(:lead), seems_clear)
@@ -122,6 +126,7 @@ pub fn Comparison.verdict(self) -> Verdict {
 table judge(near: Direction, lead: Direction, seems_clear: Bool) -> Verdict {
   :up   | :up   | _    => :returning
   :up   | _     | _    => :rising_anyway
+  :down | :up   | _    => :falling_less
   _     | :up   | _    => :holding_better
   :down | _     | _    => :falling
   _     | :down | _    => :lagging

@@ -10,6 +10,7 @@ test "each way that a bay can change has its verdict" {
   expect compare(steady_bay((4, 14), (6, 16))).verdict() == :rising_anyway
   expect compare(steady_bay((10, 10), (14, 4))).verdict() == :holding_better
   expect compare(steady_bay((14, 4), (14, 4))).verdict() == :falling
+  expect compare(steady_bay((14, 9), (18, 2))).verdict() == :falling_less
   expect compare(steady_bay((10, 10), (4, 14))).verdict() == :lagging
   expect compare(steady_bay((14, 15), (4, 4))).verdict() == :no_clear_change
   expect compare([]).verdict() == :too_few

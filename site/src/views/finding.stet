@@ -11,6 +11,7 @@ table headline(verdict: Verdict) -> Str {
   :returning       => "Larger fish are returning beside the reserve"
   :rising_anyway   => "Adults are up, but it may not be the reserve"
   :holding_better  => "Adults are holding up better beside the reserve"
+  :falling_less    => "Adults are down, though less so beside the reserve"
   :falling         => "Adults are down beside the reserve"
   :lagging         => "Adults are doing better away from the reserve"
   :too_close       => "Too close to call"
@@ -22,6 +23,7 @@ table reason(verdict: Verdict) -> Text {
   :returning       => "The share of adults rose near the reserve, and by clearly more than farther away."
   :rising_anyway   => "The share of adults rose near the reserve, but not by clearly more than farther away."
   :holding_better  => "The share of adults hasn't clearly risen near the reserve, but it did worse farther away."
+  :falling_less    => "The share of adults fell near the reserve, and by clearly more farther away."
   :falling         => "The share of adults fell near the reserve. A very good year for young fish can do that too."
   :lagging         => "The share of adults hasn't clearly changed near the reserve, and it did better farther away."
   :too_close       => "There's a hint of a change, but leaving out one day's landings is enough to lose it."
