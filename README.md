@@ -34,7 +34,7 @@ They're in site/src/rules, which has no vars or views.
 | The reserve gets no credit for a bay-wide change | The verdict is "returning" exactly when the share near the reserve has an upward trend, and so has its lead over the far grounds. A downward trend near the reserve always gets a verdict of a fall. | The other verdicts, and the words for each. |
 | No landing is lost by accident | A landing's species, ground and gear stay listed. Adding a landing leaves the others alone. A backup replaces the book only after a yes. | Saving, Undo, and two tabs at once. |
 
-No claim covers what a view draws. Page tests read back the main figures and drawings, and compare them with answers worked out by hand.
+No claim covers what a view draws. Page tests read back the main figures and drawings, and compare them with answers worked out by hand. The page has been tried only in Chromium, and the printed sheet has not been checked on paper.
 
 ## How it decides
 
