@@ -1,0 +1,49 @@
+// Books of made-up bays, in which it's known whether any fish grow up together.
+import ./book { Book, Landing }
+import ./fixtures { book_of, day }
+import ./lengths { Length }
+
+// A book's number is where its dice start.
+type Dice { last: Int }
+
+fn Dice.roll(edit self, sides: Int) -> Int {
+  @last = @last * 48271 % 2147483647
+  @last % sides
+}
+
+// Every month's fish come from the same spread, of 13 to 43 cm.
+pub fn steady(number: Int, months: Int = 36, days: Int = 4) -> Book {
+  rolled(number, months, days, young: 0)
+}
+
+// Half the fish are as in a steady book, and the rest grow by 1 cm a month from 10 cm in January.
+pub fn nursery(number: Int, months: Int = 12) -> Book { rolled(number, months, 4, young: 5) }
+
+// Each landing has ten fish, and starts with its `young`.
+fn rolled(number: Int, months: Int, days: Int, young: Int = 0) -> Book {
+  var dice = Dice { last: number }, landings = List<Landing>()
+  for month in 0..months {
+    for date in 1..=days {
+      landings.push(caught(month, date, List.filled_by(10, fish => {
+        centimetres = if fish < young {
+          8 + month % 12 + dice.roll(3) + dice.roll(3)
+        } else {
+          13 + dice.roll(11) + dice.roll(11) + dice.roll(11)
+        }
+
+        Length(10 * centimetres)
+      })))
+    }
+  }
+
+  book_of(landings)
+}
+
+// Month 0 is January 2023.
+pub fn caught(month: Int, date: Int, measured: [Length], ground: Str = "Edge") -> Landing {
+  when = day("{2023 + month / 12}-{(month % 12 + 1).zero_pad(2)}-{date.zero_pad(2)}")
+  Landing { day: when, species: "Snapper", ground, gear: "Line", lengths: measured }
+}
+
+expect steady(1).landings.values()[0].lengths == lengths.parse_list("25 36 28 33 27 25 31 36 31 24")
+expect nursery(1).landings.values()[0].lengths == lengths.parse_list("9 9 11 12 12 32 23 28 32 36")
