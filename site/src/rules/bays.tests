@@ -1,4 +1,5 @@
 // Books of made-up bays, in which it's known whether any fish grow up together.
+import random { Rng }
 import ./book { Book, Landing }
 import ./fixtures { book_of, day }
 import ./lengths { Length }
@@ -37,6 +38,44 @@ fn rolled(number: Int, months: Int, days: Int, young: Int = 0) -> Book {
   }
 
   book_of(landings)
+}
+
+// The shapes that lengths can have when nothing grows, each in tenths of the adult length.
+pub type Spread = bell | flat | mostly_small | two_crowds
+
+pub fn Spread.draw(self, edit rng: Rng) -> F64 {
+  match self {
+    :bell => 9.0 + 1.8 * rng.normal()
+    :flat => 4.0 + 10.0 * rng.float()
+    :mostly_small => 4.0 + 4.0 * rng.normal().abs()
+    :two_crowds => (if rng.chance(0.5) { 6.0 } else { 10.0 }) + 1.2 * rng.normal()
+  }
+}
+
+// Each month has from 30 to 60 fish from each ground. `draw` gives one fish of a month, in tenths
+// of the adult length.
+pub fn drawn(
+  seed: Int,
+  months: Int,
+  draw: fn(edit Rng, Int) -> F64,
+  adult_length: Length = 300,
+  grounds: [Str] = ["Edge"],
+) -> Book {
+  var rng = random.new(seed), made = book_of([])
+  made.list("Snapper", :species(adult_length), was: "Snapper")
+  for month in 0..months {
+    for ground in grounds {
+      for date in 1..=rng.between(3, 6) {
+        measured = List.filled_by(10, _ => {
+          Length((draw(edit rng, month) * F64(adult_length) / 10.0).to_int_clamped(10, 5000))
+        })
+
+        made.add_landing(caught(month, date, measured, ground))
+      }
+    }
+  }
+
+  made
 }
 
 // Month 0 is January 2023.
