@@ -7,6 +7,12 @@ with test_tabs
 test "a first visit shows the example's groups, and its stormy months left empty" {
   tab = open_tab("/")
   expect tab.texts(css(".trail text")) == ["A", "B", "C", "D"]
+  expect tab.texts(css(".group h3 + p")) == [
+    "21 cm in Jan 2024 → 35 cm in Apr 2025",
+    "7.5 cm in Mar 2024 → 37.5 cm in Nov 2026",
+    "9 cm in Apr 2025 → 30.5 cm in Dec 2026",
+    "8.5 cm in Apr 2026 → 19.5 cm in Dec 2026",
+  ]
   expect tab.count(css(".month")) == 36 and tab.count(css(".month.too-few")) == 4
   expect tab.count(css(".too-few rect")) == 0
 }

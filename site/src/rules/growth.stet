@@ -5,6 +5,7 @@ import ./groups { Group, Sighting }
 import ./humps { Hump }
 import ./lengths { Length }
 import ./linking
+import ./luck
 import ./months { Month }
 import ./samples { Sample }
 
@@ -24,6 +25,7 @@ pub fn of(sample: Sample, zone: Zone? = none) -> Growth {
   by_month = months.of(chosen, months.calendar_of(sample))
   found = by_month.map(month => month.shown.map(shown => humps.find(shown, width)) else [])
   followed = linking.follow(found.map(some_humps => some_humps.map(it => it.length)), adult_length)
+    .filter(group => luck.is_ruled_out(group.sightings, by_month, width))
   Growth { adult_length, width, months: by_month, humps: found, groups: followed }
 }
 

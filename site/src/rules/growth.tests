@@ -1,11 +1,18 @@
+import random
 import ./bays { Spread, caught, drawn, nursery, steady }
 import ./book { Book }
+import ./fixtures { book_of }
 
 fn groups_in(made: Book, zone: Zone? = none) -> List<Group> {
   of(samples.draw(made, "Snapper", "Line") else panic("snapper are listed"), zone).groups
 }
 
 fn ends(group: Group) -> (Sighting, Sighting) { (group.first(), group.last()) }
+
+// Counts how many of the books from 1 to 20 pass a check.
+fn out_of_twenty(check_book: fn(Int) -> Bool) -> Int {
+  List.filled_by(20, index => index + 1).count(check_book)
+}
 
 test "three years of the same spread show no group" { expect groups_in(steady(1)).map(ends) == [] }
 
@@ -14,9 +21,31 @@ test "young fish among others are the only group" {
     == [(Sighting { month: 0, length: 100 }, Sighting { month: 11, length: 210 })]
 }
 
-// Counts how many of the books from 1 to 20 pass a check.
-fn out_of_twenty(check_book: fn(Int) -> Bool) -> Int {
-  List.filled_by(20, index => index + 1).count(check_book)
+test "steady books seldom show a group, at 30, 40 or 60 fish a month" {
+  days = each(3, 4, 6)
+  expect out_of_twenty(number => not groups_in(steady(number, days: days)).is_empty()) <= 2
+}
+
+// A nursery's young are from 8 to 12 cm in January, and 1 cm longer in each later month.
+fn is_the_young(group: Group) -> Bool {
+  group.sightings.all(seen => (seen.length - 100 - 10 * seen.month).abs() <= 20)
+}
+
+test "every nursery book shows its young, and seldom anything else" {
+  expect out_of_twenty(number => groups_in(nursery(number)).any(is_the_young)) == 20
+  expect out_of_twenty(number => not groups_in(nursery(number)).all(is_the_young)) <= 2
+}
+
+test "half a year is enough to follow the young" {
+  expect groups_in(nursery(1, months: 6)).map(ends)
+    == [(Sighting { month: 0, length: 100 }, Sighting { month: 5, length: 150 })]
+}
+
+test "the order in which landings were entered doesn't change the groups" (seed: Int) {
+  made = nursery(1 + seed.floor_mod(1000), months: 24)
+  var landings = made.landings.values(), rng = random.new(seed)
+  rng.shuffle(edit landings)
+  expect groups_in(book_of(landings)) == groups_in(made)
 }
 
 test "a spread that never changes seldom shows a group, whatever its shape, species or zone" {
@@ -61,4 +90,18 @@ test "young that grow up together are followed, whatever they're among" {
   })
 
   expect followed >= 18
+}
+
+// Most of these chains go on among the older fish for five more years, without growing.
+test "young are still followed if they end up in a hump that stays put" {
+  followed = out_of_twenty(seed => {
+    made = drawn(seed, 72, (edit rng, month) => {
+      is_young = month < 12 and rng.chance(0.5)
+      if is_young { 4.0 + F64(month) / 2.0 + 0.4 * rng.normal() } else { 10.0 + 0.6 * rng.normal() }
+    })
+
+    groups_in(made).any(group => group.first().length < 150 and group.last().length > 270)
+  })
+
+  expect followed == 20
 }

@@ -1,5 +1,5 @@
-// Links each month's humps to those that came before. This file only proposes chains, and
-// groups.stet decides which of them are groups.
+// Links each month's humps to those that came before. This file only proposes chains.
+// groups.stet decides which of them could be groups, and luck.stet which of those to believe.
 import ./classes
 import ./groups { Group, Sighting }
 import ./lengths { Length }

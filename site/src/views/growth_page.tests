@@ -1,4 +1,5 @@
 import test_tabs { BrowserTab, css }
+import ../rules/bays { nursery, steady }
 import ../rules/book { Landing }
 import ../rules/fixtures { book_of, landing }
 import ./visits { open_with }
@@ -64,4 +65,25 @@ test "another zone or gear shows only its own fish" {
   tab.click("Feb 2021: 30 fish")
   tab.type("Caught with", "Net")
   expect tab.texts(css(".bar")) == ["40"] and tab.count(css(".month")) == 1
+}
+
+test "humps that only luck lined up stay in their months, with no line, letter or colour" {
+  tab = open_with(steady(1))
+  expect tab.count(css(".trail")) == 0 and tab.count(css(".group")) == 0
+  expect tab.count(css(".month")) == 36 and tab.count(css(".month.too-few")) == 0
+  expect tab.count(css(".month rect.tint-0")) == tab.count(css(".month rect"))
+  expect tab.texts(css(".month-detail hgroup > *")) == ["Dec 2025", "40 fish, measured on 4 days"]
+  humps = tab.texts(css(".humps li"))
+  expect not humps.is_empty() and humps.all(hump => hump.ends_with(", not linked to a group"))
+  tab.click("Near the reserve")
+  expect tab.count(css(".trail")) == 0 and tab.count(css(".month.too-few")) == 0
+}
+
+test "one batch of young among other fish is the only group listed" {
+  tab = open_with(nursery(1))
+  expect tab.texts(css(".trail text")) == ["A"]
+  expect tab.texts(css(".group p")) == [
+    "10 cm in Jan 2023 → 21 cm in Dec 2023",
+    "About 1.0 cm a month. Still young when last seen.",
+  ]
 }

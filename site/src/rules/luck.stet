@@ -1,0 +1,63 @@
+// Tells a group from a chain of humps that luck made. A small catch has humps wherever its fish
+// happen to bunch, and some of those line up. But then the chain's other months have about as many
+// fish at those lengths, whereas fish that really grow leave each length behind.
+import ./classes { Width }
+import ./groups { Sighting }
+import ./months { Month }
+
+// A fish scores this much in its month's hump's own class, and one less for each class away.
+const top_score = 4
+
+// In standard deviations. The usual 2 is far too few, since a chain is picked for its humps, and a
+// book has dozens of chains. README.md says how often this is fooled.
+const least_lead = 4.5
+
+// One of a chain's months. `hump` is the class of the hump's middle fish.
+data Step { hump: Int, by_class: List<Size>, fish: F64 }
+
+// A score, or a lead in score, with the variance that luck gives it.
+data Score { value: F64, variance: F64 }
+
+// Whether the fish keep closer to the chain than they would if each had been caught in any of its
+// months. That has to hold with any one month left out, so that it never rests on one shoal.
+pub fn is_ruled_out(chain: [Sighting], by_month: [Month], width: Width) -> Bool {
+  steps = chain.map(seen => {
+    month = by_month[seen.month]
+    shown = month.shown else panic("an empty month has no hump")
+    Step { hump: seen.length / width, by_class: shown.by_class, fish: F64(month.fish) }
+  })
+
+  class_count = steps.map(step => step.by_class.size).max() else return false
+  by_luck = List.filled_by(class_count, index => in_any_month(index, steps))
+  leads = steps.map(step => lead(step, by_luck))
+  for left_out in 0..leads.size {
+    rest = leads[..left_out] + leads[left_out + 1..]
+    if rest.sum(it => it.value) <= least_lead * rest.sum(it => it.variance).sqrt() { return false }
+  }
+
+  true
+}
+
+fn Step.score(self, class: Int) -> F64 { F64(max(0, top_score - (class - @hump).abs())) }
+
+// What a fish of this class would score in a month drawn by lot. A month with more fish is
+// likelier.
+fn in_any_month(class: Int, steps: [Step]) -> Score {
+  fish = steps.sum(step => step.fish)
+  value = steps.sum(step => step.fish * step.score(class)) / fish
+  Score {
+    value,
+    variance: steps.sum(step => step.fish * (step.score(class) - value).powi(2)) / fish,
+  }
+}
+
+// How much more a month's fish score than luck would give them.
+fn lead(step: Step, by_luck: [Score]) -> Score {
+  var total = Score { value: 0.0, variance: 0.0 }
+  for class, fish in step.by_class {
+    total.value += F64(fish) * (step.score(class) - by_luck[class].value)
+    total.variance += F64(fish) * by_luck[class].variance
+  }
+
+  total
+}
