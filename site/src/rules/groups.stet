@@ -3,9 +3,10 @@ import ./classes
 import ./lengths { Length }
 
 pub const least_months = 4
+pub const least_classes_grown = 3
 
 // A group can be followed across two months in which it wasn't seen, but no more.
-const longest_step = 3
+pub const longest_step = 3
 
 // A hump, in the month that has this place in the calendar.
 pub data Sighting { month: Size, length: Int }
@@ -40,7 +41,7 @@ pub fn from_chain(sightings: [Sighting], adult_length: Length) -> Group? {
 
   group = Group { sightings, adult_length }
   gain = group.monthly_growth() * F64(group.months_followed())
-  if gain >= F64(3 * classes.width_for(adult_length)) { group } else { none }
+  if gain >= F64(least_classes_grown * classes.width_for(adult_length)) { group } else { none }
 }
 
 pub fn Group.first(self) -> Sighting { @sightings[0] }

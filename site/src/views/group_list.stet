@@ -18,7 +18,11 @@ pub view GroupList(found: Growth) {
     <h2>"Groups growing up together"</h2>
     if found.groups.is_empty() {
       <p class="muted">
-        "No group can be followed yet. That takes a hump that's seen growing in {groups.least_months} or more months."
+        "No group can be followed yet. That takes a hump that's seen in {groups.least_months} or more months, "
+        "is never missing for more than {groups.longest_step - 1} in a row, "
+        "and grows by {cm(groups.least_classes_grown * found.width)} or more. "
+        "More fish have to move up with it than the luck of the catch could easily explain. "
+        "A species that breeds all year may never show one."
       </p>
     }
     for index, group in found.groups key index {

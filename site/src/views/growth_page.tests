@@ -3,6 +3,7 @@ import ../rules/bays { nursery, steady }
 import ../rules/book { Landing }
 import ../rules/fixtures { book_of, landing }
 import ./visits { open_with }
+import ../rules/lengths
 
 with test_tabs
 
@@ -86,4 +87,16 @@ test "one batch of young among other fish is the only group listed" {
     "10 cm in Jan 2023 → 21 cm in Dec 2023",
     "About 1.0 cm a month. Still young when last seen.",
   ]
+}
+
+test "with no group, the page says what it takes to get one for this species" {
+  (adult_length, least_growth) = each((300, "3 cm"), (500, "6 cm"))
+  var made = steady(1, months: 6)
+  made.list("Snapper", :species(lengths.Length(adult_length)), was: "Snapper")
+  expect open_with(made).is_visible(
+    "No group can be followed yet. That takes a hump that's seen in 4 or more months, "
+      + "is never missing for more than 2 in a row, and grows by {least_growth} or more. "
+      + "More fish have to move up with it than the luck of the catch could easily explain. "
+      + "A species that breeds all year may never show one."
+  )
 }
