@@ -22,3 +22,8 @@ test "a month is shown from 30 fish on two days, and the months between stay in 
   november = found[0].shown else panic("November is shown")
   expect november.by_class[19..] == [0, 29, 0, 1]
 }
+
+test "the same month of two years is two months" {
+  found = months_of([landing("2021-03-31", "20 21 22"), landing("2020-03-01", "20")])
+  expect found.map(it => it.fish) == [1] + List.filled(11, 0) + [3]
+}

@@ -12,14 +12,20 @@ pub type Sample {
   pub readonly grounds: Map<Text, Zone>,
 }
   claim every landing in @landings { landing.species == @species and landing.gear == @gear }
+  claim every landing in @landings { @grounds.has(landing.ground) }
+
+// A sample has all the book's landings of its species and gear, and judges them as the book does.
+spec fn is_drawn_from(sample: Sample, book: Book) -> Bool {
+  sample.landings == book.landings.values()
+      .filter(it => it.species == sample.species and it.gear == sample.gear)
+    and book.adult_lengths.get(sample.species) == sample.adult_length
+    and identical(sample.grounds, book.grounds)
+}
 
 pub fn draw(book: Book, species: Str, gear: Str) -> Sample? {
   claim (result is none) == not book.adult_lengths.has(species)
   claim if result is some(sample) {
-    sample.species == species
-      and sample.gear == gear
-      and sample.landings
-        == book.landings.values().filter(it => it.species == species and it.gear == gear)
+    sample.species == species and sample.gear == gear and is_drawn_from(sample, book)
   }
 
   Sample {
@@ -33,21 +39,43 @@ pub fn draw(book: Book, species: Str, gear: Str) -> Sample? {
 
 // Returns each sample that has a landing, starting with the one that has the most fish.
 pub fn all_in(book: Book) -> List<Sample> {
+  claim every sample in result { is_drawn_from(sample, book) and sample.landings.size > 0 }
+
+  // No landing is left off the meeting's sheet, and none is on it twice.
+  claim every _, landing in book.landings {
+    any sample in result {
+      sample.species == landing.species and sample.gear == landing.gear
+    }
+  }
+
+  claim result.all_distinct(sample => (sample.species, sample.gear))
+
   pairs = Set.of(book.landings.map((_, landing) => (landing.species, landing.gear)))
-  pairs
-    .filter_map(((species, gear)) => draw(book, species, gear))
-    .sorted_by(sample => (-count_fish(sample.landings), sample.species[..], sample.gear[..]))
+  drawn = pairs.keys().map(((species, gear)) => {
+    draw(book, species, gear) else panic("a landing's species is listed")
+  })
+
+  prove drawn.all_distinct(sample => (sample.species, sample.gear))
+  drawn.sorted_by(sample => (-count_fish(sample.landings), sample.species[..], sample.gear[..]))
 }
 
 pub fn Sample.within(self, zone: Zone) -> Sample {
+  claim result.landings == @landings.filter(it => @grounds[it.ground] == zone)
+  claim identical(result, Sample { ..self, landings: result.landings })
+
   Sample { ..self, landings: @landings.filter(landing => @grounds.get(landing.ground) == zone) }
 }
 
 pub fn Sample.class_width(self) -> classes.Width { classes.width_for(@adult_length) }
 
-pub fn count_fish(landings: [Landing]) -> Int { landings.sum(landing => landing.lengths.size) }
+pub fn count_fish(landings: [Landing]) -> Int {
+  claim result == landings.sum(it => it.lengths.size)
+
+  landings.sum(landing => landing.lengths.size)
+}
 
 pub fn lengths_of(landings: [Landing]) -> List<Length> {
+  claim result == landings.flat_map(it => it.lengths)
   claim result.size == landings.sum(it => it.lengths.size)
 
   var lengths = List<Length>()
