@@ -14,21 +14,95 @@ pub data Estimate { value: F64, margin: F64 }
 
 pub type Direction = up | down | unclear
 
+// There's one tally for each day with a landing. It has all that day's fish, and no others.
+pub spec fn are_tallies_of(tallies: [Tally], landings: [Landing], adult_length: Length) -> Bool {
+  tallies.all_distinct(tally => tally.day)
+    and (every landing in landings {
+      any tally in tallies { tally.day == landing.day }
+    })
+    and every tally in tallies {
+      that_day = landings.filter(it => it.day == tally.day)
+      that_day.size > 0
+        and tally.fish == that_day.sum(it => it.lengths.size)
+        and tally.adults == that_day.sum(it => adults_of(it, adult_length))
+    }
+}
+
+pub spec fn adults_of(landing: Landing, adult_length: Length) -> Int {
+  landing.lengths.count(length => length >= adult_length)
+}
+
 pub fn tally_days(landings: [Landing], adult_length: Length) -> List<Tally> {
   claim result.size <= landings.size
+  claim are_tallies_of(result, landings, adult_length)
 
-  samples.days_of(landings).map(day => {
-    measured = samples.lengths_of(landings.filter(landing => landing.day == day))
-    Tally { day, adults: count_adults(measured, adult_length), fish: measured.size }
+  // No fish is lost or counted twice, and nor is any adult.
+  claim result.sum(tally => tally.fish) == landings.sum(it => it.lengths.size)
+  claim result.sum(tally => tally.adults) == landings.sum(it => adults_of(it, adult_length))
+
+  tallies = samples.days_of(landings).map(day => {
+    tally_day(day, landings.filter(landing => landing.day == day), adult_length)
   })
+
+  proof tallies_add_up(tallies, landings, adult_length)
+  tallies
+}
+
+fn tally_day(day: Day, landings: [Landing], adult_length: Length) -> Tally {
+  claim result.day == day and result.fish == landings.sum(it => it.lengths.size)
+  claim result.adults == landings.sum(it => adults_of(it, adult_length))
+
+  measured = samples.lengths_of(landings)
+  proof adults_add_up(landings, adult_length)
+  Tally { day, adults: count_adults(measured, adult_length), fish: measured.size }
+}
+
+proof fn adults_add_up(landings: [Landing], adult_length: Length) {
+  claim landings.flat_map(it => it.lengths).count(length => length >= adult_length)
+    == landings.sum(it => adults_of(it, adult_length))
+}
+
+proof fn tallies_add_up(tallies: [Tally], landings: [Landing], adult_length: Length) {
+  require are_tallies_of(tallies, landings, adult_length)
+
+  claim tallies.sum(tally => tally.fish) == landings.sum(it => it.lengths.size)
+  claim tallies.sum(tally => tally.adults) == landings.sum(it => adults_of(it, adult_length))
+
+  prove every it in landings { tallies.count(tally => it.day == tally.day) == 1 }
+
+  sum_by_rows_or_columns(
+    tallies,
+    landings,
+    (tally, it) => if it.day == tally.day { it.lengths.size } else { 0 },
+    tally => tally.fish,
+    it => it.lengths.size,
+  )
+  sum_by_rows_or_columns(
+    tallies,
+    landings,
+    (tally, it) => if it.day == tally.day { adults_of(it, adult_length) } else { 0 },
+    tally => tally.adults,
+    it => adults_of(it, adult_length),
+  )
 }
 
 pub fn count_adults(measured: [Length], adult_length: Length) -> Size {
+  claim result == measured.size - measured.count(length => length < adult_length)
+
   measured.count(length => length >= adult_length)
 }
 
-pub fn fish_in(tallies: [Tally]) -> Int { tallies.sum(tally => tally.fish) }
-pub fn adults_in(tallies: [Tally]) -> Int { tallies.sum(tally => tally.adults) }
+pub fn fish_in(tallies: [Tally]) -> Int {
+  claim result == tallies.sum(it => it.fish)
+
+  tallies.sum(tally => tally.fish)
+}
+
+pub fn adults_in(tallies: [Tally]) -> Int {
+  claim result == tallies.sum(it => it.adults)
+
+  tallies.sum(tally => tally.adults)
+}
 
 pub fn are_enough(tallies: [Tally]) -> Bool {
   claim result == (tallies.size >= 5 and tallies.sum(tally => tally.fish) >= 50)
