@@ -27,6 +27,9 @@ pub type Comparison {
   far_before: List<Tally>,
   far_after: List<Tally>,
 }
+  // No day counts twice towards a share's five.
+  claim @near_before.all_distinct(it => it.day) and @near_after.all_distinct(it => it.day)
+  claim @far_before.all_distinct(it => it.day) and @far_after.all_distinct(it => it.day)
 
 pub fn of(sample: Sample, closed_on: Day) -> Comparison {
   // However large a few landings are, they can't stand for a zone before or after the closure.
@@ -35,22 +38,83 @@ pub fn of(sample: Sample, closed_on: Day) -> Comparison {
       and has_five_each_side(sample.within(:far).landings, closed_on)
   }
 
-  (near_before, near_after) = tally_each_side(sample.within(:near), closed_on)
-  (far_before, far_after) = tally_each_side(sample.within(:far), closed_on)
+  // Each of the four shares is made from its own landings.
+  claim every zone: Zone {
+    every period: Period {
+      shares.are_tallies_of(
+        result.tallies(zone, period),
+        landed(sample, closed_on, zone, period),
+        sample.adult_length,
+      )
+    }
+  }
+
+  // Between them they have every fish and every adult, once.
+  claim result.all_tallies().sum(it => it.fish) == sample.landings.sum(it => it.lengths.size)
+  claim result.all_tallies().sum(it => it.adults)
+    == sample.landings.sum(it => shares.adults_of(it, sample.adult_length))
+
+  (near_before, near_after) = tally_each_side(sample, :near, closed_on)
+  (far_before, far_after) = tally_each_side(sample, :far, closed_on)
+  proof zones_add_up(sample, it => it.lengths.size)
+  proof zones_add_up(sample, it => shares.adults_of(it, sample.adult_length))
   Comparison { near_before, near_after, far_before, far_after }
+}
+
+spec fn landed(sample: Sample, closed_on: Day, zone: Zone, period: Period) -> [Landing] {
+  match period {
+    :before => in_zone(sample, zone).filter(it => it.day < closed_on)
+    :after => in_zone(sample, zone).filter(it => it.day >= closed_on)
+  }
+}
+
+spec fn in_zone(sample: Sample, zone: Zone) -> [Landing] {
+  sample.landings.filter(it => sample.grounds.get(it.ground) == zone)
+}
+
+spec fn Comparison.all_tallies(self) -> [Tally] {
+  @near_before + @near_after + @far_before + @far_after
 }
 
 spec fn has_five_each_side(landings: [Landing], closed_on: Day) -> Bool {
   landings.count(it => it.day < closed_on) >= 5 and landings.count(it => it.day >= closed_on) >= 5
 }
 
-fn tally_each_side(sample: Sample, closed_on: Day) -> (List<Tally>, List<Tally>) {
-  claim result.0.size <= sample.landings.count(it => it.day < closed_on)
-  claim result.1.size <= sample.landings.count(it => it.day >= closed_on)
+fn tally_each_side(sample: Sample, zone: Zone, closed_on: Day) -> (List<Tally>, List<Tally>) {
+  claim result.0.size <= sample.within(zone).landings.count(it => it.day < closed_on)
+  claim result.1.size <= sample.within(zone).landings.count(it => it.day >= closed_on)
+  claim shares.are_tallies_of(
+    result.0,
+    landed(sample, closed_on, zone, :before),
+    sample.adult_length,
+  )
+  claim shares.are_tallies_of(
+    result.1,
+    landed(sample, closed_on, zone, :after),
+    sample.adult_length,
+  )
+  claim result.0.sum(it => it.fish) + result.1.sum(it => it.fish)
+    == in_zone(sample, zone).sum(it => it.lengths.size)
+  claim result.0.sum(it => it.adults) + result.1.sum(it => it.adults)
+    == in_zone(sample, zone).sum(it => shares.adults_of(it, sample.adult_length))
 
-  before = sample.landings.filter(it => it.day < closed_on)
-  after = sample.landings.filter(it => it.day >= closed_on)
+  landings = sample.within(zone).landings
+  prove identical(landings, in_zone(sample, zone))
+  before = landings.filter(it => it.day < closed_on)
+  after = landings.filter(it => it.day >= closed_on)
   (shares.tally_days(before, sample.adult_length), shares.tally_days(after, sample.adult_length))
+}
+
+proof fn zones_add_up(sample: Sample, count: fn(Landing) -> Int) {
+  claim in_zone(sample, :near).sum(count) + in_zone(sample, :far).sum(count)
+    == sample.landings.sum(count)
+
+  permutation_partition(
+    sample.landings,
+    it => sample.grounds.get(it.ground) == :near,
+    it => sample.grounds.get(it.ground) == :far,
+  )
+  permutation_sum(in_zone(sample, :near) + in_zone(sample, :far), sample.landings, count)
 }
 
 pub fn Comparison.tallies(self, zone: Zone, period: Period) -> [Tally] {
@@ -63,6 +127,10 @@ pub fn Comparison.tallies(self, zone: Zone, period: Period) -> [Tally] {
 }
 
 pub fn Comparison.has_enough(self) -> Bool {
+  claim result == every zone: Zone {
+    every period: Period { shares.are_enough(@tallies(zone, period)) }
+  }
+
   shares.are_enough(@near_before)
     and shares.are_enough(@near_after)
     and shares.are_enough(@far_before)
@@ -70,6 +138,13 @@ pub fn Comparison.has_enough(self) -> Bool {
 }
 
 pub fn Comparison.estimate(self, change: Change) -> Estimate {
+  claim identical(result.value, match change {
+    :near => @share(:near, :after) - @share(:near, :before)
+    :far => @share(:far, :after) - @share(:far, :before)
+    :lead => (@share(:near, :after) - @share(:near, :before))
+      - (@share(:far, :after) - @share(:far, :before))
+  })
+
   match change {
     :near => @rise(:near)
     :far => @rise(:far)
@@ -77,15 +152,36 @@ pub fn Comparison.estimate(self, change: Change) -> Estimate {
   }
 }
 
+spec fn Comparison.share(self, zone: Zone, period: Period) -> F64 {
+  F64(shares.adults_in(@tallies(zone, period))) / F64(shares.fish_in(@tallies(zone, period)))
+}
+
 fn Comparison.rise(self, zone: Zone) -> Estimate {
   shares.estimate(@tallies(zone, :after)).minus(shares.estimate(@tallies(zone, :before)))
 }
 
 fn Comparison.days(self) -> Set<Day> {
+  claim every day: Day {
+    result.has(day) == any tally in @all_tallies() { tally.day == day }
+  }
+
   Set.of((@near_before + @near_after + @far_before + @far_after).map(it => it.day))
 }
 
 fn Comparison.without(self, day: Day) -> Comparison {
+  claim every zone: Zone {
+    every period: Period {
+      result.tallies(zone, period) == @tallies(zone, period).filter(it => it.day != day)
+    }
+  }
+
+  // That leaves enough days for a margin.
+  claim every zone: Zone {
+    every period: Period {
+      result.tallies(zone, period).size >= @tallies(zone, period).size - 1
+    }
+  }
+
   Comparison {
     near_before: @near_before.filter(it => it.day != day),
     near_after: @near_after.filter(it => it.day != day),
@@ -100,6 +196,13 @@ pub fn Comparison.trend(self, change: Change) -> Direction {
     @has_enough()
       and @estimate(change).direction() == result
       and every day in @days() { @without(day).estimate(change).direction() == result }
+  }
+
+  // Nothing else stands in a trend's way.
+  claim if @has_enough() and every day in @days() {
+    @without(day).estimate(change).direction() == @estimate(change).direction()
+  } {
+    result == @estimate(change).direction()
   }
 
   if not @has_enough() { return :unclear }
@@ -117,6 +220,16 @@ pub fn Comparison.verdict(self) -> Verdict {
 
   // A fall near the reserve is always called one, however badly the far grounds did.
   claim (result is :falling | :falling_less) == (@trend(:near) == :down)
+
+  // Any other finding rests on a trend too.
+  claim (result == :rising_anyway) == (@trend(:near) == :up and @trend(:lead) != :up)
+  claim (result == :falling_less) == (@trend(:near) == :down and @trend(:lead) == :up)
+  claim (result == :holding_better) == (@trend(:near) == :unclear and @trend(:lead) == :up)
+  claim (result == :lagging) == (@trend(:near) == :unclear and @trend(:lead) == :down)
+
+  // The village is never told that larger fish are returning unless their share has risen.
+  claim if result is :returning | :rising_anyway { @share(:near, :after) > @share(:near, :before) }
+  claim if result is :falling | :falling_less { @share(:near, :after) < @share(:near, :before) }
 
   if not @has_enough() { return :too_few }
   seems_clear = @estimate(:near).direction() != :unclear or @estimate(:lead).direction() != :unclear

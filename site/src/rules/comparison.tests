@@ -59,3 +59,44 @@ test "a bay in which nothing has changed is seldom said to be recovering" {
   // A 95% range would allow a false rise 1 time in 40.
   expect false_alarms <= 5
 }
+
+// A few days of each zone and period. Near and far often share a day, and a day often has two
+// landings.
+fn ragged_bay(seed: Int) -> List<Landing> {
+  var rng = random.new(seed), landings = List<Landing>()
+  for month in ["2020-12", "2021-01"] {
+    for ground in ["Edge", "Point"] {
+      usual = rng.below(16)
+      for days in [rng.between(5, 8), 2] {
+        landings.append(daily(month, ground, List.filled_by(days, _ => usual + rng.below(6))))
+      }
+    }
+  }
+
+  landings
+}
+
+test "leaving a day out is the same as never having fished on it" (seed: Int) {
+  landings = ragged_bay(seed)
+  whole = compare(landings)
+  for day in samples.days_of(landings) {
+    rest = compare(landings.filter(it => it.day != day))
+    expect whole.without(day) == rest
+    for change in Change.all {
+      if whole.trend(change) == :unclear { continue }
+      expect rest.estimate(change).direction() == whole.trend(change)
+    }
+  }
+}
+
+test "the seasons match if each of the four has three quarters of the months" {
+  var landings = List<Landing>()
+  for month in ["2020-01", "2020-02", "2020-03", "2021-01", "2021-02", "2021-03"] {
+    for ground in ["Edge", "Point"] { landings.append(daily(month, ground, [1])) }
+  }
+
+  (year, ground) = (each(2020, 2021), each("Edge", "Point"))
+  landings.append(daily("{year}-04", ground, [1]))
+  expect compare(landings).do_seasons_match()
+  expect not compare(landings + daily("{year}-05", ground, [1])).do_seasons_match()
+}

@@ -10,12 +10,14 @@ pub const least_days = 5
 pub data Tally { day: Day, adults: Size, fish: Size }
 
 // The truth is likely to be within `margin` of `value`, about 19 times out of 20.
-pub data Estimate { value: F64, margin: F64 }
+pub data Estimate { value: F64, margin: F64 } where margin >= 0.0
 
 pub type Direction = up | down | unclear
 
 // There's one tally for each day with a landing. It has all that day's fish, and no others.
 pub spec fn are_tallies_of(tallies: [Tally], landings: [Landing], adult_length: Length) -> Bool {
+  opaque
+
   tallies.all_distinct(tally => tally.day)
     and (every landing in landings {
       any tally in tallies { tally.day == landing.day }
@@ -115,6 +117,8 @@ pub fn are_enough(tallies: [Tally]) -> Bool {
 pub fn estimate(tallies: [Tally]) -> Estimate {
   require tallies.size >= 4
 
+  claim identical(result.value, F64(adults_in(tallies)) / F64(fish_in(tallies)))
+
   (days, fish, adults) = (F64(tallies.size), F64(fish_in(tallies)), F64(adults_in(tallies)))
 
   // This is the jackknife, which sees how the share moves as each day is left out. Unlike the usual
@@ -136,6 +140,9 @@ fn student_t(degrees: F64) -> F64 {
 }
 
 pub fn Estimate.minus(self, other: Estimate) -> Estimate {
+  claim if result.value > 0.0 { @value > other.value }
+  claim if result.value < 0.0 { @value < other.value }
+
   Estimate { value: @value - other.value, margin: @margin.hypot(other.margin) }
 }
 
@@ -143,5 +150,9 @@ pub fn Estimate.low(self) -> F64 { @value - @margin }
 pub fn Estimate.high(self) -> F64 { @value + @margin }
 
 pub fn Estimate.direction(self) -> Direction {
+  claim (result == :up) == (@value - @margin > 0.0)
+  claim (result == :down) == (@value + @margin < 0.0)
+  claim if result == :up { @value > 0.0 } else if result == :down { @value < 0.0 }
+
   if @low() > 0.0 { :up } else if @high() < 0.0 { :down } else { :unclear }
 }

@@ -27,3 +27,11 @@ test "days that disagree widen the margin" {
 test "finding no adults doesn't make it certain that there are none" {
   expect estimate(days_of_twenty([0, 0, 0, 0, 0])).margin.is_near(0.037, 0.001)
 }
+
+// Without the large day the share is 0, and without any other it's 100/130. So by hand the margin
+// is 2.776 × (100/130) × 4/5.
+test "one day that has most of the fish leaves the share in doubt" {
+  small = Tally { day: day("2020-01-01"), adults: 0, fish: 10 }
+  found = estimate(List.filled(4, small) + [Tally { ..small, adults: 100, fish: 100 }])
+  expect found.value == 100.0 / 140.0 and found.margin.is_near(1.708, 0.005)
+}
