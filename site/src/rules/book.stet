@@ -81,8 +81,22 @@ pub fn Book.names(self, kind: Kind) -> List<Text> {
   names.sorted_by(name => unicode.name_key(name))
 }
 
+pub fn Book.lists(self, kind: Kind, name: Str) -> Bool {
+  match kind {
+    :species => @adult_lengths.has(name)
+    :ground => @grounds.has(name)
+    :gear => @gears.has(name)
+  }
+}
+
 // Returns a name as the book spells it, whatever capitals it was typed in.
 pub fn Book.spelling(self, kind: Kind, typed: Str) -> Text? {
+  // A backup that was edited by hand may list both "Net" and "net". One is never taken for the
+  // other.
+  claim if @lists(kind, typed) { result == typed }
+  claim if result is some(name) { @lists(kind, name) }
+
+  if @lists(kind, typed) { return Text(typed) }
   wanted = unicode.name_key(typed)
   @names(kind).first_where(name => unicode.name_key(name) == wanted)
 }

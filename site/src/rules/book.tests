@@ -41,6 +41,13 @@ test "two gears can't be pooled by giving one the other's name" {
   expect book == small_book()
 }
 
+test "nor can two gears whose names differ only in their capitals" {
+  var book = fixtures.book_with_two_nets()
+  (was, typed) = each(("net", "Net"), ("Net", "net"))
+  expect book.list(typed, :gear, was: was) fails Refusal.name_taken(_)
+  expect book == fixtures.book_with_two_nets()
+}
+
 test "a name stays for as long as a landing has it" {
   var book = book_of([landing("2020-03-01", "20")])
   expect book.unlist(:ground, "Edge") fails Refusal.in_use("Edge")

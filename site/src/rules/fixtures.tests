@@ -1,4 +1,5 @@
 // Small books for the tests to start from.
+import json
 import time
 import ./book { Book, Day, Landing }
 import ./lengths
@@ -55,4 +56,10 @@ pub fn steady_bay(near: (Int, Int), far: (Int, Int), gear: Str = "Line") -> List
     + daily("2021-01", "Edge", List.filled(10, near.1), gear)
     + daily("2020-01", "Point", List.filled(10, far.0), gear)
     + daily("2021-01", "Point", List.filled(10, far.1), gear)
+}
+
+// A backup that was edited by hand can list two names that differ only in their capitals.
+pub fn book_with_two_nets() -> Book {
+  made = book_of([landing("2020-03-01", "20"), landing("2020-03-02", "30", gear: "Net")])
+  json.decode<Book>(json.encode(made).replace(`"Line"`, `"net"`))
 }

@@ -16,6 +16,11 @@ test "landings read back as they were written, whatever their names" {
   expect parse(write(written), written, fixtures.day("2022-01-01")) == written.landings.values()
 }
 
+test "two gears whose names differ only in their capitals are read back apart" {
+  written = fixtures.book_with_two_nets()
+  expect parse(write(written), written, fixtures.day("2022-01-01")) == written.landings.values()
+}
+
 test "a row that's wrong is named" {
   expect advice_for("").starts_with("The first row has to be")
   expect advice_for("{top_row}2020-01-05;SNAPPER;edge;Line;20\n;;;;") == "It's fine."
