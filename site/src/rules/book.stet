@@ -94,7 +94,9 @@ pub fn Book.spelling(self, kind: Kind, typed: Str) -> Text? {
   // A backup that was edited by hand may list both "Net" and "net". One is never taken for the
   // other.
   claim if @lists(kind, typed) { result == typed }
-  claim if result is some(name) { @lists(kind, name) }
+  claim if result is some(name) {
+    @lists(kind, name) and unicode.name_key(name) == unicode.name_key(typed)
+  }
 
   if @lists(kind, typed) { return Text(typed) }
   wanted = unicode.name_key(typed)
@@ -107,9 +109,29 @@ pub fn Book.count_landings(self, kind: Kind, name: Str) -> Int {
   @landings.count((_, landing) => landing.name_of(kind) == name)
 }
 
+// The book lists a landing's species, ground and gear.
+pub spec fn Book.can_take(self, landing: Landing) -> Bool {
+  @adult_lengths.has(landing.species) and @grounds.has(landing.ground) and @gears.has(landing.gear)
+}
+
+// Two books differ in nothing but their landings.
+pub spec fn Book.is_set_up_as(self, other: Book) -> Bool {
+  @village == other.village
+    and @closed_on == other.closed_on
+    and identical(@adult_lengths, other.adult_lengths)
+    and identical(@grounds, other.grounds)
+    and identical(@gears, other.gears)
+}
+
 pub fn Book.add_landing(edit self, landing: Landing) -> ignorable Int {
+  claim succeeds == (old self).can_take(landing)
   claim if fails { identical(self, old self) } else { @landings.get(result) == landing }
   claim every id, other in old @landings { @landings.get(id) == other }
+  claim if succeeds {
+    identical(@landings.values(), (old @landings).values() + [landing])
+  }
+
+  claim @is_set_up_as(old self)
 
   @check_names(landing)
   @landings[@next_id] = landing
@@ -118,12 +140,29 @@ pub fn Book.add_landing(edit self, landing: Landing) -> ignorable Int {
 }
 
 pub fn Book.correct_landing(edit self, id: Int, landing: Landing) {
+  claim succeeds == ((old @landings).has(id) and (old self).can_take(landing))
+  claim if fails { identical(self, old self) } else { @landings.get(id) == landing }
+  claim every other: Int {
+    other == id or @landings.get(other) == (old @landings).get(other)
+  }
+
+  claim @is_set_up_as(old self)
+
   if not @landings.has(id) { fail Refusal.landing_gone }
   @check_names(landing)
   @landings[id] = landing
 }
 
-pub fn Book.remove_landing(edit self, id: Int) -> Landing? { @landings.swap_remove(id) }
+pub fn Book.remove_landing(edit self, id: Int) -> Landing? {
+  claim result == (old @landings).get(id) and not @landings.has(id)
+  claim every other: Int {
+    other == id or @landings.get(other) == (old @landings).get(other)
+  }
+
+  claim @is_set_up_as(old self)
+
+  @landings.swap_remove(id)
+}
 
 fn Book.check_names(self, landing: Landing) {
   if not @adult_lengths.has(landing.species) { fail Refusal.not_listed(:species, landing.species) }
@@ -140,9 +179,66 @@ pub table kind_of(listing: Listing) -> Kind {
   :gear       => :gear
 }
 
+spec fn Book.listing_of(self, kind: Kind, name: Str) -> Listing? {
+  match kind {
+    :species => Listing.species(try @adult_lengths.get(name))
+    :ground => Listing.ground(try @grounds.get(name))
+    :gear => if @gears.has(name) { Listing.gear } else { none }
+  }
+}
+
+// A landing, once the name `was` has become `name`.
+spec fn Landing.renamed(self, listing: Listing, was: Str?, name: Str) -> Landing {
+  Landing {
+    ..self,
+    species: if listing is :species(_) and was == @species { name } else { @species },
+    ground: if listing is :ground(_) and was == @ground { name } else { @ground },
+    gear: if listing is :gear and was == @gear { name } else { @gear },
+  }
+}
+
 // Lists a species, a ground or a gear. If it takes the place of the one that `was` names, that
 // one's landings follow it. It can't take another's name, since that would pool their catches.
 pub fn Book.list(edit self, typed: Str, listing: Listing, was: Str? = none) {
+  spec new_name = unicode.trim(typed)
+  claim if fails { identical(self, old self) }
+  claim succeeds
+    == (not new_name.is_empty()
+      and if (old self).spelling(kind_of(listing), new_name) is some(taken) { was == taken })
+
+  // Every landing is kept, and nothing in it changes but that name.
+  claim every id: Int { @landings.has(id) == (old @landings).has(id) }
+  claim if succeeds {
+    every id, landing in old @landings {
+      @landings.get(id) == landing.renamed(listing, was, new_name)
+    }
+  }
+
+  // Two gears are never pooled, and one is never split. Nor are two species, or two grounds.
+  claim every id, one in old @landings {
+    every other_id, other in old @landings {
+      (@landings[id].gear == @landings[other_id].gear) == (one.gear == other.gear)
+        and (@landings[id].species == @landings[other_id].species) == (one.species == other.species)
+        and (@landings[id].ground == @landings[other_id].ground) == (one.ground == other.ground)
+    }
+  }
+
+  // No other ground changes its zone, and no other species its adult length.
+  claim if succeeds { @listing_of(kind_of(listing), new_name) == listing }
+  claim every kind: Kind {
+    every name: Text {
+      if (old self).lists(kind, name) and (kind != kind_of(listing) or was != name) {
+        @listing_of(kind, name) == (old self).listing_of(kind, name)
+      }
+    }
+  }
+
+  claim if succeeds and was is some(old_name) and old_name != new_name {
+    not @lists(kind_of(listing), old_name)
+  }
+
+  claim @closed_on == old @closed_on
+
   (name, kind) = (unicode.trim(typed), kind_of(listing))
   if name.is_empty() { fail Refusal.blank_name }
   if @spelling(kind, name) is some(taken) and was != taken { fail Refusal.name_taken(taken) }
@@ -171,6 +267,17 @@ fn Landing.rename(edit self, kind: Kind, name: Str) {
 }
 
 pub fn Book.unlist(edit self, kind: Kind, name: Str) {
+  claim fails == any _, landing in old @landings { landing.name_of(kind) == name }
+  claim if fails { identical(self, old self) } else { not @lists(kind, name) }
+  claim identical(@landings, old @landings) and @closed_on == old @closed_on
+  claim every other_kind: Kind {
+    every other: Text {
+      if other_kind != kind or other != name {
+        @listing_of(other_kind, other) == (old self).listing_of(other_kind, other)
+      }
+    }
+  }
+
   if @landings.any((_, landing) => landing.name_of(kind) == name) { fail Refusal.in_use(name) }
 
   match kind {

@@ -1,4 +1,4 @@
-import test_tabs { BrowserTab, css }
+import test_tabs { BrowserTab, css, open_tab }
 import ../rules/fixtures { book_of, landing }
 import ./visits { open_with, saved_landings }
 
@@ -22,6 +22,20 @@ test "the newest landing is listed first, and one can be corrected" {
   tab.type("Lengths in cm", "20 31.5")
   tab.click("Save landing")
   expect saved_landings(tab).map(it => it.lengths) == [[200, 315], [90]]
+}
+
+test "a correction changes no other landing, while another tab removes one" {
+  first = open_two()
+  first.click("Correct landing 2")
+  first.type("Lengths in cm", "19")
+  second = open_tab("/")
+  second.click("Landings")
+  removed = each(1, 2)
+  second.click("Remove landing {removed}")
+  first.click("Save landing")
+  expect saved_landings(first).map(it => it.lengths)
+    == if removed == 1 { [[190]] } else { [[200, 215]] }
+  expect first.is_visible("That landing is no longer in the book.") == (removed == 2)
 }
 
 test "Undo puts a landing back in the book that it came from" {
