@@ -48,6 +48,20 @@ test "Undo puts a landing back in the book that it came from" {
   expect saved_landings(tab).last() == landing("2020-01-05", "20 21.5")
 }
 
+test "a file that's brought in twice, in this tab or another, is counted once" {
+  first = open_two()
+  second = open_tab("/")
+  second.click("Landings")
+  row = "2020-03-01,Wrasse,Edge,Net,12 13\n"
+  for index, tab in [first, second, first] {
+    tab.add_file("{index}.csv", "text/csv", "day,species,ground,gear,lengths_cm\n{row}{row}".bytes)
+    tab.type(css("input[type=file]"), "{index}.csv")
+  }
+
+  expect second.is_visible("Added 0 landings, and skipped 2 that the book already had.")
+  expect saved_landings(first).map(it => it.lengths) == [[200, 215], [90], [120, 130], [120, 130]]
+}
+
 test "a spreadsheet adds only the landings that are new, and none if a row is wrong" {
   tab = open_two()
   tab.click("Download CSV")

@@ -22,11 +22,7 @@ action bring_in(file: File) {
     return refuse(mistake.advice)
   }
 
-  added = shelf.change(it => {
-    fresh = spreadsheet.not_yet_held(offered, it.landings.values())
-    for landing in fresh { it.add_landing(landing) }
-    fresh.size
-  }) catch refusal {
+  added = shelf.change(it => spreadsheet.add_new(edit it, offered)) catch refusal {
     return refuse(refusal.advice())
   }
 
