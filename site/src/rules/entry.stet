@@ -43,3 +43,10 @@ pub fn landing_day(date: Date, today: Date) -> Day fails Mistake {
 pub fn surprising(measured: [Length], adult_length: Length) -> Length? {
   measured.first_where(length => length > 3 * adult_length)
 }
+
+// Opening a landing to correct it, and saving it untouched, changes nothing.
+pub proof fn entry_reads_back(landing: Landing, today: Date) {
+  require landing.day <= today, landing.species != "", landing.ground != "", landing.gear != ""
+
+  claim of(landing).to_landing(today) == landing
+}
