@@ -1,6 +1,7 @@
 // Finds the humps in one month's lengths. Fish that hatched together are about the same length, so
 // each hump is likely to be the young of one season.
 import ./classes { Width, class_of }
+import ./lengths { Length }
 import ./months { Measured }
 
 pub const least_fish = 6
@@ -16,15 +17,46 @@ pub data Stretch { from: Int, to: Int }
 
 pub fn Stretch.has(self, index: Int) -> Bool { @from <= index < @to }
 
+// The length is in one of the stretch's classes.
+pub spec fn Stretch.spans(self, length: Int, width: Width) -> Bool {
+  @from * width <= length < @to * width
+}
+
+// A hump is six or more of these fish: all that are in its stretch. Its length is in there too.
+pub spec fn Hump.is_among(self, lengths: [Length], width: Width) -> Bool {
+  @fish >= 6
+    and @fish == lengths.count(length => @stretch.spans(length, width))
+    and @stretch.spans(@length, width)
+}
+
+// No fish is in two humps, and no two humps have the same length.
+pub spec fn are_apart(humps: [Hump], width: Width) -> Bool {
+  every later in 0..humps.size {
+    every earlier in 0..later {
+      humps[earlier].length < humps[later].length and not any length: Length {
+        humps[earlier].stretch.spans(length, width) and humps[later].stretch.spans(length, width)
+      }
+    }
+  }
+}
+
 // Returns the humps, starting with the shortest fish.
 pub fn find(month: Measured, width: Width) -> List<Hump> {
+  claim every hump in result { hump.is_among(month.lengths, width) }
+  claim are_apart(result, width)
+
   sorted = month.lengths.sorted()
-  split_at_dips(smooth(month.by_class)).filter_map(stretch => {
-    inside = sorted.filter(length => stretch.has(class_of(length, width)))
-    if inside.size < least_fish { return none }
-    middle = (inside[(inside.size - 1) / 2] + inside[inside.size / 2]) / 2
-    Hump { length: middle, fish: inside.size, stretch }
-  })
+  split_at_dips(smooth(month.by_class)).filter_map(stretch => hump_in(stretch, sorted, width))
+}
+
+fn hump_in(stretch: Stretch, sorted: [Length], width: Width) -> Hump? {
+  claim (result is none) == (sorted.count(length => stretch.spans(length, width)) < 6)
+  claim if result is some(hump) { hump.stretch == stretch and hump.is_among(sorted, width) }
+
+  inside = sorted.filter(length => stretch.has(class_of(length, width)))
+  if inside.size < least_fish { return none }
+  middle = (inside[(inside.size - 1) / 2] + inside[inside.size / 2]) / 2
+  Hump { length: middle, fish: inside.size, stretch }
 }
 
 // Blends each class with its neighbours, so that a chance gap doesn't split a hump.
@@ -41,6 +73,10 @@ fn smooth(counts: [Size]) -> List<Int> {
 }
 
 fn split_at_dips(heights: [Int]) -> List<Stretch> {
+  claim every later in 0..result.size {
+    every earlier in 0..later { result[earlier].to <= result[later].from }
+  }
+
   var stretches = List<Stretch>()
 
   // `peak` is the top of the stretch so far, and `dip` is its lowest class since then.

@@ -1,5 +1,3 @@
-import ./lengths { Length }
-
 fn humps_in(measured: [Length]) -> List<Hump> {
   find(Measured { lengths: measured, by_class: classes.count_by_class(measured, 10) }, 10)
 }
