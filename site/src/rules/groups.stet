@@ -34,6 +34,10 @@ pub fn can_follow(earlier: Sighting, later: Sighting, adult_length: Length) -> B
 // Returns none unless the chain is long enough, could have happened, and clearly grows. Old fish of
 // many ages pile up in a hump that stays where it is, and that isn't a group.
 pub fn from_chain(sightings: [Sighting], adult_length: Length) -> Group? {
+  claim if result is some(group) {
+    group.sightings == sightings and group.adult_length == adult_length
+  }
+
   if sightings.size < least_months { return none }
   for index in 1..sightings.size {
     if not can_follow(sightings[index - 1], sightings[index], adult_length) { return none }

@@ -9,29 +9,71 @@ data Link { chain: Size, next: Sighting, miss: Int }
 
 // `hump_lengths` has a list for each month of the calendar. The oldest group comes first.
 pub fn follow(hump_lengths: [List<Int>], adult_length: Length) -> List<Group> {
+  claim every group in result { group.adult_length == adult_length }
+
+  // The groups make up no hump, and use none more often than it was found.
+  claim every seen: Sighting {
+    result.sum(group => group.sightings.count_of(seen)) <= times_found(seen, hump_lengths)
+  }
+
   var chains = List<List<Sighting>>()
   for month, found in hump_lengths {
+    invariant every seen: Sighting {
+      times_used(seen, chains) == times_found(seen, hump_lengths[..month])
+    }
+
     add_month(edit chains, found.map(length => Sighting { month, length }), adult_length)
   }
 
-  chains
-    .filter_map(chain => groups.from_chain(chain, adult_length))
-    .sorted_by(group => (group.first().month, -group.first().length))
+  var followed = List<Group>()
+  for index, chain in chains {
+    invariant every seen: Sighting {
+      followed.sum(group => group.sightings.count_of(seen)) <= times_used(seen, chains[..index])
+    }
+
+    if groups.from_chain(chain, adult_length) is some(group) { followed.push(group) }
+  }
+
+  followed.sorted_by(group => (group.first().month, -group.first().length))
+}
+
+pub spec fn times_found(seen: Sighting, hump_lengths: [List<Int>]) -> Int {
+  if seen.month < hump_lengths.size { hump_lengths[seen.month].count_of(seen.length) } else { 0 }
+}
+
+spec fn times_used(seen: Sighting, chains: [List<Sighting>]) -> Int {
+  chains.sum(chain => chain.count_of(seen))
 }
 
 // Makes the closest links first, and starts a new chain at each hump that's left over.
 fn add_month(edit chains: List<List<Sighting>>, seen: [Sighting], adult_length: Length) {
+  claim every it: Sighting {
+    times_used(it, chains) == times_used(it, old chains) + seen.count_of(it)
+  }
+
   var unlinked: List<Sighting> = seen, extended = Set<Size>()
 
   // A lone hump may be a fluke, so it chooses after the chains that are under way.
   links = possible_links(chains, seen, adult_length)
     .sorted_by(link => (chains[link.chain].size == 1, link.miss))
   for link in links {
+    invariant every it: Sighting {
+      times_used(it, chains) + unlinked.count_of(it)
+        == times_used(it, old chains) + seen.count_of(it)
+    }
+
     position = unlinked.find(link.next) else continue
     if extended.add(link.chain) { chains[link.chain].push(unlinked.remove(position)) }
   }
 
-  for sighting in unlinked { chains.push([sighting]) }
+  for index, sighting in unlinked {
+    invariant every it: Sighting {
+      times_used(it, chains) + unlinked[index..].count_of(it)
+        == times_used(it, old chains) + seen.count_of(it)
+    }
+
+    chains.push([sighting])
+  }
 }
 
 fn possible_links(chains: [List<Sighting>], seen: [Sighting], adult_length: Length) -> List<Link> {
