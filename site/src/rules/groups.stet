@@ -22,6 +22,11 @@ pub type Group { pub readonly sightings: List<Sighting>, pub readonly adult_leng
     @sightings[index].length >= @sightings[index - 1].length - classes.width_for(@adult_length)
   }
 
+// No hump is in two of these groups.
+pub spec fn are_apart(all: [Group]) -> Bool {
+  every seen: Sighting { all.count(group => group.sightings.has(seen)) <= 1 }
+}
+
 // Whether fish could have grown from one hump to the other. Hardly any grow by more than a tenth of
 // their adult length in a month, and either hump may be out by about a class.
 pub fn can_follow(earlier: Sighting, later: Sighting, adult_length: Length) -> Bool {

@@ -1,5 +1,5 @@
 // Everything that the growth chart draws, worked out from one sample.
-import ./book { Zone }
+import ./book { Landing, Zone }
 import ./classes
 import ./groups { Group, Sighting }
 import ./humps { Hump }
@@ -10,23 +10,114 @@ import ./months { Month }
 import ./samples { Sample }
 
 // `humps` has a list for each month.
-pub data Growth {
-  adult_length: Length,
-  width: classes.Width,
-  months: List<Month>,
-  humps: List<List<Hump>>,
-  groups: List<Group>,
+pub type Growth {
+  pub readonly adult_length: Length,
+  pub readonly width: classes.Width,
+  pub readonly months: List<Month>,
+  pub readonly humps: List<List<Hump>>,
+  pub readonly groups: List<Group>,
+}
+  // A month's humps are among its own fish, and an empty month has none.
+  claim @humps.size == @months.size
+  claim every index, month in @months { are_humps_of(month, @humps[index], @width) }
+
+  // A group runs only through real humps, of months that are shown.
+  claim every group in @groups { runs_through(group, @months, @humps) }
+
+  // No hump is in two groups.
+  claim groups.are_apart(@groups)
+
+spec fn are_humps_of(month: Month, found: [Hump], width: classes.Width) -> Bool {
+  shown = month.shown else return found.size == 0
+  humps.are_apart(found, width) and every hump in found { hump.is_among(shown.lengths, width) }
+}
+
+spec fn runs_through(group: Group, by_month: [Month], found: [List<Hump>]) -> Bool {
+  luck.are_shown(group.sightings, by_month) and every seen in group.sightings {
+    seen.month < found.size and any hump in found[seen.month] { hump.length == seen.length }
+  }
+}
+
+spec fn caught_in(zone: Zone?, sample: Sample) -> [Landing] {
+  if zone is some(only) {
+    sample.landings.filter(it => sample.grounds[it.ground] == only)
+  } else {
+    sample.landings
+  }
 }
 
 // A zone keeps the whole sample's calendar, so the months in which it wasn't fished show as empty.
 pub fn of(sample: Sample, zone: Zone? = none) -> Growth {
+  claim result.adult_length == sample.adult_length and result.width == sample.class_width()
+  claim result.months.map(month => month.when) == months.calendar_of(sample)
+
+  // Each month has its own landings from the chosen grounds, so each of their fish is counted once.
+  claim every month in result.months {
+    months.is_summary(month, months.landed_in(month.when, caught_in(zone, sample)), result.width)
+  }
+
+  claim result.months.sum(month => month.fish) == caught_in(zone, sample).sum(it => it.lengths.size)
+
+  claim every group in result.groups {
+    group.adult_length == sample.adult_length
+      and luck.is_ruled_out(group.sightings, result.months, result.width)
+  }
+
   (adult_length, width) = (sample.adult_length, sample.class_width())
   chosen = if zone is some(only) { sample.within(only) } else { sample }
   by_month = months.of(chosen, months.calendar_of(sample))
-  found = by_month.map(month => month.shown.map(shown => humps.find(shown, width)) else [])
-  followed = linking.follow(found.map(some_humps => some_humps.map(it => it.length)), adult_length)
-    .filter(group => luck.is_ruled_out(group.sightings, by_month, width))
+  found = by_month.map(month => humps_of(month, width))
+  followed = without_luck(link(by_month, found, adult_length, width), by_month, width)
   Growth { adult_length, width, months: by_month, humps: found, groups: followed }
+}
+
+fn humps_of(month: Month, width: classes.Width) -> List<Hump> {
+  claim are_humps_of(month, result, width)
+
+  month.shown.map(shown => humps.find(shown, width)) else []
+}
+
+fn link(
+  by_month: [Month],
+  found: [List<Hump>],
+  adult_length: Length,
+  width: classes.Width,
+) -> List<Group> {
+  proved require found.size == by_month.size
+  proved require every index, month in by_month { are_humps_of(month, found[index], width) }
+
+  claim every group in result {
+    group.adult_length == adult_length and runs_through(group, by_month, found)
+  }
+
+  claim groups.are_apart(result)
+
+  hump_lengths = found.map(some_humps => some_humps.map(it => it.length))
+  prove every some_lengths in hump_lengths { some_lengths.all_distinct(length => length) }
+  linking.follow(hump_lengths, adult_length)
+}
+
+fn without_luck(linked: [Group], by_month: [Month], width: classes.Width) -> List<Group> {
+  proved require every group in linked { luck.are_shown(group.sightings, by_month) }
+
+  claim every group in result {
+    (any it in linked { identical(it, group) })
+      and luck.is_ruled_out(group.sightings, by_month, width)
+  }
+
+  claim if groups.are_apart(linked) { groups.are_apart(result) }
+
+  var kept = List<Group>()
+  for index, group in linked {
+    invariant every seen: Sighting {
+      kept.count(it => it.sightings.has(seen))
+        <= linked[..index].count(it => it.sightings.has(seen))
+    }
+
+    if luck.is_ruled_out(group.sightings, by_month, width) { kept.push(group) }
+  }
+
+  kept
 }
 
 // Returns the place in `groups` of the one that a hump is in.

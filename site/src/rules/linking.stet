@@ -16,6 +16,12 @@ pub fn follow(hump_lengths: [List<Int>], adult_length: Length) -> List<Group> {
     result.sum(group => group.sightings.count_of(seen)) <= times_found(seen, hump_lengths)
   }
 
+  // So each runs only through real humps, and no hump is in two.
+  claim are_found(result, hump_lengths)
+  claim if every found in hump_lengths { found.all_distinct(length => length) } {
+    groups.are_apart(result)
+  }
+
   var chains = List<List<Sighting>>()
   for month, found in hump_lengths {
     invariant every seen: Sighting {
@@ -34,7 +40,42 @@ pub fn follow(hump_lengths: [List<Int>], adult_length: Length) -> List<Group> {
     if groups.from_chain(chain, adult_length) is some(group) { followed.push(group) }
   }
 
-  followed.sorted_by(group => (group.first().month, -group.first().length))
+  followed.sort_by(group => (group.first().month, -group.first().length))
+  proof use_each_hump_once(followed, hump_lengths)
+  followed
+}
+
+pub spec fn are_found(followed: [Group], hump_lengths: [List<Int>]) -> Bool {
+  every group in followed {
+    every seen in group.sightings {
+      seen.month < hump_lengths.size and hump_lengths[seen.month].has(seen.length)
+    }
+  }
+}
+
+proof fn use_each_hump_once(followed: [Group], hump_lengths: [List<Int>]) {
+  require every seen: Sighting {
+    followed.sum(group => group.sightings.count_of(seen)) <= times_found(seen, hump_lengths)
+  }
+
+  claim are_found(followed, hump_lengths)
+  claim if every found in hump_lengths { found.all_distinct(length => length) } {
+    groups.are_apart(followed)
+  }
+
+  prove every group in followed {
+    every seen in group.sightings { followed.sum(it => it.sightings.count_of(seen)) >= 1 }
+  }
+
+  prove every seen: Sighting {
+    followed.count(it => it.sightings.has(seen)) <= followed.sum(it => it.sightings.count_of(seen))
+  }
+
+  prove every seen: Sighting {
+    if seen.month < hump_lengths.size and hump_lengths[seen.month].all_distinct(length => length) {
+      times_found(seen, hump_lengths) <= 1
+    }
+  }
 }
 
 pub spec fn times_found(seen: Sighting, hump_lengths: [List<Int>]) -> Int {

@@ -18,9 +18,18 @@ data Step { hump: Int, by_class: List<Size>, fish: F64 }
 // A score, or a lead in score, with the variance that luck gives it.
 data Score { value: F64, variance: F64 }
 
+// None of the chain's months is empty.
+pub spec fn are_shown(chain: [Sighting], by_month: [Month]) -> Bool {
+  every seen in chain {
+    seen.month < by_month.size and by_month[seen.month].shown is not none
+  }
+}
+
 // Whether the fish keep closer to the chain than they would if each had been caught in any of its
 // months. That has to hold with any one month left out, so that it never rests on one shoal.
 pub fn is_ruled_out(chain: [Sighting], by_month: [Month], width: Width) -> Bool {
+  proved require are_shown(chain, by_month)
+
   steps = chain.map(seen => {
     month = by_month[seen.month]
     shown = month.shown else panic("an empty month has no hump")
