@@ -122,6 +122,13 @@ fn without_luck(linked: [Group], by_month: [Month], width: classes.Width) -> Lis
 
 // Returns the place in `groups` of the one that a hump is in.
 pub fn Growth.group_of(self, month: Size, hump: Hump) -> Int? {
+  spec seen = Sighting { month, length: hump.length }
+  claim if result is some(index) {
+    0 <= index < @groups.size and @groups[index].sightings.has(seen)
+  } else {
+    every group in @groups { not group.sightings.has(seen) }
+  }
+
   @groups.find_where(group => group.sightings.has(Sighting { month, length: hump.length }))
 }
 
@@ -129,9 +136,26 @@ pub fn Growth.group_of(self, month: Size, hump: Hump) -> Int? {
 pub data Bar { key index: Int, fish: Int, group: Int? }
 
 pub fn Growth.bars(self, month: Size) -> List<Bar> {
+  require month < @months.size
+
+  // An empty month has no bars. Any other has each of its fish in the bar of that fish's class.
+  claim if @months[month].shown is some(shown) {
+    result.sum(bar => bar.fish) == shown.by_class.sum()
+      and result.all_distinct(bar => bar.index)
+      and (every bar in result { shown.by_class.get(bar.index) == bar.fish })
+      and every index, fish in shown.by_class {
+        fish == 0 or any bar in result { bar.index == index }
+      }
+  } else {
+    result.size == 0
+  }
+
   shown = @months[month].shown else return []
   var bars = List<Bar>()
   for index, fish in shown.by_class {
+    invariant bars.sum(bar => bar.fish) == shown.by_class[..index].sum()
+    invariant every bar in bars { bar.index < index }
+
     if fish == 0 { continue }
     hump = @humps[month].first_where(it => it.stretch.has(index))
     bars.push(Bar {
@@ -146,6 +170,13 @@ pub fn Growth.bars(self, month: Size) -> List<Bar> {
 
 // The classes that a chart needs, to hold every bar and the adult length with a little room.
 pub fn Growth.extent(self) -> humps.Stretch {
+  // No fish is off the edge of a chart.
+  claim every month in @months {
+    if month.shown is some(shown) {
+      every index, fish in shown.by_class { fish == 0 or result.from <= index < result.to }
+    }
+  }
+
   adult_class: Int = classes.class_of(@adult_length, @width)
   var lowest = adult_class - 4, highest = adult_class + 4
   for month in 0..@months.size {
