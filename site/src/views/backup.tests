@@ -1,4 +1,4 @@
-import test_tabs { BrowserTab, css }
+import test_tabs { BrowserTab, css, open_tab }
 import ../rules/fixtures { book_of, landing }
 import ./visits { open_with, saved_landings }
 
@@ -24,4 +24,19 @@ test "a backup replaces the book only if it can be read, and once that's agreed"
   offer(tab, "second.json", backup)
   tab.click("Replace")
   expect saved_landings(tab) == [other, other]
+}
+
+test "a downloaded backup restores the village's whole book in another browser" {
+  var kept = book_of([landing("2020-01-05", "20 21.5"), landing("2021-02-05", "9", "Point", "Net")])
+  kept.village = "Tern Cove"
+  tab = open_with(kept)
+  tab.click("Set-up")
+  tab.click("Download a backup")
+
+  phone = open_tab("/", browser: "phone")
+  phone.click("Set-up")
+  offer(phone, "backup.json", tab.downloads()[0].text())
+  phone.click("Replace")
+  expect phone.texts(css(".masthead p")) == ["Tern Cove"]
+  expect json.try_decode<Book>(phone.stored(:unsent, "book") else "") == kept
 }

@@ -48,6 +48,16 @@ test "Undo puts a landing back in the book that it came from" {
   expect saved_landings(tab).last() == landing("2020-01-05", "20 21.5")
 }
 
+test "Undo says so if the landing's gear has gone meanwhile" {
+  tab = open_two()
+  tab.click("Remove landing 2")
+  tab.click("Set-up")
+  tab.click("Remove Net")
+  tab.click("Undo")
+  expect tab.is_visible("The book has no gear called “Net”. Add it in Set-up.")
+  expect saved_landings(tab) == [landing("2020-01-05", "20 21.5")]
+}
+
 test "a file that's brought in twice, in this tab or another, is counted once" {
   first = open_two()
   second = open_tab("/")

@@ -32,6 +32,56 @@ test "the four shares, their changes and the finding are those of the chosen gea
   expect tab.texts(css(".finding h2")) == ["Adults are down beside the reserve"]
 }
 
+test "each finding is put in its own words" {
+  (near, far, headline, because) = each(
+    (
+      (4, 14),
+      (6, 6),
+      "Larger fish are returning beside the reserve",
+      "and by clearly more than farther away",
+    ),
+    ((4, 14), (6, 16), "Adults are up, but it may not be the reserve", "but not by clearly more"),
+    (
+      (10, 10),
+      (14, 4),
+      "Adults are holding up better beside the reserve",
+      "it did worse farther away",
+    ),
+    (
+      (14, 9),
+      (18, 2),
+      "Adults are down, though less so beside the reserve",
+      "by clearly more farther away",
+    ),
+    ((14, 4), (14, 4), "Adults are down beside the reserve", "A very good year for young fish"),
+    (
+      (10, 10),
+      (4, 14),
+      "Adults are doing better away from the reserve",
+      "it did better farther away",
+    ),
+    ((14, 15), (4, 4), "No clear change beside the reserve", "could be the luck of the catch"),
+  )
+  tab = open_reserve(steady_bay(near, far))
+  expect tab.texts(css(".finding h2")) == [headline]
+  expect tab.has_text(css(".finding h2 + p"), because)
+}
+
+test "a rise that needs every one of its days isn't announced" {
+  others = steady_bay((4, 4), (4, 4)).filter(it => it.day.year == 2020 or it.ground == "Point")
+  tab = open_reserve(others + daily("2021-01", "Edge", [7, 7, 7, 7, 8]))
+  expect tab.texts(css(".finding h2")) == ["Too close to call"]
+}
+
+test "another species is judged on its own fish, by its own adult length" {
+  wrasse = steady_bay((4, 14), (8, 6)).map(it => Landing { ..it, species: "Wrasse" })
+  tab = open_reserve(steady_bay((4, 14), (8, 6)) + wrasse)
+  tab.type("Species to look at", "Wrasse")
+  expect tab.texts(css(".box strong")) == ["100% adult", "100% adult", "100% adult", "100% adult"]
+  expect tab.attribute(css(".zone-near .slot:last-child"), "aria-label")
+    == "Jan 2021: 100% of 200 fish"
+}
+
 test "a box with four days has no share, and nothing is compared" {
   others = steady_bay((4, 4), (4, 4)).filter(it => it.day.year == 2020 or it.ground == "Point")
   tab = open_reserve(others + daily("2021-01", "Edge", [20, 20, 20, 20]))
