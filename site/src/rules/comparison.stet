@@ -227,6 +227,12 @@ pub fn Comparison.verdict(self) -> Verdict {
   claim (result == :holding_better) == (@trend(:near) == :unclear and @trend(:lead) == :up)
   claim (result == :lagging) == (@trend(:near) == :unclear and @trend(:lead) == :down)
 
+  // It never says that there's no clear change while the bar for the near grounds, or for their
+  // lead, is clear of zero.
+  claim if result == :no_clear_change {
+    @estimate(:near).direction() == :unclear and @estimate(:lead).direction() == :unclear
+  }
+
   // The village is never told that larger fish are returning unless their share has risen.
   claim if result is :returning | :rising_anyway { @share(:near, :after) > @share(:near, :before) }
   claim if result is :falling | :falling_less { @share(:near, :after) < @share(:near, :before) }

@@ -16,3 +16,6 @@ test "each missing or impossible part has its advice" {
   expect advice_for(Entry { ..good, gear: "" }) == "Choose the gear."
   expect advice_for(Entry { ..good, lengths: " , " }) == "Give the length of at least one fish."
 }
+
+expect surprising([200, 900], 300) is none
+expect surprising([200, 901], 300) == 901

@@ -150,6 +150,13 @@ pub fn Growth.bars(self, month: Size) -> List<Bar> {
     result.size == 0
   }
 
+  // A bar takes a group's colour only if it's in that group's hump.
+  claim every bar in result {
+    bar.group is none or any hump in @humps[month] {
+      hump.stretch.from <= bar.index < hump.stretch.to and @group_of(month, hump) == bar.group
+    }
+  }
+
   shown = @months[month].shown else return []
   var bars = List<Bar>()
   for index, fish in shown.by_class {

@@ -23,6 +23,15 @@ test "humps that touch are split by a deep dip, but not by a shallow one" {
   expect found("20 ".repeat(10) + "23 ".repeat(10)) == [(215, 20)]
 }
 
+test "smoothing spreads a fish evenly over two classes on each side" {
+  expect smooth([0, 0, 0, 1, 0, 0, 0]) == [0, 1, 4, 6, 4, 1, 0]
+}
+
+test "a dip has to fall to 70% of the lower hump" {
+  expect split_at_dips([200, 70, 100]) == [Stretch { from: 0, to: 1 }, Stretch { from: 1, to: 3 }]
+  expect split_at_dips([200, 71, 100]) == [Stretch { from: 0, to: 3 }]
+}
+
 type Small = Int where 100 <= it <= 300
 
 test "no fish is in two humps" (crowds: List<Small>) {

@@ -1,3 +1,4 @@
+import random
 import ./bays { caught }
 import ./fixtures { sample_of }
 import ./lengths
@@ -26,7 +27,10 @@ test "the lead has to be more than 4.5 standard deviations" {
 }
 
 test "one crowded month can't carry a chain" {
-  expect not is_believed(["10 10", "14 ".repeat(25), "18 18", "22 22"])
+  var near: List<Text> = ["10 10", "14 14", "18 18", "22 22"]
+  crowded = each(0..4)
+  near[crowded] = "{10 + 4 * crowded} ".repeat(25)
+  expect not is_believed(near.map(it => it[..]))
 }
 
 test "fish that are at the chain's lengths in every month are no sign of growth" {
@@ -38,4 +42,56 @@ test "fish that are at the chain's lengths in every month are no sign of growth"
 // of the last 40/13, with 2.84. The least lead is (4 × 48/13 + 2 × 12/13) / √10.2 = 5.2.
 test "luck puts more fish in a month with a larger catch" {
   expect is_believed(["10 10", "14 14", "18 18", "22 22"], [30, 30, 30, 300])
+}
+
+// README.md's rule, a fish at a time. Each month has its hump and its fish, in whole centimetres.
+fn least_lead_by_hand(chain: [(Int, List<Int>)]) -> F64 {
+  // The lot has a ticket for each fish, marked with the hump of that fish's month.
+  tickets = chain.flat_map(((hump, caught)) => List.filled(caught.size, hump))
+  var least = 1000.0
+  for left_out in 0..chain.size {
+    var ahead = 0.0, variance = 0.0
+    for month, (hump, caught) in chain {
+      if month == left_out { continue }
+      for fish in caught {
+        scores = tickets.map(ticket => points_by_hand(fish, ticket))
+        mean = scores.sum() / F64(scores.size)
+        ahead += points_by_hand(fish, hump) - mean
+        variance += scores.sum(it => it * it) / F64(scores.size) - mean * mean
+      }
+    }
+
+    least = min(least, ahead / variance.sqrt())
+  }
+
+  least
+}
+
+fn points_by_hand(fish: Int, hump: Int) -> F64 {
+  [4.0, 3.0, 2.0, 1.0].get((fish - hump).abs()) else 0.0
+}
+
+// About a third of each month's fish keep to the chain, so that the leads fall on both sides of 4.5.
+test "the test of luck agrees with one that's worked out fish by fish" {
+  var rng = random.new(1), believed = 0
+  for _ in 0..100 {
+    chain = List.filled_by(4, month => {
+      hump = 10 + 4 * month
+      (
+        hump,
+        List.filled_by(rng.between(30, 45), _ => if rng.chance(0.35) {
+          hump + rng.between(-2, 2)
+        } else {
+          rng.between(6, 26)
+        }),
+      )
+    })
+
+    typed = chain.map(((_, caught)) => caught.map(fish => "{fish}").join(" "))
+    found = is_believed(typed.map(it => it[..]), chain.map(((_, caught)) => caught.size + 1))
+    expect found == (least_lead_by_hand(chain.map(((hump, caught)) => (hump, caught + [50]))) > 4.5)
+    if found { believed += 1 }
+  }
+
+  expect 20 <= believed <= 80
 }

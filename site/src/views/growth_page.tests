@@ -68,6 +68,26 @@ test "another zone or gear shows only its own fish" {
   expect tab.texts(css(".bar")) == ["40"] and tab.count(css(".month")) == 1
 }
 
+test "a larger species is drawn in wider classes, and a group may be adult from the start" {
+  var landings = List<Landing>()
+  for month in 0..4 {
+    for date in 1..=2 {
+      landings.push(bays.caught(month, date, List.filled(15, lengths.Length(410 + 40 * month))))
+    }
+  }
+
+  var made = book_of(landings)
+  made.list("Snapper", :species(400), was: "Snapper")
+  tab = open_with(made)
+  expect tab.attribute(css(".bar"), "aria-label") == "30 fish from 52 to under 54 cm"
+
+  // The chart runs from 30 to 56 cm, so the class of 40 to 42 cm has its top 14/26 of the way down.
+  expect ["y", "height"].map(it => tab.attribute(css(".month:first-child rect"), it) else "")
+    == ["53.85%", "7.69%"]
+  expect tab.texts(css(".group p"))
+    == ["41 cm in Jan 2023 → 53 cm in Apr 2023", "About 4.0 cm a month. Adult when first seen."]
+}
+
 test "humps that only luck lined up stay in their months, with no line, letter or colour" {
   tab = open_with(steady(1))
   expect tab.count(css(".trail")) == 0 and tab.count(css(".group")) == 0

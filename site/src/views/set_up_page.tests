@@ -47,6 +47,24 @@ test "a gear can be renamed, but not pooled with another or removed while it's i
   expect tab.texts(css(".names-gear strong, .names-gear small")) == ["Handline", "1 landing"]
 }
 
+test "a renamed ground keeps its zone, and a renamed species its adult length" {
+  tab = open_with(book_of([landing("2020-01-01", "20", "Point")]))
+  tab.click("Set-up")
+  for (was, name) in [("Point", "Spit"), ("Snapper", "Bream")] {
+    tab.click("Change {was}")
+    tab.type("Name", name)
+    tab.click("Save")
+  }
+
+  expect tab.texts(css(".list strong"))[..4] == ["Bream", "Wrasse", "Edge", "Spit"]
+  expect tab.texts(css(".list small"))[..4] == [
+    "Adult from 30 cm · 1 landing",
+    "Adult from 20 cm · 0 landings",
+    "Near the reserve · 0 landings",
+    "Farther away · 1 landing",
+  ]
+}
+
 test "scribbling in the example leaves the village's book alone" {
   tab = open_with(small_book())
   saved = tab.stored(:unsent, "book")
