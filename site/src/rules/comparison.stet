@@ -4,6 +4,8 @@ import ./book { Day, Landing, Zone }
 import ./samples { Sample }
 import ./shares { Direction, Estimate, Tally }
 
+part proofs/comparison
+
 // The day of the closure is the first of `after`.
 pub type Period = before | after
 
@@ -103,18 +105,6 @@ fn tally_each_side(sample: Sample, zone: Zone, closed_on: Day) -> (List<Tally>, 
   before = landings.filter(it => it.day < closed_on)
   after = landings.filter(it => it.day >= closed_on)
   (shares.tally_days(before, sample.adult_length), shares.tally_days(after, sample.adult_length))
-}
-
-proof fn zones_add_up(sample: Sample, count: fn(Landing) -> Int) {
-  claim in_zone(sample, :near).sum(count) + in_zone(sample, :far).sum(count)
-    == sample.landings.sum(count)
-
-  permutation_partition(
-    sample.landings,
-    it => sample.grounds.get(it.ground) == :near,
-    it => sample.grounds.get(it.ground) == :far,
-  )
-  permutation_sum(in_zone(sample, :near) + in_zone(sample, :far), sample.landings, count)
 }
 
 pub fn Comparison.tallies(self, zone: Zone, period: Period) -> [Tally] {

@@ -93,7 +93,6 @@ fn link(
   claim groups.are_apart(result)
 
   hump_lengths = found.map(some_humps => some_humps.map(it => it.length))
-  prove every some_lengths in hump_lengths { some_lengths.all_distinct(length => length) }
   linking.follow(hump_lengths, adult_length)
 }
 
@@ -160,7 +159,6 @@ pub fn Growth.bars(self, month: Size) -> List<Bar> {
   shown = @months[month].shown else return []
   var bars = List<Bar>()
   for index, fish in shown.by_class {
-    invariant bars.sum(bar => bar.fish) == shown.by_class[..index].sum()
     invariant every bar in bars { bar.index < index }
 
     if fish == 0 { continue }

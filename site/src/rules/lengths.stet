@@ -20,7 +20,6 @@ pub fn parse(text: Str) -> Length? {
       text.trim().replace(",", ".") == text and Centimetres.read(text)?.units == length
     }
   } by {
-    is_plain(length)
     is_a_decimal(length, text)
   }
 
@@ -61,17 +60,10 @@ fn parse_word(word: Str) -> List<Length> {
   pieces = word.split(',').list().filter(piece => not piece.is_empty())
   prove every length: Length {
     if word == written(length) { pieces == [word] }
-  } by {
-    is_plain(length)
-    parts_one(word, ',')
   }
 
   var found = List<Length>()
   for index, piece in pieces {
-    invariant every length: Length {
-      if word == written(length) { found == [length][..index] }
-    }
-
     // "24,5" could be one fish or two, and a guess might put a fish in the book that never was.
     if index > 0 and piece.size == 1 { fail Unreadable.unclear_comma(word) }
     found.push(parse(piece) else fail Unreadable.not_a_length(piece))

@@ -4,6 +4,8 @@ import ./classes
 import ./groups { Group, Sighting }
 import ./lengths { Length }
 
+part proofs/linking
+
 // A hump that could be the next in a chain, and how far it is from where that chain was heading.
 data Link { chain: Size, next: Sighting, miss: Int }
 
@@ -49,31 +51,6 @@ pub spec fn are_found(followed: [Group], hump_lengths: [List<Int>]) -> Bool {
   every group in followed {
     every seen in group.sightings {
       seen.month < hump_lengths.size and hump_lengths[seen.month].has(seen.length)
-    }
-  }
-}
-
-proof fn use_each_hump_once(followed: [Group], hump_lengths: [List<Int>]) {
-  require every seen: Sighting {
-    followed.sum(group => group.sightings.count_of(seen)) <= times_found(seen, hump_lengths)
-  }
-
-  claim are_found(followed, hump_lengths)
-  claim if every found in hump_lengths { found.all_distinct(length => length) } {
-    groups.are_apart(followed)
-  }
-
-  prove every group in followed {
-    every seen in group.sightings { followed.sum(it => it.sightings.count_of(seen)) >= 1 }
-  }
-
-  prove every seen: Sighting {
-    followed.count(it => it.sightings.has(seen)) <= followed.sum(it => it.sightings.count_of(seen))
-  }
-
-  prove every seen: Sighting {
-    if seen.month < hump_lengths.size and hump_lengths[seen.month].all_distinct(length => length) {
-      times_found(seen, hump_lengths) <= 1
     }
   }
 }

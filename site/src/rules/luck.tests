@@ -71,7 +71,8 @@ fn points_by_hand(fish: Int, hump: Int) -> F64 {
   [4.0, 3.0, 2.0, 1.0].get((fish - hump).abs()) else 0.0
 }
 
-// About a third of each month's fish keep to the chain, so that the leads fall on both sides of 4.5.
+// About a third of each month's fish keep to the chain, so that the leads fall on both sides of
+// 4.5.
 test "the test of luck agrees with one that's worked out fish by fish" {
   var rng = random.new(1), believed = 0
   for _ in 0..100 {

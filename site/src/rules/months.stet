@@ -5,6 +5,8 @@ import ./classes
 import ./lengths { Length }
 import ./samples { Sample, count_fish, days_of }
 
+part proofs/months
+
 pub const least_fish = 30
 pub const least_days = 2
 
@@ -60,33 +62,7 @@ pub fn of(sample: Sample, calendar: [YearMonth]) -> List<Month> {
   })
 
   proof months_add_up(calendar, sample.landings)
-  prove found.map(month => month.fish)
-    == calendar.map(when => fish_landed_in(when, sample.landings))
   found
-}
-
-spec fn fish_landed_in(when: YearMonth, landings: [Landing]) -> Int {
-  landed_in(when, landings).sum(it => it.lengths.size)
-}
-
-proof fn months_add_up(calendar: [YearMonth], landings: [Landing]) {
-  claim if has_each_once(calendar, landings) {
-    calendar.sum(when => fish_landed_in(when, landings)) == landings.sum(it => it.lengths.size)
-  }
-
-  if has_each_once(calendar, landings) {
-    sum_by_rows_or_columns(
-      calendar,
-      landings,
-      (when, it) => if it.day.year == when.year and it.day.month == when.month {
-        it.lengths.size
-      } else {
-        0
-      },
-      when => fish_landed_in(when, landings),
-      it => it.lengths.size,
-    )
-  }
 }
 
 pub spec fn has_each_once(calendar: [YearMonth], landings: [Landing]) -> Bool {

@@ -79,11 +79,7 @@ pub fn lengths_of(landings: [Landing]) -> List<Length> {
   claim result.size == landings.sum(it => it.lengths.size)
 
   var lengths = List<Length>()
-  for index, landing in landings {
-    invariant lengths.size == landings[..index].sum(it => it.lengths.size)
-
-    lengths.extend(landing.lengths)
-  }
+  for landing in landings { lengths.extend(landing.lengths) }
 
   lengths
 }

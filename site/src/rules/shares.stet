@@ -3,6 +3,8 @@ import ./book { Day, Landing }
 import ./lengths { Length }
 import ./samples
 
+part proofs/shares
+
 pub const least_fish = 50
 pub const least_days = 5
 
@@ -57,35 +59,6 @@ fn tally_day(day: Day, landings: [Landing], adult_length: Length) -> Tally {
   measured = samples.lengths_of(landings)
   proof adults_add_up(landings, adult_length)
   Tally { day, adults: count_adults(measured, adult_length), fish: measured.size }
-}
-
-proof fn adults_add_up(landings: [Landing], adult_length: Length) {
-  claim landings.flat_map(it => it.lengths).count(length => length >= adult_length)
-    == landings.sum(it => adults_of(it, adult_length))
-}
-
-proof fn tallies_add_up(tallies: [Tally], landings: [Landing], adult_length: Length) {
-  require are_tallies_of(tallies, landings, adult_length)
-
-  claim tallies.sum(tally => tally.fish) == landings.sum(it => it.lengths.size)
-  claim tallies.sum(tally => tally.adults) == landings.sum(it => adults_of(it, adult_length))
-
-  prove every it in landings { tallies.count(tally => it.day == tally.day) == 1 }
-
-  sum_by_rows_or_columns(
-    tallies,
-    landings,
-    (tally, it) => if it.day == tally.day { it.lengths.size } else { 0 },
-    tally => tally.fish,
-    it => it.lengths.size,
-  )
-  sum_by_rows_or_columns(
-    tallies,
-    landings,
-    (tally, it) => if it.day == tally.day { adults_of(it, adult_length) } else { 0 },
-    tally => tally.adults,
-    it => adults_of(it, adult_length),
-  )
 }
 
 pub fn count_adults(measured: [Length], adult_length: Length) -> Size {
