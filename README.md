@@ -25,23 +25,30 @@ Should a real group's line be cut short where its fish stop standing out? Today 
 
 ## The rules that it keeps
 
-They're in site/src/rules, which has no vars or views.
+They're in site/src/rules, which has no vars or views. The lemmas are in its proofs/ folder.
 
 | Rule | Proved | Only tested |
 |-|-|-|
-| Different gear is never treated as alike | A sample has all the book's landings of one species and gear, and no others. | That each chart and finding is drawn from one sample. That two gears can't be pooled by renaming. |
-| Every fish is in exactly one length class | Each length has one class. Each class's count is right, and a month's counts add up to its fish. | Reading typed lengths, and picking out a month's landings. |
-| Thin months stay empty | Given its landings, a month has nothing to draw exactly when it has under 30 fish or under 2 days. One landing never fills a month. | That such a month keeps its place on the charts, hatched. |
-| No trend comes from one landing | A group has humps in 4 or more different months, each at most 3 months after the last. A finding needs 5 landings near and 5 far, both before and after. A change counts only if it's still clear with any one day left out. | Finding and linking the humps. The arithmetic of the shares and margins that says what's clear, and of leaving a day out. |
-| Luck isn't called a group | Nothing. | That a bay whose spread never changes seldom shows a group, and that young who grow up together still do. That the order of the landings makes no difference. |
-| The reserve gets no credit for a bay-wide change | The verdict is "returning" exactly when the share near the reserve has an upward trend, and so has its lead over the far grounds. A downward trend near the reserve always gets a verdict of a fall. | The other verdicts, and the words for each. |
-| No landing is lost by accident | A landing's species, ground and gear stay listed. Adding a landing leaves the others alone. A backup replaces the book only after a yes. | Saving, Undo, and two tabs at once. |
+| Different gear is never treated as alike | Each landing is in exactly one sample, which has all the book's landings of that species and gear and no others. Renaming never pools two gears, species or grounds. | That the page draws each chart and finding from one sample, the chosen one. |
+| Every fish is in exactly one length class | Each length has one class, and each landing one month. A month has just its own landings from the chosen grounds, and the months add up to all their fish. Each class's count is right. A shown month's bars have all its fish, and lie within the chart's range. | The width of a species' classes. Reading lengths that are typed in any way but the page's own, which is "24 31.5". |
+| Thin months stay empty | A month has nothing to draw exactly when it has under 30 fish or under 2 days, so one landing never fills it. It then has no bars or humps, and keeps its place in the calendar. | That it's drawn hatched. |
+| A group is made of real fish | A hump counts the 6 or more fish of its month that are in its classes. No fish is in two humps, and no hump is in two groups. A group runs only through real humps of shown months: 4 or more months, each at most 3 after the last. | Where humps are split, which are linked, and that a group grows by 3 classes. The proofs would allow finding no hump or group at all. |
+| Luck isn't called a group | Every group has passed the test of luck, on the fish of the chosen grounds. That test is never given a chain with an empty month. | The test's own arithmetic, against a plain model. That a bay whose spread never changes seldom shows a group, and that young who grow up together still do. That the order of the landings makes no difference. |
+| Each fish is in the right one of the four shares | Each share has just the landings of its zone and its side of the closure, tallied by day. Each fish and each adult of a sample is counted once. A share is its adults divided by its fish. | The monthly shares on the chart, though their months and zones are proved. |
+| No trend comes from one landing | A finding needs 50 fish from 5 different days in each of the four shares. Given those, a change is a trend exactly when it's clear, and still clear with any one day left out. Leaving a day out takes all its fish from all four shares, and nothing else. | The margins that say what's clear, and the warning about seasons. |
+| The reserve gets no credit for a bay-wide change | The verdict is "returning" exactly when the share near the reserve has an upward trend, and so has its lead over the far grounds. A downward trend near the reserve always gets a verdict of a fall. Each other verdict of a change needs its trend too. A rise or a fall is never announced unless the measured share near the reserve went that way. | When it's "too close to call", and the words for each verdict. |
+| No landing is lost by accident | A landing's species, ground and gear stay listed. Adding, correcting or removing a landing leaves the others alone. Renaming keeps every landing, and changes only that name in it. A refused change changes nothing. The step that restores a backup is taken only after a yes. | Saving, backups' contents, Undo, and two tabs at once. That a form passes on what was typed. |
+| CSV loses and repeats nothing | A book's rows of cells read back as the same landings, each once, in any book that lists their names, so long as no name is empty and no day is still to come. Rows that have been read are taken whole. The book then has as many of a landing as it had, or as the file has if that's more, so a second go adds nothing. | Turning those cells into a file's text and back, which is the csv library's work. It's the one `tested claim`, and is tried on awkward names. |
+
+Most proofs are about calls that return, and don't rule out a panic. They rely on Stet's libraries, and the one about backups on its experimental model of a page. That a margin is never negative is checked at run time, and the proof about rises and falls uses that.
 
 No claim covers what a view draws. Page tests read back the main figures and drawings, and compare them with answers worked out by hand. The page has been tried only in Chromium, and the printed sheet has not been checked on paper.
 
 ## How it decides
 
 - Lengths run from 1 to 500 cm, to the millimetre, and days from 1980 to today. A fish is adult from exactly its species' adult length. The day of the closure counts as after.
+- A name may be typed in any capitals, but one that's spelled exactly as a listed name always means that one.
+- Undo puts a removed landing back under the names that it had. If one of those has been changed or removed in the ten seconds that Undo is offered, the page says so and the landing stays removed.
 - Classes are 1 cm wide, or 2 cm for an adult length from 35 cm, or 5 cm from 80 cm. Each includes its lower edge.
 - Evidence is counted in days, since one day's boats meet the same shoals, and a landing may be entered in parts. Only the test of luck, below, counts each fish.
 - A hump has 6 or more fish, between clear dips in the smoothed counts. A group has to grow by 3 classes, and to pass the test of luck below. Older ages run together, so a line is least certain among the adults.
