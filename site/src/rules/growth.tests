@@ -71,6 +71,18 @@ test "one landing from a shoal of one size seldom makes a group" {
   expect fooled <= 2
 }
 
+// Four landings of these lengths in each of these months.
+fn unchanging(centimetres: Str, when: [Int]) -> List<Landing> {
+  measured = lengths.parse_list(centimetres)
+  when.flat_map(month => [1, 2, 3, 4].map(date => caught(month, date, measured)))
+}
+
+test "three months at one length, and then one landing of longer fish, aren't growth" {
+  before = unchanging("27 28 28 28 28 28 28 28 28 29", [0, 1, 2]) + [caught(5, 1, [280])]
+  longer = caught(5, 2, List.filled(40, Length(315)))
+  expect groups_in(book_of(before + [longer])).map(ends) == []
+}
+
 // The young grow from 4 tenths of the adult length to 8 in a year, and are half of the catch. The
 // flat spread and the small one lie right across their path.
 test "young that grow up together are followed, whatever they're among" {
