@@ -83,6 +83,21 @@ test "three months at one length, and then one landing of longer fish, aren't gr
   expect groups_in(book_of(before + [longer])).map(ends) == []
 }
 
+// The stray fish gives the landing's month its second day.
+test "where every month is the same, no one landing makes a group, whenever it comes" {
+  set_time_limit(120s)
+  usual = each("28 ".repeat(10), "26 27 27 28 28 28 28 29 29 30", "20 20 20 21 21 27 28 28 28 29")
+  when: List<Int> = each([3, 4, 5], [3, 5, 6], [3, 4, 5, 6])
+  fish = each(30, 200)
+  for month in 0..10 {
+    before = unchanging(usual, when) + [caught(month, 5, [280])]
+    for length in 160..=340 by 5 {
+      shoal = caught(month, 6, List.filled(fish, Length(length)))
+      expect groups_in(book_of(before + [shoal])).map(ends) == []
+    }
+  }
+}
+
 // The young grow from 4 tenths of the adult length to 8 in a year, and are half of the catch. The
 // flat spread and the small one lie right across their path.
 test "young that grow up together are followed, whatever they're among" {
