@@ -56,7 +56,7 @@ No claim covers what a view draws. Page tests read back the main figures and dra
 
 ## Telling a group from luck
 
-**A chain of humps is a group only if the fish keep far closer to it than they would if they were dealt out among its months by lot.** A fish scores 4 in the class of its month's hump, 3 in the next class, and so on down to 0. The total has to be more than 4.5 standard deviations above what the lot would give, whichever one month's fish are left out of it. Otherwise the humps stay in their months, "not linked to a group". The whole bay and each zone are judged on their own fish. The lot is worked out and never drawn, so the same book always shows the same groups.
+**A chain of humps is a group only if the fish keep far closer to it than they would if they were dealt out among its months by lot.** A fish scores 4 in the class of its month's hump, 3 in the next class, and so on down to 0. The total has to be more than 4.5 standard deviations above what the lot would give, whichever one month is left out of both the total and the lot. Otherwise the humps stay in their months, "not linked to a group". The whole bay and each zone are judged on their own fish. The lot is worked out and never drawn, so the same book always shows the same groups.
 
 These figures are for the made-up books in site/src/rules/bays.tests, numbered 1 to 1,000. A *steady* book has the same spread every month. In a *nursery* book half the fish are such, and half are young that grow by 1 cm a month from each January. Both have 40 fish a month, unless the row says otherwise.
 

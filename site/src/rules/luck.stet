@@ -13,7 +13,7 @@ const top_score = 4
 const least_lead = 4.5
 
 // One of a chain's months. `hump` is the class of the hump's middle fish.
-data Step { hump: Int, by_class: List<Size>, fish: F64 }
+data Step { hump: Int, by_class: [Size], fish: F64 }
 
 // A score, or a lead in score, with the variance that luck gives it.
 data Score { value: F64, variance: F64 }
@@ -36,15 +36,20 @@ pub fn is_ruled_out(chain: [Sighting], by_month: [Month], width: Width) -> Bool 
     Step { hump: seen.length / width, by_class: shown.by_class, fish: F64(month.fish) }
   })
 
+  for left_out in 0..steps.size {
+    if not stands_out(steps[..left_out] + steps[left_out + 1..]) { return false }
+  }
+
+  steps.size > 0
+}
+
+// The lot is drawn among these months alone. One that was left in it would still count, since the
+// other months' fish would seem to have kept away from its hump.
+fn stands_out(steps: [Step]) -> Bool {
   class_count = steps.map(step => step.by_class.size).max() else return false
   by_luck = List.filled_by(class_count, index => in_any_month(index, steps))
   leads = steps.map(step => lead(step, by_luck))
-  for left_out in 0..leads.size {
-    rest = leads[..left_out] + leads[left_out + 1..]
-    if rest.sum(it => it.value) <= least_lead * rest.sum(it => it.variance).sqrt() { return false }
-  }
-
-  true
+  leads.sum(it => it.value) > least_lead * leads.sum(it => it.variance).sqrt()
 }
 
 fn Step.score(self, class: Int) -> F64 { F64(max(0, top_score - (class - @hump).abs())) }

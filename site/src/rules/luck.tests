@@ -6,7 +6,7 @@ import ./book
 
 // Whether a chain through 10, 14, 18 and 22 cm is believed, given each month's fish near it. Every
 // month is made up to `fish` with others that are far from the chain.
-fn is_believed(near: [Str], fish: [Int] = [30, 30, 30, 30]) -> Bool {
+fn is_believed(near: [Text], fish: [Int] = [30, 30, 30, 30]) -> Bool {
   var landings = List<book.Landing>()
   for month, centimetres in near {
     measured = lengths.parse_list(centimetres)
@@ -19,18 +19,24 @@ fn is_believed(near: [Str], fish: [Int] = [30, 30, 30, 30]) -> Bool {
   is_ruled_out(chain, months.of(sample, months.calendar_of(sample)), 10)
 }
 
-// A fish on the chain scores 4, where luck would give it 1 with a variance of 3. So three months of
-// two fish lead by 18 / √18 = 4.24 standard deviations, and with three fish by 27 / √27 = 5.2.
+// This many fish in each month's hump.
+fn on_the_chain(fish: Int) -> List<Text> {
+  [10, 14, 18, 22].map(length => "{length} ".repeat(fish))
+}
+
+// A fish on the chain scores 4, where a lot among three months would give it 4/3 with a variance of
+// 32/9. So three months of three fish lead by 24 / √32 = 4.24 standard deviations, and with four
+// fish by 32 / √42.7 = 4.9.
 test "the lead has to be more than 4.5 standard deviations" {
-  expect not is_believed(["10 10", "14 14", "18 18", "22 22"])
-  expect is_believed(["10 10 10", "14 14 14", "18 18 18", "22 22 22"])
+  expect not is_believed(on_the_chain(3))
+  expect is_believed(on_the_chain(4))
 }
 
 test "one crowded month can't carry a chain" {
-  var near: List<Text> = ["10 10", "14 14", "18 18", "22 22"]
+  var near = on_the_chain(3)
   crowded = each(0..4)
   near[crowded] = "{10 + 4 * crowded} ".repeat(25)
-  expect not is_believed(near.map(it => it[..]))
+  expect not is_believed(near)
 }
 
 test "fish that are at the chain's lengths in every month are no sign of growth" {
@@ -38,21 +44,23 @@ test "fish that are at the chain's lengths in every month are no sign of growth"
   expect not is_believed([all, all, all, all])
 }
 
-// Here luck would give a fish of the first three months only 4/13, with a variance of 1.14, and one
-// of the last 40/13, with 2.84. The least lead is (4 × 48/13 + 2 × 12/13) / √10.2 = 5.2.
+// The least lead is with a small month left out. Luck would then give a fish of the other small one
+// only 4/21, with a variance of 0.73, and one of a large month 40/21, with 3.99. So it's
+// (3 × 80/21 + 6 × 44/21) / √26.1 = 4.7.
 test "luck puts more fish in a month with a larger catch" {
-  expect is_believed(["10 10", "14 14", "18 18", "22 22"], [30, 30, 30, 300])
+  expect is_believed(on_the_chain(3), [30, 30, 300, 300])
 }
 
 // README.md's rule, a fish at a time. Each month has its hump and its fish, in whole centimetres.
 fn least_lead_by_hand(chain: [(Int, List<Int>)]) -> F64 {
-  // The lot has a ticket for each fish, marked with the hump of that fish's month.
-  tickets = chain.flat_map(((hump, caught)) => List.filled(caught.size, hump))
   var least = 1000.0
   for left_out in 0..chain.size {
+    rest = chain[..left_out] + chain[left_out + 1..]
+
+    // The lot has a ticket for each fish, marked with the hump of that fish's month.
+    tickets = rest.flat_map(((hump, caught)) => List.filled(caught.size, hump))
     var ahead = 0.0, variance = 0.0
-    for month, (hump, caught) in chain {
-      if month == left_out { continue }
+    for (hump, caught) in rest {
       for fish in caught {
         scores = tickets.map(ticket => points_by_hand(fish, ticket))
         mean = scores.sum() / F64(scores.size)
@@ -89,7 +97,7 @@ test "the test of luck agrees with one that's worked out fish by fish" {
     })
 
     typed = chain.map(((_, caught)) => caught.map(fish => "{fish}").join(" "))
-    found = is_believed(typed.map(it => it[..]), chain.map(((_, caught)) => caught.size + 1))
+    found = is_believed(typed, chain.map(((_, caught)) => caught.size + 1))
     expect found == (least_lead_by_hand(chain.map(((hump, caught)) => (hump, caught + [50]))) > 4.5)
     if found { believed += 1 }
   }
