@@ -78,6 +78,32 @@ pub fn drawn(
   made
 }
 
+// Each day's fish come from one shoal. `middle` gives its usual length in a month, and `scatter` is
+// how much its fish differ, both in millimetres.
+pub fn shoaling(
+  seed: Int,
+  months: Int,
+  middle: fn(edit Rng, Int) -> F64,
+  days: Int = 4,
+  fish: Int = 10,
+  scatter: F64 = 10.0,
+) -> Book {
+  var rng = random.new(seed), made = book_of([])
+  for month in 0..months {
+    for date in 1..=days {
+      usual = middle(edit rng, month)
+      measured =
+        List.filled_by(fish, _ => Length((usual + scatter * rng.normal()).to_int_clamped(10, 5000)))
+      made.add_landing(caught(month, date, measured))
+    }
+  }
+
+  made
+}
+
+// A shoal of a species that breeds all year, which is as likely in one month as in another.
+pub fn any_shoal(edit rng: Rng, _month: Int) -> F64 { 280.0 + 50.0 * rng.normal() }
+
 // Month 0 is January 2023.
 pub fn caught(month: Int, date: Int, measured: [Length], ground: Str = "Edge") -> Landing {
   when = day("{2023 + month / 12}-{(month % 12 + 1).zero_pad(2)}-{date.zero_pad(2)}")

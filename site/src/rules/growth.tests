@@ -1,5 +1,5 @@
 import random
-import ./bays { Spread, caught, drawn, nursery, steady }
+import ./bays { Spread, any_shoal, caught, drawn, nursery, shoaling, steady }
 import ./book { Book }
 import ./fixtures { book_of }
 
@@ -69,6 +69,10 @@ test "one landing from a shoal of one size seldom makes a group" {
   })
 
   expect fooled <= 2
+}
+
+test "three years of shoals, whose sizes have nothing to do with the month, show no group" {
+  expect groups_in(shoaling(1, 36, any_shoal)).map(ends) == []
 }
 
 // Four landings of these lengths in each of these months.
