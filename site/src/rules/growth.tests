@@ -75,6 +75,32 @@ test "three years of shoals, whose sizes have nothing to do with the month, show
   expect groups_in(shoaling(1, 36, any_shoal)).map(ends) == []
 }
 
+test "a bay of shoals seldom shows a group, however close they are and however they're measured" {
+  set_time_limit(120s)
+  ((days, fish), scatter) = (each((2, 20), (4, 10), (8, 5), (6, 30)), each(10.0, 30.0))
+  fooled = out_of_twenty(seed => {
+    not groups_in(shoaling(seed, 36, any_shoal, days: days, fish: fish, scatter: scatter))
+      .is_empty()
+  })
+
+  expect fooled <= 2
+}
+
+// Two days in three meet the young, who grow by 1.5 cm a month.
+test "young that grow up together are followed, though they keep to their own shoals" {
+  followed = out_of_twenty(seed => {
+    made = shoaling(seed, 12, (edit rng, month) => {
+      if rng.chance(2.0 / 3.0) { 80.0 + 15.0 * F64(month) } else { any_shoal(edit rng, month) }
+    }, days: 6)
+
+    groups_in(made).any(
+      group => group.sightings.count(seen => (seen.length - 80 - 15 * seen.month).abs() <= 20) >= 8
+    )
+  })
+
+  expect followed >= 18
+}
+
 // Four landings of these lengths in each of these months.
 fn unchanging(centimetres: Str, when: [Int]) -> List<Landing> {
   measured = lengths.parse_list(centimetres)
