@@ -33,7 +33,7 @@ They're in site/src/rules, which has no vars or views. The lemmas are in its pro
 | Every fish is in exactly one length class | Each length has one class, and each landing one month. A month has just its own landings from the chosen grounds, and the months add up to all their fish. Each class's count is right. A shown month's bars have all its fish, and lie within the chart's range. | The width of a species' classes. Reading lengths that are typed in any way but the page's own, which is "24 31.5". |
 | Thin months stay empty | A month has nothing to draw exactly when it has under 30 fish or under 2 days, so one landing never fills it. It then has no bars or humps, and keeps its place in the calendar. | That it's drawn hatched. |
 | A group is made of real fish | A hump counts the 6 or more fish of its month that are in its classes. No fish is in two humps, and no hump is in two groups. A group runs only through real humps of shown months: 4 or more months, each at most 3 after the last. | Where humps are split, which are linked, and that a group grows by 3 classes. The proofs would allow finding no hump or group at all. |
-| Luck isn't called a group | Every group has passed the test of luck, on the fish of the chosen grounds. That test is never given a chain with an empty month. | The test's own arithmetic, against a plain model. That a bay whose spread never changes seldom shows a group, and that young who grow up together still do. That the order of the landings makes no difference. |
+| Luck isn't called a group | Every group has passed the test of luck, on the fish of the chosen grounds. That test is never given a chain with an empty month. | The test's own arithmetic, against a plain model. That a bay whose spread never changes seldom shows a group, even if its fish shoal, and that young who grow up together still do. That one landing makes no group where the other months are all alike. That the order of the landings makes no difference. |
 | Each fish is in the right one of the four shares | Each share has just the landings of its zone and its side of the closure, tallied by day. Each fish and each adult of a sample is counted once. A share is its adults divided by its fish. | The monthly shares on the chart, though their months and zones are proved. |
 | No trend comes from one landing | A finding needs 50 fish from 5 different days in each of the four shares. Given those, a change is a trend exactly when it's clear, and still clear with any one day left out. Leaving a day out takes all its fish from all four shares, and nothing else. | The margins that say what's clear, and the warning about seasons. |
 | The reserve gets no credit for a bay-wide change | The verdict is "returning" exactly when the share near the reserve has an upward trend, and so has its lead over the far grounds. A downward trend near the reserve always gets a verdict of a fall. Each other verdict of a change needs its trend too. A rise or a fall is never announced unless the measured share near the reserve went that way. | When it's "too close to call", and the words for each verdict. |
@@ -50,27 +50,29 @@ No claim covers what a view draws. Page tests read back the main figures and dra
 - A name may be typed in any capitals, but one that's spelled exactly as a listed name always means that one.
 - Undo puts a removed landing back under the names that it had. If one of those has been changed or removed in the ten seconds that Undo is offered, the page says so and the landing stays removed.
 - Classes are 1 cm wide, or 2 cm for an adult length from 35 cm, or 5 cm from 80 cm. Each includes its lower edge.
-- Evidence is counted in days, since one day's boats meet the same shoals, and a landing may be entered in parts. Only the test of luck, below, counts each fish.
+- Evidence is counted in days, since one day's boats meet the same shoals, and a landing may be entered in parts.
 - A hump has 6 or more fish, between clear dips in the smoothed counts. A group has to grow by 3 classes, and to pass the test of luck below. Older ages run together, so a line is least certain among the adults.
 - Each of the four shares needs 50 fish from 5 days. Its margin is an approximate 95% range, from a jackknife over the days. It doesn't allow for good and bad years, or for fishers picking out big fish. The page warns if the four cover different seasons.
 
 ## Telling a group from luck
 
-**A chain of humps is a group only if the fish keep far closer to it than they would if they were dealt out among its months by lot.** A fish scores 4 in the class of its month's hump, 3 in the next class, and so on down to 0. The total has to be more than 4.5 standard deviations above what the lot would give, whichever one month is left out of both the total and the lot. Otherwise the humps stay in their months, "not linked to a group". The whole bay and each zone are judged on their own fish. The lot is worked out and never drawn, so the same book always shows the same groups.
+**A chain of humps is a group only if the fish keep far closer to it than they would if they were dealt out among its months by lot.** A fish scores 4 in the class of its month's hump, 3 in the next class, and so on down to 0. The total has to be more than 4.5 standard deviations above what the lot would give, whichever one month is left out of both the total and the lot. Where a month's days differ more than separate fish would, as shoals do, the standard deviation comes from the days. Otherwise the humps stay in their months, "not linked to a group". The whole bay and each zone are judged on their own fish. The lot is worked out and never drawn, so the same book always shows the same groups.
 
-These figures are for the made-up books in site/src/rules/bays.tests, numbered 1 to 1,000. A *steady* book has the same spread every month. In a *nursery* book half the fish are such, and half are young that grow by 1 cm a month from each January. Both have 40 fish a month, unless the row says otherwise.
+These figures are for the made-up books in site/src/rules/bays.tests, numbered 1 to 1,000. A *steady* book has the same spread every month. In a *nursery* book half the fish are such, and half are young that grow by 1 cm a month from each January. A *shoaling* book is steady too, but each day's fish are one shoal of about one size. All have 40 fish a month, on 4 days, unless the row says otherwise.
 
 | Book | What it showed | Of books 1 to 20 | Of 1,000 |
 |-|-|-:|-:|
-| Steady, 3 years, at 30, 40 or 60 fish a month | a false group | 0 each | 2 each |
-| Steady, 10 years | a false group | 0 | 17 |
+| Steady, 3 years, at 30, 40 or 60 fish a month | a false group | 0 each | 2, 3 and 0 |
+| Steady, 10 years | a false group | 0 | 9 |
+| Shoaling, 3 years | a false group | 0 | 2 |
+| Shoaling, 3 years, on 2 days a month | a false group | 1 | 27 |
 | Nursery, 1 year | a false group beside the young | 0 | 1 |
 | Nursery, 1 year | no group for the young | 0 | 0 |
-| Nursery, 6 months | no group for the young | 1 | 1 |
-| Nursery, 4 months | no group for the young | 12 | 489 |
+| Nursery, 6 months | no group for the young | 1 | 2 |
+| Nursery, 4 months | no group for the young | 17 | 851 |
 
-- **It can miss** a real group that has been seen for only a few months, has few fish, is widely spread, or lies among other fish or close behind another group. So a zone may lack a group that the whole bay shows, and a group may come or go as landings are added.
-- **It's fooled more often** by a wide, flat spread of lengths (11 of 1,000 three-year books that span 30 classes, and 46 that span 60), and where each day's fish come from a shoal of one size, since it counts them as caught separately. It also can't tell growth from boats that turn to larger fish month by month.
+- **It can miss** a real group that has been seen for only a few months, has few fish, is met on few of each month's days, is widely spread, or lies among other fish or close behind another group. So a zone may lack a group that the whole bay shows, and a group may come or go as landings are added.
+- **It's fooled more often** by a wide, flat spread of lengths (5 of 1,000 three-year books that span 60 classes), and by shoals that are measured on few days. It can't tell growth from boats that turn to larger fish month by month, or that meet one shoal all month.
 - **It judges a chain whole.** When real young are no longer caught, or merge with older fish, their line can run on through humps that are only luck, and that affects its last length, its rate and its "Adult by". In two-year nursery books, whose young vanish each December, the first line ran on in 823 of 1,000, and got an "Adult by" in 486.
 
 ## Stet's parts

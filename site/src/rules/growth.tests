@@ -86,6 +86,13 @@ test "a bay of shoals seldom shows a group, however close they are and however t
   expect fooled <= 2
 }
 
+test "a shoal counts for no more if it's entered a fish at a time" {
+  singly = shoaling(1, 36, any_shoal).landings
+    .values()
+    .flat_map(landing => landing.lengths.map(length => Landing { ..landing, lengths: [length] }))
+  expect groups_in(book_of(singly)).map(ends) == []
+}
+
 // Two days in three meet the young, who grow by 1.5 cm a month.
 test "young that grow up together are followed, though they keep to their own shoals" {
   followed = out_of_twenty(seed => {

@@ -1,5 +1,6 @@
 fn humps_in(measured: [Length]) -> List<Hump> {
-  find(Measured { lengths: measured, by_class: classes.count_by_class(measured, 10) }, 10)
+  by_class = classes.count_by_class(measured, 10)
+  find(Measured { lengths: measured, by_class, by_day: [by_class] }, 10)
 }
 
 fn found(centimetres: Str) -> List<(Int, Int)> {

@@ -13,7 +13,7 @@ const top_score = 4
 const least_lead = 4.5
 
 // One of a chain's months. `hump` is the class of the hump's middle fish.
-data Step { hump: Int, by_class: [Size], fish: F64 }
+data Step { hump: Int, by_day: [List<Size>], fish: F64 }
 
 // A score, or a lead in score, with the variance that luck gives it.
 data Score { value: F64, variance: F64 }
@@ -33,7 +33,7 @@ pub fn is_ruled_out(chain: [Sighting], by_month: [Month], width: Width) -> Bool 
   steps = chain.map(seen => {
     month = by_month[seen.month]
     shown = month.shown else panic("an empty month has no hump")
-    Step { hump: seen.length / width, by_class: shown.by_class, fish: F64(month.fish) }
+    Step { hump: seen.length / width, by_day: shown.by_day, fish: F64(month.fish) }
   })
 
   for left_out in 0..steps.size {
@@ -46,10 +46,19 @@ pub fn is_ruled_out(chain: [Sighting], by_month: [Month], width: Width) -> Bool 
 // The lot is drawn among these months alone. One that was left in it would still count, since the
 // other months' fish would seem to have kept away from its hump.
 fn stands_out(steps: [Step]) -> Bool {
-  class_count = steps.map(step => step.by_class.size).max() else return false
+  class_count = steps.flat_map(step => step.by_day.map(day => day.size)).max() else return false
   by_luck = List.filled_by(class_count, index => in_any_month(index, steps))
-  leads = steps.map(step => lead(step, by_luck))
-  leads.sum(it => it.value) > least_lead * leads.sum(it => it.variance).sqrt()
+  var ahead = 0.0, variance_of_fish = 0.0, variance_of_days = 0.0
+  for step in steps {
+    leads = step.by_day.map(day => lead(step, day, by_luck))
+    ahead += leads.sum(it => it.value)
+    variance_of_fish += leads.sum(it => it.variance)
+    variance_of_days += variance_between_days(step, leads)
+  }
+
+  // One day's fish may be a single shoal, so luck has as much room as the days differ. Days can
+  // also agree by luck, so it's never less than if each fish had been caught separately.
+  ahead > least_lead * max(variance_of_fish, variance_of_days).sqrt()
 }
 
 fn Step.score(self, class: Int) -> F64 { F64(max(0, top_score - (class - @hump).abs())) }
@@ -65,13 +74,26 @@ fn in_any_month(class: Int, steps: [Step]) -> Score {
   }
 }
 
-// How much more a month's fish score than luck would give them.
-fn lead(step: Step, by_luck: [Score]) -> Score {
+// How much more one day's fish score than luck would give them.
+fn lead(step: Step, by_class: [Size], by_luck: [Score]) -> Score {
   var total = Score { value: 0.0, variance: 0.0 }
-  for class, fish in step.by_class {
+  for class, fish in by_class {
     total.value += F64(fish) * (step.score(class) - by_luck[class].value)
     total.variance += F64(fish) * by_luck[class].variance
   }
 
   total
+}
+
+// The variance of a month's lead, judged by how far each day's is from its share of the whole.
+fn variance_between_days(step: Step, leads: [Score]) -> F64 {
+  require leads.size >= 2
+
+  per_fish = leads.sum(it => it.value) / step.fish
+  var squares = 0.0
+  for index, day in step.by_day {
+    squares += (leads[index].value - per_fish * F64(day.sum())).powi(2)
+  }
+
+  squares * F64(leads.size) / F64(leads.size - 1)
 }

@@ -9,14 +9,22 @@ import ./book
 fn is_believed(near: [Text], fish: [Int] = [30, 30, 30, 30]) -> Bool {
   var landings = List<book.Landing>()
   for month, centimetres in near {
-    measured = lengths.parse_list(centimetres)
-    landings.push(caught(month, 1, measured))
-    landings.push(caught(month, 2, List.filled(fish[month] - measured.size, lengths.Length(500))))
+    var measured = lengths.parse_list(centimetres)
+    measured.grow_by(fish[month] - measured.size, 500)
+    for index, day in in_three_days(measured) { landings.push(caught(month, index + 1, day)) }
   }
 
   sample = sample_of(landings)
   chain = List.filled_by(4, month => Sighting { month, length: 100 + 40 * month })
   is_ruled_out(chain, months.of(sample, months.calendar_of(sample)), 10)
+}
+
+// Deals a month's fish out to three days in turn.
+fn in_three_days<T: Copy + Owned>(fish: [T]) -> List<List<T>> {
+  var days = List.filled(3, List<T>())
+  for index, one in fish { days[index % 3].push(one) }
+
+  days
 }
 
 // This many fish in each month's hump.
@@ -44,6 +52,13 @@ test "fish that are at the chain's lengths in every month are no sign of growth"
   expect not is_believed([all, all, all, all])
 }
 
+// Five fish lead by 40/3 in each month. If they're all one day's, that has a variance of (40/3)²,
+// so three months lead by only √3 standard deviations.
+test "fish that came on one day of each month count for less than those that came on several" {
+  expect is_believed(on_the_chain(5))
+  expect not is_believed([10, 14, 18, 22].map(length => "{length} 50 50 ".repeat(5)))
+}
+
 // The least lead is with a small month left out. Luck would then give a fish of the other small one
 // only 4/21, with a variance of 0.73, and one of a large month 40/21, with 3.99. So it's
 // (3 × 80/21 + 6 × 44/21) / √26.1 = 4.7.
@@ -59,17 +74,22 @@ fn least_lead_by_hand(chain: [(Int, List<Int>)]) -> F64 {
 
     // The lot has a ticket for each fish, marked with the hump of that fish's month.
     tickets = rest.flat_map(((hump, caught)) => List.filled(caught.size, hump))
-    var ahead = 0.0, variance = 0.0
+    var ahead = 0.0, of_fish = 0.0, of_days = 0.0
     for (hump, caught) in rest {
+      var leads = List<F64>()
       for fish in caught {
         scores = tickets.map(ticket => points_by_hand(fish, ticket))
         mean = scores.sum() / F64(scores.size)
-        ahead += points_by_hand(fish, hump) - mean
-        variance += scores.sum(it => it * it) / F64(scores.size) - mean * mean
+        leads.push(points_by_hand(fish, hump) - mean)
+        of_fish += scores.sum(it => it * it) / F64(scores.size) - mean * mean
       }
+
+      ahead += leads.sum()
+      usual = leads.sum() / F64(leads.size)
+      of_days += 1.5 * in_three_days(leads).sum(day => day.sum(it => it - usual).powi(2))
     }
 
-    least = min(least, ahead / variance.sqrt())
+    least = min(least, ahead / max(of_fish, of_days).sqrt())
   }
 
   least

@@ -13,7 +13,8 @@ pub const least_days = 2
 // A month that has too few fish has no `shown`, so there's nothing in it for a chart to draw.
 pub data Month { key when: YearMonth, fish: Int, days: Int, shown: Measured? }
 
-pub data Measured { lengths: List<Length>, by_class: List<Size> }
+// `by_day` has each day's own count by class.
+pub data Measured { lengths: List<Length>, by_class: List<Size>, by_day: List<List<Size>> }
 
 // A month counts these landings' fish and days. It shows all of those fish, or if they're too few,
 // none.
@@ -101,10 +102,14 @@ fn summarise(when: YearMonth, landings: [Landing], width: classes.Width) -> Mont
   if fish < least_fish or days < least_days { return Month { when, fish, days, shown: none } }
 
   lengths = samples.lengths_of(landings)
+  by_day = days_of(landings).map(day => {
+    classes.count_by_class(samples.lengths_of(landings.filter(it => it.day == day)), width)
+  })
+
   Month {
     when,
     fish,
     days,
-    shown: Measured { lengths, by_class: classes.count_by_class(lengths, width) },
+    shown: Measured { lengths, by_class: classes.count_by_class(lengths, width), by_day },
   }
 }
