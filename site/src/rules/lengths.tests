@@ -15,6 +15,17 @@ expect parse_list("20 24,5") fails Unreadable.unclear_comma("24,5")
 expect parse_list("24,50") fails Unreadable.unclear_comma("24,50")
 expect parse_list("20 2o") fails Unreadable.not_a_length("2o")
 
+test "a number with a decimal comma is never read as other fish than it is with a point" {
+  (before, after, places) = (each("", "30 ", "30;"), each("", ",", ", 30", " 30"), each(1..=3))
+  for whole in [1, 9, 24, 120, 500] {
+    for fraction in 0..10.pow(places) {
+      digits = fraction.zero_pad(places)
+      found = parse_list("{before}{whole},{digits}{after}") catch _ { continue }
+      expect found == (parse_list("{before}{whole}.{digits}{after}") catch _ { [] })
+    }
+  }
+}
+
 test "lengths read back as they were written" (lengths: List<Length>) {
   expect parse_list(list_in_cm(lengths)) == lengths
 }
