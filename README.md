@@ -47,6 +47,7 @@ No claim covers what a view draws. Page tests read back the main figures and dra
 ## How it decides
 
 - Lengths run from 1 to 500 cm, to the millimetre, and days from 1980 to today. A fish is adult from exactly its species' adult length. The day of the closure counts as after.
+- Commas may come between lengths, but what could be one number with a decimal comma, such as 24,5 or 24,50, is refused.
 - A name may be typed in any capitals, but one that's spelled exactly as a listed name always means that one.
 - Undo puts a removed landing back under the names that it had. If one of those has been changed or removed in the ten seconds that Undo is offered, the page says so and the landing stays removed.
 - Classes are 1 cm wide, or 2 cm for an adult length from 35 cm, or 5 cm from 80 cm. Each includes its lower edge.

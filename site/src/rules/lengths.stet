@@ -62,9 +62,12 @@ fn parse_word(word: Str) -> List<Length> {
     if word == written(length) { pieces == [word] }
   }
 
+  // "24,50" could be one fish or two, and "20,24,5" two or three. A guess might put a fish in the
+  // book that never was.
+  if pieces.size == 2 and not word.has('.') { fail Unreadable.unclear_comma(word) }
+
   var found = List<Length>()
   for index, piece in pieces {
-    // "24,5" could be one fish or two, and a guess might put a fish in the book that never was.
     if index > 0 and piece.size == 1 { fail Unreadable.unclear_comma(word) }
     found.push(parse(piece) else fail Unreadable.not_a_length(piece))
   }

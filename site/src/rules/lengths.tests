@@ -13,6 +13,8 @@ expect parse_list("24 18.5\n31;9, 8,") == [240, 185, 310, 90, 80]
 expect parse_list("24,25,9.5") == [240, 250, 95]
 expect parse_list("20 24,5") fails Unreadable.unclear_comma("24,5")
 expect parse_list("24,50") fails Unreadable.unclear_comma("24,50")
+expect parse_list("20,24,5") fails Unreadable.unclear_comma("20,24,5")
+expect parse_list("24, 50 24.5,50") == [240, 500, 245, 500]
 expect parse_list("20 2o") fails Unreadable.not_a_length("2o")
 
 test "a number with a decimal comma is never read as other fish than it is with a point" {
