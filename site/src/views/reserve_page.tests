@@ -1,6 +1,6 @@
 import test_tabs { BrowserTab, css }
 import ../rules/book { Landing }
-import ../rules/fixtures { book_of, daily, steady_bay }
+import ../rules/fixtures { book_of, daily, landing, steady_bay }
 import ./visits { open_with }
 
 with test_tabs
@@ -93,6 +93,21 @@ test "a box with four days has no share, and nothing is compared" {
 test "the page warns when the seasons differ" {
   tab = open_reserve(steady_bay((4, 4), (4, 4)) + daily("2021-06", "Edge", [20, 20]))
   expect tab.has_text(css(".changes .alert"), "different months of the year")
+}
+
+// All over the bay, 20% of January's fish are adult and 70% of June's.
+test "one stray fish in each box doesn't hide the warning about seasons" {
+  (january, june) = (List.filled(10, 4), List.filled(10, 14))
+  caught = daily("2020-01", "Edge", january)
+    + daily("2020-01", "Point", january)
+    + daily("2021-06", "Edge", june)
+    + daily("2021-01", "Point", january)
+  strays = [
+    ("2020-06", "Edge"), ("2020-06", "Point"), ("2021-01", "Edge"), ("2021-06", "Point"),
+  ].map(((month, ground)) => landing("{month}-01", "20", ground))
+  tab = open_reserve(caught + strays)
+  expect tab.texts(css(".finding h2")) == ["Larger fish are returning beside the reserve"]
+  expect tab.count(css(".changes .alert")) == 1
 }
 
 test "without a closing day, the page asks for one" {
