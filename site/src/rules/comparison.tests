@@ -100,3 +100,32 @@ test "the seasons match if each of the four has three quarters of the months" {
   expect compare(landings).do_seasons_match()
   expect not compare(landings + daily("{year}-05", ground, [1])).do_seasons_match()
 }
+
+// Each box has from 2 to 28 days in each of three months, and a month's share of adults is the same
+// in every year and on every ground.
+fn seasonal_bay(edit rng: random.Rng) -> List<Landing> {
+  var landings = List<Landing>()
+  for month in ["01", "05", "09"] {
+    adults = rng.between(0, 20)
+    for year in [2020, 2021] {
+      for ground in ["Edge", "Point"] {
+        days = if rng.chance(0.5) { 2 } else { rng.between(3, 28) }
+        landings.append(daily("{year}-{month}", ground, List.filled(days, adults)))
+      }
+    }
+  }
+
+  landings
+}
+
+test "a change that only the season made is never announced without the warning" {
+  var rng = random.new(1), announced = 0
+  for _ in 0..300 {
+    found = compare(seasonal_bay(edit rng))
+    if found.verdict() == :no_clear_change { continue }
+    expect not found.do_seasons_match()
+    announced += 1
+  }
+
+  expect announced >= 20
+}
