@@ -9,6 +9,11 @@ test "the example has a recovery, a species without one, and a gear with too few
   expect verdicts == [:returning, :no_clear_change, :too_few]
 }
 
+test "the example's traps are set all year round, so their findings have no warning about seasons" {
+  sample = samples.draw(build(), each("Emperor", "Rabbitfish"), "Basket trap") else panic("listed")
+  expect comparison.of(sample, date_in(closing_month, 1)).do_seasons_match()
+}
+
 // The year whose young are closest to this length in this month, where 0 is the book's first.
 fn true_year(fish: Fish, month: Int, length: Int) -> Int? {
   [-3, -2, -1, 0, 1, 2].min_by(
