@@ -17,13 +17,12 @@ expect parse_list("20,24,5") fails Unreadable.unclear_comma("20,24,5")
 expect parse_list("24, 50 24.5,50") == [240, 500, 245, 500]
 expect parse_list("20 2o") fails Unreadable.not_a_length("2o")
 
-test "a number with a decimal comma is never read as other fish than it is with a point" {
+test "a number with a decimal comma is never read as two fish" {
   (before, after, places) = (each("", "30 ", "30;"), each("", ",", ", 30", " 30"), each(1..=3))
   for whole in [1, 9, 24, 120, 500] {
     for fraction in 0..10.pow(places) {
-      digits = fraction.zero_pad(places)
-      found = parse_list("{before}{whole},{digits}{after}") catch _ { continue }
-      expect found == (parse_list("{before}{whole}.{digits}{after}") catch _ { [] })
+      typed = "{before}{whole},{fraction.zero_pad(places)}{after}"
+      expect parse_list(typed) fails Unreadable.unclear_comma(_)
     }
   }
 }
