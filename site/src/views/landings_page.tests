@@ -58,6 +58,47 @@ test "Undo says so if the landing's gear has gone meanwhile" {
   expect saved_landings(tab) == [landing("2020-01-05", "20 21.5")]
 }
 
+fn rename(tab: BrowserTab, was: Str, name: Str) {
+  tab.click("Change {was}")
+  tab.type("Name", name)
+  tab.click("Save")
+}
+
+test "Undo doesn't pool a landing with another gear that has taken its gear's name" {
+  tab = open_two()
+  tab.click("Remove landing 1")
+  tab.click("Set-up")
+  rename(tab, "Line", "Handline")
+  rename(tab, "Net", "Line")
+  tab.click("Undo")
+  expect saved_landings(tab) == [landing("2020-02-05", "9", "Point", "Line")]
+}
+
+test "Undo doesn't double a landing that a file has brought back" {
+  tab = open_two()
+  tab.click("Download CSV")
+  tab.click("Remove landing 1")
+  tab.add_file("both.csv", "text/csv", tab.downloads()[0].text().bytes)
+  tab.type(css("input[type=file]"), "both.csv")
+  tab.click("Undo")
+  expect saved_landings(tab).map(it => it.lengths) == [[90], [200, 215]]
+}
+
+test "a removed landing can still be put back after its gear has been renamed" {
+  tab = open_two()
+  tab.click("Remove landing 1")
+  tab.click("Set-up")
+  rename(tab, "Line", "Handline")
+  tab.click("Undo")
+  tab.click("Check it")
+  expect ["Species", "Ground", "Gear"].map(field => tab.value(field)) == ["", "", ""]
+  tab.type("Species", "Snapper")
+  tab.type("Ground", "Edge")
+  tab.type("Gear", "Handline")
+  tab.click("Save landing")
+  expect saved_landings(tab).last() == landing("2020-01-05", "20 21.5", gear: "Handline")
+}
+
 test "a file that's brought in twice, in this tab or another, is counted once" {
   first = open_two()
   second = open_tab("/")
