@@ -153,15 +153,59 @@ pub fn Book.correct_landing(edit self, id: Int, landing: Landing) {
   @landings[id] = landing
 }
 
-pub fn Book.remove_landing(edit self, id: Int) -> Landing? {
-  claim result == (old @landings).get(id) and not @landings.has(id)
+// A landing that has been removed, and the book as it was just before.
+pub type Removal { id: Int, pub readonly landing: Landing, from: Book }
+  claim @from.landings.get(@id) == @landing
+
+pub fn Book.remove_landing(edit self, id: Int) -> Removal? {
+  claim result?.landing == (old @landings).get(id) and not @landings.has(id)
+  claim if result is some(removal) { removal.id == id and identical(removal.from, old self) }
   claim every other: Int {
     other == id or @landings.get(other) == (old @landings).get(other)
   }
 
   claim @is_set_up_as(old self)
 
-  @landings.swap_remove(id)
+  removal = Removal { id, landing: try @landings.get(id), from: self }
+  _ = @landings.swap_remove(id)
+  removal
+}
+
+// Undoes a removal. Anything may have happened to the book meanwhile.
+pub fn Book.put_back(edit self, removal: Removal) {
+  spec landing = removal.landing
+  claim if fails { identical(self, old self) } else { @landings.values().has(landing) }
+  claim every id, other in old @landings { @landings.get(id) == other }
+  claim @is_set_up_as(old self)
+
+  // It shares its gear with just the landings that it did before, and so for its other names.
+  claim if succeeds {
+    every id, was in removal.from.landings {
+      if (old @landings).get(id) is some(now) {
+        (now.gear == landing.gear) == (was.gear == landing.gear)
+          and (now.species == landing.species) == (was.species == landing.species)
+          and (now.ground == landing.ground) == (was.ground == landing.ground)
+      }
+    }
+  }
+
+  // It isn't doubled if a backup has brought it back, or if it has been added again.
+  claim if succeeds {
+    every id, other in old @landings {
+      other != landing or (id != removal.id and id < removal.from.next_id)
+    }
+  }
+
+  @add_landing(removal.landing)
+}
+
+// This is only here for its claim: straight after a removal, Undo gives back every landing.
+pub fn is_undone(start: Book, id: Int) -> ProofOnly<Bool> {
+  claim succeeds and result
+
+  var book = start
+  if book.remove_landing(id) is some(removal) { book.put_back(removal) }
+  proof_only(every other: Int { book.landings.get(other) == start.landings.get(other) })
 }
 
 fn Book.check_names(self, landing: Landing) {

@@ -4,7 +4,7 @@ test "a landing can be added, corrected and removed" {
   var book = small_book()
   id = book.add_landing(landing("2020-03-01", "20 21"))
   book.correct_landing(id, landing("2020-03-02", "22"))
-  expect book.remove_landing(id) == landing("2020-03-02", "22")
+  expect book.remove_landing(id)?.landing == landing("2020-03-02", "22")
   expect book.remove_landing(id) is none
   expect book.correct_landing(id, landing("2020-03-02", "22")) fails Refusal.landing_gone
   expect book.add_landing(landing("2020-03-01", "20")) != id

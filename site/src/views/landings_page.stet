@@ -37,9 +37,10 @@ action remove(id: Int) {
 
   // The other book may be open by the time that Undo is pressed.
   in_example = copy shelf.is_example
-  removed = shelf.change(it => it.remove_landing(id)) else return
-  if await toasts.show_with_button("Removed a landing of {removed.lengths.size} fish.", "Undo") {
-    _ = shelf.change_one(in_example, it => it.add_landing(removed)) catch refusal {
+  removal = shelf.change(it => it.remove_landing(id)) else return
+  fish = removal.landing.lengths.size
+  if await toasts.show_with_button("Removed a landing of {fish} fish.", "Undo") {
+    shelf.change_one(in_example, it => it.put_back(removal)) catch refusal {
       return toasts.show(refusal.advice(), kind: :error)
     }
   }
