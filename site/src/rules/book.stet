@@ -29,6 +29,8 @@ pub type Refusal =
   | not_listed(Kind, Text)
   | in_use(Text)
   | landing_gone
+  | already_back
+  | book_changed
 
 pub type Book {
   pub village: Text = "",
@@ -60,6 +62,8 @@ pub fn Refusal.advice(self) -> Text {
     :not_listed(kind, name) => "The book has no {kind.name} called “{name}”. Add it in Set-up."
     :in_use(name) => "“{name}” has landings in the book, so it has to stay."
     :landing_gone => "That landing is no longer in the book."
+    :already_back => "That landing is already back in the book."
+    :book_changed => "The book has changed since that landing was removed."
   }
 }
 
@@ -174,7 +178,7 @@ pub fn Book.remove_landing(edit self, id: Int) -> Removal? {
 // Undoes a removal. Anything may have happened to the book meanwhile.
 pub fn Book.put_back(edit self, removal: Removal) {
   spec landing = removal.landing
-  claim if fails { identical(self, old self) } else { @landings.values().has(landing) }
+  claim if fails { identical(self, old self) } else { @landings.get(removal.id) == landing }
   claim every id, other in old @landings { @landings.get(id) == other }
   claim @is_set_up_as(old self)
 
@@ -196,7 +200,22 @@ pub fn Book.put_back(edit self, removal: Removal) {
     }
   }
 
-  @add_landing(removal.landing)
+  is_back = @landings.any(
+    (id, other) => other == removal.landing and (id == removal.id or id >= removal.from.next_id)
+  )
+  if is_back { fail Refusal.already_back }
+  if not @carries_on_from(removal.from) { fail Refusal.book_changed }
+  @landings[removal.id] = removal.landing
+}
+
+// Whether the names and the numbers of an earlier book still mean what they did. Landings may have
+// been added or removed since.
+fn Book.carries_on_from(self, earlier: Book) -> Bool {
+  @adult_lengths == earlier.adult_lengths
+    and @grounds == earlier.grounds
+    and @gears == earlier.gears
+    and @next_id >= earlier.next_id
+    and earlier.landings.all((id, was) => not @landings.has(id) or @landings[id] == was)
 }
 
 // This is only here for its claim: straight after a removal, Undo gives back every landing.

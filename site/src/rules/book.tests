@@ -10,6 +10,16 @@ test "a landing can be added, corrected and removed" {
   expect book.add_landing(landing("2020-03-01", "20")) != id
 }
 
+test "two landings that are just alike can both be put back, in either order" {
+  twin = landing("2020-03-01", "20")
+  var book = book_of([twin, twin])
+  removals = [book.remove_landing(1), book.remove_landing(2)].filter_map(it => it)
+  first = each(0, 1)
+  book.put_back(removals[first])
+  book.put_back(removals[1 - first])
+  expect book == book_of([twin, twin])
+}
+
 test "a landing has to name what the book lists" {
   var book = small_book()
   expect book.add_landing(landing("2020-03-01", "20", gear: "Spear")) fails Refusal.not_listed(

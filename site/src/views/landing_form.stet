@@ -3,7 +3,7 @@ import icons { Icon }
 import widgets/dialog
 import widgets/toasts
 import ../navigation
-import ../rules/book { Kind }
+import ../rules/book { Kind, Landing }
 import ../rules/entry { Entry }
 import ../rules/lengths { Length }
 import ../rules/shares
@@ -17,8 +17,18 @@ data Request { id: Int?, start: Entry }
 
 var request: Request? = none
 
+pub live is_open = @request is not none
+
 pub fn correct(id: Int) {
   @request = Request { id, start: entry.of(shelf.current.landings.get(id) else return) }
+}
+
+// Starts a new landing with this one's day and lengths.
+pub fn enter_again(landing: Landing) {
+  @request = Request {
+    id: none,
+    start: Entry { ..entry.of(landing), species: "", ground: "", gear: "" },
+  }
 }
 
 fn begin() {
@@ -75,7 +85,7 @@ view LandingForm(id: Int?, start: Entry) {
   action cancel() {
     skip if running
 
-    is_untouched = @typed.lengths == start.lengths
+    is_untouched = @typed.lengths == if id is none { "" } else { start.lengths }
     if is_untouched
         or await dialog.confirm(
           "Throw away what you've entered?",

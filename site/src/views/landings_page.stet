@@ -5,6 +5,7 @@ import locale
 import time
 import extra/data_table { DataTable, column }
 import widgets/toasts
+import ../rules/book { Landing }
 import ../rules/lengths
 import ../shelf
 import ./landing_form
@@ -41,8 +42,20 @@ action remove(id: Int) {
   fish = removal.landing.lengths.size
   if await toasts.show_with_button("Removed a landing of {fish} fish.", "Undo") {
     shelf.change_one(in_example, it => it.put_back(removal)) catch refusal {
-      return toasts.show(refusal.advice(), kind: :error)
+      if refusal == :already_back { return toasts.show(refusal.advice()) }
+      await offer_again(removal.landing, in_example, refusal.advice())
     }
+  }
+}
+
+// The landing's names may now mean something else, so someone has to choose them again. The offer
+// stays, in case they first have to list one in Set-up, or to finish another landing.
+fn offer_again(landing: Landing, in_example: Bool, why: Str) {
+  text = "{why} It was {landing.species}, from {landing.ground}, by {landing.gear}."
+  while await toasts.show_with_button(text, "Check it", kind: :warning, duration: 0s) {
+    if landing_form.is_open { continue }
+    if in_example { shelf.open_example() } else { shelf.open_own() }
+    return landing_form.enter_again(landing)
   }
 }
 

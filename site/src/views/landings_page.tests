@@ -1,4 +1,4 @@
-import test_tabs { BrowserTab, css, open_tab }
+import test_tabs { BrowserTab, css, open_tab, wait }
 import ../rules/fixtures { book_of, landing }
 import ./visits { open_with, saved_landings }
 
@@ -48,14 +48,49 @@ test "Undo puts a landing back in the book that it came from" {
   expect saved_landings(tab).last() == landing("2020-01-05", "20 21.5")
 }
 
-test "Undo says so if the landing's gear has gone meanwhile" {
+test "a landing whose gear has gone meanwhile stays on offer, until that's listed again" {
   tab = open_two()
   tab.click("Remove landing 2")
   tab.click("Set-up")
   tab.click("Remove Net")
   tab.click("Undo")
-  expect tab.is_visible("The book has no gear called “Net”. Add it in Set-up.")
+  wait(10m)
+  expect tab.is_visible(
+    "The book has changed since that landing was removed. It was Snapper, from Point, by Net."
+  )
   expect saved_landings(tab) == [landing("2020-01-05", "20 21.5")]
+
+  tab.click("Add a gear")
+  tab.type("Name", "Net")
+  tab.click("Save")
+  tab.click("Look at the made-up example")
+  tab.click("Check it")
+  choose_names(tab, "Point", "Net")
+  expect saved_landings(tab).last() == landing("2020-02-05", "9", "Point", "Net")
+}
+
+test "checking a removed landing doesn't disturb another that's being entered" {
+  tab = open_two()
+  tab.click("Remove landing 2")
+  tab.click("Set-up")
+  tab.click("Remove Net")
+  tab.click("Undo")
+  tab.click("Landings")
+  tab.click("Correct landing 1")
+  tab.click("Check it")
+  tab.click("Save landing")
+  expect saved_landings(tab) == [landing("2020-01-05", "20 21.5")]
+  tab.click("Check it")
+  tab.click("Cancel")
+  tab.click("Keep going")
+  expect tab.value("Lengths in cm") == "9"
+}
+
+fn choose_names(tab: BrowserTab, ground: Str, gear: Str) {
+  tab.type("Species", "Snapper")
+  tab.type("Ground", ground)
+  tab.type("Gear", gear)
+  tab.click("Save landing")
 }
 
 fn rename(tab: BrowserTab, was: Str, name: Str) {
@@ -92,10 +127,7 @@ test "a removed landing can still be put back after its gear has been renamed" {
   tab.click("Undo")
   tab.click("Check it")
   expect ["Species", "Ground", "Gear"].map(field => tab.value(field)) == ["", "", ""]
-  tab.type("Species", "Snapper")
-  tab.type("Ground", "Edge")
-  tab.type("Gear", "Handline")
-  tab.click("Save landing")
+  choose_names(tab, "Edge", "Handline")
   expect saved_landings(tab).last() == landing("2020-01-05", "20 21.5", gear: "Handline")
 }
 
