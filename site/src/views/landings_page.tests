@@ -1,3 +1,4 @@
+import json
 import test_tabs { BrowserTab, css, open_tab, wait }
 import ../rules/fixtures { book_of, landing }
 import ./visits { open_with, saved_landings }
@@ -36,6 +37,18 @@ test "a correction changes no other landing, while another tab removes one" {
   expect saved_landings(first).map(it => it.lengths)
     == if removed == 1 { [[190]] } else { [[200, 215]] }
   expect first.is_visible("That landing is no longer in the book.") == (removed == 2)
+}
+
+test "a correction doesn't overwrite a landing that another tab has put under its number" {
+  tab = open_two()
+  tab.click("Correct landing 1")
+  tab.type("Lengths in cm", "20 22.5")
+  restored = landing("2019-05-05", "40 41 42", "Point")
+  tab.store(:unsent, "book", json.encode(book_of([restored])))
+  tab.click("Save landing")
+  expect saved_landings(tab) == [restored]
+  expect tab.has_text(css("dialog .alert"), "That landing has been changed")
+  expect tab.value("Lengths in cm") == "20 22.5"
 }
 
 test "Undo puts a landing back in the book that it came from" {
