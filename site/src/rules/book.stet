@@ -143,8 +143,10 @@ pub fn Book.add_landing(edit self, landing: Landing) -> ignorable Int {
   @next_id - 1
 }
 
-pub fn Book.correct_landing(edit self, id: Int, landing: Landing) {
-  claim succeeds == ((old @landings).has(id) and (old self).can_take(landing))
+// `was` is the landing as it was shown to whoever corrected it.
+pub fn Book.correct_landing(edit self, id: Int, was: Landing, landing: Landing) {
+  // Nothing is overwritten that they haven't seen.
+  claim succeeds == ((old @landings).get(id) == was and (old self).can_take(landing))
   claim if fails { identical(self, old self) } else { @landings.get(id) == landing }
   claim every other: Int {
     other == id or @landings.get(other) == (old @landings).get(other)

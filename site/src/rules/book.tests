@@ -2,11 +2,12 @@ import ./fixtures { book_of, landing, small_book }
 
 test "a landing can be added, corrected and removed" {
   var book = small_book()
-  id = book.add_landing(landing("2020-03-01", "20 21"))
-  book.correct_landing(id, landing("2020-03-02", "22"))
-  expect book.remove_landing(id)?.landing == landing("2020-03-02", "22")
+  (first, second) = (landing("2020-03-01", "20 21"), landing("2020-03-02", "22"))
+  id = book.add_landing(first)
+  book.correct_landing(id, first, second)
+  expect book.remove_landing(id)?.landing == second
   expect book.remove_landing(id) is none
-  expect book.correct_landing(id, landing("2020-03-02", "22")) fails Refusal.landing_gone
+  expect book.correct_landing(id, second, first) fails Refusal.landing_gone
   expect book.add_landing(landing("2020-03-01", "20")) != id
 }
 

@@ -12,23 +12,24 @@ import ./measuring_board { MeasuringBoard }
 import ./sample_picker
 import ./words { cm }
 
-// `id` is that of the landing to correct, or none for a new one.
-data Request { id: Int?, start: Entry }
+// The landing to correct, as it was when the form opened.
+data Original { id: Int, landing: Landing }
+
+// A new landing has no `original`.
+data Request { original: Original? = none, start: Entry }
 
 var request: Request? = none
 
 pub live is_open = @request is not none
 
 pub fn correct(id: Int) {
-  @request = Request { id, start: entry.of(shelf.current.landings.get(id) else return) }
+  landing = shelf.current.landings.get(id) else return
+  @request = Request { original: Original { id, landing }, start: entry.of(landing) }
 }
 
 // Starts a new landing with this one's day and lengths.
 pub fn enter_again(landing: Landing) {
-  @request = Request {
-    id: none,
-    start: Entry { ..entry.of(landing), species: "", ground: "", gear: "" },
-  }
+  @request = Request { start: Entry { ..entry.of(landing), species: "", ground: "", gear: "" } }
 }
 
 fn begin() {
@@ -38,10 +39,7 @@ fn begin() {
   }
 
   (species, ground, gear) = (only_name(:species), only_name(:ground), only_name(:gear))
-  @request = Request {
-    id: none,
-    start: Entry { day: shelf.today(), species, ground, gear, lengths: "" },
-  }
+  @request = Request { start: Entry { day: shelf.today(), species, ground, gear, lengths: "" } }
 }
 
 // Where there's a choice, nothing is filled in, since a default would file catches under the wrong
@@ -55,19 +53,21 @@ pub view AddLandingButton() {
 }
 
 pub view LandingDialog() {
-  if @request is some(open) { <LandingForm id={open.id} start={open.start}/> }
+  if @request is some(open) {
+    <LandingForm original={open.original} start={open.start}/>
+  }
 }
 
-view LandingForm(id: Int?, start: Entry) {
+view LandingForm(original: Original?, start: Entry) {
   var typed = start
   var problem: Text? = none
 
   fn save() {
     landing = @typed.to_landing(shelf.today()) catch mistake { return refuse(mistake.advice) }
-    target = copy id
+    target = copy original
     shelf.change(it => {
       if target is some(known) {
-        it.correct_landing(known, landing)
+        it.correct_landing(known.id, known.landing, landing)
       } else {
         _ = it.add_landing(landing)
       }
@@ -85,7 +85,7 @@ view LandingForm(id: Int?, start: Entry) {
   action cancel() {
     skip if running
 
-    is_untouched = @typed.lengths == if id is none { "" } else { start.lengths }
+    is_untouched = @typed.lengths == if original is none { "" } else { start.lengths }
     if is_untouched
         or await dialog.confirm(
           "Throw away what you've entered?",
@@ -97,7 +97,7 @@ view LandingForm(id: Int?, start: Entry) {
     }
   }
 
-  title = if id is none { "A new landing" } else { "Correct a landing" }
+  title = if original is none { "A new landing" } else { "Correct a landing" }
 
   <dialog.AlertDialog class="landing-dialog" aria-label={title} on.close={cancel()}>
     <form on.submit={save()} on.input={@problem = none}>
