@@ -29,6 +29,7 @@ pub type Refusal =
   | not_listed(Kind, Text)
   | in_use(Text)
   | landing_gone
+  | landing_changed
   | already_back
   | book_changed
 
@@ -62,6 +63,7 @@ pub fn Refusal.advice(self) -> Text {
     :not_listed(kind, name) => "The book has no {kind.name} called “{name}”. Add it in Set-up."
     :in_use(name) => "“{name}” has landings in the book, so it has to stay."
     :landing_gone => "That landing is no longer in the book."
+    :landing_changed => "That landing has been changed meanwhile. Cancel, and open it again."
     :already_back => "That landing is already back in the book."
     :book_changed => "The book has changed since that landing was removed."
   }
@@ -155,6 +157,7 @@ pub fn Book.correct_landing(edit self, id: Int, was: Landing, landing: Landing) 
   claim @is_set_up_as(old self)
 
   if not @landings.has(id) { fail Refusal.landing_gone }
+  if @landings[id] != was { fail Refusal.landing_changed }
   @check_names(landing)
   @landings[id] = landing
 }
