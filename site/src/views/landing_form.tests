@@ -1,5 +1,5 @@
 import test_tabs { BrowserTab, css, open_tab }
-import ../rules/fixtures { landing, small_book }
+import ../rules/fixtures { book_of, landing, small_book }
 import ./visits { open_with, saved_landings }
 
 with test_tabs
@@ -43,6 +43,27 @@ test "lengths aren't thrown away without asking" {
   tab.click("Throw away")
   tab.click("Add a landing")
   expect tab.value("Lengths in cm") == "" and tab.value("Gear") == "" and saved_landings(tab) == []
+}
+
+test "a landing that's half entered outlasts a reload" {
+  tab = open_with(small_book())
+  fill_in(tab, "20 21")
+  tab.click("Add a fish of 30 cm")
+  tab.set_allowed(:dialogs, true)
+  tab.reload()
+  tab.click("Add a landing")
+  tab.click("Save landing")
+  expect saved_landings(tab) == [landing("2021-02-03", "20 21 30", "Point", "Net")]
+}
+
+test "a corrected gear isn't thrown away without asking" {
+  tab = open_with(book_of([landing("2020-01-05", "20")]))
+  tab.click("Landings")
+  tab.click("Correct landing 1")
+  tab.type("Gear", "Net")
+  tab.press("escape")
+  tab.click("Keep going")
+  expect tab.value("Gear") == "Net"
 }
 
 test "two tabs with forms open keep each other's landings" {

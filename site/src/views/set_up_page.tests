@@ -32,6 +32,15 @@ test "a village sets up its own book, which is there on the next visit" {
     == ["Adult from 24.5 cm · 0 landings", "Farther away · 0 landings"]
 }
 
+test "a closing day that hasn't been saved is still there after a look at another page" {
+  tab = open_with(small_book())
+  tab.click("Set-up")
+  tab.type("First day of the closure", "2020-06-01")
+  tab.click("Meeting")
+  tab.click("Set-up")
+  expect tab.value("First day of the closure") == "2020-06-01"
+}
+
 test "a gear can be renamed, but not pooled with another or removed while it's in use" {
   tab = open_with(book_of([landing("2020-01-01", "20")]))
   tab.click("Set-up")
