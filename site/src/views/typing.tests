@@ -1,0 +1,65 @@
+// Whatever is typed about a landing or the village stays, until it's saved or thrown away.
+import test_tabs { BrowserTab, open_tab }
+import ../rules/fixtures { book_of, landing }
+import ./visits { open_with }
+
+with test_tabs
+
+type Form = new_landing | correction | village
+
+fn open(tab: BrowserTab, form: Form) {
+  match form {
+    :new_landing => tab.click("Add a landing")
+    :correction => {
+      tab.click("Landings")
+      tab.click("Correct landing 1")
+    }
+    :village => tab.click("Set-up")
+  }
+}
+
+fn begin(form: Form, field: Str, text: Str) -> BrowserTab {
+  tab = open_with(book_of([landing("2020-01-05", "20")]))
+  tab.set_allowed(:dialogs, true)
+  open(tab, form)
+  tab.type(field, text)
+  tab
+}
+
+const landing_fields: List<(Text, Text)> = [
+  ("Day", "2020-03-04"),
+  ("Species", "Wrasse"),
+  ("Ground", "Point"),
+  ("Gear", "Net"),
+  ("Lengths in cm", "31 3x"),
+]
+
+const village_fields: List<(Text, Text)> = [
+  ("Village or bay", "Tern Cove"),
+  ("First day of the closure", "2020-06-01"),
+]
+
+test "each field of each form outlasts a reload, and a closed tab" {
+  set_time_limit(120s)
+  form = each(Form.all)
+  (field, text) = if form == :village { each(village_fields) } else { each(landing_fields) }
+  var tab = begin(form, field, text)
+  if each(false, true) {
+    tab.close()
+    tab = open_tab("/")
+  } else {
+    tab.reload()
+  }
+
+  open(tab, form)
+  expect tab.value(field) == text
+}
+
+test "no change to a landing is thrown away without asking" {
+  set_time_limit(120s)
+  (form, (field, text)) = (each(Form.new_landing, Form.correction), each(landing_fields))
+  tab = begin(form, field, text)
+  if each(false, true) { tab.click("Cancel") } else { tab.press("escape") }
+  tab.click("Keep going")
+  expect tab.value(field) == text
+}
