@@ -11,7 +11,7 @@ A log of measured catches, for a village that has closed part of its bay and wan
 A first visit opens a made-up village, in which nothing is kept. Press **Start our own book**, and then:
 
 - **Set-up** takes the day of the closure, the species with their adult lengths, the grounds and the gear. The book lives only in this browser, so download a backup there now and then.
-- **Add a landing** takes the lengths of one species from one catch. Type them, or tap the measuring board.
+- **Add a landing** takes the lengths of one species from one catch. Type them, or tap the measuring board. A landing that's half entered outlasts a reload or a closed tab, and is back when its form is opened again. So are the village's details.
 - **Growing up** draws each month's lengths, and links their humps into groups.
 - **The reserve** compares the share of adults near and far, before and after.
 - **Meeting** puts every finding on a sheet to print.
@@ -37,7 +37,7 @@ They're in site/src/rules, which has no vars or views. The lemmas are in its pro
 | Each fish is in the right one of the four shares | Each share has just the landings of its zone and its side of the closure, tallied by day. Each fish and each adult of a sample is counted once. A share is its adults divided by its fish. | The monthly shares on the chart, though their months and zones are proved. |
 | No trend comes from one landing | A finding needs 50 fish from 5 different days in each of the four shares. Given those, a change is a trend exactly when it's clear, and still clear with any one day left out. Leaving a day out takes all its fish from all four shares, and nothing else. | The margins that say what's clear, and the warning about seasons. |
 | The reserve gets no credit for a bay-wide change | The verdict is "returning" exactly when the share near the reserve has an upward trend, and so has its lead over the far grounds. A downward trend near the reserve always gets a verdict of a fall. Each other verdict of a change needs its trend too. A rise or a fall is never announced unless the measured share near the reserve went that way. | When it's "too close to call", and the words for each verdict. |
-| No landing is lost by accident | A landing's species, ground and gear stay listed. Adding, correcting or removing a landing leaves the others alone, and a correction overwrites only the landing that was shown. Renaming keeps every landing, and changes only that name in it. Undo gives back what was just removed, and never pools it with other landings or doubles one that has been added again. A refused change changes nothing. The step that restores a backup is taken only after a yes. | Saving, backups' contents, Undo's way through the form, and two tabs at once. That a form passes on what was typed. |
+| No landing is lost by accident | A landing's species, ground and gear stay listed. Adding, correcting or removing a landing leaves the others alone, and a correction overwrites only the landing that was shown. Renaming keeps every landing, and changes only that name in it. Undo gives back what was just removed, and never pools it with other landings or doubles one that has been added again. A refused change changes nothing. The step that restores a backup is taken only after a yes. | Saving, backups' contents, Undo's way through the form, and two tabs at once. That a form passes on what was typed, and keeps it until it's saved. |
 | CSV loses and repeats nothing | A book's rows of cells read back as the same landings, each once, in any book that lists their names, so long as no name is empty and no day is still to come. Rows that have been read are taken whole. The book then has as many of a landing as it had, or as the file has if that's more, so a second go adds nothing. | Turning those cells into a file's text and back, which is the csv library's work. It's the one `tested claim`, and is tried on awkward names. |
 
 Most proofs are about calls that return, and don't rule out a panic. They rely on Stet's libraries, and the one about backups on its experimental model of a page. That a margin is never negative is checked at run time, and the proof about rises and falls uses that.
@@ -78,4 +78,4 @@ These figures are for the made-up books in site/src/rules/bays.tests, numbered 1
 
 ## Stet's parts
 
-It uses the look, icons, tabs, dialog, toasts, tooltips, uploads and extra/data_table. It leaves combobox and menus, since a village's lists are short and a plain select suits a phone. It leaves extra/zoomable, since the charts scroll beside a fixed scale and keep their lettering's size. There's no part for charts.
+It uses the look, icons, tabs, dialog, toasts, tooltips, uploads, drafts and extra/data_table. It leaves combobox and menus, since a village's lists are short and a plain select suits a phone. It leaves extra/zoomable, since the charts scroll beside a fixed scale and keep their lettering's size. There's no part for charts.

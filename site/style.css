@@ -118,6 +118,13 @@ main { padding: .75rem var(--gutter) 4rem }
   font-size: .9rem;
 }
 .example-notice, main > .alert { margin-bottom: .5rem }
+.unsaved:has(button) {
+  margin-bottom: .5rem;
+  padding: .5rem 1rem;
+  border-radius: 10px;
+  background: var(--notice);
+  font-size: .9rem;
+}
 .blank { justify-items: center; padding-block: 3rem; text-align: center }
 .blank .fish { width: 7rem; color: var(--border) }
 .list strong { font-weight: 500; overflow-wrap: anywhere }
@@ -147,7 +154,9 @@ main { padding: .75rem var(--gutter) 4rem }
 
 @media print {
   :root { --paper: white; --gutter: 0; font-size: 12px }
-  .masthead > div > button, [role=tablist], .example-notice, .meeting button { display: none }
+  .masthead > div > button, [role=tablist], .example-notice, .unsaved, .meeting button {
+    display: none;
+  }
   .masthead { padding-block: 0; background: none; mask: none; color: black; --sand: black }
   .panel { break-inside: avoid; print-color-adjust: exact }
 }

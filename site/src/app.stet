@@ -1,3 +1,5 @@
+import drafts
+import site
 import widgets/dialog
 import widgets/tabs
 import widgets/toasts
@@ -14,6 +16,9 @@ import ./views/reserve_page { ReservePage }
 import ./views/sample_picker { WithSample }
 import ./views/set_up_page { SetUpPage }
 
+// What's half typed outlasts a closed tab, as the book does.
+const config = site.Config { keep_visitors_drafts: true }
+
 // A backup never replaces the village's book unless someone has agreed to that.
 claim before shelf.replace_own(_) { dialog.confirm returned true }
 
@@ -21,6 +26,7 @@ view Page() {
   <Masthead/>
   <main>
     <Notices/>
+    <div class="unsaved"><drafts.UnsavedDrafts/></div>
     <tabs.Tabs
       id="leaves"
       aria-label="Parts of the book"

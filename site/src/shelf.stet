@@ -39,4 +39,9 @@ pub fn change_one<R: Owned>(
   if in_example { make_change(edit @scribbled) } else { @own.change(make_change) }
 }
 
+// What's typed for one book is never offered to the other.
+pub fn draft_name(form: Str) -> Text {
+  if @is_example { "example's {form}" } else { form }
+}
+
 pub fn today() -> time.Date { locale.local_date(Clock.now()) else time.date(Clock.now()) }

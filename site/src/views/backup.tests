@@ -38,5 +38,6 @@ test "a downloaded backup restores the village's whole book in another browser" 
   offer(phone, "backup.json", tab.downloads()[0].text())
   phone.click("Replace")
   expect phone.texts(css(".masthead p")) == ["Tern Cove"]
+  expect phone.value("Village or bay") == "Tern Cove"
   expect json.try_decode<Book>(phone.stored(:unsent, "book") else "") == kept
 }

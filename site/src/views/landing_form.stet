@@ -1,4 +1,6 @@
 // The dialog in which a landing is added or corrected.
+import drafts
+import editing { Draft }
 import icons { Icon }
 import widgets/dialog
 import widgets/toasts
@@ -59,10 +61,17 @@ pub view LandingDialog() {
 }
 
 view LandingForm(original: Original?, start: Entry) {
-  var typed = start
+  var draft = Draft<Entry>.blank().preset((edit it) => it.set(start))
   var problem: Text? = none
+  live typed = Entry {
+    day: @draft.day.value(),
+    species: @draft.species.text(),
+    ground: @draft.ground.text(),
+    gear: @draft.gear.text(),
+    lengths: @draft.lengths.text(),
+  }
 
-  fn save() {
+  fn save() -> Bool {
     landing = @typed.to_landing(shelf.today()) catch mistake { return refuse(mistake.advice) }
     target = copy original
     shelf.change(it => {
@@ -77,54 +86,82 @@ view LandingForm(original: Original?, start: Entry) {
 
     toasts.show("The landing is in the book, with {landing.lengths.size} fish.", kind: :success)
     sample_picker.look_at(landing.species, landing.gear)
-    @request = none
+    true
   }
 
-  fn refuse(advice: Str) { @problem = advice }
-
-  action cancel() {
-    skip if running
-
-    is_untouched = @typed.lengths == if original is none { "" } else { start.lengths }
-    if is_untouched
-        or await dialog.confirm(
-          "Throw away what you've entered?",
-          accept: "Throw away",
-          decline: "Keep going",
-          is_destructive: true,
-        ) {
-      @request = none
-    }
+  fn refuse(advice: Str) -> Bool {
+    @problem = advice
+    false
   }
 
+  fn may_throw_away() -> Bool {
+    // A removed landing that's being entered again has lengths to lose from the start.
+    is_untouched = @typed == start and (original is not none or start.lengths.is_empty())
+    is_untouched
+      or await dialog.confirm(
+        "Throw away what you've entered?",
+        accept: "Throw away",
+        decline: "Keep going",
+        is_destructive: true,
+      )
+  }
+
+  name = shelf.draft_name(original.map(it => "landing {it.id}") else "new landing")
   title = if original is none { "A new landing" } else { "Correct a landing" }
 
-  <dialog.AlertDialog class="landing-dialog" aria-label={title} on.close={cancel()}>
-    <form on.submit={save()} on.input={@problem = none}>
+  // Escape presses Cancel, since only a handler inside the form can erase its draft.
+  <dialog.AlertDialog
+    class="landing-dialog"
+    aria-label={title}
+    on.close={Window.click_match("#cancel-landing", 0)}
+  >
+    <form
+      edits={edit @draft}
+      key={name}
+      on.submit={
+        if save() {
+          form.reset()
+          @request = none
+        }
+      }
+      on.input={@problem = none}
+    >
       <h2>{title}</h2>
       if shelf.is_example {
         <p class="example-notice">"This is the made-up village, so the landing won't be kept."</p>
       }
       <div class="fields">
-        <label>"Day" <input type="date" value={edit @typed.day}/></label>
-        <NameChoice kind={:species} name={edit @typed.species}/>
-        <NameChoice kind={:ground} name={edit @typed.ground}/>
-        <NameChoice kind={:gear} name={edit @typed.gear}/>
+        <label>"Day" <input type="date" value={edit @draft.day}/></label>
+        <NameChoice kind={:species} name={edit @draft.species}/>
+        <NameChoice kind={:ground} name={edit @draft.ground}/>
+        <NameChoice kind={:gear} name={edit @draft.gear}/>
       </div>
       <LengthsField
-        text={edit @typed.lengths}
+        text={edit @draft.lengths}
         adult_length={shelf.current.adult_lengths.get(@typed.species)}
       />
       if @problem is some(advice) { <p class="alert danger" role="alert">{advice}</p> }
+      <drafts.Autosave name={name}/>
       <footer>
-        <button type="button" on.click={cancel()}>"Cancel"</button>
+        <button
+          id="cancel-landing"
+          type="button"
+          on.click={
+            if await may_throw_away() {
+              form.reset()
+              @request = none
+            }
+          }
+        >
+          "Cancel"
+        </button>
         <button class="primary">"Save landing"</button>
       </footer>
     </form>
   </dialog.AlertDialog>
 }
 
-view NameChoice(kind: Kind, edit name: Text) {
+view NameChoice(kind: Kind, edit name: Draft<Text>) {
   <label>
     {kind.label}
     <select value={edit @name}>
@@ -134,8 +171,8 @@ view NameChoice(kind: Kind, edit name: Text) {
   </label>
 }
 
-view LengthsField(edit text: Text, adult_length: Length?) {
-  live measured: List<Length> = lengths.parse_list(@text) catch _ { [] }
+view LengthsField(edit text: Draft<Text>, adult_length: Length?) {
+  live measured: List<Length> = lengths.parse_list(@text.text()) catch _ { [] }
 
   <label>
     "Lengths in cm" <textarea rows="2" placeholder="24 31.5 18" value={edit @text}></textarea>
@@ -144,7 +181,7 @@ view LengthsField(edit text: Text, adult_length: Length?) {
     <MeasuringBoard
       adult_length={adult}
       measured={@measured}
-      on.measure={@text = "{@text.trim()} {value}".trim()}
+      on.measure={@text.set("{@text.text().trim()} {value}".trim())}
     />
     <p class="note" role="status">
       if @measured.is_empty() {

@@ -1,3 +1,7 @@
+import calls
+import drafts
+import editing { Draft }
+import form_state
 import unicode
 import widgets/toasts
 import ../navigation
@@ -8,8 +12,7 @@ import ./name_list { NameList }
 
 pub view SetUpPage() {
   <div class="side-by-side">
-    // The form starts over if another tab or a backup changes what it shows.
-    <VillageForm key="{shelf.current.village} {shelf.current.closed_on?.text() else ""}"/>
+    <VillageForm/>
     <Backup/>
   </div>
   <div class="side-by-side">
@@ -25,23 +28,37 @@ fn look_at_example() {
   navigation.turn_to(:growth)
 }
 
-view VillageForm() {
-  var village = shelf.current.village
-  var closed_on: Day? = shelf.current.closed_on
+data Details { village: Text, closed_on: Day? }
 
-  fn save() {
-    (name, day) = (Text(unicode.trim(@village)), @closed_on)
-    shelf.change(it => { (it.village, it.closed_on) = (name, day) })
+view VillageForm() {
+  live saved = Details { village: shelf.current.village, closed_on: shelf.current.closed_on }
+  var draft = Draft.of(@saved)
+
+  fn save(change: calls.Edit<Details>) {
+    details = form_state.typed(change)
+    (village, day) = (Text(unicode.trim(details.village)), details.closed_on)
+    shelf.change(it => { (it.village, it.closed_on) = (village, day) })
     toasts.show("The village's details are in the book.", kind: :success)
   }
 
-  <form class="panel" on.submit={save()}>
+  name = shelf.draft_name("village")
+
+  <form
+    class="panel"
+    edits={edit @draft}
+    key={name}
+    on.submit={
+      save(form)
+      form.reset()
+    }
+  >
     <h2>"The village and its reserve"</h2>
-    <label>"Village or bay" <input value={edit @village}/></label>
+    <label>"Village or bay" <input value={edit @draft.village}/></label>
     <label>
       "First day of the closure"
-      <input type="date" min="1980-01-01" max="2100-12-31" value={edit @closed_on}/>
+      <input type="date" min="1980-01-01" max="2100-12-31" value={edit @draft.closed_on}/>
     </label>
+    <drafts.Autosave name={name}/>
     <footer><button>"Save details"</button></footer>
   </form>
 }

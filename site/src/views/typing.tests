@@ -1,5 +1,5 @@
 // Whatever is typed about a landing or the village stays, until it's saved or thrown away.
-import test_tabs { BrowserTab, open_tab }
+import test_tabs { BrowserTab, css, open_tab, wait }
 import ../rules/fixtures { book_of, landing }
 import ./visits { open_with }
 
@@ -62,4 +62,50 @@ test "no change to a landing is thrown away without asking" {
   if each(false, true) { tab.click("Cancel") } else { tab.press("escape") }
   tab.click("Keep going")
   expect tab.value(field) == text
+}
+
+test "what's thrown away or saved doesn't come back" {
+  (form, is_saved) = (each(Form.new_landing, Form.correction), each(false, true))
+  tab = begin(form, "Lengths in cm", "31")
+  if is_saved {
+    for (field, text) in landing_fields[..4] { tab.type(field, text) }
+    tab.click("Save landing")
+  } else {
+    tab.press("escape")
+    tab.click("Throw away")
+  }
+
+  tab.reload()
+  expect tab.count(css(".unsaved button")) == 0
+  open(tab, form)
+  expect tab.value("Lengths in cm") == match form {
+    :correction => if is_saved { "31" } else { "20" }
+    else => ""
+  }
+}
+
+test "a landing that's finished on the next day keeps the day of its catch" {
+  tab = begin(:new_landing, "Lengths in cm", "31")
+  day = tab.value("Day")
+  tab.close()
+  wait(24h)
+  later = open_tab("/")
+  expect later.texts(css(".unsaved button")) == ["Discard"]
+  later.click("Add a landing")
+  later.click("Cancel")
+  later.click("Add a landing")
+  later.click("Continue here")
+  expect later.value("Day") == day and later.value("Lengths in cm") == "31"
+}
+
+test "what's typed in the example isn't offered to the village's book" {
+  tab = open_with(book_of([]))
+  tab.set_allowed(:dialogs, true)
+  tab.click("Set-up")
+  tab.click("Look at the made-up example")
+  tab.click("Add a landing")
+  tab.type("Lengths in cm", "31")
+  tab.reload()
+  tab.click("Add a landing")
+  expect tab.value("Lengths in cm") == "" and not tab.is_visible("Continue here")
 }
