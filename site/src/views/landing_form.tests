@@ -66,6 +66,15 @@ test "a corrected gear isn't thrown away without asking" {
   expect tab.value("Gear") == "Net"
 }
 
+test "the page asks before it's left with a landing that the browser couldn't save" {
+  tab = open_with(small_book())
+  fill_in(tab, "20 21")
+  tab.set_storage_full(true)
+  tab.click("Save landing")
+  tab.reload()
+  expect tab.is_visible("2 fish from 1 landing")
+}
+
 test "two tabs with forms open keep each other's landings" {
   first = open_with(small_book())
   second = open_tab("/")
