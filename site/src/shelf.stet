@@ -1,6 +1,7 @@
 // The two books that the page can have open. The village's own is saved in the browser, and the
 // example can be scribbled in until the page is reloaded.
 import locale
+import router
 import storage
 import time
 import ./rules/book { Book, Refusal }
@@ -18,6 +19,13 @@ pub live has_own = @own.found is not none
 pub live own_landing_count = @own.value.landings.size
 pub live is_unreadable = @own.is_unreadable
 pub live has_save_failed = @own.has_failed
+
+// Changes that the browser couldn't save are only in this page.
+task guard_unsaved_book {
+  run while @has_save_failed
+
+  await router.ask_before_leaving("This browser couldn't save the book. Leave anyway?")
+}
 
 pub fn open_example() { @is_example = true }
 pub fn open_own() { @is_example = false }

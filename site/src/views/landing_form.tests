@@ -49,7 +49,6 @@ test "a landing that's half entered outlasts a reload" {
   tab = open_with(small_book())
   fill_in(tab, "20 21")
   tab.click("Add a fish of 30 cm")
-  tab.set_allowed(:dialogs, true)
   tab.reload()
   tab.click("Add a landing")
   tab.click("Save landing")
@@ -69,10 +68,11 @@ test "a corrected gear isn't thrown away without asking" {
 test "the page asks before it's left with a landing that the browser couldn't save" {
   tab = open_with(small_book())
   fill_in(tab, "20 21")
-  tab.set_storage_full(true)
+  is_full = each(false, true)
+  tab.set_storage_full(is_full)
   tab.click("Save landing")
   tab.reload()
-  expect tab.is_visible("2 fish from 1 landing")
+  expect tab.browser_messages().has("Leave site?") == is_full
 }
 
 test "two tabs with forms open keep each other's landings" {

@@ -20,7 +20,6 @@ fn open(tab: BrowserTab, form: Form) {
 
 fn begin(form: Form, field: Str, text: Str) -> BrowserTab {
   tab = open_with(book_of([landing("2020-01-05", "20")]))
-  tab.set_allowed(:dialogs, true)
   open(tab, form)
   tab.type(field, text)
   tab
@@ -100,7 +99,6 @@ test "a landing that's finished on the next day keeps the day of its catch" {
 
 test "what's typed in the example isn't offered to the village's book" {
   tab = open_with(book_of([]))
-  tab.set_allowed(:dialogs, true)
   tab.click("Set-up")
   tab.click("Look at the made-up example")
   tab.click("Add a landing")
