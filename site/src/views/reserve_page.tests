@@ -1,4 +1,4 @@
-import test_tabs { BrowserTab, css }
+import test_tabs { BrowserTab, css, wait }
 import ../rules/book { Landing }
 import ../rules/fixtures { book_of, daily, landing, steady_bay }
 import ./visits { open_with }
@@ -124,4 +124,22 @@ test "each zone's months are drawn to one scale, and thin months have no bar" {
     == "Jan 2021: 70% of 200 fish"
   expect tab.attribute(css(".zone-far .slot:first-child div"), "style") == "height: 50%;"
   expect tab.count(css(".slot.too-few")) == 2 * 11 and tab.count(css(".slot div")) == 4
+}
+
+test "the keyboard can read each month's share, as the pointer can" {
+  tab = open_reserve(steady_bay((4, 14), (8, 6)))
+  tab.focus("Caught with")
+  var read_out = List<Text>()
+  for key in ["tab", "right", "right", "end", "tab", "left"] {
+    tab.press(key)
+    wait(1s)
+    read_out.append(tab.texts(css("[role=tooltip]")))
+  }
+
+  expect read_out == [
+    "Jan 2020: 20% of 200 fish",
+    "Feb 2020: too few",
+    "Jan 2021: 70% of 200 fish",
+    "Jan 2021: 30% of 200 fish",
+  ]
 }
