@@ -17,6 +17,15 @@ test "a first visit shows the example's groups, and its stormy months left empty
   expect tab.count(css(".too-few rect")) == 0
 }
 
+test "whatever has a tooltip can take the keyboard's focus, on every part of the book" {
+  set_time_limit(120s)
+  tab = open_tab("/")
+  for leaf in Leaf.all {
+    tab.click(leaf.label)
+    expect tab.count(css("[data-tip]:not(button):not(label):not([tabindex])")) == 0
+  }
+}
+
 test "every part of the book fits a phone" {
   set_time_limit(120s)
   tab = open_tab("/")
