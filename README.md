@@ -78,4 +78,4 @@ These figures are for the made-up books in site/src/rules/bays.tests, numbered 1
 
 ## Stet's parts
 
-It uses the look, icons, tabs, dialog, toasts, tooltips, uploads, drafts and extra/data_table. It leaves combobox and menus, since a village's lists are short and a plain select suits a phone. It leaves extra/zoomable, since the charts scroll beside a fixed scale and keep their lettering's size. There's no part for charts.
+It uses the look, icons, tabs, dialog, toasts, tooltips, list_keys, uploads, drafts and extra/data_table. It leaves combobox and menus, since a village's lists are short and a plain select suits a phone. It leaves extra/zoomable, since the charts scroll beside a fixed scale and keep their lettering's size. There's no part for charts.

@@ -102,6 +102,7 @@ main { padding: .75rem var(--gutter) 4rem }
   overflow: visible;
   pointer-events: none;
 }
+[role=img]:focus-visible { outline: 2px solid var(--ring); outline-offset: 1px }
 .too-few {
   background-image: repeating-linear-gradient(135deg, transparent 0 5px, color-mix(in srgb, var(--foreground) 13%, transparent) 5px 6px);
 }

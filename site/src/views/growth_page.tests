@@ -50,6 +50,8 @@ test "a month can be opened, to see its classes and humps or why it's empty" {
     "A hump of 6 fish around 41 cm, not linked to a group",
   ]
   expect tab.is_disabled("Month after")
+  tab.press_in(css(".histogram"), "end")
+  expect tab.is_focused(css(".bar.tint-0"))
 
   tab.click("Jan 2021: 40 fish, left empty")
   expect tab.is_visible("40 fish, measured on 1 day") and tab.count(css(".bar")) == 0

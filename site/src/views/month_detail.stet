@@ -2,6 +2,7 @@
 import icons { Icon }
 import ../rules/growth { Growth }
 import ../rules/months
+import ./bar_row { BarRow }
 import ./words { cm, group_letter, month_name, tint }
 
 pub view MonthDetail(found: Growth, index: Size, on.choose: Int) {
@@ -47,7 +48,7 @@ view Histogram(found: Growth, month: Size) {
   (bars, extent) = (found.bars(month), found.extent())
   most = bars.map(bar => bar.fish).max() else return
 
-  <div class="histogram">
+  <BarRow id="histogram" class="histogram" label="Length classes" count={bars.size}>
     for index in extent.from..extent.to {
       (from, to) = (index * found.width / 10, (index + 1) * found.width / 10)
       <div class="length-class">
@@ -57,6 +58,7 @@ view Histogram(found: Growth, month: Size) {
             class="bar tint-{tint(bar.group)}"
             style.height="{100 * bar.fish / most}%"
             role="img"
+            tabindex="-1"
             aria-label={label}
             data-tip={label}
           >
@@ -67,7 +69,7 @@ view Histogram(found: Growth, month: Size) {
       </div>
     }
     <small>"cm"</small>
-  </div>
+  </BarRow>
 }
 
 view HumpList(found: Growth, month: Size) {

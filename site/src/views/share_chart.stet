@@ -4,6 +4,7 @@ import ../rules/lengths { Length }
 import ../rules/months { Month }
 import ../rules/samples { Sample }
 import ../rules/shares
+import ./bar_row { BarRow }
 import ./timeline { Tick, Timeline }
 import ./words { month_name, points }
 
@@ -34,11 +35,11 @@ pub view ShareChart(sample: Sample) {
       <div class="share-chart zone-{zone.name}">
         <h3>{zone.label}</h3>
         <Timeline calendar={@calendar} ticks={@ticks}>
-          <div class="slots">
+          <BarRow id="shares-{zone.name}" class="slots" label={zone.label} count={@calendar.size}>
             for month in @rows[Int(zone)] {
               <MonthBar month={month} adult_length={sample.adult_length} top={@top}/>
             }
-          </div>
+          </BarRow>
         </Timeline>
       </div>
     }
@@ -50,7 +51,14 @@ view MonthBar(month: Month, adult_length: Length, top: Int) {
   figure = percent.map(it => "{it}% of {month.fish} fish") else "too few"
   label = "{month_name(month.when)}: {figure}"
 
-  <div class="slot" class.too-few={percent is none} role="img" aria-label={label} data-tip={label}>
+  <div
+    class="slot"
+    class.too-few={percent is none}
+    role="img"
+    tabindex="-1"
+    aria-label={label}
+    data-tip={label}
+  >
     if percent is some(share) { <div style.height="{100 * share / top}%"></div> }
   </div>
 }
