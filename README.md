@@ -11,7 +11,7 @@ A log of measured catches, for a village that has closed part of its bay and wan
 A first visit opens a made-up village, in which nothing is kept. Press **Start our own book**, and then:
 
 - **Set-up** takes the day of the closure, the species with their adult lengths, the grounds and the gear. The book lives only in this browser, so download a backup there now and then.
-- **Add a landing** takes the lengths of one species from one catch. Type them, or tap the measuring board. A landing that's half entered outlasts a reload or a closed tab, and is back when its form is opened again. So are the village's details.
+- **Add a landing** takes the lengths of one species from one catch. Type them, or tap the measuring board. A landing that's half entered outlasts a reload or a closed tab, and is back when its form is opened again. So are the village's details, but not a name that's half typed in Set-up.
 - **Growing up** draws each month's lengths, and links their humps into groups.
 - **The reserve** compares the share of adults near and far, before and after.
 - **Meeting** puts every finding on a sheet to print.
@@ -21,7 +21,15 @@ A first visit opens a made-up village, in which nothing is kept. Press **Start o
 
 The brief gives no numbers, so the thresholds below are this page's own, and no fisheries scientist has checked them. A village with no lengths from before its closure gets the charts and the shares since then, but never a finding.
 
-Should a real group's line be cut short where its fish stop standing out? Today it isn't (see "Telling a group from luck"), since that would also cut the true but faint end of a line among the adults.
+1. **Should "Larger fish are returning" ask for more?** It compares four pooled shares, in percentage points. So each of these gets that finding with no warning, though the reserve did nothing:
+   - Adults triple all over the bay, from 25% to 75% near the reserve and from 5% to 15% far away. Comparing ratios would catch that, but would miss other bay-wide changes.
+   - The whole bay improves in one year, and the far grounds were last measured before it. The page could compare only the months that both zones have, which leaves fewer fish.
+   - The boats move to another near ground that always had more adults. The page could compare each ground with itself, which needs each to be measured before and after.
+
+   A change that only the season made also gets the finding, with a warning beside it.
+2. **Should a landing carry a mark of its own from phone to phone?** CSV knows one only by what's in it. If a landing is corrected or removed in the gathered book, the phone's next file brings the old one back, and a corrected one's fish then count twice. Two boats' landings that are exactly alike, from two phones, count once. A mark would mend both, and would add a column to the file.
+3. **Should a real group's line be cut short where its fish stop standing out?** Today it isn't (see "Telling a group from luck"). The best cut that has been tried lowered the false "Adult by" from 486 to 49 in 1,000 books. But it lost one of the example's four true rabbitfish groups, and ended two others 7 and 11 months early.
+4. **Should a month need more than one fish from its second day?** Today one landing of 29 fish, and one fish on another day, fill a month and can make a hump. It can't carry a group, since the test of luck has to pass without that month.
 
 ## The rules that it keeps
 
@@ -33,12 +41,12 @@ They're in site/src/rules, which has no vars or views. The lemmas are in its pro
 | Every fish is in exactly one length class | Each length has one class, and each landing one month. A month has just its own landings from the chosen grounds, and the months add up to all their fish. Each class's count is right. A shown month's bars have all its fish, and lie within the chart's range. | The width of a species' classes. Reading lengths that are typed in any way but the page's own, which is "24 31.5". |
 | Thin months stay empty | A month has nothing to draw exactly when it has under 30 fish or under 2 days, so one landing never fills it. It then has no bars or humps, and keeps its place in the calendar. | That it's drawn hatched. |
 | A group is made of real fish | A hump counts the 6 or more fish of its month that are in its classes. No fish is in two humps, and no hump is in two groups. A group runs only through real humps of shown months: 4 or more months, each at most 3 after the last. | Where humps are split, which are linked, and that a group grows by 3 classes. The proofs would allow finding no hump or group at all. |
-| Luck isn't called a group | Every group has passed the test of luck, on the fish of the chosen grounds. That test is never given a chain with an empty month. | The test's own arithmetic, against a plain model. That a bay whose spread never changes seldom shows a group, even if its fish shoal, and that young who grow up together still do. That one landing makes no group where the other months are all alike. That the order of the landings makes no difference. |
+| Luck isn't called a group | Every group has passed the test of luck, on the months of the chosen grounds. That test is never given a chain with an empty month. | The split of each month into days, and the test's own arithmetic, against a plain model. That a bay whose spread never changes seldom shows a group, even if its fish shoal, and that young who grow up together still do. That one landing makes no group where the other months are all alike. That the order of the landings makes no difference. |
 | Each fish is in the right one of the four shares | Each share has just the landings of its zone and its side of the closure, tallied by day. Each fish and each adult of a sample is counted once. A share is its adults divided by its fish. | The monthly shares on the chart, though their months and zones are proved. |
 | No trend comes from one landing | A finding needs 50 fish from 5 different days in each of the four shares. Given those, a change is a trend exactly when it's clear, and still clear with any one day left out. Leaving a day out takes all its fish from all four shares, and nothing else. | The margins that say what's clear, and the warning about seasons. |
-| The reserve gets no credit for a bay-wide change | The verdict is "returning" exactly when the share near the reserve has an upward trend, and so has its lead over the far grounds. A downward trend near the reserve always gets a verdict of a fall. Each other verdict of a change needs its trend too. A rise or a fall is never announced unless the measured share near the reserve went that way. | When it's "too close to call", and the words for each verdict. |
-| No landing is lost by accident | A landing's species, ground and gear stay listed. Adding, correcting or removing a landing leaves the others alone, and a correction overwrites only the landing that was shown. Renaming keeps every landing, and changes only that name in it. Undo gives back what was just removed, and never pools it with other landings or doubles one that has been added again. A refused change changes nothing. The step that restores a backup is taken only after a yes. | Saving, backups' contents, Undo's way through the form, and two tabs at once. That a form passes on what was typed, and keeps it until it's saved. |
-| CSV loses and repeats nothing | A book's rows of cells read back as the same landings, each once, in any book that lists their names, so long as no name is empty and no day is still to come. Rows that have been read are taken whole. The book then has as many of a landing as it had, or as the file has if that's more, so a second go adds nothing. | Turning those cells into a file's text and back, which is the csv library's work. It's the one `tested claim`, and is tried on awkward names. |
+| The reserve gets no credit for a rise that the far grounds match | The verdict is "returning" exactly when the share near the reserve has an upward trend, and so has its lead over the far grounds. A downward trend near the reserve always gets a verdict of a fall. Each other verdict of a change needs its trend too. A rise or a fall is never announced unless the measured share near the reserve went that way. | When it's "too close to call", and the words for each verdict. |
+| No landing is lost by accident | A landing's species, ground and gear stay listed. Adding, correcting or removing a landing leaves the others alone, and a correction overwrites only the landing that was shown. Renaming keeps every landing, and changes only that name in it. Undo straight after a removal gives the landing back. Later, it never pools it with a landing that it was apart from, or doubles one that has been added again unchanged. A refused change changes nothing. The step that restores a backup is taken only after a yes. | Saving, backups' contents, Undo's way through the form, and two tabs at once. That a form passes on what was typed, and keeps it until it's saved. |
+| CSV carries every landing, and a file counts once | A book's rows of cells read back as the same landings, each once, in any book that lists their names, so long as no name is empty and no day is still to come. Rows that have been read are taken whole. The book then has as many of a landing as it had, or as the file has if that's more, so a second go adds nothing. | Turning those cells into a file's text and back, which is the csv library's work. It's the one `tested claim`, and is tried on awkward names. |
 
 Most proofs are about calls that return, and don't rule out a panic. They rely on Stet's libraries, and the one about backups on its experimental model of a page. That a margin is never negative is checked at run time, and the proof about rises and falls uses that.
 
@@ -49,6 +57,7 @@ No claim covers what a view draws. Page tests read back the main figures and dra
 - Lengths run from 1 to 500 cm, to the millimetre, and days from 1980 to today. A fish is adult from exactly its species' adult length. The day of the closure counts as after.
 - Commas may come between lengths, but what could be one number with a decimal comma, such as 24,5 or 24,50, is refused.
 - A name may be typed in any capitals, but one that's spelled exactly as a listed name always means that one.
+- If the browser can't save the book, the page says so, and has the browser ask before it's left. If the saved book can't be read, the page says so and starts an empty one, which is then what a backup holds.
 - Undo puts a removed landing back, unless a file has already done that. If the lists in Set-up or another landing have been changed meanwhile, it offers the landing on the form instead, to have its names chosen again.
 - Classes are 1 cm wide, or 2 cm for an adult length from 35 cm, or 5 cm from 80 cm. Each includes its lower edge.
 - Evidence is counted in days, since one day's boats meet the same shoals, and a landing may be entered in parts.

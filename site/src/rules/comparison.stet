@@ -205,7 +205,7 @@ pub fn Comparison.trend(self, change: Change) -> Direction {
 pub fn Comparison.verdict(self) -> Verdict {
   claim (result == :too_few) == not @has_enough()
 
-  // The reserve gets no credit for a rise that's bay-wide, or for a fall somewhere else.
+  // The reserve gets no credit for a rise that the far grounds match, or for a fall somewhere else.
   claim (result == :returning) == (@trend(:near) == :up and @trend(:lead) == :up)
 
   // A fall near the reserve is always called one, however badly the far grounds did.
