@@ -185,6 +185,7 @@ pub fn Book.put_back(edit self, removal: Removal) {
   spec landing = removal.landing
   claim if fails { identical(self, old self) } else { @landings.get(removal.id) == landing }
   claim every id, other in old @landings { @landings.get(id) == other }
+  claim every id, _ in @landings { id == removal.id or (old @landings).has(id) }
   claim @is_set_up_as(old self)
 
   // It shares its gear with just the landings that it did before, and so for its other names.
