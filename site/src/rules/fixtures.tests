@@ -63,3 +63,20 @@ pub fn book_with_two_nets() -> Book {
   made = book_of([landing("2020-03-01", "20"), landing("2020-03-02", "30", gear: "Net")])
   json.decode<Book>(json.encode(made).replace(`"Line"`, `"net"`))
 }
+
+// A landing of ten snapper on each of a month's first days, with this many adults in each.
+pub fn tens(ground: Str, month: Str, days: Int, adults: Int) -> List<Landing> {
+  centimetres = "35 ".repeat(adults) + "20 ".repeat(10 - adults)
+  List.filled_by(days, index => landing("{month}-{(index + 1).zero_pad(2)}", centimetres, ground))
+}
+
+// Edge and Reef are near the reserve, Point and Bank are far, and it closed on 1 January 2024.
+pub fn wide_book_of(landings: [Landing]) -> Book {
+  var made = small_book()
+  made.closed_on = day("2024-01-01")
+  made.list("Reef", :ground(:near))
+  made.list("Bank", :ground(:far))
+  for one in landings { made.add_landing(one) }
+
+  made
+}
