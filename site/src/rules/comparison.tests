@@ -1,5 +1,5 @@
 import random
-import ./fixtures { daily, sample_of, steady_bay }
+import ./fixtures { daily, sample_of, steady_bay, tens }
 
 fn compare(landings: [Landing]) -> Comparison {
   of(sample_of(landings), fixtures.day("2021-01-01"))
@@ -128,4 +128,64 @@ test "a change that only the season made is never announced without the warning"
   }
 
   expect announced >= 20
+}
+
+fn compare_wide(landings: [Landing]) -> Comparison {
+  sample = samples.draw(fixtures.wide_book_of(landings), "Snapper", "Line") else panic("listed")
+  of(sample, fixtures.day("2024-01-01"))
+}
+
+// Each ground has its own share of adults in each season, which is the same in every year. The
+// boats go where they please.
+fn unchanging_bay(edit rng: random.Rng) -> List<Landing> {
+  var landings = List<Landing>()
+  for ground in ["Edge", "Reef", "Point", "Bank"] {
+    for month in ["03", "09"] {
+      adults = rng.between(0, 10)
+      for year in 2023..=2025 {
+        if rng.chance(0.5) { continue }
+        landings.append(tens(ground, "{year}-{month}", rng.between(1, 15), adults))
+      }
+    }
+  }
+
+  landings
+}
+
+test "where no ground changes, no change is announced, wherever and whenever the boats go" {
+  var rng = random.new(1), trends = 0, announced = 0
+  for _ in 0..200 {
+    found = compare_wide(unchanging_bay(edit rng))
+    if found.trend(:near) != :unclear or found.trend(:lead) != :unclear { trends += 1 }
+    if found.verdict() is :returning | :rising_anyway | :falling | :falling_less { announced += 1 }
+    if found.verdict() is :holding_better | :lagging { announced += 1 }
+  }
+
+  expect announced == 0
+  expect trends >= 50
+}
+
+// Each year is as good or as bad on both grounds, but either may go unmeasured in it.
+fn bay_of_good_and_bad_years(edit rng: random.Rng) -> List<Landing> {
+  var landings = List<Landing>()
+  for year in 2021..=2026 {
+    (days, adults) = (rng.between(5, 15), rng.between(0, 10))
+    for ground in ["Edge", "Point"] {
+      if rng.chance(0.6) { landings.append(tens(ground, "{year}-03", days, adults)) }
+    }
+  }
+
+  landings
+}
+
+test "a year that's good or bad all over the bay is never put down to the reserve" {
+  var rng = random.new(1), trends = 0, announced = 0
+  for _ in 0..200 {
+    found = compare_wide(bay_of_good_and_bad_years(edit rng))
+    if found.trend(:lead) != :unclear { trends += 1 }
+    if found.verdict() is :returning | :holding_better | :falling_less | :lagging { announced += 1 }
+  }
+
+  expect announced == 0
+  expect trends >= 50
 }
