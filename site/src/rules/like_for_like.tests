@@ -1,0 +1,101 @@
+import random
+import ./fixtures { day, tens, wide_book_of }
+
+fn figures_of(landings: [Landing], closed_on: Str = "2024-01-01") -> Figures {
+  of(samples.draw(wide_book_of(landings), "Snapper", "Line") else panic("listed"), day(closed_on))
+}
+
+test "each pair weighs as much as its smaller count" {
+  found = figures_of(
+    tens("Edge", "2023-03", 12, 1)
+      + tens("Edge", "2024-03", 6, 5)
+      + tens("Reef", "2023-03", 4, 3)
+      + tens("Reef", "2024-03", 12, 9)
+      + tens("Point", "2023-03", 5, 4)
+      + tens("Point", "2024-03", 5, 5)
+  )
+  expect found.near?.round_to(6) == 0.48 and found.lead?.round_to(6) == 0.38
+}
+
+test "a month that the closure cuts in two is paired with itself, and closing day counts as since" {
+  caught = tens("Edge", "2024-03", 5, 2) + tens("Edge", "2024-03", 10, 6)[5..]
+  expect figures_of(caught, closed_on: "2024-03-06").near?.round_to(6) == 0.4
+  expect figures_of(caught, closed_on: each("2024-03-05", "2024-03-07")).near is none
+}
+
+expect figures_of([]) == Figures { near: none, lead: none }
+
+test bears_out {
+  0.2, 0.4       => true
+  0.3 - 0.1, 0.4 => true
+  0.1999, 0.4    => false
+  -0.2, -0.4     => true
+  -0.1999, -0.4  => false
+  0.9, 0.4       => true
+  -0.4, 0.4      => false
+  0.4, -0.4      => false
+  0.0, 0.4       => false
+  none, 0.4      => false
+}
+
+// A plain model, which looks at one fish at a time.
+data Fish { ground: Text, day: Day, is_adult: Bool }
+
+fn plain_change(caught: [Fish], grounds: [Str], closed_on: Day) -> F64? {
+  var total = 0.0, weights = 0.0
+  for ground in grounds {
+    for month in 1..=12 {
+      here = caught.filter(it => it.ground == ground and it.day.month == month)
+      (before, since) =
+        (here.filter(it => it.day < closed_on), here.filter(it => it.day >= closed_on))
+      if before.is_empty() or since.is_empty() { continue }
+      weight = F64(min(before.size, since.size))
+      total += weight * F64(since.count(it => it.is_adult)) / F64(since.size)
+      total -= weight * F64(before.count(it => it.is_adult)) / F64(before.size)
+      weights += weight
+    }
+  }
+
+  if weights < 50.0 { none } else { total / weights }
+}
+
+fn plain_figures(landings: [Landing], closed_on: Day) -> Figures {
+  (near, far) = (["Edge", "Reef"], ["Point", "Bank"])
+  caught = landings.flat_map(it => it.lengths.map(length => Fish {
+    ground: it.ground,
+    day: it.day,
+    is_adult: length >= 300,
+  }))
+
+  shared = caught.filter(fish => {
+    that_month = landings.filter(it => it.day.year_month() == fish.day.year_month())
+    that_month.any(it => near.has(it.ground)) and that_month.any(it => far.has(it.ground))
+  })
+
+  lead: F64? = match (plain_change(shared, near, closed_on), plain_change(shared, far, closed_on)) {
+    (some(one), some(other)) => one - other
+    else => none
+  }
+
+  Figures { near: plain_change(caught, near, closed_on), lead }
+}
+
+fn are_close(one: F64?, other: F64?) -> Bool {
+  (some(a), some(b)) = (one, other) else return one == other
+  (a - b).abs() < 1e-12
+}
+
+test "both figures agree with a plain model" (seed: Int) {
+  var rng = random.new(seed), landings = List<Landing>()
+  for _ in 0..rng.between(10, 60) {
+    ground = ["Edge", "Reef", "Point", "Bank"][rng.below(4)]
+    date = "{rng.between(2022, 2025)}-0{rng.between(3, 4)}-0{rng.between(1, 9)}"
+    centimetres = "30 ".repeat(rng.below(15)) + "29.9 ".repeat(rng.between(1, 15))
+    landings.push(fixtures.landing(date, centimetres, ground))
+  }
+
+  closed_on = ["2024-01-01", "2024-03-05"][rng.below(2)]
+  (found, expected) =
+    (figures_of(landings, closed_on: closed_on), plain_figures(landings, day(closed_on)))
+  expect are_close(found.near, expected.near) and are_close(found.lead, expected.lead)
+}
