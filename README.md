@@ -13,7 +13,7 @@ A first visit opens a made-up village, in which nothing is kept. Press **Start o
 - **Set-up** takes the day of the closure, the species with their adult lengths, the grounds and the gear. The book lives only in this browser, so download a backup there now and then.
 - **Add a landing** takes the lengths of one species from one catch. Type them, or tap the measuring board. A landing that's half entered outlasts a reload or a closed tab, and is back when its form is opened again. So are the village's details, but not a name that's half typed in Set-up.
 - **Growing up** draws each month's lengths, and links their humps into groups.
-- **The reserve** compares the share of adults near and far, before and after.
+- **The reserve** compares the share of adults near and far, before and after, and checks that like for like.
 - **Meeting** puts every finding on a sheet to print.
 - **Landings** lists them all, to correct or remove. It also writes and reads CSV, to gather several phones' landings in one book. A file is taken whole or not at all, and rows exactly like a landing in the book are skipped.
 
@@ -21,15 +21,9 @@ A first visit opens a made-up village, in which nothing is kept. Press **Start o
 
 The brief gives no numbers, so the thresholds below are this page's own, and no fisheries scientist has checked them. A village with no lengths from before its closure gets the charts and the shares since then, but never a finding.
 
-1. **Should "Larger fish are returning" ask for more?** It compares four pooled shares, in percentage points. So each of these gets that finding with no warning, though the reserve did nothing:
-   - Adults triple all over the bay, from 25% to 75% near the reserve and from 5% to 15% far away. Comparing ratios would catch that, but would miss other bay-wide changes.
-   - The whole bay improves in one year, and the far grounds were last measured before it. The page could compare only the months that both zones have, which leaves fewer fish.
-   - The boats move to another near ground that always had more adults. The page could compare each ground with itself, which needs each to be measured before and after.
-
-   A change that only the season made also gets the finding, with a warning beside it.
-2. **Should a landing carry a mark of its own from phone to phone?** CSV knows one only by what's in it. If a landing is corrected or removed in the gathered book, the phone's next file brings the old one back, and a corrected one's fish then count twice. Two boats' landings that are exactly alike, from two phones, count once. A mark would mend both, and would add a column to the file.
-3. **Should a real group's line be cut short where its fish stop standing out?** Today it isn't (see "Telling a group from luck"). The best cut that has been tried lowered the false "Adult by" from 486 to 49 in 1,000 books. But it lost one of the example's four true rabbitfish groups, and ended two others 7 and 11 months early.
-4. **Should a month need more than one fish from its second day?** Today one landing of 29 fish, and one fish on another day, fill a month and can make a hump. It can't carry a group, since the test of luck has to pass without that month.
+1. **Should a landing carry a mark of its own from phone to phone?** CSV knows one only by what's in it. If a landing is corrected or removed in the gathered book, the phone's next file brings the old one back, and a corrected one's fish then count twice. Two boats' landings that are exactly alike, from two phones, count once. A mark would mend both, and would add a column to the file.
+2. **Should a real group's line be cut short where its fish stop standing out?** Today it isn't (see "Telling a group from luck"). The best cut that has been tried lowered the false "Adult by" from 486 to 49 in 1,000 books. But it lost one of the example's four true rabbitfish groups, and ended two others 7 and 11 months early.
+3. **Should a month need more than one fish from its second day?** Today one landing of 29 fish, and one fish on another day, fill a month and can make a hump. It can't carry a group, since the test of luck has to pass without that month.
 
 ## The rules that it keeps
 
@@ -44,7 +38,8 @@ They're in site/src/rules, which has no vars or views. The lemmas are in its pro
 | Luck isn't called a group | Every group has passed the test of luck, on the months of the chosen grounds. That test is never given a chain with an empty month. | The split of each month into days, and the test's own arithmetic, against a plain model. That a bay whose spread never changes seldom shows a group, even if its fish shoal, and that young who grow up together still do. That one landing makes no group where the other months are all alike. That the order of the landings makes no difference. |
 | Each fish is in the right one of the four shares | Each share has just the landings of its zone and its side of the closure, tallied by day. Each fish and each adult of a sample is counted once. A share is its adults divided by its fish. | The monthly shares on the chart, though their months and zones are proved. |
 | No trend comes from one landing | A finding needs 50 fish from 5 different days in each of the four shares. Given those, a change is a trend exactly when it's clear, and still clear with any one day left out. Leaving a day out takes all its fish from all four shares, and nothing else. | The margins that say what's clear, and the warning about seasons. |
-| The reserve gets no credit for a rise that the far grounds match | The verdict is "returning" exactly when the share near the reserve has an upward trend, and so has its lead over the far grounds. A downward trend near the reserve always gets a verdict of a fall. Each other verdict of a change needs its trend too. A rise or a fall is never announced unless the measured share near the reserve went that way. | When it's "too close to call", and the words for each verdict. |
+| No rise or fall is announced unless the same grounds in the same months bear it out | A trend counts exactly when its like-for-like figure goes the same way and is at least half as large. A verdict of a rise, a fall, a lead or a lag always has a like-for-like figure that goes that way. It's "too unlike" exactly when there's a trend and none counts. Each pair has all the fish of its ground and month and no others, and a zone has no figure exactly when its weights total under 50. | The like-for-like figures themselves, against a plain model: the weighted mean, and that each is worked out from the right zone and months. That a bay in which no ground changes gets no verdict of a change. The words for what was set aside. |
+| The reserve gets no credit for a rise that the far grounds match | The verdict is "returning" exactly when the share near the reserve has an upward trend that counts, and so has its lead over the far grounds. A downward trend near the reserve that counts always gets a verdict of a fall. Each other verdict of a change needs a trend that counts too. A rise or a fall is never announced unless the measured share near the reserve went that way. | When it's "too close to call", and the words for each verdict. |
 | No landing is lost by accident | A landing's species, ground and gear stay listed. Adding, correcting or removing a landing leaves the others alone, and a correction overwrites only the landing that was shown. Renaming keeps every landing, and changes only that name in it. Undo straight after a removal gives the landing back. Later, it never pools it with a landing that it was apart from, or doubles one that has been added again unchanged. A refused change changes nothing. The step that restores a backup is taken only after a yes. | Saving, backups' contents, Undo's way through the form, and two tabs at once. That a form passes on what was typed, and keeps it until it's saved. |
 | CSV carries every landing, and a file counts once | A book's rows of cells read back as the same landings, each once, in any book that lists their names, so long as no name is empty and no day is still to come. Rows that have been read are taken whole. The book then has as many of a landing as it had, or as the file has if that's more, so a second go adds nothing. | Turning those cells into a file's text and back, which is the csv library's work. It's the one `tested claim`, and is tried on awkward names. |
 
@@ -63,6 +58,8 @@ No claim covers what a view draws. Page tests read back the main figures and dra
 - Evidence is counted in days, since one day's boats meet the same shoals, and a landing may be entered in parts.
 - A hump has 6 or more fish, between clear dips in the smoothed counts. A group has to grow by 3 classes, and to pass the test of luck below. Older ages run together, so a line is least certain among the adults.
 - Each of the four shares needs 50 fish from 5 days. Its margin is an approximate 95% range, from a jackknife over the days. It doesn't allow for good and bad years, or for fishers picking out big fish. The page warns if the four cover different months of the year, or have them in such different amounts that this alone would move a change by half its margin.
+- Like for like, each ground and month of the year before the closure is paired with the same ground and month since, with the years on each side pooled. A zone's figure is the mean of its pairs' changes in share, each weighted by the smaller of its two counts of fish. If those weights total under 50, too few fish match. The difference is near minus far, both worked out again from only the calendar months, such as March 2024, in which both zones have a landing.
+- A trend near the reserve, or in the difference, counts only if its like-for-like figure goes the same way and is at least half as large, before rounding. Exactly half counts, with an allowance of 10⁻¹² for the computer's arithmetic. The page says which trend was set aside, and the finding follows from the rest. If there was a trend and none counts, it's "The catches are too unlike to compare".
 
 ## Telling a group from luck
 

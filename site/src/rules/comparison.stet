@@ -1,6 +1,7 @@
 // Compares the share of adults near the reserve and farther away, before and after the closure.
 // The far grounds show what would have happened anyway.
 import ./book { Day, Landing, Zone }
+import ./like_for_like { Figures }
 import ./samples { Sample }
 import ./shares { Direction, Estimate, Tally }
 
@@ -20,6 +21,7 @@ pub type Verdict =
   | falling_less
   | falling
   | lagging
+  | too_unlike
   | too_close
   | no_clear_change
 
@@ -28,6 +30,7 @@ pub type Comparison {
   near_after: List<Tally>,
   far_before: List<Tally>,
   far_after: List<Tally>,
+  matched: Figures,
 }
   // No day counts twice towards a share's five.
   claim @near_before.all_distinct(it => it.day) and @near_after.all_distinct(it => it.day)
@@ -56,11 +59,14 @@ pub fn of(sample: Sample, closed_on: Day) -> Comparison {
   claim result.all_tallies().sum(it => it.adults)
     == sample.landings.sum(it => shares.adults_of(it, sample.adult_length))
 
+  claim identical(result.matched, like_for_like.of(sample, closed_on))
+
   (near_before, near_after) = tally_each_side(sample, :near, closed_on)
   (far_before, far_after) = tally_each_side(sample, :far, closed_on)
   proof zones_add_up(sample, it => it.lengths.size)
   proof zones_add_up(sample, it => shares.adults_of(it, sample.adult_length))
-  Comparison { near_before, near_after, far_before, far_after }
+  matched = like_for_like.of(sample, closed_on)
+  Comparison { near_before, near_after, far_before, far_after, matched }
 }
 
 spec fn landed(sample: Sample, closed_on: Day, zone: Zone, period: Period) -> [Landing] {
@@ -158,6 +164,7 @@ fn Comparison.days(self) -> Set<Day> {
   Set.of((@near_before + @near_after + @far_before + @far_after).map(it => it.day))
 }
 
+// The day leaves the four shares. The like-for-like figures are always the whole sample's.
 fn Comparison.without(self, day: Day) -> Comparison {
   claim every zone: Zone {
     every period: Period {
@@ -173,6 +180,7 @@ fn Comparison.without(self, day: Day) -> Comparison {
   }
 
   Comparison {
+    ..self,
     near_before: @near_before.filter(it => it.day != day),
     near_after: @near_after.filter(it => it.day != day),
     far_before: @far_before.filter(it => it.day != day),
@@ -202,20 +210,56 @@ pub fn Comparison.trend(self, change: Change) -> Direction {
   if is_firm { direction } else { :unclear }
 }
 
+// Only the two changes that a finding rests on are checked like for like.
+pub fn Comparison.like_for_like(self, change: Change) -> F64? {
+  require change != :far
+
+  if change == :near { @matched.near } else { @matched.lead }
+}
+
+fn Comparison.is_borne_out(self, change: Change) -> Bool {
+  require change != :far
+
+  like_for_like.bears_out(@like_for_like(change), @estimate(change).value)
+}
+
+// A trend counts only if the same grounds in the same months bear it out.
+fn Comparison.counted(self, change: Change) -> Direction {
+  require change != :far
+
+  spec figure = if change == :near { @matched.near } else { @matched.lead }
+  spec holds_up = @has_enough() and like_for_like.bears_out(figure, @estimate(change).value)
+  claim result == if holds_up { @trend(change) } else { :unclear }
+
+  if @has_enough() and @is_borne_out(change) { @trend(change) } else { :unclear }
+}
+
+pub fn Comparison.is_set_aside(self, change: Change) -> Bool {
+  require change != :far
+
+  claim result == (@trend(change) != @counted(change))
+
+  @has_enough() and not @is_borne_out(change) and @trend(change) != :unclear
+}
+
 pub fn Comparison.verdict(self) -> Verdict {
   claim (result == :too_few) == not @has_enough()
 
   // The reserve gets no credit for a rise that the far grounds match, or for a fall somewhere else.
-  claim (result == :returning) == (@trend(:near) == :up and @trend(:lead) == :up)
+  claim (result == :returning) == (@counted(:near) == :up and @counted(:lead) == :up)
 
-  // A fall near the reserve is always called one, however badly the far grounds did.
-  claim (result is :falling | :falling_less) == (@trend(:near) == :down)
+  // A fall near the reserve that counts is always called one, however badly the far grounds did.
+  claim (result is :falling | :falling_less) == (@counted(:near) == :down)
 
   // Any other finding rests on a trend too.
-  claim (result == :rising_anyway) == (@trend(:near) == :up and @trend(:lead) != :up)
-  claim (result == :falling_less) == (@trend(:near) == :down and @trend(:lead) == :up)
-  claim (result == :holding_better) == (@trend(:near) == :unclear and @trend(:lead) == :up)
-  claim (result == :lagging) == (@trend(:near) == :unclear and @trend(:lead) == :down)
+  claim (result == :rising_anyway) == (@counted(:near) == :up and @counted(:lead) != :up)
+  claim (result == :falling_less) == (@counted(:near) == :down and @counted(:lead) == :up)
+  claim (result == :holding_better) == (@counted(:near) == :unclear and @counted(:lead) == :up)
+  claim (result == :lagging) == (@counted(:near) == :unclear and @counted(:lead) == :down)
+  claim (result == :too_unlike)
+    == ((@trend(:near) != :unclear or @trend(:lead) != :unclear)
+      and @counted(:near) == :unclear
+      and @counted(:lead) == :unclear)
 
   // It never says that there's no clear change while the bar for the near grounds, or for their
   // lead, is clear of zero.
@@ -227,9 +271,21 @@ pub fn Comparison.verdict(self) -> Verdict {
   claim if result is :returning | :rising_anyway { @share(:near, :after) > @share(:near, :before) }
   claim if result is :falling | :falling_less { @share(:near, :after) < @share(:near, :before) }
 
+  // Nor is it told of a rise or a fall, or of a lead or a lag, that like for like doesn't show.
+  claim if result is :returning | :rising_anyway { @matched.near is some(it) and it > 0.0 }
+  claim if result is :falling | :falling_less { @matched.near is some(it) and it < 0.0 }
+  claim if result is :returning | :holding_better | :falling_less {
+    @matched.lead is some(it) and it > 0.0
+  }
+
+  claim if result == :lagging { @matched.lead is some(it) and it < 0.0 }
+
   if not @has_enough() { return :too_few }
+  (near, lead) = (@counted(:near), @counted(:lead))
+  none_counts = near == :unclear and lead == :unclear
+  if none_counts and (@is_set_aside(:near) or @is_set_aside(:lead)) { return :too_unlike }
   seems_clear = @estimate(:near).direction() != :unclear or @estimate(:lead).direction() != :unclear
-  judge(@trend(:near), @trend(:lead), seems_clear)
+  judge(near, lead, seems_clear)
 }
 
 table judge(near: Direction, lead: Direction, seems_clear: Bool) -> Verdict {

@@ -49,7 +49,7 @@ test "a bay in which nothing has changed is seldom said to be recovering" {
   var rng = random.new(1), false_alarms = 0
   for _ in 0..200 {
     var landings = List<Landing>()
-    for month in ["2020-12", "2021-01"] {
+    for month in ["2020-01", "2021-01"] {
       for ground in ["Edge", "Point"] { landings.append(patchy_days(edit rng, month, ground)) }
     }
 
@@ -81,7 +81,7 @@ test "leaving a day out is the same as never having fished on it" (seed: Int) {
   whole = compare(landings)
   for day in samples.days_of(landings) {
     rest = compare(landings.filter(it => it.day != day))
-    expect whole.without(day) == rest
+    expect whole.without(day) == Comparison { ..rest, matched: whole.matched }
     for change in Change.all {
       if whole.trend(change) == :unclear { continue }
       expect rest.estimate(change).direction() == whole.trend(change)
@@ -188,4 +188,17 @@ test "a year that's good or bad all over the bay is never put down to the reserv
 
   expect announced == 0
   expect trends >= 50
+}
+
+test "a trend counts if like for like is exactly half as large, and not if it's any less" {
+  far = tens("Point", "2023-03", 12, 4) + tens("Point", "2024-03", 12, 4)
+  (before, sign) = each((1, 1), (2, 1), (3, 1), (7, -1), (8, -1), (9, -1))
+  edge = tens("Edge", "2023-03", 12, before) + tens("Edge", "2024-03", 12, before + 2 * sign)
+
+  // Edge moves by 20 points. Twelve days at Reef take the pooled change to 40, and a 13th past it.
+  (days, counts) = each((12, true), (13, false))
+  found = compare_wide(far + edge + tens("Reef", "2024-03", days, before + 6 * sign))
+  expect found.trend(:near) != :unclear and found.trend(:lead) != :unclear
+  expect found.verdict()
+    == if not counts { :too_unlike } else if sign > 0 { :returning } else { :falling }
 }

@@ -9,6 +9,13 @@ test "the example has a recovery, a species without one, and a gear with too few
   expect verdicts == [:returning, :no_clear_change, :too_few]
 }
 
+test "the example's recovery holds up like for like" {
+  sample = samples.draw(build(), "Emperor", "Basket trap") else panic("listed")
+  found = comparison.of(sample, date_in(closing_month, 1))
+  expect found.like_for_like(:near)?.round_to(2) == 0.06
+  expect found.like_for_like(:lead)?.round_to(2) == 0.08
+}
+
 test "the example's traps are set all year round, so their findings have no warning about seasons" {
   sample = samples.draw(build(), each("Emperor", "Rabbitfish"), "Basket trap") else panic("listed")
   expect comparison.of(sample, date_in(closing_month, 1)).do_seasons_match()

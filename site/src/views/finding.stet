@@ -14,6 +14,7 @@ table headline(verdict: Verdict) -> Str {
   :falling_less    => "Adults are down, though less so beside the reserve"
   :falling         => "Adults are down beside the reserve"
   :lagging         => "Adults are doing better away from the reserve"
+  :too_unlike      => "The catches are too unlike to compare"
   :too_close       => "Too close to call"
   :no_clear_change => "No clear change beside the reserve"
 }
@@ -26,6 +27,7 @@ table reason(verdict: Verdict) -> Text {
   :falling_less    => "The share of adults fell near the reserve, and by clearly more farther away."
   :falling         => "The share of adults fell near the reserve. A very good year for young fish can do that too."
   :lagging         => "The share of adults hasn't clearly changed near the reserve, and it did better farther away."
+  :too_unlike      => "The boxes differ, but that may only be because of where and when the boats went."
   :too_close       => "There's a hint of a change, but leaving out one day's landings is enough to lose it."
   :no_clear_change => "Any change so far could be the luck of the catch. That doesn't show that the reserve has failed."
 }
@@ -34,6 +36,12 @@ table title(change: Change) -> Str {
   :near => "Change near the reserve"
   :far  => "Change farther away"
   :lead => "Difference between the two"
+}
+
+table subject(change: Change) -> Str {
+  :near => "change near the reserve"
+  :far  => "change farther away"
+  :lead => "difference between the two zones"
 }
 
 pub view Finding(sample: Sample, found: Comparison) {
@@ -47,6 +55,11 @@ pub view Finding(sample: Sample, found: Comparison) {
       <h2>{headline(@verdict)}</h2>
       <p>{reason(@verdict)}</p>
     </hgroup>
+    for change in [Change.near, Change.lead] {
+      if found.is_set_aside(change) {
+        <SetAside change={change} like={found.like_for_like(change)}/>
+      }
+    }
     <div class="evidence">
       <div class="boxes">
         for zone in Zone.all {
@@ -59,6 +72,18 @@ pub view Finding(sample: Sample, found: Comparison) {
       if found.has_enough() { <Changes found={found}/> }
     </div>
   </section>
+}
+
+view SetAside(change: Change, like: F64?) {
+  <p class="alert warning set-aside">
+    "The {subject(change)} was set aside, since "
+    if like is none {
+      "too few fish match to check it like for like. "
+    } else {
+      "it doesn't hold up like for like. "
+    }
+    "Measuring the same grounds in the same months, both near and far, would help."
+  </p>
 }
 
 view ShareBox(zone: Zone, period: Period, tallies: [Tally]) {
@@ -111,6 +136,27 @@ view Changes(found: Comparison) {
         "The four boxes cover different months of the year, so the season may explain a change."
       </p>
     }
+    <LikeForLike found={found}/>
+  </div>
+}
+
+view LikeForLike(found: Comparison) {
+  <div class="like-for-like">
+    <h3>"Like for like"</h3>
+    <ul>
+      for change in [Change.near, Change.lead] {
+        <li>
+          "{title(change)}: "
+          match found.like_for_like(change) {
+            some(like) => <b>"{signed_points(like)} points"</b>
+            none => <b>"too few fish match"</b>
+          }
+        </li>
+      }
+    </ul>
+    <p class="note">
+      "Each ground is set against itself in the same month of the year. A change counts only if this goes the same way, and is at least half as large."
+    </p>
   </div>
 }
 

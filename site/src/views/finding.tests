@@ -14,13 +14,28 @@ fn open_finding(near: [Landing], leaf: Str = "The reserve") -> BrowserTab {
   tab
 }
 
+fn figures(tab: BrowserTab) -> List<Text> { tab.texts(css(".like-for-like b")) }
+
+// What each notice says before its advice.
+fn set_aside(tab: BrowserTab) -> List<Text> {
+  advice = " Measuring the same grounds in the same months, both near and far, would help."
+  tab.texts(css(".set-aside")).map(it => Text(it.strip_suffix(advice) else panic("no advice")))
+}
+
 test "boats that move to a richer ground aren't taken for a recovery" {
   tab = open_finding(
     tens("Edge", "2023-03", 15, 1)
       + tens("Reef", "2023-03", 3, 7)
       + tens("Edge", "2024-03", 3, 1)
-      + tens("Reef", "2024-03", 15, 7)
+      + tens("Reef", "2024-03", 15, 7),
+    leaf: each("The reserve", "Meeting"),
   )
+  expect tab.texts(css(".like-for-like li"))
+    == ["Change near the reserve: 0 points", "Difference between the two: 0 points"]
+  expect set_aside(tab) == [
+    "The change near the reserve was set aside, since it doesn't hold up like for like.",
+    "The difference between the two zones was set aside, since it doesn't hold up like for like.",
+  ]
   expect tab.texts(css(".change p"))[0] == "Change near the reserve: +40 points (likely +26 to +54)"
   expect tab.texts(css(".finding h2")) == ["The catches are too unlike to compare"]
 }
@@ -32,6 +47,9 @@ test "nor are boats that move to a richer season" {
       + tens("Edge", "2024-03", 3, 1)
       + tens("Edge", "2024-09", 15, 7)
   )
+  expect figures(tab) == ["0 points", "too few fish match"]
+  expect set_aside(tab)[1]
+    == "The difference between the two zones was set aside, since too few fish match to check it like for like."
   expect tab.texts(css(".finding h2")) == ["The catches are too unlike to compare"]
 }
 
@@ -40,6 +58,7 @@ test "closing the rich ground isn't taken for a fall" {
     tens("Edge", "2023-03", 12, 1) + tens("Reef", "2023-03", 12, 7) + tens("Edge", "2024-03", 12, 1)
   )
   expect tab.texts(css(".change b"))[0] == "−30 points"
+  expect figures(tab) == ["0 points", "0 points"]
   expect tab.texts(css(".finding h2")) == ["The catches are too unlike to compare"]
 }
 
@@ -48,4 +67,40 @@ test "the reserve gets no credit for a good year in which nobody measured far aw
     tens("Edge", "2023-03", 12, 4) + tens("Edge", "2024-03", 12, 4) + tens("Edge", "2025-03", 24, 9)
   )
   expect tab.texts(css(".finding h2")) == ["Adults are up, but it may not be the reserve"]
+  expect figures(tab) == ["+33 points", "0 points"]
+  expect set_aside(tab) == [
+    "The difference between the two zones was set aside, since it doesn't hold up like for like.",
+  ]
+}
+
+test "a rise on every ground still counts" {
+  tab = open_finding(
+    tens("Edge", "2023-03", 12, 1)
+      + tens("Reef", "2023-03", 4, 3)
+      + tens("Edge", "2024-03", 6, 5)
+      + tens("Reef", "2024-03", 12, 9)
+  )
+  expect tab.texts(css(".change b")) == ["+62 points", "0 points", "+62 points"]
+  expect figures(tab) == ["+48 points", "+48 points"] and set_aside(tab) == []
+  expect tab.texts(css(".finding h2")) == ["Larger fish are returning beside the reserve"]
+}
+
+test "fifty matching fish are enough, and forty aren't" {
+  (in_march, figure, headline) = each(
+    (5, "+60 points", "Larger fish are returning beside the reserve"),
+    (4, "too few fish match", "The catches are too unlike to compare"),
+  )
+  tab = open_finding(
+    tens("Edge", "2023-03", in_march, 1)
+      + tens("Edge", "2023-04", 12 - in_march, 1)
+      + tens("Edge", "2024-03", 12, 7)
+  )
+  expect figures(tab) == [figure, figure]
+  expect tab.texts(css(".finding h2")) == [headline]
+}
+
+test "where there was no trend, none is said to be set aside" {
+  tab = open_finding(tens("Edge", "2023-03", 12, 4) + tens("Edge", "2024-04", 12, 4))
+  expect figures(tab) == ["too few fish match", "too few fish match"] and set_aside(tab) == []
+  expect tab.texts(css(".finding h2")) == ["No clear change beside the reserve"]
 }

@@ -106,7 +106,7 @@ test "one stray fish in each box doesn't hide the warning about seasons" {
     ("2020-06", "Edge"), ("2020-06", "Point"), ("2021-01", "Edge"), ("2021-06", "Point"),
   ].map(((month, ground)) => landing("{month}-01", "20", ground))
   tab = open_reserve(caught + strays)
-  expect tab.texts(css(".finding h2")) == ["Larger fish are returning beside the reserve"]
+  expect tab.texts(css(".finding h2")) == ["The catches are too unlike to compare"]
   expect tab.count(css(".changes .alert")) == 1
 }
 
