@@ -4,8 +4,8 @@ import test_tabs { BrowserTab, open_blank_tab }
 import ../rules/book { Book }
 
 // Opens the page in a browser that has already saved this book.
-pub fn open_with(saved: Book) -> BrowserTab {
-  tab = open_blank_tab()
+pub fn open_with(saved: Book, browser: Str = "tab") -> BrowserTab {
+  tab = open_blank_tab(browser: browser)
   tab.visit("/")
   tab.store(:unsent, "book", json.encode(saved))
   tab.reload()
