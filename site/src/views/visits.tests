@@ -12,6 +12,8 @@ pub fn open_with(saved: Book, browser: Str = "tab") -> BrowserTab {
   tab
 }
 
-pub fn saved_landings(tab: BrowserTab) -> List<book.Landing> {
-  json.decode<Book>(tab.stored(:unsent, "book") else panic("nothing is saved")).landings.values()
+pub fn saved_book(tab: BrowserTab) -> Book {
+  json.decode<Book>(tab.stored(:unsent, "book") else panic("nothing is saved"))
 }
+
+pub fn saved_landings(tab: BrowserTab) -> List<book.Landing> { saved_book(tab).landings.values() }
