@@ -23,6 +23,9 @@ pub type Day = time.Date where 1980 <= it.year <= 2100
 pub data Landing { day: Day, species: Text, ground: Text, gear: Text, lengths: List<Length> }
   where lengths.size > 0
 
+// What a landing is known by, in every book that it reaches. Older landings have none.
+pub type Mark = Text where it != "" and it.trim() == it
+
 pub type Refusal =
   | blank_name
   | name_taken(Text)
@@ -31,6 +34,7 @@ pub type Refusal =
   | landing_gone
   | landing_changed
   | already_back
+  | twin_added
   | book_changed
 
 pub type Book {
@@ -41,6 +45,9 @@ pub type Book {
   pub readonly gears: Set<Text> = Set(),
   pub readonly landings: Map<Int, Landing> = Map(),
   next_id: Int = 1,
+  // A mark leads to one id, so its landing can't be in the book twice. It stays when that's
+  // removed.
+  pub readonly marks: Map<Mark, Int> = Map(),
 }
   // No landing drops out of the evidence because its species, ground or gear has gone.
   claim every _, landing in @landings {
@@ -49,6 +56,8 @@ pub type Book {
       and @gears.has(landing.gear)
   }
   claim every id, _ in @landings { id < @next_id }
+  claim every _, id in @marks { id < @next_id }
+  claim every method except [add_landing] { identical(@marks, old @marks) }
 
 pub Zone is Json
 pub Landing is Json
@@ -65,6 +74,7 @@ pub fn Refusal.advice(self) -> Text {
     :landing_gone => "That landing is no longer in the book."
     :landing_changed => "That landing has been changed meanwhile. Cancel, and open it again."
     :already_back => "That landing is already back in the book."
+    :twin_added => "Another landing just like the removed one is now in the book."
     :book_changed => "The book has changed since that landing was removed."
   }
 }
@@ -129,8 +139,22 @@ pub spec fn Book.is_set_up_as(self, other: Book) -> Bool {
     and identical(@gears, other.gears)
 }
 
-pub fn Book.add_landing(edit self, landing: Landing) -> ignorable Int {
-  claim succeeds == (old self).can_take(landing)
+// The landing that has this mark, unless it has been removed.
+pub fn Book.marked(self, mark: Mark) -> read Landing? { @landings.get(try @marks.get(mark)) }
+
+pub fn by_id(marks: Map<Mark, Int>) -> Map<Int, Mark> {
+  claim every id, mark in result { marks.get(mark) == id }
+  claim every _, id in marks { result.has(id) }
+
+  Map.of_pairs(marks.map((mark, id) => (id, mark)))
+}
+
+pub fn Book.mark_of(self, id: Int) -> Mark? { by_id(@marks).get(id) }
+
+fn Book.holds(self, mark: Mark?) -> Bool { mark is some(it) and @marked(it) is not none }
+
+pub fn Book.add_landing(edit self, landing: Landing, mark: Mark? = none) -> ignorable Int {
+  claim succeeds == ((old self).can_take(landing) and not (old self).holds(mark))
   claim if fails { identical(self, old self) } else { @landings.get(result) == landing }
   claim every id, other in old @landings { @landings.get(id) == other }
   claim if succeeds {
@@ -139,7 +163,16 @@ pub fn Book.add_landing(edit self, landing: Landing) -> ignorable Int {
 
   claim @is_set_up_as(old self)
 
+  // It gets its own mark, and no other.
+  claim if succeeds {
+    every it: Mark {
+      @marks.get(it) == if mark == it { result } else { (old @marks).get(it) }
+    }
+  }
+
   @check_names(landing)
+  if @holds(mark) { fail Refusal.already_back }
+  if mark is some(it) { @marks[it] = @next_id }
   @landings[@next_id] = landing
   @next_id += 1
   @next_id - 1
@@ -163,8 +196,8 @@ pub fn Book.correct_landing(edit self, id: Int, was: Landing, landing: Landing) 
 }
 
 // A landing that has been removed, and the book as it was just before.
-pub type Removal { id: Int, pub readonly landing: Landing, from: Book }
-  claim @from.landings.get(@id) == @landing
+pub type Removal { id: Int, pub readonly landing: Landing, pub readonly mark: Mark?, from: Book }
+  claim @from.landings.get(@id) == @landing and @from.mark_of(@id) == @mark
 
 pub fn Book.remove_landing(edit self, id: Int) -> Removal? {
   claim result?.landing == (old @landings).get(id) and not @landings.has(id)
@@ -175,7 +208,7 @@ pub fn Book.remove_landing(edit self, id: Int) -> Removal? {
 
   claim @is_set_up_as(old self)
 
-  removal = Removal { id, landing: try @landings.get(id), from: self }
+  removal = Removal { id, landing: try @landings.get(id), mark: @mark_of(id), from: self }
   _ = @landings.swap_remove(id)
   removal
 }
@@ -206,11 +239,22 @@ pub fn Book.put_back(edit self, removal: Removal) {
     }
   }
 
-  is_back = @landings.any(
+  // It comes back with its mark, and never beside a landing that has that mark.
+  claim if succeeds and removal.mark is some(mark) {
+    (old self).marked(mark) is none and @marked(mark) == landing
+  }
+
+  if @holds(removal.mark) { fail Refusal.already_back }
+  twins = @landings.filter(
     (id, other) => other == removal.landing and (id == removal.id or id >= removal.from.next_id)
   )
-  if is_back { fail Refusal.already_back }
-  if not @carries_on_from(removal.from) { fail Refusal.book_changed }
+  marks = by_id(@marks)
+  if twins.any((id, _) => not marks.has(id)) { fail Refusal.already_back }
+
+  // One with a mark of its own may be another boat's, or this one typed again. Only a person knows.
+  if not twins.is_empty() { fail Refusal.twin_added }
+  is_same_book = @carries_on_from(removal.from) and marks.get(removal.id) == removal.mark
+  if not is_same_book { fail Refusal.book_changed }
   @landings[removal.id] = removal.landing
 }
 

@@ -72,3 +72,43 @@ test "a saved book reads back, unless a landing's gear is missing from it" {
   expect json.try_decode<Book>(saved) == book
   expect json.try_decode<Book>(saved.replace(`"gear":"Line"`, `"gear":"Spear"`)) is none
 }
+
+test "a mark stays with its landing through a correction, a renaming, Undo and a save" {
+  var book = small_book()
+  (first, second) = (landing("2020-03-01", "24 81"), landing("2020-03-01", "24 31"))
+  id = book.add_landing(first, mark: "m")
+  book.correct_landing(id, first, second)
+  book.list("Handline", :gear, was: "Line")
+  removal = book.remove_landing(id) else panic("it's there")
+  expect book.marks.has("m") and book.marked("m") is none and removal.mark == "m"
+  book.put_back(removal)
+  expect json.decode<Book>(json.encode(book)).marked("m") == Landing { ..second, gear: "Handline" }
+}
+
+test "a removed landing that's entered again with its mark can't come back a second time" {
+  var book = small_book()
+  removal = book.remove_landing(book.add_landing(landing("2020-03-01", "20"), mark: "m"))
+    else panic("it's there")
+  book.add_landing(landing("2020-03-01", "21"), mark: "m")
+  expect book.put_back(removal) fails Refusal.already_back
+  expect book.add_landing(removal.landing, mark: "m") fails Refusal.already_back
+}
+
+test "Undo doesn't take a twin that has another mark for the removed landing" {
+  twin = landing("2020-03-01", "20")
+  var book = small_book()
+  removal = book.remove_landing(book.add_landing(twin, mark: "m")) else panic("it's there")
+  var by_old_file = copy book
+  by_old_file.add_landing(twin)
+  expect by_old_file.put_back(removal) fails Refusal.already_back
+  book.add_landing(twin, mark: "other")
+  expect book.put_back(removal) fails Refusal.twin_added
+}
+
+test "Undo doesn't give a landing the mark that its number has in a restored book" {
+  var book = small_book(), restored = small_book()
+  removal = book.remove_landing(book.add_landing(landing("2020-03-01", "20"), mark: "m"))
+    else panic("it's there")
+  _ = restored.remove_landing(restored.add_landing(landing("2020-03-02", "30"), mark: "other"))
+  expect restored.put_back(removal) fails Refusal.book_changed
+}
