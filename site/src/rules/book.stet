@@ -161,6 +161,13 @@ pub fn Book.add_landing(edit self, landing: Landing, mark: Mark? = none) -> igno
     identical(@landings.values(), (old @landings).values() + [landing])
   }
 
+  claim if succeeds {
+    identical(
+      @landings.entry_list(),
+      (old @landings).entry_list() + [MapEntry { key: result, value: landing }],
+    )
+  }
+
   claim @is_set_up_as(old self)
 
   // It gets its own mark, and no other.

@@ -1,11 +1,14 @@
 // Landings as CSV, with a row for each. That's how several phones' books are gathered into one.
 import csv
 import time { Date }
-import ./book { Book, Kind, Landing }
+import ./book { Book, Kind, Landing, Mark }
 import ./entry { Entry, Mistake }
 import ./lengths
 
-const headings: List<Text> = ["day", "species", "ground", "gear", "lengths_cm"]
+const headings: List<Text> = ["day", "species", "ground", "gear", "lengths_cm", "mark"]
+
+// What a row says. A blank one has no landing, and nor has one that's only known by its mark.
+pub data Row { landing: Landing?, mark: Mark? = none }
 
 pub fn write(from: Book) -> Text {
   // The quotes, marks and separator are the csv library's work, which the proofs don't follow.
@@ -22,34 +25,46 @@ fn rows_of(from: Book) -> List<List<Text>> {
   claim result.size > 0 and result[0] == headings
   claim are_rows_of(result[1..], in_order(from))
 
-  [headings] + in_order(from).map(it => row_of(it))
+  [headings] + in_order(from).map(it => cells_of(it))
 }
 
-fn in_order(from: Book) -> List<Landing> {
-  claim is_permutation(result, from.landings.values())
+fn in_order(from: Book) -> List<Row> {
+  claim is_permutation(result, contents_of(from))
 
-  from.landings.values().sorted_by(landing => landing.day)
+  marks = book.by_id(from.marks)
+  rows = from.landings.map((id, landing) => Row { landing, mark: marks.get(id) })
+  prove rows == contents_of(from)
+  rows.sorted_by(row => row.whole().day)
 }
 
-fn row_of(it: Landing) -> List<Text> {
-  claim is_row_of(result, it)
-
-  ["{it.day}", it.species, it.ground, it.gear, lengths.list_in_cm(it.lengths)]
+// Each of a book's landings, with its mark.
+spec fn contents_of(from: Book) -> [Row] {
+  from.landings.map((id, landing) => Row { landing, mark: from.mark_of(id) })
 }
 
-spec fn is_row_of(row: [Text], it: Landing) -> Bool {
-  row.size == 5
-    and Date.parse(row[0].trim()) == it.day
-    and not row[0].is_blank()
-    and row[1] == it.species
-    and row[2] == it.ground
-    and row[3] == it.gear
-    and row[4] == lengths.written_list(it.lengths)
+fn Row.whole(self) -> read Landing { @landing else panic("the row has a landing") }
+
+fn cells_of(row: Row) -> List<Text> {
+  claim are_cells_of(result, row)
+
+  it = row.whole()
+  ["{it.day}", it.species, it.ground, it.gear, lengths.list_in_cm(it.lengths), row.mark else ""]
 }
 
-spec fn are_rows_of(rows: [List<Text>], landings: [Landing]) -> Bool {
-  rows.size == landings.size
-    and every index, landing in landings { is_row_of(rows[index], landing) }
+spec fn are_cells_of(cells: [Text], row: Row) -> Bool {
+  row.landing is some(it)
+    and cells.size == 6
+    and Date.parse(cells[0].trim()) == it.day
+    and not cells[0].is_blank()
+    and cells[1] == it.species
+    and cells[2] == it.ground
+    and cells[3] == it.gear
+    and cells[4] == lengths.written_list(it.lengths)
+    and cells[5] == (row.mark else "")
+}
+
+spec fn are_rows_of(lines: [List<Text>], rows: [Row]) -> Bool {
+  lines.size == rows.size and every index, row in rows { are_cells_of(lines[index], row) }
 }
 
 // The landing could be typed into this book today.
@@ -61,20 +76,67 @@ spec fn can_enter(landing: Landing, into: Book, today: Date) -> Bool {
     and landing.gear != ""
 }
 
-// One book's rows give another that lists the same names every landing, once and unchanged.
+spec fn can_enter_all(rows: [Row], into: Book, today: Date) -> Bool {
+  every row in rows {
+    if row.landing is some(landing) { can_enter(landing, into, today) }
+  }
+}
+
+// Only a row that the book knows by its mark may have a mark and no landing.
+spec fn is_whole_or_known(row: Row, into: Book) -> Bool {
+  if row.landing is none and row.mark is some(mark) { into.marks.has(mark) }
+}
+
+spec fn has_each_mark_once(rows: [Row]) -> Bool {
+  every later in 0..rows.size {
+    every earlier in 0..later {
+      rows[later].mark is none or rows[earlier].mark != rows[later].mark
+    }
+  }
+}
+
+// One book's rows give another that lists the same names every landing and mark, once and
+// unchanged.
 pub proof fn rows_read_back(from: Book, into: Book, today: Date) {
   require every _, landing in from.landings { can_enter(landing, into, today) }
 
-  claim is_permutation(parse_rows(rows_of(from), into, today), from.landings.values())
+  claim is_permutation(parse_rows(rows_of(from), into, today), contents_of(from))
 }
 
-// Fails at the first row that the book couldn't take.
-pub fn parse(text: Str, into: Book, today: Date) -> List<Landing> fails Mistake {
+// The headings are row 1.
+fn row_number(index: Int) -> Int { index + 2 }
+
+// Fails at the first row that the book couldn't take, or else at one that repeats a mark.
+pub fn parse(text: Str, into: Book, today: Date) -> List<Row> fails Mistake {
   claim if succeeds {
-    every landing in result { can_enter(landing, into, today) }
+    can_enter_all(result, into, today) and has_each_mark_once(result)
   }
 
-  parse_rows(split_into_rows(text), into, today)
+  claim if succeeds {
+    every row in result { is_whole_or_known(row, into) }
+  }
+
+  rows = parse_rows(split_into_rows(text), into, today)
+  check_marks(rows)
+  rows
+}
+
+fn check_marks(rows: [Row]) fails Mistake {
+  claim succeeds == has_each_mark_once(rows)
+
+  var seen = Map<Mark, Int>()
+  for index, row in rows {
+    invariant every mark, earlier in seen { 0 <= earlier < index and rows[earlier].mark == mark }
+
+    mark = row.mark else continue
+    if seen.get(mark) is some(earlier) {
+      fail Mistake {
+        advice: "Row {row_number(index)}: It has the same mark as row {row_number(earlier)}.",
+      }
+    }
+
+    seen[mark] = index
+  }
 }
 
 fn split_into_rows(text: Str) -> List<List<Text>> fails Mistake {
@@ -92,59 +154,89 @@ fn separator_of(text: Str) -> csv.Separator {
   csv.Separator(text.bytes.first_where(c => c is ',' | ';' | '\t' | '|') else ',')
 }
 
-fn parse_rows(rows: [List<Text>], into: Book, today: Date) -> List<Landing> fails Mistake {
+fn parse_rows(lines: [List<Text>], into: Book, today: Date) -> List<Row> fails Mistake {
+  claim if succeeds { can_enter_all(result, into, today) }
   claim if succeeds {
-    every landing in result { can_enter(landing, into, today) }
+    every row in result { is_whole_or_known(row, into) }
   }
 
-  claim every landings: List<Landing> {
-    if rows.size > 0
-        and rows[0] == headings
-        and are_rows_of(rows[1..], landings)
-        and every landing in landings { can_enter(landing, into, today) } {
-      succeeds and result == landings
+  claim every rows: List<Row> {
+    if lines.size > 0
+        and lines[0] == headings
+        and are_rows_of(lines[1..], rows)
+        and can_enter_all(rows, into, today) {
+      succeeds and result == rows
     }
   }
 
-  if rows.is_empty() or rows[0].map(cell => cell.trim().lower_ascii()) != headings {
+  // A file from before there were marks has one column fewer.
+  top = if lines.is_empty() { [] } else { lines[0].map(cell => cell.trim().lower_ascii()) }
+  if top != headings and top != headings[..5] {
     fail Mistake { advice: "The first row has to be: {headings.join(", ")}." }
   }
 
-  var found = List<Landing>()
-  for index, row in rows[1..] {
-    invariant every landings: List<Landing> {
-      if are_rows_of(rows[1..], landings)
-          and every landing in landings { can_enter(landing, into, today) } {
-        found == landings[..index]
+  var found = List<Row>()
+  for index, cells in lines[1..] {
+    invariant every rows: List<Row> {
+      if top == headings and are_rows_of(lines[1..], rows) and can_enter_all(rows, into, today) {
+        found == rows[..index]
       }
     }
 
-    if row.all(cell => cell.is_blank()) { continue }
-    landing = parse_row(row, into, today) catch mistake {
-      fail Mistake { advice: "Row {index + 2}: {mistake.advice}" }
+    row = parse_row(cells, top == headings, into, today) catch mistake {
+      fail Mistake { advice: "Row {row_number(index)}: {mistake.advice}" }
     }
 
-    found.push(landing)
+    found.push(row)
   }
 
   found
 }
 
-fn parse_row(row: [Text], into: Book, today: Date) -> Landing fails Mistake {
-  claim if succeeds { can_enter(result, into, today) }
-  claim every landing: Landing {
-    if is_row_of(row, landing) and can_enter(landing, into, today) {
-      succeeds and result == landing
+fn parse_row(cells: [Text], has_marks: Bool, into: Book, today: Date) -> Row fails Mistake {
+  claim if succeeds and result.landing is some(landing) { can_enter(landing, into, today) }
+  claim if succeeds { is_whole_or_known(result, into) }
+  claim every row: Row {
+    if has_marks
+        and are_cells_of(cells, row)
+        and row.landing is some(it)
+        and can_enter(it, into, today) {
+      succeeds and result == row
     }
   }
 
-  [day, species, ground, gear, measured] = row else fail Mistake { advice: "It needs five cells." }
+  if cells.all(cell => cell.is_blank()) { return Row { landing: none } }
+  if cells.size != 5 and not (has_marks and cells.size == 6) {
+    fail Mistake { advice: "It needs {if has_marks { "six" } else { "five" }} cells." }
+  }
+
+  mark = if cells.size == 6 { Mark.of(cells[5].trim()) } else { none }
+  landing = parse_landing(cells, into, today) catch mistake {
+    // The row will be skipped, so it doesn't matter if the book has since renamed its gear.
+    if mark is some(it) and into.marks.has(it) { return Row { landing: none, mark } }
+    fail mistake
+  }
+
+  Row { landing, mark }
+}
+
+fn parse_landing(cells: [Text], into: Book, today: Date) -> Landing fails Mistake {
+  require cells.size >= 5
+
+  claim if succeeds { can_enter(result, into, today) }
+  claim every row: Row {
+    if are_cells_of(cells, row) and row.landing is some(it) and can_enter(it, into, today) {
+      succeeds and result == row.landing
+    }
+  }
+
   typed = Entry {
-    day: Date.parse(day.trim()) else fail Mistake { advice: "Write the day as in 2026-03-31." },
-    species: listed_name(into, :species, species),
-    ground: listed_name(into, :ground, ground),
-    gear: listed_name(into, :gear, gear),
-    lengths: measured,
+    day: Date.parse(cells[0].trim())
+      else fail Mistake { advice: "Write the day as in 2026-03-31." },
+    species: listed_name(into, :species, cells[1]),
+    ground: listed_name(into, :ground, cells[2]),
+    gear: listed_name(into, :gear, cells[3]),
+    lengths: cells[4],
   }
 
   typed.to_landing(today)
@@ -155,52 +247,204 @@ fn listed_name(into: Book, kind: Kind, name: Str) -> Text fails Mistake {
     else fail Mistake { advice: book.Refusal.not_listed(kind, name).advice() }
 }
 
-// Adds the offered landings that the book doesn't have yet, and returns how many that was.
-pub fn add_new(edit into: Book, offered: [Landing]) -> ignorable Int {
+// Adds the landings that the book doesn't have yet, and returns how many that was.
+pub fn add_new(edit into: Book, rows: [Row]) -> ignorable Int {
   spec before = (old into.landings).values()
 
   // A file that `parse` has passed is taken whole.
-  claim succeeds == every landing in offered { (old into).can_take(landing) }
-  claim every id, landing in old into.landings { into.landings.get(id) == landing }
-  claim into.is_set_up_as(old into)
+  claim if can_take_all(old into, rows) { succeeds }
+  claim is_kept(old into, into)
+  claim if succeeds { has_added_marked(old into, into, rows) }
+  claim if succeeds { result == into.landings.size - before.size }
 
-  // The book ends up with as many of a landing as it had, or as the file has if that's more.
-  claim if succeeds {
+  // A row whose mark the book knows adds nothing.
+  claim if succeeds and knows_marks(old into, rows) { result <= unmarked(rows).size }
+
+  // If the file has no marks, the book ends up with as many of a landing as it had, or as the file
+  // has if that's more.
+  claim if succeeds and every row in rows { row.mark is none } {
     every landing: Landing {
       into.landings.values().count_of(landing)
-        == max(before.count_of(landing), offered.count_of(landing))
+        == max(before.count_of(landing), unmarked(rows).count_of(landing))
     }
   }
 
-  claim if succeeds { result == into.landings.values().size - before.size }
+  claim if has_it_all(old into, rows) { identical(into, old into) }
+  claim if succeeds { has_it_all(into, rows) }
 
-  claim if every landing in offered { before.count_of(landing) >= offered.count_of(landing) } {
+  held = into.landings.size
+  add_marked(edit into, rows)
+  named = ids_named(rows, into.marks)
+  prove if every row in rows { row.mark is none } { named.is_empty() and identical(into, old into) }
+  spec marked = into
+  add_unmarked(edit into, unmarked(rows), named)
+  prove if named.is_empty() {
+    identical(besides(marked, named), marked.landings.values())
+      and identical(besides(into, named), into.landings.values())
+  }
+
+  into.landings.size - held
+}
+
+spec fn can_take_all(into: Book, rows: [Row]) -> Bool {
+  every row in rows {
+    is_whole_or_known(row, into) and if row.landing is some(landing) { into.can_take(landing) }
+  }
+}
+
+// No landing has changed or gone, and no marked one that was removed has come back.
+spec fn is_kept(was: Book, now: Book) -> Bool {
+  now.is_set_up_as(was)
+    and (every id, landing in was.landings { now.landings.get(id) == landing })
+    and every mark, id in was.marks {
+      now.marks.get(mark) == id and now.landings.get(id) == was.landings.get(id)
+    }
+}
+
+// Each row with a mark that the book didn't know is now in it, with that mark.
+spec fn has_added_marked(was: Book, now: Book, rows: [Row]) -> Bool {
+  if has_each_mark_once(rows) {
+    every row in rows {
+      if row.mark is some(mark) and not was.marks.has(mark) {
+        now.marks.has(mark) and now.marked(mark) == row.landing
+      }
+    }
+  }
+}
+
+spec fn knows_marks(into: Book, rows: [Row]) -> Bool {
+  every row in rows {
+    if row.mark is some(mark) { into.marks.has(mark) }
+  }
+}
+
+spec fn has_it_all(into: Book, rows: [Row]) -> Bool {
+  knows_marks(into, rows) and every landing: Landing {
+    besides(into, ids_named(rows, into.marks)).count_of(landing) >= unmarked(rows).count_of(landing)
+  }
+}
+
+fn besides(from: Book, named: Set<Int>) -> List<Landing> {
+  claim if named.is_empty() { identical(result, from.landings.values()) }
+
+  from.landings.entry_list().filter(it => not named.has(it.key)).map(it => it.value)
+}
+
+fn unmarked(rows: [Row]) -> List<Landing> {
+  rows.filter_map(row => if row.mark is none { row.landing } else { none })
+}
+
+fn ids_named(rows: [Row], marks: Map<Mark, Int>) -> Set<Int> {
+  claim every id in result {
+    any row in rows { row.mark is some(mark) and marks.get(mark) == id }
+  }
+
+  Set.of(rows.filter_map(row => marks.get(try row.mark)))
+}
+
+fn add_marked(edit into: Book, rows: [Row]) {
+  claim if can_take_all(old into, rows) { succeeds }
+  claim is_kept(old into, into)
+  claim if succeeds {
+    knows_marks(into, rows) and has_added_marked(old into, into, rows)
+  }
+
+  claim if knows_marks(old into, rows) { succeeds and identical(into, old into) }
+
+  for index, row in rows {
+    invariant every mark, _ in into.marks {
+      (old into.marks).has(mark) or any earlier in 0..index { rows[earlier].mark == mark }
+    }
+
+    invariant if has_each_mark_once(rows) {
+      every done in rows[..index] {
+        if done.mark is some(mark) and not (old into.marks).has(mark) {
+          into.marks.has(mark) and into.marked(mark) == done.landing
+        }
+      }
+    }
+
+    mark = row.mark else continue
+    if into.marks.has(mark) { continue }
+    into.add_landing(row.landing else fail book.Refusal.landing_gone, mark: mark)
+  }
+}
+
+// The `named` landings have rows of their own, so none of them can also stand for an offered one.
+fn add_unmarked(edit into: Book, offered: [Landing], named: Set<Int>) {
+  proved require every id in named {
+    any _, marked in into.marks { marked == id }
+  }
+
+  claim succeeds == every landing in offered { (old into).can_take(landing) }
+  claim is_kept(old into, into) and identical(into.marks, old into.marks)
+  claim into.landings.size <= (old into.landings).size + offered.size
+  claim if succeeds {
+    every landing: Landing {
+      besides(into, named).count_of(landing)
+        == max(besides(old into, named).count_of(landing), offered.count_of(landing))
+    }
+  }
+
+  claim if every landing: Landing {
+    besides(old into, named).count_of(landing) >= offered.count_of(landing)
+  } {
     identical(into, old into)
   }
 
-  fresh = not_yet_held(offered, into.landings.values())
+  held = besides(into, named)
+  fresh = not_yet_held(offered, held)
+  prove every landing in held { into.can_take(landing) }
+  prove every landing in offered { held.has(landing) or fresh.has(landing) }
   for index, landing in fresh {
-    invariant identical(into.landings.values(), (old into.landings).values() + fresh[..index])
+    invariant is_kept(old into, into) and identical(into.marks, old into.marks)
+    invariant every added in fresh[..index] { (old into).can_take(added) }
+    invariant into.landings.size == (old into.landings).size + index
+    invariant identical(besides(into, named), besides(old into, named) + fresh[..index])
 
     into.add_landing(landing)
   }
-
-  fresh.size
 }
 
 // This is only here for its claim: a file that's brought in again adds nothing.
-pub fn is_counted_once(start: Book, offered: [Landing]) -> ProofOnly<Bool> {
+pub fn is_counted_once(start: Book, rows: [Row]) -> ProofOnly<Bool> {
   claim if succeeds { result }
 
   var into = start
-  add_new(edit into, offered)
+  add_new(edit into, rows)
   spec once = into
-  added = add_new(edit into, offered)
+  added = add_new(edit into, rows)
   proof_only(added == 0 and identical(into, once))
+}
+
+// The numbers of the rows that don't say what the book's landing with their mark does.
+pub fn differing(rows: [Row], from: Book) -> List<Int> {
+  claim every number: Int {
+    result.has(number)
+      == (2 <= number < rows.size + 2
+        and rows[number - 2].mark is some(mark)
+        and from.marked(mark) is some(held)
+        and rows[number - 2].landing != held)
+  }
+
+  var numbers = List<Int>()
+  for index, row in rows {
+    held = from.marked(row.mark else continue) else continue
+    if row.landing != held { numbers.push(row_number(index)) }
+  }
+
+  numbers
+}
+
+pub fn Row.is_blank(self) -> Bool { @landing is none and @mark is none }
+
+pub fn Row.was_removed(self, from: Book) -> Bool {
+  @mark is some(mark) and from.marks.has(mark) and from.marked(mark) is none
 }
 
 // Leaves out one offered landing for each that's held and is exactly like it.
 fn not_yet_held(offered: [Landing], held: [Landing]) -> List<Landing> {
+  claim result.size <= offered.size
   claim every landing: Landing {
     result.count_of(landing) == max(0, offered.count_of(landing) - held.count_of(landing))
   }

@@ -9,17 +9,21 @@ fn advice_for(text: Str) -> Text {
   "It's fine."
 }
 
+fn read_back(written: Book) -> List<Row> {
+  parse(write(written), written, fixtures.day("2022-01-01"))
+}
+
 test "landings read back as they were written, whatever their names" {
   name = each("Net, 2\" mesh", "=Spear", "Épervier; small")
   var written = small_book()
   written.list(name, :gear)
   written.add_landing(landing("2020-01-05", "20 21.5", gear: name))
-  expect parse(write(written), written, fixtures.day("2022-01-01")) == written.landings.values()
+  expect read_back(written) == written.landings.values().map(it => Row { landing: it })
 }
 
 test "two gears whose names differ only in their capitals are read back apart" {
   written = fixtures.book_with_two_nets()
-  expect parse(write(written), written, fixtures.day("2022-01-01")) == written.landings.values()
+  expect read_back(written) == written.landings.values().map(it => Row { landing: it })
 }
 
 test "a name with a line break in it doesn't mislead the reader about the separator" {
@@ -27,7 +31,7 @@ test "a name with a line break in it doesn't mislead the reader about the separa
   written.list("+", :species(300), was: "Snapper")
   written.list(";\n|", :ground(:near), was: "Edge")
   written.list(";", :gear, was: "Line")
-  expect parse(write(written), written, fixtures.day("2022-01-01")) == written.landings.values()
+  expect read_back(written) == written.landings.values().map(it => Row { landing: it })
 }
 
 test "cells may be separated by commas, semicolons, tabs or bars, and lines may end in any way" {
@@ -35,7 +39,8 @@ test "cells may be separated by commas, semicolons, tabs or bars, and lines may 
     .replace(";", each(",", ";", "\t", "|"))
     .replace("\n", each("\n", "\r\n", "\r"))
   into = small_book()
-  expect parse(file, into, fixtures.day("2022-01-01")) == [landing("2020-01-05", "20 21.5")]
+  expect parse(file, into, fixtures.day("2022-01-01"))
+    == [Row { landing: landing("2020-01-05", "20 21.5") }]
 }
 
 test "a row that's wrong is named" {
@@ -46,6 +51,55 @@ test "a row that's wrong is named" {
     == "Row 2: Write the day as in 2026-03-31."
   expect advice_for("{top_row}2020-01-05;Snapper;Edge;Spear;20")
     .starts_with("Row 2: The book has no gear")
+}
+
+const six_headings = "day,species,ground,gear,lengths_cm,mark\n"
+
+// Each row is a snapper by line, and is given from its lengths on.
+fn rows_for(into: Book, ends: [Str]) -> List<Row> {
+  lines =
+    ends.map(end => if end.is_empty() { ",,,,,\n" } else { "2020-01-05,Snapper,Edge,Line,{end}\n" })
+  parse(six_headings + lines.join(""), into, fixtures.day("2022-01-01"))
+}
+
+test "a mark is read from a sixth column, and only if the file has one" {
+  expect rows_for(small_book(), ["20, m ", "20, ", "20"]).map(it => it.mark)
+    == [some("m"), none, none]
+  expect advice_for("{top_row}2020-01-05;Snapper;Edge;Line;20;5") == "Row 2: It needs five cells."
+  expect advice_for("{six_headings}2020-01-05,Snapper,Edge,Line,20,m,n")
+    == "Row 2: It needs six cells."
+  expect advice_for("{six_headings},,,,,m") == "Row 2: Write the day as in 2026-03-31."
+}
+
+test "two rows with one mark refuse the file, even if the book knows that mark" {
+  var into = small_book()
+  if each(false, true) { into.add_landing(landing("2020-01-05", "20"), mark: "m") }
+  expect rows_for(into, ["20,m", "20,n", "", each("20,m", "21,m")]) fails Mistake {
+    advice: "Row 5: It has the same mark as row 2.",
+  }
+}
+
+test "a row whose mark the book knows is skipped whatever it says, and is named if it differs" {
+  var into = small_book()
+  for mark in ["same", "corrected", "garbled"] {
+    into.add_landing(landing("2020-01-05", "20"), mark: Mark.of(mark))
+  }
+
+  _ = into.remove_landing(into.add_landing(landing("2020-01-05", "20"), mark: "removed"))
+  rows = rows_for(into, ["20,same", "", "21,corrected", "22,removed", "big,garbled", "20,new"])
+  expect add_new(edit into, rows) == 1 and into.marked("new") == landing("2020-01-05", "20")
+  expect differing(rows, into) == [4, 6]
+  expect rows.filter(it => it.was_removed(into)).map(it => it.mark) == [some("removed")]
+}
+
+test "a row without a mark is skipped for a marked landing, unless that has a row of its own" {
+  var into = small_book()
+  into.add_landing(landing("2020-01-05", "20"), mark: "m")
+  expect add_new(edit into, rows_for(into, ["20,"])) == 0
+  expect add_new(edit into, rows_for(into, ["20,", "20,m"])) == 1
+
+  var empty = small_book()
+  expect add_new(edit empty, rows_for(empty, ["20,m", "20,"])) == 2
 }
 
 test "only as many like landings are skipped as the book already has" {
@@ -74,9 +128,9 @@ table Piece       | text: Str {
 }
 
 type Name = List<Piece> where 1 <= it.size <= 6
-type Trips = List<(book.Day, List<lengths.Length>)> where it.size <= 25
+type Trips = List<(book.Day, List<lengths.Length>, Name?)> where it.size <= 25
 
-test "a book with awkward names reads back from its own file, which adds nothing to it" (
+test "a book with awkward names and marks reads back from its own file, which adds nothing to it" (
   names: (Name, Name, Name),
   trips: Trips,
 ) {
@@ -88,11 +142,16 @@ test "a book with awkward names reads back from its own file, which adds nothing
   made.list(species, :species(300))
   made.list(ground, :ground(:near))
   made.list(gear, :gear)
-  for (day, more) in trips {
-    made.add_landing(Landing { day, species, ground, gear, lengths: more + [205] })
+  var entered = List<Row>()
+  for (day, more, pieces) in trips {
+    mark = pieces.map(it => Mark.of(it.map(piece => Text(piece.text)).join(""))) else none
+    if mark is some(it) and made.marks.has(it) { continue }
+    caught = Landing { day, species, ground, gear, lengths: more + [205] }
+    made.add_landing(caught, mark: mark)
+    entered.push(Row { landing: caught, mark })
   }
 
   offered = parse(write(made), made, fixtures.day("2100-12-31"))
-  expect offered == made.landings.values().sorted_by(it => it.day)
+  expect offered == entered.sorted_by(it => it.whole().day)
   expect add_new(edit made, offered) == 0
 }

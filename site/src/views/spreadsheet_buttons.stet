@@ -2,7 +2,7 @@ import browser
 import icons { Icon }
 import uploads
 import widgets/toasts
-import ../rules/spreadsheet
+import ../rules/spreadsheet { Row }
 import ../shelf
 
 fn download() {
@@ -18,17 +18,28 @@ action bring_in(file: File) {
   queue if running
 
   text = await Files.read_text(file) else return refuse("Save the file as CSV in UTF-8.")
-  offered = spreadsheet.parse(text, shelf.current, shelf.today()) catch mistake {
+  rows = spreadsheet.parse(text, shelf.current, shelf.today()) catch mistake {
     return refuse(mistake.advice)
   }
 
-  added = shelf.change(it => spreadsheet.add_new(edit it, offered)) catch refusal {
+  added = shelf.change(it => spreadsheet.add_new(edit it, rows)) catch refusal {
     return refuse(refusal.advice())
   }
 
-  toasts.show(
-    "Added {added.with_noun("landing", "landings")}, and skipped {offered.size - added} that the book already had."
-  )
+  report(Files.name(file), rows, added)
+}
+
+fn report(name: Str, rows: [Row], added: Int) {
+  skipped = rows.count(row => not row.is_blank()) - added
+  or_removed = if rows.any(row => row.was_removed(shelf.current)) { " or has removed" } else { "" }
+  counts = "Added {added.with_noun("landing", "landings")}, and skipped {skipped} that the book already had{or_removed}."
+  which = match spreadsheet.differing(rows, shelf.current) {
+    [] => return toasts.show(counts)
+    [only] => "row {only} differs from the book's landing, which stays as it is"
+    numbers => "these rows differ from the book's landings, which stay as they are: {numbers.map(it => "{it}").join(", ")}"
+  }
+
+  toasts.show("{counts} In “{name}”, {which}.", kind: :warning, duration: 0s)
 }
 
 pub view SpreadsheetButtons() {
