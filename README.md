@@ -15,15 +15,14 @@ A first visit opens a made-up village, in which nothing is kept. Press **Start o
 - **Growing up** draws each month's lengths, and links their humps into groups.
 - **The reserve** compares the share of adults near and far, before and after, and checks that like for like.
 - **Meeting** puts every finding on a sheet to print.
-- **Landings** lists them all, to correct or remove. It also writes and reads CSV, to gather several phones' landings in one book. A file is taken whole or not at all, and rows exactly like a landing in the book are skipped.
+- **Landings** lists them all, to correct or remove. It also writes and reads CSV, to gather several phones' landings in one book. A file is taken whole or not at all, and what the book already has is skipped.
 
 ## Open questions
 
 The brief gives no numbers, so the thresholds below are this page's own, and no fisheries scientist has checked them. A village with no lengths from before its closure gets the charts and the shares since then, but never a finding.
 
-1. **Should a landing carry a mark of its own from phone to phone?** CSV knows one only by what's in it. If a landing is corrected or removed in the gathered book, the phone's next file brings the old one back, and a corrected one's fish then count twice. Two boats' landings that are exactly alike, from two phones, count once. A mark would mend both, and would add a column to the file.
-2. **Should a real group's line be cut short where its fish stop standing out?** Today it isn't (see "Telling a group from luck"). The best cut that has been tried lowered the false "Adult by" from 486 to 49 in 1,000 books. But it lost one of the example's four true rabbitfish groups, and ended two others 7 and 11 months early.
-3. **Should a month need more than one fish from its second day?** Today one landing of 29 fish, and one fish on another day, fill a month and can make a hump. It can't carry a group, since the test of luck has to pass without that month.
+1. **Should a real group's line be cut short where its fish stop standing out?** Today it isn't (see "Telling a group from luck"). The best cut that has been tried lowered the false "Adult by" from 486 to 49 in 1,000 books. But it lost one of the example's four true rabbitfish groups, and ended two others 7 and 11 months early.
+2. **Should a month need more than one fish from its second day?** Today one landing of 29 fish, and one fish on another day, fill a month and can make a hump. It can't carry a group, since the test of luck has to pass without that month.
 
 ## The rules that it keeps
 
@@ -41,7 +40,8 @@ They're in site/src/rules, which has no vars or views. The lemmas are in its pro
 | No rise or fall is announced unless the same grounds in the same months bear it out | A trend counts exactly when its like-for-like figure goes the same way and is at least half as large. A verdict of a rise, a fall, a lead or a lag always has a like-for-like figure that goes that way. It's "too unlike" exactly when there's a trend and none counts. Each pair has all the fish of its ground and month and no others, and a zone has no figure exactly when its weights total under 50. | The like-for-like figures themselves, against a plain model: the weighted mean, and that each is worked out from the right zone and months. That a bay in which no ground changes gets no verdict of a change. The words for what was set aside. |
 | The reserve gets no credit for a rise that the far grounds match | The verdict is "returning" exactly when the share near the reserve has an upward trend that counts, and so has its lead over the far grounds. A downward trend near the reserve that counts always gets a verdict of a fall. Each other verdict of a change needs a trend that counts too. A rise or a fall is never announced unless the measured share near the reserve went that way. | When it's "too close to call", and the words for each verdict. |
 | No landing is lost by accident | A landing's species, ground and gear stay listed. Adding, correcting or removing a landing leaves the others alone, and a correction overwrites only the landing that was shown. Renaming keeps every landing, and changes only that name in it. Undo straight after a removal gives the landing back. Later, it never pools it with a landing that it was apart from, or doubles one that has been added again unchanged. A refused change changes nothing. The step that restores a backup is taken only after a yes. | Saving, backups' contents, Undo's way through the form, and two tabs at once. That a form passes on what was typed, and keeps it until it's saved. |
-| CSV carries every landing, and a file counts once | A book's rows of cells read back as the same landings, each once, in any book that lists their names, so long as no name is empty and no day is still to come. Rows that have been read are taken whole. The book then has as many of a landing as it had, or as the file has if that's more, so a second go adds nothing. | Turning those cells into a file's text and back, which is the csv library's work. It's the one `tested claim`, and is tried on awkward names. |
+| A marked landing counts at most once, and a file never undoes its correction or removal | A mark leads to at most one landing. Correcting, renaming, removing and Undo change no mark, and Undo never puts a landing beside one that has its mark. A file changes no landing, and brings back no marked one that was removed. A row with a new mark is added with it, and a file whose marks are all known adds no more than its unmarked rows. A file with one mark in two rows is refused. The rows that are said to differ are just those that do. | That the form gives each new landing a mark, and keeps a removed one's. Marks are random UUIDs, so two could only match by a vanishingly small chance. That three books which pass files round each have every catch once. The counts that the page gives. |
+| CSV carries every landing, and a file counts once | A book's rows of cells read back as the same landings and marks, each once, in any book that lists their names, so long as no name is empty and no day is still to come. Rows that have been read are taken whole, and a second go adds nothing. After a file without marks, the book has as many of a landing as it had, or as the file has if that's more. | That a book's own file never repeats a mark. Turning those cells into a file's text and back, which is the csv library's work. It's the one `tested claim`, and is tried on awkward names and marks. |
 
 Most proofs are about calls that return, and don't rule out a panic. They rely on Stet's libraries, and the one about backups on its experimental model of a page. That a margin is never negative is checked at run time, and the proof about rises and falls uses that.
 
@@ -53,7 +53,10 @@ No claim covers what a view draws. Page tests read back the main figures and dra
 - Commas may come between lengths, but what could be one number with a decimal comma, such as 24,5 or 24,50, is refused.
 - A name may be typed in any capitals, but one that's spelled exactly as a listed name always means that one.
 - If the browser can't save the book, the page says so, and has the browser ask before it's left. If the saved book can't be read, the page says so and starts an empty one, which is then what a backup holds.
-- Undo puts a removed landing back, unless a file has already done that. If the lists in Set-up or another landing have been changed meanwhile, it offers the landing on the form instead, to have its names chosen again.
+- Each landing that's entered gets a random mark, which stays with it through correction, renaming, Undo and backups, and fills the CSV's sixth column, `mark`. Any text there is taken for a mark, so leave it empty in a row that's typed by hand.
+- A row whose mark the book has, or has removed, is skipped whatever else it says. The page counts those, and names the rows that differ from the book's landing. Any other marked row is added with its mark. Two rows with one mark refuse the file.
+- A row without a mark is skipped if it's exactly like a landing in the book, one row for each landing. A landing whose mark is in the same file already has its row, so it doesn't count for that.
+- Undo puts a removed landing back, unless it's already back. If the lists in Set-up or another landing have been changed meanwhile, it offers the landing on the form instead, to have its names chosen again. It does so too if one just like it has been added with another mark, which may be another boat's or the same one typed again.
 - Classes are 1 cm wide, or 2 cm for an adult length from 35 cm, or 5 cm from 80 cm. Each includes its lower edge.
 - Evidence is counted in days, since one day's boats meet the same shoals, and a landing may be entered in parts.
 - A hump has 6 or more fish, between clear dips in the smoothed counts. A group has to grow by 3 classes, and to pass the test of luck below. Older ages run together, so a line is least certain among the adults.

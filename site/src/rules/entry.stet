@@ -1,9 +1,19 @@
 // A landing as it's being typed, and what stops it from going in the book.
 import time { Date }
-import ./book { Day, Landing }
+import ./book { Day, Landing, Mark }
 import ./lengths { Length }
 
-pub data Entry { day: Date?, species: Text, ground: Text, gear: Text, lengths: Text }
+// A removed landing that's entered again keeps its mark, or its lack of one.
+pub type Origin = new | unmarked | marked(Mark)
+
+pub data Entry {
+  day: Date?,
+  species: Text,
+  ground: Text,
+  gear: Text,
+  lengths: Text,
+  origin: Origin = :new,
+}
 
 pub data Mistake { advice: Text }
 

@@ -29,6 +29,8 @@ test "a backup replaces the book only if it can be read, and once that's agreed"
 test "a downloaded backup restores the village's whole book in another browser" {
   var kept = book_of([landing("2020-01-05", "20 21.5"), landing("2021-02-05", "9", "Point", "Net")])
   kept.village = "Tern Cove"
+  kept.add_landing(landing("2021-02-06", "10"), mark: "held")
+  _ = kept.remove_landing(kept.add_landing(landing("2021-02-07", "11"), mark: "removed"))
   tab = open_with(kept)
   tab.click("Set-up")
   tab.click("Download a backup")

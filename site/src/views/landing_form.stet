@@ -2,11 +2,12 @@
 import drafts
 import editing { Draft }
 import icons { Icon }
+import page
 import widgets/dialog
 import widgets/toasts
 import ../navigation
-import ../rules/book { Kind, Landing }
-import ../rules/entry { Entry }
+import ../rules/book { Kind, Landing, Mark, Removal }
+import ../rules/entry { Entry, Origin }
 import ../rules/lengths { Length }
 import ../rules/shares
 import ../shelf
@@ -29,9 +30,20 @@ pub fn correct(id: Int) {
   @request = Request { original: Original { id, landing }, start: entry.of(landing) }
 }
 
-// Starts a new landing with this one's day and lengths.
-pub fn enter_again(landing: Landing) {
-  @request = Request { start: Entry { ..entry.of(landing), species: "", ground: "", gear: "" } }
+// Starts a new landing with the removed one's day, lengths and mark.
+pub fn enter_again(removal: Removal) {
+  origin: Origin = if removal.mark is some(mark) { :marked(mark) } else { :unmarked }
+  start = Entry { ..entry.of(removal.landing), species: "", ground: "", gear: "", origin }
+  @request = Request { start }
+}
+
+// A new mark is random, since several phones may have started from one backup.
+fn mark_for(origin: Origin) -> Mark? {
+  match origin {
+    :new => Mark(page.uuid())
+    :unmarked => none
+    :marked(mark) => mark
+  }
 }
 
 fn begin() {
@@ -69,16 +81,17 @@ view LandingForm(original: Original?, start: Entry) {
     ground: @draft.ground.text(),
     gear: @draft.gear.text(),
     lengths: @draft.lengths.text(),
+    origin: @draft.origin.value() else panic("no field edits it"),
   }
 
   fn save() -> Bool {
     landing = @typed.to_landing(shelf.today()) catch mistake { return refuse(mistake.advice) }
-    target = copy original
+    (target, mark) = (copy original, mark_for(@typed.origin))
     shelf.change(it => {
       if target is some(known) {
         it.correct_landing(known.id, known.landing, landing)
       } else {
-        _ = it.add_landing(landing)
+        _ = it.add_landing(landing, mark: mark)
       }
     }) catch refusal {
       return refuse(refusal.advice())

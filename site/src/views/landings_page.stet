@@ -5,7 +5,7 @@ import locale
 import time
 import extra/data_table { DataTable, column }
 import widgets/toasts
-import ../rules/book { Landing }
+import ../rules/book { Removal }
 import ../rules/lengths
 import ../shelf
 import ./landing_form
@@ -43,19 +43,20 @@ action remove(id: Int) {
   if await toasts.show_with_button("Removed a landing of {fish} fish.", "Undo") {
     shelf.change_one(in_example, it => it.put_back(removal)) catch refusal {
       if refusal == :already_back { return toasts.show(refusal.advice()) }
-      await offer_again(removal.landing, in_example, refusal.advice())
+      await offer_again(removal, in_example, refusal.advice())
     }
   }
 }
 
-// The landing's names may now mean something else, so someone has to choose them again. The offer
-// stays, in case they first have to list one in Set-up, or to finish another landing.
-fn offer_again(landing: Landing, in_example: Bool, why: Str) {
+// The landing's names may now mean something else, or it may have been typed again, so someone has
+// to check it. The offer stays, in case they first have to list a name, or finish another landing.
+fn offer_again(removal: Removal, in_example: Bool, why: Str) {
+  landing = removal.landing
   text = "{why} It was {landing.species}, from {landing.ground}, by {landing.gear}."
   while await toasts.show_with_button(text, "Check it", kind: :warning, duration: 0s) {
     if landing_form.is_open { continue }
     if in_example { shelf.open_example() } else { shelf.open_own() }
-    return landing_form.enter_again(landing)
+    return landing_form.enter_again(removal)
   }
 }
 

@@ -1,6 +1,7 @@
 // Files that go back and forth between phones and a gathered book.
 import random
 import test_tabs { BrowserTab, css }
+import ../rules/book
 import ../rules/fixtures { small_book }
 import ./visits { open_with, saved_book, saved_landings }
 
@@ -68,6 +69,109 @@ test "two phones' identical landings are two landings, each with its own history
   }
 
   expect lengths_in(gathered) == [[240, 810], [240, 810]]
+
+  correct(gathered, 1, "24 31")
+  gathered.click("Remove landing 2")
+  gathered.reload()
+  gathered.click("Landings")
+  offer(gathered, file_of(first))
+  expect gathered.is_visible(
+    "Added 0 landings, and skipped 1 that the book already had. In “phone.csv”, row 2 differs from the book's landing, which stays as it is."
+  )
+  offer(gathered, file_of(second))
+  expect gathered.is_visible(
+    "Added 0 landings, and skipped 1 that the book already had or has removed."
+  )
+  expect lengths_in(gathered) == [[240, 310]]
+}
+
+fn rename_line(tab: BrowserTab) {
+  tab.click("Set-up")
+  tab.click("Change Line")
+  tab.type("Name", "Handline")
+  tab.click("Save")
+  tab.click("Landings")
+}
+
+fn marks_in(tab: BrowserTab) -> List<Text> {
+  file_of(tab).lines()[1..].map(line => Text(line.cut_last(',').1 else panic("it has cells")))
+}
+
+test "a file from before a gear was renamed adds nothing, and its rows are named" {
+  tab = open_landings("phone")
+  for centimetres in ["20", "21"] { enter(tab, centimetres) }
+  file = file_of(tab)
+  rename_line(tab)
+  offer(tab, file)
+  expect tab.is_visible(
+    "Added 0 landings, and skipped 2 that the book already had. In “phone.csv”, these rows differ from the book's landings, which stay as they are: 2, 3."
+  )
+}
+
+test "a landing that Undo offers on the form keeps its mark or its lack of one, even past a reload" {
+  set_time_limit(120s)
+  var start = small_book()
+  mark = each("", "m")
+  start.add_landing(fixtures.landing("2020-01-05", "20"), mark: book.Mark.of(mark))
+  tab = open_with(start)
+  tab.click("Landings")
+  tab.click("Remove landing 1")
+  rename_line(tab)
+  tab.click("Undo")
+  tab.click("Check it")
+  tab.type("Species", "Snapper")
+  if each(false, true) {
+    tab.reload()
+    tab.click("Landings")
+    tab.click("Add a landing")
+    tab.click("Continue here")
+  }
+
+  tab.type("Ground", "Edge")
+  tab.type("Gear", "Handline")
+  tab.click("Save landing")
+  expect marks_in(tab) == [mark]
+}
+
+test "Undo asks about a twin from another phone, and can keep both" {
+  set_time_limit(120s)
+  (phone, gathered) = (open_landings("phone"), open_landings("hall"))
+  for tab in [phone, gathered] { enter(tab, "24 81") }
+  marks = marks_in(phone) + marks_in(gathered)
+  gathered.click("Remove landing 1")
+  offer(gathered, file_of(phone))
+  gathered.click("Undo")
+  expect lengths_in(gathered) == [[240, 810]]
+  gathered.click("Check it")
+  choose_names(gathered)
+  gathered.click("Save landing")
+  expect marks_in(gathered) == marks
+}
+
+// The page saved this book, and wrote this file of it, before there were marks.
+const older_book = `{"village":"","closed_on":"2021-01-01","adult_lengths":{"Snapper":300},"grounds":{"Edge":"near"},"gears":["Line"],"landings":[[1,{"day":"2020-01-05","species":"Snapper","ground":"Edge","gear":"Line","lengths":[200,215]}],[2,{"day":"2020-01-05","species":"Snapper","ground":"Edge","gear":"Line","lengths":[200,215]}]],"next_id":3}`
+const older_row = "2020-01-05,Snapper,Edge,Line,20 21.5"
+const older_file = "\u{feff}day,species,ground,gear,lengths_cm\r\n{older_row}\r\n{older_row}\r\n"
+const top_row = "day,species,ground,gear,lengths_cm,mark\r\n"
+
+test "an older book opens whole and stays unmarked, and neither of its files adds to it" {
+  tab = open_landings("phone")
+  tab.store(:unsent, "book", older_book)
+  tab.reload()
+  tab.click("Landings")
+  file = file_of(tab)
+  expect file.ends_with("{top_row}{older_row},\r\n{older_row},\r\n")
+  offer(tab, each(file, older_file))
+  expect tab.is_visible("Added 0 landings, and skipped 2 that the book already had.")
+  correct(tab, 1, "20 22")
+  expect lengths_in(tab) == [[200, 220], [200, 215]] and marks_in(tab) == ["", ""]
+}
+
+test "a file with one mark in two rows adds nothing at all" {
+  tab = open_landings("phone")
+  offer(tab, "{top_row}{older_row},m\r\n{older_row},m\r\n{older_row},n\r\n")
+  expect tab.is_visible("Nothing was added. Row 3: It has the same mark as row 2.")
+  expect lengths_in(tab) == []
 }
 
 // Each catch has a year of its own, by which the model knows it. A book has heard of some catches,
