@@ -5,9 +5,13 @@ import ../rules/book { Book }
 
 // Opens the page in a browser that has already saved this book.
 pub fn open_with(saved: Book, browser: Str = "tab") -> BrowserTab {
+  open_with_text(json.encode(saved), browser: browser)
+}
+
+pub fn open_with_text(saved: Str, browser: Str = "tab") -> BrowserTab {
   tab = open_blank_tab(browser: browser)
   tab.visit("/")
-  tab.store(:unsent, "book", json.encode(saved))
+  tab.store(:unsent, "book", saved)
   tab.reload()
   tab
 }
