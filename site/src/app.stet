@@ -19,7 +19,7 @@ import ./views/set_up_page { SetUpPage }
 // What's half typed outlasts a closed tab, as the book does.
 const config = site.Config { keep_visitors_drafts: true }
 
-// A backup never replaces the village's book unless someone has agreed to that.
+// Neither a backup nor a fresh start replaces the village's book unless someone has agreed to that.
 claim before shelf.replace_own(_) { dialog.confirm returned true }
 
 view Page() {

@@ -1,5 +1,6 @@
 // The two books that the page can have open. The village's own is saved in the browser, and the
 // example can be scribbled in until the page is reloaded.
+import json
 import locale
 import router
 import storage
@@ -7,17 +8,25 @@ import time
 import ./rules/book { Book, Refusal }
 import ./rules/example
 
+const own_key = "book"
+
+// Each of a Book's fields has a default, so one whose name was damaged would pass for an empty one.
+fn read_book(text: Str) -> Book? {
+  json.decode_strict<Book>(text) catch _ { none }
+}
+
 // Years of measuring mustn't be lost to a crash, and the area :unsent outlasts one.
-live own = storage.slot("book", Book(), area: :unsent, shows_notice: false)
+live own = storage.slot(own_key, Book(), from_text: read_book, area: :unsent, shows_notice: false)
 var scribbled = example.build() catch _ { panic("the example is a valid book") }
 
 // A village that has a book always opens at it, so that no real landing goes into the example.
 pub var is_example = @own.found is none and not @own.is_unreadable
 
 pub live current = if @is_example { @scribbled } else { @own.value }
-pub live has_own = @own.found is not none
+pub live has_own = @own.found is not none or @own.is_unreadable
 pub live own_landing_count = @own.value.landings.size
 pub live is_unreadable = @own.is_unreadable
+pub live is_current_unreadable = @is_unreadable and not @is_example
 pub live has_save_failed = @own.has_failed
 
 // Changes that the browser couldn't save are only in this page.
@@ -30,9 +39,26 @@ task guard_unsaved_book {
 pub fn open_example() { @is_example = true }
 pub fn open_own() { @is_example = false }
 
-pub fn replace_own(restored: Book) {
-  @own.set(restored)
+// Returns false if a damaged book had to stay, since the browser wouldn't save the new one.
+pub fn replace_own(restored: Book) -> Bool {
+  if @is_unreadable {
+    // An empty book stands in for the damaged one, so the slot would take another for no change.
+    if not Storage.set(:unsent, own_key, json.encode(restored)) { return false }
+    @own.read_again()
+  } else {
+    @own.set(restored)
+  }
+
   open_own()
+  true
+}
+
+pub fn saved_text() -> Text? { Storage.get(:unsent, own_key) }
+
+// This looks again, since the page may not yet have heard what another tab has done.
+pub fn can_read_own() -> Bool {
+  @own.read_again()
+  not @is_unreadable
 }
 
 // Changes whichever book is open.
@@ -44,7 +70,9 @@ pub fn change_one<R: Owned>(
   in_example: Bool,
   make_change: pure fn(edit Book) -> R fails Refusal,
 ) -> R fails Refusal {
-  if in_example { make_change(edit @scribbled) } else { @own.change(make_change) }
+  if in_example { return make_change(edit @scribbled) }
+  if not can_read_own() { fail Refusal.unreadable }
+  @own.change(make_change)
 }
 
 // What's typed for one book is never offered to the other.

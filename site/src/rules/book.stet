@@ -36,6 +36,7 @@ pub type Refusal =
   | already_back
   | twin_added
   | book_changed
+  | unreadable
 
 pub type Book {
   pub village: Text = "",
@@ -76,6 +77,7 @@ pub fn Refusal.advice(self) -> Text {
     :already_back => "That landing is already back in the book."
     :twin_added => "Another landing just like the removed one is now in the book."
     :book_changed => "The book has changed since that landing was removed."
+    :unreadable => "The saved book can't be read. First restore a backup, or start afresh."
   }
 }
 

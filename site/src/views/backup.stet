@@ -12,11 +12,19 @@ import ../shelf
 data BackupFile { length_book: Book }
 BackupFile is Json { is_saved = true }
 
+const keep_the_text = "Download the saved text first, since someone may be able to mend it."
+
 fn download() {
   name = if shelf.is_example { "made-up-example" } else { "fish-length-book" }
   Files.download(
     File([json.encode(BackupFile { length_book: shelf.current })], "{name}-{shelf.today()}.json")
   )
+}
+
+fn replace_book(with_book: Book) {
+  if not shelf.replace_own(with_book) {
+    toasts.show("This browser couldn't save the new book, so nothing has changed.", kind: :error)
+  }
 }
 
 action restore(file: File) {
@@ -27,15 +35,54 @@ action restore(file: File) {
     else return toasts.show("That file isn't a backup of a length book.", kind: :error)
 
   (held, offered) = (shelf.own_landing_count, restored.landings.size)
-  detail = "Your book has {held.with_noun("landing", "landings")}, and the backup has {offered}."
+  detail = if shelf.is_unreadable {
+    "Your book can't be read, and the backup has {offered.with_noun("landing", "landings")}. {keep_the_text}"
+  } else {
+    "Your book has {held.with_noun("landing", "landings")}, and the backup has {offered}."
+  }
+
   if await dialog.confirm(
     "Replace your own book?",
     detail,
     accept: "Replace",
     is_destructive: true,
   ) {
-    shelf.replace_own(restored)
+    replace_book(restored)
   }
+}
+
+fn download_saved_text() {
+  text = shelf.saved_text() else return
+  Files.download(File([text], "damaged-book-{shelf.today()}.txt"))
+}
+
+action start_afresh() {
+  skip if running
+
+  detail = "An empty book will replace the one that can't be read. {keep_the_text}"
+  if await dialog.confirm("Start afresh?", detail, accept: "Replace", is_destructive: true) {
+    // That yes wasn't about a book that another tab has restored meanwhile.
+    if shelf.can_read_own() {
+      return toasts.show("The book can be read again, so it was kept.")
+    }
+
+    replace_book(Book())
+  }
+}
+
+pub view DamagedBook() {
+  <div class="alert danger stack" role="alert">
+    <p>
+      "The book that was saved here can't be read. "
+      "Nothing in it will change until you start afresh, or restore a backup in Set-up."
+    </p>
+    <div class="row">
+      <button on.click={download_saved_text()}>
+        <Icon name={icons.download}/>"Download the saved text"
+      </button>
+      <button on.click={start_afresh()}>"Start afresh"</button>
+    </div>
+  </div>
 }
 
 pub view Backup() {
@@ -46,7 +93,9 @@ pub view Backup() {
       "Download a backup every month, and give a copy to someone else."
     </p>
     <div class="row">
-      <button on.click={download()}><Icon name={icons.download}/>"Download a backup"</button>
+      if not shelf.is_current_unreadable {
+        <button on.click={download()}><Icon name={icons.download}/>"Download a backup"</button>
+      }
       <uploads.FileButton
         accept=".json"
         multiple={false}

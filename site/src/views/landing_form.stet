@@ -6,7 +6,7 @@ import page
 import widgets/dialog
 import widgets/toasts
 import ../navigation
-import ../rules/book { Kind, Landing, Mark, Removal }
+import ../rules/book { Kind, Landing, Mark, Refusal, Removal }
 import ../rules/entry { Entry, Origin }
 import ../rules/lengths { Length }
 import ../rules/shares
@@ -47,6 +47,10 @@ fn mark_for(origin: Origin) -> Mark? {
 }
 
 fn begin() {
+  if shelf.is_current_unreadable {
+    return toasts.show(Refusal.unreadable.advice(), kind: :error)
+  }
+
   if not shelf.current.is_set_up() {
     navigation.turn_to(:set_up)
     return toasts.show("First list a species, a fishing ground and a gear.")

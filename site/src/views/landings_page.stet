@@ -38,7 +38,11 @@ action remove(id: Int) {
 
   // The other book may be open by the time that Undo is pressed.
   in_example = copy shelf.is_example
-  removal = shelf.change(it => it.remove_landing(id)) else return
+  removed = shelf.change(it => it.remove_landing(id)) catch refusal {
+    return toasts.show(refusal.advice(), kind: :error)
+  }
+
+  removal = removed else return
   fish = removal.landing.lengths.size
   if await toasts.show_with_button("Removed a landing of {fish} fish.", "Undo") {
     shelf.change_one(in_example, it => it.put_back(removal)) catch refusal {

@@ -1,5 +1,6 @@
 import ../navigation
 import ../shelf
+import ./backup { DamagedBook }
 import ./fish { Fish }
 
 fn open_own_book() {
@@ -18,13 +19,11 @@ pub view Notices() {
         if shelf.has_own { "Back to our book" } else { "Start our own book" }
       </button>
     </div>
+  } else if shelf.is_unreadable {
+    <DamagedBook/>
   } else if shelf.has_save_failed {
     <p class="alert danger" role="alert">
       "This browser couldn't save the book. Download a backup from Set-up before you leave."
-    </p>
-  } else if shelf.is_unreadable {
-    <p class="alert danger" role="alert">
-      "The book that was saved here can't be read. You can restore a backup in Set-up."
     </p>
   }
 }

@@ -34,24 +34,21 @@ view VillageForm() {
   live saved = Details { village: shelf.current.village, closed_on: shelf.current.closed_on }
   var draft = Draft.of(@saved)
 
-  fn save(change: calls.Edit<Details>) {
+  fn save(change: calls.Edit<Details>) -> Bool {
     details = form_state.typed(change)
     (village, day) = (Text(unicode.trim(details.village)), details.closed_on)
-    shelf.change(it => { (it.village, it.closed_on) = (village, day) })
+    shelf.change(it => { (it.village, it.closed_on) = (village, day) }) catch refusal {
+      toasts.show(refusal.advice(), kind: :error)
+      return false
+    }
+
     toasts.show("The village's details are in the book.", kind: :success)
+    true
   }
 
   name = shelf.draft_name("village")
 
-  <form
-    class="panel"
-    edits={edit @draft}
-    key={name}
-    on.submit={
-      save(form)
-      form.reset()
-    }
-  >
+  <form class="panel" edits={edit @draft} key={name} on.submit={if save(form) { form.reset() }}>
     <h2>"The village and its reserve"</h2>
     <label>"Village or bay" <input value={edit @draft.village}/></label>
     <label>

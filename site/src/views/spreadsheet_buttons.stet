@@ -2,6 +2,7 @@ import browser
 import icons { Icon }
 import uploads
 import widgets/toasts
+import ../rules/book { Refusal }
 import ../rules/spreadsheet { Row }
 import ../shelf
 
@@ -18,6 +19,7 @@ action bring_in(file: File) {
   queue if running
 
   text = await Files.read_text(file) else return refuse("Save the file as CSV in UTF-8.")
+  if shelf.is_current_unreadable { return refuse(Refusal.unreadable.advice()) }
   rows = spreadsheet.parse(text, shelf.current, shelf.today()) catch mistake {
     return refuse(mistake.advice)
   }
@@ -44,7 +46,9 @@ fn report(name: Str, rows: [Row], added: Int) {
 
 pub view SpreadsheetButtons() {
   <div class="row">
-    <button on.click={download()}><Icon name={icons.download}/>"Download CSV"</button>
+    if not shelf.is_current_unreadable {
+      <button on.click={download()}><Icon name={icons.download}/>"Download CSV"</button>
+    }
     <uploads.FileButton accept=".csv" on.files={for file in value { bring_in(file) }}>
       <Icon name={icons.upload}/>"Add from CSV"
     </uploads.FileButton>
