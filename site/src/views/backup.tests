@@ -43,3 +43,18 @@ test "a downloaded backup restores the village's whole book in another browser" 
   expect phone.value("Village or bay") == "Tern Cove"
   expect json.try_decode<Book>(phone.stored(:unsent, "book") else "") == kept
 }
+
+const made_up = "That backup is of the made-up example. It can't be restored, since its fish could pass for yours."
+
+test "the example's backup is refused, and the village's book is unchanged" {
+  visitor = open_tab("/", browser: "phone")
+  visitor.click("Set-up")
+  visitor.click("Download a backup")
+
+  tab = open_with(book_of([landing("2020-01-05", "20")]))
+  saved = tab.stored(:unsent, "book")
+  tab.click("Set-up")
+  offer(tab, "backup.json", visitor.downloads()[0].text())
+  expect tab.count(css("dialog")) == 0
+  expect tab.is_visible(made_up) and tab.stored(:unsent, "book") == saved
+}
