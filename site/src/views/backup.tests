@@ -58,3 +58,25 @@ test "the example's backup is refused, and the village's book is unchanged" {
   expect tab.count(css("dialog")) == 0
   expect tab.is_visible(made_up) and tab.stored(:unsent, "book") == saved
 }
+
+test "a backup is offered for restoring exactly if it's of a village's own book, whatever it holds" {
+  set_time_limit(120s)
+  (is_from_example, village) = (each(true, false), each("Heron Bay", "Tern Cove"))
+  tab = open_with(book_of([]))
+  tab.click("Set-up")
+  if is_from_example {
+    tab.click("Look at the made-up example")
+    tab.click("Set-up")
+  }
+
+  tab.type("Village or bay", village)
+  tab.click("Save details")
+  tab.click("Download a backup")
+
+  // A first visit has the example open.
+  other = if each(false, true) { open_tab("/", browser: "phone") } else { open_tab("/") }
+  other.click("Set-up")
+  offer(other, "fish-length-book.json", tab.downloads()[0].text())
+  expect other.count(css("dialog")) == if is_from_example { 0 } else { 1 }
+  expect other.is_visible(made_up) == is_from_example
+}
