@@ -39,7 +39,7 @@ They're in site/src/rules, which has no vars or views. The lemmas are in its pro
 | No trend comes from one landing | A finding needs 50 fish from 5 different days in each of the four shares. Given those, a change is a trend exactly when it's clear, and still clear with any one day left out. Leaving a day out takes all its fish from all four shares, and nothing else. | The margins that say what's clear, and the warning about seasons. |
 | No rise or fall is announced unless the same grounds in the same months bear it out | A trend counts exactly when its like-for-like figure goes the same way and is at least half as large. A verdict of a rise, a fall, a lead or a lag always has a like-for-like figure that goes that way. It's "too unlike" exactly when there's a trend and none counts. Each pair has all the fish of its ground and month and no others, and a zone has no figure exactly when its weights total under 50. | The like-for-like figures themselves, against a plain model: the weighted mean, and that each is worked out from the right zone and months. That a bay in which no ground changes gets no verdict of a change. The words for what was set aside. |
 | The reserve gets no credit for a rise that the far grounds match | The verdict is "returning" exactly when the share near the reserve has an upward trend that counts, and so has its lead over the far grounds. A downward trend near the reserve that counts always gets a verdict of a fall. Each other verdict of a change needs a trend that counts too. A rise or a fall is never announced unless the measured share near the reserve went that way. | When it's "too close to call", and the words for each verdict. |
-| No landing is lost by accident | A landing's species, ground and gear stay listed. Adding, correcting or removing a landing leaves the others alone, and a correction overwrites only the landing that was shown. Renaming keeps every landing, and changes only that name in it. Undo straight after a removal gives the landing back. Later, it never pools it with a landing that it was apart from, or doubles one that has been added again unchanged. A refused change changes nothing. | Saving, backups' contents, Undo's way through the form, and two tabs at once. That a form passes on what was typed, and keeps it until it's saved. |
+| No landing is lost by accident | A landing's species, ground and gear stay listed. Adding, correcting or removing a landing leaves the others alone, and a correction overwrites only the landing that was shown. Renaming keeps every landing, and changes only that name in it. Undo straight after a removal gives the landing back. Later, it never pools it with a landing that it was apart from, or doubles one that has been added again unchanged. A refused change changes nothing. | Saving, backups' contents, refusing the example's backup, Undo's way through the form, and two tabs at once. That a form passes on what was typed, and keeps it until it's saved. |
 | A saved book is never replaced without a yes, even if it can't be read | The step that restores a backup or starts afresh is taken only after a yes. | That every other change is refused while the book can't be read, and that its download is exact. Damage that leaves a valid book, such as one changed digit, isn't noticed. |
 | A marked landing counts at most once, and a file never undoes its correction or removal | A mark leads to at most one landing. Correcting, renaming, removing and Undo change no mark, and Undo never puts a landing beside one that has its mark. A file changes no landing, and brings back no marked one that was removed. A row with a new mark is added with it, and a file whose marks are all known adds no more than its unmarked rows. A file with one mark in two rows is refused. The rows that are said to differ are just those that do. | That the form gives each new landing a mark, and keeps a removed one's. Marks are random UUIDs, so two could only match by a vanishingly small chance. That three books which pass files round each have every catch once. The counts that the page gives. |
 | CSV carries every landing, and a file counts once | A book's rows of cells read back as the same landings and marks, each once, in any book that lists their names, so long as no name is empty and no day is still to come. Rows that have been read are taken whole, and a second go adds nothing. After a file without marks, the book has as many of a landing as it had, or as the file has if that's more. | That a book's own file never repeats a mark. Turning those cells into a file's text and back, which is the csv library's work. It's the one `tested claim`, and is tried on awkward names and marks. |
@@ -55,6 +55,7 @@ No claim covers what a view draws. Page tests read back the main figures and dra
 - A name may be typed in any capitals, but one that's spelled exactly as a listed name always means that one.
 - If the browser can't save the book, the page says so, and has the browser ask before it's left.
 - If the saved book can't be read, or has a part that the page doesn't know, the page says so. It offers the saved text as a download, exactly as it is, and no backup or CSV. Every change is refused until someone agrees to start afresh or to restore a backup. Once mended, the text can be restored by putting it in a file as `{"length_book": TEXT}`.
+- A backup of the made-up example says so inside, and is refused, whatever has been changed in the example.
 - Each landing that's entered gets a random mark, which stays with it through correction, renaming, Undo and backups, and fills the CSV's sixth column, `mark`. Any text there is taken for a mark, so leave it empty in a row that's typed by hand.
 - A row whose mark the book has, or has removed, is skipped whatever else it says. The page counts those, and names the rows that differ from the book's landing. Any other marked row is added with its mark. Two rows with one mark refuse the file.
 - A row without a mark is skipped if it's exactly like a landing in the book, one row for each landing. A landing whose mark is in the same file already has its row, so it doesn't count for that.

@@ -9,16 +9,15 @@ import ../rules/book { Book }
 import ../shelf
 
 // Each of a Book's fields has a default, so without this wrapper any JSON would pass for one.
-data BackupFile { length_book: Book }
+data BackupFile { length_book: Book, is_made_up: Bool = false }
 BackupFile is Json { is_saved = true }
 
 const keep_the_text = "Download the saved text first, since someone may be able to mend it."
 
 fn download() {
   name = if shelf.is_example { "made-up-example" } else { "fish-length-book" }
-  Files.download(
-    File([json.encode(BackupFile { length_book: shelf.current })], "{name}-{shelf.today()}.json")
-  )
+  backup = BackupFile { length_book: shelf.current, is_made_up: shelf.is_example }
+  Files.download(File([json.encode(backup)], "{name}-{shelf.today()}.json"))
 }
 
 fn replace_book(with_book: Book) {
@@ -31,9 +30,14 @@ action restore(file: File) {
   skip if running
 
   text = await Files.read_text(file)
-  restored = json.try_decode<BackupFile>(text else "")?.length_book
+  backup = json.try_decode<BackupFile>(text else "")
     else return toasts.show("That file isn't a backup of a length book.", kind: :error)
+  if backup.is_made_up {
+    why = "It can't be restored, since its fish could pass for yours."
+    return toasts.show("That backup is of the made-up example. {why}", kind: :error, duration: 0s)
+  }
 
+  restored = backup.length_book
   (held, offered) = (shelf.own_landing_count, restored.landings.size)
   detail = if shelf.is_unreadable {
     "Your book can't be read, and the backup has {offered.with_noun("landing", "landings")}. {keep_the_text}"
