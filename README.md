@@ -17,12 +17,16 @@ A first visit opens a made-up village, in which nothing is kept. Press **Start o
 - **Meeting** puts every finding on a sheet to print.
 - **Landings** lists them all, to correct or remove. It also writes and reads CSV, to gather several phones' landings in one book. A file is taken whole or not at all, and what the book already has is skipped.
 
-## Open questions
+## Limits
 
 The brief gives no numbers, so the thresholds below are this page's own, and no fisheries scientist has checked them. A village with no lengths from before its closure gets the charts and the shares since then, but never a finding.
 
-1. **Should a real group's line be cut short where its fish stop standing out?** Today it isn't (see "Telling a group from luck"). The best cut that has been tried lowered the false "Adult by" from 486 to 49 in 1,000 books. But it lost one of the example's four true rabbitfish groups, and ended two others 7 and 11 months early.
-2. **Should a month need more than one fish from its second day?** Today one landing of 29 fish, and one fish on another day, fill a month and can make a hump. It can't carry a group, since the test of luck has to pass without that month.
+- **Changes are in percentage points,** so a bay-wide rise can look larger where adults were already commoner. If adults triple everywhere, from 25% to 75% near the reserve and from 5% to 15% far away, the finding is "Larger fish are returning".
+- **A group's line stays whole,** even where its fish stop standing out (see "Telling a group from luck"). Its late end and its "Adult by" are the least sure, and the page says so beside the groups.
+- **A month needs 30 fish from 2 days.** One landing of 29 fish, and one fish on another day, fill a month and can make a hump. It can't carry a group, since the test of luck has to pass without that month.
+- **Older landings have no mark,** and nor do the rows of a five-column file, so they're known only by what's in them. If one is corrected or removed in the gathered book, the phone's next file brings the old one back. Two that are exactly alike, from two phones, count once.
+- **A correction doesn't travel.** A book keeps its own version of a marked landing, so correct it in each book that has it. Restoring a backup replaces the whole book, which then forgets later corrections and removals.
+- **Only the example's backup is refused.** One that was made before backups said where they came from can't be told from a village's. The example's CSV can be added to a book that lists the same species, grounds and gear.
 
 ## The rules that it keeps
 

@@ -43,5 +43,10 @@ pub view GroupList(found: Growth) {
         </div>
       </article>
     }
+    if not found.groups.is_empty() {
+      <p class="note">
+        "A line's late end and its “Adult by” are the least sure, since older fish of different ages run together."
+      </p>
+    }
   </section>
 }

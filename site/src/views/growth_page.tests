@@ -38,6 +38,10 @@ test "the chart draws each month's classes, and a line through the humps" {
   expect tab.attribute(css(".closure"), "style") == "left: 40%;"
   expect tab.texts(css(".group p"))
     == ["24 cm in Nov 2020 → 32 cm in Mar 2021", "About 2.0 cm a month. Adult by Feb 2021."]
+  expect tab.has_text(
+    css(".group + .note"),
+    "A line's late end and its “Adult by” are the least sure",
+  )
 }
 
 test "a month can be opened, to see its classes and humps or why it's empty" {
