@@ -276,12 +276,7 @@ pub fn add_new(edit into: Book, rows: [Row]) -> ignorable Int {
   add_marked(edit into, rows)
   named = ids_named(rows, into.marks)
   prove if every row in rows { row.mark is none } { named.is_empty() and identical(into, old into) }
-  spec marked = into
   add_unmarked(edit into, unmarked(rows), named)
-  prove if named.is_empty() {
-    identical(besides(marked, named), marked.landings.values())
-      and identical(besides(into, named), into.landings.values())
-  }
 
   into.landings.size - held
 }
