@@ -25,6 +25,9 @@ pub type Verdict =
   | too_close
   | no_clear_change
 
+// `set_aside` has the trends that like for like doesn't bear out.
+pub data Judgement { verdict: Verdict, set_aside: List<Change> }
+
 pub type Comparison {
   near_before: List<Tally>,
   near_after: List<Tally>,
@@ -234,7 +237,7 @@ fn Comparison.counted(self, change: Change) -> Direction {
   if @has_enough() and @is_borne_out(change) { @trend(change) } else { :unclear }
 }
 
-pub fn Comparison.is_set_aside(self, change: Change) -> Bool {
+fn Comparison.is_set_aside(self, change: Change) -> Bool {
   require change != :far
 
   claim result == (@trend(change) != @counted(change))
@@ -280,12 +283,25 @@ pub fn Comparison.verdict(self) -> Verdict {
 
   claim if result == :lagging { @matched.lead is some(it) and it < 0.0 }
 
-  if not @has_enough() { return :too_few }
+  @judgement().verdict
+}
+
+// A trend is slow to work out in a large book, so the page asks for both of these at once.
+pub fn Comparison.judgement(self) -> Judgement {
+  claim result.set_aside.has(:near) == (@trend(:near) != @counted(:near))
+  claim result.set_aside.has(:lead) == (@trend(:lead) != @counted(:lead))
+
+  var set_aside = List<Change>()
+  if not @has_enough() { return Judgement { verdict: :too_few, set_aside } }
+  if @is_set_aside(:near) { set_aside.push(:near) }
+  if @is_set_aside(:lead) { set_aside.push(:lead) }
   (near, lead) = (@counted(:near), @counted(:lead))
-  none_counts = near == :unclear and lead == :unclear
-  if none_counts and (@is_set_aside(:near) or @is_set_aside(:lead)) { return :too_unlike }
+  if near == :unclear and lead == :unclear and not set_aside.is_empty() {
+    return Judgement { verdict: :too_unlike, set_aside }
+  }
+
   seems_clear = @estimate(:near).direction() != :unclear or @estimate(:lead).direction() != :unclear
-  judge(near, lead, seems_clear)
+  Judgement { verdict: judge(near, lead, seems_clear), set_aside }
 }
 
 table judge(near: Direction, lead: Direction, seems_clear: Bool) -> Verdict {

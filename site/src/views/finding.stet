@@ -45,7 +45,8 @@ table subject(change: Change) -> Str {
 }
 
 pub view Finding(sample: Sample, found: Comparison) {
-  live verdict = found.verdict()
+  live judged = found.judgement()
+  live verdict = @judged.verdict
 
   <section class="panel finding">
     <hgroup data-verdict={@verdict.name}>
@@ -55,10 +56,8 @@ pub view Finding(sample: Sample, found: Comparison) {
       <h2>{headline(@verdict)}</h2>
       <p>{reason(@verdict)}</p>
     </hgroup>
-    for change in [Change.near, Change.lead] {
-      if found.is_set_aside(change) {
-        <SetAside change={change} like={found.like_for_like(change)}/>
-      }
+    for change in @judged.set_aside {
+      <SetAside change={change} like={found.like_for_like(change)}/>
     }
     <div class="evidence">
       <div class="boxes">
