@@ -145,6 +145,8 @@ main { padding: .75rem var(--gutter) 4rem }
 .landing-dialog textarea { min-height: 2.5rem }
 .fields { display: grid; grid-template-columns: repeat(2, minmax(0, 1fr)); gap: .5rem 1rem }
 .meeting ul { margin: 0 }
+/* After a renaming, a file may have thousands of rows that differ. */
+.toast { max-height: 40vh; overflow-y: auto; align-items: safe center }
 
 @media (width < 30rem) {
   .add-landing { flex: 1 0 100% }

@@ -221,3 +221,20 @@ test "however files go round, a book has each catch once, as it last left it" {
     test_tabs.wait(1m)
   }
 }
+
+test "a long list of rows that differ fits a phone, and can be dismissed" {
+  set_time_limit(120s)
+  var held = small_book(), file = Text(top_row)
+  for index in 0..500 {
+    held.add_landing(fixtures.landing("2020-01-05", "30"), mark: book.Mark.of("m{index}"))
+    file.add("{older_row},m{index}\r\n")
+  }
+
+  tab = open_with(held)
+  tab.resize(360, 740)
+  tab.click("Landings")
+  offer(tab, file)
+  expect tab.has_text(css(".toast"), "499, 500, 501.")
+  (toast, dismiss) = (tab.bounding_box(css(".toast")), tab.bounding_box(css(".toast button")))
+  expect toast.height <= 300.0 and toast.y <= dismiss.y < toast.y + toast.height
+}
