@@ -41,12 +41,12 @@ They're in site/src/rules, which has no vars or views. The lemmas are in its pro
 | Luck isn't called a group | Every group has passed the test of luck, on the months of the chosen grounds. That test is never given a chain with an empty month. | The split of each month into days, and the test's own arithmetic, against a plain model. That a bay whose spread never changes seldom shows a group, even if its fish shoal, and that young who grow up together still do. That one landing makes no group where the other months are all alike. That the order of the landings makes no difference. |
 | Each fish is in the right one of the four shares | Each share has just the landings of its zone and its side of the closure, tallied by day. Each fish and each adult of a sample is counted once. A share is its adults divided by its fish. | The monthly shares on the chart, though their months and zones are proved. |
 | No trend comes from one landing | A finding needs 50 fish from 5 different days in each of the four shares. Given those, a change is a trend exactly when it's clear, and still clear with any one day left out. Leaving a day out takes all its fish from all four shares, and nothing else. | The margins that say what's clear, and the warning about seasons. |
-| No rise or fall is announced unless the same grounds in the same months bear it out | A trend counts exactly when its like-for-like figure goes the same way and is at least half as large. A verdict of a rise, a fall, a lead or a lag always has a like-for-like figure that goes that way. It's "too unlike" exactly when there's a trend and none counts. Each pair has all the fish of its ground and month and no others, and a zone has no figure exactly when its weights total under 50. | The like-for-like figures themselves, against a plain model: the weighted mean, and that each is worked out from the right zone and months. That a bay in which no ground changes gets no verdict of a change. The words for what was set aside. |
+| No rise or fall is announced unless the same grounds in the same months bear it out | A trend counts exactly when its like-for-like figure goes the same way and is at least half as large. A verdict of a rise, a fall, a lead or a lag always has a like-for-like figure that goes that way. It's "too unlike" exactly when there's a trend and none counts. Each pair has all the fish of its ground and month and no others, and a zone has no figure exactly when its pairs' weights total under 50. | The like-for-like figures themselves, against a plain model: the weighted mean, and that each is worked out from the right zone and months. That a bay in which no ground changes gets no verdict of a change. The words for what was set aside. |
 | The reserve gets no credit for a rise that the far grounds match | The verdict is "returning" exactly when the share near the reserve has an upward trend that counts, and so has its lead over the far grounds. A downward trend near the reserve that counts always gets a verdict of a fall. Each other verdict of a change needs a trend that counts too. A rise or a fall is never announced unless the measured share near the reserve went that way. | When it's "too close to call", and the words for each verdict. |
 | No landing is lost by accident | A landing's species, ground and gear stay listed. Adding, correcting or removing a landing leaves the others alone, and a correction overwrites only the landing that was shown. Renaming keeps every landing, and changes only that name in it. Undo straight after a removal gives the landing back. Later, it never pools it with a landing that it was apart from, or doubles one that has been added again unchanged. A refused change changes nothing. | Saving, backups' contents, refusing the example's backup, Undo's way through the form, and two tabs at once. That a form passes on what was typed, and keeps it until it's saved. |
 | A saved book is never replaced without a yes, even if it can't be read | The step that restores a backup or starts afresh is taken only after a yes. | That every other change is refused while the book can't be read, and that its download is exact. Damage that leaves a valid book, such as one changed digit, isn't noticed. |
 | A marked landing counts at most once, and a file never undoes its correction or removal | A mark leads to at most one landing. Correcting, renaming, removing and Undo change no mark, and Undo never puts a landing beside one that has its mark. A file changes no landing, and brings back no marked one that was removed. A row with a new mark is added with it, and a file whose marks are all known adds no more than its unmarked rows. A file with one mark in two rows is refused. The rows that are said to differ are just those that do. | That the form gives each new landing a mark, and keeps a removed one's. Marks are random UUIDs, so two could only match by a vanishingly small chance. That three books which pass files round each have every catch once. The counts that the page gives. |
-| CSV carries every landing, and a file counts once | A book's rows of cells read back as the same landings and marks, each once, in any book that lists their names, so long as no name is empty and no day is still to come. Rows that have been read are taken whole, and a second go adds nothing. After a file without marks, the book has as many of a landing as it had, or as the file has if that's more. | That a book's own file never repeats a mark. Turning those cells into a file's text and back, which is the csv library's work. It's the one `tested claim`, and is tried on awkward names and marks. |
+| CSV carries every landing, and a file counts once | A book's rows of cells read back as the same landings and marks, each once, in any book that lists their names, so long as no name is empty and no day is still to come. Rows that have been read are taken whole, and a second go adds nothing. After a file without marks, the book has as many of a landing as it had, or as the file has if that's more. | Which rows without a mark are skipped, in a file that also has marks. That a book's own file never repeats a mark. Turning those cells into a file's text and back, which is the csv library's work. It's the one `tested claim`, and is tried on awkward names and marks. |
 
 Most proofs are about calls that return, and don't rule out a panic. They rely on Stet's libraries, and the one about replacing a book on its experimental model of a page. That a margin is never negative is checked at run time, and the proof about rises and falls uses that.
 

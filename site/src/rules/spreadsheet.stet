@@ -277,7 +277,6 @@ pub fn add_new(edit into: Book, rows: [Row]) -> ignorable Int {
   named = ids_named(rows, into.marks)
   prove if every row in rows { row.mark is none } { named.is_empty() and identical(into, old into) }
   add_unmarked(edit into, unmarked(rows), named)
-
   into.landings.size - held
 }
 
