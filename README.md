@@ -13,13 +13,13 @@ A first visit opens a made-up village, in which nothing is kept. Press **Start o
 - **Set-up** takes the day of the closure, the species with their adult lengths, the grounds and the gear. The book lives only in this browser, so download a backup there now and then.
 - **Add a landing** takes the lengths of one species from one catch. Type them, or tap the measuring board. A landing that's half entered outlasts a reload or a closed tab, and is back when its form is opened again. So are the village's details, but not a name that's half typed in Set-up.
 - **Growing up** draws each month's lengths, and links their humps into groups.
-- **The reserve** compares the share of adults near and far, before and after, and checks that like for like.
-- **Meeting** puts every finding on a sheet to print.
+- **The reserve** compares the share of adults near and far, before and after, and checks that like for like. It does so for all the years pooled, and year by year, where any compared year's evidence can be opened.
+- **Meeting** puts every finding on a sheet to print, with each one's years and the latest year's evidence.
 - **Landings** lists them all, to correct or remove. It also writes and reads CSV, to gather several phones' landings in one book. A file is taken whole or not at all, and what the book already has is skipped.
 
 ## Limits
 
-The brief gives no numbers, so the thresholds below are this page's own, and no fisheries scientist has checked them. A village with no lengths from before its closure gets the charts and the shares since then, but never a finding.
+The brief gives no numbers, so the thresholds below are this page's own, and no fisheries scientist has checked them. A village with too few lengths from before its closure gets no pooled finding. Its years are compared with its first full year, so whatever the reserve had done by then can't be seen.
 
 - **Changes are in percentage points,** so a bay-wide rise can look larger where adults were already commoner. If adults triple everywhere, from 25% to 75% near the reserve and from 5% to 15% far away, the finding is "Larger fish are returning".
 - **A group's line stays whole,** even where its fish stop standing out (see "Telling a group from luck"). Its late end and its "Adult by" are the least sure, and the page says so beside the groups.
@@ -70,6 +70,15 @@ No claim covers what a view draws. Page tests read back the main figures and dra
 - Each of the four shares needs 50 fish from 5 days. Its margin is an approximate 95% range, from a jackknife over the days. It doesn't allow for good and bad years, or for fishers picking out big fish. The page warns if the four cover different months of the year, or have them in such different amounts that this alone would move a change by half its margin.
 - Like for like, each ground and month of the year before the closure is paired with the same ground and month since, with the years on each side pooled. A zone's figure is the mean of its pairs' changes in share, each weighted by the smaller of its two counts of fish. If those weights total under 50, too few fish match. The difference is near minus far, both worked out again from only the calendar months, such as March 2024, in which both zones have a landing.
 - A trend near the reserve, or in the difference, counts only if its like-for-like figure goes the same way and is at least half as large, before rounding. Exactly half counts, with an allowance of 10⁻¹² for the computer's arithmetic. The page says which trend was set aside, and the finding follows from the rest. If there was a trend and none counts, it's "The catches are too unlike to compare".
+
+## Year by year
+
+- Year 1 starts on the day of the closure, and each later year on its anniversary. A 29 February anniversary falls on 1 March in other years. A year is "so far" until its last day has passed, by the device's clock.
+- Each species and gear has a row for before the closure, and one for each year up to that of its last landing. Neighbouring years with no landings share a row. Every fish is in exactly one row and zone.
+- A share needs 50 fish from 5 days, or it's left empty, and no line in the picture crosses it. A row is *full* when it has both shares.
+- The *baseline* is the first full row. It and earlier rows get no finding. Each later full row is compared with it by all the rules above, as though the book held only those two rows' landings. So a later year's landings never change a year's finding. A later row that isn't full says "Too few".
+- If the baseline is a year since the closure, every yearly headline says which, and no yearly evidence is labelled "before the closure".
+- The *latest year* is the last compared year that has ended, or failing that the unfinished one. How good it looks plays no part. Its headline stands beside the pooled one, and Meeting always gives its evidence.
 
 ## Telling a group from luck
 
