@@ -72,7 +72,7 @@ pub view LandingsPage() {
     column("gear", "Gear", filter: true),
     column("fish", "Fish"),
     column("lengths", "Lengths (cm)", sortable: false, cell_class: "wrap"),
-    data_table.actions_column("Actions", width: 104),
+    data_table.actions_column("Actions", width: 120),
   ]
   live table = data_table.table(@lines, line => "{line.id}", @columns, default_sort: "-day")
 
@@ -94,20 +94,22 @@ pub view LandingsPage() {
 }
 
 view Actions(id: Int) {
-  <button
-    class="ghost icon small"
-    aria-label="Correct landing {id}"
-    data-tip="Correct"
-    on.click={landing_form.correct(id)}
-  >
-    <Icon name={icons.pencil}/>
-  </button>
-  <button
-    class="ghost icon small"
-    aria-label="Remove landing {id}"
-    data-tip="Remove"
-    on.click={remove(id)}
-  >
-    <Icon name={icons.trash}/>
-  </button>
+  <div class="landing-actions">
+    <button
+      class="ghost icon"
+      aria-label="Correct landing {id}"
+      data-tip="Correct"
+      on.click={landing_form.correct(id)}
+    >
+      <Icon name={icons.pencil}/>
+    </button>
+    <button
+      class="ghost icon"
+      aria-label="Remove landing {id}"
+      data-tip="Remove"
+      on.click={remove(id)}
+    >
+      <Icon name={icons.trash}/>
+    </button>
+  </div>
 }

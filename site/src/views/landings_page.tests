@@ -171,3 +171,18 @@ test "a spreadsheet adds only the landings that are new, and none if a row is wr
   expect tab.is_visible("Added 1 landing, and skipped 2 that the book already had.")
   expect saved_landings(tab).size == 3
 }
+
+test "Correct and Remove each have a finger's room" {
+  set_time_limit(120s)
+  tab = open_two()
+  tab.resize(each(360, 1280), 740)
+  buttons = tab.bounding_boxes(css("tbody button"))
+  expect buttons.size == 4 and not tab.overflows_horizontally(css("html"))
+  for index, button in buttons {
+    expect button.width >= 40.0 and button.height >= 40.0
+    expect not buttons[..index].any(other => other.overlaps(button))
+  }
+
+  tab.click("Correct landing 1")
+  expect tab.value("Lengths in cm") == "20 21.5"
+}
