@@ -1,4 +1,4 @@
-import test_tabs { BrowserTab, css }
+import test_tabs { BoundingBox, BrowserTab, css, open_tab }
 import ../rules/bays { nursery, steady }
 import ../rules/book { Landing }
 import ../rules/fixtures { book_of, landing }
@@ -125,4 +125,31 @@ test "with no group, the page says what it takes to get one for this species" {
       + "More fish have to move up with it than the luck of the catch could easily explain. "
       + "A species that breeds all year may never show one."
   )
+}
+
+// No two counts are on one line with less than 3 px between them.
+fn are_counts_apart(tab: BrowserTab) -> Bool {
+  counts = tab.bounding_boxes(css(".bar span"))
+  widened = counts.map(it => BoundingBox { ..it, x: it.x - 3.0, width: it.width + 6.0 })
+  counts.size > 1 and widened.all(wide => counts.count(it => it.overlaps(wide)) == 1)
+}
+
+test "the example's two counts of 28 can't be read as one number" {
+  set_time_limit(120s)
+  tab = open_tab("/")
+  expect tab.texts(css(".bar"))[..4] == ["14", "28", "28", "13"]
+  for width in [360, 1280] {
+    tab.resize(width, 740)
+    expect are_counts_apart(tab) and not tab.overflows_horizontally(css(".month-detail .scroller"))
+  }
+}
+
+test "nor can counts in the hundreds, on a histogram of many classes" {
+  set_time_limit(120s)
+  catch_of_a_day = List.filled_by(70, index => "{10 + index} ".repeat(50 + index % 7)).join("")
+  tab = open_with(book_of(["2021-03-01", "2021-03-02"].map(day => landing(day, catch_of_a_day))))
+  for width in [360, 1280] {
+    tab.resize(width, 740)
+    expect are_counts_apart(tab) and not tab.overflows_horizontally(css("html"))
+  }
 }
