@@ -32,6 +32,9 @@ h3 { grid-column: 1 / -1; font-size: 1rem; color: var(--tint, inherit) }
 }
 .shoal :global(.young) { scale: .65; opacity: .4 }
 
+/* A finding with too few fish keeps the room for its changes, so that its boxes don't swell. */
+.evidence:not(:has(.changes)) { row-gap: 0 }
+.evidence:not(:has(.changes))::after { content: ""; flex: 2 1 15rem }
 .changes { flex: 2 1 15rem; display: grid; align-content: start; gap: 1rem }
 .zone-lead { --tint: var(--foreground) }
 .change p { font-size: .9rem }

@@ -19,3 +19,14 @@ test "the sheet has a finding for each species and gear, whatever it says" with 
     "Too few fish to say yet",
   ]
 }
+
+test "a finding with too few fish has boxes as wide as the others'" with test_tabs {
+  set_time_limit(120s)
+  tab = open_with(book_of(steady_bay((4, 14), (8, 6)) + [landing("2021-01-01", "20", gear: "Net")]))
+  tab.click("Meeting")
+  for width in [360, 700, 1280] {
+    tab.resize(width, 740)
+    widths = tab.bounding_boxes(css(".finding .box")).map(it => it.width.round())
+    expect widths == List.filled(8, widths[0])
+  }
+}
