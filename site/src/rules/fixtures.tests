@@ -80,3 +80,17 @@ pub fn wide_book_of(landings: [Landing]) -> Book {
 
   made
 }
+
+// Twelve landings of ten snapper in each March from this year on, with this many adults in each.
+pub fn marches(ground: Str, from: Int, adults: [Int]) -> List<Landing> {
+  List.filled_by(adults.size, index => tens(ground, "{from + index}-03", 12, adults[index]))
+    .flat_map(it => it)
+}
+
+// Year 1 is good near the reserve. After two years' gap, Year 4 has just one great catch there.
+pub fn gap_and_great_catch() -> List<Landing> {
+  marches("Edge", 2020, [2, 7])
+    + marches("Point", 2020, [4, 4])
+    + marches("Point", 2024, [4])
+    + [landing("2024-03-01", "35 ".repeat(60))]
+}
