@@ -94,3 +94,29 @@ pub fn gap_and_great_catch() -> List<Landing> {
     + marches("Point", 2024, [4])
     + [landing("2024-03-01", "35 ".repeat(60))]
 }
+
+// The adults came back to the near grounds for two years, and then went.
+pub fn came_and_went() -> List<Landing> {
+  marches("Edge", 2020, [2, 7, 8, 2]) + marches("Point", 2020, [4, 4, 4, 4])
+}
+
+pub fn slow_rise() -> List<Landing> {
+  marches("Edge", 2020, [2, 2, 2, 2, 6]) + marches("Point", 2020, [4, 4, 4, 4, 4])
+}
+
+// Before the closure, each zone was measured on only this many days.
+pub fn late_start(days_before: Int = 0) -> List<Landing> {
+  tens("Edge", "2020-03", days_before, 1)
+    + tens("Point", "2020-03", days_before, 4)
+    + marches("Edge", 2021, [2, 3, 7])
+    + marches("Point", 2021, [4, 4, 4])
+}
+
+// Adults come near the reserve each November. It closed on 1 October 2024, so Year 3 has only had
+// its good season.
+pub fn good_novembers() -> List<Landing> {
+  novembers = [2023, 2024, 2025, 2026].flat_map(
+    year => tens("Edge", "{year}-11", 12, 7) + tens("Point", "{year}-11", 12, 4)
+  )
+  novembers + marches("Edge", 2024, [1, 1, 1]) + marches("Point", 2024, [4, 4, 4])
+}

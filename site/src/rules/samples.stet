@@ -66,6 +66,16 @@ pub fn Sample.within(self, zone: Zone) -> Sample {
   Sample { ..self, landings: @landings.filter(landing => @grounds.get(landing.ground) == zone) }
 }
 
+// The sample as if only the wanted days had been fished. Removing a landing moves another in the
+// book, and the order of a sum can change how it rounds, so these come in an order of their own.
+pub fn Sample.on_days(self, is_wanted: pure fn(Day) -> Bool) -> Sample {
+  claim is_permutation(result.landings, @landings.filter(it => is_wanted(it.day)))
+  claim identical(result, Sample { ..self, landings: result.landings })
+
+  wanted = @landings.filter(it => is_wanted(it.day))
+  Sample { ..self, landings: wanted.sorted_by(it => (it.day, it.ground[..])) }
+}
+
 pub fn Sample.class_width(self) -> classes.Width { classes.width_for(@adult_length) }
 
 pub fn count_fish(landings: [Landing]) -> Int {
