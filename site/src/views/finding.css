@@ -2,7 +2,6 @@ hgroup { padding-left: 1rem; border-left: 5px solid var(--border) }
 hgroup:is([data-verdict=returning], [data-verdict=holding_better]) { border-color: var(--near) }
 hgroup:is([data-verdict=falling], [data-verdict=lagging]) { border-color: var(--far) }
 h2 { font-size: clamp(1.4rem, 3vw, 1.9rem) }
-.subject { font-size: .85rem; font-weight: 600 }
 
 .evidence { display: flex; flex-wrap: wrap; gap: 1.5rem 2.5rem }
 h3 { grid-column: 1 / -1; font-size: 1rem; color: var(--tint, inherit) }
@@ -38,7 +37,6 @@ h3 { grid-column: 1 / -1; font-size: 1rem; color: var(--tint, inherit) }
 .changes { flex: 2 1 15rem; display: grid; align-content: start; gap: 1rem }
 .zone-lead { --tint: var(--foreground) }
 .change p { font-size: .9rem }
-.change small { color: var(--muted-foreground) }
 .change svg {
   display: block;
   width: 100%;

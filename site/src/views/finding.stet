@@ -4,9 +4,9 @@ import ../rules/comparison { Change, Comparison, Period, Verdict }
 import ../rules/samples { Sample }
 import ../rules/shares { Estimate, Tally }
 import ./fish { Fish }
-import ./words { cm, points, signed_points }
+import ./words { points, signed_points, subject_of }
 
-table headline(verdict: Verdict) -> Str {
+pub table headline(verdict: Verdict) -> Str {
   :too_few         => "Too few fish to say yet"
   :returning       => "Larger fish are returning beside the reserve"
   :rising_anyway   => "Adults are up, but it may not be the reserve"
@@ -50,9 +50,7 @@ pub view Finding(sample: Sample, found: Comparison) {
 
   <section class="panel finding">
     <hgroup data-verdict={@verdict.name}>
-      <p class="subject">
-        "{sample.species} · {sample.gear} · adult from {cm(sample.adult_length)}"
-      </p>
+      <p class="subject">{subject_of(sample)}</p>
       <h2>{headline(@verdict)}</h2>
       <p>{reason(@verdict)}</p>
     </hgroup>
@@ -164,18 +162,20 @@ view Range(change: Change, estimate: Estimate, reach: Int) {
   (low, high) = (estimate.low(), estimate.high())
 
   <div class="change zone-{change.name}">
-    <p>
-      "{title(change)}: "
-      <b>"{signed_points(estimate.value)} points"</b> <small>
-        " (likely {signed_points(low)} to {signed_points(high)})"
-      </small>
-    </p>
+    <p>"{title(change)}: " <Likely estimate={estimate}/></p>
     <svg aria-hidden="true">
       <line class="likely" x1="{along(low, reach)}%" x2="{along(high, reach)}%" y1="50%" y2="50%"/>
       <line class="zero" x1="50%" x2="50%" y1="0" y2="100%"/>
       <circle cx="{along(estimate.value, reach)}%" cy="50%" r="6"/>
     </svg>
   </div>
+}
+
+pub view Likely(estimate: Estimate) {
+  <b>"{signed_points(estimate.value)} points"</b>
+  <small class="muted">
+    " (likely {signed_points(estimate.low())} to {signed_points(estimate.high())})"
+  </small>
 }
 
 fn along(change: F64, reach: Int) -> F64 { (50.0 + 50.0 * 100.0 * change / F64(reach)).round_to(1) }

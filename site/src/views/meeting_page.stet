@@ -2,10 +2,9 @@
 // suits.
 import icons { Icon }
 import locale
-import ../rules/comparison
 import ../rules/samples
 import ../shelf
-import ./finding { Finding }
+import ./findings { Findings }
 import ./notices { NoLandingsYet }
 import ./reserve_page { NoClosureYet }
 import ./sample_picker
@@ -27,7 +26,7 @@ pub view MeetingPage() {
       <Cautions/>
     </section>
     for sample in sample_picker.all key (sample.species, sample.gear) {
-      <Finding sample={sample} found={comparison.of(sample, day)}/>
+      <Findings sample={sample} closed_on={day}/>
     }
   } else {
     <NoClosureYet/>

@@ -1,13 +1,12 @@
 import ../navigation
-import ../rules/comparison
 import ../rules/samples { Sample }
 import ../shelf
-import ./finding { Finding }
+import ./findings { Findings }
 import ./share_chart { ShareChart }
 
 pub view ReservePage(sample: Sample) {
   if shelf.current.closed_on is some(day) {
-    <Finding sample={sample} found={comparison.of(sample, day)}/>
+    <Findings sample={sample} closed_on={day}/>
   } else {
     <NoClosureYet/>
   }

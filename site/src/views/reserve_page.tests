@@ -128,7 +128,7 @@ test "each zone's months are drawn to one scale, and thin months have no bar" {
 
 test "the keyboard can read each month's share, as the pointer can" {
   tab = open_reserve(steady_bay((4, 14), (8, 6)))
-  tab.focus("Caught with")
+  tab.focus(css(".year-table"))
   var read_out = List<Text>()
   for key in ["tab", "right", "right", "end", "tab", "left"] {
     tab.press(key)

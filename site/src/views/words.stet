@@ -2,8 +2,13 @@
 import locale
 import time { YearMonth }
 import ../rules/lengths
+import ../rules/samples { Sample }
 
 pub fn cm(millimetres: Int) -> Text { "{lengths.in_cm(millimetres)} cm" }
+
+pub fn subject_of(sample: Sample) -> Text {
+  "{sample.species} · {sample.gear} · adult from {cm(sample.adult_length)}"
+}
 
 pub fn month_name(when: YearMonth) -> Text {
   "{locale.month_name(when.month, short: true)} {when.year}"

@@ -1,0 +1,48 @@
+// All that one sample says about the reserve: every year pooled, and then year by year.
+import time { Date }
+import ../rules/book { Day }
+import ../rules/comparison
+import ../rules/samples { Sample }
+import ../rules/shares
+import ../rules/yearly { Yearly }
+import ../shelf
+import ./finding { Finding }
+import ./words { subject_of }
+import ./year_table { YearTable }
+
+pub view Findings(sample: Sample, closed_on: Day) {
+  var today = shelf.today()
+  live by_year = yearly.of(sample, closed_on)
+
+  // A year may end while the page is open.
+  task follow_the_date {
+    loop {
+      await sleep(1m)
+      if shelf.today() != @today { @today = shelf.today() }
+    }
+  }
+
+  <Finding sample={sample} found={comparison.of(sample, closed_on)}/>
+  <YearByYear sample={sample} by_year={@by_year} today={@today}/>
+}
+
+view YearByYear(sample: Sample, by_year: Yearly, today: Date) {
+  <section class="panel year-by-year">
+    <hgroup>
+      <p class="subject">{subject_of(sample)}</p>
+      <h2>"Year by year"</h2>
+      <p>
+        "A share needs {shares.least_fish} fish, from {shares.least_days} or more days. "
+        "The first row with both shares is the baseline, and each later one is compared with that alone. "
+        "The difference is the change near the reserve, less the change farther away."
+      </p>
+    </hgroup>
+    if by_year.baseline is some(baseline) and baseline > 0 {
+      <p class="alert warning late-baseline">
+        "Too few fish were measured before the closure, so the baseline is Year {baseline}. "
+        "Whatever the reserve had done by then can't be seen."
+      </p>
+    }
+    <YearTable by_year={by_year} today={today}/>
+  </section>
+}
