@@ -87,7 +87,7 @@ main { padding: .75rem var(--gutter) 4rem }
   grid-template-columns: repeat(auto-fit, minmax(min(100%, 22rem), 1fr));
   gap: 1rem;
 }
-.subject { font-size: .85rem; font-weight: 600 }
+.subject, .scope { font-size: .85rem; font-weight: 600 }
 .note { font-size: .85rem; color: var(--muted-foreground) }
 
 .picker { display: flex; flex-wrap: wrap; align-items: end; gap: .5rem 1rem }

@@ -1,6 +1,6 @@
 // What one sample says about the reserve, and the figures behind that.
 import ../rules/book { Zone }
-import ../rules/comparison { Change, Comparison, Period, Verdict }
+import ../rules/comparison { Change, Comparison, Judgement, Verdict }
 import ../rules/samples { Sample }
 import ../rules/shares { Estimate, Tally }
 import ./fish { Fish }
@@ -19,7 +19,7 @@ pub table headline(verdict: Verdict) -> Str {
   :no_clear_change => "No clear change beside the reserve"
 }
 
-table reason(verdict: Verdict) -> Text {
+pub table reason(verdict: Verdict) -> Text {
   :too_few         => "Each of the four boxes needs {shares.least_fish} fish, from {shares.least_days} or more days."
   :returning       => "The share of adults rose near the reserve, and by clearly more than farther away."
   :rising_anyway   => "The share of adults rose near the reserve, but not by clearly more than farther away."
@@ -44,31 +44,45 @@ table subject(change: Change) -> Str {
   :lead => "difference between the two zones"
 }
 
-pub view Finding(sample: Sample, found: Comparison) {
+// The finding from all the years pooled. Its children go beside its headline.
+pub view Finding(sample: Sample, found: Comparison, children: view()) {
   live judged = found.judgement()
   live verdict = @judged.verdict
 
   <section class="panel finding">
-    <hgroup data-verdict={@verdict.name}>
-      <p class="subject">{subject_of(sample)}</p>
-      <h2>{headline(@verdict)}</h2>
-      <p>{reason(@verdict)}</p>
-    </hgroup>
-    for change in @judged.set_aside {
-      <SetAside change={change} like={found.like_for_like(change)}/>
-    }
-    <div class="evidence">
-      <div class="boxes">
-        for zone in Zone.all {
-          <h3 class="zone-{zone.name}">{zone.label}</h3>
-          for period in Period.all {
-            <ShareBox zone={zone} period={period} tallies={found.tallies(zone, period)}/>
-          }
-        }
-      </div>
-      if found.has_enough() { <Changes found={found}/> }
+    <p class="subject">{subject_of(sample)}</p>
+    <div class="side-by-side">
+      <Heading verdict={@verdict}>
+        <p class="scope">"All years since the closure, pooled"</p>
+        <h2>{headline(@verdict)}</h2>
+        <p>{reason(@verdict)}</p>
+      </Heading>
+      children()
     </div>
+    <p class="scope pooled">"The figures for all years pooled"</p>
+    <Evidence found={found} judged={@judged} before="Before the closure" after="Since the closure"/>
   </section>
+}
+
+pub view Heading(verdict: Verdict, children: view(), ...hgroup) {
+  <hgroup data-verdict={verdict.name} ...>children()</hgroup>
+}
+
+// `before` and `after` are the names of the two times that are compared.
+pub view Evidence(found: Comparison, judged: Judgement, before: Str, after: Str) {
+  for change in judged.set_aside {
+    <SetAside change={change} like={found.like_for_like(change)}/>
+  }
+  <div class="evidence">
+    <div class="boxes">
+      for zone in Zone.all {
+        <h3 class="zone-{zone.name}">{zone.label}</h3>
+        <ShareBox zone={zone} label={before} tallies={found.tallies(zone, :before)}/>
+        <ShareBox zone={zone} label={after} tallies={found.tallies(zone, :after)}/>
+      }
+    </div>
+    if found.has_enough() { <Changes found={found}/> }
+  </div>
 }
 
 view SetAside(change: Change, like: F64?) {
@@ -83,13 +97,11 @@ view SetAside(change: Change, like: F64?) {
   </p>
 }
 
-view ShareBox(zone: Zone, period: Period, tallies: [Tally]) {
+view ShareBox(zone: Zone, label: Str, tallies: [Tally]) {
   (fish, days) = (shares.fish_in(tallies).with_commas(), tallies.size.with_noun("day", "days"))
 
   <div class="box zone-{zone.name}" class.too-few={not shares.are_enough(tallies)}>
-    <h4>
-      if period == :before { "Before the closure" } else { "Since the closure" }
-    </h4>
+    <h4>{label}</h4>
     if shares.are_enough(tallies) {
       share = shares.estimate(tallies).value
       <strong>"{points(share)}% adult"</strong>

@@ -14,12 +14,13 @@ fn open_finding(near: [Landing], leaf: Str = "The reserve") -> BrowserTab {
   tab
 }
 
-fn figures(tab: BrowserTab) -> List<Text> { tab.texts(css(".like-for-like b")) }
+fn figures(tab: BrowserTab) -> List<Text> { tab.texts(css(".finding .like-for-like b")) }
 
 // What each notice says before its advice.
 fn set_aside(tab: BrowserTab) -> List<Text> {
   advice = " Measuring the same grounds in the same months, both near and far, would help."
-  tab.texts(css(".set-aside")).map(it => Text(it.strip_suffix(advice) else panic("no advice")))
+  tab.texts(css(".finding .set-aside"))
+    .map(it => Text(it.strip_suffix(advice) else panic("no advice")))
 }
 
 test "boats that move to a richer ground aren't taken for a recovery" {
@@ -30,13 +31,14 @@ test "boats that move to a richer ground aren't taken for a recovery" {
       + tens("Reef", "2024-03", 15, 7),
     leaf: each("The reserve", "Meeting"),
   )
-  expect tab.texts(css(".like-for-like li"))
+  expect tab.texts(css(".finding .like-for-like li"))
     == ["Change near the reserve: 0 points", "Difference between the two: 0 points"]
   expect set_aside(tab) == [
     "The change near the reserve was set aside, since it doesn't hold up like for like.",
     "The difference between the two zones was set aside, since it doesn't hold up like for like.",
   ]
-  expect tab.texts(css(".change p"))[0] == "Change near the reserve: +40 points (likely +26 to +54)"
+  expect tab.texts(css(".finding .change p"))[0]
+    == "Change near the reserve: +40 points (likely +26 to +54)"
   expect tab.texts(css(".finding h2")) == ["The catches are too unlike to compare"]
 }
 
@@ -57,7 +59,7 @@ test "closing the rich ground isn't taken for a fall" {
   tab = open_finding(
     tens("Edge", "2023-03", 12, 1) + tens("Reef", "2023-03", 12, 7) + tens("Edge", "2024-03", 12, 1)
   )
-  expect tab.texts(css(".change b"))[0] == "−30 points"
+  expect tab.texts(css(".finding .change b"))[0] == "−30 points"
   expect figures(tab) == ["0 points", "0 points"]
   expect tab.texts(css(".finding h2")) == ["The catches are too unlike to compare"]
 }
@@ -80,7 +82,7 @@ test "a rise on every ground still counts" {
       + tens("Edge", "2024-03", 6, 5)
       + tens("Reef", "2024-03", 12, 9)
   )
-  expect tab.texts(css(".change b")) == ["+62 points", "0 points", "+62 points"]
+  expect tab.texts(css(".finding .change b")) == ["+62 points", "0 points", "+62 points"]
   expect figures(tab) == ["+48 points", "+48 points"] and set_aside(tab) == []
   expect tab.texts(css(".finding h2")) == ["Larger fish are returning beside the reserve"]
 }

@@ -8,9 +8,11 @@ import ../rules/yearly { Yearly }
 import ../shelf
 import ./finding { Finding }
 import ./words { subject_of }
+import ./year_finding { LatestHeadline, YearFinding }
 import ./year_table { YearTable }
 
-pub view Findings(sample: Sample, closed_on: Day) {
+// With `can_choose`, any compared year's evidence can be opened. Otherwise it's the latest year's.
+pub view Findings(sample: Sample, closed_on: Day, can_choose: Bool = false) {
   var today = shelf.today()
   live by_year = yearly.of(sample, closed_on)
 
@@ -22,8 +24,17 @@ pub view Findings(sample: Sample, closed_on: Day) {
     }
   }
 
-  <Finding sample={sample} found={comparison.of(sample, closed_on)}/>
+  <Finding sample={sample} found={comparison.of(sample, closed_on)}>
+    <LatestHeadline by_year={@by_year} today={@today}/>
+  </Finding>
   <YearByYear sample={sample} by_year={@by_year} today={@today}/>
+  <YearFinding
+    key={(sample.species, sample.gear)}
+    sample={sample}
+    by_year={@by_year}
+    today={@today}
+    can_choose={can_choose}
+  />
 }
 
 view YearByYear(sample: Sample, by_year: Yearly, today: Date) {

@@ -47,5 +47,8 @@ view Cautions() {
     <li>"A share isn't a count. It also rises when few young fish arrive."</li>
     <li>"Fish that grow slowly can take years to show a change."</li>
     <li>"Among many findings, one may look clear by luck. Trust those that agree."</li>
+    <li>
+      "Among many years, too, one may look clear by luck. And “No clear change” in a year doesn't prove that a gain was lost."
+    </li>
   </ul>
 }

@@ -6,7 +6,7 @@ import ./share_chart { ShareChart }
 
 pub view ReservePage(sample: Sample) {
   if shelf.current.closed_on is some(day) {
-    <Findings sample={sample} closed_on={day}/>
+    <Findings sample={sample} closed_on={day} can_choose={true}/>
   } else {
     <NoClosureYet/>
   }

@@ -14,19 +14,20 @@ fn open_reserve(landings: [Landing]) -> BrowserTab {
 test "the four shares, their changes and the finding are those of the chosen gear" {
   tab = open_reserve(steady_bay((4, 14), (8, 6)) + steady_bay((10, 2), (10, 2), gear: "Net"))
   expect tab.texts(css(".finding h2")) == ["Larger fish are returning beside the reserve"]
-  expect tab.texts(css(".box h4"))[..2] == ["Before the closure", "Since the closure"]
-  expect tab.texts(css(".box strong")) == ["20% adult", "70% adult", "40% adult", "30% adult"]
-  expect tab.texts(css(".box small"))[1] == "140 of 200 fish, on 10 days"
-  expect tab.count(css(".box.zone-near .adult")) == 20 + 70
+  expect tab.texts(css(".finding .box h4"))[..2] == ["Before the closure", "Since the closure"]
+  expect tab.texts(css(".finding .box strong"))
+    == ["20% adult", "70% adult", "40% adult", "30% adult"]
+  expect tab.texts(css(".finding .box small"))[1] == "140 of 200 fish, on 10 days"
+  expect tab.count(css(".finding .box.zone-near .adult")) == 20 + 70
 
   // By hand, the four margins are 2.262 × √(p (1 − p) / 204), or 6.4, 7.3, 7.8 and 7.3 points.
-  expect tab.texts(css(".change p")) == [
+  expect tab.texts(css(".finding .change p")) == [
     "Change near the reserve: +50 points (likely +40 to +60)",
     "Change farther away: −10 points (likely −21 to +1)",
     "Difference between the two: +60 points (likely +46 to +74)",
   ]
-  expect tab.attribute(css(".zone-far .likely"), "x2") == "50.4%"
-  expect tab.count(css(".changes .alert")) == 0
+  expect tab.attribute(css(".finding .zone-far .likely"), "x2") == "50.4%"
+  expect tab.count(css(".finding .changes .alert")) == 0
 
   tab.type("Caught with", "Net")
   expect tab.texts(css(".finding h2")) == ["Adults are down beside the reserve"]
@@ -77,7 +78,8 @@ test "another species is judged on its own fish, by its own adult length" {
   wrasse = steady_bay((4, 14), (8, 6)).map(it => Landing { ..it, species: "Wrasse" })
   tab = open_reserve(steady_bay((4, 14), (8, 6)) + wrasse)
   tab.type("Species to look at", "Wrasse")
-  expect tab.texts(css(".box strong")) == ["100% adult", "100% adult", "100% adult", "100% adult"]
+  expect tab.texts(css(".finding .box strong"))
+    == ["100% adult", "100% adult", "100% adult", "100% adult"]
   expect tab.attribute(css(".zone-near .slot:last-child"), "aria-label")
     == "Jan 2021: 100% of 200 fish"
 }
@@ -86,13 +88,14 @@ test "a box with four days has no share, and nothing is compared" {
   others = steady_bay((4, 4), (4, 4)).filter(it => it.day.year == 2020 or it.ground == "Point")
   tab = open_reserve(others + daily("2021-01", "Edge", [20, 20, 20, 20]))
   expect tab.texts(css(".finding h2")) == ["Too few fish to say yet"]
-  expect tab.texts(css(".box strong")) == ["20% adult", "Too few", "20% adult", "20% adult"]
-  expect tab.is_visible("80 fish, on 4 days") and tab.count(css(".change")) == 0
+  expect tab.texts(css(".finding .box strong"))
+    == ["20% adult", "Too few", "20% adult", "20% adult"]
+  expect tab.is_visible("80 fish, on 4 days") and tab.count(css(".finding .change")) == 0
 }
 
 test "the page warns when the seasons differ" {
   tab = open_reserve(steady_bay((4, 4), (4, 4)) + daily("2021-06", "Edge", [20, 20]))
-  expect tab.has_text(css(".changes .alert"), "different months of the year")
+  expect tab.has_text(css(".finding .changes .alert"), "different months of the year")
 }
 
 // All over the bay, 20% of January's fish are adult and 70% of June's.
@@ -107,7 +110,7 @@ test "one stray fish in each box doesn't hide the warning about seasons" {
   ].map(((month, ground)) => landing("{month}-01", "20", ground))
   tab = open_reserve(caught + strays)
   expect tab.texts(css(".finding h2")) == ["The catches are too unlike to compare"]
-  expect tab.count(css(".changes .alert")) == 1
+  expect tab.count(css(".finding .changes .alert")) == 1
 }
 
 test "without a closing day, the page asks for one" {
@@ -128,7 +131,7 @@ test "each zone's months are drawn to one scale, and thin months have no bar" {
 
 test "the keyboard can read each month's share, as the pointer can" {
   tab = open_reserve(steady_bay((4, 14), (8, 6)))
-  tab.focus(css(".year-table"))
+  tab.focus("Year to look at")
   var read_out = List<Text>()
   for key in ["tab", "right", "right", "end", "tab", "left"] {
     tab.press(key)
