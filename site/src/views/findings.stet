@@ -8,6 +8,7 @@ import ../rules/yearly { Yearly }
 import ../shelf
 import ./finding { Finding }
 import ./words { subject_of }
+import ./year_chart { YearChart }
 import ./year_finding { LatestHeadline, YearFinding }
 import ./year_table { YearTable }
 
@@ -54,6 +55,7 @@ view YearByYear(sample: Sample, by_year: Yearly, today: Date) {
         "Whatever the reserve had done by then can't be seen."
       </p>
     }
+    <YearChart by_year={by_year} today={today}/>
     <YearTable by_year={by_year} today={today}/>
   </section>
 }

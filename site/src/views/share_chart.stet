@@ -5,7 +5,7 @@ import ../rules/months { Month }
 import ../rules/samples { Sample }
 import ../rules/shares
 import ./bar_row { BarRow }
-import ./timeline { Tick, Timeline }
+import ./timeline { Timeline }
 import ./words { month_name, points }
 
 fn percent_adult(month: Month, adult_length: Length) -> Int? {
@@ -21,8 +21,7 @@ pub view ShareChart(sample: Sample) {
   live highest =
     @rows.flat_map(row => row.filter_map(it => percent_adult(it, sample.adult_length))).max()
   live top = 20 * max(1, (@highest else 0).ceil_div(20))
-  live ticks =
-    [0, 1, 2].map(step => Tick { top: 100.0 - 50.0 * F64(step), label: "{@top * step / 2}%" })
+  live ticks = timeline.percent_ticks(@top)
 
   <section class="panel">
     <hgroup>

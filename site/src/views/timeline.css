@@ -10,7 +10,7 @@
 /* A chart that has to scroll starts at its latest months. */
 .scroller { overflow-x: auto; direction: rtl }
 .strip { direction: ltr }
-@media screen { .strip { min-width: calc(var(--months) * 1.5rem) } }
+@media screen { .strip { min-width: calc(var(--columns) * var(--column-width, 1.5rem)) } }
 
 .plot { border-bottom: 1px solid var(--muted-foreground) }
 .gridline { position: absolute; inset-inline: 0; border-top: 1px solid var(--border) }

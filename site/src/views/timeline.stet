@@ -1,5 +1,5 @@
-// The frame of a chart that runs along the months. Everything in it is placed by percentages, so
-// that it stretches to any width while its lettering keeps its size.
+// The frame of a chart that runs along months or years. Everything in it is placed by percentages,
+// so that it stretches to any width while its lettering keeps its size.
 import locale
 import time { YearMonth }
 import ../shelf
@@ -12,22 +12,36 @@ pub fn middle_of(month: Int, month_count: Int) -> F64 {
   (100.0 * (F64(month) + 0.5) / F64(month_count)).round_to(2)
 }
 
-pub view Timeline(calendar: [YearMonth], ticks: [Tick], children: view(), ...div) {
+// The scale of a chart of shares, from `top` per cent down to 0.
+pub fn percent_ticks(top: Int) -> List<Tick> {
+  [0, 1, 2].map(step => Tick { top: 100.0 - 50.0 * F64(step), label: "{top * step / 2}%" })
+}
+
+pub view Frame(columns: Size, ticks: [Tick], plot: view(), labels: view(), ...div) {
   <div class="timeline" ...>
     <div class="scale" aria-hidden="true">
       for tick in ticks { <span style.top="{tick.top}%">{tick.label}</span> }
     </div>
     <div class="scroller">
-      <div class="strip" style.--months={calendar.size}>
+      <div class="strip" style.--columns={columns}>
         <div class="plot">
-          <Closure calendar={calendar}/>
           for tick in ticks { <div class="gridline" style.top="{tick.top}%"></div> }
-          children()
+          plot()
         </div>
-        <MonthLabels calendar={calendar}/>
+        labels()
       </div>
     </div>
   </div>
+}
+
+pub view Timeline(calendar: [YearMonth], ticks: [Tick], children: view(), ...div) {
+  <Frame columns={calendar.size} ticks={ticks} ...>
+    view plot() {
+      <Closure calendar={calendar}/>
+      children()
+    }
+    view labels() { <MonthLabels calendar={calendar}/> }
+  </Frame>
 }
 
 view Closure(calendar: [YearMonth]) {

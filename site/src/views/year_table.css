@@ -1,5 +1,5 @@
-.cell { display: grid; justify-items: start; padding-block: .25rem; white-space: normal }
-.cell small { font-weight: 400; color: var(--muted-foreground) }
+.cell { display: grid; justify-items: start; padding-block: .25rem; font-size: .95rem; white-space: normal }
+.cell :global(small) { font-size: .85rem; font-weight: 400; color: var(--muted-foreground) }
 .cell span { font-size: .9rem }
 .share b { color: var(--tint) }
 .share.too-few { --tint: var(--muted-foreground) }
