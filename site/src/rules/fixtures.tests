@@ -83,7 +83,8 @@ pub fn wide_book_of(landings: [Landing]) -> Book {
 
 // Twelve landings of ten snapper in each March from this year on, with this many adults in each.
 pub fn marches(ground: Str, from: Int, adults: [Int]) -> List<Landing> {
-  List.filled_by(adults.size, index => tens(ground, "{from + index}-03", 12, adults[index]))
+  List
+    .filled_by(adults.size, index => tens(ground, "{from + index}-03", 12, adults[index]))
     .flat_map(it => it)
 }
 

@@ -70,10 +70,32 @@ pub fn Sample.within(self, zone: Zone) -> Sample {
 // book, and the order of a sum can change how it rounds, so these come in an order of their own.
 pub fn Sample.on_days(self, is_wanted: pure fn(Day) -> Bool) -> Sample {
   claim is_permutation(result.landings, @landings.filter(it => is_wanted(it.day)))
-  claim identical(result, Sample { ..self, landings: result.landings })
+  claim result.is_judged_as(self) and result.is_in_order()
 
-  wanted = @landings.filter(it => is_wanted(it.day))
-  Sample { ..self, landings: wanted.sorted_by(it => (it.day, it.ground[..])) }
+  var landings = @landings.filter(it => is_wanted(it.day))
+  prove is_strict_weak_order(landings, comes_before)
+  landings.sort_with(comes_before)
+  Sample { ..self, landings }
+}
+
+// Two samples differ in nothing but their landings.
+pub spec fn Sample.is_judged_as(self, other: Sample) -> Bool {
+  identical(self, Sample { ..other, landings: @landings })
+}
+
+fn comes_before(one: Landing, other: Landing) -> Bool {
+  (one.day, one.ground, one.lengths) < (other.day, other.ground, other.lengths)
+}
+
+pub spec fn Sample.is_in_order(self) -> Bool { @landings.sorted(comes_before) }
+
+pub proof fn has_one_order(one: Sample, other: Sample) {
+  require one.is_judged_as(other) and is_permutation(one.landings, other.landings)
+  require one.is_in_order() and other.is_in_order()
+
+  claim identical(one, other)
+
+  permutation_sorted(one.landings, other.landings, comes_before)
 }
 
 pub fn Sample.class_width(self) -> classes.Width { classes.width_for(@adult_length) }

@@ -48,7 +48,9 @@ pub view YearFinding(sample: Sample, by_year: Yearly, today: Date, can_choose: B
       </div>
     }
     <Heading verdict={year.judged.verdict}>
-      <p class="scope">{with_dates(year, by_year, today)} if year.year == latest.year { " (the latest year)" }</p>
+      <p class="scope">
+        {with_dates(year, by_year, today)} if year.year == latest.year { " (the latest year)" }
+      </p>
       <h2>{year_headline(year)}</h2>
       <p>{finding.reason(year.judged.verdict)}</p>
     </Heading>

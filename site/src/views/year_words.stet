@@ -18,7 +18,11 @@ pub fn row_name(row: Row) -> Text {
 pub fn dates(first: Year, last: Year, closed_on: Day, today: Date) -> Text {
   end = locale.date(years.last_day(last, closed_on))
   span = if first == 0 { "Up" } else { locale.date(years.first_day(first, closed_on)) }
-  if years.has_ended(last, closed_on, today) { "{span} to {end}" } else { "{span} to {end}, so far" }
+  if years.has_ended(last, closed_on, today) {
+    "{span} to {end}"
+  } else {
+    "{span} to {end}, so far"
+  }
 }
 
 // A reader takes a headline to be about the closure, so any other baseline is part of it.
