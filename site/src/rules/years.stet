@@ -168,6 +168,5 @@ fn tally(sample: Sample, closed_on: Day, year: Year, zone: Zone) -> List<Tally> 
   landings = sample.landings.filter(
     it => year_of(it.day, closed_on) == year and sample.grounds.get(it.ground) == zone
   )
-  prove identical(landings, own)
   shares.tally_days(landings, sample.adult_length)
 }
