@@ -30,3 +30,20 @@ test "a finding with too few fish has boxes as wide as the others'" with test_ta
     expect widths == List.filled(8, widths[0])
   }
 }
+
+// Every year is compared with a long baseline and has a trend, which is the slowest kind of book.
+test "the sheet opens for ten years and 7,000 landings" with test_tabs {
+  set_time_limit(120s)
+  caught = List.filled_by(7000, index => {
+    day = fixtures.day("2016-01-01").plus_days(index / 2 * 3653 / 3500) else panic("it's a day")
+    ground = if index % 2 == 0 { "Edge" } else { "Point" }
+    adults = if ground == "Edge" and day.year >= 2021 { 6 } else { 2 }
+    landing("{day}", "35 ".repeat(adults) + "20 ".repeat(10 - adults), ground)
+  })
+
+  tab = open_with(book_of(caught))
+  tab.click("Meeting")
+  expect tab.texts(css(".outcome > b"))[1..]
+    == List.filled(5, Text("Larger fish are returning beside the reserve"))
+  expect tab.texts(css(".year-finding .change b")) == ["+40 points", "0 points", "+40 points"]
+}
