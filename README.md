@@ -22,6 +22,8 @@ A first visit opens a made-up village, in which nothing is kept. Press **Start o
 The brief gives no numbers, so the thresholds below are this page's own, and no fisheries scientist has checked them. A village with too few lengths from before its closure gets no pooled finding. Its years are compared with its first full year, so whatever the reserve had done by then can't be seen.
 
 - **Changes are in percentage points,** so a bay-wide rise can look larger where adults were already commoner. If adults triple everywhere, from 25% to 75% near the reserve and from 5% to 15% far away, the finding is "Larger fish are returning".
+- **No allowance is made for the number of years.** Each is judged by itself, so one among many may look clear by luck, as Meeting says. They all share one baseline, so an odd baseline colours every one of them.
+- **A year that has ended may still have been measured in only one season.** Like for like and the warning about seasons are what guard against that.
 - **A group's line stays whole,** even where its fish stop standing out (see "Telling a group from luck"). Its late end and its "Adult by" are the least sure, and the page says so beside the groups.
 - **A month needs 30 fish from 2 days.** One landing of 29 fish, and one fish on another day, fill a month and can make a hump. It can't carry a group, since the test of luck has to pass without that month.
 - **Older landings have no mark,** and nor do the rows of a five-column file, so they're known only by what's in them. If one is corrected or removed in the gathered book, the phone's next file brings the old one back. Two that are exactly alike, from two phones, count once.
@@ -43,6 +45,9 @@ They're in site/src/rules, which has no vars or views. The lemmas are in its pro
 | No trend comes from one landing | A finding needs 50 fish from 5 different days in each of the four shares. Given those, a change is a trend exactly when it's clear, and still clear with any one day left out. Leaving a day out takes all its fish from all four shares, and nothing else. | The margins that say what's clear, and the warning about seasons. |
 | No rise or fall is announced unless the same grounds in the same months bear it out | A trend counts exactly when its like-for-like figure goes the same way and is at least half as large. A verdict of a rise, a fall, a lead or a lag always has a like-for-like figure that goes that way. It's "too unlike" exactly when there's a trend and none counts. Each pair has all the fish of its ground and month and no others, and a zone has no figure exactly when its pairs' weights total under 50. | The like-for-like figures themselves, against a plain model: the weighted mean, and that each is worked out from the right zone and months. That a bay in which no ground changes gets no verdict of a change. The words for what was set aside. |
 | The reserve gets no credit for a rise that the far grounds match | The verdict is "returning" exactly when the share near the reserve has an upward trend that counts, and so has its lead over the far grounds. A downward trend near the reserve that counts always gets a verdict of a fall. Each other verdict of a change needs a trend that counts too. A rise or a fall is never announced unless the measured share near the reserve went that way. | When it's "too close to call", and the words for each verdict. |
+| Every fish is in exactly one row and zone, year by year | A year has the days from its anniversary until the next. The rows start with the time before the closure, and have no gap or overlap. Each landing is in exactly one, each zone of a row has just its own fish, and together they add up to the sample's. A row of several years has no fish. A share is empty exactly when it has under 50 fish or 5 days. | That neighbouring empty years do share a row, and that the rows stop at the last landing. The last day that's given for a year. The table and the picture, and that no line crosses an empty share. |
+| A year's finding rests only on its own fish and the baseline's | The baseline is the first full row, and just the later full rows get a finding. Each is worked out by the rules above, from just those two rows' landings, split at the year's first day. While those landings and Set-up stay the same, it's worked out from the very same sample, however other years' landings change or reorder the book. | The whole way from changing a later year's landings to an unchanged baseline and finding. The findings, against a plain model. The words that name a baseline since the closure. |
+| The latest year is never chosen by how good it looks | It's the last compared year that has ended, or if none has, the first. There's none exactly when no year is compared. | That the page gives it today's date, and that Meeting shows it whatever was opened. |
 | No landing is lost by accident | A landing's species, ground and gear stay listed. Adding, correcting or removing a landing leaves the others alone, and a correction overwrites only the landing that was shown. Renaming keeps every landing, and changes only that name in it. Undo straight after a removal gives the landing back. Later, it never pools it with a landing that it was apart from, or doubles one that has been added again unchanged. A refused change changes nothing. | Saving, backups' contents, refusing the example's backup, Undo's way through the form, and two tabs at once. That a form passes on what was typed, and keeps it until it's saved. |
 | A saved book is never replaced without a yes, even if it can't be read | The step that restores a backup or starts afresh is taken only after a yes. | That every other change is refused while the book can't be read, and that its download is exact. Damage that leaves a valid book, such as one changed digit, isn't noticed. |
 | A marked landing counts at most once, and a file never undoes its correction or removal | A mark leads to at most one landing. Correcting, renaming, removing and Undo change no mark, and Undo never puts a landing beside one that has its mark. A file changes no landing, and brings back no marked one that was removed. A row with a new mark is added with it, and a file whose marks are all known adds no more than its unmarked rows. A file with one mark in two rows is refused. The rows that are said to differ are just those that do. | That the form gives each new landing a mark, and keeps a removed one's. Marks are random UUIDs, so two could only match by a vanishingly small chance. That three books which pass files round each have every catch once. The counts that the page gives. |
@@ -50,7 +55,7 @@ They're in site/src/rules, which has no vars or views. The lemmas are in its pro
 
 Most proofs are about calls that return, and don't rule out a panic. They rely on Stet's libraries, and the one about replacing a book on its experimental model of a page. That a margin is never negative is checked at run time, and the proof about rises and falls uses that.
 
-No claim covers what a view draws. Page tests read back the main figures and drawings, and compare them with answers worked out by hand. The page has been tried only in Chromium, and the printed sheet has not been checked on paper.
+No claim covers what a view draws. Page tests read back the main figures and drawings, and compare them with answers worked out by hand. The page has been tried only in Chromium, and the printed sheet has not been checked on paper. With ten years and 7,000 landings of one species and gear, Meeting opened in 0.6 to 2.3 s on a desktop machine, and was slowest with a long baseline.
 
 ## How it decides
 
@@ -65,6 +70,7 @@ No claim covers what a view draws. Page tests read back the main figures and dra
 - A row without a mark is skipped if it's exactly like a landing in the book, one row for each landing. A landing whose mark is in the same file already has its row, so it doesn't count for that.
 - Undo puts a removed landing back, unless it's already back. If the lists in Set-up or another landing have been changed meanwhile, it offers the landing on the form instead, to have its names chosen again. It does so too if one just like it has been added with another mark, which may be another boat's or the same one typed again.
 - Classes are 1 cm wide, or 2 cm for an adult length from 35 cm, or 5 cm from 80 cm. Each includes its lower edge.
+- On a month's histogram, a count that would be level with its neighbour's goes a line higher. A histogram that's too narrow even for that scrolls.
 - Evidence is counted in days, since one day's boats meet the same shoals, and a landing may be entered in parts.
 - A hump has 6 or more fish, between clear dips in the smoothed counts. A group has to grow by 3 classes, and to pass the test of luck below. Older ages run together, so a line is least certain among the adults.
 - Each of the four shares needs 50 fish from 5 days. Its margin is an approximate 95% range, from a jackknife over the days. It doesn't allow for good and bad years, or for fishers picking out big fish. The page warns if the four cover different months of the year, or have them in such different amounts that this alone would move a change by half its margin.
@@ -79,6 +85,8 @@ No claim covers what a view draws. Page tests read back the main figures and dra
 - The *baseline* is the first full row. It and earlier rows get no finding. Each later full row is compared with it by all the rules above, as though the book held only those two rows' landings. So a later year's landings never change a year's finding. A later row that isn't full says "Too few".
 - If the baseline is a year since the closure, every yearly headline says which, and no yearly evidence is labelled "before the closure".
 - The *latest year* is the last compared year that has ended, or failing that the unfinished one. How good it looks plays no part. Its headline stands beside the pooled one, and Meeting always gives its evidence.
+- If the device's clock is behind the book, several compared years may be unfinished. When none has ended, the earliest is taken for the latest year.
+- The picture's margins are those of the single shares, cut off at 0% and 100%. Near is a filled circle on a solid line, and far a hollow square on a dashed one. On a phone, a picture of more than twelve rows scrolls.
 
 ## Telling a group from luck
 
