@@ -44,7 +44,7 @@ pub view YearChart(by_year: Yearly, today: Date) {
         </span>
       }
       <span>
-        "The share of adults before the closure, and in each year since. The true share is likely to be along its upright bar. Hatching means too few fish."
+        "The share of adults before the closure, and in each year since. The true share is likely to be along its upright bar. Hatching means too few fish: near on a year's left, and far on its right."
       </span>
     </figcaption>
   </figure>
@@ -52,8 +52,8 @@ pub view YearChart(by_year: Yearly, today: Date) {
 
 // The zones stand a little apart, so that neither's bar hides the other's.
 fn across(position: Int, row_count: Int, zone: Zone) -> F64 {
-  aside = if zone == :near { -20.0 } else { 20.0 }
-  (middle_of(position, row_count) + aside / F64(row_count)).round_to(2)
+  aside = min(2.0, 20.0 / F64(row_count))
+  (middle_of(position, row_count) + if zone == :near { -aside } else { aside }).round_to(2)
 }
 
 // A margin may reach past 0% or 100%, where no share can be.

@@ -23,13 +23,13 @@ test "each share is drawn with its margin, and no line crosses an empty one" {
 
   // Each zone has just the one line, from before the closure to Year 1.
   expect place(tab, ".zone-near .link", ["x1", "y1", "x2", "y2"])
-    == ["7.5%", "75%", "32.5%", "12.5%"]
-  expect place(tab, ".zone-far .link", ["x1", "y1", "x2", "y2"]) == ["17.5%", "50%", "42.5%", "50%"]
+    == ["10.5%", "75%", "35.5%", "12.5%"]
+  expect place(tab, ".zone-far .link", ["x1", "y1", "x2", "y2"]) == ["14.5%", "50%", "39.5%", "50%"]
 
   // The near shares are circles, and the far ones are squares.
   expect tab.count(css(".overlay.zone-near circle")) == 2 and tab.count(css(".overlay rect")) == 3
-  expect place(tab, " circle:last-of-type", ["cx", "cy"]) == ["32.5%", "12.5%"]
-  expect place(tab, " rect:last-of-type", ["x", "y"]) == ["92.5%", "50%"]
+  expect place(tab, " circle:last-of-type", ["cx", "cy"]) == ["35.5%", "12.5%"]
+  expect place(tab, " rect:last-of-type", ["x", "y"]) == ["89.5%", "50%"]
 
   // By hand, the last margin is 2.201 × √(p (1 − p) / 124) for p = 50/124, or 9.7 points of the 80.
   expect place(tab, ".zone-far .margin:last-of-type", ["y1", "y2"]) == ["62.12%", "37.88%"]
