@@ -16,8 +16,11 @@ pub fn first_day(year: Year, closed_on: Day) -> Date {
   require year >= 1
 
   claim result.year == closed_on.year + year - 1
-  claim (result.month == closed_on.month and result.day == closed_on.day)
-    or (closed_on.month == 2 and closed_on.day == 29 and result.month == 3 and result.day == 1)
+  claim if closed_on.month == 2 and closed_on.day == 29 and Date.of(result.year, 2, 29) is none {
+    result.month == 3 and result.day == 1
+  } else {
+    result.month == closed_on.month and result.day == closed_on.day
+  }
 
   in_year = closed_on.year + year - 1
   Date.of(in_year, closed_on.month, closed_on.day)
