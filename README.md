@@ -14,7 +14,7 @@ A first visit opens a made-up village, in which nothing is kept. Press **Start o
 - **Add a landing** takes the lengths of one species from one catch. Type them, or tap the measuring board. A landing that's half entered outlasts a reload or a closed tab, and is back when its form is opened again. So are the village's details, but not a name that's half typed in Set-up.
 - **Growing up** draws each month's lengths, and links their humps into groups.
 - **The reserve** compares the share of adults near and far, before and after, and checks that like for like. It does so for all the years pooled, and year by year, where any compared year's evidence can be opened.
-- **Meeting** puts every finding on a sheet to print, with each one's years and the latest year's evidence.
+- **Meeting** puts every finding on a sheet to print, with each one's years and the latest year's evidence. It starts with "At a glance", a line for each species to read aloud.
 - **Landings** lists them all, to correct or remove. It also writes and reads CSV, to gather several phones' landings in one book. A file is taken whole or not at all, and what the book already has is skipped.
 
 ## Limits
@@ -87,6 +87,13 @@ No claim covers what a view draws. Page tests read back the main figures and dra
 - The *latest year* is the last compared year that has ended, or failing that the unfinished one. How good it looks plays no part. Its headline stands beside the pooled one, and Meeting always gives its evidence.
 - If the device's clock is behind the book, several compared years may be unfinished. When none has ended, the earliest is taken for the latest year.
 - The picture's margins are those of the single shares, cut off at 0% and 100%. Near is a filled circle on a solid line, and far a hollow square on a dashed one. On a phone, a picture of more than twelve rows scrolls.
+
+## At a glance
+
+- Each species that has a landing gets one line, which counts all its fish, whatever the gear. The one with the most fish comes first, and ties go by name, whatever its capitals.
+- **Gears are never pooled, even here.** A species that was caught with several has each gear's count, headlines and shares in its line, starting with the gear that has the most fish. It has no headline or share for them all together, since a change of gear alone could then look like larger fish returning.
+- Each gear gives the pooled headline, the latest year's number and headline, and the near and far shares in the baseline and in that year. They're the same findings as on the rest of the sheet. With no latest year it says "No year can be compared yet", and gives no shares.
+- It follows the book and today's date, and nothing that was chosen or opened on another page.
 
 ## Telling a group from luck
 
