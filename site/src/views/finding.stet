@@ -4,7 +4,7 @@ import ../rules/comparison { Change, Comparison, Judgement, Verdict }
 import ../rules/samples { Sample }
 import ../rules/shares { Estimate, Tally }
 import ./fish { Fish }
-import ./words { points, signed_points, subject_of }
+import ./words { change_in_points, points, signed_points, subject_of }
 
 pub table headline(verdict: Verdict) -> Str {
   :too_few         => "Too few fish to say yet"
@@ -157,7 +157,7 @@ view LikeForLike(found: Comparison) {
         <li>
           "{title(change)}: "
           match found.like_for_like(change) {
-            some(like) => <b>"{signed_points(like)} points"</b>
+            some(like) => <b>{change_in_points(like)}</b>
             none => <b>"too few fish match"</b>
           }
         </li>
@@ -184,7 +184,7 @@ view Range(change: Change, estimate: Estimate, reach: Int) {
 }
 
 pub view Likely(estimate: Estimate) {
-  <b>"{signed_points(estimate.value)} points"</b>
+  <b>{change_in_points(estimate.value)}</b>
   <small class="muted">
     " (likely {signed_points(estimate.low())} to {signed_points(estimate.high())})"
   </small>

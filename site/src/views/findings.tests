@@ -186,6 +186,17 @@ test "an unfinished year that's the latest says that it's unfinished" {
   expect latest(tab)[1] == covers("Year 3: Oct 1, 2026 to Sep 30, 2027, so far")
 }
 
+test "a change of one is a point" {
+  (was, now, change) = each(("35 35", "35 20", "−1 point"), ("35 35 20", "35 35 35", "+1 point"))
+  tab = open_years(marches("Edge", 2020, [2, 2]) + marches("Point", 2020, [4, 4]), "Landings")
+  tab.click("Correct landing 24")
+  tab.type("Lengths in cm", tab.value("Lengths in cm").replace(was, now))
+  tab.click("Save landing")
+  tab.click(either_leaf())
+  expect tab.texts(css(".change b")) == [change, "0 points", change, change, "0 points", change]
+  expect tab.texts(css(".like-for-like b, .outcome > span b")) == List.filled(5, Text(change))
+}
+
 test "the example's sheet has each sample's latest year, and the cautions about years" {
   set_time_limit(120s)
   tab = open_tab("/")

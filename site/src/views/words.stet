@@ -32,3 +32,10 @@ pub fn signed_points(change: F64) -> Text {
   whole = points(change)
   if whole > 0 { "+{whole}" } else if whole < 0 { "−{-whole}" } else { "0" }
 }
+
+pub fn change_in_points(change: F64) -> Text {
+  "{signed_points(change)} {if points(change).abs() == 1 { "point" } else { "points" }}"
+}
+
+expect [-0.016, -0.014, -0.004, 0.0, 0.006, 0.11].map(change_in_points)
+  == ["−2 points", "−1 point", "0 points", "0 points", "+1 point", "+11 points"]
