@@ -45,22 +45,19 @@ table subject(change: Change) -> Str {
 }
 
 // The finding from all the years pooled. Its children go beside its headline.
-pub view Finding(sample: Sample, found: Comparison, children: view()) {
-  live judged = found.judgement()
-  live verdict = @judged.verdict
-
+pub view Finding(sample: Sample, found: Comparison, judged: Judgement, children: view()) {
   <section class="panel finding">
     <p class="subject">{subject_of(sample)}</p>
     <div class="side-by-side">
-      <Heading verdict={@verdict}>
+      <Heading verdict={judged.verdict}>
         <p class="scope">"All years since the closure, pooled"</p>
-        <h2>{headline(@verdict)}</h2>
-        <p>{reason(@verdict)}</p>
+        <h2>{headline(judged.verdict)}</h2>
+        <p>{reason(judged.verdict)}</p>
       </Heading>
       children()
     </div>
     <p class="scope pooled">"The figures for all years pooled"</p>
-    <Evidence found={found} judged={@judged} before="Before the closure" after="Since the closure"/>
+    <Evidence found={found} judged={judged} before="Before the closure" after="Since the closure"/>
   </section>
 }
 

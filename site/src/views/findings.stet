@@ -1,11 +1,9 @@
 // All that one sample says about the reserve: every year pooled, and then year by year.
 import time { Date }
-import ../rules/book { Day }
-import ../rules/comparison
+import ../rules/assessment { Assessment }
 import ../rules/samples { Sample }
 import ../rules/shares
 import ../rules/yearly { Yearly }
-import ../shelf
 import ./finding { Finding }
 import ./words { subject_of }
 import ./year_chart { YearChart }
@@ -13,27 +11,18 @@ import ./year_finding { LatestHeadline, YearFinding }
 import ./year_table { YearTable }
 
 // With `can_choose`, any compared year's evidence can be opened. Otherwise it's the latest year's.
-pub view Findings(sample: Sample, closed_on: Day, can_choose: Bool = false) {
-  var today = shelf.today()
-  live by_year = yearly.of(sample, closed_on)
+pub view Findings(assessed: Assessment, today: Date, can_choose: Bool = false) {
+  (sample, by_year) = (assessed.sample, assessed.by_year)
 
-  // A year may end while the page is open.
-  task follow_the_date {
-    loop {
-      await sleep(1m)
-      if shelf.today() != @today { @today = shelf.today() }
-    }
-  }
-
-  <Finding sample={sample} found={comparison.of(sample, closed_on)}>
-    <LatestHeadline by_year={@by_year} today={@today}/>
+  <Finding sample={sample} found={assessed.pooled} judged={assessed.judged}>
+    <LatestHeadline by_year={by_year} today={today}/>
   </Finding>
-  <YearByYear sample={sample} by_year={@by_year} today={@today}/>
+  <YearByYear sample={sample} by_year={by_year} today={today}/>
   <YearFinding
     key={(sample.species, sample.gear)}
     sample={sample}
-    by_year={@by_year}
-    today={@today}
+    by_year={by_year}
+    today={today}
     can_choose={can_choose}
   />
 }

@@ -2,8 +2,11 @@
 // suits.
 import icons { Icon }
 import locale
+import ../rules/assessment
+import ../rules/book { Day }
 import ../rules/samples
 import ../shelf
+import ./calendar { calendar }
 import ./findings { Findings }
 import ./notices { NoLandingsYet }
 import ./reserve_page { NoClosureYet }
@@ -13,23 +16,30 @@ pub view MeetingPage() {
   if sample_picker.all.is_empty() {
     <NoLandingsYet/>
   } else if shelf.current.closed_on is some(day) {
-    <section class="panel meeting">
-      <header>
-        <hgroup>
-          <h2>
-            "Before we vote" if shelf.is_example { " (a made-up example)" }
-          </h2>
-          <p>"The closure dates from {locale.date(day, :long)}. {totals()}"</p>
-        </hgroup>
-        <button on.click={Window.print()}><Icon name={icons.printer}/>"Print this sheet"</button>
-      </header>
-      <Cautions/>
-    </section>
-    for sample in sample_picker.all key (sample.species, sample.gear) {
-      <Findings sample={sample} closed_on={day}/>
-    }
+    <Sheet closed_on={day}/>
   } else {
     <NoClosureYet/>
+  }
+}
+
+view Sheet(closed_on: Day) {
+  live findings = sample_picker.all.map(sample => assessment.of(sample, closed_on))
+  live date = calendar()
+
+  <section class="panel meeting">
+    <header>
+      <hgroup>
+        <h2>
+          "Before we vote" if shelf.is_example { " (a made-up example)" }
+        </h2>
+        <p>"The closure dates from {locale.date(closed_on, :long)}. {totals()}"</p>
+      </hgroup>
+      <button on.click={Window.print()}><Icon name={icons.printer}/>"Print this sheet"</button>
+    </header>
+    <Cautions/>
+  </section>
+  for assessed in @findings key (assessed.sample.species, assessed.sample.gear) {
+    <Findings assessed={assessed} today={@date.today}/>
   }
 }
 

@@ -1,12 +1,17 @@
 import ../navigation
+import ../rules/assessment
 import ../rules/samples { Sample }
 import ../shelf
+import ./calendar { calendar }
 import ./findings { Findings }
 import ./share_chart { ShareChart }
 
 pub view ReservePage(sample: Sample) {
-  if shelf.current.closed_on is some(day) {
-    <Findings sample={sample} closed_on={day} can_choose={true}/>
+  live assessed = shelf.current.closed_on.map(day => assessment.of(sample, day))
+  live date = calendar()
+
+  if @assessed is some(assessed) {
+    <Findings assessed={assessed} today={@date.today} can_choose={true}/>
   } else {
     <NoClosureYet/>
   }

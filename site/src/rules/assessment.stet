@@ -1,0 +1,19 @@
+// All that one sample says about the reserve. It's slow to work out, so that's done once, for
+// every part of a page that gives it.
+import ./book { Day }
+import ./comparison { Comparison, Judgement }
+import ./samples { Sample }
+import ./yearly { Yearly }
+
+// `pooled` and `judged` are for all the years together. Only this file can make one.
+pub type Assessment {
+  pub readonly sample: Sample,
+  pub readonly pooled: Comparison,
+  pub readonly judged: Judgement,
+  pub readonly by_year: Yearly,
+}
+
+pub fn of(sample: Sample, closed_on: Day) -> Assessment {
+  pooled = comparison.of(sample, closed_on)
+  Assessment { sample, pooled, judged: pooled.judgement(), by_year: yearly.of(sample, closed_on) }
+}
