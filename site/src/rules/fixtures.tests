@@ -121,3 +121,29 @@ pub fn good_novembers() -> List<Landing> {
   )
   novembers + marches("Edge", 2024, [1, 1, 1]) + marches("Point", 2024, [4, 4, 4])
 }
+
+pub fn as_species(species: Str, landings: [Landing]) -> List<Landing> {
+  landings.map(it => Landing { ..it, species })
+}
+
+// Every species is adult from 30 cm, and Bream are listed too.
+pub fn three_species_book_of(landings: [Landing]) -> Book {
+  var made = small_book()
+  made.list("Wrasse", :species(300), was: "Wrasse")
+  made.list("Bream", :species(300))
+  for one in landings { made.add_landing(one) }
+
+  made
+}
+
+// Lines take larger snapper than nets do, and the near boats turn from nets to lines. Neither
+// gear's share of adults changes anywhere.
+pub fn turn_to_lines() -> List<Landing> {
+  by_net = tens("Edge", "2020-03", 24, 1)
+    + tens("Edge", "2021-03", 6, 1)
+    + marches("Point", 2020, [1, 1])
+  by_net.map(it => Landing { ..it, gear: "Net" })
+    + tens("Edge", "2020-03", 6, 8)
+    + tens("Edge", "2021-03", 30, 8)
+    + marches("Point", 2020, [7, 7])
+}
