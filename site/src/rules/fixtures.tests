@@ -139,9 +139,8 @@ pub fn three_species_book_of(landings: [Landing]) -> Book {
 // Lines take larger snapper than nets do, and the near boats turn from nets to lines. Neither
 // gear's share of adults changes anywhere.
 pub fn turn_to_lines() -> List<Landing> {
-  by_net = tens("Edge", "2020-03", 24, 1)
-    + tens("Edge", "2021-03", 6, 1)
-    + marches("Point", 2020, [1, 1])
+  by_net =
+    tens("Edge", "2020-03", 24, 1) + tens("Edge", "2021-03", 6, 1) + marches("Point", 2020, [1, 1])
   by_net.map(it => Landing { ..it, gear: "Net" })
     + tens("Edge", "2020-03", 6, 8)
     + tens("Edge", "2021-03", 30, 8)

@@ -2,18 +2,18 @@
 // suits.
 import icons { Icon }
 import locale
-import ../rules/assessment
 import ../rules/book { Day }
 import ../rules/samples
+import ../rules/sheet
 import ../shelf
 import ./calendar { calendar }
 import ./findings { Findings }
+import ./glance { Glance }
 import ./notices { NoLandingsYet }
 import ./reserve_page { NoClosureYet }
-import ./sample_picker
 
 pub view MeetingPage() {
-  if sample_picker.all.is_empty() {
+  if shelf.current.landings.is_empty() {
     <NoLandingsYet/>
   } else if shelf.current.closed_on is some(day) {
     <Sheet closed_on={day}/>
@@ -23,7 +23,7 @@ pub view MeetingPage() {
 }
 
 view Sheet(closed_on: Day) {
-  live findings = sample_picker.all.map(sample => assessment.of(sample, closed_on))
+  live found = sheet.of(shelf.current, closed_on)
   live date = calendar()
 
   <section class="panel meeting">
@@ -36,9 +36,10 @@ view Sheet(closed_on: Day) {
       </hgroup>
       <button on.click={Window.print()}><Icon name={icons.printer}/>"Print this sheet"</button>
     </header>
+    <Glance lines={@found.lines} today={@date.today}/>
     <Cautions/>
   </section>
-  for assessed in @findings key (assessed.sample.species, assessed.sample.gear) {
+  for assessed in @found.findings key (assessed.sample.species, assessed.sample.gear) {
     <Findings assessed={assessed} today={@date.today}/>
   }
 }

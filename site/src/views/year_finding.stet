@@ -4,7 +4,7 @@ import ../rules/samples { Sample }
 import ../rules/yearly { Compared, Yearly }
 import ./finding { Evidence, Heading }
 import ./words { subject_of }
-import ./year_words { dates, year_headline, year_name }
+import ./year_words { dates, no_latest_year, year_headline, year_name }
 
 fn with_dates(year: Compared, by_year: Yearly, today: Date) -> Text {
   "{year_name(year.year)}: {dates(year.year, year.year, by_year.closed_on, today)}"
@@ -19,7 +19,7 @@ pub view LatestHeadline(by_year: Yearly, today: Date) {
       <h3>{year_headline(year)}</h3>
       <p>"{with_dates(year, by_year, today)}. Its own figures come after “Year by year”."</p>
     } else {
-      <h3>"No year can be compared yet"</h3>
+      <h3>{no_latest_year}</h3>
       <p>"That takes enough fish, near and far, both in a baseline and in a later year."</p>
     }
   </Heading>

@@ -6,6 +6,8 @@ import ../rules/yearly { Compared }
 import ../rules/years { Row, Year }
 import ./finding
 
+pub const no_latest_year = "No year can be compared yet"
+
 pub fn year_name(year: Year) -> Text {
   if year == 0 { "Before the closure" } else { "Year {year}" }
 }
