@@ -163,4 +163,8 @@ main { padding: .75rem var(--gutter) 4rem }
   }
   .masthead { padding-block: 0; background: none; mask: none; color: black; --sand: black }
   .panel { break-inside: avoid; print-color-adjust: exact }
+  /* A long summary runs on to the next page. In a grid, it would overlap what follows it there. */
+  .leaf:has(.meeting), .meeting { display: block; break-inside: auto }
+  .meeting ~ .panel, .meeting > :not(header) { margin-top: 1rem }
+  .meeting > ul { break-inside: avoid }
 }
