@@ -14,6 +14,11 @@ pub type Assessment {
 }
 
 pub fn of(sample: Sample, closed_on: Day) -> Assessment {
+  claim identical(result.sample, sample)
+  claim identical(result.pooled, comparison.of(sample, closed_on))
+  claim identical(result.judged, result.pooled.judgement())
+  claim identical(result.by_year, yearly.of(sample, closed_on))
+
   pooled = comparison.of(sample, closed_on)
   Assessment { sample, pooled, judged: pooled.judgement(), by_year: yearly.of(sample, closed_on) }
 }

@@ -15,7 +15,7 @@ pub type Sample {
   claim every landing in @landings { @grounds.has(landing.ground) }
 
 // A sample has all the book's landings of its species and gear, and judges them as the book does.
-spec fn is_drawn_from(sample: Sample, book: Book) -> Bool {
+pub spec fn is_drawn_from(sample: Sample, book: Book) -> Bool {
   sample.landings == book.landings.values()
       .filter(it => it.species == sample.species and it.gear == sample.gear)
     and book.adult_lengths.get(sample.species) == sample.adult_length
