@@ -46,4 +46,6 @@ test "the sheet opens for ten years and 7,000 landings" with test_tabs {
   expect tab.texts(css(".outcome > b"))[1..]
     == List.filled(5, Text("Larger fish are returning beside the reserve"))
   expect tab.texts(css(".year-finding .change b")) == ["+40 points", "0 points", "+40 points"]
+  expect tab.texts(css(".glance hgroup p")) == ["70,000 fish measured"]
+  expect tab.texts(css(".glance dd"))[2] == "20% before the closure, 60% in Year 5"
 }
