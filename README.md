@@ -24,6 +24,7 @@ The brief gives no numbers, so the thresholds below are this page's own, and no 
 - **Changes are in percentage points,** so a bay-wide rise can look larger where adults were already commoner. If adults triple everywhere, from 25% to 75% near the reserve and from 5% to 15% far away, the finding is "Larger fish are returning".
 - **No allowance is made for the number of years.** Each is judged by itself, so one among many may look clear by luck, as Meeting says. They all share one baseline, so an odd baseline colours every one of them.
 - **A year that has ended may still have been measured in only one season.** Like for like and the warning about seasons are what guard against that.
+- **"At a glance" gives no margins or warnings,** such as the one about seasons. They're in the panels below it.
 - **A group's line stays whole,** even where its fish stop standing out (see "Telling a group from luck"). Its late end and its "Adult by" are the least sure, and the page says so beside the groups.
 - **A month needs 30 fish from 2 days.** One landing of 29 fish, and one fish on another day, fill a month and can make a hump. It can't carry a group, since the test of luck has to pass without that month.
 - **Older landings have no mark,** and nor do the rows of a five-column file, so they're known only by what's in them. If one is corrected or removed in the gathered book, the phone's next file brings the old one back. Two that are exactly alike, from two phones, count once.
@@ -48,6 +49,7 @@ They're in site/src/rules, which has no vars or views. The lemmas are in its pro
 | Every fish is in exactly one row and zone, year by year | A year has the days from its anniversary until the next. The rows start with the time before the closure, and have no gap or overlap. Each landing is in exactly one, each zone of a row has just its own fish, and together they add up to the sample's. A row of several years has no fish. A share is empty exactly when it has under 50 fish or 5 days. | That neighbouring empty years do share a row, and that the rows stop at the last landing. The last day that's given for a year. The table and the picture, and that no line crosses an empty share. |
 | A year's finding rests only on its own fish and the baseline's | The baseline is the first full row, and just the later full rows get a finding. Each is worked out by the rules above, from just those two rows' landings, split at the year's first day. While those landings and Set-up stay the same, it's worked out from the very same sample, however other years' landings change or reorder the book. | The whole way from changing a later year's landings to an unchanged baseline and finding. The findings, against a plain model. The words that name a baseline since the closure. |
 | The latest year is never chosen by how good it looks | It's the last compared year that has ended, or if none has, the first. There's none exactly when no year is compared. | That the page gives it today's date, and that Meeting shows it whatever was opened. |
+| Every fish is in exactly one line of "At a glance" | Each species that has a landing has one line, and no other species has any. A line counts just its own species' fish, of every gear, and the lines add up to the book's. They go by most fish, and then by name. A line has just the findings that its species has on the rest of the sheet, each from all the landings of one gear and no others. | The words and shares that are drawn, and the order of a line's gears. That the page gives it the book as it stands, whatever was chosen elsewhere. |
 | No landing is lost by accident | A landing's species, ground and gear stay listed. Adding, correcting or removing a landing leaves the others alone, and a correction overwrites only the landing that was shown. Renaming keeps every landing, and changes only that name in it. Undo straight after a removal gives the landing back. Later, it never pools it with a landing that it was apart from, or doubles one that has been added again unchanged. A refused change changes nothing. | Saving, backups' contents, refusing the example's backup, Undo's way through the form, and two tabs at once. That a form passes on what was typed, and keeps it until it's saved. |
 | A saved book is never replaced without a yes, even if it can't be read | The step that restores a backup or starts afresh is taken only after a yes. | That every other change is refused while the book can't be read, and that its download is exact. Damage that leaves a valid book, such as one changed digit, isn't noticed. |
 | A marked landing counts at most once, and a file never undoes its correction or removal | A mark leads to at most one landing. Correcting, renaming, removing and Undo change no mark, and Undo never puts a landing beside one that has its mark. A file changes no landing, and brings back no marked one that was removed. A row with a new mark is added with it, and a file whose marks are all known adds no more than its unmarked rows. A file with one mark in two rows is refused. The rows that are said to differ are just those that do. | That the form gives each new landing a mark, and keeps a removed one's. Marks are random UUIDs, so two could only match by a vanishingly small chance. That three books which pass files round each have every catch once. The counts that the page gives. |
@@ -55,7 +57,7 @@ They're in site/src/rules, which has no vars or views. The lemmas are in its pro
 
 Most proofs are about calls that return, and don't rule out a panic. They rely on Stet's libraries, and the one about replacing a book on its experimental model of a page. That a margin is never negative is checked at run time, and the proof about rises and falls uses that.
 
-No claim covers what a view draws. Page tests read back the main figures and drawings, and compare them with answers worked out by hand. The page has been tried only in Chromium, and the printed sheet has not been checked on paper. With ten years and 7,000 landings of one species and gear, Meeting opened in 0.6 to 2.3 s on a desktop machine, and was slowest with a long baseline.
+No claim covers what a view draws. Page tests read back the main figures and drawings, and compare them with answers worked out by hand. The page has been tried only in Chromium, and the printed sheet has been looked at as a PDF but not on paper. No test covers where its pages break. With ten years and 7,000 landings of one species and gear, Meeting opened in 0.6 to 2.8 s on desktop machines, and was slowest with a long baseline.
 
 ## How it decides
 
@@ -118,4 +120,4 @@ These figures are for the made-up books in site/src/rules/bays.tests, numbered 1
 
 ## Stet's parts
 
-It uses the look, icons, tabs, dialog, toasts, tooltips, list_keys, uploads, drafts and extra/data_table. It leaves combobox and menus, since a village's lists are short and a plain select suits a phone. It leaves extra/zoomable, since the charts scroll beside a fixed scale and keep their lettering's size. There's no part for charts.
+It uses the look, icons, tabs, dialog, toasts, tooltips, list_keys, uploads, drafts and extra/data_table. It leaves combobox and menus, since a village's lists are short and a plain select suits a phone. It leaves extra/zoomable, since the charts scroll beside a fixed scale and keep their lettering's size. "At a glance" is a list and not a data_table, since its lines are read aloud and a species may have several gears under it. That part's groups fold and draw only the rows in view, which wouldn't suit paper. There's no part for charts.
