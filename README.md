@@ -33,7 +33,13 @@ The brief gives no numbers, so the thresholds below are this page's own, and no 
 
 ## The rules that it keeps
 
-They're in site/src/rules, which has no vars or views. The lemmas are in its proofs/ folder.
+They're in site/src/rules, which has no vars or views. The lemmas are in its proofs/ folder. Of each rule, only the part in the middle column is proved. REVIEWS.md has the known cases in which a rule fails.
+
+- A *sample* is the landings of one species with one gear.
+- Its *four shares* are the shares of adults in the two *zones*, near and far, before the closure and since. The *lead* is how much more the near share rose than the far one.
+- A *trend* is a change too large to be the luck of the catch. It *counts* if it also shows *like for like*, with each ground set against itself in the same month of the year. The trends that count decide the headline.
+- A *row* of "Year by year" is a year of the closure, or the time before it. It's *full* when it has both zones' shares.
+- A *mark* is the random code that a landing is known by in every book.
 
 | Rule | Proved | Only tested |
 |-|-|-|
@@ -41,19 +47,19 @@ They're in site/src/rules, which has no vars or views. The lemmas are in its pro
 | Every fish is in exactly one length class | Each length has one class, and each landing one month. A month has just its own landings from the chosen grounds, and the months add up to all their fish. Each class's count is right. A shown month's bars have all its fish, and lie within the chart's range. | The width of a species' classes. Reading lengths that are typed in any way but the page's own, which is "24 31.5". |
 | Thin months stay empty | A month has nothing to draw exactly when it has under 30 fish or under 2 days, so one landing never fills it. It then has no bars or humps, and keeps its place in the calendar. | That it's drawn hatched. |
 | A group is made of real fish | A hump counts the 6 or more fish of its month that are in its classes. No fish is in two humps, and no hump is in two groups. A group runs only through real humps of shown months: 4 or more months, each at most 3 after the last. | Where humps are split, which are linked, and that a group grows by 3 classes. The proofs would allow finding no hump or group at all. |
-| Luck isn't called a group | Every group has passed the test of luck, on the months of the chosen grounds. That test is never given a chain with an empty month. | The split of each month into days, and the test's own arithmetic, against a plain model. That a bay whose spread never changes seldom shows a group, even if its fish shoal, and that young who grow up together still do. That one landing makes no group where the other months are all alike. That the order of the landings makes no difference. |
+| Luck isn't called a group | Every group has passed the test of luck, on the months of the chosen grounds. That test is never given an empty month. | The split of each month into days, and the test's own arithmetic, against a plain model. That a bay whose spread never changes seldom shows a group, even if its fish shoal, and that young who grow up together still do. That one landing makes no group where the other months are all alike. That the order of the landings makes no difference. |
 | Each fish is in the right one of the four shares | Each share has just the landings of its zone and its side of the closure, tallied by day. Each fish and each adult of a sample is counted once. A share is its adults divided by its fish. | The monthly shares on the chart, though their months and zones are proved. |
-| No trend comes from one landing | A finding needs 50 fish from 5 different days in each of the four shares. Given those, a change is a trend exactly when it's clear, and still clear with any one day left out. Leaving a day out takes all its fish from all four shares, and nothing else. | The margins that say what's clear, and the warning about seasons. |
-| No rise or fall is announced unless the same grounds in the same months bear it out | A trend counts exactly when its like-for-like figure goes the same way and is at least half as large. A verdict of a rise, a fall, a lead or a lag always has a like-for-like figure that goes that way. It's "too unlike" exactly when there's a trend and none counts. Each pair has all the fish of its ground and month and no others, and a zone has no figure exactly when its pairs' weights total under 50. | The like-for-like figures themselves, against a plain model: the weighted mean, and that each is worked out from the right zone and months. That a bay in which no ground changes gets no verdict of a change. The words for what was set aside. |
-| The reserve gets no credit for a rise that the far grounds match | The verdict is "returning" exactly when the share near the reserve has an upward trend that counts, and so has its lead over the far grounds. A downward trend near the reserve that counts always gets a verdict of a fall. Each other verdict of a change needs a trend that counts too. A rise or a fall is never announced unless the measured share near the reserve went that way. | When it's "too close to call", and the words for each verdict. |
+| No trend comes from one landing | A finding needs 50 fish from 5 different days in each of the four shares. Given those, a change is a trend exactly when it's beyond its margin, and still is with any one day's fish left out of all four. **No day is left out of the like-for-like check, so one landing can still decide the headline.** | The margins, and the warning about seasons. |
+| No rise or fall is announced unless the same grounds in the same months bear it out | A trend counts exactly when its like-for-like figure goes the same way and is at least half as large. A headline of a rise or a fall, or of one zone doing better, always has a like-for-like figure that goes that way. It's "too unlike" exactly when there's a trend and none counts. Each ground and month is compared on all its own fish and no others, and a zone has no figure exactly when under 50 fish match. | The like-for-like figures themselves, against a plain model: the weighted mean, and that each is worked out from the right zone and months. That a bay in which no ground changes gets no headline of a change. The words for what was set aside. |
+| The reserve gets no credit for a rise that the far grounds match | The headline is "Larger fish are returning" exactly when both the near share and its lead have an upward trend that counts. A downward trend near the reserve that counts is always called a fall. Every other headline of a change needs a trend that counts too. A rise or a fall is never announced unless the measured share near the reserve went that way. **The zones aren't matched year for year, so a good year all over the bay can still be credited to the reserve, if more of it was measured near than far.** | When it's "too close to call", and the words for each headline. |
 | Every fish is in exactly one row and zone, year by year | A year has the days from its anniversary until the next. The rows start with the time before the closure, and have no gap or overlap. Each landing is in exactly one, each zone of a row has just its own fish, and together they add up to the sample's. A row of several years has no fish. A share is empty exactly when it has under 50 fish or 5 days. | That neighbouring empty years do share a row, and that the rows stop at the last landing. The last day that's given for a year. The table and the picture, and that no line crosses an empty share. |
-| A year's finding rests only on its own fish and the baseline's | The baseline is the first full row, and just the later full rows get a finding. Each is worked out by the rules above, from just those two rows' landings, split at the year's first day. While those landings and Set-up stay the same, it's worked out from the very same sample, however other years' landings change or reorder the book. | The whole way from changing a later year's landings to an unchanged baseline and finding. The findings, against a plain model. The words that name a baseline since the closure. |
+| A year's finding rests only on its own fish and the baseline's | The baseline is the first full row, and just the later full rows get a finding. Each is worked out by the rules above, from just those two rows' landings, split at the year's first day. While those landings and Set-up stay the same, it's worked out from the very same fish, whatever is done to other years' landings. | That changing a later year's landings leaves the baseline, and the finding that's shown, as they were. The findings, against a plain model. The words that name a baseline since the closure. |
 | The latest year is never chosen by how good it looks | It's the last compared year that has ended, or if none has, the first. There's none exactly when no year is compared. | That the page gives it today's date, and that Meeting shows it whatever was opened. |
 | Every fish is in exactly one line of "At a glance" | Each species that has a landing has one line, and no other species has any. A line counts just its own species' fish, of every gear, and the lines add up to the book's. They go by most fish, and then by name. A line has just the findings that its species has on the rest of the sheet, each from all the landings of one gear and no others. | The words and shares that are drawn, and the order of a line's gears. That the page gives it the book as it stands, whatever was chosen elsewhere. |
-| No landing is lost by accident | A landing's species, ground and gear stay listed. Adding, correcting or removing a landing leaves the others alone, and a correction overwrites only the landing that was shown. Renaming keeps every landing, and changes only that name in it. Undo straight after a removal gives the landing back. Later, it never pools it with a landing that it was apart from, or doubles one that has been added again unchanged. A refused change changes nothing. | Saving, backups' contents, refusing the example's backup, Undo's way through the form, and two tabs at once. That a form passes on what was typed, and keeps it until it's saved. |
+| No landing is lost by accident | A landing's species, ground and gear stay listed. Adding, correcting or removing a landing leaves the others alone, and a correction overwrites only the landing that was shown. Renaming keeps every landing, and changes only that name in it. Undo straight after a removal gives the landing back. A later Undo may be refused, but never pools it with another species, ground or gear, or doubles it if it has been added again unchanged. A refused change changes nothing. | Saving, backups' contents, refusing the example's backup, Undo's way through the form, and two tabs at once. That a form passes on what was typed, and keeps it until it's saved. |
 | A saved book is never replaced without a yes, even if it can't be read | The step that restores a backup or starts afresh is taken only after a yes. | That every other change is refused while the book can't be read, and that its download is exact. Damage that leaves a valid book, such as one changed digit, isn't noticed. |
-| A marked landing counts at most once, and a file never undoes its correction or removal | A mark leads to at most one landing. Correcting, renaming, removing and Undo change no mark, and Undo never puts a landing beside one that has its mark. A file changes no landing, and brings back no marked one that was removed. A row with a new mark is added with it, and a file whose marks are all known adds no more than its unmarked rows. A file with one mark in two rows is refused. The rows that are said to differ are just those that do. | That the form gives each new landing a mark, and keeps a removed one's. Marks are random UUIDs, so two could only match by a vanishingly small chance. That three books which pass files round each have every catch once. The counts that the page gives. |
-| CSV carries every landing, and a file counts once | A book's rows of cells read back as the same landings and marks, each once, in any book that lists their names, so long as no name is empty and no day is still to come. Rows that have been read are taken whole, and a second go adds nothing. After a file without marks, the book has as many of a landing as it had, or as the file has if that's more. | Which rows without a mark are skipped, in a file that also has marks. That a book's own file never repeats a mark. Turning those cells into a file's text and back, which is the csv library's work. It's the one `tested claim`, and is tried on awkward names and marks. |
+| A marked landing counts at most once, and a file never undoes its correction or removal | No two landings have the same mark. Correcting, renaming, removing and Undo change no mark, and Undo never puts a landing beside one that has its mark. A file changes no landing, and a removed landing's mark stays removed. A row with a new mark is added with it. A file with no new marks adds no more than its unmarked rows. A file with one mark in two rows is refused. The rows that are said to differ are just those that do. | That a file with a new mark doesn't also add a second copy of a landing, or a removed one, without its mark. That the form gives each new landing a mark, and keeps a removed one's. Marks are random UUIDs, so two could only match by a vanishingly small chance. That three books which pass files round each have every catch once. The counts that the page gives. |
+| CSV carries every landing, and a file counts once | The cells that a book writes read back as the same landings and marks, each once, in any book that lists their names. That's so long as no name is empty and no day is still to come. Once a file has been read, all of it is taken, and adding it again adds nothing. After a file without marks, the book has as many of a landing as it had, or as the file has if that's more. **A file that was cut short may not be noticed, and its last landing can then be wrong, or count twice.** | Which rows without a mark are skipped, in a file that also has marks. That a book's own file never repeats a mark. Turning those cells into a file's text and back, which is the csv library's work, and is tried on awkward names and marks. |
 
 Most proofs are about calls that return, and don't rule out a panic. They rely on Stet's libraries, and the one about replacing a book on its experimental model of a page. That a margin is never negative is checked at run time, and the proof about rises and falls uses that.
 
