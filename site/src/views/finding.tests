@@ -1,10 +1,13 @@
 // Findings from catches that were made on different grounds, or in different months.
 import test_tabs { BrowserTab, css }
 import ../rules/book { Landing }
-import ../rules/fixtures { tens, wide_book_of }
+import ../rules/fixtures { landing, tens, wide_book_of }
 import ./visits { open_with }
 
 with test_tabs
+
+const too_unlike = "The catches are too unlike to compare"
+const rising_anyway = "Adults are up, but it may not be the reserve"
 
 // Far away, 40% of March's fish are adult in both 2023 and 2024.
 fn open_finding(near: [Landing], leaf: Str = "The reserve") -> BrowserTab {
@@ -65,9 +68,7 @@ test "closing the rich ground isn't taken for a fall" {
 }
 
 test "the reserve gets no credit for a good year in which nobody measured far away" {
-  tab = open_finding(
-    tens("Edge", "2023-03", 12, 4) + tens("Edge", "2024-03", 12, 4) + tens("Edge", "2025-03", 24, 9)
-  )
+  tab = open_finding(good_year_at_edge())
   expect tab.texts(css(".finding h2")) == ["Adults are up, but it may not be the reserve"]
   expect figures(tab) == ["+33 points", "0 points"]
   expect set_aside(tab) == [
@@ -105,4 +106,36 @@ test "where there was no trend, none is said to be set aside" {
   tab = open_finding(tens("Edge", "2023-03", 12, 4) + tens("Edge", "2024-04", 12, 4))
   expect figures(tab) == ["too few fish match", "too few fish match"] and set_aside(tab) == []
   expect tab.texts(css(".finding h2")) == ["No clear change beside the reserve"]
+}
+
+test "one landing doesn't turn boats that moved into a recovery" {
+  tab = open_finding(
+    tens("Edge", "2023-03", 15, 1)
+      + tens("Reef", "2023-03", 3, 7)
+      + tens("Edge", "2024-03", 3, 1)
+      + tens("Reef", "2024-03", 15, 7)
+      + [landing("2024-03-20", "35 ".repeat(20))],
+    leaf: "Meeting",
+  )
+  expect figures(tab) == ["+23 points", "+23 points"]
+  expect tab.texts(css(".finding h2, .latest h3, .year-finding h2"))
+    == [too_unlike, too_unlike, too_unlike]
+  expect tab.texts(css(".glance dd"))[..2] == [too_unlike, too_unlike]
+  expect set_aside(tab) == [
+    "The change near the reserve was set aside, since it rests on one day's landings.",
+    "The difference between the two zones was set aside, since it rests on one day's landings.",
+  ]
+  expect tab.texts(css(".year-finding .set-aside")) == tab.texts(css(".finding .set-aside"))
+}
+
+// Near the reserve, 40% of March's fish are adult in 2023 and 2024, and 90% in 2025.
+fn good_year_at_edge() -> List<Landing> {
+  tens("Edge", "2023-03", 12, 4) + tens("Edge", "2024-03", 12, 4) + tens("Edge", "2025-03", 24, 9)
+}
+
+test "one adult that's caught far away doesn't win the reserve the credit for a good year" {
+  tab = open_finding(good_year_at_edge() + [landing("2025-03-01", "35", "Point")])
+  expect tab.texts(css(".finding h2")) == [rising_anyway]
+  expect set_aside(tab)
+    == ["The difference between the two zones was set aside, since it rests on one day's landings."]
 }
