@@ -165,6 +165,27 @@ test "where no ground changes, no change is announced, wherever and whenever the
   expect trends >= 50
 }
 
+// All adult or all young, from any ground, on a day that others may have fished too.
+fn odd_landing(edit rng: random.Rng) -> Landing {
+  date = "{rng.between(2023, 2025)}-{["03", "09"][rng.below(2)]}-{rng.between(10, 20)}"
+  centimetres = ["20 ", "35 "][rng.below(2)].repeat([1, 20, 60][rng.below(3)])
+  fixtures.landing(date, centimetres, ["Edge", "Reef", "Point", "Bank"][rng.below(4)])
+}
+
+test "nor is one announced after any one more landing" {
+  set_time_limit(120s)
+  var rng = random.new(1), trends = 0, announced = 0
+  for _ in 0..400 {
+    found = compare_wide(unchanging_bay(edit rng) + [odd_landing(edit rng)])
+    if found.trend(:near) != :unclear or found.trend(:lead) != :unclear { trends += 1 }
+    if found.verdict() is :returning | :rising_anyway | :falling | :falling_less { announced += 1 }
+    if found.verdict() is :holding_better | :lagging { announced += 1 }
+  }
+
+  expect announced == 0
+  expect trends >= 100
+}
+
 // Each year is as good or as bad on both grounds, but either may go unmeasured in it.
 fn bay_of_good_and_bad_years(edit rng: random.Rng) -> List<Landing> {
   var landings = List<Landing>()
