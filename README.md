@@ -37,7 +37,7 @@ They're in site/src/rules, which has no vars or views. The lemmas are in its pro
 
 - A *sample* is the landings of one species with one gear.
 - Its *four shares* are the shares of adults in the two *zones*, near and far, before the closure and since. The *lead* is how much more the near share rose than the far one.
-- A *trend* is a change too large to be the luck of the catch. It *counts* if it also shows *like for like*, with each ground set against itself in the same month of the year. The trends that count decide the headline.
+- A *trend* is a change too large to be the luck of the catch. It *counts* if it also shows *like for like*, with each ground set against itself in the same month of the year, and still does with any one day left out. The trends that count decide the headline.
 - A *row* of "Year by year" is a year of the closure, or the time before it. It's *full* when it has both zones' shares.
 - A *mark* is the random code that a landing is known by in every book.
 
@@ -49,8 +49,8 @@ They're in site/src/rules, which has no vars or views. The lemmas are in its pro
 | A group is made of real fish | A hump counts the 6 or more fish of its month that are in its classes. No fish is in two humps, and no hump is in two groups. A group runs only through real humps of shown months: 4 or more months, each at most 3 after the last. | Where humps are split, which are linked, and that a group grows by 3 classes. The proofs would allow finding no hump or group at all. |
 | Luck isn't called a group | Every group has passed the test of luck, on the months of the chosen grounds. That test is never given an empty month. | The split of each month into days, and the test's own arithmetic, against a plain model. That a bay whose spread never changes seldom shows a group, even if its fish shoal, and that young who grow up together still do. That one landing makes no group where the other months are all alike. That the order of the landings makes no difference. |
 | Each fish is in the right one of the four shares | Each share has just the landings of its zone and its side of the closure, tallied by day. Each fish and each adult of a sample is counted once. A share is its adults divided by its fish. | The monthly shares on the chart, though their months and zones are proved. |
-| No trend comes from one landing | A finding needs 50 fish from 5 different days in each of the four shares. Given those, a change is a trend exactly when it's beyond its margin, and still is with any one day's fish left out of all four. **No day is left out of the like-for-like check, so one landing can still decide the headline.** | The margins, and the warning about seasons. |
-| No rise or fall is announced unless the same grounds in the same months bear it out | A trend counts exactly when its like-for-like figure goes the same way and is at least half as large. A headline of a rise or a fall, or of one zone doing better, always has a like-for-like figure that goes that way. It's "too unlike" exactly when there's a trend and none counts. Each ground and month is compared on all its own fish and no others, and a zone has no figure exactly when under 50 fish match. | The like-for-like figures themselves, against a plain model: the weighted mean, and that each is worked out from the right zone and months. That a bay in which no ground changes gets no headline of a change. The words for what was set aside. |
+| No trend comes from one landing | A finding needs 50 fish from 5 different days in each of the four shares. Given those, a change is a trend exactly when it's beyond its margin, and still is with any one day's fish left out of all four. A headline of a rise or a fall, or of one zone doing better, also has a like-for-like figure that goes that way with each day left out. | The margins, and the warning about seasons. That the figures with a day left out are those of a book that never had it, against a plain model. That where no ground changes, no one more landing brings a headline of a change. |
+| No rise or fall is announced unless the same grounds in the same months bear it out | A trend counts exactly when its like-for-like figure goes the same way and is at least half as large, with all the days and with each one left out. A headline of a rise or a fall, or of one zone doing better, always has a like-for-like figure that goes that way. It's "too unlike" exactly when there's a trend and none counts. Each ground and month is compared on all its own fish and no others, and a zone has no figure exactly when under 50 fish match. | The like-for-like figures themselves, against a plain model: the weighted mean, and that each is worked out from the right zone and months. That a bay in which no ground changes gets no headline of a change. The words for what was set aside. |
 | The reserve gets no credit for a rise that the far grounds match | The headline is "Larger fish are returning" exactly when both the near share and its lead have an upward trend that counts. A downward trend near the reserve that counts is always called a fall. Every other headline of a change needs a trend that counts too. A rise or a fall is never announced unless the measured share near the reserve went that way. **The zones aren't matched year for year, so a good year all over the bay can still be credited to the reserve, if more of it was measured near than far.** | When it's "too close to call", and the words for each headline. |
 | Every fish is in exactly one row and zone, year by year | A year has the days from its anniversary until the next. The rows start with the time before the closure, and have no gap or overlap. Each landing is in exactly one, each zone of a row has just its own fish, and together they add up to the sample's. A row of several years has no fish. A share is empty exactly when it has under 50 fish or 5 days. | That neighbouring empty years do share a row, and that the rows stop at the last landing. The last day that's given for a year. The table and the picture, and that no line crosses an empty share. |
 | A year's finding rests only on its own fish and the baseline's | The baseline is the first full row, and just the later full rows get a finding. Each is worked out by the rules above, from just those two rows' landings, split at the year's first day. While those landings and Set-up stay the same, it's worked out from the very same fish, whatever is done to other years' landings. | That changing a later year's landings leaves the baseline, and the finding that's shown, as they were. The findings, against a plain model. The words that name a baseline since the closure. |
@@ -83,7 +83,9 @@ No claim covers what a view draws. Page tests read back the main figures and dra
 - A hump has 6 or more fish, between clear dips in the smoothed counts. A group has to grow by 3 classes, and to pass the test of luck below. Older ages run together, so a line is least certain among the adults.
 - Each of the four shares needs 50 fish from 5 days. Its margin is an approximate 95% range, from a jackknife over the days. It doesn't allow for good and bad years, or for fishers picking out big fish. The page warns if the four cover different months of the year, or have them in such different amounts that this alone would move a change by half its margin.
 - Like for like, each ground and month of the year before the closure is paired with the same ground and month since, with the years on each side pooled. A zone's figure is the mean of its pairs' changes in share, each weighted by the smaller of its two counts of fish. If those weights total under 50, too few fish match. The difference is near minus far, both worked out again from only the calendar months, such as March 2024, in which both zones have a landing.
-- A trend near the reserve, or in the difference, counts only if its like-for-like figure goes the same way and is at least half as large, before rounding. Exactly half counts, with an allowance of 10⁻¹² for the computer's arithmetic. The page says which trend was set aside, and the finding follows from the rest. If there was a trend and none counts, it's "The catches are too unlike to compare".
+- A trend near the reserve, or in the difference, counts only if its like-for-like figure goes the same way and is at least half as large, before rounding. Exactly half counts, with an allowance of 10⁻¹² for the computer's arithmetic.
+- It has to pass again with any one day's landings left out of both the change and the figure, as though that day had never been fished. The minimum of 50 isn't applied again, but if nothing then matches, it fails. A trend that fails only this is said to rest on one day's landings. The figures that are shown are those of all the days.
+- The page says which trend was set aside and why, and the finding follows from the rest. If there was a trend and none counts, it's "The catches are too unlike to compare".
 
 ## Year by year
 

@@ -25,8 +25,16 @@ pub type Verdict =
   | too_close
   | no_clear_change
 
-// `set_aside` has the trends that like for like doesn't bear out.
-pub data Judgement { verdict: Verdict, set_aside: List<Change> }
+// What can be wrong with a trend when it's checked.
+pub type Flaw = too_few_match | not_borne_out | rests_on_one_day
+
+// A trend counts only if it has no flaw.
+data Trend { direction: Direction, flaw: Flaw? }
+
+// A trend that doesn't count.
+pub data SetAside { key change: Change, flaw: Flaw }
+
+pub data Judgement { verdict: Verdict, set_aside: List<SetAside> }
 
 pub type Comparison {
   near_before: List<Tally>,
@@ -34,6 +42,7 @@ pub type Comparison {
   far_before: List<Tally>,
   far_after: List<Tally>,
   matched: Figures,
+  matched_without: Map<Day, Figures>,
 }
   // No day counts twice towards a share's five.
   claim @near_before.all_distinct(it => it.day) and @near_after.all_distinct(it => it.day)
@@ -63,13 +72,15 @@ pub fn of(sample: Sample, closed_on: Day) -> Comparison {
     == sample.landings.sum(it => shares.adults_of(it, sample.adult_length))
 
   claim identical(result.matched, like_for_like.of(sample, closed_on))
+  claim identical(result.matched_without, like_for_like.without_each_day(sample, closed_on))
 
   (near_before, near_after) = tally_each_side(sample, :near, closed_on)
   (far_before, far_after) = tally_each_side(sample, :far, closed_on)
   proof zones_add_up(sample, it => it.lengths.size)
   proof zones_add_up(sample, it => shares.adults_of(it, sample.adult_length))
   matched = like_for_like.of(sample, closed_on)
-  Comparison { near_before, near_after, far_before, far_after, matched }
+  matched_without = like_for_like.without_each_day(sample, closed_on)
+  Comparison { near_before, near_after, far_before, far_after, matched, matched_without }
 }
 
 spec fn landed(sample: Sample, closed_on: Day, zone: Zone, period: Period) -> [Landing] {
@@ -167,7 +178,7 @@ fn Comparison.days(self) -> Set<Day> {
   Set.of((@near_before + @near_after + @far_before + @far_after).map(it => it.day))
 }
 
-// The day leaves the four shares. The like-for-like figures are always the whole sample's.
+// The day leaves the four shares, and the like-for-like figures. No second day can be left out.
 fn Comparison.without(self, day: Day) -> Comparison {
   claim every zone: Zone {
     every period: Period {
@@ -183,11 +194,12 @@ fn Comparison.without(self, day: Day) -> Comparison {
   }
 
   Comparison {
-    ..self,
     near_before: @near_before.filter(it => it.day != day),
     near_after: @near_after.filter(it => it.day != day),
     far_before: @far_before.filter(it => it.day != day),
     far_after: @far_after.filter(it => it.day != day),
+    matched: @matched_without[day],
+    matched_without: Map(),
   }
 }
 
@@ -206,43 +218,54 @@ pub fn Comparison.trend(self, change: Change) -> Direction {
     result == @estimate(change).direction()
   }
 
-  if not @has_enough() { return :unclear }
-  direction = @estimate(change).direction()
-  is_firm = direction != :unclear
-    and @days().all(day => @without(day).estimate(change).direction() == direction)
-  if is_firm { direction } else { :unclear }
+  @weigh(change)?.direction else :unclear
 }
 
-// Only the two changes that a finding rests on are checked like for like.
-pub fn Comparison.like_for_like(self, change: Change) -> F64? {
-  require change != :far
-
-  if change == :near { @matched.near } else { @matched.lead }
+// A trend counts only if the same grounds in the same months bear it out, whichever day is left
+// out.
+spec fn Comparison.counted(self, change: Change) -> Direction {
+  holds_up = @has_enough()
+    and @is_borne_out(change)
+    and every day in @days() { @without(day).is_borne_out(change) }
+  if holds_up { @trend(change) } else { :unclear }
 }
 
-fn Comparison.is_borne_out(self, change: Change) -> Bool {
-  require change != :far
-
+spec fn Comparison.is_borne_out(self, change: Change) -> Bool {
   like_for_like.bears_out(@like_for_like(change), @estimate(change).value)
 }
 
-// A trend counts only if the same grounds in the same months bear it out.
-fn Comparison.counted(self, change: Change) -> Direction {
-  require change != :far
-
-  spec figure = if change == :near { @matched.near } else { @matched.lead }
-  spec holds_up = @has_enough() and like_for_like.bears_out(figure, @estimate(change).value)
-  claim result == if holds_up { @trend(change) } else { :unclear }
-
-  if @has_enough() and @is_borne_out(change) { @trend(change) } else { :unclear }
+// The change farther away decides no finding by itself, so it has no figure.
+pub fn Comparison.like_for_like(self, change: Change) -> F64? {
+  match change {
+    :near => @matched.near
+    :far => none
+    :lead => @matched.lead
+  }
 }
 
-fn Comparison.is_set_aside(self, change: Change) -> Bool {
-  require change != :far
+// Leaving out each day is slow in a large book, so that's done once, for a trend and its check.
+fn Comparison.weigh(self, change: Change) -> Trend? {
+  if not @has_enough() { return none }
+  whole = @estimate(change)
+  direction = whole.direction()
+  if direction == :unclear { return none }
 
-  claim result == (@trend(change) != @counted(change))
+  var flaw = @flaw_in(change, whole.value)
+  for day in @days() {
+    rest = @without(day)
+    estimate = rest.estimate(change)
+    if estimate.direction() != direction { return none }
+    if flaw is none and rest.flaw_in(change, estimate.value) is not none {
+      flaw = :rests_on_one_day
+    }
+  }
 
-  @has_enough() and not @is_borne_out(change) and @trend(change) != :unclear
+  Trend { direction, flaw }
+}
+
+fn Comparison.flaw_in(self, change: Change, pooled: F64) -> Flaw? {
+  figure = @like_for_like(change) else return :too_few_match
+  if like_for_like.bears_out(figure, pooled) { none } else { :not_borne_out }
 }
 
 pub fn Comparison.verdict(self) -> Verdict {
@@ -283,25 +306,46 @@ pub fn Comparison.verdict(self) -> Verdict {
 
   claim if result == :lagging { @matched.lead is some(it) and it < 0.0 }
 
+  // And no one day's landings are all that shows it.
+  claim every day in @days() {
+    (near, lead) = (@without(day).matched.near, @without(day).matched.lead)
+    (if result is :returning | :rising_anyway { near is some(it) and it > 0.0 })
+      and (if result is :falling | :falling_less { near is some(it) and it < 0.0 })
+      and (if result is :returning | :holding_better | :falling_less {
+        lead is some(it) and it > 0.0
+      })
+      and (if result == :lagging { lead is some(it) and it < 0.0 })
+  }
+
   @judgement().verdict
 }
 
 // A trend is slow to work out in a large book, so the page asks for both of these at once.
 pub fn Comparison.judgement(self) -> Judgement {
-  claim result.set_aside.has(:near) == (@trend(:near) != @counted(:near))
-  claim result.set_aside.has(:lead) == (@trend(:lead) != @counted(:lead))
+  claim result.set_aside.any(it => it.change == :near) == (@trend(:near) != @counted(:near))
+  claim result.set_aside.any(it => it.change == :lead) == (@trend(:lead) != @counted(:lead))
 
-  var set_aside = List<Change>()
+  var set_aside = List<SetAside>()
   if not @has_enough() { return Judgement { verdict: :too_few, set_aside } }
-  if @is_set_aside(:near) { set_aside.push(:near) }
-  if @is_set_aside(:lead) { set_aside.push(:lead) }
-  (near, lead) = (@counted(:near), @counted(:lead))
+  near = @count_or_set_aside(:near, edit set_aside)
+  lead = @count_or_set_aside(:lead, edit set_aside)
   if near == :unclear and lead == :unclear and not set_aside.is_empty() {
     return Judgement { verdict: :too_unlike, set_aside }
   }
 
   seems_clear = @estimate(:near).direction() != :unclear or @estimate(:lead).direction() != :unclear
   Judgement { verdict: judge(near, lead, seems_clear), set_aside }
+}
+
+fn Comparison.count_or_set_aside(
+  self,
+  change: Change,
+  edit set_aside: List<SetAside>,
+) -> Direction {
+  trend = @weigh(change) else return :unclear
+  flaw = trend.flaw else return trend.direction
+  set_aside.push(SetAside { change, flaw })
+  :unclear
 }
 
 table judge(near: Direction, lead: Direction, seems_clear: Bool) -> Verdict {

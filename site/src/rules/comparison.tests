@@ -81,7 +81,8 @@ test "leaving a day out is the same as never having fished on it" (seed: Int) {
   whole = compare(landings)
   for day in samples.days_of(landings) {
     rest = compare(landings.filter(it => it.day != day))
-    expect whole.without(day) == Comparison { ..rest, matched: whole.matched }
+    left = whole.without(day)
+    expect left == Comparison { ..rest, matched: left.matched, matched_without: Map() }
     for change in Change.all {
       if whole.trend(change) == :unclear { continue }
       expect rest.estimate(change).direction() == whole.trend(change)
@@ -216,10 +217,13 @@ test "a trend counts if like for like is exactly half as large, and not if it's 
   (before, sign) = each((1, 1), (2, 1), (3, 1), (7, -1), (8, -1), (9, -1))
   edge = tens("Edge", "2023-03", 12, before) + tens("Edge", "2024-03", 12, before + 2 * sign)
 
-  // Edge moves by 20 points. Twelve days at Reef take the pooled change to 40, and a 13th past it.
-  (days, counts) = each((12, true), (13, false))
-  found = compare_wide(far + edge + tens("Reef", "2024-03", days, before + 6 * sign))
+  // Edge moves by 20 points. As many days at Reef take the pooled change to 40, and more past it.
+  // Reef is fished in April, so that a day can be left out at Edge alone.
+  (days, flaw) = each<(Int, Flaw?)>((11, none), (12, :rests_on_one_day), (13, :not_borne_out))
+  found = compare_wide(far + edge + tens("Reef", "2024-04", days, before + 6 * sign))
   expect found.trend(:near) != :unclear and found.trend(:lead) != :unclear
+  expect found.judgement().set_aside.map(it => some(it.flaw))
+    == if flaw is none { [] } else { [flaw, flaw] }
   expect found.verdict()
-    == if not counts { :too_unlike } else if sign > 0 { :returning } else { :falling }
+    == if flaw is not none { :too_unlike } else if sign > 0 { :returning } else { :falling }
 }

@@ -19,20 +19,83 @@ data Count { adults: Int, fish: Int }
 // One ground in one month of the year, with the years on each side of the closure pooled.
 data Pair { ground: Text, month: Int, before: Count, since: Count }
 
+// A month in which only one zone was measured may have been good or bad all over the bay, so the
+// lead is worked out from the shared months alone.
+data Pairings { near: List<Pair>, shared_near: List<Pair>, shared_far: List<Pair> }
+
 pub fn of(sample: Sample, closed_on: Day) -> Figures {
+  spec whole = pairings_of(sample, closed_on)
+  claim (result.near is none) == (matching(whole.near) < 50)
+  claim (result.lead is none)
+    == (matching(whole.shared_near) < 50 or matching(whole.shared_far) < 50)
+
+  pairings_of(sample, closed_on).figures(least_weight)
+}
+
+spec fn matching(pairs: [Pair]) -> Int { pairs.sum(it => min(it.before.fish, it.since.fish)) }
+
+// The figures as they'd be if each day in turn had never been fished. Any number of matching fish
+// will do for these. A book has thousands of days, so each one's fish are taken off the whole.
+pub fn without_each_day(sample: Sample, closed_on: Day) -> Map<Day, Figures> {
   (near, far) = (sample.within(:near).landings, sample.within(:far).landings)
-  Figures {
-    near: mean_change(pairs_in(near, closed_on, sample.adult_length)),
-    lead: lead_of(near, far, closed_on, sample.adult_length),
+  whole = pairings_of(sample, closed_on)
+  var figures = Map<Day, Figures>()
+  for (year, month) in Set.of(sample.landings.map(it => (it.day.year, it.day.month))) {
+    near_then = near.filter(it => it.day.year == year and it.day.month == month)
+    far_then = far.filter(it => it.day.year == year and it.day.month == month)
+    is_shared = not near_then.is_empty() and not far_then.is_empty()
+    for day in samples.days_of(near_then + far_then) {
+      // Without a zone's only day in it, the whole month is no longer shared.
+      is_only_day = near_then.all(it => it.day == day) or far_then.all(it => it.day == day)
+      gone = pair_up(
+        near_then.filter(it => it.day == day),
+        near_then.filter(it => is_shared and (is_only_day or it.day == day)),
+        far_then.filter(it => is_shared and (is_only_day or it.day == day)),
+        closed_on,
+        sample.adult_length,
+      )
+      figures[day] = whole.less(gone).figures(1)
+    }
+  }
+
+  figures
+}
+
+fn pairings_of(sample: Sample, closed_on: Day) -> Pairings {
+  (near, far) = (sample.within(:near).landings, sample.within(:far).landings)
+  pair_up(near, in_months_of(near, far), in_months_of(far, near), closed_on, sample.adult_length)
+}
+
+fn pair_up(
+  near: [Landing],
+  shared_near: [Landing],
+  shared_far: [Landing],
+  closed_on: Day,
+  adult_length: Length,
+) -> Pairings {
+  Pairings {
+    near: pairs_in(near, closed_on, adult_length),
+    shared_near: pairs_in(shared_near, closed_on, adult_length),
+    shared_far: pairs_in(shared_far, closed_on, adult_length),
   }
 }
 
-// A month in which only one zone was measured may have been good or bad all over the bay.
-fn lead_of(near: [Landing], far: [Landing], closed_on: Day, adult_length: Length) -> F64? {
-  near_change = try mean_change(pairs_in(in_months_of(near, far), closed_on, adult_length))
-  far_change = try mean_change(pairs_in(in_months_of(far, near), closed_on, adult_length))
-  near_change - far_change
+fn Pairings.less(self, gone: Pairings) -> Pairings {
+  Pairings {
+    near: take_off(@near, gone.near),
+    shared_near: take_off(@shared_near, gone.shared_near),
+    shared_far: take_off(@shared_far, gone.shared_far),
+  }
 }
+
+fn Pairings.figures(self, least: Int) -> Figures {
+  Figures {
+    near: mean_change(@near, least),
+    lead: difference(mean_change(@shared_near, least), mean_change(@shared_far, least)),
+  }
+}
+
+fn difference(one: F64?, other: F64?) -> F64? { (try one) - (try other) }
 
 fn in_months_of(landings: [Landing], others: [Landing]) -> List<Landing> {
   claim result == landings.filter(it => any other in others {
@@ -82,13 +145,25 @@ fn count(landings: [Landing], adult_length: Length) -> Count {
 
 fn Count.share(self) -> F64 { F64(@adults) / F64(@fish) }
 
+fn Count.less(self, gone: Count) -> Count {
+  Count { adults: @adults - gone.adults, fish: @fish - gone.fish }
+}
+
+fn take_off(pairs: [Pair], gone: [Pair]) -> List<Pair> {
+  pairs.map(pair => {
+    part =
+      gone.first_where(it => it.month == pair.month and it.ground == pair.ground) else return pair
+    Pair { ..pair, before: pair.before.less(part.before), since: pair.since.less(part.since) }
+  })
+}
+
 fn Pair.weight(self) -> Int { min(@before.fish, @since.fish) }
 
-fn mean_change(pairs: [Pair]) -> F64? {
-  claim (result is none) == (pairs.sum(it => min(it.before.fish, it.since.fish)) < 50)
+fn mean_change(pairs: [Pair], least: Int) -> F64? {
+  claim (result is none) == (matching(pairs) < least)
 
   weight = pairs.sum(pair => pair.weight())
-  if weight < least_weight { return none }
+  if weight < least { return none }
   matched = pairs.filter(pair => pair.weight() > 0)
   matched.sum(pair => F64(pair.weight()) * (pair.since.share() - pair.before.share())) / F64(weight)
 }

@@ -1,8 +1,12 @@
 import random
 import ./fixtures { day, tens, wide_book_of }
 
+fn wide_sample(landings: [Landing]) -> Sample {
+  samples.draw(wide_book_of(landings), "Snapper", "Line") else panic("listed")
+}
+
 fn figures_of(landings: [Landing], closed_on: Str = "2024-01-01") -> Figures {
-  of(samples.draw(wide_book_of(landings), "Snapper", "Line") else panic("listed"), day(closed_on))
+  of(wide_sample(landings), day(closed_on))
 }
 
 test "each pair weighs as much as its smaller count" {
@@ -41,7 +45,7 @@ test bears_out {
 // A plain model, which looks at one fish at a time.
 data Fish { ground: Text, day: Day, is_adult: Bool }
 
-fn plain_change(caught: [Fish], grounds: [Str], closed_on: Day) -> F64? {
+fn plain_change(caught: [Fish], grounds: [Str], closed_on: Day, least: F64) -> F64? {
   var total = 0.0, weights = 0.0
   for ground in grounds {
     for month in 1..=12 {
@@ -56,10 +60,10 @@ fn plain_change(caught: [Fish], grounds: [Str], closed_on: Day) -> F64? {
     }
   }
 
-  if weights < 50.0 { none } else { total / weights }
+  if weights < least { none } else { total / weights }
 }
 
-fn plain_figures(landings: [Landing], closed_on: Day) -> Figures {
+fn plain_figures(landings: [Landing], closed_on: Day, least: F64) -> Figures {
   (near, far) = (["Edge", "Reef"], ["Point", "Bank"])
   caught = landings.flat_map(it => it.lengths.map(length => Fish {
     ground: it.ground,
@@ -72,12 +76,15 @@ fn plain_figures(landings: [Landing], closed_on: Day) -> Figures {
     that_month.any(it => near.has(it.ground)) and that_month.any(it => far.has(it.ground))
   })
 
-  lead: F64? = match (plain_change(shared, near, closed_on), plain_change(shared, far, closed_on)) {
+  lead: F64? = match (
+    plain_change(shared, near, closed_on, least),
+    plain_change(shared, far, closed_on, least),
+  ) {
     (some(one), some(other)) => one - other
     else => none
   }
 
-  Figures { near: plain_change(caught, near, closed_on), lead }
+  Figures { near: plain_change(caught, near, closed_on, least), lead }
 }
 
 fn are_close(one: F64?, other: F64?) -> Bool {
@@ -85,17 +92,40 @@ fn are_close(one: F64?, other: F64?) -> Bool {
   (a - b).abs() < 1e-12
 }
 
-test "both figures agree with a plain model" (seed: Int) {
-  var rng = random.new(seed), landings = List<Landing>()
-  for _ in 0..rng.between(10, 60) {
+fn agree(found: Figures, expected: Figures) -> Bool {
+  are_close(found.near, expected.near) and are_close(found.lead, expected.lead)
+}
+
+// With few landings, a zone often has just one day in a month, and sometimes nothing matches.
+fn scattered(edit rng: random.Rng, how_many: Int) -> List<Landing> {
+  List.filled_by(how_many, _ => {
     ground = ["Edge", "Reef", "Point", "Bank"][rng.below(4)]
     date = "{rng.between(2022, 2025)}-0{rng.between(3, 4)}-0{rng.between(1, 9)}"
     centimetres = "30 ".repeat(rng.below(15)) + "29.9 ".repeat(rng.between(1, 15))
-    landings.push(fixtures.landing(date, centimetres, ground))
-  }
+    fixtures.landing(date, centimetres, ground)
+  })
+}
 
+test "both figures agree with a plain model" (seed: Int) {
+  var rng = random.new(seed)
+  landings = scattered(edit rng, rng.between(10, 60))
   closed_on = ["2024-01-01", "2024-03-05"][rng.below(2)]
-  (found, expected) =
-    (figures_of(landings, closed_on: closed_on), plain_figures(landings, day(closed_on)))
-  expect are_close(found.near, expected.near) and are_close(found.lead, expected.lead)
+  expect agree(
+    figures_of(landings, closed_on: closed_on),
+    plain_figures(landings, day(closed_on), 50.0),
+  )
+}
+
+test "with a day left out, they're those of a book that never had it, however few fish match" (
+  seed: Int,
+) {
+  set_time_limit(120s)
+  var rng = random.new(seed)
+  landings = scattered(edit rng, rng.between(2, 40))
+  closed_on = day(["2024-01-01", "2024-03-05"][rng.below(2)])
+  found = without_each_day(wide_sample(landings), closed_on)
+  expect found.keys().sorted() == samples.days_of(landings).sorted()
+  for left_out, figures in found {
+    expect agree(figures, plain_figures(landings.filter(it => it.day != left_out), closed_on, 1.0))
+  }
 }

@@ -1,6 +1,6 @@
 // What one sample says about the reserve, and the figures behind that.
 import ../rules/book { Zone }
-import ../rules/comparison { Change, Comparison, Judgement, Verdict }
+import ../rules/comparison { Change, Comparison, Flaw, Judgement, SetAside, Verdict }
 import ../rules/samples { Sample }
 import ../rules/shares { Estimate, Tally }
 import ./fish { Fish }
@@ -44,6 +44,12 @@ table subject(change: Change) -> Str {
   :lead => "difference between the two zones"
 }
 
+table fault(flaw: Flaw) -> Str {
+  :too_few_match    => "too few fish match to check it like for like"
+  :not_borne_out    => "it doesn't hold up like for like"
+  :rests_on_one_day => "it rests on one day's landings"
+}
+
 // The finding from all the years pooled. Its children go beside its headline.
 pub view Finding(sample: Sample, found: Comparison, judged: Judgement, children: view()) {
   <section class="panel finding">
@@ -67,9 +73,7 @@ pub view Heading(verdict: Verdict, children: view(), ...hgroup) {
 
 // `before` and `after` are the names of the two times that are compared.
 pub view Evidence(found: Comparison, judged: Judgement, before: Str, after: Str) {
-  for change in judged.set_aside {
-    <SetAside change={change} like={found.like_for_like(change)}/>
-  }
+  for trend in judged.set_aside { <SetAsideNotice trend={trend}/> }
   <div class="evidence">
     <div class="boxes">
       for zone in Zone.all {
@@ -82,14 +86,9 @@ pub view Evidence(found: Comparison, judged: Judgement, before: Str, after: Str)
   </div>
 }
 
-view SetAside(change: Change, like: F64?) {
+view SetAsideNotice(trend: SetAside) {
   <p class="alert warning set-aside">
-    "The {subject(change)} was set aside, since "
-    if like is none {
-      "too few fish match to check it like for like. "
-    } else {
-      "it doesn't hold up like for like. "
-    }
+    "The {subject(trend.change)} was set aside, since {fault(trend.flaw)}. "
     "Measuring the same grounds in the same months, both near and far, would help."
   </p>
 }
@@ -161,7 +160,7 @@ view LikeForLike(found: Comparison) {
       }
     </ul>
     <p class="note">
-      "Each ground is set against itself in the same month of the year. A change counts only if this goes the same way, and is at least half as large."
+      "Each ground is set against itself in the same month of the year. A change counts only if this goes the same way and is at least half as large, even with any one day left out."
     </p>
   </div>
 }
