@@ -139,3 +139,22 @@ test "one adult that's caught far away doesn't win the reserve the credit for a 
   expect set_aside(tab)
     == ["The difference between the two zones was set aside, since it rests on one day's landings."]
 }
+
+test "the reserve gets no credit for a good year that was measured more near it than far away" {
+  tab = open_finding(good_year_at_edge() + tens("Point", "2025-03", 2, 9))
+  expect figures(tab)[..2] == ["+33 points", "+26 points"]
+  expect tab.texts(css(".finding h2")) == [rising_anyway]
+}
+
+test "nor does it if that year has a full share in both zones" {
+  tab = open_finding(
+    tens("Edge", "2023-03", 12, 4)
+      + tens("Edge", "2024-03", 12, 4)
+      + tens("Edge", "2025-03", 28, 10)
+      + tens("Edge", "2025-03", 28, 10)
+      + tens("Point", "2025-03", 5, 10),
+    leaf: "Meeting",
+  )
+  expect tab.texts(css(".finding h2, .year-finding h2")) == [rising_anyway, rising_anyway]
+  expect tab.texts(css(".glance dd"))[..2] == [rising_anyway, rising_anyway]
+}
