@@ -212,6 +212,35 @@ test "a year that's good or bad all over the bay is never put down to the reserv
   expect trends >= 50
 }
 
+// Every ground has the same share in any one month, and is measured as much or as little as it
+// happens to be.
+fn bay_of_good_and_bad_months(edit rng: random.Rng) -> List<Landing> {
+  var landings = List<Landing>()
+  for year in 2022..=2025 {
+    for month in ["03", "09"] {
+      adults = rng.between(0, 10)
+      for ground in ["Edge", "Reef", "Point", "Bank"] {
+        landings.append(tens(ground, "{year}-{month}", [0, 1, 2, 20][rng.below(4)], adults))
+      }
+    }
+  }
+
+  landings
+}
+
+test "if both zones have the same share in every month, neither is said to have done better" {
+  set_time_limit(120s)
+  var rng = random.new(1), trends = 0, announced = 0
+  for _ in 0..100 {
+    found = compare_wide(bay_of_good_and_bad_months(edit rng))
+    if found.trend(:lead) != :unclear { trends += 1 }
+    if found.verdict() is :returning | :holding_better | :falling_less | :lagging { announced += 1 }
+  }
+
+  expect announced == 0
+  expect trends >= 25
+}
+
 test "a trend counts if like for like is exactly half as large, and not if it's any less" {
   far = tens("Point", "2023-03", 12, 4) + tens("Point", "2024-03", 12, 4)
   (before, sign) = each((1, 1), (2, 1), (3, 1), (7, -1), (8, -1), (9, -1))
