@@ -2,8 +2,8 @@
 // share also moves when the boats go somewhere else, or in another season, and these figures don't.
 import ./book { Day, Landing }
 import ./lengths { Length }
+import ./pairs { Pair, count, counts, matching, mean_gap, take_off }
 import ./samples { Sample }
-import ./shares
 
 const least_weight = 50
 
@@ -14,14 +14,17 @@ const rounding_error = 1e-12
 // match.
 pub data Figures { near: F64?, lead: F64? }
 
-data Count { adults: Int, fish: Int }
-
-// One ground in one month of the year, with the years on each side of the closure pooled.
-data Pair { ground: Text, month: Int, before: Count, since: Count }
+// One ground in one month of the year. Its pair runs from before the closure to since, with the
+// years on each side pooled.
+data Place { month: Int, ground: Text }
 
 // A month in which only one zone was measured may have been good or bad all over the bay, so the
 // lead is worked out from the shared months alone.
-data Pairings { near: List<Pair>, shared_near: List<Pair>, shared_far: List<Pair> }
+data Pairings {
+  near: List<Pair<Place>>,
+  shared_near: List<Pair<Place>>,
+  shared_far: List<Pair<Place>>,
+}
 
 pub fn of(sample: Sample, closed_on: Day) -> Figures {
   spec whole = pairings_of(sample, closed_on)
@@ -31,8 +34,6 @@ pub fn of(sample: Sample, closed_on: Day) -> Figures {
 
   pairings_of(sample, closed_on).figures(least_weight)
 }
-
-spec fn matching(pairs: [Pair]) -> Int { pairs.sum(it => min(it.before.fish, it.since.fish)) }
 
 // The figures as they'd be if each day in turn had never been fished. Any number of matching fish
 // will do for these. A book has thousands of days, so each one's fish are taken off the whole.
@@ -90,8 +91,8 @@ fn Pairings.less(self, gone: Pairings) -> Pairings {
 
 fn Pairings.figures(self, least: Int) -> Figures {
   Figures {
-    near: mean_change(@near, least),
-    lead: difference(mean_change(@shared_near, least), mean_change(@shared_far, least)),
+    near: mean_gap(@near, least),
+    lead: difference(mean_gap(@shared_near, least), mean_gap(@shared_far, least)),
   }
 }
 
@@ -106,18 +107,21 @@ fn in_months_of(landings: [Landing], others: [Landing]) -> List<Landing> {
   landings.filter(it => measured.has((it.day.year, it.day.month)))
 }
 
-fn pairs_in(landings: [Landing], closed_on: Day, adult_length: Length) -> List<Pair> {
+fn pairs_in(landings: [Landing], closed_on: Day, adult_length: Length) -> List<Pair<Place>> {
   // A pair has all the fish of its own ground and month, and no others.
   claim every pair in result {
-    alike = landings.filter(it => it.ground == pair.ground and it.day.month == pair.month)
-    counts(pair.before, alike.filter(it => it.day < closed_on), adult_length)
-      and counts(pair.since, alike.filter(it => it.day >= closed_on), adult_length)
+    alike =
+      landings.filter(it => it.ground == pair.common.ground and it.day.month == pair.common.month)
+    counts(pair.from, alike.filter(it => it.day < closed_on), adult_length)
+      and counts(pair.to, alike.filter(it => it.day >= closed_on), adult_length)
   }
 
   // Each landing is in exactly one.
-  claim result.all_distinct(pair => (pair.ground, pair.month))
+  claim result.all_distinct(pair => pair.common)
   claim every it in landings {
-    any pair in result { pair.ground == it.ground and pair.month == it.day.month }
+    any pair in result {
+      pair.common.ground == it.ground and pair.common.month == it.day.month
+    }
   }
 
   places = Set.of(landings.map(it => (it.ground, Int(it.day.month))))
@@ -125,47 +129,8 @@ fn pairs_in(landings: [Landing], closed_on: Day, adult_length: Length) -> List<P
     alike = landings.filter(it => it.ground == ground and it.day.month == month)
     before = count(alike.filter(it => it.day < closed_on), adult_length)
     since = count(alike.filter(it => it.day >= closed_on), adult_length)
-    Pair { ground, month, before, since }
+    Pair { common: Place { month, ground }, from: before, to: since }
   })
-}
-
-spec fn counts(found: Count, landings: [Landing], adult_length: Length) -> Bool {
-  found.fish == landings.sum(it => it.lengths.size)
-    and found.adults == landings.sum(it => shares.adults_of(it, adult_length))
-}
-
-fn count(landings: [Landing], adult_length: Length) -> Count {
-  claim counts(result, landings, adult_length)
-
-  Count {
-    adults: landings.sum(it => shares.count_adults(it.lengths, adult_length)),
-    fish: samples.count_fish(landings),
-  }
-}
-
-fn Count.share(self) -> F64 { F64(@adults) / F64(@fish) }
-
-fn Count.less(self, gone: Count) -> Count {
-  Count { adults: @adults - gone.adults, fish: @fish - gone.fish }
-}
-
-fn take_off(pairs: [Pair], gone: [Pair]) -> List<Pair> {
-  pairs.map(pair => {
-    part =
-      gone.first_where(it => it.month == pair.month and it.ground == pair.ground) else return pair
-    Pair { ..pair, before: pair.before.less(part.before), since: pair.since.less(part.since) }
-  })
-}
-
-fn Pair.weight(self) -> Int { min(@before.fish, @since.fish) }
-
-fn mean_change(pairs: [Pair], least: Int) -> F64? {
-  claim (result is none) == (matching(pairs) < least)
-
-  weight = pairs.sum(pair => pair.weight())
-  if weight < least { return none }
-  matched = pairs.filter(pair => pair.weight() > 0)
-  matched.sum(pair => F64(pair.weight()) * (pair.since.share() - pair.before.share())) / F64(weight)
 }
 
 // Whether a like-for-like figure goes the same way as a pooled change, and is at least half as
