@@ -13,7 +13,7 @@ A first visit opens a made-up village, in which nothing is kept. Press **Start o
 - **Set-up** takes the day of the closure, the species with their adult lengths, the grounds and the gear. The book lives only in this browser, so download a backup there now and then.
 - **Add a landing** takes the lengths of one species from one catch. Type them, or tap the measuring board. A landing that's half entered outlasts a reload or a closed tab, and is back when its form is opened again. So are the village's details, but not a name that's half typed in Set-up.
 - **Growing up** draws each month's lengths, and links their humps into groups.
-- **The reserve** compares the share of adults near and far, before and after, and checks that like for like. It does so for all the years pooled, and year by year, where any compared year's evidence can be opened.
+- **The reserve** compares the share of adults near and far, before and after, and checks that like for like and month for month. It does so for all the years pooled, and year by year, where any compared year's evidence can be opened.
 - **Meeting** puts every finding on a sheet to print, with each one's years and the latest year's evidence. It starts with "At a glance", a line for each species to read aloud.
 - **Landings** lists them all, to correct or remove. It also writes and reads CSV, to gather several phones' landings in one book. A file is taken whole or not at all, and what the book already has is skipped.
 
@@ -37,7 +37,7 @@ They're in site/src/rules, which has no vars or views. The lemmas are in its pro
 
 - A *sample* is the landings of one species with one gear.
 - Its *four shares* are the shares of adults in the two *zones*, near and far, before the closure and since. The *lead* is how much more the near share rose than the far one.
-- A *trend* is a change too large to be the luck of the catch. It *counts* if it also shows *like for like*, with each ground set against itself in the same month of the year, and still does with any one day left out. The trends that count decide the headline.
+- A *trend* is a change too large to be the luck of the catch. It *counts* if it also shows *like for like*, with each ground set against itself in the same month of the year, and still does with any one day left out. A trend in the lead has to show *month for month* too, with near set against far in each calendar month. The trends that count decide the headline.
 - A *row* of "Year by year" is a year of the closure, or the time before it. It's *full* when it has both zones' shares.
 - A *mark* is the random code that a landing is known by in every book.
 
@@ -50,8 +50,8 @@ They're in site/src/rules, which has no vars or views. The lemmas are in its pro
 | Luck isn't called a group | Every group has passed the test of luck, on the months of the chosen grounds. That test is never given an empty month. | The split of each month into days, and the test's own arithmetic, against a plain model. That a bay whose spread never changes seldom shows a group, even if its fish shoal, and that young who grow up together still do. That one landing makes no group where the other months are all alike. That the order of the landings makes no difference. |
 | Each fish is in the right one of the four shares | Each share has just the landings of its zone and its side of the closure, tallied by day. Each fish and each adult of a sample is counted once. A share is its adults divided by its fish. | The monthly shares on the chart, though their months and zones are proved. |
 | No trend comes from one landing | A finding needs 50 fish from 5 different days in each of the four shares. Given those, a change is a trend exactly when it's beyond its margin, and still is with any one day's fish left out of all four. A headline of a rise or a fall, or of one zone doing better, also has a like-for-like figure that goes that way with each day left out. | The margins, and the warning about seasons. That the figures with a day left out are those of a book that never had it, against a plain model. That where no ground changes, no one more landing brings a headline of a change. |
-| No rise or fall is announced unless the same grounds in the same months bear it out | A trend counts exactly when its like-for-like figure goes the same way and is at least half as large, with all the days and with each one left out. A headline of a rise or a fall, or of one zone doing better, always has a like-for-like figure that goes that way. It's "too unlike" exactly when there's a trend and none counts. Each ground and month is compared on all its own fish and no others, and a zone has no figure exactly when under 50 fish match. | The like-for-like figures themselves, against a plain model: the weighted mean, and that each is worked out from the right zone and months. That a bay in which no ground changes gets no headline of a change. The words for what was set aside. |
-| The reserve gets no credit for a rise that the far grounds match | The headline is "Larger fish are returning" exactly when both the near share and its lead have an upward trend that counts. A downward trend near the reserve that counts is always called a fall. Every other headline of a change needs a trend that counts too. A rise or a fall is never announced unless the measured share near the reserve went that way. **The zones aren't matched year for year, so a good year all over the bay can still be credited to the reserve, if more of it was measured near than far.** | When it's "too close to call", and the words for each headline. |
+| No rise or fall is announced unless the same grounds in the same months bear it out | A trend counts exactly when its like-for-like figure, and for the lead its month-for-month one too, goes the same way and is at least half as large, with all the days and with each one left out. A headline of a rise or a fall, or of one zone doing better, always has a like-for-like figure that goes that way. It's "too unlike" exactly when there's a trend and none counts. Each ground and month is compared on all its own fish and no others, and a zone has no figure exactly when under 50 fish match. | The like-for-like figures themselves, against a plain model: the weighted mean, and that each is worked out from the right zone and months. That a bay in which no ground changes gets no headline of a change. The words for what was set aside. |
+| The reserve gets no credit for a rise that the far grounds match | The headline is "Larger fish are returning" exactly when both the near share and its lead have an upward trend that counts. A downward trend near the reserve that counts is always called a fall. Every other headline of a change needs a trend that counts too. A rise or a fall is never announced unless the measured share near the reserve went that way. A headline of one zone doing better always has a month-for-month figure that goes that way, with all the days and with each one left out. Each month's gap is from all the fish that it's given of that month, zone and side of the closure, and no others. There's no figure exactly when under 50 fish match on either side. | The month-for-month figure itself, against a plain model. That where both zones have the same share in every month, neither is said to have done better. When it's "too close to call", and the words for each headline. |
 | Every fish is in exactly one row and zone, year by year | A year has the days from its anniversary until the next. The rows start with the time before the closure, and have no gap or overlap. Each landing is in exactly one, each zone of a row has just its own fish, and together they add up to the sample's. A row of several years has no fish. A share is empty exactly when it has under 50 fish or 5 days. | That neighbouring empty years do share a row, and that the rows stop at the last landing. The last day that's given for a year. The table and the picture, and that no line crosses an empty share. |
 | A year's finding rests only on its own fish and the baseline's | The baseline is the first full row, and just the later full rows get a finding. Each is worked out by the rules above, from just those two rows' landings, split at the year's first day. While those landings and Set-up stay the same, it's worked out from the very same fish, whatever is done to other years' landings. | That changing a later year's landings leaves the baseline, and the finding that's shown, as they were. The findings, against a plain model. The words that name a baseline since the closure. |
 | The latest year is never chosen by how good it looks | It's the last compared year that has ended, or if none has, the first. There's none exactly when no year is compared. | That the page gives it today's date, and that Meeting shows it whatever was opened. |
@@ -85,7 +85,8 @@ No claim covers what a view draws. Page tests read back the main figures and dra
 - Like for like, each ground and month of the year before the closure is paired with the same ground and month since, with the years on each side pooled. A zone's figure is the mean of its pairs' changes in share, each weighted by the smaller of its two counts of fish. If those weights total under 50, too few fish match. The difference is near minus far, both worked out again from only the calendar months, such as March 2024, in which both zones have a landing.
 - A trend near the reserve, or in the difference, counts only if its like-for-like figure goes the same way and is at least half as large, before rounding. Exactly half counts, with an allowance of 10⁻¹² for the computer's arithmetic.
 - It has to pass again with any one day's landings left out of both the change and the figure, as though that day had never been fished. The minimum of 50 isn't applied again, but if nothing then matches, it fails. A trend that fails only this is said to rest on one day's landings. The figures that are shown are those of all the days.
-- The page says which trend was set aside and why, and the finding follows from the rest. If there was a trend and none counts, it's "The catches are too unlike to compare".
+- Month for month takes each calendar month in which both zones have fish. One in which the closure begins is split at that day, or for a year's finding at that year's first day. A month's gap is the near share minus the far share, and its weight is the smaller of their counts of fish. The figure is the weighted mean gap since the closure, minus that before. If either side's weights total under 50, too few fish match. A trend in the difference has to pass this check as well, in just the same way, with all the days and with any one left out.
+- The page says which trend was set aside and why. Where there are several reasons it gives the first of like for like, month for month, and one day's landings. The finding follows from the rest. If there was a trend and none counts, it's "The catches are too unlike to compare".
 
 ## Year by year
 

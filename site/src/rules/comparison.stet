@@ -25,8 +25,12 @@ pub type Verdict =
   | too_close
   | no_clear_change
 
-// What can be wrong with a trend when it's checked.
-pub type Flaw = too_few_match | not_borne_out | rests_on_one_day
+// Only the lead is checked month for month.
+pub type Check = like_for_like | month_for_month
+
+// How a trend can fail a check. It rests on one day only if it passes every check with all the
+// days.
+pub type Flaw = too_few_match(Check) | not_borne_out(Check) | rests_on_one_day(Check)
 
 // A trend counts only if it has no flaw.
 data Trend { direction: Direction, flaw: Flaw? }
@@ -232,6 +236,9 @@ spec fn Comparison.counted(self, change: Change) -> Direction {
 
 spec fn Comparison.is_borne_out(self, change: Change) -> Bool {
   like_for_like.bears_out(@like_for_like(change), @estimate(change).value)
+    and if change == :lead {
+      like_for_like.bears_out(@matched.month_for_month, @estimate(change).value)
+    }
 }
 
 // The change farther away decides no finding by itself, so it has no figure.
@@ -243,29 +250,45 @@ pub fn Comparison.like_for_like(self, change: Change) -> F64? {
   }
 }
 
-// Leaving out each day is slow in a large book, so that's done once, for a trend and its check.
+pub fn Comparison.month_for_month(self) -> F64? { @matched.month_for_month }
+
+// Leaving out each day is slow in a large book, so that's done once, for a trend and its checks.
 fn Comparison.weigh(self, change: Change) -> Trend? {
   if not @has_enough() { return none }
   whole = @estimate(change)
   direction = whole.direction()
   if direction == :unclear { return none }
 
-  var flaw = @flaw_in(change, whole.value)
+  var failed_without: Check? = none
   for day in @days() {
     rest = @without(day)
     estimate = rest.estimate(change)
     if estimate.direction() != direction { return none }
-    if flaw is none and rest.flaw_in(change, estimate.value) is not none {
-      flaw = :rests_on_one_day
-    }
+
+    // Like for like is the one to name if both fail, whichever day comes first.
+    check = rest.failed_check(change, estimate.value) else continue
+    if failed_without != :like_for_like { failed_without = check }
   }
 
-  Trend { direction, flaw }
+  Trend {
+    direction,
+    flaw: @flaw_in(change, whole.value) else failed_without.map(it => Flaw.rests_on_one_day(it)),
+  }
+}
+
+fn Comparison.failed_check(self, change: Change, pooled: F64) -> Check? {
+  if not like_for_like.bears_out(@like_for_like(change), pooled) { return :like_for_like }
+  if change == :lead and not like_for_like.bears_out(@month_for_month(), pooled) {
+    return :month_for_month
+  }
+
+  none
 }
 
 fn Comparison.flaw_in(self, change: Change, pooled: F64) -> Flaw? {
-  figure = @like_for_like(change) else return :too_few_match
-  if like_for_like.bears_out(figure, pooled) { none } else { :not_borne_out }
+  check = try @failed_check(change, pooled)
+  figure = if check == :like_for_like { @like_for_like(change) } else { @month_for_month() }
+  if figure is none { :too_few_match(check) } else { :not_borne_out(check) }
 }
 
 pub fn Comparison.verdict(self) -> Verdict {
@@ -306,7 +329,21 @@ pub fn Comparison.verdict(self) -> Verdict {
 
   claim if result == :lagging { @matched.lead is some(it) and it < 0.0 }
 
-  // And no one day's landings are all that shows it.
+  // Neither zone is said to have done better unless the gap between them moved that way in the
+  // months that both were measured, whichever day is left out.
+  claim if result is :returning | :holding_better | :falling_less {
+    (@matched.month_for_month is some(whole) and whole > 0.0) and every day in @days() {
+      @without(day).matched.month_for_month is some(it) and it > 0.0
+    }
+  }
+
+  claim if result == :lagging {
+    (@matched.month_for_month is some(whole) and whole < 0.0) and every day in @days() {
+      @without(day).matched.month_for_month is some(it) and it < 0.0
+    }
+  }
+
+  // One day's landings are never all that shows a change like for like.
   claim every day in @days() {
     (near, lead) = (@without(day).matched.near, @without(day).matched.lead)
     (if result is :returning | :rising_anyway { near is some(it) and it > 0.0 })

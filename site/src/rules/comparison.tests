@@ -248,7 +248,11 @@ test "a trend counts if like for like is exactly half as large, and not if it's 
 
   // Edge moves by 20 points. As many days at Reef take the pooled change to 40, and more past it.
   // Reef is fished in April, so that a day can be left out at Edge alone.
-  (days, flaw) = each<(Int, Flaw?)>((11, none), (12, :rests_on_one_day), (13, :not_borne_out))
+  (days, flaw) = each<(Int, Flaw?)>(
+    (11, none),
+    (12, :rests_on_one_day(:like_for_like)),
+    (13, :not_borne_out(:like_for_like)),
+  )
   found = compare_wide(far + edge + tens("Reef", "2024-04", days, before + 6 * sign))
   expect found.trend(:near) != :unclear and found.trend(:lead) != :unclear
   expect found.judgement().set_aside.map(it => some(it.flaw))

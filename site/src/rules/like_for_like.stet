@@ -2,6 +2,7 @@
 // share also moves when the boats go somewhere else, or in another season, and these figures don't.
 import ./book { Day, Landing }
 import ./lengths { Length }
+import ./month_for_month { Gaps }
 import ./pairs { Pair, count, counts, matching, mean_gap, take_off }
 import ./samples { Sample }
 
@@ -10,9 +11,9 @@ const least_weight = 50
 // A fraction such as 0.3 can't be held exactly, and that mustn't decide a tie.
 const rounding_error = 1e-12
 
-// The change near the reserve, and its lead over the far grounds. Each is none if too few fish
-// match.
-pub data Figures { near: F64?, lead: F64? }
+// The change near the reserve, and its lead over the far grounds, which is also worked out month
+// for month. Each is none if too few fish match.
+pub data Figures { near: F64?, lead: F64?, month_for_month: F64? }
 
 // One ground in one month of the year. Its pair runs from before the closure to since, with the
 // years on each side pooled.
@@ -24,6 +25,7 @@ data Pairings {
   near: List<Pair<Place>>,
   shared_near: List<Pair<Place>>,
   shared_far: List<Pair<Place>>,
+  gaps: Gaps,
 }
 
 pub fn of(sample: Sample, closed_on: Day) -> Figures {
@@ -31,6 +33,7 @@ pub fn of(sample: Sample, closed_on: Day) -> Figures {
   claim (result.near is none) == (matching(whole.near) < 50)
   claim (result.lead is none)
     == (matching(whole.shared_near) < 50 or matching(whole.shared_far) < 50)
+  claim (result.month_for_month is none) == not whole.gaps.have(50)
 
   pairings_of(sample, closed_on).figures(least_weight)
 }
@@ -78,6 +81,7 @@ fn pair_up(
     near: pairs_in(near, closed_on, adult_length),
     shared_near: pairs_in(shared_near, closed_on, adult_length),
     shared_far: pairs_in(shared_far, closed_on, adult_length),
+    gaps: month_for_month.of(shared_near, shared_far, closed_on, adult_length),
   }
 }
 
@@ -86,6 +90,7 @@ fn Pairings.less(self, gone: Pairings) -> Pairings {
     near: take_off(@near, gone.near),
     shared_near: take_off(@shared_near, gone.shared_near),
     shared_far: take_off(@shared_far, gone.shared_far),
+    gaps: @gaps.less(gone.gaps),
   }
 }
 
@@ -93,6 +98,7 @@ fn Pairings.figures(self, least: Int) -> Figures {
   Figures {
     near: mean_gap(@near, least),
     lead: difference(mean_gap(@shared_near, least), mean_gap(@shared_far, least)),
+    month_for_month: @gaps.change(least),
   }
 }
 
@@ -133,8 +139,7 @@ fn pairs_in(landings: [Landing], closed_on: Day, adult_length: Length) -> List<P
   })
 }
 
-// Whether a like-for-like figure goes the same way as a pooled change, and is at least half as
-// large.
+// Whether one of the figures goes the same way as a pooled change, and is at least half as large.
 pub fn bears_out(figure: F64?, pooled: F64) -> Bool {
   claim result
     == (figure is some(like)

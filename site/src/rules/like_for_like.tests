@@ -27,7 +27,14 @@ test "a month that the closure cuts in two is paired with itself, and closing da
   expect figures_of(caught, closed_on: each("2024-03-05", "2024-03-07")).near is none
 }
 
-expect figures_of([]) == Figures { near: none, lead: none }
+test "month for month, such a month has a gap of its own on each side" {
+  edge = tens("Edge", "2024-03", 5, 2) + tens("Edge", "2024-03", 10, 6)[5..]
+  caught = edge + tens("Point", "2024-03", 5, 3) + tens("Point", "2024-03", 10, 4)[5..]
+  expect figures_of(caught, closed_on: "2024-03-06").month_for_month?.round_to(6) == 0.3
+  expect figures_of(caught, closed_on: each("2024-03-05", "2024-03-07")).month_for_month is none
+}
+
+expect figures_of([]) == Figures { near: none, lead: none, month_for_month: none }
 
 test bears_out {
   0.2, 0.4       => true
@@ -63,6 +70,22 @@ fn plain_change(caught: [Fish], grounds: [Str], closed_on: Day, least: F64) -> F
   if weights < least { none } else { total / weights }
 }
 
+fn plain_gap(caught: [Fish], near_grounds: [Str], least: F64) -> F64? {
+  var total = 0.0, weights = 0.0
+  for when in Set.of(caught.map(it => it.day.year_month())) {
+    then = caught.filter(it => it.day.year_month() == when)
+    near = then.filter(it => near_grounds.has(it.ground))
+    far = then.filter(it => not near_grounds.has(it.ground))
+    if near.is_empty() or far.is_empty() { continue }
+    weight = F64(min(near.size, far.size))
+    total += weight * F64(near.count(it => it.is_adult)) / F64(near.size)
+    total -= weight * F64(far.count(it => it.is_adult)) / F64(far.size)
+    weights += weight
+  }
+
+  if weights < least { none } else { total / weights }
+}
+
 fn plain_figures(landings: [Landing], closed_on: Day, least: F64) -> Figures {
   (near, far) = (["Edge", "Reef"], ["Point", "Bank"])
   caught = landings.flat_map(it => it.lengths.map(length => Fish {
@@ -84,7 +107,14 @@ fn plain_figures(landings: [Landing], closed_on: Day, least: F64) -> Figures {
     else => none
   }
 
-  Figures { near: plain_change(caught, near, closed_on, least), lead }
+  gap_before = plain_gap(caught.filter(it => it.day < closed_on), near, least)
+  gap_since = plain_gap(caught.filter(it => it.day >= closed_on), near, least)
+  month_for_month: F64? = match (gap_since, gap_before) {
+    (some(one), some(other)) => one - other
+    else => none
+  }
+
+  Figures { near: plain_change(caught, near, closed_on, least), lead, month_for_month }
 }
 
 fn are_close(one: F64?, other: F64?) -> Bool {
@@ -93,7 +123,9 @@ fn are_close(one: F64?, other: F64?) -> Bool {
 }
 
 fn agree(found: Figures, expected: Figures) -> Bool {
-  are_close(found.near, expected.near) and are_close(found.lead, expected.lead)
+  are_close(found.near, expected.near)
+    and are_close(found.lead, expected.lead)
+    and are_close(found.month_for_month, expected.month_for_month)
 }
 
 // With few landings, a zone often has just one day in a month, and sometimes nothing matches.
@@ -106,7 +138,7 @@ fn scattered(edit rng: random.Rng, how_many: Int) -> List<Landing> {
   })
 }
 
-test "both figures agree with a plain model" (seed: Int) {
+test "the three figures agree with a plain model" (seed: Int) {
   var rng = random.new(seed)
   landings = scattered(edit rng, rng.between(10, 60))
   closed_on = ["2024-01-01", "2024-03-05"][rng.below(2)]

@@ -30,7 +30,10 @@ fn Count.less(self, gone: Count) -> Count {
 }
 
 // The pairs without some of their fish, which `gone` has paired in the same way.
-pub fn take_off<Common: Equal + Copy + Owned>(all: [Pair<Common>], gone: [Pair<Common>]) -> List<Pair<Common>> {
+pub fn take_off<Common: Equal + Copy + Owned>(
+  all: [Pair<Common>],
+  gone: [Pair<Common>],
+) -> List<Pair<Common>> {
   all.map(pair => {
     part = gone.first_where(it => it.common == pair.common) else return pair
     Pair { ..pair, from: pair.from.less(part.from), to: pair.to.less(part.to) }
@@ -38,7 +41,9 @@ pub fn take_off<Common: Equal + Copy + Owned>(all: [Pair<Common>], gone: [Pair<C
 }
 
 // How many of the pairs' fish match.
-pub spec fn matching<Common>(all: [Pair<Common>]) -> Int { all.sum(it => min(it.from.fish, it.to.fish)) }
+pub spec fn matching<Common>(all: [Pair<Common>]) -> Int {
+  all.sum(it => min(it.from.fish, it.to.fish))
+}
 
 fn weight_of<Common>(pair: Pair<Common>) -> Int { min(pair.from.fish, pair.to.fish) }
 

@@ -52,5 +52,5 @@ h3 { grid-column: 1 / -1; font-size: 1rem; color: var(--tint, inherit) }
 }
 .likely { stroke: var(--tint); stroke-width: 12; opacity: .35 }
 .zero { stroke: var(--foreground); stroke-width: 1.5 }
-.like-for-like { display: grid; gap: .4rem }
-.like-for-like ul { margin: 0; padding: 0; list-style: none; font-size: .9rem }
+.like-for-like, .month-for-month { display: grid; gap: .4rem }
+.changes ul { margin: 0; padding: 0; list-style: none; font-size: .9rem }

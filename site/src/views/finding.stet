@@ -45,9 +45,12 @@ table subject(change: Change) -> Str {
 }
 
 table fault(flaw: Flaw) -> Str {
-  :too_few_match    => "too few fish match to check it like for like"
-  :not_borne_out    => "it doesn't hold up like for like"
-  :rests_on_one_day => "it rests on one day's landings"
+  :too_few_match(:like_for_like)      => "too few fish match to check it like for like"
+  :too_few_match(:month_for_month)    => "too few fish match to check it month for month"
+  :not_borne_out(:like_for_like)      => "it doesn't hold up like for like"
+  :not_borne_out(:month_for_month)    => "it doesn't hold up month for month"
+  :rests_on_one_day(:like_for_like)   => "it rests on one day's landings"
+  :rests_on_one_day(:month_for_month) => "it rests on one day's landings, month for month"
 }
 
 // The finding from all the years pooled. Its children go beside its headline.
@@ -142,6 +145,7 @@ view Changes(found: Comparison) {
       </p>
     }
     <LikeForLike found={found}/>
+    <MonthForMonth found={found}/>
   </div>
 }
 
@@ -150,19 +154,33 @@ view LikeForLike(found: Comparison) {
     <h3>"Like for like"</h3>
     <ul>
       for change in [Change.near, Change.lead] {
-        <li>
-          "{title(change)}: "
-          match found.like_for_like(change) {
-            some(like) => <b>{change_in_points(like)}</b>
-            none => <b>"too few fish match"</b>
-          }
-        </li>
+        <Figure change={change} figure={found.like_for_like(change)}/>
       }
     </ul>
     <p class="note">
       "Each ground is set against itself in the same month of the year. A change counts only if this goes the same way and is at least half as large, even with any one day left out."
     </p>
   </div>
+}
+
+view MonthForMonth(found: Comparison) {
+  <div class="month-for-month">
+    <h3>"Month for month"</h3>
+    <ul><Figure change={:lead} figure={found.month_for_month()}/></ul>
+    <p class="note">
+      "Near is set against far in each month that both were measured, so a good year all over the bay counts for nothing. The difference has to pass this check in the same way."
+    </p>
+  </div>
+}
+
+view Figure(change: Change, figure: F64?) {
+  <li>
+    "{title(change)}: "
+    match figure {
+      some(found) => <b>{change_in_points(found)}</b>
+      none => <b>"too few fish match"</b>
+    }
+  </li>
 }
 
 // The track runs from minus `reach` points to plus `reach`.

@@ -6,6 +6,7 @@ import ./visits { open_with }
 
 with test_tabs
 
+const returning = "Larger fish are returning beside the reserve"
 const too_unlike = "The catches are too unlike to compare"
 const rising_anyway = "Adults are up, but it may not be the reserve"
 
@@ -18,6 +19,8 @@ fn open_finding(near: [Landing], leaf: Str = "The reserve") -> BrowserTab {
 }
 
 fn figures(tab: BrowserTab) -> List<Text> { tab.texts(css(".finding .like-for-like b")) }
+
+fn month_for_month(tab: BrowserTab) -> List<Text> { tab.texts(css(".month-for-month b")) }
 
 // What each notice says before its advice.
 fn set_aside(tab: BrowserTab) -> List<Text> {
@@ -118,6 +121,7 @@ test "one landing doesn't turn boats that moved into a recovery" {
     leaf: "Meeting",
   )
   expect figures(tab) == ["+23 points", "+23 points"]
+  expect month_for_month(tab) == ["+44 points", "+44 points"]
   expect tab.texts(css(".finding h2, .latest h3, .year-finding h2"))
     == [too_unlike, too_unlike, too_unlike]
   expect tab.texts(css(".glance dd"))[..2] == [too_unlike, too_unlike]
@@ -136,14 +140,19 @@ fn good_year_at_edge() -> List<Landing> {
 test "one adult that's caught far away doesn't win the reserve the credit for a good year" {
   tab = open_finding(good_year_at_edge() + [landing("2025-03-01", "35", "Point")])
   expect tab.texts(css(".finding h2")) == [rising_anyway]
-  expect set_aside(tab)
-    == ["The difference between the two zones was set aside, since it rests on one day's landings."]
+  expect set_aside(tab) == [
+    "The difference between the two zones was set aside, since it doesn't hold up month for month.",
+  ]
 }
 
 test "the reserve gets no credit for a good year that was measured more near it than far away" {
   tab = open_finding(good_year_at_edge() + tens("Point", "2025-03", 2, 9))
-  expect figures(tab)[..2] == ["+33 points", "+26 points"]
+  expect figures(tab) == ["+33 points", "+26 points"]
+  expect tab.texts(css(".finding .month-for-month li")) == ["Difference between the two: 0 points"]
   expect tab.texts(css(".finding h2")) == [rising_anyway]
+  expect set_aside(tab) == [
+    "The difference between the two zones was set aside, since it doesn't hold up month for month.",
+  ]
 }
 
 test "nor does it if that year has a full share in both zones" {
@@ -157,4 +166,49 @@ test "nor does it if that year has a full share in both zones" {
   )
   expect tab.texts(css(".finding h2, .year-finding h2")) == [rising_anyway, rising_anyway]
   expect tab.texts(css(".glance dd"))[..2] == [rising_anyway, rising_anyway]
+  expect month_for_month(tab) == ["0 points", "0 points"]
+}
+
+test "a rise that opens a gap in the same months still counts" {
+  tab = open_finding(fixtures.marches("Edge", 2023, [2, 6, 9]) + tens("Point", "2025-03", 3, 3))
+  expect month_for_month(tab)[0] == "+48 points" and set_aside(tab) == []
+  expect tab.texts(css(".finding h2")) == [returning]
+}
+
+test "fifty fish in the same months are enough, and forty aren't" {
+  (days_at_point, figure, headline) =
+    each((3, "+60 points", returning), (2, "too few fish match", rising_anyway))
+  before = tens("Edge", "2023-03", 12, 1)
+    + tens("Edge", "2023-04", 2, 1)
+    + tens("Point", "2023-03", days_at_point, 4)
+    + tens("Point", "2023-04", 12, 4)
+  since = ["2024-03", "2024-04"].flat_map(
+    month => tens("Edge", month, 12, 7) + tens("Point", month, 12, 4)
+  )
+  tab = open_with(wide_book_of(before + since))
+  tab.click("The reserve")
+  expect figures(tab) == ["+60 points", "+60 points"] and month_for_month(tab) == [figure, figure]
+  expect tab.texts(css(".finding h2")) == [headline]
+  expect set_aside(tab)
+    == if days_at_point == 3 {
+      []
+    } else {
+      [
+        "The difference between the two zones was set aside, since too few fish match to check it month for month.",
+      ]
+    }
+}
+
+// The sixty young fish far away are all that opens a gap in any month.
+test "a difference that needs one day's landings to pass month for month is set aside" {
+  tab = open_finding(
+    good_year_at_edge()
+      + tens("Point", "2025-03", 2, 9)
+      + [landing("2025-03-28", "20 ".repeat(60), "Point")]
+  )
+  expect month_for_month(tab)[0] == "+27 points"
+  expect tab.texts(css(".finding h2")) == [rising_anyway]
+  expect set_aside(tab) == [
+    "The difference between the two zones was set aside, since it rests on one day's landings, month for month.",
+  ]
 }
