@@ -80,6 +80,8 @@ pub fn of(sample: Sample, closed_on: Day) -> Comparison {
 
   (near_before, near_after) = tally_each_side(sample, :near, closed_on)
   (far_before, far_after) = tally_each_side(sample, :far, closed_on)
+  prove near_before.all_distinct(it => it.day) and near_after.all_distinct(it => it.day)
+  prove far_before.all_distinct(it => it.day) and far_after.all_distinct(it => it.day)
   proof zones_add_up(sample, it => it.lengths.size)
   proof zones_add_up(sample, it => shares.adults_of(it, sample.adult_length))
   matched = like_for_like.of(sample, closed_on)
@@ -123,6 +125,7 @@ fn tally_each_side(sample: Sample, zone: Zone, closed_on: Day) -> (List<Tally>, 
     == in_zone(sample, zone).sum(it => it.lengths.size)
   claim result.0.sum(it => it.adults) + result.1.sum(it => it.adults)
     == in_zone(sample, zone).sum(it => shares.adults_of(it, sample.adult_length))
+  claim result.0.all_distinct(it => it.day) and result.1.all_distinct(it => it.day)
 
   landings = sample.within(zone).landings
   prove identical(landings, in_zone(sample, zone))
@@ -197,6 +200,10 @@ fn Comparison.without(self, day: Day) -> Comparison {
     }
   }
 
+  proof loses_one_at_most(@near_before, day)
+  proof loses_one_at_most(@near_after, day)
+  proof loses_one_at_most(@far_before, day)
+  proof loses_one_at_most(@far_after, day)
   Comparison {
     near_before: @near_before.filter(it => it.day != day),
     near_after: @near_after.filter(it => it.day != day),
@@ -222,16 +229,18 @@ pub fn Comparison.trend(self, change: Change) -> Direction {
     result == @estimate(change).direction()
   }
 
+  if not @has_enough() { return :unclear }
   @weigh(change)?.direction else :unclear
 }
 
 // A trend counts only if the same grounds in the same months bear it out, whichever day is left
 // out.
 spec fn Comparison.counted(self, change: Change) -> Direction {
-  holds_up = @has_enough()
-    and @is_borne_out(change)
-    and every day in @days() { @without(day).is_borne_out(change) }
-  if holds_up { @trend(change) } else { :unclear }
+  if @has_enough() and @holds_up(change) { @trend(change) } else { :unclear }
+}
+
+spec fn Comparison.holds_up(self, change: Change) -> Bool {
+  @is_borne_out(change) and every day in @days() { @without(day).is_borne_out(change) }
 }
 
 spec fn Comparison.is_borne_out(self, change: Change) -> Bool {
@@ -254,13 +263,40 @@ pub fn Comparison.month_for_month(self) -> F64? { @matched.month_for_month }
 
 // Leaving out each day is slow in a large book, so that's done once, for a trend and its checks.
 fn Comparison.weigh(self, change: Change) -> Trend? {
-  if not @has_enough() { return none }
+  proved require @has_enough()
+
+  spec way = @estimate(change).direction()
+  claim (result is not none)
+    == (way != :unclear
+      and every day in @days() { @without(day).estimate(change).direction() == way })
+  claim if result is some(trend) {
+    trend.direction == way and (trend.flaw is none) == @holds_up(change)
+  }
+
+  claim if result is some(trend) and trend.flaw is none { @always_shows(change, trend.direction) }
+
+  // One day's landings are blamed exactly when nothing else is wrong.
+  claim if result is some(trend) {
+    (trend.flaw is some(:rests_on_one_day(_))) == (@is_borne_out(change) and not @holds_up(change))
+  }
+
   whole = @estimate(change)
   direction = whole.direction()
   if direction == :unclear { return none }
 
   var failed_without: Check? = none
-  for day in @days() {
+  days = @days().keys()
+  for index, day in days {
+    invariant every done in days[..index] {
+      @without(done).estimate(change).direction() == direction
+    }
+
+    invariant (failed_without is none)
+      == every done in days[..index] { @without(done).is_borne_out(change) }
+    invariant if failed_without is none {
+      every done in days[..index] { @shows_without(done, change, direction) }
+    }
+
     rest = @without(day)
     estimate = rest.estimate(change)
     if estimate.direction() != direction { return none }
@@ -277,6 +313,10 @@ fn Comparison.weigh(self, change: Change) -> Trend? {
 }
 
 fn Comparison.failed_check(self, change: Change, pooled: F64) -> Check? {
+  claim if result is none {
+    shows(@matched, change, if pooled > 0.0 { :up } else { :down })
+  }
+
   if not like_for_like.bears_out(@like_for_like(change), pooled) { return :like_for_like }
   if change == :lead and not like_for_like.bears_out(@month_for_month(), pooled) {
     return :month_for_month
@@ -321,40 +361,34 @@ pub fn Comparison.verdict(self) -> Verdict {
   claim if result is :falling | :falling_less { @share(:near, :after) < @share(:near, :before) }
 
   // Nor is it told of a rise or a fall, or of a lead or a lag, that like for like doesn't show.
-  claim if result is :returning | :rising_anyway { @matched.near is some(it) and it > 0.0 }
-  claim if result is :falling | :falling_less { @matched.near is some(it) and it < 0.0 }
-  claim if result is :returning | :holding_better | :falling_less {
-    @matched.lead is some(it) and it > 0.0
-  }
-
-  claim if result == :lagging { @matched.lead is some(it) and it < 0.0 }
-
-  // Neither zone is said to have done better unless the gap between them moved that way in the
-  // months that both were measured, whichever day is left out.
-  claim if result is :returning | :holding_better | :falling_less {
-    (@matched.month_for_month is some(whole) and whole > 0.0) and every day in @days() {
-      @without(day).matched.month_for_month is some(it) and it > 0.0
-    }
-  }
-
-  claim if result == :lagging {
-    (@matched.month_for_month is some(whole) and whole < 0.0) and every day in @days() {
-      @without(day).matched.month_for_month is some(it) and it < 0.0
-    }
-  }
-
-  // One day's landings are never all that shows a change like for like.
-  claim every day in @days() {
-    (near, lead) = (@without(day).matched.near, @without(day).matched.lead)
-    (if result is :returning | :rising_anyway { near is some(it) and it > 0.0 })
-      and (if result is :falling | :falling_less { near is some(it) and it < 0.0 })
-      and (if result is :returning | :holding_better | :falling_less {
-        lead is some(it) and it > 0.0
-      })
-      and (if result == :lagging { lead is some(it) and it < 0.0 })
-  }
+  // One zone does better only if it does month for month too. No one day is needed for any of that.
+  claim if result is :returning | :rising_anyway { @always_shows(:near, :up) }
+  claim if result is :falling | :falling_less { @always_shows(:near, :down) }
+  claim if result is :returning | :holding_better | :falling_less { @always_shows(:lead, :up) }
+  claim if result == :lagging { @always_shows(:lead, :down) }
 
   @judgement().verdict
+}
+
+// A change's figures go this way with all the days, and with each one left out.
+spec fn Comparison.always_shows(self, change: Change, way: Direction) -> Bool {
+  shows(@matched, change, way) and every day in @days() { @shows_without(day, change, way) }
+}
+
+spec fn Comparison.shows_without(self, day: Day, change: Change, way: Direction) -> Bool {
+  @matched_without.get(day) is some(figures) and shows(figures, change, way)
+}
+
+spec fn shows(figures: Figures, change: Change, way: Direction) -> Bool {
+  if change == :near {
+    goes(figures.near, way)
+  } else {
+    goes(figures.lead, way) and goes(figures.month_for_month, way)
+  }
+}
+
+spec fn goes(figure: F64?, way: Direction) -> Bool {
+  figure is some(it) and if way == :up { it > 0.0 } else { it < 0.0 }
 }
 
 // A trend is slow to work out in a large book, so the page asks for both of these at once.
@@ -379,6 +413,16 @@ fn Comparison.count_or_set_aside(
   change: Change,
   edit set_aside: List<SetAside>,
 ) -> Direction {
+  proved require @has_enough()
+
+  claim result == @counted(change)
+  claim if result != :unclear { @always_shows(change, result) }
+  claim every other: Change {
+    set_aside.any(it => it.change == other)
+      == ((old set_aside).any(it => it.change == other)
+        or (other == change and @trend(change) != result))
+  }
+
   trend = @weigh(change) else return :unclear
   flaw = trend.flaw else return trend.direction
   set_aside.push(SetAside { change, flaw })

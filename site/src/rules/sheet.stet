@@ -3,7 +3,7 @@
 import unicode
 import ./assessment { Assessment }
 import ./book { Book, Day, Landing }
-import ./samples
+import ./samples { Sample }
 
 part proofs/sheet
 
@@ -41,7 +41,7 @@ pub fn of(book: Book, closed_on: Day) -> Sheet {
     every one in line.by_gear { samples.is_drawn_from(one.sample, book) }
   }
 
-  findings = samples.all_in(book).map(sample => assessment.of(sample, closed_on))
+  findings = assess_each(samples.all_in(book), closed_on)
   lines = lines_of(findings)
   prove are_drawn_from(findings, book)
   prove every line in lines {
@@ -52,6 +52,17 @@ pub fn of(book: Book, closed_on: Day) -> Sheet {
 
   proof lines_add_up(lines, landings)
   Sheet { lines, findings }
+}
+
+// The prover can't follow `map` with this result, but it can follow a loop.
+fn assess_each(all: [Sample], closed_on: Day) -> List<Assessment> {
+  claim identical(result.map(it => it.sample), all)
+  claim every one in result { one.by_year.closed_on == closed_on }
+
+  var findings = List<Assessment>()
+  for sample in all { findings.push(assessment.of(sample, closed_on)) }
+
+  findings
 }
 
 spec fn fish_of(species: Str, landings: [Landing]) -> Int {

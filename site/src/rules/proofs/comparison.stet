@@ -1,4 +1,4 @@
-// Why the two zones add up to the whole sample.
+// Why the two zones add up to the whole sample, and why a day that's left out takes just one tally.
 part of comparison
 
 proof fn zones_add_up(sample: Sample, count: fn(Landing) -> Int) {
@@ -11,4 +11,10 @@ proof fn zones_add_up(sample: Sample, count: fn(Landing) -> Int) {
     it => sample.grounds.get(it.ground) == :far,
   )
   permutation_sum(in_zone(sample, :near) + in_zone(sample, :far), sample.landings, count)
+}
+
+proof fn loses_one_at_most(tallies: [Tally], day: Day) {
+  require tallies.all_distinct(it => it.day)
+
+  claim tallies.filter(it => it.day != day).size >= tallies.size - 1
 }
