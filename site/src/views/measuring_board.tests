@@ -1,0 +1,36 @@
+// Fish are counted by tapping one spot again and again, so the board has to stay under the finger.
+import test_tabs { BoundingBox, BrowserTab, css, wait }
+import ../rules/fixtures { small_book }
+import ./visits { open_with, saved_landings }
+
+with test_tabs
+
+// Presses the middle of this part of the screen, whatever is there by now.
+fn tap_at(tab: BrowserTab, spot: BoundingBox) {
+  dialog = tab.bounding_box(css("dialog"))
+  (x, y) = (spot.x + spot.width / 2.0, spot.y + spot.height / 2.0)
+  tab.point_at(css("dialog"), x - dialog.x, y - dialog.y)
+  tab.pointer_down()
+  tab.pointer_up()
+  wait(700ms)
+}
+
+test "sixty taps on one spot are sixty fish of one length, and each can still be changed" {
+  set_time_limit(300s)
+  (width, height) = each((360, 740), (360, 640), (390, 844), (412, 915), (1280, 900))
+  tab = open_with(small_book())
+  tab.resize(width, height)
+  tab.click("Add a landing")
+  tab.type("Species", "Snapper")
+  (board, spot) = (tab.bounding_box(css(".board")), tab.bounding_box("Add a fish of 35 cm"))
+  for _ in 0..60 { tap_at(tab, spot) }
+  expect tab.value("Lengths in cm") == "35 ".repeat(60).trim()
+  expect tab.bounding_box(css(".board")) == board
+
+  tab.press_in("Lengths in cm", "ctrl+home")
+  for key in ["delete", "2", "ctrl+end", "backspace", "6"] { tab.press(key) }
+  tab.type("Ground", "Edge")
+  tab.type("Gear", "Line")
+  tab.click("Save landing")
+  expect saved_landings(tab)[0].lengths.map(it => Int(it)) == [250] + List.filled(58, 350) + [360]
+}
