@@ -34,3 +34,43 @@ test "sixty taps on one spot are sixty fish of one length, and each can still be
   tab.click("Save landing")
   expect saved_landings(tab)[0].lengths.map(it => Int(it)) == [250] + List.filled(58, 350) + [360]
 }
+
+// Each is a form in which the next taps change how much room something takes.
+type Start = empty | full_line | blank_lines | refused | restored | tiny_species | full_store
+
+fn open_form(start: Start, width: Int, height: Int) -> BrowserTab {
+  var made = small_book()
+  if start == :tiny_species { made.list("Snapper", :species(15), was: "Snapper") }
+  tab = open_with(made)
+  tab.resize(width, height)
+  tab.click("Add a landing")
+  tab.type("Species", "Snapper")
+  match start {
+    :empty | :tiny_species => {}
+    :full_line => tab.paste("Lengths in cm", "35 ".repeat(59))
+    :blank_lines => tab.paste("Lengths in cm", "35\n\n\n\n")
+    :refused => tab.click("Save landing")
+    :restored => {
+      tab.reload()
+      tab.click("Add a landing")
+    }
+    :full_store => tab.set_storage_full(true)
+  }
+
+  tab
+}
+
+test "no touch moves the board, whatever it adds to the form or takes away" {
+  set_time_limit(300s)
+  (start, (width, height)) = (each(Start.all), each((360, 640), (1280, 900)))
+  tab = open_form(start, width, height)
+
+  // A form that's scrolled to its end has to scroll back if it gets any shorter.
+  tab.scroll_by(css(".landing-dialog .note"), 0.0, 1000.0)
+  board = tab.bounding_box(css(".board"))
+  for taps in 1..=2 {
+    tab.tap(css(".board button:last-child"))
+    expect tab.texts(css(".board button:last-child b")) == ["{taps}"]
+    expect tab.bounding_box(css(".board")) == board
+  }
+}
