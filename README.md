@@ -11,7 +11,7 @@ A log of measured catches, for a village that has closed part of its bay and wan
 A first visit opens a made-up village, in which nothing is kept. Press **Start our own book**, and then:
 
 - **Set-up** takes the day of the closure, the species with their adult lengths, the grounds and the gear. The book lives only in this browser, so download a backup there now and then.
-- **Add a landing** takes the lengths of one species from one catch. Type them, or tap the measuring board. A landing that's half entered outlasts a reload or a closed tab, and is back when its form is opened again. So are the village's details, but not a name that's half typed in Set-up.
+- **Add a landing** takes the lengths of one species from one catch. Type them, or tap the measuring board, which no tap ever moves. A landing that's half entered outlasts a reload or a closed tab, and is back when its form is opened again. So are the village's details, but not a name that's half typed in Set-up.
 - **Growing up** draws each month's lengths, and links their humps into groups.
 - **The reserve** compares the share of adults near and far, before and after, and checks that like for like and month for month. It does so for all the years pooled, and year by year, where any compared year's evidence can be opened.
 - **Meeting** puts every finding on a sheet to print, with each one's years and the latest year's evidence. It starts with "At a glance", a line for each species to read aloud.
@@ -57,6 +57,7 @@ They're in site/src/rules, which has no vars or views. The lemmas are in its pro
 | The latest year is never chosen by how good it looks | It's the last compared year that has ended, or if none has, the first. There's none exactly when no year is compared. | That the page gives it today's date, and that Meeting shows it whatever was opened. |
 | Every fish is in exactly one line of "At a glance" | Each species that has a landing has one line, and no other species has any. A line counts just its own species' fish, of every gear, and the lines add up to the book's. They go by most fish, and then by name. A line has just the findings that its species has on the rest of the sheet, each from all the landings of one gear and no others. | The words and shares that are drawn, and the order of a line's gears. That the page gives it the book as it stands, whatever was chosen elsewhere. |
 | No landing is lost by accident | A landing's species, ground and gear stay listed. Adding, correcting or removing a landing leaves the others alone, and a correction overwrites only the landing that was shown. Renaming keeps every landing, and changes only that name in it. Undo straight after a removal gives the landing back. A later Undo may be refused, but never pools it with another species, ground or gear, or doubles it if it has been added again unchanged. A refused change changes nothing. | Saving, backups' contents, refusing the example's backup, Undo's way through the form, and two tabs at once. That a form passes on what was typed, and keeps it until it's saved. |
+| A tap records the length that was aimed at | Nothing. | That the board stays where it is for sixty taps on five sizes of screen, and as notes and warnings come and go. Touch was only simulated. |
 | A saved book is never replaced without a yes, even if it can't be read | The step that restores a backup or starts afresh is taken only after a yes. | That every other change is refused while the book can't be read, and that its download is exact. Damage that leaves a valid book, such as one changed digit, isn't noticed. |
 | A marked landing counts at most once, and a file never undoes its correction or removal | No two landings have the same mark. Correcting, renaming, removing and Undo change no mark, and Undo never puts a landing beside one that has its mark. A file changes no landing, and a removed landing's mark stays removed. A row with a new mark is added with it. A file with no new marks adds no more than its unmarked rows. A file with one mark in two rows is refused. The rows that are said to differ are just those that do. | That a file with a new mark doesn't also add a second copy of a landing, or a removed one, without its mark. That the form gives each new landing a mark, and keeps a removed one's. Marks are random UUIDs, so two could only match by a vanishingly small chance. That three books which pass files round each have every catch once. The counts that the page gives. |
 | CSV carries every landing, and a file counts once | The cells that a book writes read back as the same landings and marks, each once, in any book that lists their names. That's so long as no name is empty and no day is still to come. Once a file has been read, all of it is taken, and adding it again adds nothing. After a file without marks, the book has as many of a landing as it had, or as the file has if that's more. **A file that was cut short may not be noticed, and its last landing can then be wrong, or count twice.** | Which rows without a mark are skipped, in a file that also has marks. That a book's own file never repeats a mark. Turning those cells into a file's text and back, which is the csv library's work, and is tried on awkward names and marks. |

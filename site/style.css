@@ -141,8 +141,9 @@ main { padding: .75rem var(--gutter) 4rem }
 }
 .add-landing:hover { background: #fbe9c2 }
 .add-landing:focus-visible { outline-color: white }
-.landing-dialog { width: 38rem }
-.landing-dialog form { gap: .75rem }
+/* The measuring board would move as the form grew, if this were centred or gained a scroll bar. */
+.landing-dialog { width: 38rem; margin-top: 1rem; scrollbar-gutter: stable }
+.landing-dialog form { align-content: start; gap: .75rem }
 .landing-dialog textarea { min-height: 2.5rem }
 .fields { display: grid; grid-template-columns: repeat(2, minmax(0, 1fr)); gap: .5rem 1rem }
 .meeting ul { margin: 0 }

@@ -79,6 +79,7 @@ pub view LandingDialog() {
 view LandingForm(original: Original?, start: Entry) {
   var draft = Draft<Entry>.blank().preset((edit it) => it.set(start))
   var problem: Text? = none
+  var least_height = 0.0
   live typed = Entry {
     day: @draft.day.value(),
     species: @draft.species.text(),
@@ -111,6 +112,12 @@ view LandingForm(original: Original?, start: Entry) {
     false
   }
 
+  // A tap may shorten a note. If the form were scrolled to its end and got shorter too, it would
+  // scroll back, and take the board with it.
+  fn keep_height() {
+    if page.rect(".landing-dialog form") is some(form) { @least_height = form.height }
+  }
+
   fn may_throw_away() -> Bool {
     // A removed landing that's being entered again has lengths to lose from the start.
     is_untouched = @typed == start and (original is not none or start.lengths.is_empty())
@@ -135,6 +142,7 @@ view LandingForm(original: Original?, start: Entry) {
     <form
       edits={edit @draft}
       key={name}
+      style.min-height="{@least_height}px"
       on.submit={
         if save() {
           form.reset()
@@ -156,6 +164,7 @@ view LandingForm(original: Original?, start: Entry) {
       <LengthsField
         text={edit @draft.lengths}
         adult_length={shelf.current.adult_lengths.get(@typed.species)}
+        on.tap={keep_height()}
       />
       if @problem is some(advice) { <p class="alert danger" role="alert">{advice}</p> }
       <drafts.Autosave name={name}/>
@@ -188,18 +197,24 @@ view NameChoice(kind: Kind, edit name: Draft<Text>) {
   </label>
 }
 
-view LengthsField(edit text: Draft<Text>, adult_length: Length?) {
+// The board comes first, since all that follows it changes size as fish are added.
+view LengthsField(edit text: Draft<Text>, adult_length: Length?, on.tap) {
   live measured: List<Length> = lengths.parse_list(@text.text()) catch _ { [] }
 
-  <label>
-    "Lengths in cm" <textarea rows="2" placeholder="24 31.5 18" value={edit @text}></textarea>
-  </label>
   if adult_length is some(adult) {
     <MeasuringBoard
       adult_length={adult}
       measured={@measured}
-      on.measure={@text.set("{@text.text().trim()} {value}".trim())}
+      on.measure={
+        on.tap()
+        @text.set("{@text.text().trim()} {value}".trim())
+      }
     />
+  }
+  <label>
+    "Lengths in cm" <textarea rows="2" placeholder="24 31.5 18" value={edit @text}></textarea>
+  </label>
+  if adult_length is some(adult) {
     <p class="note" role="status">
       if @measured.is_empty() {
         "Type the lengths, or tap the board for each fish. Take them as they come, and don't pick out the big ones."
