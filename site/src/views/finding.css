@@ -11,6 +11,7 @@ hgroup :global(:is(h2, h3)) {
 h3 { grid-column: 1 / -1; font-size: 1rem; color: var(--tint, inherit) }
 .boxes {
   flex: 3 1 20rem;
+  align-content: start;
   display: grid;
   grid-template-columns: repeat(2, minmax(0, 1fr));
   gap: .5rem;
