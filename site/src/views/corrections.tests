@@ -1,0 +1,167 @@
+// A correction belongs to the landing that it was begun on, whatever happens to the book meanwhile.
+import json
+import test_tabs { BrowserTab, css, open_tab }
+import ../rules/book { Book, Landing, Mark }
+import ../rules/fixtures { landing, small_book }
+import ./visits { open_with, saved_landings }
+
+with test_tabs
+
+const half_typed = "31 32 33 34"
+
+fn first() -> Landing { landing("2020-01-05", "31 32 33") }
+
+fn book_with(only: Landing, mark: Mark?) -> Book {
+  var made = small_book()
+  made.add_landing(only, mark: mark)
+  made
+}
+
+fn open_correction(tab: BrowserTab, id: Int = 1) {
+  tab.click("Landings")
+  tab.click("Correct landing {id}")
+}
+
+fn begin_correcting(tab: BrowserTab, id: Int = 1) {
+  open_correction(tab, id: id)
+  tab.type("Lengths in cm", half_typed)
+}
+
+fn choose_file(tab: BrowserTab, leaf: Str, text: Str) {
+  tab.click(leaf)
+  tab.add_file("file", "text/plain", text.bytes)
+  tab.type(css("input[type=file]"), "file")
+}
+
+fn restore(tab: BrowserTab, backup: Book) {
+  choose_file(tab, "Set-up", `{"length_book":` + json.encode(backup) + "}")
+  tab.click("Replace")
+}
+
+fn add_from_csv(tab: BrowserTab, row: Str) {
+  choose_file(tab, "Landings", "day,species,ground,gear,lengths_cm\n{row}\n")
+}
+
+fn offers_nothing(tab: BrowserTab, centimetres: Str) -> Bool {
+  tab.value("Lengths in cm") == centimetres and not tab.has_text(css("dialog"), "You typed this")
+}
+
+// Each way in which a landing's number can pass to another landing.
+type Swap =
+  | restore
+  | restore_in_other_tab
+  | restore_saved_late
+  | start_afresh
+  | unsaved_restore
+  | unsaved_landing
+
+test "however another landing gets its number, a correction isn't offered on that one" {
+  set_time_limit(120s)
+  (swap, is_marked) = (each(Swap.all), each(false, true))
+  own = book_with(first(), if is_marked { Mark("first") } else { none })
+  wrasse = landing("2020-01-05", "31 32 33", species: "Wrasse")
+  other = book_with(wrasse, if is_marked { Mark("other") } else { none })
+  tab = open_with(match swap {
+    :unsaved_restore => other
+    :unsaved_landing => small_book()
+    else => own
+  })
+
+  // The book is too large to save, though a draft isn't.
+  if swap is :unsaved_restore | :unsaved_landing {
+    tab.set_storage_full(true)
+    if swap == :unsaved_restore {
+      restore(tab, own)
+    } else {
+      add_from_csv(tab, "2020-01-05,Snapper,Edge,Line,31 32 33")
+    }
+
+    tab.set_storage_full(false)
+  }
+
+  begin_correcting(tab)
+  if swap == :restore_in_other_tab {
+    restore(open_tab("/"), other)
+    tab.type("Lengths in cm", "{half_typed} 35")
+  }
+
+  if swap == :start_afresh { tab.store(:unsent, "book", "damaged") }
+  tab.reload()
+  match swap {
+    :restore => restore(tab, other)
+    :restore_saved_late => {
+      tab.set_storage_full(true)
+      restore(tab, other)
+      tab.set_storage_full(false)
+      tab.type("Village or bay", "Tern Cove")
+      tab.click("Save details")
+      tab.reload()
+    }
+    :start_afresh => {
+      tab.click("Start afresh")
+      tab.click("Replace")
+      tab.store(:unsent, "book", json.encode(other))
+    }
+    :unsaved_landing => add_from_csv(tab, "2020-01-05,Wrasse,Edge,Line,31 32 33")
+    :restore_in_other_tab | :unsaved_restore => {}
+  }
+
+  open_correction(tab)
+  expect offers_nothing(tab, "31 32 33")
+  tab.click("Save landing")
+  expect saved_landings(tab) == [wrasse]
+}
+
+// The example has 883 landings again after each reload. Its latest is listed first.
+test "nor is it in the example, which forgets the landings that were added to it" {
+  set_time_limit(120s)
+  tab = open_tab("/")
+  add_from_csv(tab, "2027-01-05,Emperor,Heron Rock,Handline,31 32 33")
+  begin_correcting(tab, id: 884)
+  tab.reload()
+  add_from_csv(tab, "2027-01-05,Rabbitfish,Heron Rock,Handline,11 12 13")
+  open_correction(tab, id: 884)
+  expect offers_nothing(tab, "11 12 13")
+}
+
+test "a form that's open during a restore doesn't correct another boat's landing that looks the same" {
+  tab = open_with(book_with(first(), Mark("first")))
+  begin_correcting(tab)
+  restore(open_tab("/"), book_with(first(), Mark("other")))
+  tab.click("Save landing")
+  expect saved_landings(tab) == [first()]
+  expect tab.has_text(css("dialog"), "That landing has been changed meanwhile.")
+}
+
+// Each leaves the landing in the book, under its own number.
+type Meanwhile = nothing | renaming | undo | csv
+
+test "a correction is still offered on its own landing, whatever else is done in the book" {
+  set_time_limit(120s)
+  own = book_with(first(), each<Mark?>(none, Mark("first")))
+  var tab = open_with(own)
+  if each(false, true) { restore(tab, own) }
+  begin_correcting(tab)
+  tab.close()
+  tab = open_tab("/")
+  meanwhile = each(Meanwhile.all)
+  match meanwhile {
+    :nothing => {}
+    :renaming => {
+      tab.click("Set-up")
+      tab.click("Change Line")
+      tab.type("Name", "Handline")
+      tab.click("Save")
+    }
+    :undo => {
+      tab.click("Landings")
+      tab.click("Remove landing 1")
+      tab.click("Undo")
+    }
+    :csv => add_from_csv(tab, "2020-01-05,Wrasse,Edge,Line,11")
+  }
+
+  open_correction(tab)
+  if meanwhile == :renaming { tab.click("Continue here") }
+  expect tab.value("Lengths in cm") == half_typed
+}
