@@ -56,7 +56,7 @@ They're in site/src/rules, which has no vars or views. The lemmas are in its pro
 | A year's finding rests only on its own fish and the baseline's | The baseline is the first full row, and just the later full rows get a finding. Each is worked out by the rules above, from just those two rows' landings, split at the year's first day. While those landings and Set-up stay the same, it's worked out from the very same fish, whatever is done to other years' landings. | That changing a later year's landings leaves the baseline, and the finding that's shown, as they were. The findings, against a plain model. The words that name a baseline since the closure. |
 | The latest year is never chosen by how good it looks | It's the last compared year that has ended, or if none has, the first. There's none exactly when no year is compared. | That the page gives it today's date, and that Meeting shows it whatever was opened. |
 | Every fish is in exactly one line of "At a glance" | Each species that has a landing has one line, and no other species has any. A line counts just its own species' fish, of every gear, and the lines add up to the book's. They go by most fish, and then by name. A line has just the findings that its species has on the rest of the sheet, each from all the landings of one gear and no others. | The words and shares that are drawn, and the order of a line's gears. That the page gives it the book as it stands, whatever was chosen elsewhere. |
-| No landing is lost by accident | A landing's species, ground and gear stay listed. Adding, correcting or removing a landing leaves the others alone, and a correction overwrites only the landing that was shown. Renaming keeps every landing, and changes only that name in it. Undo straight after a removal gives the landing back. A later Undo may be refused, but never pools it with another species, ground or gear, or doubles it if it has been added again unchanged. A refused change changes nothing. | Saving, backups' contents, refusing the example's backup, Undo's way through the form, and two tabs at once. That a form passes on what was typed, and keeps it until it's saved. |
+| No landing is lost by accident | A landing's species, ground and gear stay listed. Adding, correcting or removing a landing leaves the others alone, and a correction overwrites only the landing that was shown, with the same mark. Renaming keeps every landing, and changes only that name in it. Undo straight after a removal gives the landing back. A later Undo may be refused, but never pools it with another species, ground or gear, or doubles it if it has been added again unchanged. A refused change changes nothing. | Saving, backups' contents, refusing the example's backup, Undo's way through the form, and two tabs at once. That a form passes on what was typed, and keeps it until it's saved. That a half-typed correction is offered only on the landing that it was begun on. |
 | A tap records the length that was aimed at | Nothing. | That the board stays where it is for sixty taps on five sizes of screen, and as notes and warnings come and go. Touch was only simulated. |
 | A saved book is never replaced without a yes, even if it can't be read | The step that restores a backup or starts afresh is taken only after a yes. | That every other change is refused while the book can't be read, and that its download is exact. Damage that leaves a valid book, such as one changed digit, isn't noticed. |
 | A marked landing counts at most once, and a file never undoes its correction or removal | No two landings have the same mark. Correcting, renaming, removing and Undo change no mark, and Undo never puts a landing beside one that has its mark. A file changes no landing, and a removed landing's mark stays removed. A row with a new mark is added with it. A file with no new marks adds no more than its unmarked rows. A file with one mark in two rows is refused. The rows that are said to differ are just those that do. | That a file with a new mark doesn't also add a second copy of a landing, or a removed one, without its mark. That the form gives each new landing a mark, and keeps a removed one's. Marks are random UUIDs, so two could only match by a vanishingly small chance. That three books which pass files round each have every catch once. The counts that the page gives. |
@@ -73,6 +73,7 @@ No claim covers what a view draws. Page tests read back the main figures and dra
 - A name may be typed in any capitals, but one that's spelled exactly as a listed name always means that one.
 - If the browser can't save the book, the page says so, and has the browser ask before it's left.
 - If the saved book can't be read, or has a part that the page doesn't know, the page says so. It offers the saved text as a download, exactly as it is, and no backup or CSV. Every change is refused until someone agrees to start afresh or to restore a backup. Once mended, the text can be restored by putting it in a file as `{"length_book": TEXT}`.
+- A half-typed correction is offered only on the landing that it was begun on. Once the book has been restored or started afresh it's offered on none, but is still shown at the top of the page, to copy or discard. So is one whose landing a reload has undone, in the example or where the browser couldn't save it.
 - A backup of the made-up example says so inside, and is refused, whatever has been changed in the example.
 - Each landing that's entered gets a random mark, which stays with it through correction, renaming, Undo and backups, and fills the CSV's sixth column, `mark`. Any text there is taken for a mark, so leave it empty in a row that's typed by hand.
 - A row whose mark the book has, or has removed, is skipped whatever else it says. The page counts those, and names the rows that differ from the book's landing. Any other marked row is added with its mark. Two rows with one mark refuse the file.

@@ -187,21 +187,30 @@ pub fn Book.add_landing(edit self, landing: Landing, mark: Mark? = none) -> igno
   @next_id - 1
 }
 
-// `was` is the landing as it was shown to whoever corrected it.
-pub fn Book.correct_landing(edit self, id: Int, was: Landing, landing: Landing) {
-  // Nothing is overwritten that they haven't seen.
-  claim succeeds == ((old @landings).get(id) == was and (old self).can_take(landing))
-  claim if fails { identical(self, old self) } else { @landings.get(id) == landing }
+// A landing as it was shown to whoever is correcting it.
+pub data Original { id: Int, mark: Mark?, landing: Landing }
+
+pub fn Book.original(self, id: Int) -> Original? {
+  Original { id, mark: @mark_of(id), landing: try @landings.get(id) }
+}
+
+pub fn Book.correct_landing(edit self, was: Original, landing: Landing) {
+  // Nothing is overwritten that they haven't seen, not even a look-alike that has another mark.
+  claim succeeds
+    == ((old @landings).get(was.id) == was.landing
+      and (old self).mark_of(was.id) == was.mark
+      and (old self).can_take(landing))
+  claim if fails { identical(self, old self) } else { @landings.get(was.id) == landing }
   claim every other: Int {
-    other == id or @landings.get(other) == (old @landings).get(other)
+    other == was.id or @landings.get(other) == (old @landings).get(other)
   }
 
   claim @is_set_up_as(old self)
 
-  if not @landings.has(id) { fail Refusal.landing_gone }
-  if @landings[id] != was { fail Refusal.landing_changed }
+  now = @original(was.id) else fail Refusal.landing_gone
+  if now != was { fail Refusal.landing_changed }
   @check_names(landing)
-  @landings[id] = landing
+  @landings[was.id] = landing
 }
 
 // A landing that has been removed, and the book as it was just before.

@@ -4,10 +4,13 @@ test "a landing can be added, corrected and removed" {
   var book = small_book()
   (first, second) = (landing("2020-03-01", "20 21"), landing("2020-03-02", "22"))
   id = book.add_landing(first)
-  book.correct_landing(id, first, second)
+  book.correct_landing(Original { id, mark: none, landing: first }, second)
   expect book.remove_landing(id)?.landing == second
   expect book.remove_landing(id) is none
-  expect book.correct_landing(id, second, first) fails Refusal.landing_gone
+  expect book.correct_landing(
+    Original { id, mark: none, landing: second },
+    first,
+  ) fails Refusal.landing_gone
   expect book.add_landing(landing("2020-03-01", "20")) != id
 }
 
@@ -77,7 +80,7 @@ test "a mark stays with its landing through a correction, a renaming, Undo and a
   var book = small_book()
   (first, second) = (landing("2020-03-01", "24 81"), landing("2020-03-01", "24 31"))
   id = book.add_landing(first, mark: "m")
-  book.correct_landing(id, first, second)
+  book.correct_landing(book.original(id) else panic("it was just added"), second)
   book.list("Handline", :gear, was: "Line")
   removal = book.remove_landing(id) else panic("it's there")
   expect book.marks.has("m") and book.marked("m") is none and removal.mark == "m"

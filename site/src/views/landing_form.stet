@@ -6,7 +6,7 @@ import page
 import widgets/dialog
 import widgets/toasts
 import ../navigation
-import ../rules/book { Kind, Landing, Mark, Refusal, Removal }
+import ../rules/book { Kind, Landing, Mark, Original, Refusal, Removal }
 import ../rules/entry { Entry, Origin }
 import ../rules/lengths { Length }
 import ../rules/shares
@@ -15,26 +15,31 @@ import ./measuring_board { MeasuringBoard }
 import ./sample_picker
 import ./words { cm }
 
-// The landing to correct, as it was when the form opened.
-data Original { id: Int, landing: Landing }
-
-// A new landing has no `original`.
-data Request { original: Original? = none, start: Entry }
+// A new landing has no `original`. The draft's name is fixed as the form opens, since another tab
+// may replace the book while it's open.
+data Request { original: Original? = none, start: Entry, draft_name: Text }
 
 var request: Request? = none
 
 pub live is_open = @request is not none
 
 pub fn correct(id: Int) {
-  landing = shelf.current.landings.get(id) else return
-  @request = Request { original: Original { id, landing }, start: entry.of(landing) }
+  original = shelf.current.original(id) else return
+  @request = Request {
+    original,
+    start: entry.of(original.landing),
+    draft_name: shelf.correction_name(original),
+  }
+}
+
+fn open_new(start: Entry) {
+  @request = Request { start, draft_name: shelf.draft_name("new landing") }
 }
 
 // Starts a new landing with the removed one's day, lengths and mark.
 pub fn enter_again(removal: Removal) {
   origin: Origin = if removal.mark is some(mark) { :marked(mark) } else { :unmarked }
-  start = Entry { ..entry.of(removal.landing), species: "", ground: "", gear: "", origin }
-  @request = Request { start }
+  open_new(Entry { ..entry.of(removal.landing), species: "", ground: "", gear: "", origin })
 }
 
 // A new mark is random, since several phones may have started from one backup.
@@ -57,7 +62,7 @@ fn begin() {
   }
 
   (species, ground, gear) = (only_name(:species), only_name(:ground), only_name(:gear))
-  @request = Request { start: Entry { day: shelf.today(), species, ground, gear, lengths: "" } }
+  open_new(Entry { day: shelf.today(), species, ground, gear, lengths: "" })
 }
 
 // Where there's a choice, nothing is filled in, since a default would file catches under the wrong
@@ -72,11 +77,11 @@ pub view AddLandingButton() {
 
 pub view LandingDialog() {
   if @request is some(open) {
-    <LandingForm original={open.original} start={open.start}/>
+    <LandingForm original={open.original} start={open.start} draft_name={open.draft_name}/>
   }
 }
 
-view LandingForm(original: Original?, start: Entry) {
+view LandingForm(original: Original?, start: Entry, draft_name: Str) {
   var draft = Draft<Entry>.blank().preset((edit it) => it.set(start))
   var problem: Text? = none
   var least_height = 0.0
@@ -94,7 +99,7 @@ view LandingForm(original: Original?, start: Entry) {
     (target, mark) = (copy original, mark_for(@typed.origin))
     shelf.change(it => {
       if target is some(known) {
-        it.correct_landing(known.id, known.landing, landing)
+        it.correct_landing(known, landing)
       } else {
         _ = it.add_landing(landing, mark: mark)
       }
@@ -130,7 +135,6 @@ view LandingForm(original: Original?, start: Entry) {
       )
   }
 
-  name = shelf.draft_name(original.map(it => "landing {it.id}") else "new landing")
   title = if original is none { "A new landing" } else { "Correct a landing" }
 
   // Escape presses Cancel, since only a handler inside the form can erase its draft.
@@ -141,7 +145,7 @@ view LandingForm(original: Original?, start: Entry) {
   >
     <form
       edits={edit @draft}
-      key={name}
+      key={draft_name}
       style.min-height="{@least_height}px"
       on.submit={
         if save() {
@@ -167,7 +171,7 @@ view LandingForm(original: Original?, start: Entry) {
         on.tap={keep_height()}
       />
       if @problem is some(advice) { <p class="alert danger" role="alert">{advice}</p> }
-      <drafts.Autosave name={name}/>
+      <drafts.Autosave name={draft_name}/>
       <footer>
         <button
           id="cancel-landing"
