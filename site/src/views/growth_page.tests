@@ -127,6 +127,34 @@ test "with no group, the page says what it takes to get one for this species" {
   )
 }
 
+// Each month from January 2025 has four days of ten fish, within 1 cm of its length.
+fn months_around(middles: [Int]) -> List<Landing> {
+  var landings = List<Landing>()
+  for index, middle in middles {
+    centimetres = "{middle - 1} ".repeat(2) + "{middle} ".repeat(6) + "{middle + 1} ".repeat(2)
+    for date in 1..=4 {
+      landings.push(landing("2025-0{index + 1}-0{date}", centimetres))
+    }
+  }
+
+  landings
+}
+
+test "one landing gives no growth to fish that had none for five months" {
+  (august, hump) = each<(List<Landing>, Int)>(
+    ([landing("2025-08-01", "31 ".repeat(29)), landing("2025-08-02", "20")], 29),
+    (
+      [1, 2, 3, 4].map(date => landing("2025-08-0{date}", "12 ".repeat(10)))
+        + [landing("2025-08-05", "31 ".repeat(6))],
+      6,
+    ),
+  )
+  tab = open_with(book_of(months_around([28, 27, 28, 27, 28]) + august))
+  expect tab.texts(css(".group p")) == []
+  expect tab.texts(css(".humps li")).last()
+    == "A hump of {hump} fish around 31 cm, not linked to a group"
+}
+
 // No two counts are on one line with less than 3 px between them.
 fn are_counts_apart(tab: BrowserTab) -> Bool {
   counts = tab.bounding_boxes(css(".bar span"))
