@@ -21,6 +21,11 @@ pub type Group { pub readonly sightings: List<Sighting>, pub readonly adult_leng
   claim every index in 1..@sightings.size {
     @sightings[index].length >= @sightings[index - 1].length - classes.width_for(@adult_length)
   }
+  // It has grown, and no one month is all that shows it.
+  claim has_grown(@sightings, @adult_length)
+  claim every left_out in 0..@sightings.size {
+    has_grown(@sightings[..left_out] + @sightings[left_out + 1..], @adult_length)
+  }
 
 // No hump is in two of these groups.
 pub spec fn are_apart(all: [Group]) -> Bool {
@@ -48,9 +53,14 @@ pub fn from_chain(sightings: [Sighting], adult_length: Length) -> Group? {
     if not can_follow(sightings[index - 1], sightings[index], adult_length) { return none }
   }
 
-  group = Group { sightings, adult_length }
-  gain = group.monthly_growth() * F64(group.months_followed())
-  if gain >= F64(least_classes_grown * classes.width_for(adult_length)) { group } else { none }
+  if not has_grown(sightings, adult_length) { return none }
+  Group { sightings, adult_length }
+}
+
+// Whether the line that fits best rises by enough, between the first month and the last.
+fn has_grown(sightings: [Sighting], adult_length: Length) -> Bool {
+  months = Int(sightings[sightings.size - 1].month) - sightings[0].month
+  slope(sightings) * F64(months) >= F64(least_classes_grown * classes.width_for(adult_length))
 }
 
 pub fn Group.first(self) -> Sighting { @sightings[0] }

@@ -135,6 +135,27 @@ test "where every month is the same, no one landing makes a group, whenever it c
   }
 }
 
+// The fish are a class longer in some months than in others, which luck can't explain.
+test "nor does one where the fish go up and down without growing" {
+  set_time_limit(120s)
+  var rng = random.new(1), fooled = 0
+  for _ in 0..300 {
+    months = rng.between(3, 8)
+    var landings = List<Landing>()
+    for month in 3..3 + months {
+      usual = ["26 26 27 27 27 27 27 27 28 28", "27 27 28 28 28 28 28 28 29 29"][rng.below(2)]
+      landings.append(unchanging(usual, [month]))
+    }
+
+    (month, length) = (rng.between(0, months + 5), Length(10 * rng.between(20, 36)))
+    landings.push(caught(month, 5, [120]))
+    landings.push(caught(month, 6, List.filled(rng.between(29, 100), length)))
+    if not groups_in(book_of(landings)).is_empty() { fooled += 1 }
+  }
+
+  expect fooled == 0
+}
+
 // The young grow from 4 tenths of the adult length to 8 in a year, and are half of the catch. The
 // flat spread and the small one lie right across their path.
 test "young that grow up together are followed, whatever they're among" {
