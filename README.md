@@ -26,7 +26,8 @@ The brief gives no numbers, so the thresholds below are this page's own, and no 
 - **A year that has ended may still have been measured in only one season.** Like for like and the warning about seasons are what guard against that.
 - **"At a glance" gives no margins or warnings,** such as the one about seasons. They're in the panels below it.
 - **A group's line stays whole,** even where its fish stop standing out (see "Telling a group from luck"). Its late end and its "Adult by" are the least sure, and the page says so beside the groups.
-- **A month needs 30 fish from 2 days.** One landing of 29 fish, and one fish on another day, fill a month and can make a hump. It can't carry a group, since the test of luck has to pass without that month.
+- **A month needs 30 fish from 2 days.** One landing of 29 fish, and one fish on another day, fill a month and can make a hump. It can't be all that shows a group's growth, since a group has to grow, and to pass the test of luck, without that month. It can still be a group's fourth month, or bridge a gap, and it counts towards the group's line, rate and "Adult by".
+- **A slow group takes longer to show.** Fish that grow by one class a month need five months, since they have to grow by 3 classes without the first or the last.
 - **Older landings have no mark,** and nor do the rows of a five-column file, so they're known only by what's in them. If one is corrected or removed in the gathered book, the phone's next file brings the old one back. Two that are exactly alike, from two phones, count once.
 - **A correction doesn't travel.** A book keeps its own version of a marked landing, so correct it in each book that has it. Restoring a backup replaces the whole book, which then forgets later corrections and removals.
 - **Only the example's backup is refused.** One that was made before backups said where they came from can't be told from a village's. The example's CSV can be added to a book that lists the same species, grounds and gear.
@@ -46,8 +47,8 @@ They're in site/src/rules, which has no vars or views. The lemmas are in its pro
 | Different gear is never treated as alike | Each landing is in exactly one sample, which has all the book's landings of that species and gear and no others. Renaming never pools two gears, species or grounds. | That the page draws each chart and finding from one sample, the chosen one. |
 | Every fish is in exactly one length class | Each length has one class, and each landing one month. A month has just its own landings from the chosen grounds, and the months add up to all their fish. Each class's count is right. A shown month's bars have all its fish, and lie within the chart's range. | The width of a species' classes. Reading lengths that are typed in any way but the page's own, which is "24 31.5". |
 | Thin months stay empty | A month has nothing to draw exactly when it has under 30 fish or under 2 days, so one landing never fills it. It then has no bars or humps, and keeps its place in the calendar. | That it's drawn hatched. |
-| A group is made of real fish | A hump counts the 6 or more fish of its month that are in its classes. No fish is in two humps, and no hump is in two groups. A group runs only through real humps of shown months: 4 or more months, each at most 3 after the last. | Where humps are split, which are linked, and that a group grows by 3 classes. The proofs would allow finding no hump or group at all. |
-| Luck isn't called a group | Every group has passed the test of luck, on the months of the chosen grounds. That test is never given an empty month. | The split of each month into days, and the test's own arithmetic, against a plain model. That a bay whose spread never changes seldom shows a group, even if its fish shoal, and that young who grow up together still do. That one landing makes no group where the other months are all alike. That the order of the landings makes no difference. |
+| A group is made of real fish | A hump counts the 6 or more fish of its month that are in its classes. No fish is in two humps, and no hump is in two groups. A group runs only through real humps of shown months: 4 or more months, each at most 3 after the last. It has passed the test of growth with all its months, and with each one left out. | Where humps are split, and which are linked. That the test of growth takes 3 classes. The proofs would allow finding no hump or group at all. |
+| Luck isn't called a group | Every group has passed the test of luck, on the months of the chosen grounds. That test is never given an empty month. | The split of each month into days, and the test's own arithmetic, against a plain model. That a bay whose spread never changes seldom shows a group, even if its fish shoal, and that young who grow up together still do. That one landing makes no group where the other months are all alike, or only go up and down by a class. That the order of the landings makes no difference. |
 | Each fish is in the right one of the four shares | Each share has just the landings of its zone and its side of the closure, tallied by day. Each fish and each adult of a sample is counted once. A share is its adults divided by its fish. | The monthly shares on the chart, though their months and zones are proved. |
 | No trend comes from one landing | A finding needs 50 fish from 5 different days in each of the four shares. Given those, a change is a trend exactly when it's beyond its margin, and still is with any one day's fish left out of all four. A headline of a rise or a fall, or of one zone doing better, also has a like-for-like figure that goes that way with each day left out. | The margins, and the warning about seasons. That the figures with a day left out are those of a book that never had it, against a plain model. That where no ground changes, no one more landing brings a headline of a change. |
 | No rise or fall is announced unless the same grounds in the same months bear it out | A trend counts exactly when its like-for-like figure, and for the lead its month-for-month one too, goes the same way and is at least half as large, with all the days and with each one left out. A headline of a rise or a fall, or of one zone doing better, always has a like-for-like figure that goes that way. It's "too unlike" exactly when there's a trend and none counts. Each ground and month is compared on all its own fish and no others, and a zone has no figure exactly when under 50 fish match. | The like-for-like figures themselves, against a plain model: the weighted mean, and that each is worked out from the right zone and months. That a bay in which no ground changes gets no headline of a change. The words for what was set aside. |
@@ -82,7 +83,7 @@ No claim covers what a view draws. Page tests read back the main figures and dra
 - Classes are 1 cm wide, or 2 cm for an adult length from 35 cm, or 5 cm from 80 cm. Each includes its lower edge.
 - On a month's histogram, a count that would be level with its neighbour's goes a line higher. A histogram that's too narrow even for that scrolls.
 - Evidence is counted in days, since one day's boats meet the same shoals, and a landing may be entered in parts.
-- A hump has 6 or more fish, between clear dips in the smoothed counts. A group has to grow by 3 classes, and to pass the test of luck below. Older ages run together, so a line is least certain among the adults.
+- A hump has 6 or more fish, between clear dips in the smoothed counts. A group has to grow by 3 classes along the straight line that fits best, from its first month to its last, and still has to with any one of its months left out. It also has to pass the test of luck below. Its line, rate and "Adult by" use all its months. Older ages run together, so a line is least certain among the adults.
 - Each of the four shares needs 50 fish from 5 days. Its margin is an approximate 95% range, from a jackknife over the days. It doesn't allow for good and bad years, or for fishers picking out big fish. The page warns if the four cover different months of the year, or have them in such different amounts that this alone would move a change by half its margin.
 - Like for like, each ground and month of the year before the closure is paired with the same ground and month since, with the years on each side pooled. A zone's figure is the mean of its pairs' changes in share, each weighted by the smaller of its two counts of fish. If those weights total under 50, too few fish match. The difference is near minus far, both worked out again from only the calendar months, such as March 2024, in which both zones have a landing.
 - A trend near the reserve, or in the difference, counts only if its like-for-like figure goes the same way and is at least half as large, before rounding. Exactly half counts, with an allowance of 10⁻¹² for the computer's arithmetic.
@@ -119,11 +120,12 @@ These figures are for the made-up books in site/src/rules/bays.tests, numbered 1
 | Steady, 3 years, at 30, 40 or 60 fish a month | a false group | 0 each | 2, 3 and 0 |
 | Steady, 10 years | a false group | 0 | 9 |
 | Shoaling, 3 years | a false group | 0 | 2 |
-| Shoaling, 3 years, on 2 days a month | a false group | 1 | 27 |
+| Shoaling, 3 years, on 2 days a month | a false group | 1 | 26 |
 | Nursery, 1 year | a false group beside the young | 0 | 1 |
 | Nursery, 1 year | no group for the young | 0 | 0 |
-| Nursery, 6 months | no group for the young | 1 | 2 |
-| Nursery, 4 months | no group for the young | 17 | 851 |
+| Nursery, 6 months | no group for the young | 1 | 19 |
+| Nursery, 5 months | no group for the young | 7 | 377 |
+| Nursery, 4 months | no group for the young | 19 | 994 |
 
 - **It can miss** a real group that has been seen for only a few months, has few fish, is met on few of each month's days, is widely spread, or lies among other fish or close behind another group. So a zone may lack a group that the whole bay shows, and a group may come or go as landings are added.
 - **It's fooled more often** by a wide, flat spread of lengths (5 of 1,000 three-year books that span 60 classes), and by shoals that are measured on few days. It can't tell growth from boats that turn to larger fish month by month, or that meet one shoal all month.

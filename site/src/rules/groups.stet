@@ -5,6 +5,9 @@ import ./lengths { Length }
 pub const least_months = 4
 pub const least_classes_grown = 3
 
+// In millimetres. A slope can't always be held exactly, and that mustn't decide a tie.
+const rounding_error = 1e-9
+
 // A group can be followed across two months in which it wasn't seen, but no more.
 pub const longest_step = 3
 
@@ -12,7 +15,7 @@ pub const longest_step = 3
 pub data Sighting { month: Size, length: Int }
 
 pub type Group { pub readonly sightings: List<Sighting>, pub readonly adult_length: Length }
-  // Growth is never claimed from one landing, since it takes four different months.
+  // It takes four different months.
   claim @sightings.size >= 4
   claim every index in 1..@sightings.size {
     1 <= Int(@sightings[index].month) - @sightings[index - 1].month <= 3
@@ -21,7 +24,7 @@ pub type Group { pub readonly sightings: List<Sighting>, pub readonly adult_leng
   claim every index in 1..@sightings.size {
     @sightings[index].length >= @sightings[index - 1].length - classes.width_for(@adult_length)
   }
-  // It has grown, and no one month is all that shows it.
+  // Growth is never claimed from one landing, since it's still there with any one month left out.
   claim has_grown(@sightings, @adult_length)
   claim every left_out in 0..@sightings.size {
     has_grown(@sightings[..left_out] + @sightings[left_out + 1..], @adult_length)
@@ -54,18 +57,24 @@ pub fn from_chain(sightings: [Sighting], adult_length: Length) -> Group? {
   }
 
   if not has_grown(sightings, adult_length) { return none }
+  for left_out in 0..sightings.size {
+    if not has_grown(sightings[..left_out] + sightings[left_out + 1..], adult_length) {
+      return none
+    }
+  }
+
   Group { sightings, adult_length }
 }
 
 // Whether the line that fits best rises by enough, between the first month and the last.
 fn has_grown(sightings: [Sighting], adult_length: Length) -> Bool {
   months = Int(sightings[sightings.size - 1].month) - sightings[0].month
-  slope(sightings) * F64(months) >= F64(least_classes_grown * classes.width_for(adult_length))
+  least = F64(least_classes_grown * classes.width_for(adult_length))
+  slope(sightings) * F64(months) >= least - rounding_error
 }
 
 pub fn Group.first(self) -> Sighting { @sightings[0] }
 pub fn Group.last(self) -> Sighting { @sightings[@sightings.size - 1] }
-pub fn Group.months_followed(self) -> Int { @last().month - @first().month }
 pub fn Group.monthly_growth(self) -> F64 { slope(@sightings) }
 
 // Returns the sighting from which the group's middle fish has always been adult.

@@ -5,8 +5,8 @@ fn lengths_followed(hump_lengths: [List<Int>]) -> List<List<Int>> {
 expect lengths_followed([]) == []
 
 test "two ages are followed side by side" {
-  expect lengths_followed([[100, 220], [115, 230], [130, 240], [145, 250, 400]])
-    == [[220, 230, 240, 250], [100, 115, 130, 145]]
+  expect lengths_followed([[100, 220], [115, 235], [130, 250], [145, 265, 400]])
+    == [[220, 235, 250, 265], [100, 115, 130, 145]]
 }
 
 test "a group is followed across two empty months, but not three" {
@@ -36,7 +36,7 @@ test "a stray hump doesn't take a group's next step" {
 test "a group knows its pace, and when it grew up" {
   [group] = follow([[], [260], [280], [300], [295], [320]], 300) else panic("there's one group")
   expect group.monthly_growth().is_near(13.5, 1e-9)
-  expect group.months_followed() == 4
+  expect group.last().month - group.first().month == 4
   expect group.grown_up() == Sighting { month: 5, length: 320 }
 }
 

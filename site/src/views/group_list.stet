@@ -20,7 +20,7 @@ pub view GroupList(found: Growth) {
       <p class="muted">
         "No group can be followed yet. That takes a hump that's seen in {groups.least_months} or more months, "
         "is never missing for more than {groups.longest_step - 1} in a row, "
-        "and grows by {cm(groups.least_classes_grown * found.width)} or more. "
+        "and grows by {cm(groups.least_classes_grown * found.width)} or more, even with any one of its months left out. "
         "More fish have to move up with it than the luck of the catch could easily explain. "
         "A species that breeds all year may never show one."
       </p>

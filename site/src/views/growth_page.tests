@@ -121,7 +121,8 @@ test "with no group, the page says what it takes to get one for this species" {
   made.list("Snapper", :species(lengths.Length(adult_length)), was: "Snapper")
   expect open_with(made).is_visible(
     "No group can be followed yet. That takes a hump that's seen in 4 or more months, "
-      + "is never missing for more than 2 in a row, and grows by {least_growth} or more. "
+      + "is never missing for more than 2 in a row, and grows by {least_growth} or more, "
+      + "even with any one of its months left out. "
       + "More fish have to move up with it than the luck of the catch could easily explain. "
       + "A species that breeds all year may never show one."
   )
@@ -153,6 +154,27 @@ test "one landing gives no growth to fish that had none for five months" {
   expect tab.texts(css(".group p")) == []
   expect tab.texts(css(".humps li")).last()
     == "A hump of {hump} fish around 31 cm, not linked to a group"
+}
+
+test "slow fish take five months to make a group, and quick ones four" {
+  (middles, story) = each<(List<Int>, List<Text>)>(
+    (
+      [25, 26, 27, 28, 29],
+      [
+        "25 cm in Jan 2025 → 29 cm in May 2025",
+        "About 1.0 cm a month. Still young when last seen.",
+      ],
+    ),
+    ([25, 26, 27, 28], []),
+    (
+      [20, 22, 24, 26],
+      [
+        "20 cm in Jan 2025 → 26 cm in Apr 2025",
+        "About 2.0 cm a month. Still young when last seen.",
+      ],
+    ),
+  )
+  expect open_with(book_of(months_around(middles))).texts(css(".group p")) == story
 }
 
 // No two counts are on one line with less than 3 px between them.
