@@ -42,3 +42,10 @@ test "each year's young are found as one group, which keeps to them for as long 
 
   expect years == [-1, 0, 1, 2]
 }
+
+test "each of the example's samples has its groups, in the whole bay and in each zone" {
+  set_time_limit(120s)
+  zones = [none, some(Zone.near), some(Zone.far)]
+  found = samples.all_in(build()).flat_map(it => zones.map(zone => growth.of(it, zone).groups.size))
+  expect found == [4, 4, 4, 4, 4, 3, 2, 0, 0]
+}
