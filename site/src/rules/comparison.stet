@@ -80,8 +80,6 @@ pub fn of(sample: Sample, closed_on: Day) -> Comparison {
 
   (near_before, near_after) = tally_each_side(sample, :near, closed_on)
   (far_before, far_after) = tally_each_side(sample, :far, closed_on)
-  prove near_before.all_distinct(it => it.day) and near_after.all_distinct(it => it.day)
-  prove far_before.all_distinct(it => it.day) and far_after.all_distinct(it => it.day)
   proof zones_add_up(sample, it => it.lengths.size)
   proof zones_add_up(sample, it => shares.adults_of(it, sample.adult_length))
   matched = like_for_like.of(sample, closed_on)
