@@ -22,6 +22,7 @@ A first visit opens a made-up village, in which nothing is kept. Press **Start o
 The brief gives no numbers, so the thresholds below are this page's own, and no fisheries scientist has checked them. A village with too few lengths from before its closure gets no pooled finding. Its years are compared with its first full year, so whatever the reserve had done by then can't be seen.
 
 - **Changes are in percentage points,** so a bay-wide rise can look larger where adults were already commoner. If adults triple everywhere, from 25% to 75% near the reserve and from 5% to 15% far away, the finding is "Larger fish are returning".
+- **The zones have to be measured in the same months,** both before the closure and since, or the reserve can get no credit. One landing can be what brings the matching fish up to 50, though it can't be all that shows the change.
 - **No allowance is made for the number of years.** Each is judged by itself, so one among many may look clear by luck, as Meeting says. They all share one baseline, so an odd baseline colours every one of them.
 - **A year that has ended may still have been measured in only one season.** Like for like and the warning about seasons are what guard against that.
 - **"At a glance" gives no margins or warnings,** such as the one about seasons. They're in the panels below it.
@@ -29,12 +30,13 @@ The brief gives no numbers, so the thresholds below are this page's own, and no 
 - **A month needs 30 fish from 2 days.** One landing of 29 fish, and one fish on another day, fill a month and can make a hump. It can't be all that shows a group's growth, since a group has to grow, and to pass the test of luck, without that month. It can still be a group's fourth month, or bridge a gap, and it counts towards the group's line, rate and "Adult by".
 - **A slow group takes longer to show.** Fish that grow by one class a month need five months, since they have to grow by 3 classes without the first or the last.
 - **Older landings have no mark,** and nor do the rows of a five-column file, so they're known only by what's in them. If one is corrected or removed in the gathered book, the phone's next file brings the old one back. Two that are exactly alike, from two phones, count once.
+- **A restore that an earlier version of the page made left no trace.** A correction that was half typed before one can still be offered on the wrong landing, until it's discarded or the book is restored again.
 - **A correction doesn't travel.** A book keeps its own version of a marked landing, so correct it in each book that has it. Restoring a backup replaces the whole book, which then forgets later corrections and removals.
 - **Only the example's backup is refused.** One that was made before backups said where they came from can't be told from a village's. The example's CSV can be added to a book that lists the same species, grounds and gear.
 
 ## The rules that it keeps
 
-They're in site/src/rules, which has no vars or views. The lemmas are in its proofs/ folder. Of each rule, only the part in the middle column is proved. REVIEWS.md has the known cases in which a rule fails.
+They're in site/src/rules, which has no vars or views. The lemmas are in its proofs/ folder. Of each rule, only the part in the middle column is proved. REVIEWS.md has the known cases in which a rule fails, and says which have been mended.
 
 - A *sample* is the landings of one species with one gear.
 - Its *four shares* are the shares of adults in the two *zones*, near and far, before the closure and since. The *lead* is how much more the near share rose than the far one.

@@ -1,5 +1,7 @@
 # Reviews
 
+Bugs 1 and 2 of the first review, and 1 to 3 of the second, have since been mended. The rest still stand, as do the gaps for the owner.
+
 ## 9 January 2027, at 6220216
 
 **Tried,** on the built page in Chromium:
