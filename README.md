@@ -11,11 +11,11 @@ A log of measured catches, for a village that has closed part of its bay and wan
 A first visit opens a made-up village, in which nothing is kept. Press **Start our own book**, and then:
 
 - **Set-up** takes the day of the closure, the species with their adult lengths, the grounds and the gear. The book lives only in this browser, so download a backup there now and then.
-- **Add a landing** takes the lengths of one species from one catch. Type them, or tap the measuring board, which no tap ever moves. A landing that's half entered outlasts a reload or a closed tab, and is back when its form is opened again. So are the village's details, but not a name that's half typed in Set-up.
+- **Add a landing** takes the lengths of one species from one catch. Type them, or tap the measuring board, which no tap ever moves. A landing that's half entered outlasts a reload or a closed tab, and is back when its form is opened again, except as Limits says of Undo. So are the village's details, but not a name that's half typed in Set-up.
 - **Growing up** draws each month's lengths, and links their humps into groups.
 - **The reserve** compares the share of adults near and far, before and after, and checks that like for like and month for month. It does so for all the years pooled, and year by year, where any compared year's evidence can be opened.
 - **Meeting** puts every finding on a sheet to print, with each one's years and the latest year's evidence. It starts with "At a glance", a line for each species to read aloud.
-- **Landings** lists them all, to correct or remove. It also writes and reads CSV, to gather several phones' landings in one book. A file is taken whole or not at all, and what the book already has is skipped.
+- **Landings** lists them all, to correct or remove. It also writes and reads CSV, to gather several phones' landings in one book. A file with a row that can't be read adds nothing, and what the book already has is skipped.
 
 ## Limits
 
@@ -32,11 +32,22 @@ The brief gives no numbers, so the thresholds below are this page's own, and no 
 - **Older landings have no mark,** and nor do the rows of a five-column file, so they're known only by what's in them. If one is corrected or removed in the gathered book, the phone's next file brings the old one back. Two that are exactly alike, from two phones, count once.
 - **A restore that an earlier version of the page made left no trace.** A correction that was half typed before one can still be offered on the wrong landing, until it's discarded or the book is restored again.
 - **A correction doesn't travel.** A book keeps its own version of a marked landing, so correct it in each book that has it. Restoring a backup replaces the whole book, which then forgets later corrections and removals.
-- **Only the example's backup is refused.** One that was made before backups said where they came from can't be told from a village's. The example's CSV can be added to a book that lists the same species, grounds and gear.
+- **Only the example's backup is refused.** One that was made before backups said where they came from can't be told from a village's. The example's CSV can be added to a book that lists the same species, grounds and gear, whose sheet then has no "made-up" label.
+- **The example's "The reserve" prints with no "made-up" label.** Only Meeting has one on paper.
+- **A CSV that's cut short can add a false landing,** which the whole file then doubles.
+- **A CSV in millimetres is taken without a question,** though the form asks about a fish that seems too long.
+- **A hand-typed row that ends `31,35` takes 35 for its mark,** and so loses a fish.
+- **"24. 5" and "24, 5" are each two fish,** of 24 cm and 5 cm.
+- **A removal doesn't travel between books,** and the page doesn't say so.
+- **A backup with a misspelt field is restored without that field,** and with no warning.
+- **A landing that Undo puts on the form is lost** by a reload before any typing, or by "Continue here".
+- **A change of grounds can hide a real fall,** since only the trends in the four shares are checked like for like.
+- **Young that grow by more than a tenth of their adult length plus a class in a month aren't followed,** and the page doesn't say why.
+- **Fish that stop growing wear their group away.** Its rate falls as the months go by, and in the end it's no group.
 
 ## The rules that it keeps
 
-They're in site/src/rules, which has no vars or views. The lemmas are in its proofs/ folder. Of each rule, only the part in the middle column is proved. REVIEWS.md has the known cases in which a rule fails, and says which have been mended.
+They're in site/src/rules, which has no vars or views. The lemmas are in its proofs/ folder. Of each rule, only the part in the middle column is proved.
 
 - A *sample* is the landings of one species with one gear.
 - Its *four shares* are the shares of adults in the two *zones*, near and far, before the closure and since. The *lead* is how much more the near share rose than the far one.
