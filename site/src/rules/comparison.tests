@@ -35,14 +35,14 @@ test "one huge landing of adults isn't a recovery, even if it's entered in parts
 
 test "a rise that needs every one of its days is too close to call" {
   others = steady_bay((4, 4), (4, 4)).filter(it => it.day.year == 2020 or it.ground == "Point")
-  found = compare(others + daily("2021-01", "Edge", [7, 7, 7, 7, 8]))
+  found = compare(others + daily("Edge", "2021-01", [7, 7, 7, 7, 8], out_of: 20))
   expect found.estimate(:near).direction() == :up
   expect found.verdict() == :too_close
 }
 
 // Each day meets shoals of its own, so its share of adults is anywhere from none to two thirds.
 fn patchy_days(edit rng: random.Rng, month: Str, ground: Str) -> List<Landing> {
-  daily(month, ground, List.filled_by(12, _ => rng.below(14)))
+  daily(ground, month, List.filled_by(12, _ => rng.below(14)), out_of: 20)
 }
 
 test "a bay in which nothing has changed is seldom said to be recovering" {
@@ -68,7 +68,9 @@ fn ragged_bay(seed: Int) -> List<Landing> {
     for ground in ["Edge", "Point"] {
       usual = rng.below(16)
       for days in [rng.between(5, 8), 2] {
-        landings.append(daily(month, ground, List.filled_by(days, _ => usual + rng.below(6))))
+        landings.append(
+          daily(ground, month, List.filled_by(days, _ => usual + rng.below(6)), out_of: 20)
+        )
       }
     }
   }
@@ -93,13 +95,13 @@ test "leaving a day out is the same as never having fished on it" (seed: Int) {
 test "the seasons match if each of the four has three quarters of the months" {
   var landings = List<Landing>()
   for month in ["2020-01", "2020-02", "2020-03", "2021-01", "2021-02", "2021-03"] {
-    for ground in ["Edge", "Point"] { landings.append(daily(month, ground, [1])) }
+    for ground in ["Edge", "Point"] { landings.append(daily(ground, month, [1], out_of: 20)) }
   }
 
   (year, ground) = (each(2020, 2021), each("Edge", "Point"))
-  landings.append(daily("{year}-04", ground, [1]))
+  landings.append(daily(ground, "{year}-04", [1], out_of: 20))
   expect compare(landings).do_seasons_match()
-  expect not compare(landings + daily("{year}-05", ground, [1])).do_seasons_match()
+  expect not compare(landings + daily(ground, "{year}-05", [1], out_of: 20)).do_seasons_match()
 }
 
 // Each box has from 2 to 28 days in each of three months, and a month's share of adults is the same
@@ -111,7 +113,7 @@ fn seasonal_bay(edit rng: random.Rng) -> List<Landing> {
     for year in [2020, 2021] {
       for ground in ["Edge", "Point"] {
         days = if rng.chance(0.5) { 2 } else { rng.between(3, 28) }
-        landings.append(daily("{year}-{month}", ground, List.filled(days, adults)))
+        landings.append(daily(ground, "{year}-{month}", List.filled(days, adults), out_of: 20))
       }
     }
   }
@@ -132,8 +134,7 @@ test "a change that only the season made is never announced without the warning"
 }
 
 fn compare_wide(landings: [Landing]) -> Comparison {
-  sample = samples.draw(fixtures.wide_book_of(landings), "Snapper", "Line") else panic("listed")
-  of(sample, fixtures.day("2024-01-01"))
+  of(fixtures.wide_sample_of(landings), fixtures.day("2024-01-01"))
 }
 
 // Each ground has its own share of adults in each season, which is the same in every year. The

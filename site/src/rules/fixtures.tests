@@ -7,10 +7,13 @@ import ./samples { Sample }
 
 pub fn day(text: Str) -> Day { time.Date.parse(text) else panic("that isn't a date") }
 
-// Snapper are adult from 30 cm, and the reserve closed on 1 January 2021.
-pub fn small_book() -> Book {
+// Every book here closes on this day, unless its test names another.
+const usual_closure = "2021-01-01"
+
+// Snapper are adult from 30 cm. Edge is near the reserve, and Point is far.
+pub fn small_book(closed_on: Str = usual_closure) -> Book {
   var made = Book()
-  made.closed_on = day("2021-01-01")
+  made.closed_on = day(closed_on)
   made.list("Snapper", :species(300))
   made.list("Wrasse", :species(200))
   made.list("Edge", :ground(:near))
@@ -30,55 +33,70 @@ pub fn landing(
   Landing { day: day(date), species, ground, gear, lengths: lengths.parse_list(centimetres) }
 }
 
-pub fn book_of(landings: [Landing]) -> Book {
-  var made = small_book()
+fn filled(take made: Book, landings: [Landing]) -> Book {
   for one in landings { made.add_landing(one) }
 
   made
 }
 
-// The snapper that were caught by line.
-pub fn sample_of(landings: [Landing]) -> Sample {
-  samples.draw(book_of(landings), "Snapper", "Line") else panic("snapper are listed")
+pub fn book_of(landings: [Landing], closed_on: Str = usual_closure) -> Book {
+  filled(small_book(closed_on: closed_on), landings)
 }
 
-// A landing of 20 snapper on each of a month's first days, with this many adults in each.
-pub fn daily(month: Str, ground: Str, adults: [Int], gear: Str = "Line") -> List<Landing> {
+// Reef is near the reserve too, and Bank is far.
+pub fn wide_book_of(landings: [Landing], closed_on: Str = usual_closure) -> Book {
+  var made = small_book(closed_on: closed_on)
+  made.list("Reef", :ground(:near))
+  made.list("Bank", :ground(:far))
+  filled(made, landings)
+}
+
+// Every species is adult from 30 cm, and Bream are listed too.
+pub fn three_species_book_of(landings: [Landing], closed_on: Str = usual_closure) -> Book {
+  var made = small_book(closed_on: closed_on)
+  made.list("Wrasse", :species(300), was: "Wrasse")
+  made.list("Bream", :species(300))
+  filled(made, landings)
+}
+
+pub fn snapper_by_line(from: Book) -> Sample {
+  samples.draw(from, "Snapper", "Line") else panic("snapper are listed")
+}
+
+pub fn sample_of(landings: [Landing]) -> Sample { snapper_by_line(book_of(landings)) }
+pub fn wide_sample_of(landings: [Landing]) -> Sample { snapper_by_line(wide_book_of(landings)) }
+
+// A landing of snapper on each of a month's first days, with that day's number of adults.
+pub fn daily(
+  ground: Str,
+  month: Str,
+  adults: [Int],
+  out_of: Int = 10,
+  gear: Str = "Line",
+) -> List<Landing> {
   List.filled_by(adults.size, index => {
-    centimetres = "35 ".repeat(adults[index]) + "20 ".repeat(20 - adults[index])
+    centimetres = "35 ".repeat(adults[index]) + "20 ".repeat(out_of - adults[index])
     landing("{month}-{(index + 1).zero_pad(2)}", centimetres, ground, gear)
   })
 }
 
+// Short for days that are all alike, with this many adults in ten.
+pub fn tens(ground: Str, month: Str, days: Int, adults: Int) -> List<Landing> {
+  daily(ground, month, List.filled(days, adults))
+}
+
 // Ten days for each zone and period, with this many adults among each day's 20 fish.
 pub fn steady_bay(near: (Int, Int), far: (Int, Int), gear: Str = "Line") -> List<Landing> {
-  daily("2020-01", "Edge", List.filled(10, near.0), gear)
-    + daily("2021-01", "Edge", List.filled(10, near.1), gear)
-    + daily("2020-01", "Point", List.filled(10, far.0), gear)
-    + daily("2021-01", "Point", List.filled(10, far.1), gear)
+  daily("Edge", "2020-01", List.filled(10, near.0), out_of: 20, gear: gear)
+    + daily("Edge", "2021-01", List.filled(10, near.1), out_of: 20, gear: gear)
+    + daily("Point", "2020-01", List.filled(10, far.0), out_of: 20, gear: gear)
+    + daily("Point", "2021-01", List.filled(10, far.1), out_of: 20, gear: gear)
 }
 
 // A backup that was edited by hand can list two names that differ only in their capitals.
 pub fn book_with_two_nets() -> Book {
   made = book_of([landing("2020-03-01", "20"), landing("2020-03-02", "30", gear: "Net")])
   json.decode<Book>(json.encode(made).replace(`"Line"`, `"net"`))
-}
-
-// A landing of ten snapper on each of a month's first days, with this many adults in each.
-pub fn tens(ground: Str, month: Str, days: Int, adults: Int) -> List<Landing> {
-  centimetres = "35 ".repeat(adults) + "20 ".repeat(10 - adults)
-  List.filled_by(days, index => landing("{month}-{(index + 1).zero_pad(2)}", centimetres, ground))
-}
-
-// Edge and Reef are near the reserve, Point and Bank are far, and it closed on 1 January 2024.
-pub fn wide_book_of(landings: [Landing]) -> Book {
-  var made = small_book()
-  made.closed_on = day("2024-01-01")
-  made.list("Reef", :ground(:near))
-  made.list("Bank", :ground(:far))
-  for one in landings { made.add_landing(one) }
-
-  made
 }
 
 // Twelve landings of ten snapper in each March from this year on, with this many adults in each.
@@ -124,16 +142,6 @@ pub fn good_novembers() -> List<Landing> {
 
 pub fn as_species(species: Str, landings: [Landing]) -> List<Landing> {
   landings.map(it => Landing { ..it, species })
-}
-
-// Every species is adult from 30 cm, and Bream are listed too.
-pub fn three_species_book_of(landings: [Landing]) -> Book {
-  var made = small_book()
-  made.list("Wrasse", :species(300), was: "Wrasse")
-  made.list("Bream", :species(300))
-  for one in landings { made.add_landing(one) }
-
-  made
 }
 
 // Lines take larger snapper than nets do, and the near boats turn from nets to lines. Neither

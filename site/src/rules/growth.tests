@@ -1,10 +1,10 @@
 import random
 import ./bays { Spread, any_shoal, caught, drawn, nursery, shoaling, steady }
 import ./book { Book }
-import ./fixtures { book_of }
+import ./fixtures { book_of, snapper_by_line }
 
 fn groups_in(made: Book, zone: Zone? = none) -> List<Group> {
-  of(samples.draw(made, "Snapper", "Line") else panic("snapper are listed"), zone).groups
+  of(snapper_by_line(made), zone).groups
 }
 
 fn ends(group: Group) -> (Sighting, Sighting) { (group.first(), group.last()) }

@@ -1,12 +1,8 @@
 import random
-import ./fixtures { day, tens, wide_book_of }
-
-fn wide_sample(landings: [Landing]) -> Sample {
-  samples.draw(wide_book_of(landings), "Snapper", "Line") else panic("listed")
-}
+import ./fixtures { day, tens, wide_sample_of }
 
 fn figures_of(landings: [Landing], closed_on: Str = "2024-01-01") -> Figures {
-  of(wide_sample(landings), day(closed_on))
+  of(wide_sample_of(landings), day(closed_on))
 }
 
 test "each pair weighs as much as its smaller count" {
@@ -155,7 +151,7 @@ test "with a day left out, they're those of a book that never had it, however fe
   var rng = random.new(seed)
   landings = scattered(edit rng, rng.between(2, 40))
   closed_on = day(["2024-01-01", "2024-03-05"][rng.below(2)])
-  found = without_each_day(wide_sample(landings), closed_on)
+  found = without_each_day(wide_sample_of(landings), closed_on)
   expect found.keys().sorted() == samples.days_of(landings).sorted()
   for left_out, figures in found {
     expect agree(figures, plain_figures(landings.filter(it => it.day != left_out), closed_on, 1.0))

@@ -2,7 +2,9 @@ import random
 import ./book { Landing, Zone }
 import ./comparison { Change, Verdict }
 import ./example
-import ./fixtures { day, landing, late_start, marches, sample_of, tens }
+import ./fixtures {
+  day, landing, late_start, marches, sample_of, snapper_by_line, tens, wide_sample_of,
+}
 
 fn by_year(landings: [Landing], closed_on: Str = "2021-01-01") -> Yearly {
   of(sample_of(landings), day(closed_on))
@@ -121,10 +123,6 @@ fn patchy_years(edit rng: random.Rng) -> List<Landing> {
   landings
 }
 
-fn wide_sample(landings: [Landing]) -> Sample {
-  samples.draw(fixtures.wide_book_of(landings), "Snapper", "Line") else panic("listed")
-}
-
 // The model takes a year's landings by their dates, for a closure on 4 March 2021.
 fn landed_in(year: Int, landings: [Landing]) -> List<Landing> {
   landings.filter(it => {
@@ -142,7 +140,7 @@ fn is_plainly_full(landings: [Landing]) -> Bool {
 test "each year gets what a book of just its own and the baseline's landings would" (seed: Int) {
   var rng = random.new(seed)
   caught = patchy_years(edit rng)
-  found = of(wide_sample(caught), day("2021-03-04"))
+  found = of(wide_sample_of(caught), day("2021-03-04"))
   full = [0, 1, 2, 3, 4, 5].filter(year => is_plainly_full(landed_in(year, caught)))
   expect found.baseline.map(it => Int(it)) == full.first()
   expect found.compared.map(it => Int(it.year)) == full.filter(it => it != full[0])
@@ -150,7 +148,7 @@ test "each year gets what a book of just its own and the baseline's landings wou
     both = (landed_in(full[0], caught) + landed_in(one.year, caught)).sorted_by(
       it => (it.day, it.ground[..])
     )
-    expect one.found == comparison.of(wide_sample(both), day("{2021 + full[0]}-03-04"))
+    expect one.found == comparison.of(wide_sample_of(both), day("{2021 + full[0]}-03-04"))
     expect one.judged == one.found.judgement() and one.judged.verdict != :too_few
   }
 }
@@ -159,7 +157,7 @@ test "no change to later years' landings moves a finding, even in its last digit
   var rng = random.new(seed)
   var changed = fixtures.wide_book_of(patchy_years(edit rng))
   year = rng.between(1, 4)
-  was = of(samples.draw(changed, "Snapper", "Line") else panic("listed"), day("2021-03-04"))
+  was = of(snapper_by_line(changed), day("2021-03-04"))
   later = day("{2021 + year}-03-04")
   for id in changed.landings.keys() {
     if changed.landings[id].day >= later and rng.chance(0.5) { _ = changed.remove_landing(id) }
@@ -167,6 +165,6 @@ test "no change to later years' landings moves a finding, even in its last digit
 
   for one in patchy_years(edit rng).filter(it => it.day >= later) { changed.add_landing(one) }
 
-  now = of(samples.draw(changed, "Snapper", "Line") else panic("listed"), day("2021-03-04"))
+  now = of(snapper_by_line(changed), day("2021-03-04"))
   expect now.compared.filter(it => it.year <= year) == was.compared.filter(it => it.year <= year)
 }

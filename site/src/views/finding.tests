@@ -13,7 +13,7 @@ const rising_anyway = "Adults are up, but it may not be the reserve"
 // Far away, 40% of March's fish are adult in both 2023 and 2024.
 fn open_finding(near: [Landing], leaf: Str = "The reserve") -> BrowserTab {
   far = tens("Point", "2023-03", 12, 4) + tens("Point", "2024-03", 12, 4)
-  tab = open_with(wide_book_of(near + far))
+  tab = open_with(wide_book_of(near + far, closed_on: "2024-01-01"))
   tab.click(leaf)
   tab
 }
@@ -185,7 +185,7 @@ test "fifty fish in the same months are enough, and forty aren't" {
   since = ["2024-03", "2024-04"].flat_map(
     month => tens("Edge", month, 12, 7) + tens("Point", month, 12, 4)
   )
-  tab = open_with(wide_book_of(before + since))
+  tab = open_with(wide_book_of(before + since, closed_on: "2024-01-01"))
   tab.click("The reserve")
   expect figures(tab) == ["+60 points", "+60 points"] and month_for_month(tab) == [figure, figure]
   expect tab.texts(css(".finding h2")) == [headline]

@@ -70,7 +70,7 @@ test "each finding is put in its own words" {
 
 test "a rise that needs every one of its days isn't announced" {
   others = steady_bay((4, 4), (4, 4)).filter(it => it.day.year == 2020 or it.ground == "Point")
-  tab = open_reserve(others + daily("2021-01", "Edge", [7, 7, 7, 7, 8]))
+  tab = open_reserve(others + daily("Edge", "2021-01", [7, 7, 7, 7, 8], out_of: 20))
   expect tab.texts(css(".finding h2")) == ["Too close to call"]
 }
 
@@ -86,7 +86,7 @@ test "another species is judged on its own fish, by its own adult length" {
 
 test "a box with four days has no share, and nothing is compared" {
   others = steady_bay((4, 4), (4, 4)).filter(it => it.day.year == 2020 or it.ground == "Point")
-  tab = open_reserve(others + daily("2021-01", "Edge", [20, 20, 20, 20]))
+  tab = open_reserve(others + daily("Edge", "2021-01", [20, 20, 20, 20], out_of: 20))
   expect tab.texts(css(".finding h2")) == ["Too few fish to say yet"]
   expect tab.texts(css(".finding .box strong"))
     == ["20% adult", "Too few", "20% adult", "20% adult"]
@@ -94,17 +94,17 @@ test "a box with four days has no share, and nothing is compared" {
 }
 
 test "the page warns when the seasons differ" {
-  tab = open_reserve(steady_bay((4, 4), (4, 4)) + daily("2021-06", "Edge", [20, 20]))
+  tab = open_reserve(steady_bay((4, 4), (4, 4)) + daily("Edge", "2021-06", [20, 20], out_of: 20))
   expect tab.has_text(css(".finding .changes .alert"), "different months of the year")
 }
 
 // All over the bay, 20% of January's fish are adult and 70% of June's.
 test "one stray fish in each box doesn't hide the warning about seasons" {
   (january, june) = (List.filled(10, 4), List.filled(10, 14))
-  caught = daily("2020-01", "Edge", january)
-    + daily("2020-01", "Point", january)
-    + daily("2021-06", "Edge", june)
-    + daily("2021-01", "Point", january)
+  caught = daily("Edge", "2020-01", january, out_of: 20)
+    + daily("Point", "2020-01", january, out_of: 20)
+    + daily("Edge", "2021-06", june, out_of: 20)
+    + daily("Point", "2021-01", january, out_of: 20)
   strays = [
     ("2020-06", "Edge"), ("2020-06", "Point"), ("2021-01", "Edge"), ("2021-06", "Point"),
   ].map(((month, ground)) => landing("{month}-01", "20", ground))
@@ -122,7 +122,7 @@ test "without a closing day, the page asks for one" {
 }
 
 test "each zone's months are drawn to one scale, and thin months have no bar" {
-  tab = open_reserve(steady_bay((4, 14), (8, 6)) + daily("2020-02", "Edge", [20]))
+  tab = open_reserve(steady_bay((4, 14), (8, 6)) + daily("Edge", "2020-02", [20], out_of: 20))
   expect tab.attribute(css(".zone-near .slot:last-child"), "aria-label")
     == "Jan 2021: 70% of 200 fish"
   expect tab.attribute(css(".zone-far .slot:first-child div"), "style") == "height: 50%;"
