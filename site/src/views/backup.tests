@@ -1,6 +1,6 @@
 import test_tabs { BrowserTab, css, open_tab }
 import ../rules/fixtures { book_of, landing }
-import ./visits { open_with, saved_landings }
+import ./visits { open_at, open_with, saved_landings }
 
 with test_tabs
 
@@ -11,8 +11,7 @@ fn offer(tab: BrowserTab, name: Str, text: Str) {
 
 test "a backup replaces the book only if it can be read, and once that's agreed" {
   (kept, other) = (landing("2020-01-05", "20"), landing("2020-02-05", "30"))
-  tab = open_with(book_of([kept]))
-  tab.click("Set-up")
+  tab = open_at("Set-up", book_of([kept]))
   offer(tab, "notes.json", each("hello", `{"name":"some other program"}`))
   expect tab.is_visible("That file isn't a backup of a length book.")
 
@@ -31,8 +30,7 @@ test "a downloaded backup restores the village's whole book in another browser" 
   kept.village = "Tern Cove"
   kept.add_landing(landing("2021-02-06", "10"), mark: "held")
   _ = kept.remove_landing(kept.add_landing(landing("2021-02-07", "11"), mark: "removed"))
-  tab = open_with(kept)
-  tab.click("Set-up")
+  tab = open_at("Set-up", kept)
   tab.click("Download a backup")
 
   phone = open_tab("/", browser: "phone")
@@ -62,8 +60,7 @@ test "the example's backup is refused, and the village's book is unchanged" {
 test "a backup is offered for restoring exactly if it's of a village's own book, whatever it holds" {
   set_time_limit(120s)
   (is_from_example, village) = (each(true, false), each("Heron Bay", "Tern Cove"))
-  tab = open_with(book_of([]))
-  tab.click("Set-up")
+  tab = open_at("Set-up", book_of([]))
   if is_from_example {
     tab.click("Look at the made-up example")
     tab.click("Set-up")
@@ -91,12 +88,10 @@ test "a half-typed correction isn't offered on the landing that a backup puts in
   wrasse = landing("2020-01-06", "11 12 13", "Point", "Net", species: "Wrasse")
   var own = book_of([])
   own.add_landing(snapper, mark: "snapper")
-  phone = open_with(own, browser: "phone")
-  phone.click("Landings")
+  phone = open_at("Landings", own, browser: "phone")
   phone.click("Download CSV")
 
-  gathered = open_with(book_of([wrasse]))
-  gathered.click("Landings")
+  gathered = open_at("Landings", book_of([wrasse]))
   offer(gathered, "phone.csv", phone.downloads()[0].text())
   gathered.click("Set-up")
   gathered.click("Download a backup")

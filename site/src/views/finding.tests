@@ -1,8 +1,8 @@
 // Findings from catches that were made on different grounds, or in different months.
 import test_tabs { BrowserTab, css }
-import ../rules/book { Landing }
-import ../rules/fixtures { landing, tens, wide_book_of }
-import ./visits { open_with }
+import ../rules/book { Book, Landing }
+import ../rules/fixtures { landing, marches, tens, wide_book_of }
+import ./visits { either_leaf, open_at }
 
 with test_tabs
 
@@ -10,12 +10,9 @@ const returning = "Larger fish are returning beside the reserve"
 const too_unlike = "The catches are too unlike to compare"
 const rising_anyway = "Adults are up, but it may not be the reserve"
 
-// Far away, 40% of March's fish are adult in both 2023 and 2024.
-fn open_finding(near: [Landing], leaf: Str = "The reserve") -> BrowserTab {
-  far = tens("Point", "2023-03", 12, 4) + tens("Point", "2024-03", 12, 4)
-  tab = open_with(wide_book_of(near + far, closed_on: "2024-01-01"))
-  tab.click(leaf)
-  tab
+// Adds Point, which is far away, and where 40% of March's fish are adult in both 2023 and 2024.
+fn against_point(caught: [Landing]) -> Book {
+  wide_book_of(caught + marches("Point", 2023, [4, 4]), closed_on: "2024-01-01")
 }
 
 fn figures(tab: BrowserTab) -> List<Text> { tab.texts(css(".finding .like-for-like b")) }
@@ -30,13 +27,11 @@ fn set_aside(tab: BrowserTab) -> List<Text> {
 }
 
 test "boats that move to a richer ground aren't taken for a recovery" {
-  tab = open_finding(
-    tens("Edge", "2023-03", 15, 1)
-      + tens("Reef", "2023-03", 3, 7)
-      + tens("Edge", "2024-03", 3, 1)
-      + tens("Reef", "2024-03", 15, 7),
-    leaf: each("The reserve", "Meeting"),
-  )
+  caught = tens("Edge", "2023-03", 15, 1)
+    + tens("Reef", "2023-03", 3, 7)
+    + tens("Edge", "2024-03", 3, 1)
+    + tens("Reef", "2024-03", 15, 7)
+  tab = open_at(either_leaf(), against_point(caught))
   expect tab.texts(css(".finding .like-for-like li"))
     == ["Change near the reserve: 0 points", "Difference between the two: 0 points"]
   expect set_aside(tab) == [
@@ -49,12 +44,11 @@ test "boats that move to a richer ground aren't taken for a recovery" {
 }
 
 test "nor are boats that move to a richer season" {
-  tab = open_finding(
-    tens("Edge", "2023-03", 15, 1)
-      + tens("Edge", "2023-09", 3, 7)
-      + tens("Edge", "2024-03", 3, 1)
-      + tens("Edge", "2024-09", 15, 7)
-  )
+  caught = tens("Edge", "2023-03", 15, 1)
+    + tens("Edge", "2023-09", 3, 7)
+    + tens("Edge", "2024-03", 3, 1)
+    + tens("Edge", "2024-09", 15, 7)
+  tab = open_at("The reserve", against_point(caught))
   expect figures(tab) == ["0 points", "too few fish match"]
   expect set_aside(tab)[1]
     == "The difference between the two zones was set aside, since too few fish match to check it like for like."
@@ -62,16 +56,16 @@ test "nor are boats that move to a richer season" {
 }
 
 test "closing the rich ground isn't taken for a fall" {
-  tab = open_finding(
+  caught =
     tens("Edge", "2023-03", 12, 1) + tens("Reef", "2023-03", 12, 7) + tens("Edge", "2024-03", 12, 1)
-  )
+  tab = open_at("The reserve", against_point(caught))
   expect tab.texts(css(".finding .change b"))[0] == "−30 points"
   expect figures(tab) == ["0 points", "0 points"]
   expect tab.texts(css(".finding h2")) == ["The catches are too unlike to compare"]
 }
 
 test "the reserve gets no credit for a good year in which nobody measured far away" {
-  tab = open_finding(good_year_at_edge())
+  tab = open_at("The reserve", against_point(good_year_at_edge()))
   expect tab.texts(css(".finding h2")) == ["Adults are up, but it may not be the reserve"]
   expect figures(tab) == ["+33 points", "0 points"]
   expect set_aside(tab) == [
@@ -80,12 +74,11 @@ test "the reserve gets no credit for a good year in which nobody measured far aw
 }
 
 test "a rise on every ground still counts" {
-  tab = open_finding(
-    tens("Edge", "2023-03", 12, 1)
-      + tens("Reef", "2023-03", 4, 3)
-      + tens("Edge", "2024-03", 6, 5)
-      + tens("Reef", "2024-03", 12, 9)
-  )
+  caught = tens("Edge", "2023-03", 12, 1)
+    + tens("Reef", "2023-03", 4, 3)
+    + tens("Edge", "2024-03", 6, 5)
+    + tens("Reef", "2024-03", 12, 9)
+  tab = open_at("The reserve", against_point(caught))
   expect tab.texts(css(".finding .change b")) == ["+62 points", "0 points", "+62 points"]
   expect figures(tab) == ["+48 points", "+48 points"] and set_aside(tab) == []
   expect tab.texts(css(".finding h2")) == ["Larger fish are returning beside the reserve"]
@@ -96,30 +89,28 @@ test "fifty matching fish are enough, and forty aren't" {
     (5, "+60 points", "Larger fish are returning beside the reserve"),
     (4, "too few fish match", "The catches are too unlike to compare"),
   )
-  tab = open_finding(
-    tens("Edge", "2023-03", in_march, 1)
-      + tens("Edge", "2023-04", 12 - in_march, 1)
-      + tens("Edge", "2024-03", 12, 7)
-  )
+  caught = tens("Edge", "2023-03", in_march, 1)
+    + tens("Edge", "2023-04", 12 - in_march, 1)
+    + tens("Edge", "2024-03", 12, 7)
+  tab = open_at("The reserve", against_point(caught))
   expect figures(tab) == [figure, figure]
   expect tab.texts(css(".finding h2")) == [headline]
 }
 
 test "where there was no trend, none is said to be set aside" {
-  tab = open_finding(tens("Edge", "2023-03", 12, 4) + tens("Edge", "2024-04", 12, 4))
+  caught = tens("Edge", "2023-03", 12, 4) + tens("Edge", "2024-04", 12, 4)
+  tab = open_at("The reserve", against_point(caught))
   expect figures(tab) == ["too few fish match", "too few fish match"] and set_aside(tab) == []
   expect tab.texts(css(".finding h2")) == ["No clear change beside the reserve"]
 }
 
 test "one landing doesn't turn boats that moved into a recovery" {
-  tab = open_finding(
-    tens("Edge", "2023-03", 15, 1)
-      + tens("Reef", "2023-03", 3, 7)
-      + tens("Edge", "2024-03", 3, 1)
-      + tens("Reef", "2024-03", 15, 7)
-      + [landing("2024-03-20", "35 ".repeat(20))],
-    leaf: "Meeting",
-  )
+  caught = tens("Edge", "2023-03", 15, 1)
+    + tens("Reef", "2023-03", 3, 7)
+    + tens("Edge", "2024-03", 3, 1)
+    + tens("Reef", "2024-03", 15, 7)
+    + [landing("2024-03-20", "35 ".repeat(20))]
+  tab = open_at("Meeting", against_point(caught))
   expect figures(tab) == ["+23 points", "+23 points"]
   expect month_for_month(tab) == ["+44 points", "+44 points"]
   expect tab.texts(css(".finding h2, .latest h3, .year-finding h2"))
@@ -138,7 +129,8 @@ fn good_year_at_edge() -> List<Landing> {
 }
 
 test "one adult that's caught far away doesn't win the reserve the credit for a good year" {
-  tab = open_finding(good_year_at_edge() + [landing("2025-03-01", "35", "Point")])
+  caught = good_year_at_edge() + [landing("2025-03-01", "35", "Point")]
+  tab = open_at("The reserve", against_point(caught))
   expect tab.texts(css(".finding h2")) == [rising_anyway]
   expect set_aside(tab) == [
     "The difference between the two zones was set aside, since it doesn't hold up month for month.",
@@ -146,7 +138,7 @@ test "one adult that's caught far away doesn't win the reserve the credit for a 
 }
 
 test "the reserve gets no credit for a good year that was measured more near it than far away" {
-  tab = open_finding(good_year_at_edge() + tens("Point", "2025-03", 2, 9))
+  tab = open_at("The reserve", against_point(good_year_at_edge() + tens("Point", "2025-03", 2, 9)))
   expect figures(tab) == ["+33 points", "+26 points"]
   expect tab.texts(css(".finding .month-for-month li")) == ["Difference between the two: 0 points"]
   expect tab.texts(css(".finding h2")) == [rising_anyway]
@@ -156,21 +148,20 @@ test "the reserve gets no credit for a good year that was measured more near it 
 }
 
 test "nor does it if that year has a full share in both zones" {
-  tab = open_finding(
-    tens("Edge", "2023-03", 12, 4)
-      + tens("Edge", "2024-03", 12, 4)
-      + tens("Edge", "2025-03", 28, 10)
-      + tens("Edge", "2025-03", 28, 10)
-      + tens("Point", "2025-03", 5, 10),
-    leaf: "Meeting",
-  )
+  caught = tens("Edge", "2023-03", 12, 4)
+    + tens("Edge", "2024-03", 12, 4)
+    + tens("Edge", "2025-03", 28, 10)
+    + tens("Edge", "2025-03", 28, 10)
+    + tens("Point", "2025-03", 5, 10)
+  tab = open_at("Meeting", against_point(caught))
   expect tab.texts(css(".finding h2, .year-finding h2")) == [rising_anyway, rising_anyway]
   expect tab.texts(css(".glance dd"))[..2] == [rising_anyway, rising_anyway]
   expect month_for_month(tab) == ["0 points", "0 points"]
 }
 
 test "a rise that opens a gap in the same months still counts" {
-  tab = open_finding(fixtures.marches("Edge", 2023, [2, 6, 9]) + tens("Point", "2025-03", 3, 3))
+  caught = marches("Edge", 2023, [2, 6, 9]) + tens("Point", "2025-03", 3, 3)
+  tab = open_at("The reserve", against_point(caught))
   expect month_for_month(tab)[0] == "+48 points" and set_aside(tab) == []
   expect tab.texts(css(".finding h2")) == [returning]
 }
@@ -185,8 +176,7 @@ test "fifty fish in the same months are enough, and forty aren't" {
   since = ["2024-03", "2024-04"].flat_map(
     month => tens("Edge", month, 12, 7) + tens("Point", month, 12, 4)
   )
-  tab = open_with(wide_book_of(before + since, closed_on: "2024-01-01"))
-  tab.click("The reserve")
+  tab = open_at("The reserve", wide_book_of(before + since, closed_on: "2024-01-01"))
   expect figures(tab) == ["+60 points", "+60 points"] and month_for_month(tab) == [figure, figure]
   expect tab.texts(css(".finding h2")) == [headline]
   expect set_aside(tab)
@@ -201,11 +191,10 @@ test "fifty fish in the same months are enough, and forty aren't" {
 
 // The sixty young fish far away are all that opens a gap in any month.
 test "a difference that needs one day's landings to pass month for month is set aside" {
-  tab = open_finding(
-    good_year_at_edge()
-      + tens("Point", "2025-03", 2, 9)
-      + [landing("2025-03-28", "20 ".repeat(60), "Point")]
-  )
+  caught = good_year_at_edge()
+    + tens("Point", "2025-03", 2, 9)
+    + [landing("2025-03-28", "20 ".repeat(60), "Point")]
+  tab = open_at("The reserve", against_point(caught))
   expect month_for_month(tab)[0] == "+27 points"
   expect tab.texts(css(".finding h2")) == [rising_anyway]
   expect set_aside(tab) == [

@@ -3,27 +3,17 @@ import json
 import test_tabs { BrowserTab, css, open_tab, wait }
 import ../rules/book { Landing }
 import ../rules/fixtures { book_of, came_and_went, landing, late_start, marches }
-import ./visits { open_with }
+import ./visits { either_leaf, open_at }
 
 with test_tabs
 
 const returning = "Larger fish are returning beside the reserve"
 const no_change = "No clear change beside the reserve"
 
-fn open_years(landings: [Landing], leaf: Str, closed_on: Str = "2021-01-01") -> BrowserTab {
-  var saved = book_of(landings)
-  saved.closed_on = fixtures.day(closed_on)
-  tab = open_with(saved)
-  tab.click(leaf)
-  tab
-}
-
-fn either_leaf() -> Text { each("The reserve", "Meeting") }
-
 fn outcomes(tab: BrowserTab) -> List<Text> { tab.texts(css(".outcome > b")) }
 
 test "each row has its dates, shares and finding" {
-  tab = open_years(came_and_went(), either_leaf())
+  tab = open_at(either_leaf(), book_of(came_and_went()))
   expect tab.texts(css(".when > *")) == [
     "Before the closure", "Up to Dec 31, 2020",
     "Year 1", "Jan 1, 2021 to Dec 31, 2021",
@@ -44,7 +34,7 @@ test "each row has its dates, shares and finding" {
 }
 
 test "empty years share a row, and one great catch leaves its share empty" {
-  tab = open_years(fixtures.gap_and_great_catch(), either_leaf())
+  tab = open_at(either_leaf(), book_of(fixtures.gap_and_great_catch()))
   expect tab.texts(css(".when > *"))[4..6] == ["Years 2 and 3", "Jan 1, 2022 to Dec 31, 2023"]
   expect tab.texts(css(".share.too-few small"))
     == ["0 fish, on 0 days", "0 fish, on 0 days", "60 fish, on 1 day"]
@@ -53,7 +43,7 @@ test "empty years share a row, and one great catch leaves its share empty" {
 }
 
 test "a baseline since the closure is named in each row's headline, with what that hides" {
-  tab = open_years(late_start(days_before: 4), either_leaf())
+  tab = open_at(either_leaf(), book_of(late_start(days_before: 4)))
   expect tab.texts(css(".outcome"))[0] == "—"
   expect outcomes(tab)
     == ["Baseline", "{no_change}, compared with Year 1", "{returning}, compared with Year 1"]
@@ -64,14 +54,14 @@ test "a baseline since the closure is named in each row's headline, with what th
 
 test "without a baseline, no row has a finding" {
   caught = ["2020-02-28", "2024-02-28", "2024-02-29"].map(day => landing(day, "20"))
-  tab = open_years(caught, either_leaf(), closed_on: "2020-02-29")
+  tab = open_at(either_leaf(), book_of(caught, closed_on: "2020-02-29"))
   expect tab.texts(css(".when > *"))[2..6]
     == ["Years 1 to 3", "Feb 29, 2020 to Feb 28, 2023", "Year 4", "Mar 1, 2023 to Feb 28, 2024"]
   expect tab.texts(css(".outcome")) == ["—", "—", "—", "—"]
 }
 
 test "a year is 'so far' until its last day has passed, even if the page stays open" {
-  tab = open_years([landing("2027-01-01", "20")], either_leaf(), closed_on: "2026-03-02")
+  tab = open_at(either_leaf(), book_of([landing("2027-01-01", "20")], closed_on: "2026-03-02"))
   wait(14h)
   expect tab.texts(css(".when small"))[1] == "Mar 2, 2026 to Mar 1, 2027, so far"
   wait(2h)
@@ -80,7 +70,7 @@ test "a year is 'so far' until its last day has passed, even if the page stays o
 
 test "every row is listed, however many there are" {
   caught = List.filled_by(41, index => landing("{1980 + index}-06-01", "20"))
-  tab = open_years(caught, "Meeting", closed_on: "1980-01-01")
+  tab = open_at("Meeting", book_of(caught, closed_on: "1980-01-01"))
   expect tab.count(css(".when")) == 42
 }
 
@@ -94,7 +84,7 @@ fn opened(tab: BrowserTab) -> List<Text> {
 }
 
 test "the latest year's headline is beside the pooled one, and each says what it covers" {
-  tab = open_years(came_and_went(), either_leaf())
+  tab = open_at(either_leaf(), book_of(came_and_went()))
   expect tab.texts(css(".finding hgroup .scope, .finding h2, .latest h3"))
     == ["All years since the closure, pooled", returning, "The latest year alone", no_change]
   expect latest(tab)[1] == covers("Year 3: Jan 1, 2023 to Dec 31, 2023")
@@ -103,7 +93,7 @@ test "the latest year's headline is beside the pooled one, and each says what it
 }
 
 test "the latest year's evidence is its own" {
-  tab = open_years(fixtures.slow_rise(), either_leaf())
+  tab = open_at(either_leaf(), book_of(fixtures.slow_rise()))
   expect tab.texts(css(".finding h2")) == ["Too close to call"]
   expect opened(tab) == ["Year 4: Jan 1, 2024 to Dec 31, 2024 (the latest year)", returning]
   expect tab.texts(css(".year-finding .box.zone-near :is(h4, strong)"))
@@ -119,7 +109,7 @@ test "the latest year's evidence is its own" {
 
 test "any compared year can be opened on The reserve, but Meeting keeps to the latest" {
   year_3: List<Text> = ["Year 3: Jan 1, 2023 to Dec 31, 2023 (the latest year)", no_change]
-  tab = open_years(came_and_went(), "The reserve")
+  tab = open_at("The reserve", book_of(came_and_went()))
   expect opened(tab) == year_3 and tab.value("Year to look at") == "3"
   expect tab.texts(css(".year-finding option")) == ["Year 1", "Year 2", "Year 3"]
   tab.type("Year to look at", "Year 2")
@@ -134,14 +124,14 @@ test "any compared year can be opened on The reserve, but Meeting keeps to the l
 
 test "another gear starts at its own latest year" {
   by_net = came_and_went().map(it => Landing { ..it, gear: "Net" })
-  tab = open_years(came_and_went() + by_net, "The reserve")
+  tab = open_at("The reserve", book_of(came_and_went() + by_net))
   tab.type("Year to look at", "Year 1")
   tab.type("Caught with", "Net")
   expect tab.value("Year to look at") == "3"
 }
 
 test "if another tab removes the year that's open, the latest is shown" {
-  tab = open_years(came_and_went(), "The reserve")
+  tab = open_at("The reserve", book_of(came_and_went()))
   tab.type("Year to look at", "Year 1")
   left = came_and_went().filter(it => it.day.year is 2020 | 2022)
   tab.store(:unsent, "book", json.encode(book_of(left)))
@@ -150,7 +140,7 @@ test "if another tab removes the year that's open, the latest is shown" {
 }
 
 test "evidence against a year since the closure is never labelled as before it" {
-  tab = open_years(late_start(), either_leaf())
+  tab = open_at(either_leaf(), book_of(late_start()))
   expect tab.texts(css(".finding h2")) == ["Too few fish to say yet"]
   expect [latest(tab)[0], opened(tab)[1]].all(it => it == "{returning}, compared with Year 1")
   expect tab.texts(css(".year-finding h4")) == ["Year 1", "Year 3", "Year 1", "Year 3"]
@@ -158,13 +148,13 @@ test "evidence against a year since the closure is never labelled as before it" 
 }
 
 test "with no year to compare, the page says so" {
-  tab = open_years(marches("Edge", 2020, [2, 7]) + marches("Point", 2020, [4]), either_leaf())
+  tab = open_at(either_leaf(), book_of(marches("Edge", 2020, [2, 7]) + marches("Point", 2020, [4])))
   expect latest(tab)[0] == "No year can be compared yet" and opened(tab) == []
   expect outcomes(tab) == ["Baseline", "Too few"]
 }
 
 test "a year that has only had its good season becomes the latest when it ends, with its warnings" {
-  tab = open_years(fixtures.good_novembers(), "Landings", closed_on: "2024-10-01")
+  tab = open_at("Landings", book_of(fixtures.good_novembers(), closed_on: "2024-10-01"))
   wait(213 * 24h)
   tab.click(either_leaf())
   expect tab.texts(css(".when small"))[3] == "Oct 1, 2026 to Sep 30, 2027, so far"
@@ -182,13 +172,13 @@ test "a year that has only had its good season becomes the latest when it ends, 
 test "an unfinished year that's the latest says that it's unfinished" {
   ends = fixtures.good_novembers()
     .filter(it => it.day < fixtures.day("2024-10-01") or it.day >= fixtures.day("2026-10-01"))
-  tab = open_years(ends, either_leaf(), closed_on: "2024-10-01")
+  tab = open_at(either_leaf(), book_of(ends, closed_on: "2024-10-01"))
   expect latest(tab)[1] == covers("Year 3: Oct 1, 2026 to Sep 30, 2027, so far")
 }
 
 test "a change of one is a point" {
   (was, now, change) = each(("35 35", "35 20", "−1 point"), ("35 35 20", "35 35 35", "+1 point"))
-  tab = open_years(marches("Edge", 2020, [2, 2]) + marches("Point", 2020, [4, 4]), "Landings")
+  tab = open_at("Landings", book_of(marches("Edge", 2020, [2, 2]) + marches("Point", 2020, [4, 4])))
   tab.click("Correct landing 24")
   tab.type("Lengths in cm", tab.value("Lengths in cm").replace(was, now))
   tab.click("Save landing")

@@ -1,23 +1,16 @@
-// Meeting's summary. Each test's "today" is the tests' own, 1 March 2027, which is in the same year
-// of each closure as 9 January.
+// "At a glance", the summary at the top of Meeting. The tests' clock starts on 1 March 2027.
 import json
 import test_tabs { BrowserTab, css, open_tab, wait }
 import ../rules/book { Book, Landing }
-import ../rules/fixtures { as_species, came_and_went, landing, marches, tens }
-import ./visits { open_with }
+import ../rules/fixtures {
+  as_species, came_and_went, landing, marches, tens, three_species_book_of,
+}
+import ./visits { open_at }
 
 with test_tabs
 
 const returning = "Larger fish are returning beside the reserve"
 const no_change = "No clear change beside the reserve"
-
-fn open_meeting(landings: [Landing], closed_on: Str = "2021-01-01") -> BrowserTab {
-  var saved = fixtures.three_species_book_of(landings)
-  saved.closed_on = fixtures.day(closed_on)
-  tab = open_with(saved)
-  tab.click("Meeting")
-  tab
-}
 
 fn species(tab: BrowserTab) -> List<Text> { tab.texts(css(".glance hgroup > *")) }
 fn gears(tab: BrowserTab) -> List<Text> { tab.texts(css(".glance h5")) }
@@ -41,7 +34,7 @@ const too_few_says: List<Text> = [
 ]
 
 test "a line has the pooled headline, and the latest year's headline and shares" {
-  tab = open_meeting(came_and_went())
+  tab = open_at("Meeting", three_species_book_of(came_and_went()))
   expect species(tab) == ["Snapper", "960 fish measured"] and gears(tab) == ["Caught with Line"]
   expect said(tab) == came_and_went_says
   expect tab.texts(css(".meeting > header + .glance:has(+ ul) > h3")) == ["At a glance"]
@@ -50,7 +43,7 @@ test "a line has the pooled headline, and the latest year's headline and shares"
 fn two_species() -> List<Landing> { came_and_went() + as_species("Wrasse", fixtures.slow_rise()) }
 
 test "the species with more fish comes first, and one with no landings has no line" {
-  tab = open_meeting(two_species())
+  tab = open_at("Meeting", three_species_book_of(two_species()))
   expect species(tab) == ["Wrasse", "1,200 fish measured", "Snapper", "960 fish measured"]
   expect said(tab)[..4] == [
     "All years pooled | Too close to call",
@@ -62,7 +55,7 @@ test "the species with more fish comes first, and one with no landings has no li
 }
 
 test "it follows the book, and not what was chosen on The reserve" {
-  tab = open_meeting(two_species())
+  tab = open_at("Meeting", three_species_book_of(two_species()))
   (names, at_first) = (species(tab), said(tab))
   tab.click("The reserve")
   tab.type("Species to look at", "Snapper")
@@ -81,7 +74,7 @@ test "it follows the book, and not what was chosen on The reserve" {
 }
 
 test "a baseline since the closure is named, and never labelled as before it" {
-  tab = open_meeting(fixtures.late_start())
+  tab = open_at("Meeting", three_species_book_of(fixtures.late_start()))
   expect species(tab) == ["Snapper", "720 fish measured"]
   expect said(tab) == [
     "All years pooled | Too few fish to say yet",
@@ -93,7 +86,8 @@ test "a baseline since the closure is named, and never labelled as before it" {
 
 test "a tie goes by name, and with no latest year there are no shares" {
   snapper = landing("2024-03-01", "35 ".repeat(60))
-  tab = open_meeting([snapper, Landing { ..snapper, species: "Bream" }])
+  bream = Landing { ..snapper, species: "Bream" }
+  tab = open_at("Meeting", three_species_book_of([snapper, bream]))
   expect species(tab) == ["Bream", "60 fish measured", "Snapper", "60 fish measured"]
   expect said(tab) == too_few_says + too_few_says
 }
@@ -104,7 +98,7 @@ test "an unfinished year is 'so far' until it ends, even if the page stays open"
     + tens("Point", "2025-11", 12, 4)
     + tens("Point", "2026-11", 12, 4)
   (closed_on, by_tomorrow) = each(("2026-10-01", "Year 1 so far"), ("2026-03-02", "Year 1"))
-  tab = open_meeting(caught, closed_on: closed_on)
+  tab = open_at("Meeting", three_species_book_of(caught, closed_on: closed_on))
   expect species(tab) == ["Snapper", "480 fish measured"]
   for year in [Text("Year 1 so far"), Text(by_tomorrow)] {
     expect said(tab) == [
@@ -118,7 +112,8 @@ test "an unfinished year is 'so far' until it ends, even if the page stays open"
 }
 
 test "a corrected fish moves its share, to the nearest whole percent" {
-  tab = open_meeting(marches("Edge", 2020, [2, 2]) + marches("Point", 2020, [4, 4]))
+  caught = marches("Edge", 2020, [2, 2]) + marches("Point", 2020, [4, 4])
+  tab = open_at("Meeting", three_species_book_of(caught))
   tab.click("Landings")
   tab.click("Correct landing 24")
   tab.type("Lengths in cm", "35" + " 20".repeat(9))
@@ -128,7 +123,7 @@ test "a corrected fish moves its share, to the nearest whole percent" {
 }
 
 test "a species with two gears has one line and one count, but no pooled finding or share" {
-  tab = open_meeting(fixtures.turn_to_lines())
+  tab = open_at("Meeting", three_species_book_of(fixtures.turn_to_lines()))
   expect species(tab) == [
     "Snapper",
     "1,140 fish measured",
@@ -150,19 +145,16 @@ test "a species with two gears has one line and one count, but no pooled finding
 test "there's no summary without landings, or without a day of closure" {
   var open_ended = fixtures.book_of(came_and_went())
   open_ended.closed_on = none
-  tab = open_with(each(fixtures.small_book(), open_ended))
-  tab.click("Meeting")
+  tab = open_at("Meeting", each(fixtures.small_book(), open_ended))
   expect tab.count(css(".blank")) == 1 and tab.count(css(".glance")) == 0
 }
 
 test "on a phone and on paper, nothing overlaps or is cut off, even with long names" {
   set_time_limit(120s)
-  var saved =
-    fixtures.three_species_book_of(two_species() + [landing("2024-03-01", "20", gear: "Net")])
+  var saved = three_species_book_of(two_species() + [landing("2024-03-01", "20", gear: "Net")])
   saved.list("Humuhumunukunukuapuaa".repeat(3), :species(300), was: "Wrasse")
   saved.list("Monofilament".repeat(6), :gear, was: "Net")
-  tab = open_with(saved)
-  tab.click("Meeting")
+  tab = open_at("Meeting", saved)
   for (width, is_printing) in [(360, false), (700, true)] {
     tab.resize(width, 740)
     tab.set_printing(is_printing)

@@ -1,6 +1,6 @@
 import test_tabs { BrowserTab, css, open_tab }
 import ../rules/fixtures { book_of, landing, small_book }
-import ./visits { open_with, saved_landings }
+import ./visits { open_at, open_with, saved_landings }
 
 with test_tabs
 
@@ -56,8 +56,7 @@ test "a landing that's half entered outlasts a reload" {
 }
 
 test "a corrected gear isn't thrown away without asking" {
-  tab = open_with(book_of([landing("2020-01-05", "20")]))
-  tab.click("Landings")
+  tab = open_at("Landings", book_of([landing("2020-01-05", "20")]))
   tab.click("Correct landing 1")
   tab.type("Gear", "Net")
   tab.press("escape")

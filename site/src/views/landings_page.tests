@@ -1,17 +1,15 @@
 import json
 import test_tabs { BrowserTab, css, open_tab, wait }
 import ../rules/fixtures { book_of, landing }
-import ./visits { open_with, saved_landings }
+import ./visits { open_at, saved_landings }
 
 with test_tabs
 
 fn open_two() -> BrowserTab {
-  tab = open_with(book_of([
+  open_at("Landings", book_of([
     landing("2020-01-05", "20 21.5"),
     landing("2020-02-05", "9", "Point", "Net"),
   ]))
-  tab.click("Landings")
-  tab
 }
 
 test "the newest landing is listed first, and one can be corrected" {

@@ -1,12 +1,11 @@
 import test_tabs { css }
 import ../rules/fixtures { book_of, landing, steady_bay }
-import ./visits { open_with }
+import ./visits { open_at }
 
 test "the sheet has a finding for each species and gear, whatever it says" with test_tabs {
   by_net = steady_bay((10, 2), (10, 2), gear: "Net")
   wrasse = landing("2021-01-01", "20 21", species: "Wrasse")
-  tab = open_with(book_of(steady_bay((4, 14), (8, 6)) + by_net + [wrasse]))
-  tab.click("Meeting")
+  tab = open_at("Meeting", book_of(steady_bay((4, 14), (8, 6)) + by_net + [wrasse]))
   expect tab.is_visible(
     "The closure dates from January 1, 2021. We've measured 1,602 fish from 81 landings."
   )
@@ -22,8 +21,10 @@ test "the sheet has a finding for each species and gear, whatever it says" with 
 
 test "a finding with too few fish has boxes as wide as the others'" with test_tabs {
   set_time_limit(120s)
-  tab = open_with(book_of(steady_bay((4, 14), (8, 6)) + [landing("2021-01-01", "20", gear: "Net")]))
-  tab.click("Meeting")
+  tab = open_at(
+    "Meeting",
+    book_of(steady_bay((4, 14), (8, 6)) + [landing("2021-01-01", "20", gear: "Net")]),
+  )
   for width in [360, 700, 1280] {
     tab.resize(width, 740)
     widths = tab.bounding_boxes(css(".finding .box")).map(it => it.width.round())
@@ -41,8 +42,7 @@ test "the sheet opens for ten years and 7,000 landings" with test_tabs {
     landing("{day}", "35 ".repeat(adults) + "20 ".repeat(10 - adults), ground)
   })
 
-  tab = open_with(book_of(caught))
-  tab.click("Meeting")
+  tab = open_at("Meeting", book_of(caught))
   expect tab.texts(css(".outcome > b"))[1..]
     == List.filled(5, Text("Larger fish are returning beside the reserve"))
   expect tab.texts(css(".year-finding .change b")) == ["+40 points", "0 points", "+40 points"]

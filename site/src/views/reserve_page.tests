@@ -1,18 +1,13 @@
 import test_tabs { BrowserTab, css, wait }
 import ../rules/book { Landing }
 import ../rules/fixtures { book_of, daily, landing, steady_bay }
-import ./visits { open_with }
+import ./visits { open_at }
 
 with test_tabs
 
-fn open_reserve(landings: [Landing]) -> BrowserTab {
-  tab = open_with(book_of(landings))
-  tab.click("The reserve")
-  tab
-}
-
 test "the four shares, their changes and the finding are those of the chosen gear" {
-  tab = open_reserve(steady_bay((4, 14), (8, 6)) + steady_bay((10, 2), (10, 2), gear: "Net"))
+  caught = steady_bay((4, 14), (8, 6)) + steady_bay((10, 2), (10, 2), gear: "Net")
+  tab = open_at("The reserve", book_of(caught))
   expect tab.texts(css(".finding h2")) == ["Larger fish are returning beside the reserve"]
   expect tab.texts(css(".finding .box h4"))[..2] == ["Before the closure", "Since the closure"]
   expect tab.texts(css(".finding .box strong"))
@@ -63,20 +58,21 @@ test "each finding is put in its own words" {
     ),
     ((14, 15), (4, 4), "No clear change beside the reserve", "could be the luck of the catch"),
   )
-  tab = open_reserve(steady_bay(near, far))
+  tab = open_at("The reserve", book_of(steady_bay(near, far)))
   expect tab.texts(css(".finding h2")) == [headline]
   expect tab.has_text(css(".finding h2 + p"), because)
 }
 
 test "a rise that needs every one of its days isn't announced" {
   others = steady_bay((4, 4), (4, 4)).filter(it => it.day.year == 2020 or it.ground == "Point")
-  tab = open_reserve(others + daily("Edge", "2021-01", [7, 7, 7, 7, 8], out_of: 20))
+  caught = others + daily("Edge", "2021-01", [7, 7, 7, 7, 8], out_of: 20)
+  tab = open_at("The reserve", book_of(caught))
   expect tab.texts(css(".finding h2")) == ["Too close to call"]
 }
 
 test "another species is judged on its own fish, by its own adult length" {
   wrasse = steady_bay((4, 14), (8, 6)).map(it => Landing { ..it, species: "Wrasse" })
-  tab = open_reserve(steady_bay((4, 14), (8, 6)) + wrasse)
+  tab = open_at("The reserve", book_of(steady_bay((4, 14), (8, 6)) + wrasse))
   tab.type("Species to look at", "Wrasse")
   expect tab.texts(css(".finding .box strong"))
     == ["100% adult", "100% adult", "100% adult", "100% adult"]
@@ -86,7 +82,8 @@ test "another species is judged on its own fish, by its own adult length" {
 
 test "a box with four days has no share, and nothing is compared" {
   others = steady_bay((4, 4), (4, 4)).filter(it => it.day.year == 2020 or it.ground == "Point")
-  tab = open_reserve(others + daily("Edge", "2021-01", [20, 20, 20, 20], out_of: 20))
+  caught = others + daily("Edge", "2021-01", [20, 20, 20, 20], out_of: 20)
+  tab = open_at("The reserve", book_of(caught))
   expect tab.texts(css(".finding h2")) == ["Too few fish to say yet"]
   expect tab.texts(css(".finding .box strong"))
     == ["20% adult", "Too few", "20% adult", "20% adult"]
@@ -94,7 +91,8 @@ test "a box with four days has no share, and nothing is compared" {
 }
 
 test "the page warns when the seasons differ" {
-  tab = open_reserve(steady_bay((4, 4), (4, 4)) + daily("Edge", "2021-06", [20, 20], out_of: 20))
+  caught = steady_bay((4, 4), (4, 4)) + daily("Edge", "2021-06", [20, 20], out_of: 20)
+  tab = open_at("The reserve", book_of(caught))
   expect tab.has_text(css(".finding .changes .alert"), "different months of the year")
 }
 
@@ -108,7 +106,7 @@ test "one stray fish in each box doesn't hide the warning about seasons" {
   strays = [
     ("2020-06", "Edge"), ("2020-06", "Point"), ("2021-01", "Edge"), ("2021-06", "Point"),
   ].map(((month, ground)) => landing("{month}-01", "20", ground))
-  tab = open_reserve(caught + strays)
+  tab = open_at("The reserve", book_of(caught + strays))
   expect tab.texts(css(".finding h2")) == ["The catches are too unlike to compare"]
   expect tab.count(css(".finding .changes .alert")) == 1
 }
@@ -116,13 +114,13 @@ test "one stray fish in each box doesn't hide the warning about seasons" {
 test "without a closing day, the page asks for one" {
   var undated = book_of(steady_bay((4, 14), (8, 6)))
   undated.closed_on = none
-  tab = open_with(undated)
-  tab.click("The reserve")
+  tab = open_at("The reserve", undated)
   expect tab.is_visible("When did the reserve close?") and tab.count(css(".finding")) == 0
 }
 
 test "each zone's months are drawn to one scale, and thin months have no bar" {
-  tab = open_reserve(steady_bay((4, 14), (8, 6)) + daily("Edge", "2020-02", [20], out_of: 20))
+  caught = steady_bay((4, 14), (8, 6)) + daily("Edge", "2020-02", [20], out_of: 20)
+  tab = open_at("The reserve", book_of(caught))
   expect tab.attribute(css(".zone-near .slot:last-child"), "aria-label")
     == "Jan 2021: 70% of 200 fish"
   expect tab.attribute(css(".zone-far .slot:first-child div"), "style") == "height: 50%;"
@@ -130,7 +128,7 @@ test "each zone's months are drawn to one scale, and thin months have no bar" {
 }
 
 test "the keyboard can read each month's share, as the pointer can" {
-  tab = open_reserve(steady_bay((4, 14), (8, 6)))
+  tab = open_at("The reserve", book_of(steady_bay((4, 14), (8, 6))))
   tab.focus("Year to look at")
   var read_out = List<Text>()
   for key in ["tab", "right", "right", "end", "tab", "left"] {

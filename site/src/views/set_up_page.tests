@@ -1,6 +1,6 @@
 import test_tabs { css, open_tab, role }
 import ../rules/fixtures { book_of, landing, small_book }
-import ./visits { open_with }
+import ./visits { open_at, open_with }
 
 with test_tabs
 
@@ -33,8 +33,7 @@ test "a village sets up its own book, which is there on the next visit" {
 }
 
 test "a closing day that hasn't been saved is still there after a look at another page" {
-  tab = open_with(small_book())
-  tab.click("Set-up")
+  tab = open_at("Set-up", small_book())
   tab.type("First day of the closure", "2020-06-01")
   tab.click("Meeting")
   tab.click("Set-up")
@@ -42,8 +41,7 @@ test "a closing day that hasn't been saved is still there after a look at anothe
 }
 
 test "a gear can be renamed, but not pooled with another or removed while it's in use" {
-  tab = open_with(book_of([landing("2020-01-01", "20")]))
-  tab.click("Set-up")
+  tab = open_at("Set-up", book_of([landing("2020-01-01", "20")]))
   tab.click("Change Line")
   tab.type("Name", "net")
   tab.click("Save")
@@ -57,8 +55,7 @@ test "a gear can be renamed, but not pooled with another or removed while it's i
 }
 
 test "a renamed ground keeps its zone, and a renamed species its adult length" {
-  tab = open_with(book_of([landing("2020-01-01", "20", "Point")]))
-  tab.click("Set-up")
+  tab = open_at("Set-up", book_of([landing("2020-01-01", "20", "Point")]))
   for (was, name) in [("Point", "Spit"), ("Snapper", "Bream")] {
     tab.click("Change {was}")
     tab.type("Name", name)
@@ -88,8 +85,7 @@ test "scribbling in the example leaves the village's book alone" {
 }
 
 test "the page says when the book can't be saved or read" {
-  tab = open_with(small_book())
-  tab.click("Set-up")
+  tab = open_at("Set-up", small_book())
   tab.set_storage_full(true)
   tab.type("Village or bay", "Tern Cove")
   tab.click("Save details")

@@ -3,15 +3,11 @@ import random
 import test_tabs { BrowserTab, css }
 import ../rules/book
 import ../rules/fixtures { small_book }
-import ./visits { open_with, saved_book, saved_landings }
+import ./visits { open_at, open_with, saved_book, saved_landings }
 
 with test_tabs
 
-fn open_landings(browser: Str) -> BrowserTab {
-  tab = open_with(small_book(), browser: browser)
-  tab.click("Landings")
-  tab
-}
+fn open_landings(browser: Str) -> BrowserTab { open_at("Landings", small_book(), browser: browser) }
 
 fn choose_names(tab: BrowserTab) {
   tab.type("Species", "Snapper")
@@ -113,8 +109,7 @@ test "a landing that Undo offers on the form keeps its mark or its lack of one, 
   var start = small_book()
   mark = each("", "m")
   start.add_landing(fixtures.landing("2020-01-05", "20"), mark: book.Mark.of(mark))
-  tab = open_with(start)
-  tab.click("Landings")
+  tab = open_at("Landings", start)
   tab.click("Remove landing 1")
   rename_line(tab)
   tab.click("Undo")

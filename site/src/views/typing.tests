@@ -1,7 +1,7 @@
 // Whatever is typed about a landing or the village stays, until it's saved or thrown away.
 import test_tabs { BrowserTab, css, open_tab, wait }
 import ../rules/fixtures { book_of, landing }
-import ./visits { open_with }
+import ./visits { open_at, open_with }
 
 with test_tabs
 
@@ -98,8 +98,7 @@ test "a landing that's finished on the next day keeps the day of its catch" {
 }
 
 test "what's typed in the example isn't offered to the village's book" {
-  tab = open_with(book_of([]))
-  tab.click("Set-up")
+  tab = open_at("Set-up", book_of([]))
   tab.click("Look at the made-up example")
   tab.click("Add a landing")
   tab.type("Lengths in cm", "31")

@@ -8,6 +8,16 @@ pub fn open_with(saved: Book, browser: Str = "tab") -> BrowserTab {
   open_with_text(json.encode(saved), browser: browser)
 }
 
+// Does the same, and turns to one part of the book.
+pub fn open_at(leaf: Str, saved: Book, browser: Str = "tab") -> BrowserTab {
+  tab = open_with(saved, browser: browser)
+  tab.click(leaf)
+  tab
+}
+
+// Runs the test on each of the two parts that give findings.
+pub fn either_leaf() -> Text { each("The reserve", "Meeting") }
+
 pub fn open_with_text(saved: Str, browser: Str = "tab") -> BrowserTab {
   tab = open_blank_tab(browser: browser)
   tab.visit("/")

@@ -1,22 +1,15 @@
 import test_tabs { BrowserTab, css, open_tab }
-import ../rules/book { Landing }
 import ../rules/fixtures { book_of, marches }
-import ./visits { open_with }
+import ./visits { either_leaf, open_at, open_with }
 
 with test_tabs
-
-fn open_chart(landings: [Landing]) -> BrowserTab {
-  tab = open_with(book_of(landings))
-  tab.click(each("The reserve", "Meeting"))
-  tab
-}
 
 fn place(tab: BrowserTab, part: Str, names: [Str]) -> List<Text> {
   names.map(name => tab.attribute(css(".year-chart .overlay{part}"), name) else "")
 }
 
 test "each share is drawn with its margin, and no line crosses an empty one" {
-  tab = open_chart(fixtures.gap_and_great_catch())
+  tab = open_at(either_leaf(), book_of(fixtures.gap_and_great_catch()))
   expect tab.texts(css(".year-chart .row-labels b")) == ["Before", "Year 1", "Year 2–3", "Year 4"]
   expect tab.texts(css(".year-chart .scale span")) == ["0%", "40%", "80%"]
   expect tab.count(css(".year-chart .too-few")) == 3
@@ -36,7 +29,7 @@ test "each share is drawn with its margin, and no line crosses an empty one" {
 }
 
 test "margins stop at 0% and 100%" {
-  tab = open_chart(marches("Edge", 2020, [10]) + marches("Point", 2020, [0]))
+  tab = open_at(either_leaf(), book_of(marches("Edge", 2020, [10]) + marches("Point", 2020, [0])))
   expect tab.texts(css(".year-chart .scale span")) == ["0%", "50%", "100%"]
   expect place(tab, ".zone-near .margin", ["y2"]) + place(tab, ".zone-far .margin", ["y1"])
     == ["0%", "100%"]
