@@ -2,6 +2,7 @@
 import json
 import test_tabs { BrowserTab, css, open_tab, role }
 import ./rules/fixtures { book_of, landing }
+import ./views/steps { choose_file, choose_names }
 import ./views/visits { open_with_text, saved_book }
 
 with test_tabs
@@ -56,8 +57,7 @@ test "starting afresh takes a yes, and gives an empty book that saves as usual" 
 
 fn restore_whole(tab: BrowserTab) {
   tab.click("Set-up")
-  tab.add_file("backup.json", "application/json", damaged(:whole_backup).bytes)
-  tab.type(css("input[type=file]"), "backup.json")
+  choose_file(tab, "backup.json", damaged(:whole_backup))
 }
 
 test "a yes to starting afresh doesn't erase what another tab has restored meanwhile" {
@@ -131,10 +131,7 @@ fn begin(tab: BrowserTab, change: Change) -> Str {
     }
     :new_landing => {
       tab.click("Add a landing")
-      for (field, text) in [("Species", "Snapper"), ("Ground", "Edge"), ("Gear", "Net")] {
-        tab.type(field, text)
-      }
-
+      choose_names(tab, gear: "Net")
       tab.type("Lengths in cm", "30")
       "Save landing"
     }

@@ -1,26 +1,22 @@
 import test_tabs { BrowserTab, css, open_tab }
 import ../rules/fixtures { book_of, landing }
+import ./steps { choose_file, open_correction }
 import ./visits { open_at, open_with, saved_landings }
 
 with test_tabs
 
-fn offer(tab: BrowserTab, name: Str, text: Str) {
-  tab.add_file(name, "application/json", text.bytes)
-  tab.type(css("input[type=file]"), name)
-}
-
 test "a backup replaces the book only if it can be read, and once that's agreed" {
   (kept, other) = (landing("2020-01-05", "20"), landing("2020-02-05", "30"))
   tab = open_at("Set-up", book_of([kept]))
-  offer(tab, "notes.json", each("hello", `{"name":"some other program"}`))
+  choose_file(tab, "notes.json", each("hello", `{"name":"some other program"}`))
   expect tab.is_visible("That file isn't a backup of a length book.")
 
   backup = json.encode(BackupFile { length_book: book_of([other, other]) })
-  offer(tab, "first.json", backup)
+  choose_file(tab, "first.json", backup)
   expect tab.is_visible("Your book has 1 landing, and the backup has 2.")
   tab.click("Cancel")
   expect saved_landings(tab) == [kept]
-  offer(tab, "second.json", backup)
+  choose_file(tab, "second.json", backup)
   tab.click("Replace")
   expect saved_landings(tab) == [other, other]
 }
@@ -35,7 +31,7 @@ test "a downloaded backup restores the village's whole book in another browser" 
 
   phone = open_tab("/", browser: "phone")
   phone.click("Set-up")
-  offer(phone, "backup.json", tab.downloads()[0].text())
+  choose_file(phone, "backup.json", tab.downloads()[0].text())
   phone.click("Replace")
   expect phone.texts(css(".masthead p")) == ["Tern Cove"]
   expect phone.value("Village or bay") == "Tern Cove"
@@ -52,7 +48,7 @@ test "the example's backup is refused, and the village's book is unchanged" {
   tab = open_with(book_of([landing("2020-01-05", "20")]))
   saved = tab.stored(:unsent, "book")
   tab.click("Set-up")
-  offer(tab, "backup.json", visitor.downloads()[0].text())
+  choose_file(tab, "backup.json", visitor.downloads()[0].text())
   expect tab.count(css("dialog")) == 0
   expect tab.is_visible(made_up) and tab.stored(:unsent, "book") == saved
 }
@@ -73,14 +69,9 @@ test "a backup is offered for restoring exactly if it's of a village's own book,
   // A first visit has the example open.
   other = if each(false, true) { open_tab("/", browser: "phone") } else { open_tab("/") }
   other.click("Set-up")
-  offer(other, "fish-length-book.json", tab.downloads()[0].text())
+  choose_file(other, "fish-length-book.json", tab.downloads()[0].text())
   expect other.count(css("dialog")) == if is_from_example { 0 } else { 1 }
   expect other.is_visible(made_up) == is_from_example
-}
-
-fn correct(tab: BrowserTab, id: Int) {
-  tab.click("Landings")
-  tab.click("Correct landing {id}")
 }
 
 test "a half-typed correction isn't offered on the landing that a backup puts in its place" {
@@ -92,24 +83,24 @@ test "a half-typed correction isn't offered on the landing that a backup puts in
   phone.click("Download CSV")
 
   gathered = open_at("Landings", book_of([wrasse]))
-  offer(gathered, "phone.csv", phone.downloads()[0].text())
+  choose_file(gathered, "phone.csv", phone.downloads()[0].text())
   gathered.click("Set-up")
   gathered.click("Download a backup")
 
-  correct(phone, 1)
+  open_correction(phone, 1)
   phone.type("Lengths in cm", "31 32 33 34")
   phone.reload()
   if each(true, false) {
     phone.click("Set-up")
-    offer(phone, "backup.json", gathered.downloads()[0].text())
+    choose_file(phone, "backup.json", gathered.downloads()[0].text())
     phone.click("Replace")
-    correct(phone, 1)
+    open_correction(phone, 1)
     expect phone.value("Lengths in cm") == "11 12 13"
     expect not phone.has_text(css("dialog"), "You typed this earlier")
     phone.click("Save landing")
     expect saved_landings(phone) == [wrasse, snapper]
   } else {
-    correct(phone, 1)
+    open_correction(phone, 1)
     expect phone.value("Lengths in cm") == "31 32 33 34"
     expect phone.has_text(css("dialog"), "You typed this earlier")
   }

@@ -3,6 +3,7 @@ import json
 import test_tabs { BrowserTab, css, open_tab }
 import ../rules/book { Book, Landing, Mark }
 import ../rules/fixtures { landing, small_book }
+import ./steps { choose_file, open_correction, rename }
 import ./visits { open_with, saved_landings }
 
 with test_tabs
@@ -17,29 +18,20 @@ fn book_with(only: Landing, mark: Mark?) -> Book {
   made
 }
 
-fn open_correction(tab: BrowserTab, id: Int = 1) {
-  tab.click("Landings")
-  tab.click("Correct landing {id}")
-}
-
 fn begin_correcting(tab: BrowserTab, id: Int = 1) {
-  open_correction(tab, id: id)
+  open_correction(tab, id)
   tab.type("Lengths in cm", half_typed)
 }
 
-fn choose_file(tab: BrowserTab, leaf: Str, text: Str) {
-  tab.click(leaf)
-  tab.add_file("file", "text/plain", text.bytes)
-  tab.type(css("input[type=file]"), "file")
-}
-
 fn restore(tab: BrowserTab, backup: Book) {
-  choose_file(tab, "Set-up", `{"length_book":` + json.encode(backup) + "}")
+  tab.click("Set-up")
+  choose_file(tab, "backup.json", `{"length_book":` + json.encode(backup) + "}")
   tab.click("Replace")
 }
 
 fn add_from_csv(tab: BrowserTab, row: Str) {
-  choose_file(tab, "Landings", "day,species,ground,gear,lengths_cm\n{row}\n")
+  tab.click("Landings")
+  choose_file(tab, "phone.csv", "day,species,ground,gear,lengths_cm\n{row}\n")
 }
 
 fn offers_nothing(tab: BrowserTab, centimetres: Str) -> Bool {
@@ -106,7 +98,7 @@ test "however another landing gets its number, a correction isn't offered on tha
     :restore_in_other_tab | :unsaved_restore => {}
   }
 
-  open_correction(tab)
+  open_correction(tab, 1)
   expect offers_nothing(tab, "31 32 33")
   tab.click("Save landing")
   expect saved_landings(tab) == [wrasse]
@@ -120,7 +112,7 @@ test "nor is it in the example, which forgets the landings that were added to it
   begin_correcting(tab, id: 884)
   tab.reload()
   add_from_csv(tab, "2027-01-05,Rabbitfish,Heron Rock,Handline,11 12 13")
-  open_correction(tab, id: 884)
+  open_correction(tab, 884)
   expect offers_nothing(tab, "11 12 13")
 }
 
@@ -147,12 +139,7 @@ test "a correction is still offered on its own landing, whatever else is done in
   meanwhile = each(Meanwhile.all)
   match meanwhile {
     :nothing => {}
-    :renaming => {
-      tab.click("Set-up")
-      tab.click("Change Line")
-      tab.type("Name", "Handline")
-      tab.click("Save")
-    }
+    :renaming => rename(tab, "Line", "Handline")
     :undo => {
       tab.click("Landings")
       tab.click("Remove landing 1")
@@ -161,7 +148,7 @@ test "a correction is still offered on its own landing, whatever else is done in
     :csv => add_from_csv(tab, "2020-01-05,Wrasse,Edge,Line,11")
   }
 
-  open_correction(tab)
+  open_correction(tab, 1)
   if meanwhile == :renaming { tab.click("Continue here") }
   expect tab.value("Lengths in cm") == half_typed
 }

@@ -5,6 +5,7 @@ import ../rules/book { Book, Landing }
 import ../rules/fixtures {
   as_species, came_and_went, landing, marches, tens, three_species_book_of,
 }
+import ./steps { correct }
 import ./visits { open_at }
 
 with test_tabs
@@ -114,10 +115,7 @@ test "an unfinished year is 'so far' until it ends, even if the page stays open"
 test "a corrected fish moves its share, to the nearest whole percent" {
   caught = marches("Edge", 2020, [2, 2]) + marches("Point", 2020, [4, 4])
   tab = open_at("Meeting", three_species_book_of(caught))
-  tab.click("Landings")
-  tab.click("Correct landing 24")
-  tab.type("Lengths in cm", "35" + " 20".repeat(9))
-  tab.click("Save landing")
+  correct(tab, 24, "35" + " 20".repeat(9))
   tab.click("Meeting")
   expect said(tab)[2] == "Adults near the reserve | 20% before the closure, 19% in Year 1"
 }

@@ -1,21 +1,13 @@
 import test_tabs { BrowserTab, css, open_tab }
 import ../rules/fixtures { book_of, landing, small_book }
+import ./steps { fill_in }
 import ./visits { open_at, open_with, saved_landings }
 
 with test_tabs
 
-fn fill_in(tab: BrowserTab, centimetres: Str) {
-  tab.click("Add a landing")
-  tab.type("Day", "2021-02-03")
-  tab.type("Species", "Snapper")
-  tab.type("Ground", "Point")
-  tab.type("Gear", "Net")
-  tab.type("Lengths in cm", centimetres)
-}
-
 test "lengths can be typed or tapped, and are saved with their day, ground and gear" {
   tab = open_with(small_book())
-  fill_in(tab, "20 29.5")
+  fill_in(tab, "20 29.5", "Point", "Net")
   tab.click("Add a fish of 30 cm")
   expect tab.is_visible("3 fish, 1 of them adult.")
   tab.click("Save landing")
@@ -25,7 +17,7 @@ test "lengths can be typed or tapped, and are saved with their day, ground and g
 
 test "a slip is pointed out, and what was typed stays to be mended" {
   tab = open_with(small_book())
-  fill_in(tab, "20 245")
+  fill_in(tab, "20 245", "Point", "Net")
   expect tab.is_visible("Was one really 245 cm?")
   tab.type("Lengths in cm", "20 24,5")
   tab.click("Save landing")
@@ -35,7 +27,7 @@ test "a slip is pointed out, and what was typed stays to be mended" {
 
 test "lengths aren't thrown away without asking" {
   tab = open_with(small_book())
-  fill_in(tab, "20 21")
+  fill_in(tab, "20 21", "Point", "Net")
   tab.press("escape")
   tab.click("Keep going")
   expect tab.value("Lengths in cm") == "20 21"
@@ -47,7 +39,7 @@ test "lengths aren't thrown away without asking" {
 
 test "a landing that's half entered outlasts a reload" {
   tab = open_with(small_book())
-  fill_in(tab, "20 21")
+  fill_in(tab, "20 21", "Point", "Net")
   tab.click("Add a fish of 30 cm")
   tab.reload()
   tab.click("Add a landing")
@@ -66,7 +58,7 @@ test "a corrected gear isn't thrown away without asking" {
 
 test "the page asks before it's left with a landing that the browser couldn't save" {
   tab = open_with(small_book())
-  fill_in(tab, "20 21")
+  fill_in(tab, "20 21", "Point", "Net")
   is_full = each(false, true)
   tab.set_storage_full(is_full)
   tab.click("Save landing")
@@ -77,8 +69,8 @@ test "the page asks before it's left with a landing that the browser couldn't sa
 test "two tabs with forms open keep each other's landings" {
   first = open_with(small_book())
   second = open_tab("/")
-  fill_in(first, "20")
-  fill_in(second, "30")
+  fill_in(first, "20", "Point", "Net")
+  fill_in(second, "30", "Point", "Net")
   first.click("Save landing")
   second.click("Save landing")
   expect saved_landings(first).map(it => it.lengths) == [[200], [300]]
@@ -86,7 +78,7 @@ test "two tabs with forms open keep each other's landings" {
 
 test "a landing is refused if its gear was removed in another tab" {
   first = open_with(small_book())
-  fill_in(first, "20")
+  fill_in(first, "20", "Point", "Net")
   second = open_tab("/")
   second.click("Set-up")
   second.click("Remove Net")

@@ -1,6 +1,7 @@
 import json
 import test_tabs { BrowserTab, css, open_tab, wait }
 import ../rules/fixtures { book_of, landing }
+import ./steps { choose_file, choose_names, open_correction, rename }
 import ./visits { open_at, saved_landings }
 
 with test_tabs
@@ -77,6 +78,7 @@ test "a landing whose gear has gone meanwhile stays on offer, until that's liste
   tab.click("Look at the made-up example")
   tab.click("Check it")
   choose_names(tab, "Point", "Net")
+  tab.click("Save landing")
   expect saved_landings(tab).last() == landing("2020-02-05", "9", "Point", "Net")
 }
 
@@ -86,8 +88,7 @@ test "checking a removed landing doesn't disturb another that's being entered" {
   tab.click("Set-up")
   tab.click("Remove Net")
   tab.click("Undo")
-  tab.click("Landings")
-  tab.click("Correct landing 1")
+  open_correction(tab, 1)
   tab.click("Check it")
   tab.click("Save landing")
   expect saved_landings(tab) == [landing("2020-01-05", "20 21.5")]
@@ -97,23 +98,9 @@ test "checking a removed landing doesn't disturb another that's being entered" {
   expect tab.value("Lengths in cm") == "9"
 }
 
-fn choose_names(tab: BrowserTab, ground: Str, gear: Str) {
-  tab.type("Species", "Snapper")
-  tab.type("Ground", ground)
-  tab.type("Gear", gear)
-  tab.click("Save landing")
-}
-
-fn rename(tab: BrowserTab, was: Str, name: Str) {
-  tab.click("Change {was}")
-  tab.type("Name", name)
-  tab.click("Save")
-}
-
 test "Undo doesn't pool a landing with another gear that has taken its gear's name" {
   tab = open_two()
   tab.click("Remove landing 1")
-  tab.click("Set-up")
   rename(tab, "Line", "Handline")
   rename(tab, "Net", "Line")
   tab.click("Undo")
@@ -124,8 +111,7 @@ test "Undo doesn't double a landing that a file has brought back" {
   tab = open_two()
   tab.click("Download CSV")
   tab.click("Remove landing 1")
-  tab.add_file("both.csv", "text/csv", tab.downloads()[0].text().bytes)
-  tab.type(css("input[type=file]"), "both.csv")
+  choose_file(tab, "both.csv", tab.downloads()[0].text())
   tab.click("Undo")
   expect saved_landings(tab).map(it => it.lengths) == [[90], [200, 215]]
 }
@@ -133,12 +119,12 @@ test "Undo doesn't double a landing that a file has brought back" {
 test "a removed landing can still be put back after its gear has been renamed" {
   tab = open_two()
   tab.click("Remove landing 1")
-  tab.click("Set-up")
   rename(tab, "Line", "Handline")
   tab.click("Undo")
   tab.click("Check it")
   expect ["Species", "Ground", "Gear"].map(field => tab.value(field)) == ["", "", ""]
   choose_names(tab, "Edge", "Handline")
+  tab.click("Save landing")
   expect saved_landings(tab).last() == landing("2020-01-05", "20 21.5", gear: "Handline")
 }
 
@@ -148,8 +134,7 @@ test "a file that's brought in twice, in this tab or another, is counted once" {
   second.click("Landings")
   row = "2020-03-01,Wrasse,Edge,Net,12 13\n"
   for index, tab in [first, second, first] {
-    tab.add_file("{index}.csv", "text/csv", "day,species,ground,gear,lengths_cm\n{row}{row}".bytes)
-    tab.type(css("input[type=file]"), "{index}.csv")
+    choose_file(tab, "{index}.csv", "day,species,ground,gear,lengths_cm\n{row}{row}")
   }
 
   expect second.is_visible("Added 0 landings, and skipped 2 that the book already had.")
@@ -160,12 +145,10 @@ test "a spreadsheet adds only the landings that are new, and none if a row is wr
   tab = open_two()
   tab.click("Download CSV")
   longer = "{tab.downloads()[0].text()}2020-03-01,Wrasse,Edge,Net,12 13\r\n"
-  tab.add_file("wrong.csv", "text/csv", "{longer}2020-03-02,Wrasse,Edge,Net,big".bytes)
-  tab.type(css("input[type=file]"), "wrong.csv")
+  choose_file(tab, "wrong.csv", "{longer}2020-03-02,Wrasse,Edge,Net,big")
   expect tab.has_text(css(".toast"), "Nothing was added. Row 5") and saved_landings(tab).size == 2
 
-  tab.add_file("longer.csv", "text/csv", longer.bytes)
-  tab.type(css("input[type=file]"), "longer.csv")
+  choose_file(tab, "longer.csv", longer)
   expect tab.is_visible("Added 1 landing, and skipped 2 that the book already had.")
   expect saved_landings(tab).size == 3
 }

@@ -1,5 +1,6 @@
 import test_tabs { css, open_tab, role }
 import ../rules/fixtures { book_of, landing, small_book }
+import ./steps { rename }
 import ./visits { open_at, open_with }
 
 with test_tabs
@@ -56,12 +57,8 @@ test "a gear can be renamed, but not pooled with another or removed while it's i
 
 test "a renamed ground keeps its zone, and a renamed species its adult length" {
   tab = open_at("Set-up", book_of([landing("2020-01-01", "20", "Point")]))
-  for (was, name) in [("Point", "Spit"), ("Snapper", "Bream")] {
-    tab.click("Change {was}")
-    tab.type("Name", name)
-    tab.click("Save")
-  }
-
+  rename(tab, "Point", "Spit")
+  rename(tab, "Snapper", "Bream")
   expect tab.texts(css(".list strong"))[..4] == ["Bream", "Wrasse", "Edge", "Spit"]
   expect tab.texts(css(".list small"))[..4] == [
     "Adult from 30 cm · 1 landing",

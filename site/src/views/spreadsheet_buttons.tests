@@ -3,40 +3,21 @@ import random
 import test_tabs { BrowserTab, css }
 import ../rules/book
 import ../rules/fixtures { small_book }
+import ./steps { choose_file, choose_names, correct, fill_in, rename }
 import ./visits { open_at, open_with, saved_book, saved_landings }
 
 with test_tabs
 
 fn open_landings(browser: Str) -> BrowserTab { open_at("Landings", small_book(), browser: browser) }
 
-fn choose_names(tab: BrowserTab) {
-  tab.type("Species", "Snapper")
-  tab.type("Ground", "Edge")
-  tab.type("Gear", "Line")
-}
-
 fn enter(tab: BrowserTab, centimetres: Str, day: Str = "2021-02-03") {
-  tab.click("Add a landing")
-  tab.type("Day", day)
-  choose_names(tab)
-  tab.type("Lengths in cm", centimetres)
-  tab.click("Save landing")
-}
-
-fn correct(tab: BrowserTab, id: Int, centimetres: Str) {
-  tab.click("Correct landing {id}")
-  tab.type("Lengths in cm", centimetres)
+  fill_in(tab, centimetres, day: day)
   tab.click("Save landing")
 }
 
 fn file_of(tab: BrowserTab) -> Text {
   tab.click("Download CSV")
   (tab.downloads().last() else panic("nothing was downloaded")).text()
-}
-
-fn offer(tab: BrowserTab, file: Str) {
-  tab.add_file("phone.csv", "text/csv", file.bytes)
-  tab.type(css("input[type=file]"), "phone.csv")
 }
 
 fn lengths_in(tab: BrowserTab) -> List<List<Int>> {
@@ -48,10 +29,10 @@ test "a phone's next file doesn't undo a correction or a removal" {
   (phone, gathered) = (open_landings("phone"), open_landings("hall"))
   enter(phone, "24 81")
   enter(phone, "19")
-  offer(gathered, file_of(phone))
+  choose_file(gathered, "phone.csv", file_of(phone))
   correct(gathered, 1, "24 31")
   gathered.click("Remove landing 2")
-  offer(gathered, file_of(phone))
+  choose_file(gathered, "phone.csv", file_of(phone))
   expect lengths_in(gathered) == [[240, 310]]
 }
 
@@ -61,7 +42,7 @@ test "two phones' identical landings are two landings, each with its own history
   gathered = open_landings("hall")
   for phone in [first, second] {
     enter(phone, "24 81")
-    offer(gathered, file_of(phone))
+    choose_file(gathered, "phone.csv", file_of(phone))
   }
 
   expect lengths_in(gathered) == [[240, 810], [240, 810]]
@@ -70,23 +51,15 @@ test "two phones' identical landings are two landings, each with its own history
   gathered.click("Remove landing 2")
   gathered.reload()
   gathered.click("Landings")
-  offer(gathered, file_of(first))
+  choose_file(gathered, "phone.csv", file_of(first))
   expect gathered.is_visible(
     "Added 0 landings, and skipped 1 that the book already had. In “phone.csv”, row 2 differs from the book's landing, which stays as it is."
   )
-  offer(gathered, file_of(second))
+  choose_file(gathered, "phone.csv", file_of(second))
   expect gathered.is_visible(
     "Added 0 landings, and skipped 1 that the book already had or has removed."
   )
   expect lengths_in(gathered) == [[240, 310]]
-}
-
-fn rename_line(tab: BrowserTab) {
-  tab.click("Set-up")
-  tab.click("Change Line")
-  tab.type("Name", "Handline")
-  tab.click("Save")
-  tab.click("Landings")
 }
 
 fn marks_in(tab: BrowserTab) -> List<Text> {
@@ -97,8 +70,9 @@ test "a file from before a gear was renamed adds nothing, and its rows are named
   tab = open_landings("phone")
   for centimetres in ["20", "21"] { enter(tab, centimetres) }
   file = file_of(tab)
-  rename_line(tab)
-  offer(tab, file)
+  rename(tab, "Line", "Handline")
+  tab.click("Landings")
+  choose_file(tab, "phone.csv", file)
   expect tab.is_visible(
     "Added 0 landings, and skipped 2 that the book already had. In “phone.csv”, these rows differ from the book's landings, which stay as they are: 2, 3."
   )
@@ -111,7 +85,8 @@ test "a landing that Undo offers on the form keeps its mark or its lack of one, 
   start.add_landing(fixtures.landing("2020-01-05", "20"), mark: book.Mark.of(mark))
   tab = open_at("Landings", start)
   tab.click("Remove landing 1")
-  rename_line(tab)
+  rename(tab, "Line", "Handline")
+  tab.click("Landings")
   tab.click("Undo")
   tab.click("Check it")
   tab.type("Species", "Snapper")
@@ -134,7 +109,7 @@ test "Undo asks about a twin from another phone, and can keep both" {
   for tab in [phone, gathered] { enter(tab, "24 81") }
   marks = marks_in(phone) + marks_in(gathered)
   gathered.click("Remove landing 1")
-  offer(gathered, file_of(phone))
+  choose_file(gathered, "phone.csv", file_of(phone))
   gathered.click("Undo")
   expect lengths_in(gathered) == [[240, 810]]
   gathered.click("Check it")
@@ -156,7 +131,7 @@ test "an older book opens whole and stays unmarked, and neither of its files add
   tab.click("Landings")
   file = file_of(tab)
   expect file.ends_with("{top_row}{older_row},\r\n{older_row},\r\n")
-  offer(tab, each(file, older_file))
+  choose_file(tab, "phone.csv", each(file, older_file))
   expect tab.is_visible("Added 0 landings, and skipped 2 that the book already had.")
   correct(tab, 1, "20 22")
   expect lengths_in(tab) == [[200, 220], [200, 215]] and marks_in(tab) == ["", ""]
@@ -164,7 +139,7 @@ test "an older book opens whole and stays unmarked, and neither of its files add
 
 test "a file with one mark in two rows adds nothing at all" {
   tab = open_landings("phone")
-  offer(tab, "{top_row}{older_row},m\r\n{older_row},m\r\n{older_row},n\r\n")
+  choose_file(tab, "phone.csv", "{top_row}{older_row},m\r\n{older_row},m\r\n{older_row},n\r\n")
   expect tab.is_visible("Nothing was added. Row 3: It has the same mark as row 2.")
   expect lengths_in(tab) == []
 }
@@ -201,7 +176,7 @@ test "however files go round, a book has each catch once, as it last left it" {
       }
       else => {
         to = rng.below(3)
-        offer(tabs[to], file_of(tabs[at]))
+        choose_file(tabs[to], "phone.csv", file_of(tabs[at]))
         for sent, length in copy models[at] {
           if length is not none and not models[to].has(sent) { models[to][sent] = length }
         }
@@ -228,7 +203,7 @@ test "a long list of rows that differ fits a phone, and can be dismissed" {
   tab = open_with(held)
   tab.resize(360, 740)
   tab.click("Landings")
-  offer(tab, file)
+  choose_file(tab, "phone.csv", file)
   expect tab.has_text(css(".toast"), "499, 500, 501.")
   (toast, dismiss) = (tab.bounding_box(css(".toast")), tab.bounding_box(css(".toast button")))
   expect toast.height <= 300.0 and toast.y <= dismiss.y < toast.y + toast.height

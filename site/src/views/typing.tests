@@ -1,6 +1,7 @@
 // Whatever is typed about a landing or the village stays, until it's saved or thrown away.
 import test_tabs { BrowserTab, css, open_tab, wait }
 import ../rules/fixtures { book_of, landing }
+import ./steps { open_correction }
 import ./visits { open_at, open_with }
 
 with test_tabs
@@ -10,10 +11,7 @@ type Form = new_landing | correction | village
 fn open(tab: BrowserTab, form: Form) {
   match form {
     :new_landing => tab.click("Add a landing")
-    :correction => {
-      tab.click("Landings")
-      tab.click("Correct landing 1")
-    }
+    :correction => open_correction(tab, 1)
     :village => tab.click("Set-up")
   }
 }
