@@ -93,6 +93,10 @@ pub fn steady_bay(near: (Int, Int), far: (Int, Int), gear: Str = "Line") -> List
     + daily("Point", "2021-01", List.filled(10, far.1), out_of: 20, gear: gear)
 }
 
+pub fn two_landings() -> Book {
+  book_of([landing("2020-01-05", "20 21.5"), landing("2020-02-05", "9", "Point", "Net")])
+}
+
 // A backup that was edited by hand can list two names that differ only in their capitals.
 pub fn book_with_two_nets() -> Book {
   made = book_of([landing("2020-03-01", "20"), landing("2020-03-02", "30", gear: "Net")])

@@ -73,35 +73,3 @@ test "a backup is offered for restoring exactly if it's of a village's own book,
   expect other.count(css("dialog")) == if is_from_example { 0 } else { 1 }
   expect other.is_visible(made_up) == is_from_example
 }
-
-test "a half-typed correction isn't offered on the landing that a backup puts in its place" {
-  snapper = landing("2020-01-05", "31 32 33")
-  wrasse = landing("2020-01-06", "11 12 13", "Point", "Net", species: "Wrasse")
-  var own = book_of([])
-  own.add_landing(snapper, mark: "snapper")
-  phone = open_at("Landings", own, browser: "phone")
-  phone.click("Download CSV")
-
-  gathered = open_at("Landings", book_of([wrasse]))
-  choose_file(gathered, "phone.csv", phone.downloads()[0].text())
-  gathered.click("Set-up")
-  gathered.click("Download a backup")
-
-  open_correction(phone, 1)
-  phone.type("Lengths in cm", "31 32 33 34")
-  phone.reload()
-  if each(true, false) {
-    phone.click("Set-up")
-    choose_file(phone, "backup.json", gathered.downloads()[0].text())
-    phone.click("Replace")
-    open_correction(phone, 1)
-    expect phone.value("Lengths in cm") == "11 12 13"
-    expect not phone.has_text(css("dialog"), "You typed this earlier")
-    phone.click("Save landing")
-    expect saved_landings(phone) == [wrasse, snapper]
-  } else {
-    open_correction(phone, 1)
-    expect phone.value("Lengths in cm") == "31 32 33 34"
-    expect phone.has_text(css("dialog"), "You typed this earlier")
-  }
-}

@@ -2,9 +2,9 @@
 import json
 import test_tabs { BrowserTab, css, open_tab }
 import ../rules/book { Book, Landing, Mark }
-import ../rules/fixtures { landing, small_book }
+import ../rules/fixtures { book_of, landing, small_book, two_landings }
 import ./steps { choose_file, open_correction, rename }
-import ./visits { open_with, saved_landings }
+import ./visits { open_at, open_with, saved_landings }
 
 with test_tabs
 
@@ -36,6 +36,73 @@ fn add_from_csv(tab: BrowserTab, row: Str) {
 
 fn offers_nothing(tab: BrowserTab, centimetres: Str) -> Bool {
   tab.value("Lengths in cm") == centimetres and not tab.has_text(css("dialog"), "You typed this")
+}
+
+test "a corrected gear isn't thrown away without asking" {
+  tab = open_with(book_of([landing("2020-01-05", "20")]))
+  open_correction(tab, 1)
+  tab.type("Gear", "Net")
+  tab.press("escape")
+  tab.click("Keep going")
+  expect tab.value("Gear") == "Net"
+}
+
+test "a correction changes no other landing, while another tab removes one" {
+  tab = open_at("Landings", two_landings())
+  tab.click("Correct landing 2")
+  tab.type("Lengths in cm", "19")
+  other = open_tab("/")
+  other.click("Landings")
+  removed = each(1, 2)
+  other.click("Remove landing {removed}")
+  tab.click("Save landing")
+  expect saved_landings(tab).map(it => it.lengths)
+    == if removed == 1 { [[190]] } else { [[200, 215]] }
+  expect tab.is_visible("That landing is no longer in the book.") == (removed == 2)
+}
+
+test "a correction doesn't overwrite a landing that another tab has put under its number" {
+  tab = open_at("Landings", two_landings())
+  tab.click("Correct landing 1")
+  tab.type("Lengths in cm", "20 22.5")
+  restored = landing("2019-05-05", "40 41 42", "Point")
+  tab.store(:unsent, "book", json.encode(book_of([restored])))
+  tab.click("Save landing")
+  expect saved_landings(tab) == [restored]
+  expect tab.has_text(css("dialog .alert"), "That landing has been changed")
+  expect tab.value("Lengths in cm") == "20 22.5"
+}
+
+test "a half-typed correction isn't offered on the landing that a backup puts in its place" {
+  snapper = landing("2020-01-05", "31 32 33")
+  wrasse = landing("2020-01-06", "11 12 13", "Point", "Net", species: "Wrasse")
+  var own = book_of([])
+  own.add_landing(snapper, mark: "snapper")
+  phone = open_at("Landings", own, browser: "phone")
+  phone.click("Download CSV")
+
+  gathered = open_at("Landings", book_of([wrasse]))
+  choose_file(gathered, "phone.csv", phone.downloads()[0].text())
+  gathered.click("Set-up")
+  gathered.click("Download a backup")
+
+  open_correction(phone, 1)
+  phone.type("Lengths in cm", "31 32 33 34")
+  phone.reload()
+  if each(true, false) {
+    phone.click("Set-up")
+    choose_file(phone, "backup.json", gathered.downloads()[0].text())
+    phone.click("Replace")
+    open_correction(phone, 1)
+    expect phone.value("Lengths in cm") == "11 12 13"
+    expect not phone.has_text(css("dialog"), "You typed this earlier")
+    phone.click("Save landing")
+    expect saved_landings(phone) == [wrasse, snapper]
+  } else {
+    open_correction(phone, 1)
+    expect phone.value("Lengths in cm") == "31 32 33 34"
+    expect phone.has_text(css("dialog"), "You typed this earlier")
+  }
 }
 
 // Each way in which a landing's number can pass to another landing.

@@ -47,15 +47,6 @@ test "a landing that's half entered outlasts a reload" {
   expect saved_landings(tab) == [landing("2021-02-03", "20 21 30", "Point", "Net")]
 }
 
-test "a corrected gear isn't thrown away without asking" {
-  tab = open_at("Landings", book_of([landing("2020-01-05", "20")]))
-  tab.click("Correct landing 1")
-  tab.type("Gear", "Net")
-  tab.press("escape")
-  tab.click("Keep going")
-  expect tab.value("Gear") == "Net"
-}
-
 test "the page asks before it's left with a landing that the browser couldn't save" {
   tab = open_with(small_book())
   fill_in(tab, "20 21", "Point", "Net")

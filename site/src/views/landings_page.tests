@@ -1,17 +1,12 @@
 import json
 import test_tabs { BrowserTab, css, open_tab, wait }
-import ../rules/fixtures { book_of, landing }
+import ../rules/fixtures { landing, two_landings }
 import ./steps { choose_file, choose_names, open_correction, rename }
 import ./visits { open_at, saved_landings }
 
 with test_tabs
 
-fn open_two() -> BrowserTab {
-  open_at("Landings", book_of([
-    landing("2020-01-05", "20 21.5"),
-    landing("2020-02-05", "9", "Point", "Net"),
-  ]))
-}
+fn open_two() -> BrowserTab { open_at("Landings", two_landings()) }
 
 test "the newest landing is listed first, and one can be corrected" {
   tab = open_two()
@@ -22,32 +17,6 @@ test "the newest landing is listed first, and one can be corrected" {
   tab.type("Lengths in cm", "20 31.5")
   tab.click("Save landing")
   expect saved_landings(tab).map(it => it.lengths) == [[200, 315], [90]]
-}
-
-test "a correction changes no other landing, while another tab removes one" {
-  first = open_two()
-  first.click("Correct landing 2")
-  first.type("Lengths in cm", "19")
-  second = open_tab("/")
-  second.click("Landings")
-  removed = each(1, 2)
-  second.click("Remove landing {removed}")
-  first.click("Save landing")
-  expect saved_landings(first).map(it => it.lengths)
-    == if removed == 1 { [[190]] } else { [[200, 215]] }
-  expect first.is_visible("That landing is no longer in the book.") == (removed == 2)
-}
-
-test "a correction doesn't overwrite a landing that another tab has put under its number" {
-  tab = open_two()
-  tab.click("Correct landing 1")
-  tab.type("Lengths in cm", "20 22.5")
-  restored = landing("2019-05-05", "40 41 42", "Point")
-  tab.store(:unsent, "book", json.encode(book_of([restored])))
-  tab.click("Save landing")
-  expect saved_landings(tab) == [restored]
-  expect tab.has_text(css("dialog .alert"), "That landing has been changed")
-  expect tab.value("Lengths in cm") == "20 22.5"
 }
 
 test "Undo puts a landing back in the book that it came from" {
