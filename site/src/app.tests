@@ -43,3 +43,13 @@ test "the page survives the farthest days and lengths, and someone pressing thin
   for leaf in Leaf.all { tab.click(leaf.label) }
   tab.run_random_steps(120)
 }
+
+test "a download's name has today's date, and says if it's of the made-up example" {
+  (is_example, names) = each(
+    (false, ["landings-2027-03-01.csv", "fish-length-book-2027-03-01.json"]),
+    (true, ["made-up-landings-2027-03-01.csv", "made-up-example-2027-03-01.json"]),
+  )
+  tab = if is_example { open_tab("/") } else { open_with(fixtures.two_landings()) }
+  for press in ["Landings", "Download CSV", "Set-up", "Download a backup"] { tab.click(press) }
+  expect tab.downloads().map(it => it.name) == names.map(it => Text(it))
+}

@@ -158,3 +158,8 @@ pub fn turn_to_lines() -> List<Landing> {
     + tens("Edge", "2021-03", 30, 8)
     + marches("Point", 2020, [7, 7])
 }
+
+// Edge's adults go from 20% in March 2023 to 70% in March 2024, while Point's stay at 40%.
+pub fn rising_book() -> Book {
+  book_of(marches("Edge", 2023, [2, 7]) + marches("Point", 2023, [4, 4]), closed_on: "2024-01-01")
+}

@@ -4,7 +4,7 @@ import test_tabs { BrowserTab, css, open_tab }
 import ../rules/book { Book, Landing, Mark }
 import ../rules/fixtures { book_of, landing, small_book, two_landings }
 import ./steps { choose_file, open_correction, rename }
-import ./visits { open_at, open_with, saved_landings }
+import ./visits { open_at, open_with, saved_book, saved_landings }
 
 with test_tabs
 
@@ -190,6 +190,23 @@ test "a form that's open during a restore doesn't correct another boat's landing
   tab.click("Save landing")
   expect saved_landings(tab) == [first()]
   expect tab.has_text(css("dialog"), "That landing has been changed meanwhile.")
+}
+
+test "a correction that a restore left behind is shown until it's discarded" {
+  tab = open_with(book_with(first(), Mark("first")))
+  begin_correcting(tab)
+  tab.reload()
+  restore(tab, two_landings())
+  tab.reload()
+  expect tab.has_text(css(".unsaved"), "You typed this earlier, and it hasn't been saved")
+  expect tab.has_text(css(".unsaved"), half_typed)
+  expect tab.texts(css(".unsaved button")) == ["Discard"]
+
+  tab.click("Discard")
+  expect not tab.screen().contains(half_typed) and tab.count(css(".unsaved button")) == 0
+  tab.reload()
+  expect not tab.screen().contains(half_typed) and tab.count(css(".unsaved button")) == 0
+  expect saved_book(tab) == two_landings()
 }
 
 // Each leaves the landing in the book, under its own number.

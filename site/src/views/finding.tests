@@ -201,3 +201,22 @@ test "a difference that needs one day's landings to pass month for month is set 
     "The difference between the two zones was set aside, since it rests on one day's landings, month for month.",
   ]
 }
+
+test "the reserve gets no blame for a bad year that was measured more near it" {
+  caught = ["Edge", "Point"].flat_map(ground => marches(ground, 2023, [6, 6]))
+    + tens("Edge", "2025-03", 24, 1)
+    + tens("Point", "2025-03", 2, 1)
+  tab = open_at(either_leaf(), wide_book_of(caught, closed_on: "2024-01-01"))
+  expect tab.texts(css(".finding .change b")) == ["−33 points", "−7 points", "−26 points"]
+  expect figures(tab) == ["−33 points", "−26 points"] and month_for_month(tab)[0] == "0 points"
+  expect set_aside(tab) == [
+    "The difference between the two zones was set aside, since it doesn't hold up month for month.",
+  ]
+  expect tab.texts(css(".finding h2")) == ["Adults are down beside the reserve"]
+  expect tab.texts(css(".year-finding .scope, .latest h3")) == [
+    "No clear change beside the reserve",
+    "Year 1: Jan 1, 2024 to Dec 31, 2024 (the latest year)",
+  ]
+  expect tab.texts(css(".outcome > b"))
+    == ["Baseline", "No clear change beside the reserve", "Too few"]
+}

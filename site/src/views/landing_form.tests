@@ -82,3 +82,12 @@ test "a book that isn't set up goes to Set-up first" {
   tab.click("Add a landing")
   expect tab.is_visible("Add a species")
 }
+
+test "the form starts with a book's only species and gear, but with none of several grounds" {
+  var made = small_book()
+  made.unlist(:species, "Wrasse")
+  made.unlist(:gear, "Net")
+  tab = open_with(made)
+  tab.click("Add a landing")
+  expect ["Species", "Ground", "Gear"].map(field => tab.value(field)) == ["Snapper", "", "Line"]
+}

@@ -1,4 +1,3 @@
-import json
 import test_tabs { BrowserTab, css, open_tab, wait }
 import ../rules/fixtures { landing, two_landings }
 import ./steps { choose_file, choose_names, open_correction, rename }

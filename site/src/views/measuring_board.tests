@@ -1,9 +1,26 @@
-// Fish are counted by tapping one spot again and again, so the board has to stay under the finger.
 import test_tabs { BoundingBox, BrowserTab, css, wait }
 import ../rules/fixtures { small_book }
+import ../rules/lengths { Length }
+import ./steps { fill_in }
 import ./visits { open_with, saved_landings }
 
 with test_tabs
+
+test "the board runs to twice the adult length, in whole tens, and no farther than 500" {
+  (adult_length, end) = each<(Length, Text)>((300, "60"), (301, "70"), (2600, "500"))
+  var made = small_book()
+  made.list("Snapper", :species(adult_length), was: "Snapper")
+  tab = open_with(made)
+  fill_in(tab, "")
+  expect tab.texts(css(".board button:last-child")) == [end]
+}
+
+test "the board counts a typed fish at its whole centimetres" {
+  tab = open_with(small_book())
+  fill_in(tab, "35 35.9 36")
+  expect [35, 36].flat_map(it => tab.texts(css(".board button:nth-child({it}) b"))) == ["2", "1"]
+  expect tab.count(css(".board b")) == 2
+}
 
 // Presses the middle of this part of the screen, whatever is there by now.
 fn tap_at(tab: BrowserTab, spot: BoundingBox) {
@@ -15,6 +32,7 @@ fn tap_at(tab: BrowserTab, spot: BoundingBox) {
   wait(700ms)
 }
 
+// Fish are counted by tapping one spot again and again, so the board has to stay under the finger.
 test "sixty taps on one spot are sixty fish of one length, and each can still be changed" {
   set_time_limit(300s)
   (width, height) = each((360, 740), (360, 640), (390, 844), (412, 915), (1280, 900))

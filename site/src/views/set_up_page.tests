@@ -1,7 +1,7 @@
 import test_tabs { css, open_tab, role }
-import ../rules/fixtures { book_of, landing, small_book }
-import ./steps { rename }
-import ./visits { open_at, open_with }
+import ../rules/fixtures { book_of, landing, rising_book, small_book }
+import ./steps { change_listing, rename }
+import ./visits { either_leaf, open_at, open_with }
 
 with test_tabs
 
@@ -93,4 +93,38 @@ test "the page says when the book can't be saved or read" {
   tab.store(:unsent, "book", "not a book")
   tab.reload()
   expect tab.has_text(css("main > .alert"), "can't be read")
+}
+
+test "the finding follows the grounds' zones" {
+  tab = open_at("The reserve", rising_book())
+  expect tab.texts(css(".finding h2")) == ["Larger fish are returning beside the reserve"]
+  change_listing(tab, "Edge", "Where it is", "Farther away")
+  change_listing(tab, "Point", "Where it is", "Near the reserve")
+  tab.click(either_leaf())
+  expect tab.texts(css(".finding .change b")) == ["0 points", "+50 points", "−50 points"]
+  expect tab.texts(css(".finding .month-for-month b")) == ["−50 points"]
+  expect tab.texts(css(".finding h2")) == ["Adults are doing better away from the reserve"]
+}
+
+test "the finding follows the adult length, to the millimetre" {
+  (adult_from, percents, headline) = each(
+    ("35", [20, 70, 40, 40], "Larger fish are returning beside the reserve"),
+    ("35.1", [0, 0, 0, 0], "No clear change beside the reserve"),
+  )
+  tab = open_with(rising_book())
+  change_listing(tab, "Snapper", "Adult from (cm)", adult_from)
+  tab.click(either_leaf())
+  expect tab.texts(css(".finding .box strong")) == percents.map(it => "{it}% adult")
+  expect tab.texts(css(".finding h2")) == [headline]
+}
+
+test "with a closure that's still to come, every fish is before it" {
+  tab = open_at("Set-up", rising_book())
+  tab.type("First day of the closure", "2028-01-01")
+  tab.click("Save details")
+  tab.click(either_leaf())
+  expect tab.texts(css(".finding .box strong")) == ["45% adult", "Too few", "40% adult", "Too few"]
+  expect tab.texts(css(".finding h2, .latest h3"))
+    == ["Too few fish to say yet", "No year can be compared yet"]
+  expect tab.texts(css(".when b, .outcome > b")) == ["Before the closure", "Baseline"]
 }

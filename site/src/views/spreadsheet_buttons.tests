@@ -144,6 +144,26 @@ test "a file with one mark in two rows adds nothing at all" {
   expect lengths_in(tab) == []
 }
 
+test "a refused file leaves no mark behind" {
+  tab = open_landings("phone")
+  file = "{top_row}2020-01-05,Snapper,Edge,Line,31,a\r\n2020-01-05,Snapper,Edge,Line,big,b\r\n"
+  choose_file(tab, "wrong.csv", file)
+  expect tab.is_visible(
+    "Nothing was added. Row 3: “big” isn't a length. Write centimetres from 1 to 500, such as 24 or 24.5."
+  )
+  expect saved_book(tab) == small_book()
+  choose_file(tab, "mended.csv", file.replace("big", "32"))
+  expect tab.is_visible("Added 2 landings, and skipped 0 that the book already had.")
+  expect lengths_in(tab) == [[310], [320]]
+}
+
+test "a file that isn't UTF-8 adds nothing" {
+  tab = open_landings("phone")
+  choose_file(tab, "latin.csv", concat([top_row, older_row, ",caf", [u8(233)]]))
+  expect tab.is_visible("Nothing was added. Save the file as CSV in UTF-8.")
+  expect saved_book(tab) == small_book()
+}
+
 // Each catch has a year of its own, by which the model knows it. A book has heard of some catches,
 // and has one fish for each, or none if it has removed that one.
 test "however files go round, a book has each catch once, as it last left it" {
