@@ -1,4 +1,4 @@
-// Compares the share of adults near the reserve and farther away, before and after the closure.
+// Compares the share of adults near the reserve and farther away, before the closure and since.
 // The far grounds show what would have happened anyway.
 import ./book { Day, Landing, Zone }
 import ./like_for_like { Figures }
@@ -7,8 +7,8 @@ import ./shares { Direction, Estimate, Tally }
 
 part proofs/comparison
 
-// The day of the closure is the first of `after`.
-pub type Period = before | after
+// The day of the closure is the first of `since`.
+pub type Period = before | since
 
 // `lead` is how much more the share rose near the reserve than it did farther away.
 pub type Change = near | far | lead
@@ -42,18 +42,18 @@ pub data Judgement { verdict: Verdict, set_aside: List<SetAside> }
 
 pub type Comparison {
   near_before: List<Tally>,
-  near_after: List<Tally>,
+  near_since: List<Tally>,
   far_before: List<Tally>,
-  far_after: List<Tally>,
+  far_since: List<Tally>,
   matched: Figures,
   matched_without: Map<Day, Figures>,
 }
   // No day counts twice towards a share's five.
-  claim @near_before.all_distinct(it => it.day) and @near_after.all_distinct(it => it.day)
-  claim @far_before.all_distinct(it => it.day) and @far_after.all_distinct(it => it.day)
+  claim @near_before.all_distinct(it => it.day) and @near_since.all_distinct(it => it.day)
+  claim @far_before.all_distinct(it => it.day) and @far_since.all_distinct(it => it.day)
 
 pub fn of(sample: Sample, closed_on: Day) -> Comparison {
-  // However large a few landings are, they can't stand for a zone before or after the closure.
+  // However large a few landings are, they can't stand for a zone before the closure or since.
   claim if result.has_enough() {
     has_five_each_side(sample.within(:near).landings, closed_on)
       and has_five_each_side(sample.within(:far).landings, closed_on)
@@ -78,19 +78,19 @@ pub fn of(sample: Sample, closed_on: Day) -> Comparison {
   claim identical(result.matched, like_for_like.of(sample, closed_on))
   claim identical(result.matched_without, like_for_like.without_each_day(sample, closed_on))
 
-  (near_before, near_after) = tally_each_side(sample, :near, closed_on)
-  (far_before, far_after) = tally_each_side(sample, :far, closed_on)
+  (near_before, near_since) = tally_each_side(sample, :near, closed_on)
+  (far_before, far_since) = tally_each_side(sample, :far, closed_on)
   proof zones_add_up(sample, it => it.lengths.size)
   proof zones_add_up(sample, it => shares.adults_of(it, sample.adult_length))
   matched = like_for_like.of(sample, closed_on)
   matched_without = like_for_like.without_each_day(sample, closed_on)
-  Comparison { near_before, near_after, far_before, far_after, matched, matched_without }
+  Comparison { near_before, near_since, far_before, far_since, matched, matched_without }
 }
 
 spec fn landed(sample: Sample, closed_on: Day, zone: Zone, period: Period) -> [Landing] {
   match period {
     :before => in_zone(sample, zone).filter(it => it.day < closed_on)
-    :after => in_zone(sample, zone).filter(it => it.day >= closed_on)
+    :since => in_zone(sample, zone).filter(it => it.day >= closed_on)
   }
 }
 
@@ -99,7 +99,7 @@ spec fn in_zone(sample: Sample, zone: Zone) -> [Landing] {
 }
 
 spec fn Comparison.all_tallies(self) -> [Tally] {
-  @near_before + @near_after + @far_before + @far_after
+  @near_before + @near_since + @far_before + @far_since
 }
 
 spec fn has_five_each_side(landings: [Landing], closed_on: Day) -> Bool {
@@ -116,7 +116,7 @@ fn tally_each_side(sample: Sample, zone: Zone, closed_on: Day) -> (List<Tally>, 
   )
   claim shares.are_tallies_of(
     result.1,
-    landed(sample, closed_on, zone, :after),
+    landed(sample, closed_on, zone, :since),
     sample.adult_length,
   )
   claim result.0.sum(it => it.fish) + result.1.sum(it => it.fish)
@@ -128,16 +128,16 @@ fn tally_each_side(sample: Sample, zone: Zone, closed_on: Day) -> (List<Tally>, 
   landings = sample.within(zone).landings
   prove identical(landings, in_zone(sample, zone))
   before = landings.filter(it => it.day < closed_on)
-  after = landings.filter(it => it.day >= closed_on)
-  (shares.tally_days(before, sample.adult_length), shares.tally_days(after, sample.adult_length))
+  since = landings.filter(it => it.day >= closed_on)
+  (shares.tally_days(before, sample.adult_length), shares.tally_days(since, sample.adult_length))
 }
 
 pub fn Comparison.tallies(self, zone: Zone, period: Period) -> [Tally] {
   match (zone, period) {
     (:near, :before) => @near_before
-    (:near, :after) => @near_after
+    (:near, :since) => @near_since
     (:far, :before) => @far_before
-    (:far, :after) => @far_after
+    (:far, :since) => @far_since
   }
 }
 
@@ -147,17 +147,17 @@ pub fn Comparison.has_enough(self) -> Bool {
   }
 
   shares.are_enough(@near_before)
-    and shares.are_enough(@near_after)
+    and shares.are_enough(@near_since)
     and shares.are_enough(@far_before)
-    and shares.are_enough(@far_after)
+    and shares.are_enough(@far_since)
 }
 
 pub fn Comparison.estimate(self, change: Change) -> Estimate {
   claim identical(result.value, match change {
-    :near => @share(:near, :after) - @share(:near, :before)
-    :far => @share(:far, :after) - @share(:far, :before)
-    :lead => (@share(:near, :after) - @share(:near, :before))
-      - (@share(:far, :after) - @share(:far, :before))
+    :near => @share(:near, :since) - @share(:near, :before)
+    :far => @share(:far, :since) - @share(:far, :before)
+    :lead => (@share(:near, :since) - @share(:near, :before))
+      - (@share(:far, :since) - @share(:far, :before))
   })
 
   match change {
@@ -172,7 +172,7 @@ spec fn Comparison.share(self, zone: Zone, period: Period) -> F64 {
 }
 
 fn Comparison.rise(self, zone: Zone) -> Estimate {
-  shares.estimate(@tallies(zone, :after)).minus(shares.estimate(@tallies(zone, :before)))
+  shares.estimate(@tallies(zone, :since)).minus(shares.estimate(@tallies(zone, :before)))
 }
 
 fn Comparison.days(self) -> Set<Day> {
@@ -180,7 +180,7 @@ fn Comparison.days(self) -> Set<Day> {
     result.has(day) == any tally in @all_tallies() { tally.day == day }
   }
 
-  Set.of((@near_before + @near_after + @far_before + @far_after).map(it => it.day))
+  Set.of((@near_before + @near_since + @far_before + @far_since).map(it => it.day))
 }
 
 // The day leaves the four shares, and the like-for-like figures. No second day can be left out.
@@ -199,14 +199,14 @@ fn Comparison.without(self, day: Day) -> Comparison {
   }
 
   proof loses_one_at_most(@near_before, day)
-  proof loses_one_at_most(@near_after, day)
+  proof loses_one_at_most(@near_since, day)
   proof loses_one_at_most(@far_before, day)
-  proof loses_one_at_most(@far_after, day)
+  proof loses_one_at_most(@far_since, day)
   Comparison {
     near_before: @near_before.filter(it => it.day != day),
-    near_after: @near_after.filter(it => it.day != day),
+    near_since: @near_since.filter(it => it.day != day),
     far_before: @far_before.filter(it => it.day != day),
-    far_after: @far_after.filter(it => it.day != day),
+    far_since: @far_since.filter(it => it.day != day),
     matched: @matched_without[day],
     matched_without: Map(),
   }
@@ -355,8 +355,8 @@ pub fn Comparison.verdict(self) -> Verdict {
   }
 
   // The village is never told that larger fish are returning unless their share has risen.
-  claim if result is :returning | :rising_anyway { @share(:near, :after) > @share(:near, :before) }
-  claim if result is :falling | :falling_less { @share(:near, :after) < @share(:near, :before) }
+  claim if result is :returning | :rising_anyway { @share(:near, :since) > @share(:near, :before) }
+  claim if result is :falling | :falling_less { @share(:near, :since) < @share(:near, :before) }
 
   // Nor is it told of a rise or a fall, or of a lead or a lag, that like for like doesn't show.
   // One zone does better only if it does month for month too. No one day is needed for any of that.
@@ -446,7 +446,7 @@ pub fn Comparison.do_seasons_match(self) -> Bool {
 // Each of the four has three quarters of the months of the year that any has.
 fn Comparison.cover_the_same_months(self) -> Bool {
   covered = Set.of(@days().map(day => day.month)).size
-  [@near_before, @near_after, @far_before, @far_after].all(
+  [@near_before, @near_since, @far_before, @far_since].all(
     tallies => 4 * Set.of(tallies.map(it => it.day.month)).size >= 3 * covered
   )
 }
@@ -454,14 +454,14 @@ fn Comparison.cover_the_same_months(self) -> Bool {
 // The four may have the same months in very different amounts. That matters if it would by itself
 // move the near grounds, or their lead, by half a margin.
 fn Comparison.is_swayed_by_season(self) -> Bool {
-  near = @seasonal_share(@near_after) - @seasonal_share(@near_before)
-  far = @seasonal_share(@far_after) - @seasonal_share(@far_before)
+  near = @seasonal_share(@near_since) - @seasonal_share(@near_before)
+  far = @seasonal_share(@far_since) - @seasonal_share(@far_before)
   near.abs() > @estimate(:near).margin / 2.0 or (near - far).abs() > @estimate(:lead).margin / 2.0
 }
 
 // The share that these days would have, if each had the whole sample's for its month of the year.
 fn Comparison.seasonal_share(self, tallies: [Tally]) -> F64 {
-  all = @near_before + @near_after + @far_before + @far_after
+  all = @near_before + @near_since + @far_before + @far_since
   var adults = 0.0
   for month in Set.of(tallies.map(it => it.day.month)) {
     usual = all.filter(it => it.day.month == month)

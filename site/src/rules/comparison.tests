@@ -16,10 +16,10 @@ test "each way that a bay can change has its verdict" {
   expect compare([]).verdict() == :too_few
 }
 
-test "the lead is the near rise less the far one, and closing day counts as after" {
+test "the lead is the near rise less the far one, and closing day counts as since" {
   found = compare(steady_bay((4, 14), (6, 8)))
   expect Change.all.map(change => found.estimate(change).value.round_to(6)) == [0.5, 0.1, 0.4]
-  expect found.tallies(each(Zone.near, Zone.far), each(Period.before, Period.after)).size == 10
+  expect found.tallies(each(Zone.near, Zone.far), each(Period.before, Period.since)).size == 10
 }
 
 test "a change from nets to lines isn't taken for a recovery" {

@@ -44,9 +44,9 @@ pub fn without_each_day(sample: Sample, closed_on: Day) -> Map<Day, Figures> {
   (near, far) = (sample.within(:near).landings, sample.within(:far).landings)
   whole = pairings_of(sample, closed_on)
   var figures = Map<Day, Figures>()
-  for (year, month) in Set.of(sample.landings.map(it => (it.day.year, it.day.month))) {
-    near_then = near.filter(it => it.day.year == year and it.day.month == month)
-    far_then = far.filter(it => it.day.year == year and it.day.month == month)
+  for when in Set.of(sample.landings.map(it => it.day.year_month())) {
+    near_then = near.filter(it => it.day.year_month() == when)
+    far_then = far.filter(it => it.day.year_month() == when)
     is_shared = not near_then.is_empty() and not far_then.is_empty()
     for day in samples.days_of(near_then + far_then) {
       // Without a zone's only day in it, the whole month is no longer shared.
@@ -109,8 +109,8 @@ fn in_months_of(landings: [Landing], others: [Landing]) -> List<Landing> {
     other.day.year == it.day.year and other.day.month == it.day.month
   })
 
-  measured = Set.of(others.map(it => (it.day.year, it.day.month)))
-  landings.filter(it => measured.has((it.day.year, it.day.month)))
+  measured = Set.of(others.map(it => it.day.year_month()))
+  landings.filter(it => measured.has(it.day.year_month()))
 }
 
 fn pairs_in(landings: [Landing], closed_on: Day, adult_length: Length) -> List<Pair<Place>> {

@@ -1,14 +1,13 @@
 // Sets the near grounds against the far ones in each calendar month. A good year all over the bay
 // moves a pooled share most where it was measured most, but it opens no gap in any of its months.
+import time { YearMonth }
 import ./book { Day, Landing }
 import ./lengths { Length }
 import ./pairs { Pair, count, counts, matching, mean_gap, take_off }
 
-// A year, and a month of it. Its pair runs from the far grounds to the near ones.
-type When = (Int, Int)
-
-// The month in which the closure begins has a part on each side.
-pub type Gaps { before: List<Pair<When>>, since: List<Pair<When>> }
+// A month's pair runs from the far grounds to the near ones. The month in which the closure begins
+// has a part on each side.
+pub type Gaps { before: List<Pair<YearMonth>>, since: List<Pair<YearMonth>> }
 
 pub fn of(near: [Landing], far: [Landing], closed_on: Day, adult_length: Length) -> Gaps {
   claim are_months_of(
@@ -40,30 +39,28 @@ pub fn of(near: [Landing], far: [Landing], closed_on: Day, adult_length: Length)
 
 // Each landing is in exactly one month, which has all its own fish from each zone and no others.
 spec fn are_months_of(
-  found: [Pair<When>],
+  found: [Pair<YearMonth>],
   near: [Landing],
   far: [Landing],
   adult_length: Length,
 ) -> Bool {
   found.all_distinct(pair => pair.common)
     and (every it in near + far {
-      any pair in found { pair.common == month_of(it) }
+      any pair in found { pair.common == it.day.year_month() }
     })
     and every pair in found {
-      counts(pair.from, far.filter(it => month_of(it) == pair.common), adult_length)
-        and counts(pair.to, near.filter(it => month_of(it) == pair.common), adult_length)
+      counts(pair.from, far.filter(it => it.day.year_month() == pair.common), adult_length)
+        and counts(pair.to, near.filter(it => it.day.year_month() == pair.common), adult_length)
     }
 }
 
-fn month_of(landing: Landing) -> When { (Int(landing.day.year), Int(landing.day.month)) }
-
-fn months_in(near: [Landing], far: [Landing], adult_length: Length) -> List<Pair<When>> {
+fn months_in(near: [Landing], far: [Landing], adult_length: Length) -> List<Pair<YearMonth>> {
   claim are_months_of(result, near, far, adult_length)
 
-  Set.of((near + far).map(it => month_of(it))).keys().map(when => Pair {
+  Set.of((near + far).map(it => it.day.year_month())).keys().map(when => Pair {
     common: when,
-    from: count(far.filter(it => month_of(it) == when), adult_length),
-    to: count(near.filter(it => month_of(it) == when), adult_length),
+    from: count(far.filter(it => it.day.year_month() == when), adult_length),
+    to: count(near.filter(it => it.day.year_month() == when), adult_length),
   })
 }
 

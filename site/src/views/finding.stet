@@ -66,7 +66,7 @@ pub view Finding(sample: Sample, found: Comparison, judged: Judgement, children:
       children()
     </div>
     <p class="scope pooled">"The figures for all years pooled"</p>
-    <Evidence found={found} judged={judged} before="Before the closure" after="Since the closure"/>
+    <Evidence found={found} judged={judged} before="Before the closure" since="Since the closure"/>
   </section>
 }
 
@@ -74,15 +74,15 @@ pub view Heading(verdict: Verdict, children: view(), ...hgroup) {
   <hgroup data-verdict={verdict.name} ...>children()</hgroup>
 }
 
-// `before` and `after` are the names of the two times that are compared.
-pub view Evidence(found: Comparison, judged: Judgement, before: Str, after: Str) {
+// `before` and `since` are the names of the two times that are compared.
+pub view Evidence(found: Comparison, judged: Judgement, before: Str, since: Str) {
   for trend in judged.set_aside { <SetAsideNotice trend={trend}/> }
   <div class="evidence">
     <div class="boxes">
       for zone in Zone.all {
         <h3 class="zone-{zone.name}">{zone.label}</h3>
         <ShareBox zone={zone} label={before} tallies={found.tallies(zone, :before)}/>
-        <ShareBox zone={zone} label={after} tallies={found.tallies(zone, :after)}/>
+        <ShareBox zone={zone} label={since} tallies={found.tallies(zone, :since)}/>
       }
     </div>
     if found.has_enough() { <Changes found={found}/> }

@@ -81,7 +81,7 @@ view Shares(year: Compared, name: Str) {
       <dt>"Adults {zone.label.lower_ascii()}"</dt>
       <dd>
         <b>{percent(year, zone, :before)}</b> " {baseline}, "
-        <span><b>{percent(year, zone, :after)}</b> " in {name}"</span>
+        <span><b>{percent(year, zone, :since)}</b> " in {name}"</span>
       </dd>
     </div>
   }

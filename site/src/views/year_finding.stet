@@ -58,7 +58,7 @@ pub view YearFinding(sample: Sample, by_year: Yearly, today: Date, can_choose: B
       found={year.found}
       judged={year.judged}
       before={year_name(year.baseline)}
-      after={year_name(year.year)}
+      since={year_name(year.year)}
     />
   </section>
 }
