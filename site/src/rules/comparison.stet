@@ -1,7 +1,7 @@
 // Compares the share of adults near the reserve and farther away, before the closure and since.
 // The far grounds show what would have happened anyway.
 import ./book { Day, Landing, Zone }
-import ./like_for_like { Figures }
+import ./checks { Figures }
 import ./samples { Sample }
 import ./shares { Direction, Estimate, Tally }
 
@@ -75,16 +75,22 @@ pub fn of(sample: Sample, closed_on: Day) -> Comparison {
   claim result.all_tallies().sum(it => it.adults)
     == sample.landings.sum(it => shares.adults_of(it, sample.adult_length))
 
-  claim identical(result.matched, like_for_like.of(sample, closed_on))
-  claim identical(result.matched_without, like_for_like.without_each_day(sample, closed_on))
+  claim identical(result.matched, checks.of(sample, closed_on).whole)
+  claim identical(result.matched_without, checks.of(sample, closed_on).without)
 
   (near_before, near_since) = tally_each_side(sample, :near, closed_on)
   (far_before, far_since) = tally_each_side(sample, :far, closed_on)
   proof zones_add_up(sample, it => it.lengths.size)
   proof zones_add_up(sample, it => shares.adults_of(it, sample.adult_length))
-  matched = like_for_like.of(sample, closed_on)
-  matched_without = like_for_like.without_each_day(sample, closed_on)
-  Comparison { near_before, near_since, far_before, far_since, matched, matched_without }
+  checked = checks.of(sample, closed_on)
+  Comparison {
+    near_before,
+    near_since,
+    far_before,
+    far_since,
+    matched: checked.whole,
+    matched_without: checked.without,
+  }
 }
 
 spec fn landed(sample: Sample, closed_on: Day, zone: Zone, period: Period) -> [Landing] {
@@ -242,18 +248,18 @@ spec fn Comparison.holds_up(self, change: Change) -> Bool {
 }
 
 spec fn Comparison.is_borne_out(self, change: Change) -> Bool {
-  like_for_like.bears_out(@like_for_like(change), @estimate(change).value)
+  checks.bears_out(@like_for_like(change), @estimate(change).value)
     and if change == :lead {
-      like_for_like.bears_out(@matched.month_for_month, @estimate(change).value)
+      checks.bears_out(@matched.month_for_month, @estimate(change).value)
     }
 }
 
 // The change farther away decides no finding by itself, so it has no figure.
 pub fn Comparison.like_for_like(self, change: Change) -> F64? {
   match change {
-    :near => @matched.near
+    :near => @matched.like_for_like.near
     :far => none
-    :lead => @matched.lead
+    :lead => @matched.like_for_like.lead
   }
 }
 
@@ -315,8 +321,8 @@ fn Comparison.failed_check(self, change: Change, pooled: F64) -> Check? {
     shows(@matched, change, if pooled > 0.0 { :up } else { :down })
   }
 
-  if not like_for_like.bears_out(@like_for_like(change), pooled) { return :like_for_like }
-  if change == :lead and not like_for_like.bears_out(@month_for_month(), pooled) {
+  if not checks.bears_out(@like_for_like(change), pooled) { return :like_for_like }
+  if change == :lead and not checks.bears_out(@month_for_month(), pooled) {
     return :month_for_month
   }
 
@@ -379,9 +385,9 @@ spec fn Comparison.shows_without(self, day: Day, change: Change, way: Direction)
 
 spec fn shows(figures: Figures, change: Change, way: Direction) -> Bool {
   if change == :near {
-    goes(figures.near, way)
+    goes(figures.like_for_like.near, way)
   } else {
-    goes(figures.lead, way) and goes(figures.month_for_month, way)
+    goes(figures.like_for_like.lead, way) and goes(figures.month_for_month, way)
   }
 }
 

@@ -4,34 +4,35 @@ import time { YearMonth }
 import ./book { Day, Landing }
 import ./lengths { Length }
 import ./pairs { Pair, count, counts, matching, mean_gap, take_off }
+import ./zones { Zones }
 
 // A month's pair runs from the far grounds to the near ones. The month in which the closure begins
 // has a part on each side.
 pub type Gaps { before: List<Pair<YearMonth>>, since: List<Pair<YearMonth>> }
 
-pub fn of(near: [Landing], far: [Landing], closed_on: Day, adult_length: Length) -> Gaps {
+pub fn of(caught: Zones, closed_on: Day, adult_length: Length) -> Gaps {
   claim are_months_of(
     result.before,
-    near.filter(it => it.day < closed_on),
-    far.filter(it => it.day < closed_on),
+    caught.near.filter(it => it.day < closed_on),
+    caught.far.filter(it => it.day < closed_on),
     adult_length,
   )
   claim are_months_of(
     result.since,
-    near.filter(it => it.day >= closed_on),
-    far.filter(it => it.day >= closed_on),
+    caught.near.filter(it => it.day >= closed_on),
+    caught.far.filter(it => it.day >= closed_on),
     adult_length,
   )
 
   Gaps {
     before: months_in(
-      near.filter(it => it.day < closed_on),
-      far.filter(it => it.day < closed_on),
+      caught.near.filter(it => it.day < closed_on),
+      caught.far.filter(it => it.day < closed_on),
       adult_length,
     ),
     since: months_in(
-      near.filter(it => it.day >= closed_on),
-      far.filter(it => it.day >= closed_on),
+      caught.near.filter(it => it.day >= closed_on),
+      caught.far.filter(it => it.day >= closed_on),
       adult_length,
     ),
   }
