@@ -147,6 +147,11 @@ pub fn Comparison.tallies(self, zone: Zone, period: Period) -> [Tally] {
   }
 }
 
+// The four shares' tallies in one list.
+pub fn Comparison.joined(self) -> List<Tally> {
+  @near_before + @near_since + @far_before + @far_since
+}
+
 pub fn Comparison.has_enough(self) -> Bool {
   claim result == every zone: Zone {
     every period: Period { shares.are_enough(@tallies(zone, period)) }
@@ -186,7 +191,7 @@ fn Comparison.days(self) -> Set<Day> {
     result.has(day) == any tally in @all_tallies() { tally.day == day }
   }
 
-  Set.of((@near_before + @near_since + @far_before + @far_since).map(it => it.day))
+  Set.of(@joined().map(it => it.day))
 }
 
 // The day leaves the four shares, and the like-for-like figures. No second day can be left out.
@@ -442,38 +447,4 @@ table judge(near: Direction, lead: Direction, seems_clear: Bool) -> Verdict {
   _     | :down | _    => :lagging
   _     | _     | true => :too_close
   _     | _     | _    => :no_clear_change
-}
-
-// The share of adults dips each year as the young arrive, so like should be set against like.
-pub fn Comparison.do_seasons_match(self) -> Bool {
-  @cover_the_same_months() and not (@has_enough() and @is_swayed_by_season())
-}
-
-// Each of the four has three quarters of the months of the year that any has.
-fn Comparison.cover_the_same_months(self) -> Bool {
-  covered = Set.of(@days().map(day => day.month)).size
-  [@near_before, @near_since, @far_before, @far_since].all(
-    tallies => 4 * Set.of(tallies.map(it => it.day.month)).size >= 3 * covered
-  )
-}
-
-// The four may have the same months in very different amounts. That matters if it would by itself
-// move the near grounds, or their lead, by half a margin.
-fn Comparison.is_swayed_by_season(self) -> Bool {
-  near = @seasonal_share(@near_since) - @seasonal_share(@near_before)
-  far = @seasonal_share(@far_since) - @seasonal_share(@far_before)
-  near.abs() > @estimate(:near).margin / 2.0 or (near - far).abs() > @estimate(:lead).margin / 2.0
-}
-
-// The share that these days would have, if each had the whole sample's for its month of the year.
-fn Comparison.seasonal_share(self, tallies: [Tally]) -> F64 {
-  all = @near_before + @near_since + @far_before + @far_since
-  var adults = 0.0
-  for month in Set.of(tallies.map(it => it.day.month)) {
-    usual = all.filter(it => it.day.month == month)
-    fish = shares.fish_in(tallies.filter(it => it.day.month == month))
-    adults += F64(fish) * F64(shares.adults_in(usual)) / F64(shares.fish_in(usual))
-  }
-
-  adults / F64(shares.fish_in(tallies))
 }

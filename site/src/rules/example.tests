@@ -2,6 +2,7 @@
 import ./comparison
 import ./growth
 import ./samples
+import ./seasons
 
 test "the example has a recovery, a species without one, and a gear with too few landings" {
   made = build()
@@ -18,7 +19,7 @@ test "the example's recovery holds up like for like" {
 
 test "the example's traps are set all year round, so their findings have no warning about seasons" {
   sample = samples.draw(build(), each("Emperor", "Rabbitfish"), "Basket trap") else panic("listed")
-  expect comparison.of(sample, date_in(closing_month, 1)).do_seasons_match()
+  expect seasons.are_alike(comparison.of(sample, date_in(closing_month, 1)))
 }
 
 // The year whose young are closest to this length in this month, where 0 is the book's first.

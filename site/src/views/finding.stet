@@ -2,6 +2,7 @@
 import ../rules/book { Zone }
 import ../rules/comparison { Change, Comparison, Flaw, Judgement, SetAside, Verdict }
 import ../rules/samples { Sample }
+import ../rules/seasons
 import ../rules/shares { Estimate, Tally }
 import ./fish { Fish }
 import ./words { change_in_points, points, signed_points, subject_of }
@@ -139,7 +140,7 @@ view Changes(found: Comparison) {
     <p class="note">
       "The true change is likely to be somewhere along its bar. If a bar crosses the upright line, there may have been no change at all."
     </p>
-    if not found.do_seasons_match() {
+    if not seasons.are_alike(found) {
       <p class="alert warning">
         "The four boxes cover different months of the year, so the season may explain a change."
       </p>
