@@ -8,7 +8,7 @@ import ../rules/shares
 import ../rules/sheet { Line }
 import ../rules/yearly { Compared }
 import ../rules/years
-import ./finding { headline }
+import ./finding_words { headline }
 import ./words { points }
 import ./year_words { no_latest_year, year_headline, year_name }
 

@@ -6,18 +6,18 @@ pub view MeasuringBoard(adult_length: Length, measured: [Length], on.measure: In
   end = min(500, (2 * adult_length).ceil_div(100) * 10)
 
   <div class="board" role="group" aria-label="Measuring board">
-    for mark in 1..=end {
-      fish = measured.count(length => length / 10 == mark)
+    for centimetres in 1..=end {
+      fish = measured.count(length => length / 10 == centimetres)
 
       // The keyboard skips these, since typing a length is quicker.
       <button
         type="button"
         class="plain"
         tabindex="-1"
-        aria-label="Add a fish of {mark} cm"
-        on.click={on.measure(mark)}
+        aria-label="Add a fish of {centimetres} cm"
+        on.click={on.measure(centimetres)}
       >
-        "{mark}"
+        "{centimetres}"
         if fish > 0 { <b>"{fish}"</b> }
       </button>
     }

@@ -7,10 +7,9 @@ import ../rules/samples
 import ../rules/sheet
 import ../shelf
 import ./calendar { calendar }
-import ./findings { Findings }
 import ./glance { Glance }
-import ./notices { NoLandingsYet }
-import ./reserve_page { NoClosureYet }
+import ./notices { NoClosureYet, NoLandingsYet }
+import ./report { Report }
 
 pub view MeetingPage() {
   if shelf.current.landings.is_empty() {
@@ -40,7 +39,7 @@ view Sheet(closed_on: Day) {
     <Cautions/>
   </section>
   for assessed in @found.findings key (assessed.sample.species, assessed.sample.gear) {
-    <Findings assessed={assessed} today={@date.today}/>
+    <Report assessed={assessed} today={@date.today}/>
   }
 }
 

@@ -40,3 +40,11 @@ pub view NoLandingsYet() {
     }
   </div>
 }
+
+pub view NoClosureYet() {
+  <div class="panel blank">
+    <h2>"When did the reserve close?"</h2>
+    <p>"The book needs that day, to tell before from after."</p>
+    <button on.click={navigation.turn_to(:set_up)}>"Go to Set-up"</button>
+  </div>
+}

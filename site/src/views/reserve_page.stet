@@ -1,9 +1,9 @@
-import ../navigation
 import ../rules/assessment
 import ../rules/samples { Sample }
 import ../shelf
 import ./calendar { calendar }
-import ./findings { Findings }
+import ./notices { NoClosureYet }
+import ./report { Report }
 import ./share_chart { ShareChart }
 
 pub view ReservePage(sample: Sample) {
@@ -11,17 +11,9 @@ pub view ReservePage(sample: Sample) {
   live date = calendar()
 
   if @assessed is some(assessed) {
-    <Findings assessed={assessed} today={@date.today} can_choose={true}/>
+    <Report assessed={assessed} today={@date.today} can_choose={true}/>
   } else {
     <NoClosureYet/>
   }
   <ShareChart sample={sample}/>
-}
-
-pub view NoClosureYet() {
-  <div class="panel blank">
-    <h2>"When did the reserve close?"</h2>
-    <p>"The book needs that day, to tell before from after."</p>
-    <button on.click={navigation.turn_to(:set_up)}>"Go to Set-up"</button>
-  </div>
 }

@@ -6,7 +6,7 @@ import ../rules/samples { Sample }
 
 pub fn cm(millimetres: Int) -> Text { "{lengths.in_cm(millimetres)} cm" }
 
-pub fn subject_of(sample: Sample) -> Text {
+pub fn sample_label(sample: Sample) -> Text {
   "{sample.species} · {sample.gear} · adult from {cm(sample.adult_length)}"
 }
 

@@ -11,7 +11,7 @@
 circle { fill: var(--tint) }
 rect { fill: var(--card); stroke: var(--tint); stroke-width: 2 }
 
-/* The padding leaves room for a mark at 0%. */
+/* The padding leaves room for a symbol at 0%. */
 .row-labels { padding-top: .4rem; line-height: 1.2; text-align: center }
 .row-labels div { display: grid; align-content: start; justify-items: center }
 .row-labels b { color: var(--foreground) }

@@ -1,4 +1,4 @@
-// The near and far shares in each row, with their margins. The zones differ in their marks and
+// The near and far shares in each row, with their margins. The zones differ in their symbols and
 // lines as well as their colours, for a sheet that's printed in black and white.
 import time { Date }
 import ../rules/book { Zone }
@@ -38,7 +38,7 @@ pub view YearChart(by_year: Yearly, today: Date) {
         <span class="key zone-{zone.name}">
           <svg aria-hidden="true">
             <line class="link" x1="0" x2="100%" y1="50%" y2="50%"/>
-            <Mark zone={zone} x={50.0} y={50.0}/>
+            <ZoneSymbol zone={zone} x={50.0} y={50.0}/>
           </svg>
           {zone.label}
         </span>
@@ -79,12 +79,12 @@ view Series(rows: [Row], zone: Zone, top: Int) {
       x = across(position, rows.size, zone)
       (low, high) = (down(share.low(), top), down(share.high(), top))
       <line class="margin" x1="{x}%" x2="{x}%" y1="{low}%" y2="{high}%"/>
-      <Mark zone={zone} x={x} y={down(share.value, top)}/>
+      <ZoneSymbol zone={zone} x={x} y={down(share.value, top)}/>
     }
   </svg>
 }
 
-view Mark(zone: Zone, x: F64, y: F64) {
+view ZoneSymbol(zone: Zone, x: F64, y: F64) {
   match zone {
     :near => <circle cx="{x}%" cy="{y}%" r="4.5"/>
     :far => <rect x="{x}%" y="{y}%" width="8" height="8" transform="translate(-4 -4)"/>

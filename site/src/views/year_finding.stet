@@ -2,8 +2,10 @@
 import time { Date }
 import ../rules/samples { Sample }
 import ../rules/yearly { Compared, Yearly }
-import ./finding { Evidence, Heading }
-import ./words { subject_of }
+import ./evidence { Evidence }
+import ./finding_words { reason }
+import ./verdict_heading { VerdictHeading }
+import ./words { sample_label }
 import ./year_words { dates, no_latest_year, year_headline, year_name }
 
 fn with_dates(year: Compared, by_year: Yearly, today: Date) -> Text {
@@ -13,7 +15,7 @@ fn with_dates(year: Compared, by_year: Yearly, today: Date) -> Text {
 pub view LatestHeadline(by_year: Yearly, today: Date) {
   latest = by_year.latest(today)
 
-  <Heading verdict={latest?.judged.verdict else :too_few} class="latest">
+  <VerdictHeading verdict={latest?.judged.verdict else :too_few} class="latest">
     <p class="scope">"The latest year alone"</p>
     if latest is some(year) {
       <h3>{year_headline(year)}</h3>
@@ -22,7 +24,7 @@ pub view LatestHeadline(by_year: Yearly, today: Date) {
       <h3>{no_latest_year}</h3>
       <p>"That takes enough fish, near and far, both in a baseline and in a later year."</p>
     }
-  </Heading>
+  </VerdictHeading>
 }
 
 pub view YearFinding(sample: Sample, by_year: Yearly, today: Date, can_choose: Bool) {
@@ -34,7 +36,7 @@ pub view YearFinding(sample: Sample, by_year: Yearly, today: Date, can_choose: B
   year = by_year.compared.first_where(it => it.year == @wanted) else latest
 
   <section class="panel year-finding">
-    <p class="subject">{subject_of(sample)}</p>
+    <p class="subject">{sample_label(sample)}</p>
     if can_choose {
       <div class="picker">
         <label>
@@ -47,13 +49,13 @@ pub view YearFinding(sample: Sample, by_year: Yearly, today: Date, can_choose: B
         </label>
       </div>
     }
-    <Heading verdict={year.judged.verdict}>
+    <VerdictHeading verdict={year.judged.verdict}>
       <p class="scope">
         {with_dates(year, by_year, today)} if year.year == latest.year { " (the latest year)" }
       </p>
       <h2>{year_headline(year)}</h2>
-      <p>{finding.reason(year.judged.verdict)}</p>
-    </Heading>
+      <p>{reason(year.judged.verdict)}</p>
+    </VerdictHeading>
     <Evidence
       found={year.found}
       judged={year.judged}

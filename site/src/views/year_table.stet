@@ -6,7 +6,7 @@ import ../rules/book { Zone }
 import ../rules/shares
 import ../rules/yearly { Yearly }
 import ../rules/years { Row }
-import ./finding { Likely }
+import ./evidence { Likely }
 import ./words { points }
 import ./year_words { dates, row_name, year_headline }
 

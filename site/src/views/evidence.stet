@@ -1,79 +1,11 @@
-// What one sample says about the reserve, and the figures behind that.
+// The figures behind a finding, whether that's for all the years or for one.
 import ../rules/book { Zone }
-import ../rules/comparison { Change, Comparison, Flaw, Judgement, SetAside, Verdict }
-import ../rules/samples { Sample }
+import ../rules/comparison { Change, Comparison, Judgement, SetAside }
 import ../rules/seasons
 import ../rules/shares { Estimate, Tally }
+import ./finding_words { change_label, why_set_aside }
 import ./fish { Fish }
-import ./words { change_in_points, points, signed_points, subject_of }
-
-pub table headline(verdict: Verdict) -> Str {
-  :too_few         => "Too few fish to say yet"
-  :returning       => "Larger fish are returning beside the reserve"
-  :rising_anyway   => "Adults are up, but it may not be the reserve"
-  :holding_better  => "Adults are holding up better beside the reserve"
-  :falling_less    => "Adults are down, though less so beside the reserve"
-  :falling         => "Adults are down beside the reserve"
-  :lagging         => "Adults are doing better away from the reserve"
-  :too_unlike      => "The catches are too unlike to compare"
-  :too_close       => "Too close to call"
-  :no_clear_change => "No clear change beside the reserve"
-}
-
-pub table reason(verdict: Verdict) -> Text {
-  :too_few         => "Each of the four boxes needs {shares.least_fish} fish, from {shares.least_days} or more days."
-  :returning       => "The share of adults rose near the reserve, and by clearly more than farther away."
-  :rising_anyway   => "The share of adults rose near the reserve, but not by clearly more than farther away."
-  :holding_better  => "The share of adults hasn't clearly risen near the reserve, but it did worse farther away."
-  :falling_less    => "The share of adults fell near the reserve, and by clearly more farther away."
-  :falling         => "The share of adults fell near the reserve. A very good year for young fish can do that too."
-  :lagging         => "The share of adults hasn't clearly changed near the reserve, and it did better farther away."
-  :too_unlike      => "The boxes differ, but that may only be because of where and when the boats went."
-  :too_close       => "There's a hint of a change, but leaving out one day's landings is enough to lose it."
-  :no_clear_change => "Any change so far could be the luck of the catch. That doesn't show that the reserve has failed."
-}
-
-table title(change: Change) -> Str {
-  :near => "Change near the reserve"
-  :far  => "Change farther away"
-  :lead => "Difference between the two"
-}
-
-table subject(change: Change) -> Str {
-  :near => "change near the reserve"
-  :far  => "change farther away"
-  :lead => "difference between the two zones"
-}
-
-table fault(flaw: Flaw) -> Str {
-  :too_few_match(:like_for_like)      => "too few fish match to check it like for like"
-  :too_few_match(:month_for_month)    => "too few fish match to check it month for month"
-  :not_borne_out(:like_for_like)      => "it doesn't hold up like for like"
-  :not_borne_out(:month_for_month)    => "it doesn't hold up month for month"
-  :rests_on_one_day(:like_for_like)   => "it rests on one day's landings"
-  :rests_on_one_day(:month_for_month) => "it rests on one day's landings, month for month"
-}
-
-// The finding from all the years pooled. Its children go beside its headline.
-pub view Finding(sample: Sample, found: Comparison, judged: Judgement, children: view()) {
-  <section class="panel finding">
-    <p class="subject">{subject_of(sample)}</p>
-    <div class="side-by-side">
-      <Heading verdict={judged.verdict}>
-        <p class="scope">"All years since the closure, pooled"</p>
-        <h2>{headline(judged.verdict)}</h2>
-        <p>{reason(judged.verdict)}</p>
-      </Heading>
-      children()
-    </div>
-    <p class="scope pooled">"The figures for all years pooled"</p>
-    <Evidence found={found} judged={judged} before="Before the closure" since="Since the closure"/>
-  </section>
-}
-
-pub view Heading(verdict: Verdict, children: view(), ...hgroup) {
-  <hgroup data-verdict={verdict.name} ...>children()</hgroup>
-}
+import ./words { change_in_points, points, signed_points }
 
 // `before` and `since` are the names of the two times that are compared.
 pub view Evidence(found: Comparison, judged: Judgement, before: Str, since: Str) {
@@ -92,7 +24,7 @@ pub view Evidence(found: Comparison, judged: Judgement, before: Str, since: Str)
 
 view SetAsideNotice(trend: SetAside) {
   <p class="alert warning set-aside">
-    "The {subject(trend.change)} was set aside, since {fault(trend.flaw)}. "
+    "{why_set_aside(trend)} "
     "Measuring the same grounds in the same months, both near and far, would help."
   </p>
 }
@@ -176,7 +108,7 @@ view MonthForMonth(found: Comparison) {
 
 view Figure(change: Change, figure: F64?) {
   <li>
-    "{title(change)}: "
+    "{change_label(change)}: "
     match figure {
       some(found) => <b>{change_in_points(found)}</b>
       none => <b>"too few fish match"</b>
@@ -189,7 +121,7 @@ view Range(change: Change, estimate: Estimate, reach: Int) {
   (low, high) = (estimate.low(), estimate.high())
 
   <div class="change zone-{change.name}">
-    <p>"{title(change)}: " <Likely estimate={estimate}/></p>
+    <p>"{change_label(change)}: " <Likely estimate={estimate}/></p>
     <svg aria-hidden="true">
       <line class="likely" x1="{along(low, reach)}%" x2="{along(high, reach)}%" y1="50%" y2="50%"/>
       <line class="zero" x1="50%" x2="50%" y1="0" y2="100%"/>

@@ -1,12 +1,3 @@
-hgroup { align-content: start; padding-left: 1rem; border-left: 5px solid var(--border) }
-hgroup:is([data-verdict=returning], [data-verdict=holding_better]) { border-color: var(--near) }
-hgroup:is([data-verdict=falling], [data-verdict=lagging]) { border-color: var(--far) }
-hgroup :global(:is(h2, h3)) {
-  font: 700 clamp(1.3rem, 2.4vw, 1.6rem) / 1.25 var(--font-heading);
-  letter-spacing: normal;
-}
-.pooled { padding-top: .75rem; border-top: 1px solid var(--border) }
-
 .evidence { display: flex; flex-wrap: wrap; gap: 1.5rem 2.5rem }
 h3 { grid-column: 1 / -1; font-size: 1rem; color: var(--tint, inherit) }
 .boxes {
