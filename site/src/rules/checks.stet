@@ -1,6 +1,7 @@
 // The figures that a trend is checked against, like for like and month for month, and what it takes
 // for one of them to bear a trend out.
 import ./book { Day, Landing }
+import ./comparison { Change }
 import ./lengths { Length }
 import ./like_for_like { Changes, Places }
 import ./month_for_month { Gaps }
@@ -12,7 +13,9 @@ const least_matching_fish = 50
 // A fraction such as 0.3 can't be held exactly, and that mustn't decide a tie.
 const rounding_error = 1e-12
 
-// Only the lead is worked out month for month. That figure is none if too few fish match.
+pub type Check = like_for_like | month_for_month
+
+// Each figure is none if too few fish match.
 pub data Figures { like_for_like: Changes, month_for_month: F64? }
 
 // `without` has the figures as they'd be if each day in turn had never been fished.
@@ -76,6 +79,17 @@ fn Pairings.less(self, gone: Pairings) -> Pairings {
 
 fn Pairings.figures(self, least: Int) -> Figures {
   Figures { like_for_like: @places.changes(least), month_for_month: @gaps.change(least) }
+}
+
+// Only the lead is worked out month for month. The change farther away decides no finding by
+// itself, so it has no figure at all.
+pub fn Figures.get(self, check: Check, change: Change) -> F64? {
+  match (check, change) {
+    (:like_for_like, :near) => @like_for_like.near
+    (:like_for_like, :lead) => @like_for_like.lead
+    (:month_for_month, :lead) => @month_for_month
+    else => none
+  }
 }
 
 // Whether one of the figures goes the same way as a pooled change, and is at least half as large.

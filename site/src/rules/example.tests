@@ -1,20 +1,21 @@
 // The example's fish have known ages, so it shows whether the whole method finds the truth.
 import ./comparison
+import ./finding
 import ./growth
 import ./samples
 import ./seasons
 
 test "the example has a recovery, a species without one, and a gear with too few landings" {
   made = build()
-  verdicts = samples.all_in(made).map(it => comparison.of(it, date_in(closing_month, 1)).verdict())
+  verdicts = samples.all_in(made).map(it => finding.of(it, date_in(closing_month, 1)).verdict)
   expect verdicts == [:returning, :no_clear_change, :too_few]
 }
 
 test "the example's recovery holds up like for like" {
   sample = samples.draw(build(), "Emperor", "Basket trap") else panic("listed")
-  found = comparison.of(sample, date_in(closing_month, 1))
-  expect found.like_for_like(:near)?.round_to(2) == 0.06
-  expect found.like_for_like(:lead)?.round_to(2) == 0.08
+  found = finding.of(sample, date_in(closing_month, 1)).checks.whole
+  expect found.like_for_like.near?.round_to(2) == 0.06
+  expect found.like_for_like.lead?.round_to(2) == 0.08
 }
 
 test "the example's traps are set all year round, so their findings have no warning about seasons" {

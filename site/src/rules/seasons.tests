@@ -1,10 +1,9 @@
 import random
 import ./book { Landing }
+import ./finding { Finding }
 import ./fixtures { daily, day, sample_of }
 
-fn compare(landings: [Landing]) -> Comparison {
-  comparison.of(sample_of(landings), day("2021-01-01"))
-}
+fn finding_of(landings: [Landing]) -> Finding { finding.of(sample_of(landings), day("2021-01-01")) }
 
 test "the seasons match if each of the four has three quarters of the months" {
   var landings = List<Landing>()
@@ -14,8 +13,10 @@ test "the seasons match if each of the four has three quarters of the months" {
 
   (year, ground) = (each(2020, 2021), each("Edge", "Point"))
   landings.append(daily(ground, "{year}-04", [1], out_of: 20))
-  expect are_alike(compare(landings))
-  expect not are_alike(compare(landings + daily(ground, "{year}-05", [1], out_of: 20)))
+  expect are_alike(finding_of(landings).comparison)
+  expect not are_alike(
+    finding_of(landings + daily(ground, "{year}-05", [1], out_of: 20)).comparison
+  )
 }
 
 // Each box has from 2 to 28 days in each of three months, and a month's share of adults is the same
@@ -38,9 +39,9 @@ fn seasonal_bay(edit rng: random.Rng) -> List<Landing> {
 test "a change that only the season made is never announced without the warning" {
   var rng = random.new(1), announced = 0
   for _ in 0..300 {
-    found = compare(seasonal_bay(edit rng))
-    if found.verdict() == :no_clear_change { continue }
-    expect not are_alike(found)
+    found = finding_of(seasonal_bay(edit rng))
+    if found.verdict == :no_clear_change { continue }
+    expect not are_alike(found.comparison)
     announced += 1
   }
 

@@ -10,7 +10,7 @@ fn counts(lines: [Line]) -> List<Text> { lines.map(it => "{it.species} {it.fish}
 test "the species with the most fish comes first, and one with no landings has no line" {
   lines = lines_for(came_and_went() + as_species("Wrasse", fixtures.slow_rise()))
   expect counts(lines) == ["Wrasse 1200", "Snapper 960"]
-  expect lines.map(it => it.by_gear.map(one => one.judged.verdict)) == [[:too_close], [:returning]]
+  expect lines.map(it => it.by_gear.map(one => one.pooled.verdict)) == [[:too_close], [:returning]]
   expect lines_for([]).is_empty()
 }
 
@@ -38,11 +38,11 @@ test "a change of gear isn't taken for larger fish returning" {
   caught = fixtures.turn_to_lines()
   [line] = lines_for(caught) else panic("there's one species")
   expect line.fish == 1140
-  expect line.by_gear.map(it => it.judged.verdict) == [:no_clear_change, :no_clear_change]
+  expect line.by_gear.map(it => it.pooled.verdict) == [:no_clear_change, :no_clear_change]
 
   // This is what pooling the gears would have said.
   [pooled] = lines_for(caught.map(it => Landing { ..it, gear: "Line" })) else panic("it's one too")
-  expect pooled.by_gear.map(it => it.judged.verdict) == [:returning]
+  expect pooled.by_gear.map(it => it.pooled.verdict) == [:returning]
 }
 
 type Pick = Int where 0 <= it <= 2

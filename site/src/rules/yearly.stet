@@ -2,12 +2,12 @@
 // is doing now.
 import time { Date }
 import ./book { Day, Landing }
-import ./comparison { Comparison, Judgement }
+import ./finding { Finding }
 import ./samples { Sample }
 import ./years { Row, Year, year_of }
 
-// In `found`, the baseline is "before". A judgement is slow to work out, so it's kept.
-pub data Compared { key year: Year, baseline: Year, found: Comparison, judged: Judgement }
+// In its finding, the baseline is "before" and the year is "since".
+pub data Compared { key year: Year, baseline: Year, finding: Finding }
 
 pub type Yearly {
   pub readonly closed_on: Day,
@@ -109,13 +109,12 @@ fn compare(sample: Sample, closed_on: Day, baseline: Year, year: Year) -> Compar
 
   claim result.year == year and result.baseline == baseline
   claim identical(
-    result.found,
-    comparison.of(only(sample, closed_on, baseline, year), years.first_day(year, closed_on)),
+    result.finding,
+    finding.of(only(sample, closed_on, baseline, year), years.first_day(year, closed_on)),
   )
-  claim identical(result.judged, result.found.judgement())
 
-  found = comparison.of(only(sample, closed_on, baseline, year), years.first_day(year, closed_on))
-  Compared { year, baseline, found, judged: found.judgement() }
+  found = finding.of(only(sample, closed_on, baseline, year), years.first_day(year, closed_on))
+  Compared { year, baseline, finding: found }
 }
 
 pub fn Yearly.finding_for(self, year: Year) -> read Compared? {

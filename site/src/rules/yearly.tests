@@ -1,6 +1,7 @@
 import random
 import ./book { Landing, Zone }
-import ./comparison { Change, Verdict }
+import ./comparison { Change }
+import ./finding { Verdict }
 import ./example
 import ./fixtures {
   day, landing, late_start, marches, sample_of, snapper_by_line, tens, wide_sample_of,
@@ -11,17 +12,17 @@ fn by_year(landings: [Landing], closed_on: Str = "2021-01-01") -> Yearly {
 }
 
 fn pooled(landings: [Landing]) -> Verdict {
-  comparison.of(sample_of(landings), day("2021-01-01")).verdict()
+  finding.of(sample_of(landings), day("2021-01-01")).verdict
 }
 
 fn points(share: F64) -> Int { (100.0 * share).round().to_int_clamped() }
 
 fn Compared.range(self, change: Change) -> List<Int> {
-  estimate = @found.estimate(change)
+  estimate = @finding.comparison.estimate(change)
   [estimate.value, estimate.low(), estimate.high()].map(points)
 }
 
-fn Yearly.verdicts(self) -> List<Verdict> { @compared.map(it => it.judged.verdict) }
+fn Yearly.verdicts(self) -> List<Verdict> { @compared.map(it => it.finding.verdict) }
 
 fn Yearly.latest_on(self, today: Str = "2027-01-09") -> Year? { @latest(day(today))?.year }
 
@@ -42,7 +43,8 @@ test "slow years don't hide a rise" {
   expect found.verdicts() == [:no_clear_change, :no_clear_change, :no_clear_change, :returning]
   last = found.compared[3]
   expect last.range(:near) == [40, 27, 53] and last.range(:lead) == [40, 21, 59]
-  expect last.found.like_for_like(each(Change.near, Change.lead)).map(points) == 40
+  expect last.finding.checks.whole.get(:like_for_like, each(Change.near, Change.lead)).map(points)
+    == 40
 }
 
 test "with too few fish before the closure, the first full year is the baseline" {
@@ -82,7 +84,8 @@ test "an unfinished year is the latest only if no compared year has ended" {
   found = by_year(fixtures.good_novembers(), "2024-10-01")
   expect found.verdicts() == [:no_clear_change, :no_clear_change, :too_unlike]
   last = found.compared[2]
-  expect last.range(:lead) == [30, 10, 50] and last.found.like_for_like(:lead) == 0.0
+  expect last.range(:lead) == [30, 10, 50]
+    and last.finding.checks.whole.get(:like_for_like, :lead) == 0.0
   expect ["2027-01-09", "2027-09-30", "2027-10-01"].map(it => found.latest_on(it)) == [2, 2, 3]
 
   ends =
@@ -148,8 +151,8 @@ test "each year gets what a book of just its own and the baseline's landings wou
     both = (landed_in(full[0], caught) + landed_in(one.year, caught)).sorted_by(
       it => (it.day, it.ground[..])
     )
-    expect one.found == comparison.of(wide_sample_of(both), day("{2021 + full[0]}-03-04"))
-    expect one.judged == one.found.judgement() and one.judged.verdict != :too_few
+    expect one.finding == finding.of(wide_sample_of(both), day("{2021 + full[0]}-03-04"))
+    expect one.finding.verdict != :too_few
   }
 }
 

@@ -1,6 +1,8 @@
 // The figures behind a finding, whether that's for all the years or for one.
 import ../rules/book { Zone }
-import ../rules/comparison { Change, Comparison, Judgement, SetAside }
+import ../rules/checks { Figures }
+import ../rules/comparison { Change, Comparison }
+import ../rules/finding { Finding, SetAside }
 import ../rules/seasons
 import ../rules/shares { Estimate, Tally }
 import ./finding_words { change_label, why_set_aside }
@@ -8,8 +10,10 @@ import ./fish { Fish }
 import ./words { change_in_points, points, signed_points }
 
 // `before` and `since` are the names of the two times that are compared.
-pub view Evidence(found: Comparison, judged: Judgement, before: Str, since: Str) {
-  for trend in judged.set_aside { <SetAsideNotice trend={trend}/> }
+pub view Evidence(finding: Finding, before: Str, since: Str) {
+  found = finding.comparison
+
+  for trend in finding.set_aside { <SetAsideNotice trend={trend}/> }
   <div class="evidence">
     <div class="boxes">
       for zone in Zone.all {
@@ -18,7 +22,7 @@ pub view Evidence(found: Comparison, judged: Judgement, before: Str, since: Str)
         <ShareBox zone={zone} label={since} tallies={found.tallies(zone, :since)}/>
       }
     </div>
-    if found.has_enough() { <Changes found={found}/> }
+    if found.has_enough() { <Changes found={found} figures={finding.checks.whole}/> }
   </div>
 }
 
@@ -57,7 +61,7 @@ view Shoal(share: F64) {
   </div>
 }
 
-view Changes(found: Comparison) {
+view Changes(found: Comparison, figures: Figures) {
   reach = Change.all
       .map(it => found.estimate(it))
       .map(it => points(it.value.abs() + it.margin))
@@ -77,17 +81,17 @@ view Changes(found: Comparison) {
         "The four boxes cover different months of the year, so the season may explain a change."
       </p>
     }
-    <LikeForLike found={found}/>
-    <MonthForMonth found={found}/>
+    <LikeForLike figures={figures}/>
+    <MonthForMonth figures={figures}/>
   </div>
 }
 
-view LikeForLike(found: Comparison) {
+view LikeForLike(figures: Figures) {
   <div class="like-for-like">
     <h3>"Like for like"</h3>
     <ul>
       for change in [Change.near, Change.lead] {
-        <Figure change={change} figure={found.like_for_like(change)}/>
+        <Figure change={change} figure={figures.get(:like_for_like, change)}/>
       }
     </ul>
     <p class="note">
@@ -96,10 +100,10 @@ view LikeForLike(found: Comparison) {
   </div>
 }
 
-view MonthForMonth(found: Comparison) {
+view MonthForMonth(figures: Figures) {
   <div class="month-for-month">
     <h3>"Month for month"</h3>
-    <ul><Figure change={:lead} figure={found.month_for_month()}/></ul>
+    <ul><Figure change={:lead} figure={figures.get(:month_for_month, :lead)}/></ul>
     <p class="note">
       "Near is set against far in each month that both were measured, so a good year all over the bay counts for nothing. The difference has to pass this check in the same way."
     </p>

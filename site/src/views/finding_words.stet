@@ -1,6 +1,9 @@
 // A finding, as the page writes it.
-import ../rules/comparison { Change, Flaw, SetAside, Verdict }
+import ../rules/checks { Check }
+import ../rules/comparison { Change }
+import ../rules/finding { SetAside, Verdict }
 import ../rules/shares
+import ../rules/trends { Fault }
 
 pub table headline(verdict: Verdict) -> Str {
   :too_few         => "Too few fish to say yet"
@@ -35,7 +38,8 @@ pub table change_label(change: Change) -> Str {
 }
 
 pub fn why_set_aside(trend: SetAside) -> Text {
-  "The {change_in_a_sentence(trend.change)} was set aside, since {fault(trend.flaw)}."
+  why = what_failed(trend.flaw.fault, trend.flaw.check)
+  "The {change_in_a_sentence(trend.change)} was set aside, since {why}."
 }
 
 table change_in_a_sentence(change: Change) -> Str {
@@ -44,11 +48,11 @@ table change_in_a_sentence(change: Change) -> Str {
   :lead => "difference between the two zones"
 }
 
-table fault(flaw: Flaw) -> Str {
-  :too_few_match(:like_for_like)      => "too few fish match to check it like for like"
-  :too_few_match(:month_for_month)    => "too few fish match to check it month for month"
-  :not_borne_out(:like_for_like)      => "it doesn't hold up like for like"
-  :not_borne_out(:month_for_month)    => "it doesn't hold up month for month"
-  :rests_on_one_day(:like_for_like)   => "it rests on one day's landings"
-  :rests_on_one_day(:month_for_month) => "it rests on one day's landings, month for month"
+table what_failed(fault: Fault, check: Check) -> Str {
+  :too_few_match    | :like_for_like   => "too few fish match to check it like for like"
+  :too_few_match    | :month_for_month => "too few fish match to check it month for month"
+  :not_borne_out    | :like_for_like   => "it doesn't hold up like for like"
+  :not_borne_out    | :month_for_month => "it doesn't hold up month for month"
+  :rests_on_one_day | :like_for_like   => "it rests on one day's landings"
+  :rests_on_one_day | :month_for_month => "it rests on one day's landings, month for month"
 }

@@ -49,7 +49,7 @@ view Headlines(assessed: Assessment, today: Date) {
   <dl>
     <div>
       <dt>"All years pooled"</dt>
-      <dd><b>{headline(assessed.judged.verdict)}</b></dd>
+      <dd><b>{headline(assessed.pooled.verdict)}</b></dd>
     </div>
     if assessed.by_year.latest(today) is some(year) {
       has_ended = years.has_ended(year.year, assessed.by_year.closed_on, today)
@@ -88,5 +88,5 @@ view Shares(year: Compared, name: Str) {
 }
 
 fn percent(year: Compared, zone: Zone, period: Period) -> Text {
-  "{points(shares.estimate(year.found.tallies(zone, period)).value)}%"
+  "{points(shares.estimate(year.finding.comparison.tallies(zone, period)).value)}%"
 }

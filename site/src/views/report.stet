@@ -9,7 +9,7 @@ import ./year_finding { LatestHeadline, YearFinding }
 pub view Report(assessed: Assessment, today: Date, can_choose: Bool = false) {
   (sample, by_year) = (assessed.sample, assessed.by_year)
 
-  <PooledFinding sample={sample} found={assessed.pooled} judged={assessed.judged}>
+  <PooledFinding sample={sample} finding={assessed.pooled}>
     <LatestHeadline by_year={by_year} today={today}/>
   </PooledFinding>
   <YearByYear sample={sample} by_year={by_year} today={today}/>

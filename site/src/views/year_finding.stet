@@ -15,7 +15,7 @@ fn with_dates(year: Compared, by_year: Yearly, today: Date) -> Text {
 pub view LatestHeadline(by_year: Yearly, today: Date) {
   latest = by_year.latest(today)
 
-  <VerdictHeading verdict={latest?.judged.verdict else :too_few} class="latest">
+  <VerdictHeading verdict={latest?.finding.verdict else :too_few} class="latest">
     <p class="scope">"The latest year alone"</p>
     if latest is some(year) {
       <h3>{year_headline(year)}</h3>
@@ -49,16 +49,15 @@ pub view YearFinding(sample: Sample, by_year: Yearly, today: Date, can_choose: B
         </label>
       </div>
     }
-    <VerdictHeading verdict={year.judged.verdict}>
+    <VerdictHeading verdict={year.finding.verdict}>
       <p class="scope">
         {with_dates(year, by_year, today)} if year.year == latest.year { " (the latest year)" }
       </p>
       <h2>{year_headline(year)}</h2>
-      <p>{reason(year.judged.verdict)}</p>
+      <p>{reason(year.finding.verdict)}</p>
     </VerdictHeading>
     <Evidence
-      found={year.found}
-      judged={year.judged}
+      finding={year.finding}
       before={year_name(year.baseline)}
       since={year_name(year.year)}
     />

@@ -65,7 +65,7 @@ view RowFinding(row: Row, by_year: Yearly) {
   <div class="cell outcome">
     if by_year.finding_for(row.first) is some(year) {
       <b>{year_headline(year)}</b>
-      <span>"Difference: " <Likely estimate={year.found.estimate(:lead)}/></span>
+      <span>"Difference: " <Likely estimate={year.finding.comparison.estimate(:lead)}/></span>
     } else if by_year.baseline == row.first {
       <b class="badge">"Baseline"</b>
     } else if by_year.baseline is some(baseline) and baseline < row.first {

@@ -29,6 +29,6 @@ pub fn dates(first: Year, last: Year, closed_on: Day, today: Date) -> Text {
 
 // A reader takes a headline to be about the closure, so any other baseline is part of it.
 pub fn year_headline(year: Compared) -> Text {
-  headline = finding_words.headline(year.judged.verdict)
+  headline = finding_words.headline(year.finding.verdict)
   if year.baseline == 0 { headline } else { "{headline}, compared with {year_name(year.baseline)}" }
 }
