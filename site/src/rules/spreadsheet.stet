@@ -7,8 +7,38 @@ import ./lengths
 
 const headings: List<Text> = ["day", "species", "ground", "gear", "lengths_cm", "mark"]
 
-// What a row says. A blank one has no landing, and nor has one that's only known by its mark.
-pub data Row { landing: Landing?, mark: Mark? = none }
+pub type Row =
+  | blank
+  | unmarked(Landing)
+  | marked(Landing, Mark)
+  // Its cells aren't a landing that the book could take, but the book knows its mark.
+  | known(Mark)
+
+fn row_of(take landing: Landing, take mark: Mark?) -> Row {
+  claim result.landing() == landing and result.mark() == mark
+
+  match take mark {
+    some(it) => :marked(landing, it)
+    none => :unmarked(landing)
+  }
+}
+
+pub fn Row.landing(self) -> read Landing? {
+  match self {
+    :unmarked(landing) | :marked(landing, _) => landing
+    :blank | :known(_) => none
+  }
+}
+
+pub fn Row.mark(self) -> read Mark? {
+  match self {
+    :marked(_, mark) | :known(mark) => mark
+    :blank | :unmarked(_) => none
+  }
+}
+
+// One of a book's landings, which is written as one row.
+data Held { landing: Landing, mark: Mark? }
 
 pub fn write(from: Book) -> Text {
   // The quotes, marks and separator are the csv library's work, which the proofs don't follow.
@@ -23,36 +53,34 @@ pub fn write(from: Book) -> Text {
 
 fn rows_of(from: Book) -> List<List<Text>> {
   claim result.size > 0 and result[0] == headings
-  claim are_rows_of(result[1..], in_order(from))
+  claim are_rows_of(result[1..], in_order(from).map(it => row_of(it.landing, it.mark)))
 
   [headings] + in_order(from).map(it => cells_of(it))
 }
 
-fn in_order(from: Book) -> List<Row> {
-  claim is_permutation(result, contents_of(from))
+fn in_order(from: Book) -> List<Held> {
+  claim is_permutation(result.map(it => row_of(it.landing, it.mark)), contents_of(from))
 
   marks = book.by_id(from.marks)
-  rows = from.landings.map((id, landing) => Row { landing, mark: marks.get(id) })
-  prove rows == contents_of(from)
-  rows.sorted_by(row => row.whole().day)
+  all = from.landings.map((id, landing) => Held { landing, mark: marks.get(id) })
+  prove all.map(it => row_of(it.landing, it.mark)) == contents_of(from)
+  all.sorted_by(it => it.landing.day)
 }
 
 // Each of a book's landings, with its mark.
 spec fn contents_of(from: Book) -> [Row] {
-  from.landings.map((id, landing) => Row { landing, mark: from.mark_of(id) })
+  from.landings.map((id, landing) => row_of(landing, from.mark_of(id)))
 }
 
-fn Row.whole(self) -> read Landing { @landing else panic("the row has a landing") }
+fn cells_of(held: Held) -> List<Text> {
+  claim are_cells_of(result, row_of(held.landing, held.mark))
 
-fn cells_of(row: Row) -> List<Text> {
-  claim are_cells_of(result, row)
-
-  it = row.whole()
-  ["{it.day}", it.species, it.ground, it.gear, lengths.list_in_cm(it.lengths), row.mark else ""]
+  it = held.landing
+  ["{it.day}", it.species, it.ground, it.gear, lengths.list_in_cm(it.lengths), held.mark else ""]
 }
 
 spec fn are_cells_of(cells: [Text], row: Row) -> Bool {
-  row.landing is some(it)
+  row.landing() is some(it)
     and cells.size == 6
     and Date.parse(cells[0].trim()) == it.day
     and not cells[0].is_blank()
@@ -60,7 +88,7 @@ spec fn are_cells_of(cells: [Text], row: Row) -> Bool {
     and cells[2] == it.ground
     and cells[3] == it.gear
     and cells[4] == lengths.written_list(it.lengths)
-    and cells[5] == (row.mark else "")
+    and cells[5] == (row.mark() else "")
 }
 
 spec fn are_rows_of(lines: [List<Text>], rows: [Row]) -> Bool {
@@ -78,19 +106,19 @@ spec fn can_enter(landing: Landing, into: Book, today: Date) -> Bool {
 
 spec fn can_enter_all(rows: [Row], into: Book, today: Date) -> Bool {
   every row in rows {
-    if row.landing is some(landing) { can_enter(landing, into, today) }
+    if row.landing() is some(landing) { can_enter(landing, into, today) }
   }
 }
 
-// Only a row that the book knows by its mark may have a mark and no landing.
-spec fn is_whole_or_known(row: Row, into: Book) -> Bool {
-  if row.landing is none and row.mark is some(mark) { into.marks.has(mark) }
+// A row is only called known if the book does know its mark.
+spec fn is_rightly_known(row: Row, into: Book) -> Bool {
+  if row is :known(mark) { into.marks.has(mark) }
 }
 
 spec fn has_each_mark_once(rows: [Row]) -> Bool {
   every later in 0..rows.size {
     every earlier in 0..later {
-      rows[later].mark is none or rows[earlier].mark != rows[later].mark
+      rows[later].mark() is none or rows[earlier].mark() != rows[later].mark()
     }
   }
 }
@@ -113,7 +141,7 @@ pub fn parse(text: Str, into: Book, today: Date) -> List<Row> fails Mistake {
   }
 
   claim if succeeds {
-    every row in result { is_whole_or_known(row, into) }
+    every row in result { is_rightly_known(row, into) }
   }
 
   rows = parse_rows(split_into_rows(text), into, today)
@@ -126,9 +154,14 @@ fn check_marks(rows: [Row]) fails Mistake {
 
   var seen = Map<Mark, Int>()
   for index, row in rows {
-    invariant every mark, earlier in seen { 0 <= earlier < index and rows[earlier].mark == mark }
+    invariant every mark, earlier in seen { 0 <= earlier < index and rows[earlier].mark() == mark }
+    invariant every earlier in 0..index {
+      if rows[earlier].mark() is some(mark) { seen.has(mark) }
+    }
 
-    mark = row.mark else continue
+    invariant has_each_mark_once(rows[..index])
+
+    mark = row.mark() else continue
     if seen.get(mark) is some(earlier) {
       fail Mistake {
         advice: "Row {row_number(index)}: It has the same mark as row {row_number(earlier)}.",
@@ -157,7 +190,7 @@ fn separator_of(text: Str) -> csv.Separator {
 fn parse_rows(lines: [List<Text>], into: Book, today: Date) -> List<Row> fails Mistake {
   claim if succeeds { can_enter_all(result, into, today) }
   claim if succeeds {
-    every row in result { is_whole_or_known(row, into) }
+    every row in result { is_rightly_known(row, into) }
   }
 
   claim every rows: List<Row> {
@@ -194,18 +227,18 @@ fn parse_rows(lines: [List<Text>], into: Book, today: Date) -> List<Row> fails M
 }
 
 fn parse_row(cells: [Text], has_marks: Bool, into: Book, today: Date) -> Row fails Mistake {
-  claim if succeeds and result.landing is some(landing) { can_enter(landing, into, today) }
-  claim if succeeds { is_whole_or_known(result, into) }
+  claim if succeeds and result.landing() is some(landing) { can_enter(landing, into, today) }
+  claim if succeeds { is_rightly_known(result, into) }
   claim every row: Row {
     if has_marks
         and are_cells_of(cells, row)
-        and row.landing is some(it)
+        and row.landing() is some(it)
         and can_enter(it, into, today) {
       succeeds and result == row
     }
   }
 
-  if cells.all(cell => cell.is_blank()) { return Row { landing: none } }
+  if cells.all(cell => cell.is_blank()) { return :blank }
   if cells.size != 5 and not (has_marks and cells.size == 6) {
     fail Mistake { advice: "It needs {if has_marks { "six" } else { "five" }} cells." }
   }
@@ -213,11 +246,11 @@ fn parse_row(cells: [Text], has_marks: Bool, into: Book, today: Date) -> Row fai
   mark = if cells.size == 6 { Mark.of(cells[5].trim()) } else { none }
   landing = parse_landing(cells, into, today) catch mistake {
     // The row will be skipped, so it doesn't matter if the book has since renamed its gear.
-    if mark is some(it) and into.marks.has(it) { return Row { landing: none, mark } }
+    if mark is some(it) and into.marks.has(it) { return :known(it) }
     fail mistake
   }
 
-  Row { landing, mark }
+  row_of(landing, mark)
 }
 
 fn parse_landing(cells: [Text], into: Book, today: Date) -> Landing fails Mistake {
@@ -225,8 +258,8 @@ fn parse_landing(cells: [Text], into: Book, today: Date) -> Landing fails Mistak
 
   claim if succeeds { can_enter(result, into, today) }
   claim every row: Row {
-    if are_cells_of(cells, row) and row.landing is some(it) and can_enter(it, into, today) {
-      succeeds and result == row.landing
+    if are_cells_of(cells, row) and row.landing() is some(it) and can_enter(it, into, today) {
+      succeeds and result == row.landing()
     }
   }
 
@@ -262,7 +295,7 @@ pub fn add_new(edit into: Book, rows: [Row]) -> ignorable Int {
 
   // If the file has no marks, the book ends up with as many of a landing as it had, or as the file
   // has if that's more.
-  claim if succeeds and every row in rows { row.mark is none } {
+  claim if succeeds and every row in rows { row.mark() is none } {
     every landing: Landing {
       into.landings.values().count_of(landing)
         == max(before.count_of(landing), unmarked(rows).count_of(landing))
@@ -274,15 +307,18 @@ pub fn add_new(edit into: Book, rows: [Row]) -> ignorable Int {
 
   held = into.landings.size
   add_marked(edit into, rows)
-  named = ids_named(rows, into.marks)
-  prove if every row in rows { row.mark is none } { named.is_empty() and identical(into, old into) }
-  add_unmarked(edit into, unmarked(rows), named)
+  ids_with_rows = ids_marked_in(rows, into.marks)
+  prove if every row in rows { row.mark() is none } {
+    ids_with_rows.is_empty() and identical(into, old into)
+  }
+
+  add_unmarked(edit into, unmarked(rows), ids_with_rows)
   into.landings.size - held
 }
 
 spec fn can_take_all(into: Book, rows: [Row]) -> Bool {
   every row in rows {
-    is_whole_or_known(row, into) and if row.landing is some(landing) { into.can_take(landing) }
+    is_rightly_known(row, into) and if row.landing() is some(landing) { into.can_take(landing) }
   }
 }
 
@@ -299,8 +335,8 @@ spec fn is_kept(was: Book, now: Book) -> Bool {
 spec fn has_added_marked(was: Book, now: Book, rows: [Row]) -> Bool {
   if has_each_mark_once(rows) {
     every row in rows {
-      if row.mark is some(mark) and not was.marks.has(mark) {
-        now.marks.has(mark) and now.marked(mark) == row.landing
+      if row.mark() is some(mark) and not was.marks.has(mark) {
+        now.marks.has(mark) and now.marked(mark) == row.landing()
       }
     }
   }
@@ -308,32 +344,33 @@ spec fn has_added_marked(was: Book, now: Book, rows: [Row]) -> Bool {
 
 spec fn knows_marks(into: Book, rows: [Row]) -> Bool {
   every row in rows {
-    if row.mark is some(mark) { into.marks.has(mark) }
+    if row.mark() is some(mark) { into.marks.has(mark) }
   }
 }
 
 spec fn has_it_all(into: Book, rows: [Row]) -> Bool {
   knows_marks(into, rows) and every landing: Landing {
-    besides(into, ids_named(rows, into.marks)).count_of(landing) >= unmarked(rows).count_of(landing)
+    landings_except(into, ids_marked_in(rows, into.marks)).count_of(landing)
+      >= unmarked(rows).count_of(landing)
   }
 }
 
-fn besides(from: Book, named: Set<Int>) -> List<Landing> {
-  claim if named.is_empty() { identical(result, from.landings.values()) }
+fn landings_except(from: Book, ids: Set<Int>) -> List<Landing> {
+  claim if ids.is_empty() { identical(result, from.landings.values()) }
 
-  from.landings.entry_list().filter(it => not named.has(it.key)).map(it => it.value)
+  from.landings.entry_list().filter(it => not ids.has(it.key)).map(it => it.value)
 }
 
 fn unmarked(rows: [Row]) -> List<Landing> {
-  rows.filter_map(row => if row.mark is none { row.landing } else { none })
+  rows.filter_map(row => if row is :unmarked(landing) { landing } else { none })
 }
 
-fn ids_named(rows: [Row], marks: Map<Mark, Int>) -> Set<Int> {
+fn ids_marked_in(rows: [Row], marks: Map<Mark, Int>) -> Set<Int> {
   claim every id in result {
-    any row in rows { row.mark is some(mark) and marks.get(mark) == id }
+    any row in rows { row.mark() is some(mark) and marks.get(mark) == id }
   }
 
-  Set.of(rows.filter_map(row => marks.get(try row.mark)))
+  Set.of(rows.filter_map(row => marks.get(try row.mark())))
 }
 
 fn add_marked(edit into: Book, rows: [Row]) {
@@ -347,26 +384,27 @@ fn add_marked(edit into: Book, rows: [Row]) {
 
   for index, row in rows {
     invariant every mark, _ in into.marks {
-      (old into.marks).has(mark) or any earlier in 0..index { rows[earlier].mark == mark }
+      (old into.marks).has(mark) or any earlier in 0..index { rows[earlier].mark() == mark }
     }
 
     invariant if has_each_mark_once(rows) {
       every done in rows[..index] {
-        if done.mark is some(mark) and not (old into.marks).has(mark) {
-          into.marks.has(mark) and into.marked(mark) == done.landing
+        if done.mark() is some(mark) and not (old into.marks).has(mark) {
+          into.marks.has(mark) and into.marked(mark) == done.landing()
         }
       }
     }
 
-    mark = row.mark else continue
+    mark = row.mark() else continue
     if into.marks.has(mark) { continue }
-    into.add_landing(row.landing else fail book.Refusal.landing_gone, mark: mark)
+    into.add_landing(row.landing() else fail book.Refusal.landing_gone, mark: mark)
   }
 }
 
-// The `named` landings have rows of their own, so none of them can also stand for an offered one.
-fn add_unmarked(edit into: Book, offered: [Landing], named: Set<Int>) {
-  proved require every id in named {
+// The landings in `ids_with_rows` have rows of their own, so none of them can also stand for an
+// offered one.
+fn add_unmarked(edit into: Book, offered: [Landing], ids_with_rows: Set<Int>) {
+  proved require every id in ids_with_rows {
     any _, marked in into.marks { marked == id }
   }
 
@@ -375,18 +413,20 @@ fn add_unmarked(edit into: Book, offered: [Landing], named: Set<Int>) {
   claim into.landings.size <= (old into.landings).size + offered.size
   claim if succeeds {
     every landing: Landing {
-      besides(into, named).count_of(landing)
-        == max(besides(old into, named).count_of(landing), offered.count_of(landing))
+      landings_except(into, ids_with_rows).count_of(landing) == max(
+        landings_except(old into, ids_with_rows).count_of(landing),
+        offered.count_of(landing),
+      )
     }
   }
 
   claim if every landing: Landing {
-    besides(old into, named).count_of(landing) >= offered.count_of(landing)
+    landings_except(old into, ids_with_rows).count_of(landing) >= offered.count_of(landing)
   } {
     identical(into, old into)
   }
 
-  held = besides(into, named)
+  held = landings_except(into, ids_with_rows)
   fresh = not_yet_held(offered, held)
   prove every landing in held { into.can_take(landing) }
   prove every landing in offered { held.has(landing) or fresh.has(landing) }
@@ -394,7 +434,10 @@ fn add_unmarked(edit into: Book, offered: [Landing], named: Set<Int>) {
     invariant is_kept(old into, into) and identical(into.marks, old into.marks)
     invariant every added in fresh[..index] { (old into).can_take(added) }
     invariant into.landings.size == (old into.landings).size + index
-    invariant identical(besides(into, named), besides(old into, named) + fresh[..index])
+    invariant identical(
+      landings_except(into, ids_with_rows),
+      landings_except(old into, ids_with_rows) + fresh[..index],
+    )
 
     into.add_landing(landing)
   }
@@ -416,24 +459,22 @@ pub fn differing(rows: [Row], from: Book) -> List<Int> {
   claim every number: Int {
     result.has(number)
       == (2 <= number < rows.size + 2
-        and rows[number - 2].mark is some(mark)
+        and rows[number - 2].mark() is some(mark)
         and from.marked(mark) is some(held)
-        and rows[number - 2].landing != held)
+        and rows[number - 2].landing() != held)
   }
 
   var numbers = List<Int>()
   for index, row in rows {
-    held = from.marked(row.mark else continue) else continue
-    if row.landing != held { numbers.push(row_number(index)) }
+    held = from.marked(row.mark() else continue) else continue
+    if row.landing() != held { numbers.push(row_number(index)) }
   }
 
   numbers
 }
 
-pub fn Row.is_blank(self) -> Bool { @landing is none and @mark is none }
-
 pub fn Row.was_removed(self, from: Book) -> Bool {
-  @mark is some(mark) and from.marks.has(mark) and from.marked(mark) is none
+  @mark() is some(mark) and from.marks.has(mark) and from.marked(mark) is none
 }
 
 // Leaves out one offered landing for each that's held and is exactly like it.

@@ -18,12 +18,12 @@ test "landings read back as they were written, whatever their names" {
   var written = small_book()
   written.list(name, :gear)
   written.add_landing(landing("2020-01-05", "20 21.5", gear: name))
-  expect read_back(written) == written.landings.values().map(it => Row { landing: it })
+  expect read_back(written) == written.landings.values().map(it => Row.unmarked(it))
 }
 
 test "two gears whose names differ only in their capitals are read back apart" {
   written = fixtures.book_with_two_nets()
-  expect read_back(written) == written.landings.values().map(it => Row { landing: it })
+  expect read_back(written) == written.landings.values().map(it => Row.unmarked(it))
 }
 
 test "a name with a line break in it doesn't mislead the reader about the separator" {
@@ -31,7 +31,7 @@ test "a name with a line break in it doesn't mislead the reader about the separa
   written.list("+", :species(300), was: "Snapper")
   written.list(";\n|", :ground(:near), was: "Edge")
   written.list(";", :gear, was: "Line")
-  expect read_back(written) == written.landings.values().map(it => Row { landing: it })
+  expect read_back(written) == written.landings.values().map(it => Row.unmarked(it))
 }
 
 test "cells may be separated by commas, semicolons, tabs or bars, and lines may end in any way" {
@@ -40,7 +40,7 @@ test "cells may be separated by commas, semicolons, tabs or bars, and lines may 
     .replace("\n", each("\n", "\r\n", "\r"))
   into = small_book()
   expect parse(file, into, fixtures.day("2022-01-01"))
-    == [Row { landing: landing("2020-01-05", "20 21.5") }]
+    == [Row.unmarked(landing("2020-01-05", "20 21.5"))]
 }
 
 test "a row that's wrong is named" {
@@ -63,7 +63,7 @@ fn rows_for(into: Book, ends: [Str]) -> List<Row> {
 }
 
 test "a mark is read from a sixth column, and only if the file has one" {
-  expect rows_for(small_book(), ["20, m ", "20, ", "20"]).map(it => it.mark)
+  expect rows_for(small_book(), ["20, m ", "20, ", "20"]).map(it => it.mark())
     == [some("m"), none, none]
   expect advice_for("{top_row}2020-01-05;Snapper;Edge;Line;20;5") == "Row 2: It needs five cells."
   expect advice_for("{six_headings}2020-01-05,Snapper,Edge,Line,20,m,n")
@@ -89,7 +89,7 @@ test "a row whose mark the book knows is skipped whatever it says, and is named 
   rows = rows_for(into, ["20,same", "", "21,corrected", "22,removed", "big,garbled", "20,new"])
   expect add_new(edit into, rows) == 1 and into.marked("new") == landing("2020-01-05", "20")
   expect differing(rows, into) == [4, 6]
-  expect rows.filter(it => it.was_removed(into)).map(it => it.mark) == [some("removed")]
+  expect rows.filter(it => it.was_removed(into)).map(it => it.mark()) == [some("removed")]
 }
 
 test "a row without a mark is skipped for a marked landing, unless that has a row of its own" {
@@ -148,10 +148,10 @@ test "a book with awkward names and marks reads back from its own file, which ad
     if mark is some(it) and made.marks.has(it) { continue }
     caught = Landing { day, species, ground, gear, lengths: more + [205] }
     made.add_landing(caught, mark: mark)
-    entered.push(Row { landing: caught, mark })
+    entered.push(if mark is some(it) { :marked(caught, it) } else { :unmarked(caught) })
   }
 
   offered = parse(write(made), made, fixtures.day("2100-12-31"))
-  expect offered == entered.sorted_by(it => it.whole().day)
+  expect offered == entered.sorted_by(it => (it.landing() else panic("none is blank")).day)
   expect add_new(edit made, offered) == 0
 }

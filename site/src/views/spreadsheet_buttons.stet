@@ -32,7 +32,7 @@ action bring_in(file: File) {
 }
 
 fn report(name: Str, rows: [Row], added: Int) {
-  skipped = rows.count(row => not row.is_blank()) - added
+  skipped = rows.count(row => row != :blank) - added
   or_removed = if rows.any(row => row.was_removed(shelf.current)) { " or has removed" } else { "" }
   counts = "Added {added.with_noun("landing", "landings")}, and skipped {skipped} that the book already had{or_removed}."
   which = match spreadsheet.differing(rows, shelf.current) {
