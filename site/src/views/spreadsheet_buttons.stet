@@ -3,12 +3,15 @@ import icons { Icon }
 import uploads
 import widgets/toasts
 import ../rules/book { Refusal }
-import ../rules/spreadsheet { Row }
+import ../rules/spreadsheet/layout { Row }
+import ../rules/spreadsheet/merging
+import ../rules/spreadsheet/reading
+import ../rules/spreadsheet/writing
 import ../shelf
 
 fn download() {
   name = if shelf.is_example { "made-up-landings" } else { "landings" }
-  Files.download(File([spreadsheet.write(shelf.current)], "{name}-{shelf.today()}.csv"))
+  Files.download(File([writing.write(shelf.current)], "{name}-{shelf.today()}.csv"))
 }
 
 fn refuse(advice: Str) {
@@ -20,11 +23,11 @@ action bring_in(file: File) {
 
   text = await Files.read_text(file) else return refuse("Save the file as CSV in UTF-8.")
   if shelf.is_current_unreadable { return refuse(Refusal.unreadable.advice()) }
-  rows = spreadsheet.parse(text, shelf.current, shelf.today()) catch mistake {
+  rows = reading.parse(text, shelf.current, shelf.today()) catch mistake {
     return refuse(mistake.advice)
   }
 
-  added = shelf.change(it => spreadsheet.add_new(edit it, rows)) catch refusal {
+  added = shelf.change(it => merging.add_new(edit it, rows)) catch refusal {
     return refuse(refusal.advice())
   }
 
@@ -33,9 +36,14 @@ action bring_in(file: File) {
 
 fn report(name: Str, rows: [Row], added: Int) {
   skipped = rows.count(row => row != :blank) - added
-  or_removed = if rows.any(row => row.was_removed(shelf.current)) { " or has removed" } else { "" }
+  or_removed = if rows.any(row => merging.was_removed(row, shelf.current)) {
+    " or has removed"
+  } else {
+    ""
+  }
+
   counts = "Added {added.with_noun("landing", "landings")}, and skipped {skipped} that the book already had{or_removed}."
-  which = match spreadsheet.differing(rows, shelf.current) {
+  which = match merging.differing(rows, shelf.current) {
     [] => return toasts.show(counts)
     [only] => "row {only} differs from the book's landing, which stays as it is"
     numbers => "these rows differ from the book's landings, which stay as they are: {numbers.map(it => "{it}").join(", ")}"
