@@ -2,10 +2,10 @@
 // example can be scribbled in until the page is reloaded.
 import json
 import locale
-import page
 import router
 import storage
 import time
+import ./edition
 import ./rules/book { Book, Original, Refusal }
 import ./rules/example
 
@@ -18,15 +18,9 @@ fn read_book(text: Str) -> Book? {
 
 // Years of measuring mustn't be lost to a crash, and the area :unsent outlasts one.
 live own = storage.slot(own_key, Book(), from_text: read_book, area: :unsent, shows_notice: false)
-var scribbled = fresh_example()
 
-// Another book gives the same numbers to other landings, so each that replaces the village's gets a
-// random edition.
-live edition = storage.slot("edition", Text(""), area: :unsent, shows_notice: false)
-
-fn fresh_example() -> Book {
-  example.build() catch _ { panic("the example is a valid book") }
-}
+live untouched_example = example.build() catch _ { panic("the example is a valid book") }
+var scribbled = @untouched_example
 
 // A village that has a book always opens at it, so that no real landing goes into the example.
 pub var is_example = @own.found is none and not @own.is_unreadable
@@ -58,7 +52,7 @@ pub fn replace_own(restored: Book) -> Bool {
     @own.set(restored)
   }
 
-  @edition.set(page.uuid())
+  edition.keep_up_with(:replacement)
   open_own()
   true
 }
@@ -82,30 +76,16 @@ pub fn change_one<R: Owned>(
 ) -> R fails Refusal {
   if in_example { return make_change(edit @scribbled) }
   if not can_read_own() { fail Refusal.unreadable }
-
-  // A book that couldn't be saved when it was restored may be saved now, but not as the old
-  // edition.
-  if @edition.has_failed { @edition.set(page.uuid()) }
+  edition.keep_up_with(:change)
   @own.change(make_change)
 }
 
-// What's typed for one book is never offered to the other.
-pub fn draft_name(form: Str) -> Text {
-  if @is_example { "example's {form}" } else { form }
-}
-
-// What's typed for one landing is never offered to another that gets its number.
-pub fn correction_name(original: Original) -> Text {
-  of_edition: Text = if @edition.found is some(it) { " of {it}" } else { "" }
-  name = draft_name("landing {original.id}{of_edition}")
-  if outlasts_page(original) { name } else { "{name} {page.uuid()}" }
-}
-
-// A reload loses what was changed in the example, and what the browser couldn't save.
-fn outlasts_page(original: Original) -> Bool {
-  if not @is_example and not @has_save_failed { return true }
-  kept = if @is_example { some(fresh_example()) } else { read_book(saved_text() else return false) }
-  kept?.original(original.id) == original
+// Whether a reload would find this landing as it is. It loses what was changed in the example, and
+// what the browser couldn't save.
+pub fn outlasts_reload(original: Original) -> Bool {
+  if @is_example { return @untouched_example.original(original.id) == original }
+  if not @has_save_failed { return true }
+  read_book(saved_text() else return false)?.original(original.id) == original
 }
 
 pub fn today() -> time.Date { locale.local_date(Clock.now()) else time.date(Clock.now()) }

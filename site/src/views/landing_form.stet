@@ -5,6 +5,7 @@ import icons { Icon }
 import page
 import widgets/dialog
 import widgets/toasts
+import ../draft_names
 import ../navigation
 import ../rules/book { Kind, Landing, Mark, Original, Refusal, Removal }
 import ../rules/entry { Entry, Origin }
@@ -28,12 +29,12 @@ pub fn correct(id: Int) {
   @request = Request {
     original,
     start: entry.of(original.landing),
-    draft_name: shelf.correction_name(original),
+    draft_name: draft_names.for_correction(original),
   }
 }
 
 fn open_new(start: Entry) {
-  @request = Request { start, draft_name: shelf.draft_name("new landing") }
+  @request = Request { start, draft_name: draft_names.for_new_landing() }
 }
 
 // Starts a new landing with the removed one's day, lengths and mark.

@@ -4,6 +4,7 @@ import editing { Draft }
 import form_state
 import unicode
 import widgets/toasts
+import ../draft_names
 import ../navigation
 import ../rules/book { Day, Kind }
 import ../shelf
@@ -46,7 +47,7 @@ view VillageForm() {
     true
   }
 
-  name = shelf.draft_name("village")
+  name = draft_names.for_village()
 
   <form class="panel" edits={edit @draft} key={name} on.submit={if save(form) { form.reset() }}>
     <h2>"The village and its reserve"</h2>
