@@ -1,130 +1,188 @@
 # Village Fish Length Book
 
-A log of measured catches, for a village that has closed part of its bay and wants its own evidence before it votes. It follows each year's young fish as they grow, and shows whether larger fish are returning beside the reserve. It runs in the browser with no server. It's written in Stet, whose pages are experimental.
+This page is for a fishing village that has closed part of its bay, and wants its own evidence before it votes on keeping the reserve. Fishers enter the lengths of a few fish from each landing. The page follows each year's young as they grow, and shows whether larger fish are returning beside the reserve. It runs in the browser with no server, and the book is kept only there, so download a backup now and then.
 
-    stet run --watch    # serves the page, and needs Node 22.15 or later
-    stet prove --thorough && stet test --thorough --scripts
-    stet release        # writes the site to site/dist
+## From landings to a finding
 
-## Using it
+The page is written in Stet, whose pages are experimental. With Stet and Node 22.15 or later, this serves it at http://127.0.0.1:8080:
 
-A first visit opens a made-up village, in which nothing is kept. Press **Start our own book**, and then:
+    stet run --watch
 
-- **Set-up** takes the day of the closure, the species with their adult lengths, the grounds and the gear. The book lives only in this browser, so download a backup there now and then.
-- **Add a landing** takes the lengths of one species from one catch. Type them, or tap the measuring board, which no tap ever moves. A landing that's half entered outlasts a reload or a closed tab, and is back when its form is opened again, except as Limits says of Undo. So are the village's details, but not a name that's half typed in Set-up.
-- **Growing up** draws each month's lengths, and links their humps into groups.
-- **The reserve** compares the share of adults near and far, before and after, and checks that like for like and month for month. It does so for all the years pooled, and year by year, where any compared year's evidence can be opened.
-- **Meeting** puts every finding on a sheet to print, with each one's years and the latest year's evidence. It starts with "At a glance", a line for each species to read aloud.
-- **Landings** lists them all, to correct or remove. It also writes and reads CSV, to gather several phones' landings in one book. A file with a row that can't be read adds nothing, and what the book already has is skipped.
+A first visit opens a made-up village, in which nothing is kept. To try a book of your own:
+
+1. Press **Start our own book**, which opens Set-up. Make the first day of the closure 1 January 2024, and press **Save details**.
+2. Add the species Snapper, adult from 30 cm, and the gear Line. Add the grounds Edge, which is near the reserve, and Point, which is farther away.
+3. A fisher would now press **Add a landing** after each catch. To save typing, put these twenty in a file called landings.csv, open **Landings**, and press **Add from CSV**.
+
+```csv
+day,species,ground,gear,lengths_cm
+2023-03-01,Snapper,Edge,Line,35 35 20 20 20 20 20 20 20 20
+2023-03-02,Snapper,Edge,Line,35 35 20 20 20 20 20 20 20 20
+2023-03-03,Snapper,Edge,Line,35 35 20 20 20 20 20 20 20 20
+2023-03-04,Snapper,Edge,Line,35 35 20 20 20 20 20 20 20 20
+2023-03-05,Snapper,Edge,Line,35 35 20 20 20 20 20 20 20 20
+2023-03-01,Snapper,Point,Line,35 35 35 35 20 20 20 20 20 20
+2023-03-02,Snapper,Point,Line,35 35 35 35 20 20 20 20 20 20
+2023-03-03,Snapper,Point,Line,35 35 35 35 20 20 20 20 20 20
+2023-03-04,Snapper,Point,Line,35 35 35 35 20 20 20 20 20 20
+2023-03-05,Snapper,Point,Line,35 35 35 35 20 20 20 20 20 20
+2024-03-01,Snapper,Edge,Line,35 35 35 35 35 35 35 35 20 20
+2024-03-02,Snapper,Edge,Line,35 35 35 35 35 35 35 35 20 20
+2024-03-03,Snapper,Edge,Line,35 35 35 35 35 35 35 35 20 20
+2024-03-04,Snapper,Edge,Line,35 35 35 35 35 35 35 35 20 20
+2024-03-05,Snapper,Edge,Line,35 35 35 35 35 35 35 35 20 20
+2024-03-01,Snapper,Point,Line,35 35 35 35 20 20 20 20 20 20
+2024-03-02,Snapper,Point,Line,35 35 35 35 20 20 20 20 20 20
+2024-03-03,Snapper,Point,Line,35 35 35 35 20 20 20 20 20 20
+2024-03-04,Snapper,Point,Line,35 35 35 35 20 20 20 20 20 20
+2024-03-05,Snapper,Point,Line,35 35 35 35 20 20 20 20 20 20
+```
+
+4. Open **Meeting**, which is the sheet to print. Its finding is "Larger fish are returning beside the reserve".
+
+The finding comes from *four shares* of adults, in two *zones*. They went from 20% to 80% near the reserve, and stayed at 40% farther away. So the *difference* between the zones' changes is +60 points. That's too large to be the luck of the catch, which makes it a *trend*. It *counts* because it passes two checks: *like for like* sets each ground against itself, and *month for month* sets near against far.
+
+**The reserve** gives the same evidence for one species and gear, with any year's figures. **Growing up** draws each month's lengths, and links their humps into groups. **Landings** is also where you correct or remove a landing, and gather several phones' landings in one book.
+
+## What is proved, and what is only tested
+
+Each point here says how far the rules below are proved, for every book. The rest of each rule is at most tested.
+
+- **Gears are never mixed.** It's proved that each landing is judged with all the others of its species and gear, and only those, and that renaming pools no two names. That the page draws the chosen species and gear is only tested.
+- **Each fish is in exactly one length class.** It's proved that each month has just its own fish from the chosen grounds, that its counts and bars have them all, within the chart's range, and that exactly the thin months are empty. The classes' widths, the hatching, and reading lengths that aren't typed as "24 31.5" are only tested.
+- **A group is made of real fish.** It's proved that each hump counts its own fish, that no fish is in two humps and no hump in two groups, and that a group runs through enough real humps and has passed the tests of growth and luck. The proofs would allow finding none at all. Splitting and linking the humps, those two tests' arithmetic, how often they're fooled, and that the landings' order makes no difference are only tested.
+- **Each fish is in the right one of the four shares.** It's proved that each is counted once, and that a share is its adults divided by its fish. On the monthly chart, the months and zones are proved, but the shares are only tested.
+- **No trend comes from one landing.** It's proved that a finding needs enough fish and days, and that a change is a trend exactly when it's beyond its margin with any one day left out. The margins and the warning about seasons are only tested.
+- **A trend counts only if its checks bear it out.** It's proved exactly when one counts, that each check pairs the right fish of those that it's given, and exactly when too few match. The checks' figures, with all the days and without each, are only tested, against a plain model.
+- **The headline follows from the trends that count.** That's proved, except for the choice of "Too close to call". It's also proved that no rise or fall is announced unless the measured share near the reserve went that way, and that no change is announced unless its checks go its way whichever day is left out. Made-up bays test that none is announced where no ground changes, even after one more landing, and that zones with the same share in every month aren't told apart.
+- **Each fish is in exactly one row and zone of "Year by year".** The years' first days, the empty shares, the baseline and the choice of the latest year are proved too. So is that a year's finding rests only on its own fish and the baseline's. Joining empty years, where the rows stop, a year's last day, and that later landings leave the baseline alone are only tested.
+- **Each fish is in exactly one line of "At a glance".** The lines' counts and order are proved, and that they give the sheet's own findings. The order of a line's gears is only tested.
+- **A change to one landing leaves the others alone.** It's proved that a landing's names stay listed, that a correction overwrites only the landing that was shown, that renaming changes only that name, and that a refused change changes nothing. Undo straight after a removal is proved to work, and a later one never to pool the landing with another name's, or to double one that was added again unchanged. Saving, backups, the forms, half-typed entries and two tabs at once are only tested.
+- **A saved book is replaced only after a yes.** That's proved of restoring a backup and of starting afresh. That nothing else writes over a damaged book is only tested.
+- **No two landings have the same mark.** It's proved that correcting, renaming, removing and Undo change no mark, and that a file changes no landing and brings back no removed mark. A row with a new mark is proved to be added with it, and a file that repeats a mark to be refused. The rows that are said to differ are proved to be just those that do. That the form gives each landing a mark, that a file with new marks adds no unmarked copies, and the counts that the page gives are only tested.
+- **The same file counts once.** It's proved that every row that was read is taken or skipped, that adding them again adds nothing, and which rows are skipped in a file without marks. A book's cells are proved to read back unchanged in any book that lists their names, if no name is empty and no day is still to come. Turning cells into text and back, that a book's own file repeats no mark, and skipping unmarked rows among marked ones are only tested.
+
+No proof covers what's drawn or said, or that the page gives the rules the right book and date. Page tests read back the main figures and drawings, and compare them with answers worked out by hand. Most proofs are about calls that return, and don't rule out a panic. They rely on Stet's libraries, and the one about replacing a book on its experimental model of a page. That a margin is never negative is checked on every call, and the proof about rises and falls uses that.
+
+The page has been tried only in Chromium, with simulated touch. The printed sheet has been looked at as a PDF but not on paper, and no test covers where its pages break.
+
+## Rules
+
+### Landings
+
+- A landing is the lengths of one species from one catch. Lengths run from 1 to 500 cm, to the millimetre, and days from 1980 to today.
+- Commas may come between lengths, but 24,5 and 24,50 are refused, since each could be one number with a decimal comma. Limits has the slips that aren't caught.
+- The form starts with a species, ground or gear chosen only if the book lists just one.
+- Lengths are typed, or tapped on the measuring board. That runs to twice the adult length, rounded up to a ten, and at most to 500 cm. No tap moves it.
+- A name may be typed in any capitals, but one that's spelled exactly as a listed name always means that one. A name can't be removed while it has landings, or be changed to another that's listed.
+- A half-typed landing, or the village's details, outlasts a reload or a closed tab, and is back when its form is opened again. Limits gives one exception. A half-typed name in Set-up isn't kept.
+- A half-typed correction is offered only on the landing that it was begun on. After a restore or a fresh start it's offered on none, but is shown at the top of the page, to copy or discard. So is one whose landing a reload has undone, in the example or where the browser couldn't save it.
+- A correction is refused if its landing has meanwhile been changed or removed.
+- Undo puts a removed landing back, unless it's already back. If Set-up's lists or another landing have been changed meanwhile, it offers the landing on the form, to have its names chosen again. It does so too if one just like it has been added with another mark, since that may be another boat's.
+
+### Saving and files
+
+- If the browser can't save the book, the page says so, and has the browser ask before it's left.
+- If the saved book can't be read, or has a part that the page doesn't know, the page says so. It offers the exact saved text as a download, and no backup or CSV. Every change is refused until someone agrees to start afresh or to restore a backup. Once mended, the text can be restored from a file that says `{"length_book": TEXT}`.
+- Restoring a backup replaces the whole book, which then forgets later corrections and removals.
+- A backup of the example says so inside, and is refused, whatever has been changed in the example. Each download's name has the date, and the example's start with "made-up".
+- Each landing that's entered gets a random *mark*, by which every book knows it. That stays with it through correction, renaming, Undo and backups. It fills the CSV's sixth column, `mark`, where any text is taken for one, so leave that empty in a row that's typed by hand.
+- A CSV file adds nothing if it isn't UTF-8, if a row is wrong, or if two rows have one mark.
+- A row whose mark the book has, or has removed, is skipped whatever else it says. The page counts those, and names the rows that differ from the book's landing. Any other marked row is added with its mark.
+- A row without a mark is skipped if it's exactly like a landing in the book, one row for each landing. A landing whose mark is in the same file already has its row, so it doesn't count for that.
+
+### Growing up
+
+- Classes are 1 cm wide, or 2 cm for an adult length from 35 cm, or 5 cm from 80 cm. Each includes its lower edge.
+- A month needs 30 fish from 2 days, or it stays in its place, hatched and empty. Evidence is always counted in days, since one day's boats meet the same shoals, and a landing may be entered in parts.
+- On a month's histogram, a count that would be level with its neighbour's goes a line higher. A histogram that's too narrow even for that scrolls.
+- A hump has 6 or more fish, between clear dips in the smoothed counts.
+- A group has humps in 4 or more months, each at most 3 after the last. It has to grow by 3 classes along the straight line that fits best, from its first month to its last, and still has to with any one month left out. Its line, rate and "Adult by" use all its months.
+- Its fish also have to keep far closer to it than if they were dealt out among its months by lot. A fish scores 4 in the class of its month's hump, 3 in the next, and so on down to 0. The total has to be more than 4.5 standard deviations above the lot's, whichever one month is left out of both. Where a month's days differ more than separate fish would, as shoals do, the standard deviation comes from the days. The lot is worked out and never drawn, so the same book always shows the same groups.
+- Other humps stay in their months, "not linked to a group". The whole bay and each zone are judged on their own fish.
+
+### The finding
+
+- Each species and gear has its own charts and finding, and Meeting gives them all. The *pooled* finding takes all the years since the closure together. A fish is adult from exactly its species' adult length, and the day of the closure counts as since.
+- A share needs 50 fish from 5 days, or it's left empty. Its margin is an approximate 95% range, from a jackknife over the days.
+- A change is a trend if it's beyond its margin, and still is with any one day's fish left out of all four shares.
+- The page warns if the four cover different months of the year, or have them in such different amounts that this alone would move a change by half its margin.
+- Like for like pairs each ground and month of the year before the closure with the same since, with the years on each side pooled. A zone's figure is the mean of its pairs' changes in share. The difference is near minus far, both worked out again from only the calendar months, such as March 2024, in which both zones have a landing.
+- Month for month pairs the zones in each calendar month in which both have fish, and takes the near share minus the far. A month is split at the day of the closure, or for a year's finding at that year's first day. The figure is the mean gap since, minus that before.
+- In both checks, a pair weighs as much as the smaller of its two counts of fish. If a mean's weights total under 50, too few fish match.
+- A trend near the reserve has to pass like for like, and one in the difference has to pass both checks. To pass, the figure has to go the same way and be at least half as large, before rounding. Exactly half counts, with an allowance of 10⁻¹² for the computer's arithmetic.
+- It has to pass again with any one day left out of both the change and the figure, as though that day had never been fished. The minimum of 50 isn't applied again, but if nothing then matches, it fails. The figures that are shown are those of all the days.
+- A trend that fails is set aside, and the page gives the first reason of like for like, month for month, and resting on one day's landings.
+
+If a share is empty, the headline is "Too few fish to say yet". Otherwise the trends that count decide it:
+
+| Near the reserve | The difference | Headline |
+|-|-|-|
+| up | up | Larger fish are returning beside the reserve |
+| up | down or none | Adults are up, but it may not be the reserve |
+| down | up | Adults are down, though less so beside the reserve |
+| down | down or none | Adults are down beside the reserve |
+| none | up | Adults are holding up better beside the reserve |
+| none | down | Adults are doing better away from the reserve |
+
+If neither counts but one was set aside, it's "The catches are too unlike to compare". If neither is a trend, it's "Too close to call" where one is beyond its margin with all the days, and otherwise "No clear change beside the reserve".
+
+### Year by year
+
+- Year 1 starts on the day of the closure, and each later year on its anniversary. A 29 February anniversary falls on 1 March in other years. A year is "so far" until its last day has passed, by the device's clock.
+- There's a row for before the closure, and one for each year up to that of the species and gear's last landing. Neighbouring years with no landings share a row.
+- The *baseline* is the first row with both shares. It and earlier rows get no finding. Each later row with both is compared with it by all the rules above, as though the book held only those two rows' landings. Any other says "Too few".
+- If the baseline is a year since the closure, every yearly headline says which, and no yearly evidence is labelled "before the closure".
+- The *latest year* is the last compared year that has ended, or if none has, the first, however good any looks. Its headline stands beside the pooled one, and Meeting always gives its evidence.
+- The picture's margins are those of the single shares, cut off at 0% and 100%, and no line crosses an empty share. Near is a filled circle on a solid line, and far a hollow square on a dashed one. On a phone, a picture of more than twelve rows scrolls.
+
+### At a glance
+
+- Meeting starts with a line to read aloud for each species that has a landing, which counts all its fish. The one with the most comes first, and ties go by name, whatever its capitals.
+- A line gives each gear by itself, with its count, starting with the one that has the most fish. It has no headline or share for them together, since a change of gear alone could look like larger fish returning.
+- Each gear has its pooled headline, its latest year's number and headline, and both zones' shares in the baseline and in that year. With no latest year it says "No year can be compared yet", and gives no shares.
+- It follows the book and today's date, and nothing that was chosen or opened on another page.
 
 ## Limits
 
-The brief gives no numbers, so the thresholds below are this page's own, and no fisheries scientist has checked them. A village with too few lengths from before its closure gets no pooled finding. Its years are compared with its first full year, so whatever the reserve had done by then can't be seen.
+The brief gives no numbers, so the thresholds are this page's own, and no fisheries scientist has checked them.
 
-- **Changes are in percentage points,** so a bay-wide rise can look larger where adults were already commoner. If adults triple everywhere, from 25% to 75% near the reserve and from 5% to 15% far away, the finding is "Larger fish are returning".
-- **The zones have to be measured in the same months,** both before the closure and since, or the reserve can get no credit. One landing can be what brings the matching fish up to 50, though it can't be all that shows the change.
-- **No allowance is made for the number of years.** Each is judged by itself, so one among many may look clear by luck, as Meeting says. They all share one baseline, so an odd baseline colours every one of them.
-- **A year that has ended may still have been measured in only one season.** Like for like and the warning about seasons are what guard against that.
-- **"At a glance" gives no margins or warnings,** such as the one about seasons. They're in the panels below it.
-- **A group's line stays whole,** even where its fish stop standing out (see "Telling a group from luck"). Its late end and its "Adult by" are the least sure, and the page says so beside the groups.
-- **A month needs 30 fish from 2 days.** One landing of 29 fish, and one fish on another day, fill a month and can make a hump. It can't be all that shows a group's growth, since a group has to grow, and to pass the test of luck, without that month. It can still be a group's fourth month, or bridge a gap, and it counts towards the group's line, rate and "Adult by".
-- **A slow group takes longer to show.** Fish that grow by one class a month need five months, since they have to grow by 3 classes without the first or the last.
-- **Older landings have no mark,** and nor do the rows of a five-column file, so they're known only by what's in them. If one is corrected or removed in the gathered book, the phone's next file brings the old one back. Two that are exactly alike, from two phones, count once.
-- **A restore that an earlier version of the page made left no trace.** A correction that was half typed before one can still be offered on the wrong landing, until it's discarded or the book is restored again.
-- **A correction doesn't travel.** A book keeps its own version of a marked landing, so correct it in each book that has it. Restoring a backup replaces the whole book, which then forgets later corrections and removals.
-- **Only the example's backup is refused.** One that was made before backups said where they came from can't be told from a village's. The example's CSV can be added to a book that lists the same species, grounds and gear, whose sheet then has no "made-up" label.
-- **The example's "The reserve" prints with no "made-up" label.** Only Meeting has one on paper.
-- **A CSV that's cut short can add a false landing,** which the whole file then doubles.
-- **A CSV in millimetres is taken without a question,** though the form asks about a fish that seems too long.
-- **A hand-typed row that ends `31,35` takes 35 for its mark,** and so loses a fish.
-- **"24. 5" and "24, 5" are each two fish,** of 24 cm and 5 cm.
-- **A removal doesn't travel between books,** and the page doesn't say so.
-- **A backup with a misspelt field is restored without that field,** and with no warning.
-- **A landing that Undo puts on the form is lost** by a reload before any typing, or by "Continue here".
-- **A change of grounds can hide a real fall,** since only the trends in the four shares are checked like for like.
-- **Young that grow by more than a tenth of their adult length plus a class in a month aren't followed,** and the page doesn't say why.
-- **Fish that stop growing wear their group away.** Its rate falls as the months go by, and in the end it's no group.
+### Of the finding
 
-## The rules that it keeps
+- With too few lengths from before the closure there's no pooled finding, and whatever the reserve had done by the baseline can't be seen.
+- Changes are in percentage points, so a rise all over the bay can pass for the reserve's, and Meeting's cautions don't say so. Adults that triple from 25% to 75% near and from 5% to 15% far give "Larger fish are returning".
+- A change of grounds can hide a real fall, with no warning, since only a trend in the four shares is checked.
+- The reserve can get no credit unless both zones are measured in the same months, before the closure and since. One landing can be what brings the matching fish up to the minimum.
+- The margins don't allow for good and bad years, or for fishers picking out big fish.
+- No allowance is made for the number of years, so one among many may look clear by luck, as Meeting says. An odd baseline colours every one of them.
+- A year that has ended may have been measured in only one season. Only like for like and the warning about seasons guard against that.
+- "At a glance" gives no margins or warnings, not even the one about seasons. They're in the panels below it.
+- With ten years and 7,000 landings of one species and gear, Meeting has taken from 0.6 to about 4 s to open on desktop machines, and is slowest with a long baseline. With twenty years and 20,000, it took 17 s.
 
-They're in site/src/rules, which has no vars or views. The lemmas are in its proofs/ folder. Of each rule, only the part in the middle column is proved.
+### Of entering and gathering
 
-- A *sample* is the landings of one species with one gear.
-- Its *four shares* are the shares of adults in the two *zones*, near and far, before the closure and since. The *lead* is how much more the near share rose than the far one.
-- A *trend* is a change too large to be the luck of the catch. It *counts* if it also shows *like for like*, with each ground set against itself in the same month of the year, and still does with any one day left out. A trend in the lead has to show *month for month* too, with near set against far in each calendar month. The trends that count decide the headline.
-- A *row* of "Year by year" is a year of the closure, or the time before it. It's *full* when it has both zones' shares.
-- A *mark* is the random code that a landing is known by in every book.
+- "24. 5" and "24, 5" are each two fish, of 24 cm and 5 cm, and so is "24,5." with a point after it. The form asks only about a fish that seems too long.
+- A landing that Undo puts on the form is lost by a reload before any typing, or by "Continue here".
+- A CSV that's cut short can add a false landing, which the whole file then doubles.
+- A CSV in millimetres is taken without a question.
+- Under six headings, a hand-typed row that ends `31,35` takes 35 for its mark, and so loses a fish.
+- Neither a correction nor a removal travels between books, so make it in each. The page names a row that differs, but says nothing of one that's missing.
+- Older landings and the rows of a five-column file have no mark. If one is corrected or removed in the gathered book, the phone's next file brings the old one back. Two that are exactly alike, from two phones, count once.
+- Marks are random UUIDs, so two could match by a vanishingly small chance.
+- A backup with a misspelt field is restored without that field, and with no warning. Damage that leaves a valid book, such as one changed digit, isn't noticed either.
+- A correction that was half typed before a restore by an earlier version of the page can still be offered on the wrong landing, until it's discarded or the book is restored again.
+- If the browser is killed seconds after a book is begun, it may reopen at the example, with "Back to our book".
+- The example's fish can pass for real ones. Its "The reserve" prints with no "made-up" label, and its CSV can be added to a book that lists the same names. A backup from before backups said where they came from can't be told from a village's.
 
-| Rule | Proved | Only tested |
-|-|-|-|
-| Different gear is never treated as alike | Each landing is in exactly one sample, which has all the book's landings of that species and gear and no others. Renaming never pools two gears, species or grounds. | That the page draws each chart and finding from one sample, the chosen one. |
-| Every fish is in exactly one length class | Each length has one class, and each landing one month. A month has just its own landings from the chosen grounds, and the months add up to all their fish. Each class's count is right. A shown month's bars have all its fish, and lie within the chart's range. | The width of a species' classes. Reading lengths that are typed in any way but the page's own, which is "24 31.5". |
-| Thin months stay empty | A month has nothing to draw exactly when it has under 30 fish or under 2 days, so one landing never fills it. It then has no bars or humps, and keeps its place in the calendar. | That it's drawn hatched. |
-| A group is made of real fish | A hump counts the 6 or more fish of its month that are in its classes. No fish is in two humps, and no hump is in two groups. A group runs only through real humps of shown months: 4 or more months, each at most 3 after the last. It has passed the test of growth with all its months, and with each one left out. | Where humps are split, and which are linked. That the test of growth takes 3 classes. The proofs would allow finding no hump or group at all. |
-| Luck isn't called a group | Every group has passed the test of luck, on the months of the chosen grounds. That test is never given an empty month. | The split of each month into days, and the test's own arithmetic, against a plain model. That a bay whose spread never changes seldom shows a group, even if its fish shoal, and that young who grow up together still do. That one landing makes no group where the other months are all alike, or only go up and down by a class. That the order of the landings makes no difference. |
-| Each fish is in the right one of the four shares | Each share has just the landings of its zone and its side of the closure, tallied by day. Each fish and each adult of a sample is counted once. A share is its adults divided by its fish. | The monthly shares on the chart, though their months and zones are proved. |
-| No trend comes from one landing | A finding needs 50 fish from 5 different days in each of the four shares. Given those, a change is a trend exactly when it's beyond its margin, and still is with any one day's fish left out of all four. A headline of a rise or a fall, or of one zone doing better, also has a like-for-like figure that goes that way with each day left out. | The margins, and the warning about seasons. That the figures with a day left out are those of a book that never had it, against a plain model. That where no ground changes, no one more landing brings a headline of a change. |
-| No rise or fall is announced unless the same grounds in the same months bear it out | A trend counts exactly when its like-for-like figure, and for the lead its month-for-month one too, goes the same way and is at least half as large, with all the days and with each one left out. A headline of a rise or a fall, or of one zone doing better, always has a like-for-like figure that goes that way. It's "too unlike" exactly when there's a trend and none counts. Each ground and month is compared on all its own fish and no others, and a zone has no figure exactly when under 50 fish match. | The like-for-like figures themselves, against a plain model: the weighted mean, and that each is worked out from the right zone and months. That a bay in which no ground changes gets no headline of a change. The words for what was set aside. |
-| The reserve gets no credit for a rise that the far grounds match | The headline is "Larger fish are returning" exactly when both the near share and its lead have an upward trend that counts. A downward trend near the reserve that counts is always called a fall. Every other headline of a change needs a trend that counts too. A rise or a fall is never announced unless the measured share near the reserve went that way. A headline of one zone doing better always has a month-for-month figure that goes that way, with all the days and with each one left out. Each month's gap is from all the fish that it's given of that month, zone and side of the closure, and no others. There's no figure exactly when under 50 fish match on either side. | The month-for-month figure itself, against a plain model. That where both zones have the same share in every month, neither is said to have done better. When it's "too close to call", and the words for each headline. |
-| Every fish is in exactly one row and zone, year by year | A year has the days from its anniversary until the next. The rows start with the time before the closure, and have no gap or overlap. Each landing is in exactly one, each zone of a row has just its own fish, and together they add up to the sample's. A row of several years has no fish. A share is empty exactly when it has under 50 fish or 5 days. | That neighbouring empty years do share a row, and that the rows stop at the last landing. The last day that's given for a year. The table and the picture, and that no line crosses an empty share. |
-| A year's finding rests only on its own fish and the baseline's | The baseline is the first full row, and just the later full rows get a finding. Each is worked out by the rules above, from just those two rows' landings, split at the year's first day. While those landings and Set-up stay the same, it's worked out from the very same fish, whatever is done to other years' landings. | That changing a later year's landings leaves the baseline, and the finding that's shown, as they were. The findings, against a plain model. The words that name a baseline since the closure. |
-| The latest year is never chosen by how good it looks | It's the last compared year that has ended, or if none has, the first. There's none exactly when no year is compared. | That the page gives it today's date, and that Meeting shows it whatever was opened. |
-| Every fish is in exactly one line of "At a glance" | Each species that has a landing has one line, and no other species has any. A line counts just its own species' fish, of every gear, and the lines add up to the book's. They go by most fish, and then by name. A line has just the findings that its species has on the rest of the sheet, each from all the landings of one gear and no others. | The words and shares that are drawn, and the order of a line's gears. That the page gives it the book as it stands, whatever was chosen elsewhere. |
-| No landing is lost by accident | A landing's species, ground and gear stay listed. Adding, correcting or removing a landing leaves the others alone, and a correction overwrites only the landing that was shown, with the same mark. Renaming keeps every landing, and changes only that name in it. Undo straight after a removal gives the landing back. A later Undo may be refused, but never pools it with another species, ground or gear, or doubles it if it has been added again unchanged. A refused change changes nothing. | Saving, backups' contents, refusing the example's backup, Undo's way through the form, and two tabs at once. That a form passes on what was typed, and keeps it until it's saved. That a half-typed correction is offered only on the landing that it was begun on. |
-| A tap records the length that was aimed at | Nothing. | That the board stays where it is for sixty taps on five sizes of screen, and as notes and warnings come and go. Touch was only simulated. |
-| A saved book is never replaced without a yes, even if it can't be read | The step that restores a backup or starts afresh is taken only after a yes. | That every other change is refused while the book can't be read, and that its download is exact. Damage that leaves a valid book, such as one changed digit, isn't noticed. |
-| A marked landing counts at most once, and a file never undoes its correction or removal | No two landings have the same mark. Correcting, renaming, removing and Undo change no mark, and Undo never puts a landing beside one that has its mark. A file changes no landing, and a removed landing's mark stays removed. A row with a new mark is added with it. A file with no new marks adds no more than its unmarked rows. A file with one mark in two rows is refused. The rows that are said to differ are just those that do. | That a file with a new mark doesn't also add a second copy of a landing, or a removed one, without its mark. That the form gives each new landing a mark, and keeps a removed one's. Marks are random UUIDs, so two could only match by a vanishingly small chance. That three books which pass files round each have every catch once. The counts that the page gives. |
-| CSV carries every landing, and a file counts once | The cells that a book writes read back as the same landings and marks, each once, in any book that lists their names. That's so long as no name is empty and no day is still to come. Once a file has been read, all of it is taken, and adding it again adds nothing. After a file without marks, the book has as many of a landing as it had, or as the file has if that's more. **A file that was cut short may not be noticed, and its last landing can then be wrong, or count twice.** | Which rows without a mark are skipped, in a file that also has marks. That a book's own file never repeats a mark. Turning those cells into a file's text and back, which is the csv library's work, and is tried on awkward names and marks. |
+### Of groups
 
-Most proofs are about calls that return, and don't rule out a panic. They rely on Stet's libraries, and the one about replacing a book on its experimental model of a page. That a margin is never negative is checked at run time, and the proof about rises and falls uses that.
-
-No claim covers what a view draws. Page tests read back the main figures and drawings, and compare them with answers worked out by hand. The page has been tried only in Chromium, and the printed sheet has been looked at as a PDF but not on paper. No test covers where its pages break. With ten years and 7,000 landings of one species and gear, Meeting opened in 0.6 to 2.8 s on desktop machines, and was slowest with a long baseline.
-
-## How it decides
-
-- Lengths run from 1 to 500 cm, to the millimetre, and days from 1980 to today. A fish is adult from exactly its species' adult length. The day of the closure counts as after.
-- Commas may come between lengths, but what could be one number with a decimal comma, such as 24,5 or 24,50, is refused.
-- A name may be typed in any capitals, but one that's spelled exactly as a listed name always means that one.
-- If the browser can't save the book, the page says so, and has the browser ask before it's left.
-- If the saved book can't be read, or has a part that the page doesn't know, the page says so. It offers the saved text as a download, exactly as it is, and no backup or CSV. Every change is refused until someone agrees to start afresh or to restore a backup. Once mended, the text can be restored by putting it in a file as `{"length_book": TEXT}`.
-- A half-typed correction is offered only on the landing that it was begun on. Once the book has been restored or started afresh it's offered on none, but is still shown at the top of the page, to copy or discard. So is one whose landing a reload has undone, in the example or where the browser couldn't save it.
-- A backup of the made-up example says so inside, and is refused, whatever has been changed in the example.
-- Each landing that's entered gets a random mark, which stays with it through correction, renaming, Undo and backups, and fills the CSV's sixth column, `mark`. Any text there is taken for a mark, so leave it empty in a row that's typed by hand.
-- A row whose mark the book has, or has removed, is skipped whatever else it says. The page counts those, and names the rows that differ from the book's landing. Any other marked row is added with its mark. Two rows with one mark refuse the file.
-- A row without a mark is skipped if it's exactly like a landing in the book, one row for each landing. A landing whose mark is in the same file already has its row, so it doesn't count for that.
-- Undo puts a removed landing back, unless it's already back. If the lists in Set-up or another landing have been changed meanwhile, it offers the landing on the form instead, to have its names chosen again. It does so too if one just like it has been added with another mark, which may be another boat's or the same one typed again.
-- Classes are 1 cm wide, or 2 cm for an adult length from 35 cm, or 5 cm from 80 cm. Each includes its lower edge.
-- On a month's histogram, a count that would be level with its neighbour's goes a line higher. A histogram that's too narrow even for that scrolls.
-- Evidence is counted in days, since one day's boats meet the same shoals, and a landing may be entered in parts.
-- A hump has 6 or more fish, between clear dips in the smoothed counts. A group has to grow by 3 classes along the straight line that fits best, from its first month to its last, and still has to with any one of its months left out. It also has to pass the test of luck below. Its line, rate and "Adult by" use all its months. Older ages run together, so a line is least certain among the adults.
-- Each of the four shares needs 50 fish from 5 days. Its margin is an approximate 95% range, from a jackknife over the days. It doesn't allow for good and bad years, or for fishers picking out big fish. The page warns if the four cover different months of the year, or have them in such different amounts that this alone would move a change by half its margin.
-- Like for like, each ground and month of the year before the closure is paired with the same ground and month since, with the years on each side pooled. A zone's figure is the mean of its pairs' changes in share, each weighted by the smaller of its two counts of fish. If those weights total under 50, too few fish match. The difference is near minus far, both worked out again from only the calendar months, such as March 2024, in which both zones have a landing.
-- A trend near the reserve, or in the difference, counts only if its like-for-like figure goes the same way and is at least half as large, before rounding. Exactly half counts, with an allowance of 10⁻¹² for the computer's arithmetic.
-- It has to pass again with any one day's landings left out of both the change and the figure, as though that day had never been fished. The minimum of 50 isn't applied again, but if nothing then matches, it fails. A trend that fails only this is said to rest on one day's landings. The figures that are shown are those of all the days.
-- Month for month takes each calendar month in which both zones have fish. One in which the closure begins is split at that day, or for a year's finding at that year's first day. A month's gap is the near share minus the far share, and its weight is the smaller of their counts of fish. The figure is the weighted mean gap since the closure, minus that before. If either side's weights total under 50, too few fish match. A trend in the difference has to pass this check as well, in just the same way, with all the days and with any one left out.
-- The page says which trend was set aside and why. Where there are several reasons it gives the first of like for like, month for month, and one day's landings. The finding follows from the rest. If there was a trend and none counts, it's "The catches are too unlike to compare".
-
-## Year by year
-
-- Year 1 starts on the day of the closure, and each later year on its anniversary. A 29 February anniversary falls on 1 March in other years. A year is "so far" until its last day has passed, by the device's clock.
-- Each species and gear has a row for before the closure, and one for each year up to that of its last landing. Neighbouring years with no landings share a row. Every fish is in exactly one row and zone.
-- A share needs 50 fish from 5 days, or it's left empty, and no line in the picture crosses it. A row is *full* when it has both shares.
-- The *baseline* is the first full row. It and earlier rows get no finding. Each later full row is compared with it by all the rules above, as though the book held only those two rows' landings. So a later year's landings never change a year's finding. A later row that isn't full says "Too few".
-- If the baseline is a year since the closure, every yearly headline says which, and no yearly evidence is labelled "before the closure".
-- The *latest year* is the last compared year that has ended, or failing that the unfinished one. How good it looks plays no part. Its headline stands beside the pooled one, and Meeting always gives its evidence.
-- If the device's clock is behind the book, several compared years may be unfinished. When none has ended, the earliest is taken for the latest year.
-- The picture's margins are those of the single shares, cut off at 0% and 100%. Near is a filled circle on a solid line, and far a hollow square on a dashed one. On a phone, a picture of more than twelve rows scrolls.
-
-## At a glance
-
-- Each species that has a landing gets one line, which counts all its fish, whatever the gear. The one with the most fish comes first, and ties go by name, whatever its capitals.
-- **Gears are never pooled, even here.** A species that was caught with several has each gear's count, headlines and shares in its line, starting with the gear that has the most fish. It has no headline or share for them all together, since a change of gear alone could then look like larger fish returning.
-- Each gear gives the pooled headline, the latest year's number and headline, and the near and far shares in the baseline and in that year. They're the same findings as on the rest of the sheet. With no latest year it says "No year can be compared yet", and gives no shares.
-- It follows the book and today's date, and nothing that was chosen or opened on another page.
-
-## Telling a group from luck
-
-**A chain of humps is a group only if the fish keep far closer to it than they would if they were dealt out among its months by lot.** A fish scores 4 in the class of its month's hump, 3 in the next class, and so on down to 0. The total has to be more than 4.5 standard deviations above what the lot would give, whichever one month is left out of both the total and the lot. Where a month's days differ more than separate fish would, as shoals do, the standard deviation comes from the days. Otherwise the humps stay in their months, "not linked to a group". The whole bay and each zone are judged on their own fish. The lot is worked out and never drawn, so the same book always shows the same groups.
+- Young that grow by more than a tenth of their adult length plus a class in a month aren't followed, and the page doesn't say why.
+- Fish that stop growing wear their group away. Its rate falls as the months go by, and in the end it's no group.
+- Fish that grow by one class a month take five months to show.
+- One landing of 29 fish, and one fish on another day, fill a month and can make a hump. That can't be all that shows a group's growth, but it can be its fourth month or bridge a gap.
+- A real group can be missed if it has been seen for few months or on few days, has few fish, is widely spread, or lies among other fish or close behind another group. So a zone may lack a group that the whole bay shows, and a group may come or go as landings are added.
+- A false group is likelier with a wide, flat spread of lengths (5 of 1,000 three-year books that span 60 classes), or with shoals that are measured on few days. Growth can't be told from boats that turn to larger fish month by month, or that meet one shoal all month.
+- A group is judged whole, so its line can run on through humps that are only luck, once its young are no longer caught or have merged with older fish. That affects its rate, and makes its late end and its "Adult by" the least sure, as the page says. In two-year nursery books, whose young vanish each December, the first line ran on in 823 of 1,000, and got an "Adult by" in 486.
 
 These figures are for the made-up books in site/src/rules/bays.tests, numbered 1 to 1,000. A *steady* book has the same spread every month. In a *nursery* book half the fish are such, and half are young that grow by 1 cm a month from each January. A *shoaling* book is steady too, but each day's fish are one shoal of about one size. All have 40 fish a month, on 4 days, unless the row says otherwise.
 
@@ -140,10 +198,11 @@ These figures are for the made-up books in site/src/rules/bays.tests, numbered 1
 | Nursery, 5 months | no group for the young | 7 | 377 |
 | Nursery, 4 months | no group for the young | 19 | 994 |
 
-- **It can miss** a real group that has been seen for only a few months, has few fish, is met on few of each month's days, is widely spread, or lies among other fish or close behind another group. So a zone may lack a group that the whole bay shows, and a group may come or go as landings are added.
-- **It's fooled more often** by a wide, flat spread of lengths (5 of 1,000 three-year books that span 60 classes), and by shoals that are measured on few days. It can't tell growth from boats that turn to larger fish month by month, or that meet one shoal all month.
-- **It judges a chain whole.** When real young are no longer caught, or merge with older fish, their line can run on through humps that are only luck, and that affects its last length, its rate and its "Adult by". In two-year nursery books, whose young vanish each December, the first line ran on in 823 of 1,000, and got an "Adult by" in 486.
+## Working on it
 
-## Stet's parts
+    stet prove --thorough && stet test --thorough --scripts
+    stet release        # writes the site to site/dist
 
-It uses the look, icons, tabs, dialog, toasts, tooltips, list_keys, uploads, drafts and extra/data_table. It leaves combobox and menus, since a village's lists are short and a plain select suits a phone. It leaves extra/zoomable, since the charts scroll beside a fixed scale and keep their lettering's size. "At a glance" is a list and not a data_table, since its lines are read aloud and a species may have several gears under it. That part's groups fold and draw only the rows in view, which wouldn't suit paper. There's no part for charts.
+The rules and their claims are in site/src/rules, which has no vars or views, and the lemmas are in its proofs/ folder. To follow a finding, start at finding.stet, which picks the headline from comparison.stet's four shares, checks.stet's figures and trends.stet's weighing of them. The code calls the difference the *lead*, and one species with one gear a *sample*. The views are in site/src/views, and site/src/shelf.stet keeps the books. Tests get their books from rules/fixtures.tests, open the page with views/visits.tests, and use it with views/steps.tests.
+
+Of Stet's parts, it uses the look, icons, tabs, dialog, toasts, tooltips, list_keys, uploads, drafts and extra/data_table. It leaves combobox and menus, since a village's lists are short and a plain select suits a phone. It leaves extra/zoomable, since the charts scroll beside a fixed scale and keep their lettering's size. "At a glance" is a list and not a data_table, since its lines are read aloud and a species may have several gears under it. That part's groups fold and draw only the rows in view, which wouldn't suit paper. There's no part for charts.

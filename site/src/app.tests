@@ -1,5 +1,6 @@
-import test_tabs { css, open_tab }
+import test_tabs { BrowserTab, css, open_tab }
 import ./rules/fixtures { book_of, landing, steady_bay }
+import ./views/steps { choose_file }
 import ./views/visits { open_with }
 
 with test_tabs
@@ -15,6 +16,35 @@ test "a first visit shows the example's groups, and its stormy months left empty
   ]
   expect tab.count(css(".month")) == 36 and tab.count(css(".month.too-few")) == 4
   expect tab.count(css(".too-few rect")) == 0
+}
+
+const readme: Str = embed "../../README.md"
+
+fn add(tab: BrowserTab, kind: Str, fields: [(Str, Str)]) {
+  tab.click("Add a {kind}")
+  for (field, text) in fields { tab.type(field, text) }
+  tab.click("Save")
+}
+
+test "README.md's example runs as shown" {
+  tab = open_tab("/")
+  tab.click("Start our own book")
+  tab.type("First day of the closure", "2024-01-01")
+  tab.click("Save details")
+  add(tab, "species", [("Name", "Snapper"), ("Adult from (cm)", "30")])
+  add(tab, "gear", [("Name", "Line")])
+  add(tab, "ground", [("Name", "Edge"), ("Where it is", "Near the reserve")])
+  add(tab, "ground", [("Name", "Point"), ("Where it is", "Farther away")])
+
+  file = (readme.cut_text("```csv\n").1 else panic("it has a file")).cut_text("```").0
+  tab.click("Landings")
+  choose_file(tab, "landings.csv", file)
+  expect tab.is_visible("Added 20 landings, and skipped 0 that the book already had.")
+  tab.click("Meeting")
+  expect tab.texts(css(".finding h2")) == ["Larger fish are returning beside the reserve"]
+  expect tab.texts(css(".finding .box strong"))
+    == ["20% adult", "80% adult", "40% adult", "40% adult"]
+  expect tab.texts(css(".finding .change b")) == ["+60 points", "0 points", "+60 points"]
 }
 
 test "whatever has a tooltip can take the keyboard's focus, on every part of the book" {
