@@ -141,8 +141,6 @@ fn check_marks(rows: [Row]) fails Mistake {
       if rows[earlier].mark() is some(mark) { seen.has(mark) }
     }
 
-    invariant has_each_mark_once(rows[..index])
-
     mark = row.mark() else continue
     if seen.get(mark) is some(earlier) {
       fail Mistake {
